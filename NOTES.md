@@ -1,0 +1,16 @@
+# Notes
+
+## Open questions about the spec
+- **Which percentile?** The spec doesn't choose among the definitions. Percentile p of n claims is the claim at rank ⌈p × n / 100⌉, and at least rank 1 (the "nearest rank"), so it's always a real claim's amount.
+- **Which median?** For an even number of claims, `median` is the mean of the two middle claims, and may end in half a centime. Percentile 50 is the lower of the two.
+- **Is a region that has hung up "missing"?** No, as long as it has fixed a snapshot and its counts so far settle the result. A region is missing if it has no snapshot, or owes a count.
+- **Must anything outlast a restart?** The spec doesn't ask for it, so nothing is saved. After a restart the regions fix their snapshots and are asked again, and their answers can't be checked against those from before it.
+
+## Rules that must always hold
+1. If the regions tell the truth, each amount that I'm given is the one that sorting all their claims together would give.
+2. The counts that come with an amount are the regions' own, and they prove it.
+3. An answer that contradicts a region's earlier counts is refused and changes nothing. A truthful one is never called a contradiction.
+4. I never get a result that leaves a region out.
+5. I never get a result that mixes answers from two snapshots of one region.
+6. A region is asked only for counts, and never for one that its earlier answers already settle.
+7. Only a region can speak for itself, and only an analyst can ask for results.
