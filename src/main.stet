@@ -1,0 +1,33 @@
+// median --listen HOST:PORT
+//
+// Finds exact percentiles of the claims that four regions hold, by asking them counting questions.
+// REGION_TOKENS and ANALYST_TOKENS say who may call. README.md describes the protocol.
+
+import cli
+import net
+import tasks
+import server/listener
+import ./callers
+import ./survey { Shared }
+import ./talk
+
+data Options is cli.Cli {
+  listen: net.Address,  // where regions and analysts connect
+}
+
+// The exit code is 2 for a bad setting, and 1 for any other failure.
+fn main() {
+  Options { listen: address } = cli.read<Options>("median")
+  known = callers.from_env()
+  with Shared = survey.new() {
+    has_listened = listener.serve(
+      address.host,
+      address.port,
+      talk.options,
+      port => Console.line("listening on {address.line_with_port(port)}"),
+      connection => talk.handle_connection(edit connection, known),
+      talk.send_goodbye,
+    )
+    if not has_listened { tasks.quit(1) }
+  }
+}

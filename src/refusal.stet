@@ -1,0 +1,6 @@
+// Why a request was refused. The client gets "ERR" and the case's name.
+pub type Refusal =
+  | unknown        // There's no such command.
+  | bad            // An argument is missing, malformed or out of range.
+  | denied         // The token is wrong, or doesn't allow this command.
+  | contradiction  // It can't be true together with the snapshot's earlier counts.

@@ -1,0 +1,15 @@
+// The values that the protocol carries. Each one's range is part of its type, so it's checked once,
+// where it's read from a line.
+
+pub type Region = german | french | italian | romansh
+
+pub const max_claims = 1_000_000_000_000  // in one snapshot
+
+pub type Count = Int where 0 <= it <= max_claims
+
+// A region chooses this, and uses one name for one fixed set of claims.
+pub type SnapshotName = Text where is_snapshot_name(it)
+
+fn is_snapshot_name(text: Str) -> Bool {
+  1 <= text.size <= 64 and text.bytes.all(c => c is '!'..='~')
+}
