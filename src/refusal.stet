@@ -4,3 +4,4 @@ pub type Refusal =
   | bad            // An argument is missing, malformed or out of range.
   | denied         // The token is wrong, or doesn't allow this command.
   | contradiction  // It can't be true together with the snapshot's earlier counts.
+  | full           // The snapshot has given as many counts as the server keeps for one.

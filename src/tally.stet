@@ -1,0 +1,113 @@
+// All that one snapshot of one region has said about its claims.
+import ./refusal { Refusal }
+import ./terms { Amount, Count, SnapshotName, amount_limit }
+
+pub const max_marks = 250_000
+
+// One answer: `below` of the claims are for less than `amount`.
+pub data Mark { amount: Amount, below: Count }
+
+pub type Tally {
+  pub readonly snapshot: SnapshotName,
+  pub readonly claim_count: Count,
+  pub readonly marks: List<Mark>,
+}
+  // No claim is below 0, and all are below the limit, so every amount lies between two marks.
+  claim @marks.size >= 2
+    and @marks[0] == Mark { amount: 0, below: 0 }
+    and @marks[@marks.size - 1] == Mark { amount: amount_limit, below: @claim_count }
+
+  // The marks are in order, and a larger amount never has fewer claims below it.
+  claim every j in 0..@marks.size {
+    every i in 0..j {
+      @marks[i].amount < @marks[j].amount and @marks[i].below <= @marks[j].below
+    }
+  }
+
+pub spec fn contradicts(a: Mark, b: Mark) -> Bool {
+  (a.amount <= b.amount and a.below > b.below) or (a.amount >= b.amount and a.below < b.below)
+}
+
+// Whether the answers so far leave `count` as the only possible number of claims below `amount`.
+pub spec fn Tally.settles(self, amount: Int, count: Int) -> Bool {
+  (any mark in @marks { mark.amount <= amount and mark.below == count })
+    and (any mark in @marks { mark.amount >= amount and mark.below == count })
+}
+
+pub spec fn count_below(claims: [Amount], amount: Int) -> Int { claims.count(it => it < amount) }
+
+// Whether a region that holds `claims` has told the truth so far.
+pub spec fn Tally.is_true_of(self, claims: [Amount]) -> Bool {
+  @claim_count == claims.size
+    and every mark in @marks { mark.below == count_below(claims, mark.amount) }
+}
+
+pub fn Tally.new(snapshot: SnapshotName, claim_count: Count) -> Tally {
+  claim result.snapshot == snapshot and result.claim_count == claim_count
+  claim result.marks.size == 2
+
+  marks: List<Mark> = [
+    Mark { amount: 0, below: 0 },
+    Mark { amount: amount_limit, below: claim_count },
+  ]
+  Tally { snapshot, claim_count, marks }
+}
+
+// Returns the position of the first mark that's at `amount` or above it.
+fn Tally.position(self, amount: Amount) -> Size {
+  claim result < @marks.size
+  claim every i, mark in @marks { (i < result) == (mark.amount < amount) }
+
+  @marks.partition_point(mark => mark.amount < amount)
+}
+
+// Returns the number of claims below `amount`, or none if the region would have to be asked. It's
+// known without asking if the marks on both sides have the same count.
+pub fn Tally.known_below(self, amount: Amount) -> Count? {
+  claim if result is some(count) { @settles(amount, count) }
+  claim if result is none {
+    every count: Count { not @settles(amount, count) }
+  }
+
+  at = @position(amount)
+  next = @marks[at]
+  if next.amount == amount or @marks[at - 1].below == next.below { next.below } else { none }
+}
+
+pub fn Tally.record(edit self, answer: Mark) fails Refusal {
+  // An answer is called a contradiction exactly when it contradicts an earlier one.
+  claim (fails :contradiction) == any mark in old @marks { contradicts(answer, mark) }
+  claim if old @marks.size < max_marks { succeeds or fails :contradiction }
+  claim if fails { identical(self, old self) }
+
+  // Nothing is forgotten or made up.
+  claim @snapshot == old @snapshot and @claim_count == old @claim_count
+  claim if succeeds { @marks.has(answer) }
+  claim every mark in old @marks { @marks.has(mark) }
+  claim every mark in @marks { mark == answer or (old @marks).has(mark) }
+
+  at = @position(answer.amount)
+  next = @marks[at]
+  if next.amount == answer.amount {
+    if next.below != answer.below { fail Refusal.contradiction }
+    return
+  }
+
+  if not (@marks[at - 1].below <= answer.below <= next.below) { fail Refusal.contradiction }
+  if @marks.size >= max_marks { fail Refusal.full }
+  @marks.insert(at, answer)
+}
+
+// A truthful answer never contradicts earlier ones that were truthful.
+pub proof fn truth_is_never_refused(tally: Tally, claims: [Amount], answer: Mark) {
+  require tally.is_true_of(claims), answer.below == count_below(claims, answer.amount)
+
+  claim every mark in tally.marks { not contradicts(answer, mark) }
+}
+
+// A count that's worked out from truthful answers is the one that the region would have given.
+pub proof fn settled_count_is_true(tally: Tally, claims: [Amount], amount: Int, count: Int) {
+  require tally.is_true_of(claims), tally.settles(amount, count)
+
+  claim count == count_below(claims, amount)
+}

@@ -1,0 +1,53 @@
+fn tally_of_ten() -> Tally {
+  var tally = Tally.new("monday", 10)
+  tally.record(Mark { amount: 100, below: 3 })
+  tally.record(Mark { amount: 300, below: 7 })
+  tally
+}
+
+test "a count has to fit between those of the amounts on both sides" {
+  var tally = tally_of_ten()
+  (amount, below) = each((200, 2), (200, 8), (100, 4), (300, 6), (99, 4), (301, 11), (0, 1))
+  expect tally.record(Mark { amount, below }) fails :contradiction
+  expect tally.marks == tally_of_ten().marks
+}
+
+test "an answer can be repeated, or equal to its neighbor's" {
+  var tally = tally_of_ten()
+  (amount, below) = each((100, 3), (200, 3), (200, 7), (1, 0), (301, 10))
+  tally.record(Mark { amount, below })
+  expect tally.known_below(amount) == below
+}
+
+test "between two equal counts there's nothing to ask" {
+  var tally = tally_of_ten()
+  expect tally.known_below(150) is none
+  tally.record(Mark { amount: 200, below: 3 })
+  expect tally.known_below(150) == 3
+  expect tally.known_below(201) is none
+  expect Tally.new("empty", 0).known_below(150) == 0
+}
+
+test "a full tally takes no new amounts, and still tells a repeat from a contradiction" {
+  var tally = Tally.new("monday", 1)
+  for amount in 1..=max_marks - 2 { tally.record(Mark { amount, below: 0 }) }
+
+  expect tally.record(Mark { amount: max_marks, below: 0 }) fails :full
+  expect tally.record(Mark { amount: 5, below: 1 }) fails :contradiction
+  tally.record(Mark { amount: 5, below: 0 })
+}
+
+type Small = Int where 0 <= it <= 8
+
+test "truthful answers are accepted in any order" (claims: List<Small>, amounts: List<Small>) {
+  var tally = Tally.new("monday", claims.size)
+  for amount in amounts {
+    tally.record(Mark { amount, below: claims.count(it => it < amount) })
+  }
+
+  for amount in 0..10 {
+    known = tally.known_below(amount)
+    if amounts.any(it => it == amount) { expect known is not none }
+    if known is some(count) { expect count == claims.count(it => it < amount) }
+  }
+}
