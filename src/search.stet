@@ -1,0 +1,138 @@
+// Narrows down the amount of the claim that has a given rank among all the regions' claims.
+//
+// A search keeps no state. It starts from the whole range each time, and goes as far as the tallies
+// take it. Every search splits a range at the same amount, so one percentile reuses the counts that
+// were asked for another, and when a region replaces its snapshot, the others' counts still serve.
+import ./tally { Tally, count_below }
+import ./terms { Amount, Count, amount_limit }
+
+// The claim at `rank`, counting from 1, is for `amount`. The lists have a count for each region.
+pub data Finding {
+  rank: Int,
+  amount: Amount,
+  below: List<Count>,    // the claims for less than `amount`
+  through: List<Count>,  // the claims for `amount` or less
+}
+
+pub type Progress = found(Finding) | needs(Amount)
+
+// Whether `counts` has each region's own count of its claims below `amount`.
+pub spec fn are_counts_of(tallies: [Frozen<Tally>], amount: Int, counts: [Count]) -> Bool {
+  counts.size == tallies.size
+    and every i in 0..tallies.size { tallies[i].settles(amount, counts[i]) }
+}
+
+// Whether the counts are the regions' own, and leave no other amount for that rank.
+pub spec fn Finding.is_proved_by(self, tallies: [Frozen<Tally>]) -> Bool {
+  are_counts_of(tallies, @amount, @below)
+    and are_counts_of(tallies, @amount + 1, @through)
+    and @below.sum() < @rank <= @through.sum()
+}
+
+pub fn locate(tallies: [Frozen<Tally>], rank: Int) -> Progress {
+  proved require 1 <= rank <= tallies.sum(tally => tally.claim_count)
+  claim terminates
+  claim if result is :found(finding) { finding.rank == rank and finding.is_proved_by(tallies) }
+
+  // A search only stops short for a count that some region has yet to give.
+  claim if result is :needs(amount) {
+    any tally in tallies { tally.known_below(amount) is none }
+  }
+
+  var low: Amount = 0, below = tallies.map(_ => Count(0))
+  var high: Amount = amount_limit, through = tallies.map(tally => tally.claim_count)
+  while high - low > 1 {
+    invariant low < high and below.sum() < rank <= through.sum()
+    invariant are_counts_of(tallies, low, below) and are_counts_of(tallies, high, through)
+    decreases high - low
+
+    middle = split(low, high)
+    counts = counts_below(tallies, middle) else return :needs(middle)
+    if counts.sum() < rank {
+      low = middle
+      below = counts
+    } else {
+      high = middle
+      through = counts
+    }
+  }
+
+  :found(Finding { rank, amount: low, below, through })
+}
+
+// Returns none unless every region's count is known.
+fn counts_below(tallies: [Frozen<Tally>], amount: Amount) -> List<Count>? {
+  claim if result is some(counts) { are_counts_of(tallies, amount, counts) }
+  claim if result is none {
+    any tally in tallies { tally.known_below(amount) is none }
+  }
+
+  var counts = List<Count>()
+  for tally in tallies { counts.push(try tally.known_below(amount)) }
+  counts
+}
+
+const powers_of_ten: List<Int> = List.filled_by(15, exponent => 10.pow(exponent))
+
+// Most claims are tiny beside the limit, so halving the whole range would waste some thirty rounds.
+// This finds the number of digits first, which takes four, and halves the range after that.
+fn split(low: Amount, high: Amount) -> Amount {
+  require high - low > 1
+  claim low < result < high
+
+  powers = powers_of_ten.filter(power => low < power < high)
+  powers.get(powers.size / 2) else (low + high) / 2
+}
+
+// The harm that must never happen: four truthful regions, and an amount that sorting wouldn't give.
+pub proof fn agrees_with_sorting(
+  tallies: [Frozen<Tally>],
+  claims: [List<Amount>],
+  finding: Finding,
+) {
+  require tallies.size == 4, claims.size == 4, finding.is_proved_by(tallies)
+  require every i in 0..4 { tallies[i].is_true_of(claims[i]) }
+
+  spec all = claims[0] + claims[1] + claims[2] + claims[3]
+  claim 1 <= finding.rank <= all.size and finding.amount == all.sorted()[finding.rank - 1]
+
+  counts_add_up(tallies, claims, finding.amount, finding.below)
+  counts_add_up(tallies, claims, finding.amount + 1, finding.through)
+  sorting_keeps_counts(all, finding.amount)
+  sorting_keeps_counts(all, finding.amount + 1)
+  smaller_claims_come_first(all.sorted(), finding.amount)
+  smaller_claims_come_first(all.sorted(), finding.amount + 1)
+}
+
+proof fn counts_add_up(
+  tallies: [Frozen<Tally>],
+  claims: [List<Amount>],
+  amount: Int,
+  counts: [Count],
+) {
+  require tallies.size == 4, claims.size == 4, are_counts_of(tallies, amount, counts)
+  require every i in 0..4 { tallies[i].is_true_of(claims[i]) }
+
+  claim counts.sum() == count_below(claims[0] + claims[1] + claims[2] + claims[3], amount)
+
+  prove every i in 0..4 { counts[i] == count_below(claims[i], amount) } by {
+    tally.settled_count_is_true(tallies[i], claims[i], amount, counts[i])
+  }
+}
+
+proof fn sorting_keeps_counts(claims: [Amount], amount: Int) {
+  claim count_below(claims.sorted(), amount) == count_below(claims, amount)
+
+  permutation_filter(claims.sorted(), claims, it => it < amount)
+  permutation_size(claims.sorted().filter(it => it < amount), claims.filter(it => it < amount))
+}
+
+proof fn smaller_claims_come_first(sorted: [Amount], amount: Int) {
+  require every j in 0..sorted.size {
+    every i in 0..j { sorted[i] <= sorted[j] }
+  }
+
+  claim every i in 0..sorted.size { (i < count_below(sorted, amount)) == (sorted[i] < amount) }
+
+  if sorted.size > 0 { smaller_claims_come_first(sorted[..sorted.size - 1], amount) }
+}

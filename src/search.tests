@@ -1,0 +1,59 @@
+import ./tally { Mark }
+
+type Claim = Int where 0 <= it < amount_limit
+type Small = Int where 0 <= it <= 12
+
+// Regions that answer truthfully, and count the rounds that it takes.
+type Regions { claims: List<List<Int>>, tallies: List<Frozen<Tally>>, rounds: Int = 0 }
+
+fn regions(claims: List<List<Int>>) -> Regions {
+  Regions { claims, tallies: claims.map(own => Frozen.of(Tally.new("monday", own.size))) }
+}
+
+fn Regions.find(edit self, rank: Int) -> Finding {
+  loop {
+    match locate(@tallies, rank) {
+      :found(finding) => return finding
+      :needs(amount) => {
+        @rounds += 1
+        for i, own in @claims {
+          answer = Mark { amount, below: own.count(it => it < amount) }
+          @tallies[i].edit_value(tally => tally.record(answer))
+        }
+      }
+    }
+  }
+}
+
+fn expect_every_rank(claims: List<List<Int>>) {
+  var all = regions(claims)
+  for at, amount in claims.flat_map(own => own).sorted() {
+    rounds_before = all.rounds
+    finding = all.find(at + 1)
+    expect finding.amount == amount
+    expect finding.below == claims.map(own => Count(own.count(it => it < amount)))
+    expect finding.through == claims.map(own => Count(own.count(it => it <= amount)))
+    expect all.rounds - rounds_before <= 54
+  }
+}
+
+test "each rank is what sorting gives" (claims: [List<Claim>; 4]) {
+  expect_every_rank(claims.map(own => own.map(it => Int(it))))
+}
+
+test "each rank is what sorting gives, among many ties" (claims: [List<Small>; 4]) {
+  expect_every_rank(claims.map(own => own.map(it => Int(it))))
+}
+
+test "the smallest and largest amounts are found, and those beside a power of ten" {
+  expect_every_rank([[0, amount_limit - 1], [], [999, 1_000, 1_001], [1, amount_limit - 2]])
+}
+
+test "an everyday claim takes 24 rounds at most, and a search reuses the counts of earlier ones" {
+  var all = regions([[250_000], [250_010], [], [80]])
+  expect all.find(2).amount == 250_000 and all.rounds <= 24
+
+  all.rounds = 0
+  expect all.find(2).amount == 250_000 and all.rounds == 0
+  expect all.find(3).amount == 250_010 and all.rounds <= 4
+}
