@@ -1,0 +1,68 @@
+// What an analyst can ask for, and which ranks among the sorted claims that stands for.
+import ./search { Finding, locate }
+import ./tally { Tally }
+import ./terms { Amount, max_claims }
+
+pub type Hundredths = Decimal(2)
+pub type Percent = Hundredths where 0 <= it <= 100
+
+pub type Target = percentile(Percent) | median
+
+// With an odd number of claims, a median's two middle claims are the same one.
+pub type Figure = percentile(Percent, Finding) | median(lower: Finding, upper: Finding)
+
+// The number of claims in all four regions. With none, there's no percentile.
+pub type Total = Int where 1 <= it <= 4 * max_claims
+
+// Whether `rank` is the first that has at least `percent` of the claims at it or before it.
+pub spec fn is_percentile_rank(rank: Int, percent: Percent, total: Int) -> Bool {
+  1 <= rank <= total
+    and rank * 10_000 >= percent.units * total
+    and (rank == 1 or (rank - 1) * 10_000 < percent.units * total)
+}
+
+// Whether the two ranks are the same or adjacent, with as many claims before them as after.
+pub spec fn are_middle_ranks(lower: Int, upper: Int, total: Int) -> Bool {
+  0 <= upper - lower <= 1 and lower - 1 == total - upper
+}
+
+// Whether this is the figure that was asked for, with counts that prove it.
+pub spec fn Figure.answers(self, target: Target, tallies: [Frozen<Tally>]) -> Bool {
+  total = tallies.sum(tally => tally.claim_count)
+  match self {
+    :percentile(percent, finding) => target == :percentile(percent)
+      and is_percentile_rank(finding.rank, percent, total)
+      and finding.is_proved_by(tallies)
+    :median(lower, upper) => target is :median
+      and are_middle_ranks(lower.rank, upper.rank, total)
+      and lower.is_proved_by(tallies)
+      and upper.is_proved_by(tallies)
+  }
+}
+
+// A figure, or the amounts that the regions have to be asked about next.
+pub type Outcome = settled(Figure) | needs(List<Amount>)
+
+pub fn work_out(tallies: [Frozen<Tally>], total: Total, target: Target) -> Outcome {
+  proved require total == tallies.sum(tally => tally.claim_count)
+  claim if result is :settled(figure) { figure.answers(target, tallies) }
+  claim if result is :needs(amounts) { amounts.size > 0 }
+
+  match target {
+    :percentile(percent) => match locate(tallies, percentile_rank(percent, total)) {
+      :found(finding) => :settled(:percentile(percent, finding))
+      :needs(amount) => :needs([amount])
+    }
+    :median => match (locate(tallies, (total + 1) / 2), locate(tallies, total / 2 + 1)) {
+      (:found(lower), :found(upper)) => :settled(:median(lower, upper))
+      (:needs(first), :needs(second)) => :needs([first, second])
+      (:needs(amount), _) | (_, :needs(amount)) => :needs([amount])
+    }
+  }
+}
+
+fn percentile_rank(percent: Percent, total: Total) -> Int {
+  claim is_percentile_rank(result, percent, total)
+
+  max((percent.units * total).ceil_div(10_000), 1)
+}
