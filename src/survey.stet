@@ -1,9 +1,10 @@
 // The state that all connections share. A change runs on a draft, so one that's refused leaves the
 // state as it was.
 import shared_state { SharedState }
+import ./figures { Figure, Target, Total, work_out }
 import ./refusal { Refusal }
-import ./tally { Tally }
-import ./terms { Count, Region, SnapshotName }
+import ./tally { Mark, Tally }
+import ./terms { Amount, Count, Region, SnapshotName }
 
 pub shared port Shared = SharedState<Survey>
 
@@ -12,12 +13,120 @@ pub type Survey { tallies: Map<Region, Frozen<Tally>> = Map() }
 
 pub fn new() -> SharedState<Survey> { shared_state.new(Survey {}) }
 
+// ## Snapshots and answers
+
 // Makes this the region's current snapshot. A region that calls in again repeats the same one.
 pub fn Survey.fix_snapshot(edit self, region: Region, name: SnapshotName, size: Count) {
+  claim if succeeds {
+    @tallies.get(region) is some(now) and now.snapshot == name and now.claim_count == size
+  }
+
+  // No answer is carried over from another snapshot.
+  claim if succeeds {
+    @tallies.get(region) is some(now) and (now.marks.size == 2 or (old @tallies).get(region) == now)
+  }
+
+  claim every other: Region {
+    other == region or @tallies.get(other) == (old @tallies).get(other)
+  }
+
   if @tallies.get(region) is some(current) and current.snapshot == name {
     if current.claim_count != size { fail Refusal.contradiction }
     return
   }
 
   @tallies[region] = Frozen.of(Tally.new(name, size))
+}
+
+// Takes all of the answers, or none of them.
+pub fn Survey.answer(edit self, region: Region, snapshot: SnapshotName, answers: [Mark]) {
+  // Answers only ever go to the snapshot that they name, and only if they agree with its others.
+  claim if succeeds {
+    (old @tallies).get(region) is some(before)
+      and before.snapshot == snapshot
+      and not before.is_contradicted_by(answers)
+      and @tallies.get(region) is some(now)
+      and now.adds_to(before.value, answers)
+  }
+
+  // Any others are accepted, while there's room.
+  claim if (old @tallies).get(region) is some(before) and before.snapshot == snapshot {
+    succeeds
+      or before.is_contradicted_by(answers)
+      or before.marks.size + answers.size > tally.max_marks
+  }
+
+  claim if fails { identical(self, old self) }
+  claim every other: Region {
+    other == region or @tallies.get(other) == (old @tallies).get(other)
+  }
+
+  current = @tallies.get(region) else fail Refusal.stale
+  if current.snapshot != snapshot { fail Refusal.stale }
+  @tallies[region] = Frozen.of(current.with_answers(answers))
+}
+
+// ## Results
+
+// Returns the tallies in the order of `Region.all`, or none if a region has no snapshot.
+fn Survey.all_tallies(self) -> List<Frozen<Tally>>? {
+  claim (result is none) == any region in Region.all { not @tallies.has(region) }
+  claim if result is some(all) { @are_current(all) }
+
+  [
+    try @tallies.get(:german),
+    try @tallies.get(:french),
+    try @tallies.get(:italian),
+    try @tallies.get(:romansh),
+  ]
+}
+
+spec fn Survey.are_current(self, all: [Frozen<Tally>]) -> Bool {
+  all.size == 4 and every i, region in Region.all { @tallies.get(region) == all[i] }
+}
+
+// `sources` has a tally for each of `Region.all`, and `figures` has a figure for each target.
+pub data Report { sources: List<Frozen<Tally>>, figures: List<Figure> }
+
+// Returns none until every region has said enough to settle all of the targets.
+pub fn Survey.report(self, targets: [Target]) -> Report? {
+  // A report draws on the current snapshot of each region, and on nothing else.
+  claim if succeeds and result is some(report) {
+    @are_current(report.sources)
+      and report.figures.size == targets.size
+      and every i, target in targets { report.figures[i].answers(target, report.sources) }
+  }
+
+  sources = try @all_tallies()
+  total = Total.of(sources.sum(it => it.claim_count)) else fail Refusal.empty
+  var settled = List<Figure>()
+  for target in targets {
+    :settled(figure) = work_out(sources, total, target) else return none
+    settled.push(figure)
+  }
+
+  Report { sources, figures: settled }
+}
+
+// Returns the amounts that these targets need counted next, and that this region has yet to count.
+fn Survey.owed_by(self, region: Region, targets: [Target]) -> List<Amount> {
+  claim every amount in result {
+    @tallies.get(region) is some(own) and own.known_below(amount) is none
+  }
+
+  all = @all_tallies() else return []
+  total = Total.of(all.sum(it => it.claim_count)) else return []
+  var amounts = List<Amount>()
+  for target in targets {
+    if work_out(all, total, target) is :needs(next) { amounts.extend(next) }
+  }
+
+  amounts.sort()
+  amounts.dedup()
+  amounts.filter(amount => all[Int(region)].known_below(amount) is none)
+}
+
+// Returns the regions that these targets are waiting for.
+pub fn Survey.missing(self, targets: [Target]) -> List<Region> {
+  Region.all.filter(region => not @tallies.has(region) or not @owed_by(region, targets).is_empty())
 }

@@ -98,11 +98,47 @@ pub fn Tally.record(edit self, answer: Mark) fails Refusal {
   @marks.insert(at, answer)
 }
 
-// A truthful answer never contradicts earlier ones that were truthful.
-pub proof fn truth_is_never_refused(tally: Tally, claims: [Amount], answer: Mark) {
-  require tally.is_true_of(claims), answer.below == count_below(claims, answer.amount)
+// Whether this is `earlier` with `answers` added, and nothing else changed.
+pub spec fn Tally.adds_to(self, earlier: Tally, answers: [Mark]) -> Bool {
+  @snapshot == earlier.snapshot
+    and @claim_count == earlier.claim_count
+    and (every mark in earlier.marks { @marks.has(mark) })
+    and (every answer in answers { @marks.has(answer) })
+    and (every mark in @marks { earlier.marks.has(mark) or answers.has(mark) })
+}
 
-  claim every mark in tally.marks { not contradicts(answer, mark) }
+// Whether one of `answers` contradicts another of them, or an earlier one.
+pub spec fn Tally.is_contradicted_by(self, answers: [Mark]) -> Bool {
+  any answer in answers {
+    (any mark in @marks { contradicts(answer, mark) })
+      or (any mark in answers { contradicts(answer, mark) })
+  }
+}
+
+pub fn Tally.with_answers(self, answers: [Mark]) -> Tally fails Refusal {
+  claim if succeeds {
+    result.adds_to(self, answers) and not @is_contradicted_by(answers)
+  }
+
+  claim if fails :contradiction { @is_contradicted_by(answers) }
+  claim if @marks.size + answers.size <= max_marks { succeeds or fails :contradiction }
+
+  var next = copy self
+  for done, answer in answers {
+    invariant next.adds_to(self, answers[..done]) and next.marks.size <= @marks.size + done
+
+    next.record(answer)
+  }
+
+  next
+}
+
+// Truthful answers never contradict each other, or earlier ones that were truthful.
+pub proof fn truth_is_never_refused(tally: Tally, claims: [Amount], answers: [Mark]) {
+  require tally.is_true_of(claims)
+  require every answer in answers { answer.below == count_below(claims, answer.amount) }
+
+  claim not tally.is_contradicted_by(answers)
 }
 
 // A count that's worked out from truthful answers is the one that the region would have given.
