@@ -1,5 +1,6 @@
 // These tests run the real main on a simulated network and clock.
-import server/scenarios { checkpoint, send_sigterm, start, write_bytes }
+import tasks
+import server/scenarios { checkpoint, send_sigterm, start, wait, write_bytes }
 
 with scenarios
 
@@ -26,6 +27,129 @@ fn send(connection: Str, line: Str) -> Text {
 
 fn sign_in(connection: Str, role: Str) {
   expect send(connection, "HELLO {role} {token(role)}") == "OK"
+}
+
+fn receive(connection: Str) -> Text {
+  write_bytes(connection, "", 100ms).bytes().utf8_lossy().trim_end()
+}
+
+// Each region's connection has the region's name.
+const region_names: List<Text> = ["german", "french", "italian", "romansh"]
+const sample: List<List<Int>> = [[10, 500, 70], [301], [20, 41], [999, 70]]
+
+fn call_in(claims: [List<Int>]) {
+  sign_in("ann", "analyst")
+  for i, own in claims {
+    sign_in(region_names[i], region_names[i])
+    expect send(region_names[i], "SNAPSHOT monday {own.size}") == "OK"
+  }
+}
+
+// Returns the truthful answer to a line that begins with BELOW.
+fn answer_to(question: Str, claims: [Int]) -> Text {
+  words = question.words().list()
+  ["BELOW", snapshot, _, ..] = words else panic("that isn't a question")
+  amounts = words[2..].map(word => word.to_int() else panic("that isn't an amount"))
+  counts = amounts.map(amount => "{claims.count(it => it < amount)}")
+  "ANSWER {snapshot} {counts.join(" ")}"
+}
+
+// Answers truthfully until there are no more questions, and returns those that it was asked.
+fn answer_all(connection: Str, claims: [Int]) -> List<Text> {
+  var questions = List<Text>()
+  loop {
+    question = write_bytes(connection, "NEXT\n", 31s).bytes().utf8_lossy().trim_end()
+    if question == "IDLE" { return questions }
+    expect send(connection, answer_to(question, claims)) == "OK"
+    questions.push(question)
+  }
+}
+
+fn all_answer(claims: [List<Int>]) -> List<List<Text>> {
+  tasks.map_index(claims.size, i => answer_all(region_names[i], claims[i]))
+}
+
+test "an analyst gets the amounts, and the counts that prove them" {
+  with_server(() => {
+    call_in(sample)
+    expect send("ann", "FIND median 0 62.5 62.51 100") == ""
+    _ = all_answer(sample)
+    expect receive("ann") == """
+      CLAIMS 8
+      SNAPSHOT german monday 3
+      SNAPSHOT french monday 1
+      SNAPSHOT italian monday 2
+      SNAPSHOT romansh monday 2
+      MEDIAN 70
+      MIDDLE lower amount 70 rank 4 below 1 0 2 0 through 2 0 2 1
+      MIDDLE upper amount 70 rank 5 below 1 0 2 0 through 2 0 2 1
+      PERCENTILE 0 amount 10 rank 1 below 0 0 0 0 through 1 0 0 0
+      PERCENTILE 62.5 amount 70 rank 5 below 1 0 2 0 through 2 0 2 1
+      PERCENTILE 62.51 amount 301 rank 6 below 2 0 2 1 through 2 1 2 1
+      PERCENTILE 100 amount 999 rank 8 below 3 1 2 1 through 3 1 2 2
+      END
+      """
+  })
+}
+
+test "a median between two claims is their mean, to half a centime" {
+  with_server(() => {
+    claims: List<List<Int>> = [[100], [], [], [103]]
+    call_in(claims)
+    expect send("ann", "FIND median") == ""
+    _ = all_answer(claims)
+    expect receive("ann").contains("\nMEDIAN 101.5\nMIDDLE lower amount 100 rank 1 ")
+  })
+}
+
+test "a contradiction is refused, and the question stays open" {
+  with_server(() => {
+    call_in([[5], [], [], []])
+    expect send("german", "ANSWER monday 1") == "ERR unasked"
+    expect send("ann", "FIND 50") == ""
+    expect send("german", "NEXT") == "BELOW monday 10000000"
+    expect send("german", "ANSWER monday 2") == "ERR contradiction"
+    expect send("german", "ANSWER monday 1 1") == "ERR bad"
+    expect send("german", "ANSWER sunday 1") == "ERR stale"
+    expect send("german", "ANSWER monday 1") == "OK"
+    expect send("german", "ANSWER monday 1") == "ERR unasked"
+  })
+}
+
+test "an analyst is told which regions are missing, and can ask again" {
+  with_server(() => {
+    call_in(sample[..2])
+    expect send("ann", "FIND 50") == ""
+    expect send("german", "NEXT") == ""
+    wait(1m)
+    expect receive("german") == "IDLE"
+    expect receive("ann") == "ERR missing italian romansh"
+
+    for name in ["italian", "romansh"] {
+      sign_in(name, name)
+      expect send(name, "SNAPSHOT monday 2") == "OK"
+    }
+
+    expect send("ann", "FIND 50") == ""
+    _ = all_answer(sample[..3])
+    wait(30s)
+    expect receive("ann") == "ERR missing romansh"
+
+    expect send("ann", "FIND 50") == ""
+    _ = all_answer(sample)
+    expect receive("ann").contains("PERCENTILE 50 amount 70 ")
+  })
+}
+
+test "a FIND needs from 1 to 200 targets in range, and some claims" {
+  with_server(() => {
+    call_in([[], [], [], []])
+    for targets in ["", "-1", "100.01", "99.999", "mean", "50 ".repeat(201)] {
+      expect send("ann", "FIND {targets}") == "ERR bad"
+    }
+
+    expect send("ann", "FIND {"50 ".repeat(200)}") == "ERR empty"
+  })
 }
 
 test "a region can repeat its snapshot or replace it, but can't change its size" {
@@ -62,7 +186,12 @@ test "a caller without its own token is sent away" {
 test "each role has its own commands" {
   with_server(() => {
     sign_in("ann", "analyst")
-    expect send("ann", "SNAPSHOT monday 5") == "ERR denied"
+    for line in ["SNAPSHOT monday 5", "NEXT", "ANSWER monday 1"] {
+      expect send("ann", line) == "ERR denied"
+    }
+
+    sign_in("de", "german")
+    expect send("de", "FIND 50") == "ERR denied"
   })
 }
 
@@ -92,9 +221,10 @@ test "the server doesn't start unless each region has a token of its own" {
   })
 }
 
-test "a shutdown doesn't wait for an idle client" {
+test "a shutdown doesn't wait for a client that's idle or waiting" {
   with_server(() => {
-    sign_in("de", "german")
+    call_in(sample[..2])
+    expect send("german", "NEXT") == "" and send("ann", "FIND 50") == ""
     since = checkpoint()
     send_sigterm()
     expect since.exit_codes() == [0]

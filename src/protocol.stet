@@ -1,8 +1,17 @@
-// Parses lines into requests. README.md describes the protocol.
+// Parses lines into requests, and writes reports. README.md describes the protocol.
+import ./figures { Figure, Hundredths, Percent, Target }
 import ./refusal { Refusal }
-import ./terms { Count, SnapshotName }
+import ./search { Finding }
+import ./survey { Report }
+import ./terms { Count, Region, SnapshotName }
 
-pub type Request = snapshot(name: SnapshotName, size: Count)
+const max_targets = 200  // in one FIND, so that one analyst leaves room for others
+
+pub type Request =
+  | snapshot(name: SnapshotName, size: Count)
+  | next
+  | answer(snapshot: SnapshotName, counts: List<Count>)
+  | find(targets: List<Target>)
 
 // A connection's first line. `role` is a region's name, or "analyst".
 pub data Hello { role: Text, token: Text }
@@ -13,9 +22,14 @@ pub fn parse_hello(line: Str) -> Hello? {
 }
 
 pub fn parse(line: Str) -> Request {
-  match line.words().list()[..] {
+  words = line.words().list()
+  match words {
     ["SNAPSHOT", name, size] => :snapshot(parse_name(name), parse_count(size))
-    ["SNAPSHOT", ..] => fail Refusal.bad
+    ["NEXT"] => :next
+    ["ANSWER", name, _, ..] => :answer(parse_name(name), words[2..].map(it => parse_count(it)))
+    ["FIND", _, ..] if words.size - 1 <= max_targets =>
+      :find(words[1..].map(it => parse_target(it)))
+    ["SNAPSHOT" | "NEXT" | "ANSWER" | "FIND", ..] => fail Refusal.bad
     else => fail Refusal.unknown
   }
 }
@@ -26,3 +40,44 @@ fn parse_count(word: Str) -> Count {
   number = word.parse_digits(10) else fail Refusal.bad
   Count.of(number) else fail Refusal.bad
 }
+
+fn parse_target(word: Str) -> Target {
+  if word == "median" { return :median }
+  number = Hundredths.read(word) else fail Refusal.bad
+  :percentile(Percent.of(number) else fail Refusal.bad)
+}
+
+pub fn report_text(report: Report) -> Text {
+  var lines: List<Text> = ["CLAIMS {report.sources.sum(source => source.claim_count)}"]
+  for i, source in report.sources {
+    lines.push("SNAPSHOT {Region.all[i].name} {source.snapshot} {source.claim_count}")
+  }
+
+  for figure in report.figures { lines.append(figure_lines(figure)) }
+
+  lines.push("END")
+  lines.join("\n")
+}
+
+fn figure_lines(figure: Figure) -> List<Text> {
+  match figure {
+    :percentile(percent, finding) => [
+      "PERCENTILE {percent.text().without_trailing_zeros()} {finding_text(finding)}",
+    ]
+    :median(lower, upper) => {
+      both = lower.amount + upper.amount
+      [
+        "MEDIAN {both / 2}{if both % 2 == 1 { ".5" } else { "" }}",
+        "MIDDLE lower {finding_text(lower)}",
+        "MIDDLE upper {finding_text(upper)}",
+      ]
+    }
+  }
+}
+
+fn finding_text(finding: Finding) -> Text {
+  counts = "below {spaced(finding.below)} through {spaced(finding.through)}"
+  "amount {finding.amount} rank {finding.rank} {counts}"
+}
+
+pub fn spaced<T: Shown>(numbers: [T]) -> Text { numbers.map(number => "{number}").join(" ") }

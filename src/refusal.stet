@@ -5,5 +5,7 @@ pub type Refusal =
   | denied         // The token is wrong, or doesn't allow this command.
   | contradiction  // It can't be true together with the snapshot's earlier counts.
   | full           // The snapshot has given as many counts as the server keeps for one.
-  | stale          // The answer is from another snapshot than the region's current one.
+  | stale          // That snapshot isn't the region's current one, or none has been fixed.
   | empty          // No region has any claims, so there's no percentile.
+  | unasked        // No question is open on this connection.
+  | busy           // Too many percentiles are being looked for at the moment.

@@ -1,17 +1,39 @@
 // The state that all connections share. A change runs on a draft, so one that's refused leaves the
 // state as it was.
 import shared_state { SharedState }
+import tasks
 import ./figures { Figure, Target, Total, work_out }
 import ./refusal { Refusal }
 import ./tally { Mark, Tally }
 import ./terms { Amount, Count, Region, SnapshotName }
 
+// This also bounds the work of choosing a round's questions, and the length of its lines.
+const max_open_targets = 1_000
+
 pub shared port Shared = SharedState<Survey>
 
-// A tally can be large, so it's frozen, and a change copies only the one that it edits.
-pub type Survey { tallies: Map<Region, Frozen<Tally>> = Map() }
+pub type InquiryId = distinct Int
+
+pub type Survey {
+  // A tally can be large, so it's frozen, and a change copies only the one that it edits.
+  tallies: Map<Region, Frozen<Tally>> = Map(),
+  inquiries: Map<InquiryId, List<Target>> = Map(),  // what analysts are waiting for
+  inquiry_count: Int = 0,
+  pub readonly version: Int = 0,  // the number of changes so far
+}
 
 pub fn new() -> SharedState<Survey> { shared_state.new(Survey {}) }
+
+pub const changed = tasks.Notify.new()
+
+// Every change goes through here, since any of them may give a waiting caller something to do.
+pub fn change<T: Owned, E>(apply: pure fn(edit Survey) -> T fails E) -> T fails E {
+  shared_state.change(Shared, (state, tx) => {
+    state.version += 1
+    tx.wake_all(changed)
+    apply(edit state)
+  })
+}
 
 // ## Snapshots and answers
 
@@ -129,4 +151,31 @@ fn Survey.owed_by(self, region: Region, targets: [Target]) -> List<Amount> {
 // Returns the regions that these targets are waiting for.
 pub fn Survey.missing(self, targets: [Target]) -> List<Region> {
   Region.all.filter(region => not @tallies.has(region) or not @owed_by(region, targets).is_empty())
+}
+
+// ## Rounds
+
+pub fn Survey.open_inquiry(edit self, targets: [Target]) -> InquiryId {
+  if @open_targets().size + targets.size > max_open_targets { fail Refusal.busy }
+  @inquiry_count += 1
+  id = InquiryId(@inquiry_count)
+  @inquiries[id] = copy targets
+  id
+}
+
+pub fn Survey.close_inquiry(edit self, id: InquiryId) { @inquiries.swap_remove(id) }
+
+fn Survey.open_targets(self) -> List<Target> { @inquiries.values().flat_map(targets => targets) }
+
+// Returns the amounts to ask this snapshot about, for all the analysts at once.
+pub fn Survey.questions(self, region: Region, snapshot: SnapshotName) -> List<Amount> {
+  // A region is never asked for a count that its earlier answers settle.
+  claim if succeeds {
+    @tallies.get(region) is some(own)
+      and own.snapshot == snapshot
+      and every amount in result { own.known_below(amount) is none }
+  }
+
+  if @tallies.get(region)?.snapshot != snapshot { fail Refusal.stale }
+  @owed_by(region, @open_targets())
 }

@@ -3,24 +3,49 @@ import net
 import shared_state
 import server/listener
 import ./callers { Caller, Callers }
+import ./figures { Target }
 import ./protocol { Request }
 import ./refusal { Refusal }
-import ./survey { Shared }
+import ./survey { InquiryId, Shared, Survey }
+import ./tally { Mark }
+import ./terms { Amount, Count, Region, SnapshotName }
 
 const max_hello_size = 1 << 10
 const max_line_size = 32 << 10
+const question_wait = 30s
+const result_wait = 60s
 
-pub const options: listener.Options = listener.Options { shutdown_timeout: 4s }
+pub const options: listener.Options = listener.Options {
+  idle_timeout: 10m,  // A region may be slow to count.
+  request_read_timeout: 30s,
+  shutdown_timeout: 4s,
+  files_per_connection: 0,
+  memory_per_connection: 256 << 10,
+}
+
+// What a region has said and been asked on this connection. An old process of a region may still be
+// connected when a new one fixes another snapshot, so each connection speaks only for its own.
+type Session { snapshot: SnapshotName? = none, asked: List<Amount> = [] }
 
 pub fn handle_connection(edit connection: listener.Connection, known: Callers) {
   caller = sign_in(edit connection, known) else return connection.send("ERR denied\n")
   connection.send("OK\n")
+  var session = Session {}
   loop {
     connection.mark_idle()  // A shutdown doesn't wait for a connection that is between requests.
     line = connection.read_line(max_line_size).utf8_lossy()
-    reply = respond(caller, protocol.parse(line)) catch Refusal(reason) {
+    reply = respond(
+      edit connection,
+      edit session,
+      caller,
+      protocol.parse(line),
+    ) catch Refusal(reason) {
       // The client may be speaking another protocol, so its later lines mustn't run as commands.
       if reason is :unknown { return connection.send("ERR unknown\n") }
+      if reason is :contradiction | :full and caller is :region(region) {
+        Log.line("refused a count from the {region.name} region: {reason.name}")
+      }
+
       "ERR {reason.name}"
     }
 
@@ -34,15 +59,91 @@ fn sign_in(edit connection: listener.Connection, known: Callers) -> Caller? {
   known.identify(connection.socket, hello.role, hello.token)
 }
 
-fn respond(caller: Caller, request: Request) -> Text {
+fn respond(
+  edit connection: listener.Connection,
+  edit session: Session,
+  caller: Caller,
+  request: Request,
+) -> Text {
   match (caller, request) {
-    (:region(region), :snapshot(name, size)) => {
-      shared_state.change(Shared, (state, _) => state.fix_snapshot(region, name, size))
-      "OK"
-    }
+    (:region(region), :snapshot(name, size)) => session.fix_snapshot(region, name, size)
+    (:region(region), :next) => session.ask(edit connection, region)
+    (:region(region), :answer(name, counts)) => session.take_answer(region, name, counts)
+    (:analyst, :find(targets)) => find(edit connection, targets)
     else => fail Refusal.denied
   }
 }
+
+// ## Regions
+
+fn Session.fix_snapshot(edit self, region: Region, name: SnapshotName, size: Count) -> Text {
+  // Even if this is refused, the caller no longer holds the snapshot that it had.
+  self = Session {}
+  survey.change(state => state.fix_snapshot(region, name, size))
+  @snapshot = name
+  "OK"
+}
+
+fn Session.ask(edit self, edit connection: listener.Connection, region: Region) -> Text {
+  name = @snapshot else fail Refusal.stale
+  amounts = wait_for(edit connection, question_wait, state => {
+    owed = state.questions(region, name)
+    if owed.is_empty() { none } else { some(owed) }
+  })
+
+  @asked = amounts else []
+  if @asked.is_empty() { "IDLE" } else { "BELOW {name} {protocol.spaced(@asked)}" }
+}
+
+// A question stays open if its answer is refused, so that the region can correct it.
+fn Session.take_answer(edit self, region: Region, name: SnapshotName, counts: [Count]) -> Text {
+  if @snapshot != name { fail Refusal.stale }
+  if @asked.is_empty() { fail Refusal.unasked }
+  if counts.size != @asked.size { fail Refusal.bad }
+  answers = List.filled_by(counts.size, i => Mark { amount: @asked[i], below: counts[i] })
+  survey.change(state => state.answer(region, name, answers))
+  @asked.clear()
+  "OK"
+}
+
+// ## Analysts
+
+// However the wait for a result ends, the regions stop being asked about it.
+unique type Inquiry { id: InquiryId } cleanup close_inquiry(id)
+
+fn close_inquiry(id: InquiryId) { survey.change(state => state.close_inquiry(id)) }
+
+fn find(edit connection: listener.Connection, targets: [Target]) -> Text {
+  _inquiry = Inquiry { id: survey.change(state => state.open_inquiry(targets)) }
+  if wait_for(edit connection, result_wait, state => state.report(targets)) is some(report) {
+    return protocol.report_text(report)
+  }
+
+  missing = shared_state.read(Shared, state => state.missing(targets))
+  "ERR missing {missing.map(region => region.name).join(" ")}"
+}
+
+// Returns what `look` finds in the state, as soon as it finds anything, or none after `timeout`. It
+// goes on if the client closes its sending side, as one does whose input is a pipe.
+fn wait_for<T: Owned>(
+  edit connection: listener.Connection,
+  timeout: Duration,
+  look: pure fn(Survey) -> T? fails Refusal,
+) -> T? {
+  deadline = Clock.monotonic() + timeout
+  loop {
+    seen = version()
+    if shared_state.read(Shared, state => look(state)) is some(found) { return found }
+    if Clock.monotonic() >= deadline { return none }
+
+    // SIGTERM doesn't end a wait, so each one is short.
+    if listener.is_draining() { fail listener.EndReason.draining }
+    connection.flush()
+    _ = connection.wait_for(survey.changed, 500ms, () => version() != seen)
+  }
+}
+
+fn version() -> Int { shared_state.read(Shared, state => state.version) }
 
 // The listener calls this whenever a connection ends, unless handle_connection returned normally.
 pub fn send_goodbye(socket: net.Conn, reason: listener.EndReason) {
