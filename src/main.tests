@@ -1,4 +1,5 @@
 // These tests run the real main on a simulated network and clock.
+import sim
 import tasks
 import server/scenarios { checkpoint, send_sigterm, start, wait, write_bytes }
 
@@ -149,6 +150,118 @@ test "a FIND needs from 1 to 200 targets in range, and some claims" {
     }
 
     expect send("ann", "FIND {"50 ".repeat(200)}") == "ERR empty"
+  })
+}
+
+test "percentiles share their rounds, and what's been learned isn't asked again" {
+  with_server(() => {
+    call_in(sample)
+    expect send("ann", "FIND 10 50 90") == ""
+    for questions in all_answer(sample) {
+      amounts = questions.flat_map(question => question.words().list()[2..].map(it => Text(it)))
+      expect questions.size <= 14 and Set.of(amounts).size == amounts.size
+    }
+
+    _ = receive("ann")
+    expect send("ann", "FIND median 90").contains("MEDIAN 70\n")
+  })
+}
+
+test "a region that calls in again with the same snapshot is held to its earlier counts" {
+  with_server(() => {
+    call_in([[5], [20_000], [], []])
+    expect send("ann", "FIND 50") == ""
+    for name in ["german", "french"] {
+      expect send(name, "NEXT") == "BELOW monday 10000000"
+      expect send(name, "ANSWER monday 1") == "OK"
+    }
+
+    expect send("german", "NEXT") == "BELOW monday 1000"
+    sign_in("twin", "german")
+    expect send("twin", "NEXT") == "ERR stale"
+    expect send("twin", "SNAPSHOT monday 1") == "OK"
+    expect send("twin", "NEXT") == "BELOW monday 1000"
+    expect send("twin", "ANSWER monday 1") == "OK"
+    expect send("german", "ANSWER monday 0") == "ERR contradiction"
+  })
+}
+
+test "a snapshot that's replaced during a search has no part in the result" {
+  with_server(() => {
+    call_in(sample)
+    expect send("ann", "FIND 100") == ""
+    for i, name in region_names {
+      expect send(name, answer_to(send(name, "NEXT"), sample[i])) == "OK"
+    }
+
+    question = send("romansh", "NEXT")
+    sign_in("newer", "romansh")
+    expect send("newer", "SNAPSHOT tuesday 2") == "OK"
+    expect send("romansh", answer_to(question, sample[3])) == "ERR stale"
+    expect send("romansh", "NEXT") == "ERR stale"
+
+    _ = tasks.all(() => all_answer(sample[..3]), () => answer_all("newer", [1, 50_000_000]))
+    expect receive("ann").ends_with("""
+      SNAPSHOT romansh tuesday 2
+      PERCENTILE 100 amount 50000000 rank 8 below 3 1 2 1 through 3 1 2 2
+      END
+      """)
+  })
+}
+
+// `simulate` runs this many times, with the server's tasks in different orders.
+test "analysts who ask at once, while a snapshot is replaced, each get one snapshot's result" {
+  with_server(() => {
+    call_in([[1, 2], [3], [4], [5]])
+    sign_in("bob", "analyst")
+    sign_in("newer", "romansh")
+    (replies, _, _, _) = simulate(
+      only: [],
+      () => tasks.all(
+        () => tasks.map(
+          ["ann", "bob"],
+          name => write_bytes(name, "FIND 100\n", 1m).bytes().utf8_lossy(),
+        ),
+        () => all_answer([[1, 2], [3], [4]]),
+        () => answer_until_stale("romansh", [5]),
+        () => {
+          wait(200ms * Sim.below(15))
+          expect send("newer", "SNAPSHOT tuesday 1") == "OK"
+          answer_all("newer", [9])
+        },
+      ),
+    )
+
+    for reply in replies {
+      amount = if reply.contains("romansh monday") { 5 } else { 9 }
+      expect reply.contains("PERCENTILE 100 amount {amount} rank 5 ")
+    }
+  })
+}
+
+fn answer_until_stale(connection: Str, claims: [Int]) {
+  loop {
+    question = write_bytes(connection, "NEXT\n", 31s).bytes().utf8_lossy().trim_end()
+    if question == "ERR stale" { return }
+    reply = send(connection, answer_to(question, claims))
+    if reply == "ERR stale" { return }
+    expect reply == "OK"
+  }
+}
+
+test "only so many percentiles are looked for at once, and an inquiry that ends makes room" {
+  with_server(() => {
+    for i in 0..5 {
+      sign_in("analyst {i}", "analyst")
+      expect send("analyst {i}", "FIND {"50 ".repeat(200)}") == ""
+    }
+
+    call_in(sample)
+    expect send("ann", "FIND 50") == "ERR busy"
+    wait(1m)
+    expect send("german", "NEXT") == ""
+    expect send("ann", "FIND 50") == ""
+    expect receive("german") == "BELOW monday 10000000"
   })
 }
 
