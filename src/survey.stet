@@ -10,6 +10,8 @@ import ./terms { Amount, Count, Region, SnapshotName }
 // This also bounds the work of choosing a round's questions, and the length of its lines.
 const max_open_targets = 1_000
 
+const max_replaced = 10  // for each region
+
 pub shared port Shared = SharedState<Survey>
 
 pub type InquiryId = distinct Int
@@ -17,7 +19,8 @@ pub type InquiryId = distinct Int
 pub type Survey {
   // A tally can be large, so it's frozen, and a change copies only the one that it edits.
   tallies: Map<Region, Frozen<Tally>> = Map(),
-  inquiries: Map<InquiryId, List<Target>> = Map(),  // what analysts are waiting for
+  replaced: Map<Region, List<Frozen<Tally>>> = Map(),  // earlier snapshots, with the latest last
+  inquiries: Map<InquiryId, List<Target>> = Map(),     // what analysts are waiting for
   inquiry_count: Int = 0,
   pub readonly version: Int = 0,  // the number of changes so far
 }
@@ -37,27 +40,38 @@ pub fn change<T: Owned, E>(apply: pure fn(edit Survey) -> T fails E) -> T fails 
 
 // ## Snapshots and answers
 
-// Makes this the region's current snapshot. A region that calls in again repeats the same one.
-pub fn Survey.fix_snapshot(edit self, region: Region, name: SnapshotName, size: Count) {
-  claim if succeeds {
-    @tallies.get(region) is some(now) and now.snapshot == name and now.claim_count == size
-  }
+// The region's tallies that are still kept, ending with its current one.
+fn Survey.history(self, region: Region) -> List<Frozen<Tally>> {
+  earlier: List<Frozen<Tally>> = @replaced.get(region) else []
+  if @tallies.get(region) is some(current) { earlier + [current] } else { earlier }
+}
 
-  // No answer is carried over from another snapshot.
+// Makes this the region's current snapshot. If the region has fixed it before, as when it calls in
+// again or goes back to an earlier one, it's held to what it said then.
+pub fn Survey.fix_snapshot(edit self, region: Region, name: SnapshotName, size: Count) {
+  spec before = (old self).history(region).first_where(it => it.snapshot == name)
+
+  claim fails == (before is some(earlier) and earlier.claim_count != size)
+  claim if fails { identical(self, old self) }
+
+  // It has all of its own earlier answers, and none from another snapshot.
   claim if succeeds {
-    @tallies.get(region) is some(now) and (now.marks.size == 2 or (old @tallies).get(region) == now)
+    @tallies.get(region) is some(now)
+      and now.snapshot == name
+      and now.claim_count == size
+      and if before is some(earlier) { now == earlier } else { now.marks.size == 2 }
   }
 
   claim every other: Region {
     other == region or @tallies.get(other) == (old @tallies).get(other)
   }
 
-  if @tallies.get(region) is some(current) and current.snapshot == name {
-    if current.claim_count != size { fail Refusal.contradiction }
-    return
-  }
-
-  @tallies[region] = Frozen.of(Tally.new(name, size))
+  kept = @history(region)
+  current = kept.first_where(it => it.snapshot == name) else Frozen.of(Tally.new(name, size))
+  if current.claim_count != size { fail Refusal.contradiction }
+  others = kept.filter(it => it.snapshot != name)
+  @replaced[region] = copy others.last_items(max_replaced)
+  @tallies[region] = current
 }
 
 // Takes all of the answers, or none of them.

@@ -47,7 +47,7 @@ test "a region with no claims is never asked, and with no claims at all there's 
   expect survey_of([[], [], [], []]).report(halfway) fails :empty
 }
 
-test "a new snapshot drops that region's counts, and keeps the others'" {
+test "a new snapshot starts without counts, and the other regions keep theirs" {
   var state = survey_of(sample)
   state.hear_from(Region.all, sample, halfway)
   state.fix_snapshot(:french, "monday", 1)
@@ -66,4 +66,17 @@ test "answers that contradict each other are all refused" {
   answers = [Mark { amount: 50, below: 2 }, Mark { amount: 60, below: 1 }]
   expect state.answer(:german, "monday", answers) fails :contradiction
   state.answer(:german, "monday", [Mark { amount: 50, below: 1 }])
+}
+
+test "a region that goes back to one of its last ten snapshots is held to its counts" {
+  var state = survey_of(sample)
+  state.answer(:german, "monday", [Mark { amount: 50, below: 1 }])
+  for day in 0..10 { state.fix_snapshot(:german, "day-{day}", 9) }
+
+  expect state.fix_snapshot(:german, "monday", 4) fails :contradiction
+  state.fix_snapshot(:german, "monday", 3)
+  expect state.answer(:german, "monday", [Mark { amount: 60, below: 0 }]) fails :contradiction
+
+  for day in 0..11 { state.fix_snapshot(:german, "day-{day}", 9) }
+  state.fix_snapshot(:german, "monday", 4)
 }
