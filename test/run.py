@@ -1,0 +1,148 @@
+#!/usr/bin/env python3
+"""Runs the built server over real sockets, with a million claims and with the largest sizes.
+
+The test runner sets PROGRAM and PORT.
+"""
+import bisect
+import math
+import os
+import random
+import socket
+import statistics
+import subprocess
+import sys
+import time
+from concurrent.futures import ThreadPoolExecutor
+from fractions import Fraction
+from pathlib import Path
+
+PORT = int(os.environ["PORT"])
+REGIONS = ["german", "french", "italian", "romansh"]
+DEMO_REGION = Path(__file__).resolve().parent.parent / "demo" / "region.py"
+
+
+def token(role):
+    return f"{role}-0123456789abcdef"
+
+
+class Client:
+    def __init__(self, role):
+        self.stream = socket.create_connection(("127.0.0.1", PORT), timeout=90).makefile("rw")
+        assert self.request("HELLO", role, token(role)) == ["OK"]
+
+    def request(self, *words):
+        self.stream.write(" ".join(map(str, words)) + "\n")
+        self.stream.flush()
+        return self.stream.readline().split()
+
+    def find(self, targets):
+        """Returns the lines of the result, each as a list of words."""
+        lines = [self.request("FIND", *targets)]
+        assert lines[0][0] == "CLAIMS", lines
+        while lines[-1] != ["END"]:
+            lines.append(self.stream.readline().split())
+            assert lines[-1], "the result was cut short"
+        return lines
+
+
+def check_percentiles(lines, percents, total, amount_at, counts_below):
+    expected = []
+    for percent in percents:
+        rank = max(math.ceil(Fraction(percent) * total / 100), 1)
+        amount = amount_at(rank)
+        words = ["PERCENTILE", percent, "amount", amount, "rank", rank]
+        words += ["below", *counts_below(amount), "through", *counts_below(amount + 1)]
+        expected.append([str(word) for word in words])
+    assert [line for line in lines if line[0] == "PERCENTILE"] == expected
+
+
+def million_claims(children):
+    rng = random.Random(1)
+    claims = [
+        sorted(int(rng.lognormvariate(11 + i / 4, 1.5)) for _ in range(size))
+        for i, size in enumerate([700_000, 240_000, 55_000, 5_000])
+    ]
+    for region, own in zip(REGIONS, claims):
+        command = [sys.executable, DEMO_REGION, f"127.0.0.1:{PORT}", region, "million"]
+        child = subprocess.Popen(command, stdin=subprocess.PIPE, env={"TOKEN": token(region)})
+        children.append(child)
+        child.stdin.write(" ".join(map(str, own)).encode())
+        child.stdin.close()
+
+    everything = sorted(sum(claims, []))
+    percents = [str(percent) for percent in range(101)] + ["99.5", "99.99"]
+    lines = Client("analyst").find(["median", *percents])
+    assert Fraction(dict(line[:2] for line in lines[:-1])["MEDIAN"]) == statistics.median(everything)
+    check_percentiles(
+        lines,
+        percents,
+        len(everything),
+        lambda rank: everything[rank - 1],
+        lambda amount: [bisect.bisect_left(own, amount) for own in claims],
+    )
+
+
+def spread_below(region, amount):
+    """Region i has a claim at 1,000 n + i for every n below a trillion, which fills the range."""
+    return (amount - region + 999) // 1000
+
+
+def answer_for_spread(region, client):
+    """Returns the refusal that stops it."""
+    while True:
+        reply = client.request("NEXT")
+        if reply[:1] == ["BELOW"]:
+            counts = [spread_below(region, int(word)) for word in reply[2:]]
+            reply = client.request("ANSWER", "spread", *counts)
+        if reply not in (["OK"], ["IDLE"]):
+            return reply
+
+
+def find_in_spread(hundredths):
+    percents = [f"{number / 100:g}" for number in hundredths]
+    check_percentiles(
+        Client("analyst").find(percents),
+        percents,
+        4 * 10**12,
+        lambda rank: (rank - 1) // 4 * 1000 + (rank - 1) % 4,
+        lambda amount: [spread_below(region, amount) for region in range(4)],
+    )
+
+
+def largest_sizes(pool):
+    """Four trillion claims, and as many percentiles at once as the server allows."""
+    for i, region in enumerate(REGIONS):
+        client = Client(region)
+        assert client.request("SNAPSHOT", "spread", 10**12) == ["OK"]
+        pool.submit(answer_for_spread, i, client)
+
+    list(pool.map(find_in_spread, [range(first, 10_001, 50) for first in range(10, 51, 10)]))
+
+
+def main():
+    settings = {
+        "REGION_TOKENS": ",".join(f"{region}:{token(region)}" for region in REGIONS),
+        "ANALYST_TOKENS": f"ann:{token('analyst')}",
+    }
+    command = [os.environ["PROGRAM"], "--listen", f"127.0.0.1:{PORT}"]
+    server = subprocess.Popen(command, env=os.environ | settings, stdout=subprocess.PIPE)
+    children = []
+    with ThreadPoolExecutor(9) as pool:
+        try:
+            assert server.stdout.readline().startswith(b"listening on")
+            started = time.monotonic()
+            million_claims(children)
+            for child in children:
+                child.kill()
+            largest_sizes(pool)
+            print(f"done in {time.monotonic() - started:.1f} s")
+            server.terminate()
+            assert server.wait(10) == 0
+        finally:
+            for process in [server, *children]:
+                process.kill()
+                process.wait()
+
+
+if __name__ == "__main__":
+    main()
