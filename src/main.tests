@@ -296,6 +296,19 @@ test "a caller without its own token is sent away" {
   })
 }
 
+test "a caller has a minute to sign in, and then may be silent for ten" {
+  with_server(() => {
+    expect receive("stranger") == ""
+    sign_in("de", "german")
+    wait(61s)
+    expect write_bytes("stranger", "", 1s).is_closed()
+    wait(8m)
+    expect send("de", "SNAPSHOT monday 5") == "OK"
+    wait(11m)
+    expect write_bytes("de", "", 1s).is_closed()
+  })
+}
+
 test "each role has its own commands" {
   with_server(() => {
     sign_in("ann", "analyst")

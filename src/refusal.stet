@@ -8,4 +8,4 @@ pub type Refusal =
   | stale          // That snapshot isn't the region's current one, or none has been fixed.
   | empty          // No region has any claims, so there's no percentile.
   | unasked        // No question is open on this connection.
-  | busy           // Too many percentiles are being looked for at the moment.
+  | busy           // Too many percentiles are being looked for, or memory is short.

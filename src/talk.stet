@@ -1,6 +1,7 @@
 // Handles one connection: it signs the caller in, and then sends one reply for each line.
 import net
 import shared_state
+import server/config
 import server/listener
 import ./callers { Caller, Callers }
 import ./figures { Target }
@@ -16,7 +17,6 @@ const question_wait = 30s
 const result_wait = 60s
 
 pub const options: listener.Options = listener.Options {
-  idle_timeout: 10m,  // A region may be slow to count.
   request_read_timeout: 30s,
   shutdown_timeout: 4s,
   files_per_connection: 0,
@@ -30,6 +30,7 @@ type Session { snapshot: SnapshotName? = none, asked: List<Amount> = [] }
 pub fn handle_connection(edit connection: listener.Connection, known: Callers) {
   caller = sign_in(edit connection, known) else return connection.send("ERR denied\n")
   connection.send("OK\n")
+  connection.idle_timeout = 10m  // A region may be slow to count.
   var session = Session {}
   loop {
     connection.mark_idle()  // A shutdown doesn't wait for a connection that is between requests.
@@ -100,6 +101,7 @@ fn Session.take_answer(edit self, region: Region, name: SnapshotName, counts: [C
   if @snapshot != name { fail Refusal.stale }
   if @asked.is_empty() { fail Refusal.unasked }
   if counts.size != @asked.size { fail Refusal.bad }
+  if not config.has_memory_for_growth() { fail Refusal.busy }
   answers = List.filled_by(counts.size, i => Mark { amount: @asked[i], below: counts[i] })
   survey.change(state => state.answer(region, name, answers))
   @asked.clear()

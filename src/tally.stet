@@ -2,7 +2,8 @@
 import ./refusal { Refusal }
 import ./terms { Amount, Count, SnapshotName, amount_limit }
 
-pub const max_marks = 250_000
+// Asking for every percentile, to a hundredth, takes under 400,000 however the claims are spread.
+pub const max_marks = 500_000
 
 // One answer: `below` of the claims are for less than `amount`.
 pub data Mark { amount: Amount, below: Count }
