@@ -46,6 +46,11 @@ pub spec fn Tally.is_true_of(self, claims: [Amount]) -> Bool {
 pub fn Tally.new(snapshot: SnapshotName, claim_count: Count) -> Tally {
   claim result.snapshot == snapshot and result.claim_count == claim_count
   claim result.marks.size == 2
+  claim every claims: List<Amount> {
+    if claims.size == claim_count and claims.all(it => it < amount_limit) {
+      result.is_true_of(claims)
+    }
+  }
 
   marks: List<Mark> = [
     Mark { amount: 0, below: 0 },
@@ -140,6 +145,18 @@ pub proof fn truth_is_never_refused(tally: Tally, claims: [Amount], answers: [Ma
   require every answer in answers { answer.below == count_below(claims, answer.amount) }
 
   claim not tally.is_contradicted_by(answers)
+}
+
+pub proof fn truthful_answers_keep_it_true(
+  earlier: Tally,
+  later: Tally,
+  claims: [Amount],
+  answers: [Mark],
+) {
+  require earlier.is_true_of(claims), later.adds_to(earlier, answers)
+  require every answer in answers { answer.below == count_below(claims, answer.amount) }
+
+  claim later.is_true_of(claims)
 }
 
 // A count that's worked out from truthful answers is the one that the region would have given.
