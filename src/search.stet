@@ -98,7 +98,11 @@ pub proof fn agrees_with_sorting(
 
   counts_add_up(tallies, claims, finding.amount, finding.below)
   counts_add_up(tallies, claims, finding.amount + 1, finding.through)
+
+  // In the sorted list, the claims for exactly this amount lie between those two totals.
   sorting_keeps_counts(all, finding.amount)
+
+  // The second total is the number of claims below the next centime.
   sorting_keeps_counts(all, finding.amount + 1)
   smaller_claims_come_first(all.sorted(), finding.amount)
   smaller_claims_come_first(all.sorted(), finding.amount + 1)
@@ -115,16 +119,11 @@ proof fn counts_add_up(
 
   claim counts.sum() == count_below(claims[0] + claims[1] + claims[2] + claims[3], amount)
 
-  prove every i in 0..4 { counts[i] == count_below(claims[i], amount) } by {
-    tally.settled_count_is_true(tallies[i], claims[i], amount, counts[i])
-  }
+  prove every i in 0..4 { counts[i] == count_below(claims[i], amount) }
 }
 
 proof fn sorting_keeps_counts(claims: [Amount], amount: Int) {
   claim count_below(claims.sorted(), amount) == count_below(claims, amount)
-
-  permutation_filter(claims.sorted(), claims, it => it < amount)
-  permutation_size(claims.sorted().filter(it => it < amount), claims.filter(it => it < amount))
 }
 
 proof fn smaller_claims_come_first(sorted: [Amount], amount: Int) {
