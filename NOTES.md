@@ -14,3 +14,13 @@
 5. I never get a result that mixes answers from two snapshots of one region.
 6. A region is asked only for counts, and never for one that its earlier answers already settle.
 7. Only a region can speak for itself, and only an analyst can ask for results.
+
+## Other rules
+- The server doesn't start unless REGION_TOKENS names exactly the four regions, and shares no token with ANALYST_TOKENS.
+- A region with no claims still has to fix a snapshot, of size 0. No region is asked anything until all four have one.
+- A region's latest SNAPSHOT wins, whichever connection sent it. A FIND that's under way carries on with the new snapshot, and the other regions' counts are kept.
+- A region that goes back to one of its last ten replaced snapshots is held to that one's size and counts. An older name starts afresh.
+- A count that was accepted can't be taken back. A region that finds a mistake fixes a snapshot under a new name.
+- Any SNAPSHOT that's well formed closes its connection's open question. After one that's refused as a contradiction, the connection has no snapshot.
+- A FIND gives all of its targets or none, in the order that they were asked for. If the analyst hangs up, it may go on for the rest of its 60 seconds.
+- A connection is closed after a minute of silence before HELLO, or ten minutes after it. A shutdown ends a waiting NEXT or FIND with no reply.

@@ -1,3 +1,84 @@
 # Median Across Four Regions
 
-A TCP server that finds exact percentiles of the claims that four regions hold, by asking them counting questions. SPEC.md has the brief.
+A TCP server that finds the exact median, and any percentiles, of the claims that an insurer's four language regions hold. The claim lists stay in the regions. Each region calls in, fixes a snapshot, and answers rounds of questions of one kind: how many of your claims are below these amounts? An analyst gets the amounts, and the counts that prove them.
+
+All the percentiles that are wanted share their rounds, and a count that's known isn't asked for again. A claim of a few thousand francs takes about 24 rounds, and none takes more than 54.
+
+## Try it
+In bash, with Python for the sample regions:
+
+    stet build
+    export REGION_TOKENS=german:german-example-token,french:french-example-token,italian:italian-example-token,romansh:romansh-example-token
+    export ANALYST_TOKENS=ann:analyst-example-token
+    tmp/main --listen 127.0.0.1:7400 & server=$!
+    sleep 1
+
+    region() { echo "$2" | TOKEN=$1-example-token demo/region.py 127.0.0.1:7400 "$1" 2026-q4; }
+    region german "12000 250000 48050 990000" &
+    region french "31000 75025" &
+    region italian "18000 1500000 64000" &
+    region romansh "52500" &
+
+    exec 3<> /dev/tcp/127.0.0.1/7400
+    printf 'HELLO analyst analyst-example-token\nFIND median 90\n' >&3
+    sed /^END/q <&3
+    kill $server
+
+The analyst gets:
+
+    OK
+    CLAIMS 10
+    SNAPSHOT german 2026-q4 4
+    SNAPSHOT french 2026-q4 2
+    SNAPSHOT italian 2026-q4 3
+    SNAPSHOT romansh 2026-q4 1
+    MEDIAN 58250
+    MIDDLE lower amount 52500 rank 5 below 2 1 1 0 through 2 1 1 1
+    MIDDLE upper amount 64000 rank 6 below 2 1 1 1 through 2 1 2 1
+    PERCENTILE 90 amount 990000 rank 9 below 3 2 2 1 through 4 2 2 1
+    END
+
+`below` has each region's number of claims for less than the amount, and `through` its number for that amount or less. So 3 + 2 + 2 + 1 = 8 claims are under 990000 centimes and 9 are at most that, which makes it the ninth.
+
+For real use, make each token from 16 random bytes. The protocol isn't encrypted, so run it over a private network or a tunnel.
+
+## The protocol
+A request is one line of words, and gets one reply. Amounts are whole centimes, from 0 to just under 10^15. A snapshot has up to 10^12 claims, and its name is 1 to 64 ASCII characters without spaces.
+
+| Who | Request | Reply |
+|-|-|-|
+| anyone, first | `HELLO role token`, where the role is `german`, `french`, `italian`, `romansh` or `analyst` | `OK` |
+| region | `SNAPSHOT name number-of-claims` | `OK`. The name stands for one fixed set of claims, so use a new one when they change |
+| region | `NEXT` | `BELOW name amount…`, or `IDLE` after 30 seconds with no question |
+| region | `ANSWER name count…`, with the number of claims strictly below each of those amounts | `OK` |
+| analyst | `FIND target…`, with up to 200 targets. Each is `median`, or a percentile from 0 to 100 with up to two decimals | the lines above, up to `END` |
+
+| Refusal | Meaning |
+|-|-|
+| `ERR contradiction` | The counts, or the snapshot's size, can't be true together with what that snapshot said before. None of the line's counts is kept, and a question stays open |
+| `ERR stale` | That isn't the region's current snapshot, or this connection hasn't fixed it |
+| `ERR unasked` | No question is open on this connection |
+| `ERR missing region…` | After 60 seconds, these regions still have no snapshot or owe a count. The same FIND carries on from where it got to |
+| `ERR empty` | No region has any claims |
+| `ERR full` | The snapshot has given 500,000 counts. Fix it again under a new name |
+| `ERR busy` | Analysts would be waiting for over 1,000 targets, or the server is short of memory or connections. Try again later |
+| `ERR bad` | An argument is missing, malformed or out of range |
+| `ERR denied` | The role doesn't have that command. After a bad HELLO, the connection is closed |
+| `ERR unknown`, `ERR too_long` | It isn't a command, or it's over 32 KB. The connection is closed |
+
+## What's proved
+These hold for all inputs to the functions in src/tally.stet (one snapshot's counts), src/search.stet (one rank), src/figures.stet (percentiles and the median) and src/survey.stet (the four regions together).
+- If the regions' answers are truthful, each percentile and each of the two middle claims is the one that sorting all the claims together would give.
+- The counts in a result are ones that the regions gave, or that follow from those, and they leave no other amount for that rank.
+- An answer that contradicts its snapshot's earlier counts is refused and changes nothing. A region that has always told the truth is never said to contradict itself.
+- A result draws on all four regions, and only on each one's current snapshot. An answer is only ever added to the snapshot that it names.
+- The questions that are chosen for a region never include a count that its earlier answers settle.
+
+## What's only tested
+- That the rounds come to an end with a result, and how many they take.
+- Reading and writing the lines, which includes pairing each count with its amount and taking the mean of the two middle claims.
+- Signing in, each role's commands, the limits and timeouts, and callers that act at the same time.
+- That a region's last ten replaced snapshots are remembered.
+- The built server, against Python's sort of a million claims, and with 1,000 percentiles at once of four trillion (test/run.py).
+
+Nothing can catch a region whose lies agree with each other. And counts do tell something about claims: an analyst who asks for enough percentiles of a small set can work out every amount, and its region.
