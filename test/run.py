@@ -119,6 +119,15 @@ def largest_sizes(pool):
     list(pool.map(find_in_spread, [range(first, 10_001, 50) for first in range(10, 51, 10)]))
 
 
+def half_closed_analyst():
+    """It has to wait for new rounds after it stops sending, as a client fed by a pipe does."""
+    with socket.create_connection(("127.0.0.1", PORT), timeout=90) as analyst:
+        analyst.sendall(f"HELLO analyst {token('analyst')}\nFIND 12.34\n".encode())
+        analyst.shutdown(socket.SHUT_WR)
+        reply = analyst.makefile().read()
+    assert "PERCENTILE 12.34 amount 123399999999003 " in reply and reply.endswith("END\n"), reply
+
+
 def main():
     settings = {
         "REGION_TOKENS": ",".join(f"{region}:{token(region)}" for region in REGIONS),
@@ -135,6 +144,7 @@ def main():
             for child in children:
                 child.kill()
             largest_sizes(pool)
+            half_closed_analyst()
             print(f"done in {time.monotonic() - started:.1f} s")
             server.terminate()
             assert server.wait(10) == 0
