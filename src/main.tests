@@ -21,9 +21,9 @@ fn with_server(scenario: fn()) {
   scenarios.run(main, settings: settings.map(it => it[..]), scenario)
 }
 
-// Sends a line on the named connection, which stays open, and returns what arrives within a second.
-fn send(connection: Str, line: Str) -> Text {
-  write_bytes(connection, "{line}\n", 1s).bytes().utf8_lossy().trim_end()
+// Sends a line on the named connection, which stays open, and returns what arrives in time.
+fn send(connection: Str, line: Str, timeout: Duration = 1s) -> Text {
+  write_bytes(connection, "{line}\n", timeout).bytes().utf8_lossy().trim_end()
 }
 
 fn sign_in(connection: Str, role: Str) {
@@ -59,7 +59,7 @@ fn answer_to(question: Str, claims: [Int]) -> Text {
 fn answer_all(connection: Str, claims: [Int]) -> List<Text> {
   var questions = List<Text>()
   loop {
-    question = write_bytes(connection, "NEXT\n", 31s).bytes().utf8_lossy().trim_end()
+    question = send(connection, "NEXT", 31s)
     if question == "IDLE" { return questions }
     expect send(connection, answer_to(question, claims)) == "OK"
     questions.push(question)
@@ -68,6 +68,27 @@ fn answer_all(connection: Str, claims: [Int]) -> List<Text> {
 
 fn all_answer(claims: [List<Int>]) -> List<List<Text>> {
   tasks.map_index(claims.size, i => answer_all(region_names[i], claims[i]))
+}
+
+// The reply to a FIND of whole percentiles, worked out from all the claims with none of the
+// server's code.
+fn report_by_sorting(snapshots: [Str], claims: [List<Int>], percents: [Int]) -> Text {
+  sorted = claims.flat_map(own => own).sorted()
+  var text = "CLAIMS {sorted.size}\n"
+  for i, own in claims {
+    text.add("SNAPSHOT {region_names[i]} {snapshots[i]} {own.size}\n")
+  }
+
+  for percent in percents {
+    var rank = 1
+    while rank * 100 < percent * sorted.size { rank += 1 }
+    amount = sorted[rank - 1]
+    below = claims.map(own => "{own.count(it => it < amount)}").join(" ")
+    through = claims.map(own => "{own.count(it => it <= amount)}").join(" ")
+    text.add("PERCENTILE {percent} amount {amount} rank {rank} below {below} through {through}\n")
+  }
+
+  text + "END"
 }
 
 test "an analyst gets the amounts, and the counts that prove them" {
@@ -212,39 +233,44 @@ test "a snapshot that's replaced during a search has no part in the result" {
 // `simulate` runs this many times, with the server's tasks in different orders.
 test "analysts who ask at once, while a snapshot is replaced, each get one snapshot's result" {
   with_server(() => {
-    call_in([[1, 2], [3], [4], [5]])
+    claims: List<List<Int>> = [[1, 2], [3], [4], [5]]
+    call_in(claims)
+    delay = 200ms * each(0..15)  // from before the first round until after the last
     sign_in("bob", "analyst")
     sign_in("newer", "romansh")
-    (replies, _, _, _) = simulate(
+    (replies, _, _) = simulate(
       only: [],
       () => tasks.all(
-        () => tasks.map(
-          ["ann", "bob"],
-          name => write_bytes(name, "FIND 100\n", 1m).bytes().utf8_lossy(),
+        () => tasks.map(["ann", "bob"], name => send(name, "FIND 100", 1m)),
+        () => tasks.map_index(
+          4,
+          i => answer_while_asked(region_names[i], claims[i], is_replaced: i == 3),
         ),
-        () => all_answer([[1, 2], [3], [4]]),
-        () => answer_until_stale("romansh", [5]),
         () => {
-          wait(200ms * Sim.below(15))
+          wait(delay)
           expect send("newer", "SNAPSHOT tuesday 1") == "OK"
-          answer_all("newer", [9])
+          answer_while_asked("newer", [9], is_replaced: false)
         },
       ),
     )
 
     for reply in replies {
-      amount = if reply.contains("romansh monday") { 5 } else { 9 }
-      expect reply.contains("PERCENTILE 100 amount {amount} rank 5 ")
+      (name, own) = if reply.contains("romansh monday") { ("monday", 5) } else { ("tuesday", 9) }
+      snapshots = ["monday", "monday", "monday", name]
+      expect reply == report_by_sorting(snapshots, [[1, 2], [3], [4], [own]], [100])
     }
   })
 }
 
-fn answer_until_stale(connection: Str, claims: [Int]) {
+// Answers truthfully until it's told that its snapshot was replaced, if that's to happen, or else
+// until two seconds pass with no question.
+fn answer_while_asked(connection: Str, claims: [Int], is_replaced: Bool) {
   loop {
-    question = write_bytes(connection, "NEXT\n", 31s).bytes().utf8_lossy().trim_end()
-    if question == "ERR stale" { return }
+    question = send(connection, "NEXT", if is_replaced { 31s } else { 2s })
+    if question == "" and not is_replaced { return }
+    if is_replaced and question == "ERR stale" { return }
     reply = send(connection, answer_to(question, claims))
-    if reply == "ERR stale" { return }
+    if is_replaced and reply == "ERR stale" { return }
     expect reply == "OK"
   }
 }
