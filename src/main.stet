@@ -17,17 +17,20 @@ data Options is cli.Cli {
 
 // The exit code is 2 for a bad setting, and 1 for any other failure.
 fn main() {
+  with Shared = survey.new() { serve() }
+}
+
+// This is apart from main so that a test can start from a survey that would take long to reach.
+fn serve() {
   Options { listen: address } = cli.read<Options>("median")
   known = callers.from_env()
-  with Shared = survey.new() {
-    has_listened = listener.serve(
-      address.host,
-      address.port,
-      talk.options,
-      port => Console.line("listening on {address.line_with_port(port)}"),
-      connection => talk.handle_connection(edit connection, known),
-      talk.send_goodbye,
-    )
-    if not has_listened { tasks.quit(1) }
-  }
+  has_listened = listener.serve(
+    address.host,
+    address.port,
+    talk.options,
+    port => Console.line("listening on {address.line_with_port(port)}"),
+    connection => talk.handle_connection(edit connection, known),
+    talk.send_goodbye,
+  )
+  if not has_listened { tasks.quit(1) }
 }

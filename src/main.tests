@@ -1,7 +1,8 @@
 // These tests run the real main on a simulated network and clock.
 import sim
 import tasks
-import server/scenarios { checkpoint, send_sigterm, start, wait, write_bytes }
+import server/scenarios { checkpoint, close, send_sigterm, start, wait, write_bytes }
+import ./tally { Mark, max_marks }
 
 with scenarios
 
@@ -11,14 +12,17 @@ fn region_tokens(names: [Str]) -> Text {
   "REGION_TOKENS={names.map(name => "{name}:{token(name)}").join(",")}"
 }
 
-fn with_server(scenario: fn()) {
-  settings: List<Text> = [
+fn settings() -> List<Text> {
+  [
     "--listen",
     "127.0.0.1:8090",
     region_tokens(["german", "french", "italian", "romansh"]),
     "ANALYST_TOKENS=ann:{token("analyst")}",
   ]
-  scenarios.run(main, settings: settings.map(it => it[..]), scenario)
+}
+
+fn with_server(scenario: fn()) {
+  scenarios.run(main, settings: settings().map(it => it[..]), scenario)
 }
 
 // Sends a line on the named connection, which stays open, and returns what arrives in time.
@@ -135,6 +139,126 @@ test "a contradiction is refused, and the question stays open" {
     expect send("german", "ANSWER sunday 1") == "ERR stale"
     expect send("german", "ANSWER monday 1") == "OK"
     expect send("german", "ANSWER monday 1") == "ERR unasked"
+  })
+}
+
+test "an ANSWER is to the latest question, when a second NEXT has changed it" {
+  with_server(() => {
+    claims: List<List<Int>> = [[5, 2_000, 30_000_000], [], [], []]
+    call_in(claims)
+    expect send("ann", "FIND 100") == ""
+    expect send("german", "NEXT") == "BELOW monday 10000000"
+
+    // Another connection answers that, so the question changes but has as many amounts.
+    sign_in("twin", "german")
+    expect send("twin", "SNAPSHOT monday 3") == "OK"
+    expect send("twin", answer_to(send("twin", "NEXT"), claims[0])) == "OK"
+    expect send("german", "NEXT") == "BELOW monday 100000000000"
+    expect send("german", "ANSWER monday 3") == "OK"
+
+    // Another analyst asks, so the question gains an amount at the front.
+    expect send("german", "NEXT") == "BELOW monday 1000000000"
+    sign_in("bob", "analyst")
+    expect send("bob", "FIND 0") == ""
+    expect send("german", "NEXT") == "BELOW monday 1000 1000000000"
+    expect send("german", "ANSWER monday 3") == "ERR bad"
+    expect send("german", "ANSWER monday 3 1") == "ERR contradiction"
+    expect send("german", "ANSWER monday 1 3") == "OK"
+
+    _ = answer_all("german", claims[0])
+    expect receive("ann") == report_by_sorting(["monday"; 4], claims, [100])
+    expect receive("bob") == report_by_sorting(["monday"; 4], claims, [0])
+  })
+}
+
+test "an IDLE or a SNAPSHOT closes the question that was open" {
+  with_server(() => {
+    call_in([[5], [7], [], []])
+    expect send("ann", "FIND 50") == ""
+    expect send("german", "NEXT") == "BELOW monday 10000000"
+    (line, reply, refusal) = each(
+      ("NEXT", "IDLE", "ERR unasked"),
+      ("SNAPSHOT monday 1", "OK", "ERR unasked"),
+      ("SNAPSHOT monday 2", "ERR contradiction", "ERR stale"),
+    )
+
+    wait(1m)  // The analyst's time runs out, so there's nothing more to ask.
+    expect send("german", line, 31s) == reply
+    expect send("german", "ANSWER monday 1") == refusal
+  })
+}
+
+test "a line that's cut short by a hang-up or a silence is never taken as a count" {
+  with_server(() => {
+    claims: List<List<Int>> = [List.filled(123, 5) + [30_000_000], [], [], []]
+    call_in(claims)
+    expect send("ann", "FIND 100") == ""
+    expect send("german", "NEXT") == "BELOW monday 10000000"
+    start_of_line = each("ANSWER monday 12", "ANSWER monday 12\r")
+    expect write_bytes("german", start_of_line, 1s).bytes() == ""
+    if each(true, false) {
+      close("german")
+    } else {
+      ending = write_bytes("german", "", 40s)
+      expect ending.bytes() == "" and ending.is_closed()
+    }
+
+    // The count is still owed, and the true one doesn't contradict anything.
+    sign_in("again", "german")
+    expect send("again", "SNAPSHOT monday 124") == "OK"
+    expect send("again", "NEXT") == "BELOW monday 10000000"
+    expect send("again", "ANSWER monday 123") == "OK"
+    _ = answer_all("again", claims[0])
+    expect receive("ann") == report_by_sorting(["monday"; 4], claims, [100])
+  })
+}
+
+test "a count that arrives in two pieces is taken whole" {
+  with_server(() => {
+    claims: List<List<Int>> = [List.filled(123, 5) + [30_000_000], [], [], []]
+    call_in(claims)
+    expect send("ann", "FIND 50") == ""
+    expect send("german", "NEXT") == "BELOW monday 10000000"
+    expect write_bytes("german", "ANSWER monday 12", 5s).bytes() == ""
+    expect send("german", "3") == "OK"
+    _ = answer_all("german", claims[0])
+    expect receive("ann") == report_by_sorting(["monday"; 4], claims, [50])
+  })
+}
+
+// The server, once the German region's snapshot "monday" has room for just one more count. Its one
+// claim is above all the amounts that it has counted.
+fn nearly_full_server() -> u8 {
+  with Shared = survey.new() {
+    answers = List.filled_by(max_marks - 3, i => Mark { amount: i + 1, below: 0 })
+    {
+      survey.change(state => state.fix_snapshot(:german, "monday", 1))
+      survey.change(state => state.answer(:german, "monday", answers))
+      serve()
+    } catch _ {
+      return 1
+    }
+  }
+
+  0
+}
+
+test "a snapshot that has given too many counts is full, and one with a new name carries on" {
+  set_time_limit(120s)
+  scenarios.run(nearly_full_server, settings: settings().map(it => it[..]), () => {
+    claims: List<List<Int>> = [[600_000], [], [], []]
+    call_in(claims)
+    expect send("ann", "FIND 50") == ""
+    expect send("german", answer_to(send("german", "NEXT"), claims[0])) == "OK"
+    expect send("german", "NEXT") == "BELOW monday 1000000"
+    expect send("german", "ANSWER monday 1") == "ERR full"
+    expect send("german", "ANSWER monday 2") == "ERR contradiction"
+    expect send("german", "NEXT") == "BELOW monday 1000000"
+
+    expect send("german", "SNAPSHOT tuesday 1") == "OK"
+    _ = answer_all("german", claims[0])
+    snapshots = ["tuesday", "monday", "monday", "monday"]
+    expect receive("ann") == report_by_sorting(snapshots, claims, [50])
   })
 }
 

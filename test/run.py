@@ -128,6 +128,15 @@ def half_closed_analyst():
     assert "PERCENTILE 12.34 amount 123399999999003 " in reply and reply.endswith("END\n"), reply
 
 
+def unfinished_line():
+    """An ANSWER that the end of the input cuts short isn't a request, so it gets no reply."""
+    with socket.create_connection(("127.0.0.1", PORT), timeout=90) as region:
+        region.sendall(f"HELLO german {token('german')}\nANSWER spread 12".encode())
+        region.shutdown(socket.SHUT_WR)
+        reply = region.makefile().read()
+    assert reply == "OK\n", reply
+
+
 def main():
     settings = {
         "REGION_TOKENS": ",".join(f"{region}:{token(region)}" for region in REGIONS),
@@ -145,6 +154,7 @@ def main():
                 child.kill()
             largest_sizes(pool)
             half_closed_analyst()
+            unfinished_line()
             print(f"done in {time.monotonic() - started:.1f} s")
             server.terminate()
             assert server.wait(10) == 0
