@@ -44,9 +44,17 @@ pub spec fn Figure.answers(self, target: Target, tallies: [Frozen<Tally>]) -> Bo
 pub type Outcome = settled(Figure) | needs(List<Amount>)
 
 pub fn work_out(tallies: [Frozen<Tally>], total: Total, target: Target) -> Outcome {
-  proved require total == tallies.sum(tally => tally.claim_count)
+  proved require tallies.size <= 4 and total == tallies.sum(tally => tally.claim_count)
+  claim terminates
+  claim never panics
   claim if result is :settled(figure) { figure.answers(target, tallies) }
-  claim if result is :needs(amounts) { amounts.size > 0 }
+
+  // It only stops short for counts that some region has yet to give.
+  claim if result is :needs(amounts) {
+    1 <= amounts.size <= 2 and every amount in amounts {
+      any tally in tallies { tally.known_below(amount) is none }
+    }
+  }
 
   match target {
     :percentile(percent) => match locate(tallies, percentile_rank(percent, total)) {

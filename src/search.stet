@@ -30,8 +30,9 @@ pub spec fn Finding.is_proved_by(self, tallies: [Frozen<Tally>]) -> Bool {
 }
 
 pub fn locate(tallies: [Frozen<Tally>], rank: Int) -> Progress {
-  proved require 1 <= rank <= tallies.sum(tally => tally.claim_count)
+  proved require tallies.size <= 4 and 1 <= rank <= tallies.sum(tally => tally.claim_count)
   claim terminates
+  claim never panics
   claim if result is :found(finding) { finding.rank == rank and finding.is_proved_by(tallies) }
 
   // A search only stops short for a count that some region has yet to give.

@@ -24,6 +24,7 @@ pub type Survey {
   inquiry_count: Int = 0,
   pub readonly version: Int = 0,  // the number of changes so far
 }
+  claim every id, _ in @inquiries { Int(id) <= @inquiry_count }
 
 pub fn new() -> SharedState<Survey> { shared_state.new(Survey {}) }
 
@@ -121,17 +122,42 @@ spec fn Survey.are_current(self, all: [Frozen<Tally>]) -> Bool {
   all.size == 4 and every i, region in Region.all { @tallies.get(region) == all[i] }
 }
 
+// Whether the search for one of `targets` has stopped at `amount`, and this region has yet to count
+// it. No search begins until every region has a snapshot, and there are some claims.
+spec fn Survey.owes(self, region: Region, amount: Amount, targets: [Target]) -> Bool {
+  @all_tallies() is some(all)
+    and Total.of(all.sum(it => it.claim_count)) is some(total)
+    and (any target in targets {
+      work_out(all, total, target) is :needs(next) and next.has(amount)
+    })
+    and @tallies.get(region) is some(own)
+    and own.known_below(amount) is none
+}
+
+spec fn Survey.waits_for(self, region: Region, targets: [Target]) -> Bool {
+  not @tallies.has(region) or any amount: Amount { @owes(region, amount, targets) }
+}
+
 // `sources` has a tally for each of `Region.all`, and `figures` has a figure for each target.
 pub data Report { sources: List<Frozen<Tally>>, figures: List<Figure> }
 
 // Returns none until every region has said enough to settle all of the targets.
 pub fn Survey.report(self, targets: [Target]) -> Report? {
+  claim terminates
+  claim never panics
+
   // A report draws on the current snapshot of each region, and on nothing else.
   claim if succeeds and result is some(report) {
     @are_current(report.sources)
       and report.figures.size == targets.size
       and every i, target in targets { report.figures[i].answers(target, report.sources) }
   }
+
+  // There's no result exactly when some region is being waited for.
+  claim (succeeds and result is none) == any region in Region.all { @waits_for(region, targets) }
+
+  // It's only refused if all four snapshots are empty.
+  claim fails == every region in Region.all { @tallies.get(region)?.claim_count == 0 }
 
   sources = try @all_tallies()
   total = Total.of(sources.sum(it => it.claim_count)) else fail Refusal.empty
@@ -146,30 +172,59 @@ pub fn Survey.report(self, targets: [Target]) -> Report? {
 
 // Returns the amounts that these targets need counted next, and that this region has yet to count.
 fn Survey.owed_by(self, region: Region, targets: [Target]) -> List<Amount> {
-  claim every amount in result {
-    @tallies.get(region) is some(own) and own.known_below(amount) is none
-  }
+  claim every amount: Amount { result.has(amount) == @owes(region, amount, targets) }
 
   all = @all_tallies() else return []
   total = Total.of(all.sum(it => it.claim_count)) else return []
   var amounts = List<Amount>()
-  for target in targets {
+  for done, target in targets {
+    invariant every amount: Amount {
+      amounts.has(amount) == any earlier in targets[..done] {
+        work_out(all, total, earlier) is :needs(next) and next.has(amount)
+      }
+    }
+
     if work_out(all, total, target) is :needs(next) { amounts.extend(next) }
   }
 
+  spec needed = amounts
   amounts.sort()
   amounts.dedup()
+  prove every amount in needed { amounts.has(amount) }
+  prove every amount in amounts { needed.has(amount) }
+  prove @tallies.get(region) == all[Int(region)]
   amounts.filter(amount => all[Int(region)].known_below(amount) is none)
 }
 
 // Returns the regions that these targets are waiting for.
 pub fn Survey.missing(self, targets: [Target]) -> List<Region> {
-  Region.all.filter(region => not @tallies.has(region) or not @owed_by(region, targets).is_empty())
+  claim terminates
+  claim never panics
+  claim every region in Region.all { result.has(region) == @waits_for(region, targets) }
+
+  Region.all.filter(region => @is_missing(region, targets))
+}
+
+fn Survey.is_missing(self, region: Region, targets: [Target]) -> Bool {
+  claim result == @waits_for(region, targets)
+
+  if not @tallies.has(region) { return true }
+  owed = @owed_by(region, targets)
+  prove if owed.size > 0 { @owes(region, owed[0], targets) }
+
+  not owed.is_empty()
 }
 
 // ## Rounds
 
 pub fn Survey.open_inquiry(edit self, targets: [Target]) -> InquiryId {
+  // One analyst's inquiry never takes the place of another's.
+  claim if succeeds {
+    not (old @inquiries).has(result) and @inquiries.get(result) == targets
+  }
+
+  claim every id, wanted in old @inquiries { @inquiries.get(id) == wanted }
+
   if @open_targets().size + targets.size > max_open_targets { fail Refusal.busy }
   @inquiry_count += 1
   id = InquiryId(@inquiry_count)
@@ -177,12 +232,28 @@ pub fn Survey.open_inquiry(edit self, targets: [Target]) -> InquiryId {
   id
 }
 
-pub fn Survey.close_inquiry(edit self, id: InquiryId) { @inquiries.swap_remove(id) }
+pub fn Survey.close_inquiry(edit self, id: InquiryId) {
+  claim not @inquiries.has(id)
+  claim every other: InquiryId {
+    other == id or @inquiries.get(other) == (old @inquiries).get(other)
+  }
 
-fn Survey.open_targets(self) -> List<Target> { @inquiries.values().flat_map(targets => targets) }
+  @inquiries.swap_remove(id)
+}
+
+fn Survey.open_targets(self) -> List<Target> {
+  claim every target: Target {
+    result.has(target) == any _, targets in @inquiries { targets.has(target) }
+  }
+
+  @inquiries.values().flat_map(targets => targets)
+}
 
 // Returns the amounts to ask this snapshot about, for all the analysts at once.
 pub fn Survey.questions(self, region: Region, snapshot: SnapshotName) -> List<Amount> {
+  claim terminates
+  claim never panics
+
   // A region is never asked for a count that its earlier answers settle.
   claim if succeeds {
     @tallies.get(region) is some(own)
@@ -190,6 +261,29 @@ pub fn Survey.questions(self, region: Region, snapshot: SnapshotName) -> List<Am
       and every amount in result { own.known_below(amount) is none }
   }
 
+  // It's asked for every count that it owes an open inquiry, and for no other.
+  claim fails == (@tallies.get(region)?.snapshot != snapshot)
+  claim if succeeds {
+    every amount: Amount {
+      result.has(amount) == any _, targets in @inquiries { @owes(region, amount, targets) }
+    }
+  }
+
   if @tallies.get(region)?.snapshot != snapshot { fail Refusal.stale }
   @owed_by(region, @open_targets())
+}
+
+// The harm that must never happen: an analyst waits, and nobody has anything to do. While an open
+// inquiry has no result, some region is named as missing, and each that's named has no snapshot or
+// has a question. Once it has a result, none is named.
+pub proof fn search_never_stalls(state: Survey, id: InquiryId, targets: List<Target>) {
+  require state.inquiries.get(id) == targets
+
+  claim if state.report(targets) returns report {
+    (report is none) == (state.missing(targets).size > 0)
+  }
+
+  claim every region in state.missing(targets) {
+    if state.tallies.get(region) is some(own) { state.questions(region, own.snapshot).size > 0 }
+  }
 }
