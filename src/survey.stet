@@ -26,6 +26,32 @@ pub type Survey {
 }
   claim every id, _ in @inquiries { Int(id) <= @inquiry_count }
 
+  // A name leads to one tally of a region's, and not to an older copy of it.
+  claim every region, earlier in @replaced {
+    every j in 0..earlier.size {
+      earlier[j].snapshot != @tallies.get(region)?.snapshot
+        and every i in 0..j { earlier[i].snapshot != earlier[j].snapshot }
+    }
+  }
+
+  // Only a region's snapshots and answers change what's known of its claims.
+  claim every method except [fix_snapshot, answer] {
+    identical(@tallies, old @tallies) and identical(@replaced, old @replaced)
+  }
+
+spec fn Survey.replaced_of(self, region: Region) -> [Frozen<Tally>] {
+  if @replaced.get(region) is some(earlier) { earlier } else { [] }
+}
+
+// All that's remembered of one region, from the oldest snapshot to the current one.
+spec fn Survey.snapshots_of(self, region: Region) -> [Frozen<Tally>] {
+  if @tallies.get(region) is some(current) {
+    @replaced_of(region) + [current]
+  } else {
+    @replaced_of(region)
+  }
+}
+
 pub fn new() -> SharedState<Survey> { shared_state.new(Survey {}) }
 
 pub const changed = tasks.Notify.new()
@@ -43,6 +69,8 @@ pub fn change<T: Owned, E>(apply: pure fn(edit Survey) -> T fails E) -> T fails 
 
 // The region's tallies that are still kept, ending with its current one.
 fn Survey.history(self, region: Region) -> List<Frozen<Tally>> {
+  claim result == @snapshots_of(region)
+
   earlier: List<Frozen<Tally>> = @replaced.get(region) else []
   if @tallies.get(region) is some(current) { earlier + [current] } else { earlier }
 }
@@ -50,21 +78,31 @@ fn Survey.history(self, region: Region) -> List<Frozen<Tally>> {
 // Makes this the region's current snapshot. If the region has fixed it before, as when it calls in
 // again or goes back to an earlier one, it's held to what it said then.
 pub fn Survey.fix_snapshot(edit self, region: Region, name: SnapshotName, size: Count) {
-  spec before = (old self).history(region).first_where(it => it.snapshot == name)
+  spec before = (old self).snapshots_of(region)
 
-  claim fails == (before is some(earlier) and earlier.claim_count != size)
+  claim fails == any earlier in before { earlier.snapshot == name and earlier.claim_count != size }
   claim if fails { identical(self, old self) }
 
-  // It has all of its own earlier answers, and none from another snapshot.
+  // It has all of its own earlier answers, and none from another snapshot or another region.
   claim if succeeds {
     @tallies.get(region) is some(now)
       and now.snapshot == name
       and now.claim_count == size
-      and if before is some(earlier) { now == earlier } else { now.marks.size == 2 }
+      and (every earlier in before { earlier.snapshot != name or now == earlier })
+      and (before.has(now) or now.marks.size == 2)
+  }
+
+  // The region's ten latest other snapshots are remembered as they were.
+  claim if succeeds {
+    @replaced_of(region) == before.filter(it => it.snapshot != name).last_items(10)
   }
 
   claim every other: Region {
     other == region or @tallies.get(other) == (old @tallies).get(other)
+  }
+
+  claim every other: Region {
+    other == region or @replaced_of(other) == (old self).replaced_of(other)
   }
 
   kept = @history(region)
@@ -97,6 +135,8 @@ pub fn Survey.answer(edit self, region: Region, snapshot: SnapshotName, answers:
   claim every other: Region {
     other == region or @tallies.get(other) == (old @tallies).get(other)
   }
+
+  claim identical(@replaced, old @replaced)
 
   current = @tallies.get(region) else fail Refusal.stale
   if current.snapshot != snapshot { fail Refusal.stale }

@@ -80,3 +80,17 @@ test "a region that goes back to one of its last ten snapshots is held to its co
   for day in 0..11 { state.fix_snapshot(:german, "day-{day}", 9) }
   state.fix_snapshot(:german, "monday", 4)
 }
+
+test "a region that goes back to a name gets its own counts, though another used the same name" {
+  var state = survey_of(sample)
+  state.answer(:german, "monday", [Mark { amount: 50, below: 1 }])
+  state.answer(:italian, "monday", [Mark { amount: 50, below: 2 }])
+  for region in [Region.german, :italian] { state.fix_snapshot(region, "tuesday", 0) }
+
+  state.fix_snapshot(:italian, "monday", 2)
+  state.fix_snapshot(:german, "monday", 3)
+  state.fix_snapshot(:french, "tuesday", 1)
+  expect state.tallies.get(:german)?.known_below(50) == 1
+  expect state.tallies.get(:italian)?.known_below(50) == 2
+  expect state.tallies.get(:french)?.known_below(50) is none
+}
