@@ -1,15 +1,20 @@
 // What an analyst can ask for, and which ranks among the sorted claims that stands for.
 import ./search { Finding, locate }
 import ./tally { Tally }
-import ./terms { Amount, max_claims }
+import ./terms { Amount, amount_limit, max_claims }
 
 pub type Hundredths = Decimal(2)
 pub type Percent = Hundredths where 0 <= it <= 100
 
 pub type Target = percentile(Percent) | median
 
+// A median may lie halfway between two whole centimes.
+pub type HalfCentimes = Int where 0 <= it <= 2 * amount_limit
+
 // With an odd number of claims, a median's two middle claims are the same one.
-pub type Figure = percentile(Percent, Finding) | median(lower: Finding, upper: Finding)
+pub type Figure =
+  | percentile(Percent, Finding)
+  | median(mean: HalfCentimes, lower: Finding, upper: Finding)
 
 // The number of claims in all four regions. With none, there's no percentile.
 pub type Total = Int where 1 <= it <= 4 * max_claims
@@ -33,7 +38,8 @@ pub spec fn Figure.answers(self, target: Target, tallies: [Frozen<Tally>]) -> Bo
     :percentile(percent, finding) => target == :percentile(percent)
       and is_percentile_rank(finding.rank, percent, total)
       and finding.is_proved_by(tallies)
-    :median(lower, upper) => target is :median
+    :median(mean, lower, upper) => target is :median
+      and mean == lower.amount + upper.amount
       and are_middle_ranks(lower.rank, upper.rank, total)
       and lower.is_proved_by(tallies)
       and upper.is_proved_by(tallies)
@@ -62,7 +68,7 @@ pub fn work_out(tallies: [Frozen<Tally>], total: Total, target: Target) -> Outco
       :needs(amount) => :needs([amount])
     }
     :median => match (locate(tallies, (total + 1) / 2), locate(tallies, total / 2 + 1)) {
-      (:found(lower), :found(upper)) => :settled(:median(lower, upper))
+      (:found(lower), :found(upper)) => :settled(:median(lower.amount + upper.amount, lower, upper))
       (:needs(first), :needs(second)) => :needs([first, second])
       (:needs(amount), _) | (_, :needs(amount)) => :needs([amount])
     }

@@ -20,10 +20,10 @@ fn figure_of(claims: [Int], target: Target) -> Figure {
 }
 
 test "a median has the two middle claims, or the middle one twice" {
-  expect figure_of([900, 5, 70_000, 20], :median) is :median(lower, upper)
-    and (lower.amount, upper.amount) == (20, 900)
-  expect figure_of([900, 5, 20], :median) is :median(first, second)
-    and (first.amount, second.amount) == (20, 20)
+  expect figure_of([900, 5, 70_000, 20], :median) is :median(mean, lower, upper)
+    and (mean, lower.amount, upper.amount) == (2 * 460, 20, 900)
+  expect figure_of([900, 5, 20], :median) is :median(middle, first, second)
+    and (middle, first.amount, second.amount) == (2 * 20, 20, 20)
 }
 
 test "a percentile is always one of the claims" {

@@ -1,5 +1,5 @@
 // Parses lines into requests, and writes reports. README.md describes the protocol.
-import ./figures { Figure, Hundredths, Percent, Target }
+import ./figures { Figure, HalfCentimes, Hundredths, Percent, Target }
 import ./refusal { Refusal }
 import ./search { Finding }
 import ./survey { Report }
@@ -60,19 +60,36 @@ pub fn report_text(report: Report) -> Text {
 }
 
 fn figure_lines(figure: Figure) -> List<Text> {
+  // Whoever reads the MEDIAN line gets exactly the median that was found.
+  claim if figure is :median(mean, _, _) {
+    result.size == 3
+      and result[0].starts_with("MEDIAN ")
+      and half_centimes_in(result[0].bytes[7..]) == mean
+  }
+
   match figure {
     :percentile(percent, finding) => [
       "PERCENTILE {percent.text().without_trailing_zeros()} {finding_text(finding)}",
     ]
-    :median(lower, upper) => {
-      both = lower.amount + upper.amount
-      [
-        "MEDIAN {both / 2}{if both % 2 == 1 { ".5" } else { "" }}",
-        "MIDDLE lower {finding_text(lower)}",
-        "MIDDLE upper {finding_text(upper)}",
-      ]
-    }
+    :median(mean, lower, upper) => [
+      "MEDIAN {centimes_text(mean)}",
+      "MIDDLE lower {finding_text(lower)}",
+      "MIDDLE upper {finding_text(upper)}",
+    ]
   }
+}
+
+// Reads a number of centimes, such as "101" or "101.5".
+spec fn half_centimes_in(word: [u8]) -> Int? {
+  if word.ends_with(".5") { return 2 * (try parsed_int(word[..word.size - 2])) + 1 }
+  2 * (try parsed_int(word))
+}
+
+fn centimes_text(halves: HalfCentimes) -> Text {
+  claim half_centimes_in(result.bytes) == halves
+
+  proof int_reads_back(halves / 2, 0)
+  if halves % 2 == 1 { "{halves / 2}.5" } else { "{halves / 2}" }
 }
 
 fn finding_text(finding: Finding) -> Text {
