@@ -1,5 +1,7 @@
 // The state that all connections share. A change runs on a draft, so one that's refused leaves the
 // state as it was.
+part truthful_run
+
 import shared_state { SharedState }
 import tasks
 import ./figures { Figure, Target, Total, work_out }

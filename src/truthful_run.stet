@@ -1,0 +1,194 @@
+// The main rule, from end to end: whatever truthful regions and analysts do, in whatever order, a
+// report has what sorting would give. The server doesn't call this code. It calls the survey's real
+// methods, so that the proof is about them.
+part of survey
+
+import ./figures { are_middle_ranks, is_percentile_rank }
+import ./search { Finding, agrees_with_sorting }
+import ./tally {
+  count_below, settled_count_is_true, truth_is_never_refused, truthful_answers_keep_it_true,
+}
+import ./terms { amount_limit, max_claims }
+
+pub type Claims = List<Amount>
+  where it.size <= max_claims and it.all(amount => amount < amount_limit)
+
+// The claims that each of a region's snapshots really has. One that isn't listed has none.
+pub type Books = Map<(Region, SnapshotName), Claims>
+
+// A region may answer for any amounts, asked or not, and for a snapshot that's no longer current.
+pub type Step =
+  | snapshot(Region, SnapshotName)
+  | answer(Region, SnapshotName, List<Amount>)
+  | open_inquiry(List<Target>)
+  | close_inquiry(InquiryId)
+
+pub fn report_after(books: Books, steps: [Step], targets: [Target]) -> Report? {
+  claim never fails :contradiction
+  claim if succeeds and result is some(report) { report.is_what_sorting_gives(books, targets) }
+
+  var state = Survey {}
+  for step in steps {
+    invariant state.is_true_of(books)
+
+    take_truthful_step(edit state, books, step) catch :stale | :full | :busy {}
+  }
+
+  report = try state.report(targets)
+  proof true_survey_agrees_with_sorting(state, books, targets, report)
+  report
+}
+
+// Whether each figure, and each count in it, is the one for the claims of the snapshots that the
+// report names.
+spec fn Report.is_what_sorting_gives(self, books: Books, targets: [Target]) -> Bool {
+  @sources.size == 4
+    and @figures.size == targets.size
+    and every i, target in targets { is_figure_of(@claims_by_region(books), target, @figures[i]) }
+}
+
+spec fn Report.claims_by_region(self, books: Books) -> [List<Amount>] {
+  if @sources.size != 4 { return [] }
+  [
+    claims_in(books, :german, @sources[0].snapshot),
+    claims_in(books, :french, @sources[1].snapshot),
+    claims_in(books, :italian, @sources[2].snapshot),
+    claims_in(books, :romansh, @sources[3].snapshot),
+  ]
+}
+
+spec fn is_figure_of(claims: [List<Amount>], target: Target, figure: Figure) -> Bool {
+  if claims.size != 4 { return false }
+  all = claims[0] + claims[1] + claims[2] + claims[3]
+  match figure {
+    :percentile(percent, finding) => target == :percentile(percent)
+      and is_percentile_rank(finding.rank, percent, all.size)
+      and is_finding_of(claims, finding)
+    :median(mean, lower, upper) => target is :median
+      and all.size > 0
+      and mean == all.sorted()[(all.size - 1) / 2] + all.sorted()[all.size / 2]
+      and are_middle_ranks(lower.rank, upper.rank, all.size)
+      and is_finding_of(claims, lower)
+      and is_finding_of(claims, upper)
+  }
+}
+
+spec fn is_finding_of(claims: [List<Amount>], finding: Finding) -> Bool {
+  if claims.size != 4 { return false }
+  all = claims[0] + claims[1] + claims[2] + claims[3]
+  1 <= finding.rank <= all.size
+    and finding.amount == all.sorted()[finding.rank - 1]
+    and finding.below.size == 4
+    and finding.through.size == 4
+    and every i in 0..4 {
+      finding.below[i] == count_below(claims[i], finding.amount)
+        and finding.through[i] == count_below(claims[i], finding.amount + 1)
+    }
+}
+
+fn claims_in(books: Books, region: Region, name: SnapshotName) -> Claims {
+  books.get((region, name)) else []
+}
+
+// Whether all that's remembered of each region is true of that region's own snapshots.
+spec fn Survey.is_true_of(self, books: Books) -> Bool {
+  every region: Region {
+    every own in @snapshots_of(region) { own.is_true_of(claims_in(books, region, own.snapshot)) }
+  }
+}
+
+fn take_truthful_step(edit state: Survey, books: Books, step: Step) {
+  proved require state.is_true_of(books)
+  claim never fails :contradiction
+  claim state.is_true_of(books)
+
+  match step {
+    :snapshot(region, name) => fix_truthfully(edit state, books, region, name)
+    :answer(region, name, amounts) => answer_truthfully(edit state, books, region, name, amounts)
+    :open_inquiry(targets) => _ = state.open_inquiry(targets)
+    :close_inquiry(id) => state.close_inquiry(id)
+  }
+}
+
+fn fix_truthfully(edit state: Survey, books: Books, region: Region, name: SnapshotName) {
+  proved require state.is_true_of(books)
+  claim succeeds and state.is_true_of(books)
+
+  state.fix_snapshot(region, name, claims_in(books, region, name).size)
+}
+
+fn answer_truthfully(
+  edit state: Survey,
+  books: Books,
+  region: Region,
+  name: SnapshotName,
+  amounts: [Amount],
+) {
+  proved require state.is_true_of(books)
+  claim never fails :contradiction
+  claim state.is_true_of(books)
+
+  claims = claims_in(books, region, name)
+  answers = amounts.map(amount => Mark { amount, below: claims.count(it => it < amount) })
+  state.answer(region, name, answers)
+}
+
+proof fn true_survey_agrees_with_sorting(
+  state: Survey,
+  books: Books,
+  targets: [Target],
+  report: Report,
+) {
+  require state.is_true_of(books), state.are_current(report.sources)
+  require report.figures.size == targets.size
+  require every i, target in targets { report.figures[i].answers(target, report.sources) }
+
+  claim report.is_what_sorting_gives(books, targets)
+
+  spec claims = report.claims_by_region(books)
+  prove every i in 0..4 { report.sources[i].is_true_of(claims[i]) }
+  prove every i, target in targets { is_figure_of(claims, target, report.figures[i]) } by {
+    figure_is_true(report.sources, claims, target, report.figures[i])
+  }
+}
+
+proof fn figure_is_true(
+  tallies: [Frozen<Tally>],
+  claims: [List<Amount>],
+  target: Target,
+  figure: Figure,
+) {
+  require tallies.size == 4, claims.size == 4, figure.answers(target, tallies)
+  require every i in 0..4 { tallies[i].is_true_of(claims[i]) }
+
+  claim is_figure_of(claims, target, figure)
+
+  prove tallies.sum(it => it.claim_count)
+    == claims[0].size + claims[1].size + claims[2].size + claims[3].size
+
+  match figure {
+    :percentile(_, finding) => finding_is_true(tallies, claims, finding)
+    :median(_, lower, upper) => {
+      finding_is_true(tallies, claims, lower)
+      finding_is_true(tallies, claims, upper)
+    }
+  }
+}
+
+proof fn finding_is_true(tallies: [Frozen<Tally>], claims: [List<Amount>], finding: Finding) {
+  require tallies.size == 4, claims.size == 4, finding.is_proved_by(tallies)
+  require every i in 0..4 { tallies[i].is_true_of(claims[i]) }
+
+  claim is_finding_of(claims, finding)
+
+  agrees_with_sorting(tallies, claims, finding)
+  prove every i in 0..4 { finding.below[i] == count_below(claims[i], finding.amount) } by {
+    settled_count_is_true(tallies[i], claims[i], finding.amount, finding.below[i])
+  }
+
+  prove every i in 0..4 {
+    finding.through[i] == count_below(claims[i], finding.amount + 1)
+  } by {
+    settled_count_is_true(tallies[i], claims[i], finding.amount + 1, finding.through[i])
+  }
+}

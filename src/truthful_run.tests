@@ -1,0 +1,18 @@
+// The proof is about the runs that end in a report, so this shows that there are some.
+test "a truthful run gives a report, once the counts that it needs are in" {
+  var books: Books = Map()
+  books[(:german, "monday")] = [2, 9]
+  books[(:german, "tuesday")] = [7]
+  books[(:french, "monday")] = [5, 3]
+  amounts: List<Amount> = List.filled_by(11, amount => amount)
+
+  var steps: List<Step> = Region.all.map(region => Step.snapshot(region, "monday"))
+  steps.push(:answer(:german, "monday", amounts))
+  expect report_after(books, steps, [:median]) is none
+
+  steps.append([:snapshot(:german, "tuesday"), :answer(:french, "monday", amounts)])
+  steps.append([:answer(:german, "monday", amounts), :snapshot(:german, "monday")])
+  expect report_after(books, steps, [:median]) is some(report)
+    and report.figures is [:median(mean, _, _)]
+    and mean == 3 + 5
+}
