@@ -22,6 +22,13 @@ pub fn parse_hello(line: Str) -> Hello? {
 }
 
 pub fn parse(line: Str) -> Request {
+  // An ANSWER's counts are the numbers on its line, with none left out or moved.
+  claim if succeeds and result is :answer(name, counts) {
+    counts.size == line.bytes.word_list().size - 2
+      and name.bytes == line.bytes.word_list()[1]
+      and every i, count in counts { count == value_of_digits(line.bytes.word_list()[i + 2], 10) }
+  }
+
   words = line.words().list()
   match words {
     ["SNAPSHOT", name, size] => :snapshot(parse_name(name), parse_count(size))

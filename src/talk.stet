@@ -28,6 +28,11 @@ pub const options: listener.Options = listener.Options {
 type Session { snapshot: SnapshotName? = none, asked: List<Amount> = [] }
 
 pub fn handle_connection(edit connection: listener.Connection, known: Callers) {
+  // Only a whole line is taken as a request, and never the start of one that was cut short.
+  claim before protocol.parse(line) {
+    last listener.Connection.read_line returned bytes and line == bytes.utf8_lossy()
+  }
+
   caller = sign_in(edit connection, known) else return connection.send("ERR denied\n")
   connection.send("OK\n")
   connection.idle_timeout = 10m  // A region may be slow to count.
@@ -78,6 +83,14 @@ fn respond(
 // ## Regions
 
 fn Session.fix_snapshot(edit self, region: Region, name: SnapshotName, size: Count) -> Text {
+  // A question about one snapshot is never left open for another.
+  claim @asked.is_empty()
+  claim if succeeds {
+    @snapshot == name and Survey.fix_snapshot(_, region, name, size) returned _
+  } else {
+    @snapshot is none
+  }
+
   // Even if this is refused, the caller no longer holds the snapshot that it had.
   self = Session {}
   survey.change(state => state.fix_snapshot(region, name, size))
@@ -86,6 +99,23 @@ fn Session.fix_snapshot(edit self, region: Region, name: SnapshotName, size: Cou
 }
 
 fn Session.ask(edit self, edit connection: listener.Connection, region: Region) -> Text {
+  // The amounts that the next ANSWER is paired with are those in the latest question, in its order.
+  claim if succeeds and @asked.is_empty() { result == "IDLE" }
+  claim if succeeds and not @asked.is_empty() {
+    @snapshot is some(own) and result == "BELOW {own} {protocol.spaced(@asked)}"
+  }
+
+  // They're what the survey has just chosen for this region's snapshot.
+  claim if succeeds and not @asked.is_empty() {
+    last Survey.questions(_, whose, named) returned chosen
+      and whose == region
+      and @snapshot == named
+      and chosen == @asked
+  }
+
+  claim @snapshot == old @snapshot
+  claim if fails { @asked == old @asked }
+
   name = @snapshot else fail Refusal.stale
   amounts = wait_for(edit connection, question_wait, state => {
     owed = state.questions(region, name)
@@ -98,6 +128,22 @@ fn Session.ask(edit self, edit connection: listener.Connection, region: Region) 
 
 // A question stays open if its answer is refused, so that the region can correct it.
 fn Session.take_answer(edit self, region: Region, name: SnapshotName, counts: [Count]) -> Text {
+  // Each count is recorded for the amount in its place in the open question, and for the snapshot
+  // that this connection fixed.
+  claim before Survey.answer(_, whose, named, answers) {
+    whose == region
+      and named == name
+      and old @snapshot == name
+      and answers.map(it => it.amount) == old @asked
+      and answers.map(it => it.below) == counts
+  }
+
+  claim if succeeds {
+    Survey.answer returned _ and @asked.is_empty() and @snapshot == old @snapshot
+  }
+
+  claim if fails { identical(self, old self) }
+
   if @snapshot != name { fail Refusal.stale }
   if @asked.is_empty() { fail Refusal.unasked }
   if counts.size != @asked.size { fail Refusal.bad }
