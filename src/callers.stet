@@ -24,6 +24,16 @@ pub fn from_env() -> Callers {
 
 // A caller says which kind it is, so that a right token is never counted as a wrong try.
 pub fn Callers.identify(self, socket: net.Conn, role: Str, token: Str) -> Caller? {
+  // A caller is an analyst only by an analyst's token, and a region only by that region's own.
+  claim if result is some(caller) {
+    last auth_throttle.verify_token_text(_, checked, tokens) returned :valid(owner)
+      and checked == token
+      and match caller {
+        :analyst => identical(tokens, @analysts)
+        :region(region) => identical(tokens, @regions) and owner == region.name
+      }
+  }
+
   if role == "analyst" {
     :valid(_) = auth_throttle.verify_token_text(socket, token, @analysts) else return none
     return :analyst

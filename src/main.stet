@@ -15,6 +15,9 @@ data Options is cli.Cli {
   listen: net.Address,  // where regions and analysts connect
 }
 
+// The survey is only reached through a connection, whose claims say who may do what.
+claim never uses Shared except [talk.handle_connection]
+
 // The exit code is 2 for a bad setting, and 1 for any other failure.
 fn main() {
   with Shared = survey.new() { serve() }

@@ -66,6 +66,10 @@ pub fn report_text(report: Report) -> Text {
   lines.join("\n")
 }
 
+pub fn missing_text(regions: [Region]) -> Text {
+  "ERR missing {regions.map(region => region.name).join(" ")}"
+}
+
 fn figure_lines(figure: Figure) -> List<Text> {
   // Whoever reads the MEDIAN line gets exactly the median that was found.
   claim if figure is :median(mean, _, _) {

@@ -28,6 +28,15 @@ pub const options: listener.Options = listener.Options {
 type Session { snapshot: SnapshotName? = none, asked: List<Amount> = [] }
 
 pub fn handle_connection(edit connection: listener.Connection, known: Callers) {
+  // Only a region speaks for itself or is asked its questions, and only an analyst gets results.
+  claim Callers.identify.calls.size <= 1
+  claim before Survey.fix_snapshot(_, region, _, _) { signed_in_as(:region(region)) }
+  claim before Survey.answer(_, region, _, _) { signed_in_as(:region(region)) }
+  claim before Survey.questions(_, region, _) { signed_in_as(:region(region)) }
+  claim before Survey.open_inquiry(_, _) { signed_in_as(:analyst) }
+  claim before Survey.report(_, _) { signed_in_as(:analyst) }
+  claim before Survey.missing(_, _) { signed_in_as(:analyst) }
+
   // Only a whole line is taken as a request, and never the start of one that was cut short.
   claim before protocol.parse(line) {
     last listener.Connection.read_line returned bytes and line == bytes.utf8_lossy()
@@ -57,6 +66,10 @@ pub fn handle_connection(edit connection: listener.Connection, known: Callers) {
 
     connection.send("{reply}\n")
   }
+}
+
+spec fn signed_in_as(caller: Caller) -> Bool {
+  last Callers.identify returned found and found == caller
 }
 
 fn sign_in(edit connection: listener.Connection, known: Callers) -> Caller? {
@@ -162,13 +175,26 @@ unique type Inquiry { id: InquiryId } cleanup close_inquiry(id)
 fn close_inquiry(id: InquiryId) { survey.change(state => state.close_inquiry(id)) }
 
 fn find(edit connection: listener.Connection, targets: [Target]) -> Text {
+  // The regions are asked about these targets, and the reply is their report or who it's waiting
+  // for.
+  claim before Survey.report(_, wanted) {
+    wanted == targets and Survey.open_inquiry(_, targets) returned _
+  }
+
+  claim if succeeds {
+    (last Survey.report returned some(report) and result == protocol.report_text(report))
+      or (last Survey.report returned none
+        and last Survey.missing(_, wanted) returned regions
+        and wanted == targets
+        and result == protocol.missing_text(regions))
+  }
+
   _inquiry = Inquiry { id: survey.change(state => state.open_inquiry(targets)) }
   if wait_for(edit connection, result_wait, state => state.report(targets)) is some(report) {
     return protocol.report_text(report)
   }
 
-  missing = shared_state.read(Shared, state => state.missing(targets))
-  "ERR missing {missing.map(region => region.name).join(" ")}"
+  protocol.missing_text(shared_state.read(Shared, state => state.missing(targets)))
 }
 
 // Returns what `look` finds in the state, as soon as it finds anything, or none after `timeout`. It
