@@ -19,7 +19,7 @@
 - The server doesn't start unless REGION_TOKENS names exactly the four regions, and shares no token with ANALYST_TOKENS.
 - A region with no claims still has to fix a snapshot, of size 0. No region is asked anything until all four have one.
 - A region's latest SNAPSHOT wins, whichever connection sent it. A FIND that's under way carries on with the new snapshot, and the other regions' counts are kept.
-- A region that goes back to one of its last ten replaced snapshots is held to that one's size and counts. An older name starts afresh.
+- A region that goes back to one of its last ten replaced snapshots is held to that one's size and counts. An older name starts afresh, and a connection that fixed it before it was forgotten gets `ERR stale` until it fixes it again.
 - A count that was accepted can't be taken back. A region that finds a mistake fixes a snapshot under a new name.
 - Any SNAPSHOT that's well formed closes its connection's open question. After one that's refused as a contradiction, the connection has no snapshot.
 - A FIND gives all of its targets or none, in the order that they were asked for. If the analyst hangs up, it may go on for the rest of its 60 seconds.

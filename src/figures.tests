@@ -1,4 +1,7 @@
 import ./tally { Mark }
+import ./terms { SnapshotId }
+
+const monday = SnapshotId { name: "monday", serial: 1 }
 
 expect percentile_rank(50, 4) == 2 and percentile_rank(50, 5) == 3
 expect percentile_rank(0, 7) == 1 and percentile_rank(100, 7) == 7
@@ -7,7 +10,7 @@ expect percentile_rank(100, 4 * max_claims) == 4 * max_claims
 
 // Answers one region's questions until the figure is settled.
 fn figure_of(claims: [Int], target: Target) -> Figure {
-  var tallies: List<Frozen<Tally>> = [Frozen.of(Tally.new("monday", claims.size))]
+  var tallies: List<Frozen<Tally>> = [Frozen.of(Tally.new(monday, claims.size))]
   loop {
     match work_out(tallies, claims.size, target) {
       :settled(figure) => return figure

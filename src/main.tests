@@ -232,8 +232,8 @@ fn nearly_full_server() -> u8 {
   with Shared = survey.new() {
     answers = List.filled_by(max_marks - 3, i => Mark { amount: i + 1, below: 0 })
     {
-      survey.change(state => state.fix_snapshot(:german, "monday", 1))
-      survey.change(state => state.answer(:german, "monday", answers))
+      monday = survey.change(state => state.fix_snapshot(:german, "monday", 1))
+      survey.change(state => state.answer(:german, monday, answers))
       serve()
     } catch _ {
       return 1
@@ -351,6 +351,37 @@ test "a snapshot that's replaced during a search has no part in the result" {
       PERCENTILE 100 amount 50000000 rank 8 below 3 1 2 1 through 3 1 2 2
       END
       """)
+  })
+}
+
+test "a connection can't answer for a later snapshot that reuses a forgotten name" {
+  with_server(() => {
+    call_in([[5], [], [], []])
+    expect send("ann", "FIND 50") == ""
+    expect send("german", "NEXT") == "BELOW monday 10000000"
+
+    sign_in("newer", "german")
+    for day in 0..11 { expect send("newer", "SNAPSHOT day-{day} 1") == "OK" }
+    expect send("newer", "SNAPSHOT monday 1") == "OK"
+    expect send("german", "ANSWER monday 1") == "ERR stale"
+    expect send("german", "NEXT") == "ERR stale"
+
+    _ = answer_all("newer", [30_000_000])
+    expect receive("ann") == report_by_sorting(["monday"; 4], [[30_000_000], [], [], []], [50])
+  })
+}
+
+test "a connection carries on when its region goes back to a snapshot that's remembered" {
+  with_server(() => {
+    call_in([[5], [], [], []])
+    expect send("ann", "FIND 50") == ""
+    expect send("german", "NEXT") == "BELOW monday 10000000"
+
+    sign_in("newer", "german")
+    for day in 0..10 { expect send("newer", "SNAPSHOT day-{day} 1") == "OK" }
+    expect send("german", "ANSWER monday 1") == "ERR stale"
+    expect send("newer", "SNAPSHOT monday 1") == "OK"
+    expect send("german", "ANSWER monday 1") == "OK"
   })
 }
 

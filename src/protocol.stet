@@ -57,7 +57,7 @@ fn parse_target(word: Str) -> Target {
 pub fn report_text(report: Report) -> Text {
   var lines: List<Text> = ["CLAIMS {report.sources.sum(source => source.claim_count)}"]
   for i, source in report.sources {
-    lines.push("SNAPSHOT {Region.all[i].name} {source.snapshot} {source.claim_count}")
+    lines.push("SNAPSHOT {Region.all[i].name} {source.snapshot.name} {source.claim_count}")
   }
 
   for figure in report.figures { lines.append(figure_lines(figure)) }

@@ -1,4 +1,7 @@
 import ./tally { Mark }
+import ./terms { SnapshotId }
+
+const monday = SnapshotId { name: "monday", serial: 1 }
 
 type Claim = Int where 0 <= it < amount_limit
 type Small = Int where 0 <= it <= 12
@@ -7,7 +10,7 @@ type Small = Int where 0 <= it <= 12
 type Regions { claims: List<List<Int>>, tallies: List<Frozen<Tally>>, rounds: Int = 0 }
 
 fn regions(claims: List<List<Int>>) -> Regions {
-  Regions { claims, tallies: claims.map(own => Frozen.of(Tally.new("monday", own.size))) }
+  Regions { claims, tallies: claims.map(own => Frozen.of(Tally.new(monday, own.size))) }
 }
 
 fn Regions.find(edit self, rank: Int) -> Finding {

@@ -7,7 +7,7 @@ import tasks
 import ./figures { Figure, Target, Total, work_out }
 import ./refusal { Refusal }
 import ./tally { Mark, Tally }
-import ./terms { Amount, Count, Region, SnapshotName }
+import ./terms { Amount, Count, Region, SnapshotId, SnapshotName }
 
 // This also bounds the work of choosing a round's questions, and the length of its lines.
 const max_open_targets = 1_000
@@ -24,6 +24,7 @@ pub type Survey {
   replaced: Map<Region, List<Frozen<Tally>>> = Map(),  // earlier snapshots, with the latest last
   inquiries: Map<InquiryId, List<Target>> = Map(),     // what analysts are waiting for
   inquiry_count: Int = 0,
+  last_serial: Int = 0,
   pub readonly version: Int = 0,  // the number of changes so far
 }
   claim every id, _ in @inquiries { Int(id) <= @inquiry_count }
@@ -31,10 +32,15 @@ pub type Survey {
   // A name leads to one tally of a region's, and not to an older copy of it.
   claim every region, earlier in @replaced {
     every j in 0..earlier.size {
-      earlier[j].snapshot != @tallies.get(region)?.snapshot
-        and every i in 0..j { earlier[i].snapshot != earlier[j].snapshot }
+      earlier[j].snapshot.name != @tallies.get(region)?.snapshot.name
+        and every i in 0..j { earlier[i].snapshot.name != earlier[j].snapshot.name }
     }
   }
+
+  // No serial number is above the last one, which never goes down, so a higher one is new.
+  claim every _, current in @tallies { current.snapshot.serial <= @last_serial }
+  claim every _, earlier in @replaced { earlier.all(it => it.snapshot.serial <= @last_serial) }
+  claim every method { @last_serial >= old @last_serial }
 
   // Only a region's snapshots and answers change what's known of its claims.
   claim every method except [fix_snapshot, answer] {
@@ -79,24 +85,33 @@ fn Survey.history(self, region: Region) -> List<Frozen<Tally>> {
 
 // Makes this the region's current snapshot. If the region has fixed it before, as when it calls in
 // again or goes back to an earlier one, it's held to what it said then.
-pub fn Survey.fix_snapshot(edit self, region: Region, name: SnapshotName, size: Count) {
+pub fn Survey.fix_snapshot(
+  edit self,
+  region: Region,
+  name: SnapshotName,
+  size: Count,
+) -> SnapshotId {
   spec before = (old self).snapshots_of(region)
 
-  claim fails == any earlier in before { earlier.snapshot == name and earlier.claim_count != size }
+  claim fails == any earlier in before {
+    earlier.snapshot.name == name and earlier.claim_count != size
+  }
+
   claim if fails { identical(self, old self) }
 
   // It has all of its own earlier answers, and none from another snapshot or another region.
   claim if succeeds {
     @tallies.get(region) is some(now)
-      and now.snapshot == name
+      and now.snapshot == result
+      and result.name == name
       and now.claim_count == size
-      and (every earlier in before { earlier.snapshot != name or now == earlier })
-      and (before.has(now) or now.marks.size == 2)
+      and (every earlier in before { earlier.snapshot.name != name or now == earlier })
+      and (before.has(now) or (now.marks.size == 2 and result.serial > old @last_serial))
   }
 
   // The region's ten latest other snapshots are remembered as they were.
   claim if succeeds {
-    @replaced_of(region) == before.filter(it => it.snapshot != name).last_items(10)
+    @replaced_of(region) == before.filter(it => it.snapshot.name != name).last_items(10)
   }
 
   claim every other: Region {
@@ -108,15 +123,18 @@ pub fn Survey.fix_snapshot(edit self, region: Region, name: SnapshotName, size: 
   }
 
   kept = @history(region)
-  current = kept.first_where(it => it.snapshot == name) else Frozen.of(Tally.new(name, size))
+  fresh = SnapshotId { name, serial: @last_serial + 1 }
+  current = kept.first_where(it => it.snapshot.name == name) else Frozen.of(Tally.new(fresh, size))
   if current.claim_count != size { fail Refusal.contradiction }
-  others = kept.filter(it => it.snapshot != name)
+  others = kept.filter(it => it.snapshot.name != name)
+  @last_serial = fresh.serial
   @replaced[region] = copy others.last_items(max_replaced)
   @tallies[region] = current
+  current.snapshot
 }
 
 // Takes all of the answers, or none of them.
-pub fn Survey.answer(edit self, region: Region, snapshot: SnapshotName, answers: [Mark]) {
+pub fn Survey.answer(edit self, region: Region, snapshot: SnapshotId, answers: [Mark]) {
   // Answers only ever go to the snapshot that they name, and only if they agree with its others.
   claim if succeeds {
     (old @tallies).get(region) is some(before)
@@ -292,7 +310,7 @@ fn Survey.open_targets(self) -> List<Target> {
 }
 
 // Returns the amounts to ask this snapshot about, for all the analysts at once.
-pub fn Survey.questions(self, region: Region, snapshot: SnapshotName) -> List<Amount> {
+pub fn Survey.questions(self, region: Region, snapshot: SnapshotId) -> List<Amount> {
   claim terminates
   claim never panics
 

@@ -9,7 +9,7 @@ import ./protocol { Request }
 import ./refusal { Refusal }
 import ./survey { InquiryId, Shared, Survey }
 import ./tally { Mark }
-import ./terms { Amount, Count, Region, SnapshotName }
+import ./terms { Amount, Count, Region, SnapshotId, SnapshotName }
 
 const max_hello_size = 1 << 10
 const max_line_size = 32 << 10
@@ -25,7 +25,7 @@ pub const options: listener.Options = listener.Options {
 
 // What a region has said and been asked on this connection. An old process of a region may still be
 // connected when a new one fixes another snapshot, so each connection speaks only for its own.
-type Session { snapshot: SnapshotName? = none, asked: List<Amount> = [] }
+type Session { snapshot: SnapshotId? = none, asked: List<Amount> = [] }
 
 pub fn handle_connection(edit connection: listener.Connection, known: Callers) {
   // Only a region speaks for itself or is asked its questions, and only an analyst gets results.
@@ -99,15 +99,14 @@ fn Session.fix_snapshot(edit self, region: Region, name: SnapshotName, size: Cou
   // A question about one snapshot is never left open for another.
   claim @asked.is_empty()
   claim if succeeds {
-    @snapshot == name and Survey.fix_snapshot(_, region, name, size) returned _
+    last Survey.fix_snapshot(_, region, name, size) returned fixed and @snapshot == fixed
   } else {
     @snapshot is none
   }
 
   // Even if this is refused, the caller no longer holds the snapshot that it had.
   self = Session {}
-  survey.change(state => state.fix_snapshot(region, name, size))
-  @snapshot = name
+  @snapshot = survey.change(state => state.fix_snapshot(region, name, size))
   "OK"
 }
 
@@ -115,7 +114,7 @@ fn Session.ask(edit self, edit connection: listener.Connection, region: Region) 
   // The amounts that the next ANSWER is paired with are those in the latest question, in its order.
   claim if succeeds and @asked.is_empty() { result == "IDLE" }
   claim if succeeds and not @asked.is_empty() {
-    @snapshot is some(own) and result == "BELOW {own} {protocol.spaced(@asked)}"
+    @snapshot is some(own) and result == "BELOW {own.name} {protocol.spaced(@asked)}"
   }
 
   // They're what the survey has just chosen for this region's snapshot.
@@ -129,14 +128,14 @@ fn Session.ask(edit self, edit connection: listener.Connection, region: Region) 
   claim @snapshot == old @snapshot
   claim if fails { @asked == old @asked }
 
-  name = @snapshot else fail Refusal.stale
+  snapshot = @snapshot else fail Refusal.stale
   amounts = wait_for(edit connection, question_wait, state => {
-    owed = state.questions(region, name)
+    owed = state.questions(region, snapshot)
     if owed.is_empty() { none } else { some(owed) }
   })
 
   @asked = amounts else []
-  if @asked.is_empty() { "IDLE" } else { "BELOW {name} {protocol.spaced(@asked)}" }
+  if @asked.is_empty() { "IDLE" } else { "BELOW {snapshot.name} {protocol.spaced(@asked)}" }
 }
 
 // A question stays open if its answer is refused, so that the region can correct it.
@@ -145,8 +144,8 @@ fn Session.take_answer(edit self, region: Region, name: SnapshotName, counts: [C
   // that this connection fixed.
   claim before Survey.answer(_, whose, named, answers) {
     whose == region
-      and named == name
-      and old @snapshot == name
+      and named.name == name
+      and old @snapshot == named
       and answers.map(it => it.amount) == old @asked
       and answers.map(it => it.below) == counts
   }
@@ -157,12 +156,13 @@ fn Session.take_answer(edit self, region: Region, name: SnapshotName, counts: [C
 
   claim if fails { identical(self, old self) }
 
-  if @snapshot != name { fail Refusal.stale }
+  snapshot = @snapshot else fail Refusal.stale
+  if snapshot.name != name { fail Refusal.stale }
   if @asked.is_empty() { fail Refusal.unasked }
   if counts.size != @asked.size { fail Refusal.bad }
   if not config.has_memory_for_growth() { fail Refusal.busy }
   answers = List.filled_by(counts.size, i => Mark { amount: @asked[i], below: counts[i] })
-  survey.change(state => state.answer(region, name, answers))
+  survey.change(state => state.answer(region, snapshot, answers))
   @asked.clear()
   "OK"
 }

@@ -1,6 +1,6 @@
 // All that one snapshot of one region has said about its claims.
 import ./refusal { Refusal }
-import ./terms { Amount, Count, SnapshotName, amount_limit }
+import ./terms { Amount, Count, SnapshotId, amount_limit }
 
 // Asking for every percentile, to a hundredth, takes under 400,000 however the claims are spread.
 pub const max_marks = 500_000
@@ -9,7 +9,7 @@ pub const max_marks = 500_000
 pub data Mark { amount: Amount, below: Count }
 
 pub type Tally {
-  pub readonly snapshot: SnapshotName,
+  pub readonly snapshot: SnapshotId,
   pub readonly claim_count: Count,
   pub readonly marks: List<Mark>,
 }
@@ -43,7 +43,7 @@ pub spec fn Tally.is_true_of(self, claims: [Amount]) -> Bool {
     and every mark in @marks { mark.below == count_below(claims, mark.amount) }
 }
 
-pub fn Tally.new(snapshot: SnapshotName, claim_count: Count) -> Tally {
+pub fn Tally.new(snapshot: SnapshotId, claim_count: Count) -> Tally {
   claim result.snapshot == snapshot and result.claim_count == claim_count
   claim result.marks.size == 2
   claim every claims: List<Amount> {

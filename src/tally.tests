@@ -1,5 +1,7 @@
+const monday = SnapshotId { name: "monday", serial: 1 }
+
 fn tally_of_ten() -> Tally {
-  var tally = Tally.new("monday", 10)
+  var tally = Tally.new(monday, 10)
   tally.record(Mark { amount: 100, below: 3 })
   tally.record(Mark { amount: 300, below: 7 })
   tally
@@ -25,11 +27,11 @@ test "between two equal counts there's nothing to ask" {
   tally.record(Mark { amount: 200, below: 3 })
   expect tally.known_below(150) == 3
   expect tally.known_below(201) is none
-  expect Tally.new("empty", 0).known_below(150) == 0
+  expect Tally.new(monday, 0).known_below(150) == 0
 }
 
 test "a full tally takes no new amounts, and still tells a repeat from a contradiction" {
-  var tally = Tally.new("monday", 1)
+  var tally = Tally.new(monday, 1)
   for amount in 1..=max_marks - 2 { tally.record(Mark { amount, below: 0 }) }
 
   expect tally.record(Mark { amount: max_marks, below: 0 }) fails :full
@@ -40,7 +42,7 @@ test "a full tally takes no new amounts, and still tells a repeat from a contrad
 type Small = Int where 0 <= it <= 8
 
 test "truthful answers are accepted in any order" (claims: List<Small>, amounts: List<Small>) {
-  var tally = Tally.new("monday", claims.size)
+  var tally = Tally.new(monday, claims.size)
   for amount in amounts {
     tally.record(Mark { amount, below: claims.count(it => it < amount) })
   }

@@ -13,6 +13,10 @@ pub type Count = Int where 0 <= it <= max_claims
 // A region chooses this, and uses one name for one fixed set of claims.
 pub type SnapshotName = Text where is_snapshot_name(it)
 
+// A name can come back after the server has forgotten it, perhaps for other claims. The server
+// gives it a new serial number then, which tells the two snapshots apart.
+pub data SnapshotId { name: SnapshotName, serial: Int }
+
 fn is_snapshot_name(text: Str) -> Bool {
   1 <= text.size <= 64 and text.bytes.all(c => c is '!'..='~')
 }

@@ -19,7 +19,7 @@ pub type Books = Map<(Region, SnapshotName), Claims>
 // A region may answer for any amounts, asked or not, and for a snapshot that's no longer current.
 pub type Step =
   | snapshot(Region, SnapshotName)
-  | answer(Region, SnapshotName, List<Amount>)
+  | answer(Region, SnapshotId, List<Amount>)
   | open_inquiry(List<Target>)
   | close_inquiry(InquiryId)
 
@@ -50,10 +50,10 @@ spec fn Report.is_what_sorting_gives(self, books: Books, targets: [Target]) -> B
 spec fn Report.claims_by_region(self, books: Books) -> [List<Amount>] {
   if @sources.size != 4 { return [] }
   [
-    claims_in(books, :german, @sources[0].snapshot),
-    claims_in(books, :french, @sources[1].snapshot),
-    claims_in(books, :italian, @sources[2].snapshot),
-    claims_in(books, :romansh, @sources[3].snapshot),
+    claims_in(books, :german, @sources[0].snapshot.name),
+    claims_in(books, :french, @sources[1].snapshot.name),
+    claims_in(books, :italian, @sources[2].snapshot.name),
+    claims_in(books, :romansh, @sources[3].snapshot.name),
   ]
 }
 
@@ -93,7 +93,9 @@ fn claims_in(books: Books, region: Region, name: SnapshotName) -> Claims {
 // Whether all that's remembered of each region is true of that region's own snapshots.
 spec fn Survey.is_true_of(self, books: Books) -> Bool {
   every region: Region {
-    every own in @snapshots_of(region) { own.is_true_of(claims_in(books, region, own.snapshot)) }
+    every own in @snapshots_of(region) {
+      own.is_true_of(claims_in(books, region, own.snapshot.name))
+    }
   }
 }
 
@@ -104,7 +106,8 @@ fn take_truthful_step(edit state: Survey, books: Books, step: Step) {
 
   match step {
     :snapshot(region, name) => fix_truthfully(edit state, books, region, name)
-    :answer(region, name, amounts) => answer_truthfully(edit state, books, region, name, amounts)
+    :answer(region, snapshot, amounts) =>
+      answer_truthfully(edit state, books, region, snapshot, amounts)
     :open_inquiry(targets) => _ = state.open_inquiry(targets)
     :close_inquiry(id) => state.close_inquiry(id)
   }
@@ -114,23 +117,23 @@ fn fix_truthfully(edit state: Survey, books: Books, region: Region, name: Snapsh
   proved require state.is_true_of(books)
   claim succeeds and state.is_true_of(books)
 
-  state.fix_snapshot(region, name, claims_in(books, region, name).size)
+  _ = state.fix_snapshot(region, name, claims_in(books, region, name).size)
 }
 
 fn answer_truthfully(
   edit state: Survey,
   books: Books,
   region: Region,
-  name: SnapshotName,
+  snapshot: SnapshotId,
   amounts: [Amount],
 ) {
   proved require state.is_true_of(books)
   claim never fails :contradiction
   claim state.is_true_of(books)
 
-  claims = claims_in(books, region, name)
+  claims = claims_in(books, region, snapshot.name)
   answers = amounts.map(amount => Mark { amount, below: claims.count(it => it < amount) })
-  state.answer(region, name, answers)
+  state.answer(region, snapshot, answers)
 }
 
 proof fn true_survey_agrees_with_sorting(

@@ -6,12 +6,14 @@ test "a truthful run gives a report, once the counts that it needs are in" {
   books[(:french, "monday")] = [5, 3]
   amounts: List<Amount> = List.filled_by(11, amount => amount)
 
+  german = SnapshotId { name: "monday", serial: 1 }
+  french = SnapshotId { name: "monday", serial: 2 }
   var steps: List<Step> = Region.all.map(region => Step.snapshot(region, "monday"))
-  steps.push(:answer(:german, "monday", amounts))
+  steps.push(:answer(:german, german, amounts))
   expect report_after(books, steps, [:median]) is none
 
-  steps.append([:snapshot(:german, "tuesday"), :answer(:french, "monday", amounts)])
-  steps.append([:answer(:german, "monday", amounts), :snapshot(:german, "monday")])
+  steps.append([:snapshot(:german, "tuesday"), :answer(:french, french, amounts)])
+  steps.append([:answer(:german, german, amounts), :snapshot(:german, "monday")])
   expect report_after(books, steps, [:median]) is some(report)
     and report.figures is [:median(mean, _, _)]
     and mean == 3 + 5
