@@ -3,6 +3,7 @@ import sim
 import tasks
 import server/scenarios { checkpoint, close, send_sigterm, start, wait, write_bytes }
 import ./tally { Mark, max_marks }
+import ./terms { amount_limit }
 
 with scenarios
 
@@ -115,6 +116,25 @@ test "an analyst gets the amounts, and the counts that prove them" {
       PERCENTILE 100 amount 999 rank 8 below 3 1 2 1 through 3 1 2 2
       END
       """
+  })
+}
+
+type Claim = Int where 0 <= it < amount_limit
+type FewClaims = List<Claim> where it.size <= 3
+type WholePercent = Int where 0 <= it <= 100
+
+test "the whole reply is what sorting gives" (claims: [FewClaims; 4], percents: [WholePercent; 2]) {
+  with_server(() => {
+    lists = claims.map(own => own.map(it => Int(it)))
+    call_in(lists)
+    at_once = send("ann", "FIND {percents[0]} {percents[1]}")
+    if lists.all(own => own.is_empty()) {
+      expect at_once == "ERR empty"
+      return
+    }
+
+    _ = all_answer(lists)
+    expect receive("ann") == report_by_sorting(["monday"; 4], lists, percents.map(it => Int(it)))
   })
 }
 
@@ -284,6 +304,15 @@ test "an analyst is told which regions are missing, and can ask again" {
     expect send("ann", "FIND 50") == ""
     _ = all_answer(sample)
     expect receive("ann").contains("PERCENTILE 50 amount 70 ")
+  })
+}
+
+test "a waiting caller is woken by the change that it needs, and not by its next poll" {
+  with_server(() => {
+    call_in([[5], [], [], []])
+    expect send("german", "NEXT", 10ms) == ""
+    expect send("ann", "FIND 50", 10ms) == ""
+    expect receive("german") == "BELOW monday 10000000"
   })
 }
 

@@ -5,3 +5,23 @@ test centimes_text {
   203                   => "101.5"
   1_999_999_999_999_997 => "999999999999998.5"
 }
+
+test "an ANSWER has a name and at least one count, each of plain digits and in range" {
+  expect parse("ANSWER monday 0  007 1000000000000") is :answer(name, counts)
+    and name == "monday"
+    and counts == [0, 7, 1_000_000_000_000]
+
+  for bad in ["", "-1", "+1", "1.0", "1e3", "12x", "1 x", "1000000000001", "9".repeat(30)] {
+    expect parse("ANSWER monday {bad}") fails :bad
+  }
+}
+
+test "a percentile is read exactly, however it's spelled, and is never rounded" {
+  for word in ["50", "50.", "50.000", "+50", "5e1"] {
+    expect parse("FIND {word}") is :find([:percentile(percent)]) and percent == 50
+  }
+
+  for word in ["50.001", "5e-3", "1e3", "NaN", "50%", "50,5"] {
+    expect parse("FIND {word}") fails :bad
+  }
+}

@@ -14,6 +14,9 @@ fn regions(claims: List<List<Int>>) -> Regions {
 }
 
 fn Regions.find(edit self, rank: Int) -> Finding {
+  require @tallies.size == 4 and @claims.size == 4
+  require 1 <= rank <= @tallies.sum(tally => tally.claim_count)
+
   loop {
     match locate(@tallies, rank) {
       :found(finding) => return finding

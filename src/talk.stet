@@ -117,8 +117,9 @@ fn Session.ask(edit self, edit connection: listener.Connection, region: Region) 
     @snapshot is some(own) and result == "BELOW {own.name} {protocol.spaced(@asked)}"
   }
 
-  // They're what the survey has just chosen for this region's snapshot.
-  claim if succeeds and not @asked.is_empty() {
+  // They're what the survey has just chosen for this region's snapshot, so it's only IDLE if that's
+  // nothing.
+  claim if succeeds {
     last Survey.questions(_, whose, named) returned chosen
       and whose == region
       and @snapshot == named
