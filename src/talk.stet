@@ -42,6 +42,19 @@ pub fn handle_connection(edit connection: listener.Connection, known: Callers) {
     last listener.Connection.read_line returned bytes and line == bytes.utf8_lossy()
   }
 
+  // What's carried out is just what the latest line asked for.
+  claim before Session.fix_snapshot(_, _, name, size) {
+    last protocol.parse returned :snapshot(named, given) and named == name and given == size
+  }
+
+  claim before Session.take_answer(_, _, name, counts) {
+    last protocol.parse returned :answer(named, given) and named == name and given == counts
+  }
+
+  claim before find(_, targets) {
+    last protocol.parse returned :find(wanted) and wanted == targets
+  }
+
   caller = sign_in(edit connection, known) else return connection.send("ERR denied\n")
   connection.send("OK\n")
   connection.idle_timeout = 10m  // A region may be slow to count.
