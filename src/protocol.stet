@@ -99,7 +99,6 @@ spec fn half_centimes_in(word: [u8]) -> Int? {
 fn centimes_text(halves: HalfCentimes) -> Text {
   claim half_centimes_in(result.bytes) == halves
 
-  proof int_reads_back(halves / 2, 0)
   if halves % 2 == 1 { "{halves / 2}.5" } else { "{halves / 2}" }
 }
 

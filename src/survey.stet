@@ -269,10 +269,7 @@ fn Survey.is_missing(self, region: Region, targets: [Target]) -> Bool {
   claim result == @waits_for(region, targets)
 
   if not @tallies.has(region) { return true }
-  owed = @owed_by(region, targets)
-  prove if owed.size > 0 { @owes(region, owed[0], targets) }
-
-  not owed.is_empty()
+  not @owed_by(region, targets).is_empty()
 }
 
 // ## Rounds

@@ -29,6 +29,7 @@ pub fn report_after(books: Books, steps: [Step], targets: [Target]) -> Report? {
 
   var state = Survey {}
   for step in steps {
+    // This is the heart of the proof: no truthful step makes the survey hold anything false.
     invariant state.is_true_of(books)
 
     take_truthful_step(edit state, books, step) catch :stale | :full | :busy {}
@@ -149,7 +150,6 @@ proof fn true_survey_agrees_with_sorting(
   claim report.is_what_sorting_gives(books, targets)
 
   spec claims = report.claims_by_region(books)
-  prove every i in 0..4 { report.sources[i].is_true_of(claims[i]) }
   prove every i, target in targets { is_figure_of(claims, target, report.figures[i]) } by {
     figure_is_true(report.sources, claims, target, report.figures[i])
   }
@@ -185,10 +185,13 @@ proof fn finding_is_true(tallies: [Frozen<Tally>], claims: [List<Amount>], findi
   claim is_finding_of(claims, finding)
 
   agrees_with_sorting(tallies, claims, finding)
+
+  // Each count that's shown was either given or follows from those that were.
   prove every i in 0..4 { finding.below[i] == count_below(claims[i], finding.amount) } by {
     settled_count_is_true(tallies[i], claims[i], finding.amount, finding.below[i])
   }
 
+  // So was each count through the amount, which is the count below the next centime.
   prove every i in 0..4 {
     finding.through[i] == count_below(claims[i], finding.amount + 1)
   } by {
