@@ -4,6 +4,7 @@
 - **Which percentile?** The spec doesn't choose among the definitions. Percentile p of n claims is the claim at rank ⌈p × n / 100⌉, and at least rank 1 (the "nearest rank"), so it's always a real claim's amount.
 - **Which median?** For an even number of claims, `median` is the mean of the two middle claims, and may end in half a centime. Percentile 50 is the lower of the two.
 - **Is a region that has hung up "missing"?** No, as long as it has fixed a snapshot and its counts so far settle the result. A region is missing if it has no snapshot, or owes a count.
+- **May a region learn a result?** It can't ask for one, but the amounts that it's asked about close in on the result, often to the centime. The spec's way of searching makes that unavoidable, so it's accepted.
 - **Must anything outlast a restart?** The spec doesn't ask for it, so nothing is saved. After a restart the regions fix their snapshots and are asked again, and their answers can't be checked against those from before it.
 
 ## Rules that must always hold
@@ -22,5 +23,8 @@
 - A region that goes back to one of its last ten replaced snapshots is held to that one's size and counts. An older name starts afresh, and a connection that fixed it before it was forgotten gets `ERR stale` until it fixes it again.
 - A count that was accepted can't be taken back. A region that finds a mistake fixes a snapshot under a new name.
 - Any SNAPSHOT that's well formed closes its connection's open question. After one that's refused as a contradiction, the connection has no snapshot.
+- An `IDLE` closes the open question too, and a new `BELOW` replaces it.
+- A line that ends without a newline, by a hang-up or by 30 seconds of silence, is dropped with no reply, and the connection is closed.
+- A percentile may be spelled in any way that gives whole hundredths, such as `+50`, `50.000` or `5e1`. It's never rounded.
 - A FIND gives all of its targets or none, in the order that they were asked for. If the analyst hangs up, it may go on for the rest of its 60 seconds.
 - A connection is closed after a minute of silence before HELLO, or ten minutes after it. A shutdown ends a waiting NEXT or FIND with no reply.

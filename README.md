@@ -50,7 +50,7 @@ A request is one line of words, and gets one reply. Amounts are whole centimes, 
 | anyone, first | `HELLO role token`, where the role is `german`, `french`, `italian`, `romansh` or `analyst` | `OK` |
 | region | `SNAPSHOT name number-of-claims` | `OK`. The name stands for one fixed set of claims, so use a new one when they change |
 | region | `NEXT` | `BELOW name amount…`, or `IDLE` after 30 seconds with no question |
-| region | `ANSWER name count…`, with the number of claims strictly below each of those amounts | `OK` |
+| region | `ANSWER name count…`, with the number of claims strictly below each amount in the latest `BELOW` | `OK` |
 | analyst | `FIND target…`, with up to 200 targets. Each is `median`, or a percentile from 0 to 100 with up to two decimals | the lines above, up to `END` |
 
 | Refusal | Meaning |
@@ -67,18 +67,37 @@ A request is one line of words, and gets one reply. Amounts are whole centimes, 
 | `ERR unknown`, `ERR too_long` | It isn't a command, or it's over 32 KB. The connection is closed |
 
 ## What's proved
-These hold for all inputs to the functions in src/tally.stet (one snapshot's counts), src/search.stet (one rank), src/figures.stet (percentiles and the median) and src/survey.stet (the four regions together).
-- If the regions' answers are truthful, each percentile and each of the two middle claims is the one that sorting all the claims together would give.
-- The counts in a result are ones that the regions gave, or that follow from those, and they leave no other amount for that rank.
-- An answer that contradicts its snapshot's earlier counts is refused and changes nothing. A region that has always told the truth is never said to contradict itself.
-- A result draws on all four regions, and only on each one's current snapshot. An answer is only ever added to the snapshot that it names.
-- The questions that are chosen for a region never include a count that its earlier answers settle.
+These hold for all inputs. `stet prove --list-claims` lists the claims behind them.
+
+**Results** (src/truthful_run.stet, and the claims that it builds on)
+- After any run of truthful snapshots and answers, in any order, a result has what sorting all the claims together would give: each percentile, the median and its two middle claims. Its counts are the true ones for the snapshots that it names. No step of such a run is called a contradiction.
+- Truthful or not, the counts in a result are ones that the regions gave, or that follow from those, and they leave no other amount for that rank.
+- A result draws on all four regions, and only on each one's current snapshot.
+- The number on the MEDIAN line reads back as exactly the mean of the two middle claims.
+
+**Snapshots and answers** (src/tally.stet and src/survey.stet)
+- An answer that contradicts its snapshot's earlier counts is refused and changes nothing. Any other answer for the current snapshot is accepted, while the snapshot has room. The server can also refuse one when it's short of memory, which is outside this proof.
+- An answer is only ever added to the snapshot that its connection fixed, and never to a later one that reuses the name.
+- A region's last ten replaced snapshots are remembered. When it goes back to one, it gets its own size and counts, and never another region's.
+
+**Questions** (src/survey.stet)
+- A search can't stall. While there's no result, some region has no snapshot or has a question, and the regions that are called missing are exactly those. `ERR empty` means that all four snapshots are empty.
+- A region is asked for every count that an open FIND needs from it next, and for no other. So it's never asked for one that its earlier answers settle.
+- Choosing the questions and working out a result always come to an end, with no panic.
+
+**Connections** (src/talk.stet, src/protocol.stet and src/callers.stet)
+- A connection fixes snapshots, is asked and answers only as the region whose token it gave. Only one that gave an analyst's token can start a search or get a result.
+- Only a whole line is taken as a request. An ANSWER's counts are the numbers on its line, and each is recorded for the amount in the same place in the connection's latest question.
+- A FIND's result, or its list of missing regions, is the one for the targets that were read from its line.
+
+The proofs stop at Stet's libraries, which are trusted to read a line, to check a token and to run one change to the state at a time. The proofs about results and questions are about the survey's methods, one call at a time. Those about connections say which of those methods are called, and with what.
 
 ## What's only tested
-- That the rounds come to an end with a result, and how many they take.
-- Reading and writing the lines, which includes pairing each count with its amount and taking the mean of the two middle claims.
-- Signing in, each role's commands, the limits and timeouts, and callers that act at the same time.
-- That a region's last ten replaced snapshots are remembered.
+- How many rounds a search takes, and that the whole server gets through them: a waiting caller is woken, and a FIND stays open for as long as it waits.
+- Reading HELLO, SNAPSHOT and FIND lines, and writing the replies, apart from the MEDIAN number. That includes writing a question's amounts in order. Whole replies are compared with a plain sort's.
+- Reading the tokens from the settings, the limits and timeouts, and callers that act at the same time.
 - The built server, against Python's sort of a million claims, and with 1,000 percentiles at once of four trillion (test/run.py).
 
-Nothing can catch a region whose lies agree with each other. And counts do tell something about claims: an analyst who asks for enough percentiles of a small set can work out every amount, and its region.
+The ranges of amounts, counts and names are checked at run time, as each line is read. `ERR busy` for a lack of memory or connections is neither proved nor tested.
+
+Nothing can catch a region whose lies agree with each other. And counts do tell something about claims: an analyst who asks for enough percentiles of a small set can work out every amount, and its region. A region can also tell, from the amounts that it's asked about, near which amount a search ends.
