@@ -76,12 +76,12 @@ These hold for all inputs. `stet prove --list-claims` lists the claims behind th
 - The number on the MEDIAN line reads back as exactly the mean of the two middle claims.
 
 **Snapshots and answers** (src/tally.stet and src/survey.stet)
-- An answer that contradicts its snapshot's earlier counts is refused and changes nothing. Any other answer for the current snapshot is accepted, while the snapshot has room. The server can also refuse one when it's short of memory, which is outside this proof.
+- An answer that contradicts its snapshot's earlier counts is refused and changes nothing. The survey accepts any other answer for the current snapshot, while that has room. That a connection passes on every well-formed answer to its open question is only tested.
 - An answer is only ever added to the snapshot that its connection fixed, and never to a later one that reuses the name.
 - A region's last ten replaced snapshots are remembered. When it goes back to one, it gets its own size and counts, and never another region's.
 
 **Questions** (src/survey.stet)
-- A search can't stall. While there's no result, some region has no snapshot or has a question, and the regions that are called missing are exactly those. `ERR empty` means that all four snapshots are empty.
+- A search can't stall. While an open FIND has no result, some region has no snapshot or has a question for it, and the regions that are called missing are exactly those. `ERR empty` means that all four snapshots are empty.
 - A region is asked for every count that an open FIND needs from it next, and for no other. So it's never asked for one that its earlier answers settle.
 - Choosing the questions and working out a result always come to an end, with no panic.
 
