@@ -475,6 +475,23 @@ test "only so many percentiles are looked for at once, and an inquiry that ends 
   })
 }
 
+test "a result that's already known is given, however many targets others are waiting for" {
+  with_server(() => {
+    call_in(sample)
+    expect send("ann", "FIND 50") == ""
+    _ = all_answer(sample)
+    _ = receive("ann")
+
+    for i in 0..5 {
+      sign_in("analyst {i}", "analyst")
+      expect send("analyst {i}", "FIND {"100 ".repeat(200)}") == ""
+    }
+
+    expect send("ann", "FIND 50 100") == "ERR busy"
+    expect send("ann", "FIND 50") == report_by_sorting(["monday"; 4], sample, [50])
+  })
+}
+
 test "a region can repeat its snapshot or replace it, but can't change its size" {
   with_server(() => {
     sign_in("de", "german")
