@@ -282,6 +282,9 @@ pub fn Survey.open_inquiry(edit self, targets: [Target]) -> InquiryId {
 
   claim every id, wanted in old @inquiries { @inquiries.get(id) == wanted }
 
+  // It's refused exactly when analysts would be waiting for over 1,000 targets.
+  claim fails == ((old @inquiries).values().sum(wanted => wanted.size) + targets.size > 1_000)
+
   if @open_targets().size + targets.size > max_open_targets { fail Refusal.busy }
   @inquiry_count += 1
   id = InquiryId(@inquiry_count)

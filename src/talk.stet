@@ -203,6 +203,11 @@ fn find(edit connection: listener.Connection, targets: [Target]) -> Text {
         and result == protocol.missing_text(regions))
   }
 
+  // An analyst is only turned away if it would have to wait, and there's no room for that.
+  claim if fails :busy {
+    last Survey.report(_, targets) returned none and Survey.open_inquiry(_, targets) failed
+  }
+
   _inquiry = Inquiry { id: survey.change(state => state.open_inquiry(targets)) }
   if wait_for(edit connection, result_wait, state => state.report(targets)) is some(report) {
     return protocol.report_text(report)
