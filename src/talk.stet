@@ -189,10 +189,11 @@ unique type Inquiry { id: InquiryId } cleanup close_inquiry(id)
 fn close_inquiry(id: InquiryId) { survey.change(state => state.close_inquiry(id)) }
 
 fn find(edit connection: listener.Connection, targets: [Target]) -> Text {
-  // The regions are asked about these targets, and the reply is their report or who it's waiting
-  // for.
-  claim before Survey.report(_, wanted) {
-    wanted == targets and Survey.open_inquiry(_, targets) returned _
+  // The regions are asked about these targets for as long as it waits, and the reply is their
+  // report or who it's waiting for.
+  claim before Survey.report(_, wanted) { wanted == targets }
+  claim before listener.Connection.wait_for {
+    Survey.open_inquiry(_, targets) returned _ and Survey.close_inquiry never called
   }
 
   claim if succeeds {
@@ -206,6 +207,10 @@ fn find(edit connection: listener.Connection, targets: [Target]) -> Text {
   // An analyst is only turned away if it would have to wait, and there's no room for that.
   claim if fails :busy {
     last Survey.report(_, targets) returned none and Survey.open_inquiry(_, targets) failed
+  }
+
+  if shared_state.read(Shared, state => state.report(targets)) is some(known) {
+    return protocol.report_text(known)
   }
 
   _inquiry = Inquiry { id: survey.change(state => state.open_inquiry(targets)) }
