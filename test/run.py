@@ -12,7 +12,8 @@ import statistics
 import subprocess
 import sys
 import time
-from concurrent.futures import ThreadPoolExecutor
+from concurrent.futures import ThreadPoolExecutor, as_completed
+from contextlib import contextmanager
 from fractions import Fraction
 from pathlib import Path
 
@@ -137,31 +138,61 @@ def unfinished_line():
     assert reply == "OK\n", reply
 
 
-def main():
+def short_of_memory(pool):
+    """Asks for more and more percentiles, until a region's answer doesn't fit."""
+    clients = [Client(region) for region in REGIONS]
+    for client in clients:
+        assert client.request("SNAPSHOT", "spread", 10**12) == ["OK"]
+    regions = [pool.submit(answer_for_spread, i, client) for i, client in enumerate(clients)]
+
+    pool.submit(find_every_percentile)
+    assert next(as_completed(regions, timeout=120)).result() == ["ERR", "busy"]
+
+
+def find_every_percentile():
+    analyst = Client("analyst")
+    for first in range(50):
+        analyst.find([f"{number / 100:g}" for number in range(first, 10_000, 50)])
+
+
+@contextmanager
+def running_server(**more_settings):
+    """Gives the server's process, and a pool for clients, which end when the server does."""
     settings = {
         "REGION_TOKENS": ",".join(f"{region}:{token(region)}" for region in REGIONS),
         "ANALYST_TOKENS": f"ann:{token('analyst')}",
+        **more_settings,
     }
     command = [os.environ["PROGRAM"], "--listen", f"127.0.0.1:{PORT}"]
     server = subprocess.Popen(command, env=os.environ | settings, stdout=subprocess.PIPE)
-    children = []
     with ThreadPoolExecutor(9) as pool:
         try:
             assert server.stdout.readline().startswith(b"listening on")
-            started = time.monotonic()
+            yield server, pool
+        finally:
+            server.kill()
+            server.wait()
+
+
+def main():
+    started = time.monotonic()
+    with running_server() as (server, pool):
+        children = []
+        try:
             million_claims(children)
+        finally:
             for child in children:
                 child.kill()
-            largest_sizes(pool)
-            half_closed_analyst()
-            unfinished_line()
-            print(f"done in {time.monotonic() - started:.1f} s")
-            server.terminate()
-            assert server.wait(10) == 0
-        finally:
-            for process in [server, *children]:
-                process.kill()
-                process.wait()
+                child.wait()
+        largest_sizes(pool)
+        half_closed_analyst()
+        unfinished_line()
+        server.terminate()
+        assert server.wait(10) == 0
+
+    with running_server(STET_MEMORY="16M") as (_, pool):
+        short_of_memory(pool)
+    print(f"done in {time.monotonic() - started:.1f} s")
 
 
 if __name__ == "__main__":
