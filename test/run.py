@@ -138,15 +138,27 @@ def unfinished_line():
     assert reply == "OK\n", reply
 
 
-def short_of_memory(pool):
-    """Asks for more and more percentiles, until a region's answer doesn't fit."""
-    clients = [Client(region) for region in REGIONS]
-    for client in clients:
-        assert client.request("SNAPSHOT", "spread", 10**12) == ["OK"]
-    regions = [pool.submit(answer_for_spread, i, client) for i, client in enumerate(clients)]
+def short_of_memory(pool, regions_with_claims):
+    """Asks for more and more percentiles, until a region's answer doesn't fit.
 
+    With fewer regions that have claims, each one's counts take a larger share of the memory.
+    """
+    clients = {}
+    for i, region in enumerate(REGIONS):
+        client = Client(region)
+        size = 10**12 if i < regions_with_claims else 0
+        assert client.request("SNAPSHOT", "spread", size) == ["OK"]
+        clients[pool.submit(answer_for_spread, i, client)] = client
+
+    analyst = Client("analyst")
+    median = analyst.find(["median"])
     pool.submit(find_every_percentile)
-    assert next(as_completed(regions, timeout=120)).result() == ["ERR", "busy"]
+    stopped = next(as_completed(clients, timeout=120))
+    assert stopped.result() == ["ERR", "busy"]
+
+    # The region is still connected and still owes its counts, and what was known isn't lost.
+    assert clients[stopped].request("NEXT")[0] == "BELOW"
+    assert analyst.find(["median"]) == median
 
 
 def find_every_percentile():
@@ -190,8 +202,9 @@ def main():
         server.terminate()
         assert server.wait(10) == 0
 
-    with running_server(STET_MEMORY="16M") as (_, pool):
-        short_of_memory(pool)
+    for regions_with_claims in [1, 2, 3, 4]:
+        with running_server(STET_MEMORY="16M") as (_, pool):
+            short_of_memory(pool, regions_with_claims)
     print(f"done in {time.monotonic() - started:.1f} s")
 
 
