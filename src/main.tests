@@ -1,4 +1,5 @@
 // These tests run the real main on a simulated network and clock.
+import runtime
 import sim
 import tasks
 import server/scenarios { checkpoint, close, send_sigterm, start, wait, write_bytes }
@@ -279,6 +280,18 @@ test "a snapshot that has given too many counts is full, and one with a new name
     _ = answer_all("german", claims[0])
     snapshots = ["tuesday", "monday", "monday", "monday"]
     expect receive("ann") == report_by_sorting(snapshots, claims, [50])
+  })
+}
+
+test "an answer that's refused for a lack of memory can be sent again" {
+  with_server(() => {
+    call_in([[5], [], [], []])
+    expect send("ann", "FIND 50") == ""
+    expect send("german", "NEXT") == "BELOW monday 10000000"
+    runtime.simulate_memory_shortage(true)
+    expect send("german", "ANSWER monday 1") == "ERR busy"
+    runtime.simulate_memory_shortage(false)
+    expect send("german", "ANSWER monday 1") == "OK"
   })
 }
 

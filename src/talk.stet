@@ -1,6 +1,7 @@
 // Handles one connection: it signs the caller in, and then sends one reply for each line.
 import net
 import shared_state
+import tasks
 import server/config
 import server/listener
 import ./callers { Caller, Callers }
@@ -176,7 +177,15 @@ fn Session.take_answer(edit self, region: Region, name: SnapshotName, counts: [C
   if counts.size != @asked.size { fail Refusal.bad }
   if not config.has_memory_for_growth() { fail Refusal.busy }
   answers = List.filled_by(counts.size, i => Mark { amount: @asked[i], below: counts[i] })
-  survey.change(state => state.answer(region, snapshot, answers))
+
+  // This copies the snapshot's counts, which may not fit even when there's room for a few more.
+  tasks.isolated(
+    () => survey.change(state => state.answer(region, snapshot, answers))
+  ) catch tasks.StopReport(stop) {
+    if stop.reason is :memory { fail Refusal.busy }
+    fail listener.EndReason.stopped(stop.reason)
+  }
+
   @asked.clear()
   "OK"
 }

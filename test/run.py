@@ -160,11 +160,14 @@ def short_of_memory(pool, regions_with_claims):
     assert clients[stopped].request("NEXT")[0] == "BELOW"
     assert analyst.find(["median"]) == median
 
+    # The change that was stopped doesn't hold up the next one.
+    assert clients[stopped].request("SNAPSHOT", "later", 0) == ["OK"]
+
 
 def find_every_percentile():
     analyst = Client("analyst")
-    for first in range(50):
-        analyst.find([f"{number / 100:g}" for number in range(first, 10_000, 50)])
+    for first in range(0, 10_000, 200):
+        analyst.find([f"{number / 100:g}" for number in range(first, first + 200)])
 
 
 @contextmanager
