@@ -189,6 +189,22 @@ def running_server(**more_settings):
             server.wait()
 
 
+def cpu_seconds_beside(waiting_count):
+    """The server's time for 1,000 percentiles, while connections of an empty region wait."""
+    before = os.times().children_user
+    with running_server() as (_, pool):
+        clients = [Client(region) for region in REGIONS[:3] + ["romansh"] * waiting_count]
+        for client in clients[3:]:
+            assert client.request("SNAPSHOT empty 0\nNEXT") == ["OK"]
+        for i, client in enumerate(clients[:3]):
+            assert client.request("SNAPSHOT", "spread", 10**12) == ["OK"]
+            pool.submit(answer_for_spread, i, client)
+
+        batches = [[tenths / 10 for tenths in range(first, 1_000, 5)] for first in range(5)]
+        list(pool.map(lambda percents: Client("analyst").find(percents), batches))
+    return os.times().children_user - before
+
+
 def main():
     started = time.monotonic()
     with running_server() as (server, pool):
@@ -208,6 +224,9 @@ def main():
     for regions_with_claims in [1, 2, 3, 4]:
         with running_server(STET_MEMORY="16M") as (_, pool):
             short_of_memory(pool, regions_with_claims)
+
+    alone, crowded = cpu_seconds_beside(1), cpu_seconds_beside(200)
+    assert crowded < 4 * alone, f"{crowded:.1f} s beside 200 connections, {alone:.1f} s beside one"
     print(f"done in {time.monotonic() - started:.1f} s")
 
 
