@@ -2,6 +2,7 @@
 // state as it was.
 part truthful_run
 
+import cost
 import shared_state { SharedState }
 import tasks
 import ./figures { Figure, Target, Total, work_out }
@@ -328,6 +329,9 @@ pub fn Survey.questions(self, region: Region, snapshot: SnapshotId) -> List<Amou
       result.has(amount) == any _, targets in @inquiries { @owes(region, amount, targets) }
     }
   }
+
+  // Every waiting connection calls this after every change, so it may do no more than copy them.
+  claim cost.steps() <= 100 + if succeeds { result.size } else { 0 }
 
   if @tallies.get(region)?.snapshot != snapshot { fail Refusal.stale }
   @owed_by(region, @open_targets())
