@@ -1,10 +1,6 @@
-// The state that all connections share. A change runs on a draft, so one that's refused leaves the
-// state as it was.
-part truthful_run
+// What the regions have said, what analysts are waiting for, and what follows from those.
+part board, truthful_run
 
-import cost
-import shared_state { SharedState }
-import tasks
 import ./figures { Figure, Target, Total, work_out }
 import ./refusal { Refusal }
 import ./tally { Mark, Tally }
@@ -15,8 +11,6 @@ const max_open_targets = 1_000
 
 const max_replaced = 10  // for each region
 
-pub shared port Shared = SharedState<Survey>
-
 pub type InquiryId = distinct Int
 
 pub type Survey {
@@ -26,7 +20,6 @@ pub type Survey {
   inquiries: Map<InquiryId, List<Target>> = Map(),     // what analysts are waiting for
   inquiry_count: Int = 0,
   last_serial: Int = 0,
-  pub readonly version: Int = 0,  // the number of changes so far
 }
   claim every id, _ in @inquiries { Int(id) <= @inquiry_count }
 
@@ -59,19 +52,6 @@ spec fn Survey.snapshots_of(self, region: Region) -> [Frozen<Tally>] {
   } else {
     @replaced_of(region)
   }
-}
-
-pub fn new() -> SharedState<Survey> { shared_state.new(Survey {}) }
-
-pub const changed = tasks.Notify.new()
-
-// Every change goes through here, since any of them may give a waiting caller something to do.
-pub fn change<T: Owned, E>(apply: pure fn(edit Survey) -> T fails E) -> T fails E {
-  shared_state.change(Shared, (state, tx) => {
-    state.version += 1
-    tx.wake_all(changed)
-    apply(edit state)
-  })
 }
 
 // ## Snapshots and answers
@@ -183,16 +163,22 @@ spec fn Survey.are_current(self, all: [Frozen<Tally>]) -> Bool {
   all.size == 4 and every i, region in Region.all { @tallies.get(region) == all[i] }
 }
 
-// Whether the search for one of `targets` has stopped at `amount`, and this region has yet to count
-// it. No search begins until every region has a snapshot, and there are some claims.
-spec fn Survey.owes(self, region: Region, amount: Amount, targets: [Target]) -> Bool {
+// Whether the search for one of `targets` has stopped at `amount`. No search begins until every
+// region has a snapshot, and there are some claims.
+spec fn Survey.has_stopped_at(self, amount: Amount, targets: [Target]) -> Bool {
   @all_tallies() is some(all)
     and Total.of(all.sum(it => it.claim_count)) is some(total)
-    and (any target in targets {
+    and any target in targets {
       work_out(all, total, target) is :needs(next) and next.has(amount)
-    })
-    and @tallies.get(region) is some(own)
-    and own.known_below(amount) is none
+    }
+}
+
+spec fn Survey.has_yet_to_count(self, region: Region, amount: Amount) -> Bool {
+  @tallies.get(region) is some(own) and own.known_below(amount) is none
+}
+
+spec fn Survey.owes(self, region: Region, amount: Amount, targets: [Target]) -> Bool {
+  @has_stopped_at(amount, targets) and @has_yet_to_count(region, amount)
 }
 
 spec fn Survey.waits_for(self, region: Region, targets: [Target]) -> Bool {
@@ -231,9 +217,9 @@ pub fn Survey.report(self, targets: [Target]) -> Report? {
   Report { sources, figures: settled }
 }
 
-// Returns the amounts that these targets need counted next, and that this region has yet to count.
-fn Survey.owed_by(self, region: Region, targets: [Target]) -> List<Amount> {
-  claim every amount: Amount { result.has(amount) == @owes(region, amount, targets) }
+// Returns the amounts at which the searches for these targets have stopped, in rising order.
+fn Survey.next_amounts(self, targets: [Target]) -> List<Amount> {
+  claim every amount: Amount { result.has(amount) == @has_stopped_at(amount, targets) }
 
   all = @all_tallies() else return []
   total = Total.of(all.sum(it => it.claim_count)) else return []
@@ -253,8 +239,16 @@ fn Survey.owed_by(self, region: Region, targets: [Target]) -> List<Amount> {
   amounts.dedup()
   prove every amount in needed { amounts.has(amount) }
   prove every amount in amounts { needed.has(amount) }
-  prove @tallies.get(region) == all[Int(region)]
-  amounts.filter(amount => all[Int(region)].known_below(amount) is none)
+  amounts
+}
+
+fn Survey.uncounted_by(self, region: Region, amounts: [Amount]) -> List<Amount> {
+  claim every amount: Amount {
+    result.has(amount) == (amounts.has(amount) and @has_yet_to_count(region, amount))
+  }
+
+  own = @tallies.get(region) else return []
+  amounts.filter(amount => own.known_below(amount) is none)
 }
 
 // Returns the regions that these targets are waiting for.
@@ -270,7 +264,7 @@ fn Survey.is_missing(self, region: Region, targets: [Target]) -> Bool {
   claim result == @waits_for(region, targets)
 
   if not @tallies.has(region) { return true }
-  not @owed_by(region, targets).is_empty()
+  not @uncounted_by(region, @next_amounts(targets)).is_empty()
 }
 
 // ## Rounds
@@ -310,31 +304,24 @@ fn Survey.open_targets(self) -> List<Target> {
   @inquiries.values().flat_map(targets => targets)
 }
 
-// Returns the amounts to ask this snapshot about, for all the analysts at once.
-pub fn Survey.questions(self, region: Region, snapshot: SnapshotId) -> List<Amount> {
-  claim terminates
-  claim never panics
-
-  // A region is never asked for a count that its earlier answers settle.
-  claim if succeeds {
-    @tallies.get(region) is some(own)
-      and own.snapshot == snapshot
-      and every amount in result { own.known_below(amount) is none }
-  }
-
-  // It's asked for every count that it owes an open inquiry, and for no other.
-  claim fails == (@tallies.get(region)?.snapshot != snapshot)
-  claim if succeeds {
+// Whether `round` has, for each of `Region.all`, just the counts that it owes an open inquiry.
+spec fn Survey.is_next_round(self, round: [List<Amount>]) -> Bool {
+  round.size == 4 and every region: Region {
     every amount: Amount {
-      result.has(amount) == any _, targets in @inquiries { @owes(region, amount, targets) }
+      round[Int(region)].has(amount)
+        == any _, targets in @inquiries { @owes(region, amount, targets) }
     }
   }
+}
 
-  // Every waiting connection calls this after every change, so it may do no more than copy them.
-  claim cost.steps() <= 100 + if succeeds { result.size } else { 0 }
+// Returns the amounts to ask each region about, for all the analysts at once.
+fn Survey.next_round(self) -> List<List<Amount>> {
+  claim terminates
+  claim never panics
+  claim @is_next_round(result)
 
-  if @tallies.get(region)?.snapshot != snapshot { fail Refusal.stale }
-  @owed_by(region, @open_targets())
+  amounts = @next_amounts(@open_targets())
+  Region.all.map(region => @uncounted_by(region, amounts))
 }
 
 // The harm that must never happen: an analyst waits, and nobody has anything to do. While an open
@@ -348,6 +335,6 @@ pub proof fn search_never_stalls(state: Survey, id: InquiryId, targets: List<Tar
   }
 
   claim every region in state.missing(targets) {
-    if state.tallies.get(region) is some(own) { state.questions(region, own.snapshot).size > 0 }
+    if state.tallies.has(region) { state.next_round()[Int(region)].size > 0 }
   }
 }

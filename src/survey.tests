@@ -14,6 +14,10 @@ fn Survey.current(self, region: Region) -> SnapshotId {
   @tallies.get(region)?.snapshot else panic("it has no snapshot")
 }
 
+fn Survey.owed_by(self, region: Region, targets: [Target]) -> List<Amount> {
+  @uncounted_by(region, @next_amounts(targets))
+}
+
 // Has these regions answer truthfully, until none of them owes a count.
 fn Survey.hear_from(edit self, regions: [Region], claims: [List<Int>], targets: [Target]) {
   while regions.first_where(it => not @owed_by(it, targets).is_empty()) is some(region) {

@@ -1,6 +1,5 @@
 // Handles one connection: it signs the caller in, and then sends one reply for each line.
 import net
-import shared_state
 import tasks
 import server/config
 import server/listener
@@ -8,7 +7,7 @@ import ./callers { Caller, Callers }
 import ./figures { Target }
 import ./protocol { Request }
 import ./refusal { Refusal }
-import ./survey { InquiryId, Shared, Survey }
+import ./survey { Board, InquiryId, Report, Survey }
 import ./tally { Mark }
 import ./terms { Amount, Count, Region, SnapshotId, SnapshotName }
 
@@ -33,7 +32,7 @@ pub fn handle_connection(edit connection: listener.Connection, known: Callers) {
   claim Callers.identify.calls.size <= 1
   claim before Survey.fix_snapshot(_, region, _, _) { signed_in_as(:region(region)) }
   claim before Survey.answer(_, region, _, _) { signed_in_as(:region(region)) }
-  claim before Survey.questions(_, region, _) { signed_in_as(:region(region)) }
+  claim before Board.questions(_, region, _) { signed_in_as(:region(region)) }
   claim before Survey.open_inquiry(_, _) { signed_in_as(:analyst) }
   claim before Survey.report(_, _) { signed_in_as(:analyst) }
   claim before Survey.missing(_, _) { signed_in_as(:analyst) }
@@ -134,7 +133,7 @@ fn Session.ask(edit self, edit connection: listener.Connection, region: Region) 
   // They're what the survey has just chosen for this region's snapshot, so it's only IDLE if that's
   // nothing.
   claim if succeeds {
-    last Survey.questions(_, whose, named) returned chosen
+    last Board.questions(_, whose, named) returned chosen
       and whose == region
       and @snapshot == named
       and chosen == @asked
@@ -144,8 +143,8 @@ fn Session.ask(edit self, edit connection: listener.Connection, region: Region) 
   claim if fails { @asked == old @asked }
 
   snapshot = @snapshot else fail Refusal.stale
-  amounts = wait_for(edit connection, question_wait, state => {
-    owed = state.questions(region, snapshot)
+  amounts = wait_for(edit connection, question_wait, () => {
+    owed = survey.questions(region, snapshot)
     if owed.is_empty() { none } else { some(owed) }
   })
 
@@ -218,39 +217,36 @@ fn find(edit connection: listener.Connection, targets: [Target]) -> Text {
     last Survey.report(_, targets) returned none and Survey.open_inquiry(_, targets) failed
   }
 
-  if shared_state.read(Shared, state => state.report(targets)) is some(known) {
-    return protocol.report_text(known)
-  }
-
+  if report_on(targets) is some(known) { return protocol.report_text(known) }
   _inquiry = Inquiry { id: survey.change(state => state.open_inquiry(targets)) }
-  if wait_for(edit connection, result_wait, state => state.report(targets)) is some(report) {
+  if wait_for(edit connection, result_wait, () => report_on(targets)) is some(report) {
     return protocol.report_text(report)
   }
 
-  protocol.missing_text(shared_state.read(Shared, state => state.missing(targets)))
+  protocol.missing_text(survey.view(state => state.missing(targets)))
 }
+
+fn report_on(targets: [Target]) -> Report? { survey.view(state => state.report(targets)) }
 
 // Returns what `look` finds in the state, as soon as it finds anything, or none after `timeout`. It
 // goes on if the client closes its sending side, as one does whose input is a pipe.
 fn wait_for<T: Owned>(
   edit connection: listener.Connection,
   timeout: Duration,
-  look: pure fn(Survey) -> T? fails Refusal,
+  look: fn() -> T? fails Refusal,
 ) -> T? {
   deadline = Clock.monotonic() + timeout
   loop {
-    seen = version()
-    if shared_state.read(Shared, state => look(state)) is some(found) { return found }
+    seen = survey.version()
+    if look() is some(found) { return found }
     if Clock.monotonic() >= deadline { return none }
 
     // SIGTERM doesn't end a wait, so each one is short.
     if listener.is_draining() { fail listener.EndReason.draining }
     connection.flush()
-    _ = connection.wait_for(survey.changed, 500ms, () => version() != seen)
+    _ = connection.wait_for(survey.changed, 500ms, () => survey.version() != seen)
   }
 }
-
-fn version() -> Int { shared_state.read(Shared, state => state.version) }
 
 // The listener calls this whenever a connection ends, unless handle_connection returned normally.
 pub fn send_goodbye(socket: net.Conn, reason: listener.EndReason) {

@@ -1,0 +1,80 @@
+// The state that all connections share: the survey, and the questions that follow from it. Those
+// are worked out at most once for each change, however many connections are waiting for them.
+part of survey
+
+import cost
+import shared_state { SharedState }
+import tasks
+
+pub shared port Shared = SharedState<Board>
+
+// Its large fields are frozen, so that making a draft costs next to nothing.
+pub type Board {
+  survey: Frozen<Survey>,
+  round: Frozen<List<List<Amount>>>? = none,  // none until a region asks for its questions
+  version: Int = 0,
+}
+  // The questions are never out of date.
+  claim if @round is some(round) { @survey.is_next_round(round.value) }
+
+pub fn new() -> SharedState<Board> { shared_state.new(Board { survey: Frozen.of(Survey {}) }) }
+
+pub const changed = tasks.Notify.new()
+
+// The number of changes to the survey so far.
+pub fn version() -> Int { shared_state.read(Shared, board => board.version) }
+
+pub fn view<T: Owned, E>(look: pure fn(Survey) -> T fails E) -> T fails E {
+  shared_state.read(Shared, board => look(board.survey.value))
+}
+
+// Every change to the survey goes through here, since any of them may give a waiting caller
+// something to do. It runs on a draft, so one that's refused leaves the state as it was.
+pub fn change<T: Owned, E>(apply: pure fn(edit Survey) -> T fails E) -> T fails E {
+  shared_state.change(Shared, (board, tx) => {
+    var next = copy board.survey.value
+    outcome = apply(edit next)
+    board = Board { survey: Frozen.of(next), version: board.version + 1 }
+    tx.wake_all(changed)
+    outcome
+  })
+}
+
+// Returns the amounts to ask this snapshot about.
+pub fn questions(region: Region, snapshot: SnapshotId) -> List<Amount> {
+  shared_state.change(Shared, (board, _) => board.questions(region, snapshot))
+}
+
+fn Board.questions(edit self, region: Region, snapshot: SnapshotId) -> List<Amount> {
+  claim terminates
+  claim never panics
+  claim identical(@survey, old @survey) and @version == old @version
+
+  // A region is never asked for a count that its earlier answers settle.
+  claim if succeeds {
+    @survey.tallies.get(region) is some(own)
+      and own.snapshot == snapshot
+      and every amount in result { own.known_below(amount) is none }
+  }
+
+  // It's asked for every count that it owes an open inquiry, and for no other.
+  claim fails == (@survey.tallies.get(region)?.snapshot != snapshot)
+  claim if succeeds {
+    every amount: Amount {
+      result.has(amount)
+        == any _, targets in @survey.inquiries { @survey.owes(region, amount, targets) }
+    }
+  }
+
+  // Every waiting connection calls this after every change, and all but the first only copy a list.
+  claim if succeeds { @round is not none }
+  claim if old @round is not none {
+    cost.steps() <= 100 + if succeeds { result.size } else { 0 }
+  }
+
+  if @survey.tallies.get(region)?.snapshot != snapshot { fail Refusal.stale }
+  if @round is some(known) { return known.value[Int(region)] }
+  round = @survey.next_round()
+  @round = Frozen.of(round)
+  round[Int(region)]
+}
