@@ -29,6 +29,23 @@ pub fn parse(line: Str) -> Request {
       and every i, count in counts { count == value_of_digits(line.bytes.word_list()[i + 2], 10) }
   }
 
+  // A SNAPSHOT's size, on which every rank depends, is the number on its line.
+  claim if succeeds and result is :snapshot(name, size) {
+    line.bytes.word_list() is [_, named, digits]
+      and name.bytes == named
+      and size == value_of_digits(digits, 10)
+  }
+
+  // One command is never taken for another.
+  claim if succeeds {
+    line.bytes.word_list() is [command, ..] and match result {
+      :snapshot(_, _) => command == "SNAPSHOT"
+      :next => command == "NEXT"
+      :answer(_, _) => command == "ANSWER"
+      :find(_) => command == "FIND"
+    }
+  }
+
   words = line.words().list()
   match words {
     ["SNAPSHOT", name, size] => :snapshot(parse_name(name), parse_count(size))

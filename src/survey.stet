@@ -125,7 +125,13 @@ pub fn Survey.answer(edit self, region: Region, snapshot: SnapshotId, answers: [
       and now.adds_to(before.value, answers)
   }
 
-  // Any others are accepted, while there's room.
+  // A region is told the true reason, since each one calls for something different.
+  claim (fails :stale) == ((old @tallies).get(region)?.snapshot != snapshot)
+  claim if fails :contradiction {
+    (old @tallies).get(region) is some(before) and before.is_contradicted_by(answers)
+  }
+
+  // Any other answers are accepted, while there's room.
   claim if (old @tallies).get(region) is some(before) and before.snapshot == snapshot {
     succeeds
       or before.is_contradicted_by(answers)

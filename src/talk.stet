@@ -42,6 +42,15 @@ pub fn handle_connection(edit connection: listener.Connection, known: Callers) {
     last listener.Connection.read_line returned bytes and line == bytes.utf8_lossy()
   }
 
+  claim before protocol.parse_hello(line) {
+    last listener.Connection.read_line returned bytes and line == bytes.utf8_lossy()
+  }
+
+  // The token that's checked is the one that the caller gave.
+  claim before Callers.identify(_, _, _, token) {
+    last protocol.parse_hello returned some(hello) and token == hello.token
+  }
+
   // What's carried out is just what the latest line asked for.
   claim before Session.fix_snapshot(_, _, name, size) {
     last protocol.parse returned :snapshot(named, given) and named == name and given == size
@@ -169,6 +178,10 @@ fn Session.take_answer(edit self, region: Region, name: SnapshotName, counts: [C
   }
 
   claim if fails { identical(self, old self) }
+
+  // A well-formed answer to the open question is only ever faulted by the survey.
+  spec is_well_formed = old @snapshot?.name == name and 0 < counts.size == old @asked.size
+  claim if is_well_formed and fails Refusal(reason) { reason is :busy or Survey.answer failed }
 
   snapshot = @snapshot else fail Refusal.stale
   if snapshot.name != name { fail Refusal.stale }
