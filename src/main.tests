@@ -247,6 +247,19 @@ test "a count that arrives in two pieces is taken whole" {
   })
 }
 
+test "a line has 30 seconds in all, and a HELLO has 1 KB" {
+  with_server(() => {
+    sign_in("de", "german")
+    expect not write_bytes("de", "SNAPSHOT ", 25s).is_closed()
+    ending = write_bytes("de", "monday ", 10s)
+    expect ending.bytes() == "" and ending.is_closed()
+
+    hello = "HELLO german {token("german")}"
+    expect send("longest", hello.pad_end(1_024)) == "OK"
+    expect send("too long", hello.pad_end(1_025)) == "ERR too_long"
+  })
+}
+
 // The server, once the German region's snapshot "monday" has room for just one more count. Its one
 // claim is above all the amounts that it has counted.
 fn nearly_full_server() -> u8 {

@@ -13,7 +13,7 @@ import subprocess
 import sys
 import time
 from concurrent.futures import ThreadPoolExecutor, as_completed
-from contextlib import contextmanager
+from contextlib import ExitStack, contextmanager
 from fractions import Fraction
 from pathlib import Path
 
@@ -170,8 +170,22 @@ def find_every_percentile():
         analyst.find([f"{number / 100:g}" for number in range(first, first + 200)])
 
 
+def short_of_connections(max_files):
+    """Callers sign in until one is turned away, and those that got in are still served."""
+    region = Client("german")
+    with ExitStack() as callers:
+        for _ in range(max_files):
+            caller = callers.enter_context(socket.create_connection(("127.0.0.1", PORT), 90))
+            caller.sendall(f"HELLO analyst {token('analyst')}\n".encode())
+            reply = caller.makefile().readline()
+            if reply != "OK\n":
+                break
+        assert reply == "ERR busy\n", reply
+        assert region.request("SNAPSHOT", "monday", 5) == ["OK"]
+
+
 @contextmanager
-def running_server(**more_settings):
+def running_server(max_files=None, **more_settings):
     """Gives the server's process, and a pool for clients, which end when the server does."""
     settings = {
         "REGION_TOKENS": ",".join(f"{region}:{token(region)}" for region in REGIONS),
@@ -179,6 +193,8 @@ def running_server(**more_settings):
         **more_settings,
     }
     command = [os.environ["PROGRAM"], "--listen", f"127.0.0.1:{PORT}"]
+    if max_files:
+        command = ["sh", "-c", f'ulimit -n {max_files} && exec "$@"', "sh", *command]
     server = subprocess.Popen(command, env=os.environ | settings, stdout=subprocess.PIPE)
     with ThreadPoolExecutor(9) as pool:
         try:
@@ -224,6 +240,9 @@ def main():
     for regions_with_claims in [1, 2, 3, 4]:
         with running_server(STET_MEMORY="16M") as (_, pool):
             short_of_memory(pool, regions_with_claims)
+
+    with running_server(max_files=128):
+        short_of_connections(128)
 
     alone, crowded = cpu_seconds_beside(1), cpu_seconds_beside(200)
     assert crowded < 4 * alone, f"{crowded:.1f} s beside 200 connections, {alone:.1f} s beside one"
