@@ -40,10 +40,10 @@ The analyst gets:
 
 `below` has each region's number of claims for less than the amount, and `through` its number for that amount or less. So 3 + 2 + 2 + 1 = 8 claims are under 990000 centimes and 9 are at most that, which makes it the ninth.
 
-For real use, make each token from 16 random bytes. The protocol isn't encrypted, so run it over a private network or a tunnel.
+For real use, make each token from 16 random bytes, written in hex, since one with a space in it can't sign in. The protocol isn't encrypted, so run it over a private network or a tunnel. The counts that are remembered can grow to about 350 MB, so allow the server 600 MB, as in `STET_MEMORY=600M`.
 
 ## The protocol
-A request is one line of words, and gets one reply. Amounts are whole centimes, from 0 to just under 10^15. A snapshot has up to 10^12 claims, and its name is 1 to 64 ASCII characters without spaces.
+A request is one line of words, and gets one reply. Amounts are whole centimes, from 0 to just under 10^15. Each region has to check that its claims are in that range, because the server can't, and would take a negative claim for 0. A snapshot has up to 10^12 claims, and its name is 1 to 64 ASCII characters without spaces.
 
 | Who | Request | Reply |
 |-|-|-|
@@ -61,43 +61,45 @@ A request is one line of words, and gets one reply. Amounts are whole centimes, 
 | `ERR missing region…` | After 60 seconds, these regions still have no snapshot or owe a count. The same FIND carries on from where it got to |
 | `ERR empty` | No region has any claims |
 | `ERR full` | The snapshot has given 500,000 counts. Fix it again under a new name |
-| `ERR busy` | Analysts would be waiting for over 1,000 targets, or the server is short of memory or connections. Try again later |
+| `ERR busy` | Analysts would be waiting for over 1,000 targets, or the server is short of memory or connections. Try again later. Memory that counts have filled is only freed as old snapshots are forgotten, or by a restart |
 | `ERR bad` | An argument is missing, malformed or out of range |
 | `ERR denied` | The role doesn't have that command. After a bad HELLO, the connection is closed |
-| `ERR unknown`, `ERR too_long` | It isn't a command, or it's over 32 KB. The connection is closed |
+| `ERR unknown`, `ERR too_long` | It isn't a command, or it's over 32 KB (1 KB for HELLO). The connection is closed |
 
 ## What's proved
-These hold for all inputs. `stet prove --list-claims` lists the claims behind them.
+These hold for all inputs. A region is truthful if its counts are right and its claims are in the range above. `stet prove --list-claims` lists the claims behind them.
 
 **Results** (src/truthful_run.stet, and the claims that it builds on)
 - After any run of truthful snapshots and answers, in any order, a result has what sorting all the claims together would give: each percentile, the median and its two middle claims. Its counts are the true ones for the snapshots that it names. No step of such a run is called a contradiction.
-- Truthful or not, the counts in a result are ones that the regions gave, or that follow from those, and they leave no other amount for that rank.
+- Truthful or not, the counts in a result are ones that the regions gave, or that follow from those and from the range of amounts, and they leave no other amount for that rank.
 - A result draws on all four regions, and only on each one's current snapshot.
 - The number on the MEDIAN line reads back as exactly the mean of the two middle claims.
 
 **Snapshots and answers** (src/tally.stet and src/survey.stet)
-- An answer that contradicts its snapshot's earlier counts is refused and changes nothing. The survey accepts any other answer for the current snapshot, while that has room. That a connection passes on every well-formed answer to its open question is only tested.
+- An answer that contradicts its snapshot's earlier counts is refused and changes nothing. The survey accepts any other answer for the current snapshot, while that has room. It calls an answer stale, or a contradiction, only if it is one.
 - An answer is only ever added to the snapshot that its connection fixed, and never to a later one that reuses the name.
 - A region's last ten replaced snapshots are remembered. When it goes back to one, it gets its own size and counts, and never another region's.
 
-**Questions** (src/survey.stet)
+**Questions** (src/survey.stet and src/board.stet)
 - A search can't stall. While an open FIND has no result, some region has no snapshot or has a question for it, and the regions that are called missing are exactly those. `ERR empty` means that all four snapshots are empty.
-- A region is asked for every count that an open FIND needs from it next, and for no other. So it's never asked for one that its earlier answers settle.
+- A region is asked about each amount at which an open FIND's search has stopped, unless its earlier answers settle that count, and about no other. That a search chooses its amounts well, and so doesn't draw out a region's whole list, is only tested.
+- The questions that are kept between changes are never out of date, and fetching them again costs no more than copying them.
 - Choosing the questions and working out a result always come to an end, with no panic.
 
 **Connections** (src/talk.stet, src/protocol.stet and src/callers.stet)
 - A connection fixes snapshots, is asked and answers only as the region whose token it gave. Only one that gave an analyst's token can start a search or get a result.
-- Only a whole line is taken as a request. An ANSWER's counts are the numbers on its line, and each is recorded for the amount in the same place in the connection's latest question.
-- A FIND's result, or its list of missing regions, is the one for the targets that were read from its line.
+- Only a whole line is taken as a request, and after HELLO one command is never read as another. A SNAPSHOT's name and size are those on its line.
+- An ANSWER's counts are the numbers on its line, and each is recorded for the amount in the same place in the connection's latest question. A well-formed answer to that question is only refused by the survey, or as `ERR busy`.
+- A FIND's result, or its list of missing regions, is the one for the targets that were read from its line. A FIND only gets `ERR busy` if its result isn't known yet, and analysts would be waiting for over 1,000 targets.
 
-The proofs stop at Stet's libraries, which are trusted to read a line, to check a token and to run one change to the state at a time. The proofs about results and questions are about the survey's methods, one call at a time. Those about connections say which of those methods are called, and with what.
+The proofs stop at Stet's libraries, which are trusted to read a line, to check a token and to run one change to the state at a time. The proofs about results and questions are about the survey's methods, one call at a time. Those about connections say which of those methods are called, and with what. That each call is made on the one shared survey, and its change kept, is only tested.
 
 ## What's only tested
 - How many rounds a search takes, and that the whole server gets through them: a waiting caller is woken, and a FIND stays open for as long as it waits.
-- Reading HELLO, SNAPSHOT and FIND lines, and writing the replies, apart from the MEDIAN number. That includes writing a question's amounts in order. Whole replies are compared with a plain sort's.
+- Reading a HELLO and a FIND's targets, accepting every well-formed line, and writing the replies, apart from the MEDIAN number. That includes writing a question's amounts in order. Whole replies are compared with a plain sort's.
 - Reading the tokens from the settings, the limits and timeouts, and callers that act at the same time.
-- The built server, against Python's sort of a million claims, and with 1,000 percentiles at once of four trillion (test/run.py).
+- The built server, against Python's sort of a million claims, and with 1,000 percentiles at once of four trillion. It's also run short of memory, short of connections, and beside 200 that only wait (test/run.py).
 
-The ranges of amounts, counts and names are checked at run time, as each line is read. `ERR busy` for a lack of memory or connections is neither proved nor tested.
+The ranges of amounts, counts and names are checked at run time, as each line is read.
 
 Nothing can catch a region whose lies agree with each other. And counts do tell something about claims: an analyst who asks for enough percentiles of a small set can work out every amount, and its region. A region can also tell, from the amounts that it's asked about, near which amount a search ends.
