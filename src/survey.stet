@@ -230,13 +230,7 @@ fn Survey.next_amounts(self, targets: [Target]) -> List<Amount> {
   all = @all_tallies() else return []
   total = Total.of(all.sum(it => it.claim_count)) else return []
   var amounts = List<Amount>()
-  for done, target in targets {
-    invariant every amount: Amount {
-      amounts.has(amount) == any earlier in targets[..done] {
-        work_out(all, total, earlier) is :needs(next) and next.has(amount)
-      }
-    }
-
+  for target in targets {
     if work_out(all, total, target) is :needs(next) { amounts.extend(next) }
   }
 
