@@ -90,7 +90,7 @@ These hold for all inputs. A region is truthful if its counts are right and its 
 - A connection fixes snapshots, is asked and answers only as the region whose token it gave. Only one that gave an analyst's token can start a search or get a result.
 - Only a whole line is taken as a request, and after HELLO one command is never read as another. A SNAPSHOT's name and size are those on its line.
 - An ANSWER's counts are the numbers on its line, and each is recorded for the amount in the same place in the connection's latest question. A well-formed answer to that question is only refused by the survey, or as `ERR busy`.
-- A FIND's result, or its list of missing regions, is the one for the targets that were read from its line. A FIND only gets `ERR busy` if its result isn't known yet, and analysts would be waiting for over 1,000 targets.
+- A FIND's result, or its list of missing regions, is the one for the targets that were read from its line. Once it has been read, a FIND only gets `ERR busy` if its result isn't known yet, and analysts would be waiting for over 1,000 targets.
 
 The proofs stop at Stet's libraries, which are trusted to read a line, to check a token and to run one change to the state at a time. The proofs about results and questions are about the survey's methods, one call at a time. Those about connections say which of those methods are called, and with what. That each call is made on the one shared survey, and its change kept, is only tested.
 
