@@ -83,7 +83,7 @@ These hold for all inputs. A region is truthful if its counts are right and its 
 **Questions** (src/survey.stet and src/board.stet)
 - A search can't stall. While an open FIND has no result, some region has no snapshot or has a question for it, and the regions that are called missing are exactly those. `ERR empty` means that all four snapshots are empty.
 - A region is asked about each amount at which an open FIND's search has stopped, unless its earlier answers settle that count, and about no other. That a search chooses its amounts well, and so doesn't draw out a region's whole list, is only tested.
-- The questions that are kept between changes are never out of date, and fetching them again costs no more than copying them.
+- The questions that are kept between changes are never out of date, and fetching them again repeats no search.
 - Choosing the questions and working out a result always come to an end, with no panic.
 
 **Connections** (src/talk.stet, src/protocol.stet and src/callers.stet)

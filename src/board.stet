@@ -2,7 +2,6 @@
 // are worked out at most once for each change, however many connections are waiting for them.
 part of survey
 
-import cost
 import shared_state { SharedState }
 import tasks
 
@@ -66,11 +65,9 @@ fn Board.questions(edit self, region: Region, snapshot: SnapshotId) -> List<Amou
     }
   }
 
-  // Every waiting connection calls this after every change, and all but the first only copy a list.
+  // Every waiting connection calls this after every change, and only the first runs any search.
   claim if succeeds { @round is not none }
-  claim if old @round is not none {
-    cost.steps() <= 100 + if succeeds { result.size } else { 0 }
-  }
+  claim if old @round is not none { work_out never called }
 
   if @survey.tallies.get(region)?.snapshot != snapshot { fail Refusal.stale }
   if @round is some(known) { return known.value[Int(region)] }
