@@ -149,6 +149,64 @@ test "a median between two claims is their mean, to half a centime" {
   })
 }
 
+// Sends a FIND that the regions answer truthfully, and returns its reply without the CLAIMS,
+// SNAPSHOT and END lines.
+fn figures_for(claims: [List<Int>], targets: Str) -> Text {
+  at_once = send("ann", "FIND {targets}")
+  _ = all_answer(claims)
+  reply = at_once + receive("ann")
+  reply.lines().filter(line => line.cut(' ').0 is not "CLAIMS" | "SNAPSHOT" | "END").join("\n")
+}
+
+test "negative claims are sorted and counted like any other" {
+  with_server(() => {
+    claims: List<List<Int>> = [[-500, 7], [-200], [-100], [9]]
+    call_in(claims)
+    expect figures_for(claims, "median 0") == """
+      MEDIAN -100
+      MIDDLE lower amount -100 rank 3 below 1 1 0 0 through 1 1 1 0
+      MIDDLE upper amount -100 rank 3 below 1 1 0 0 through 1 1 1 0
+      PERCENTILE 0 amount -500 rank 1 below 0 0 0 0 through 1 0 0 0
+      """
+  })
+}
+
+test "a median of half a centime below zero keeps its sign" {
+  with_server(() => {
+    claims: List<List<Int>> = [[-1], [0], [], []]
+    call_in(claims)
+    expect figures_for(claims, "median") == """
+      MEDIAN -0.5
+      MIDDLE lower amount -1 rank 1 below 0 0 0 0 through 1 0 0 0
+      MIDDLE upper amount 0 rank 2 below 1 0 0 0 through 1 1 0 0
+      """
+  })
+}
+
+test "a median between two negative claims is their mean" {
+  with_server(() => {
+    claims: List<List<Int>> = [[-300, 40], [-101], [], [-900]]
+    call_in(claims)
+    expect figures_for(claims, "median") == """
+      MEDIAN -200.5
+      MIDDLE lower amount -300 rank 2 below 0 0 0 1 through 1 0 0 1
+      MIDDLE upper amount -101 rank 3 below 1 0 0 1 through 1 1 0 1
+      """
+  })
+}
+
+test "the smallest and largest claims in the range are found, and their mean is 0" {
+  with_server(() => {
+    claims: List<List<Int>> = [[-999_999_999_999_999], [], [], [999_999_999_999_999]]
+    call_in(claims)
+    expect figures_for(claims, "median") == """
+      MEDIAN 0
+      MIDDLE lower amount -999999999999999 rank 1 below 0 0 0 0 through 1 0 0 0
+      MIDDLE upper amount 999999999999999 rank 2 below 1 0 0 0 through 1 0 0 1
+      """
+  })
+}
+
 test "a contradiction is refused, and the question stays open" {
   with_server(() => {
     call_in([[5], [], [], []])
