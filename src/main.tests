@@ -120,7 +120,7 @@ test "an analyst gets the amounts, and the counts that prove them" {
   })
 }
 
-type Claim = Int where 0 <= it < amount_limit
+type Claim = Int where -amount_limit < it < amount_limit
 type FewClaims = List<Claim> where it.size <= 3
 type WholePercent = Int where 0 <= it <= 100
 

@@ -86,11 +86,7 @@ fn split(low: Amount, high: Amount) -> Amount {
 }
 
 // The harm that must never happen: four truthful regions, and an amount that sorting wouldn't give.
-pub proof fn agrees_with_sorting(
-  tallies: [Frozen<Tally>],
-  claims: [List<Amount>],
-  finding: Finding,
-) {
+pub proof fn agrees_with_sorting(tallies: [Frozen<Tally>], claims: [List<Int>], finding: Finding) {
   require tallies.size == 4, claims.size == 4, finding.is_proved_by(tallies)
   require every i in 0..4 { tallies[i].is_true_of(claims[i]) }
 
@@ -111,7 +107,7 @@ pub proof fn agrees_with_sorting(
 
 proof fn counts_add_up(
   tallies: [Frozen<Tally>],
-  claims: [List<Amount>],
+  claims: [List<Int>],
   amount: Int,
   counts: [Count],
 ) {
@@ -123,11 +119,11 @@ proof fn counts_add_up(
   prove every i in 0..4 { counts[i] == count_below(claims[i], amount) }
 }
 
-proof fn sorting_keeps_counts(claims: [Amount], amount: Int) {
+proof fn sorting_keeps_counts(claims: [Int], amount: Int) {
   claim count_below(claims.sorted(), amount) == count_below(claims, amount)
 }
 
-proof fn smaller_claims_come_first(sorted: [Amount], amount: Int) {
+proof fn smaller_claims_come_first(sorted: [Int], amount: Int) {
   require every j in 0..sorted.size {
     every i in 0..j { sorted[i] <= sorted[j] }
   }

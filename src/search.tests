@@ -3,8 +3,8 @@ import ./terms { SnapshotId }
 
 const monday = SnapshotId { name: "monday", serial: 1 }
 
-type Claim = Int where 0 <= it < amount_limit
-type Small = Int where 0 <= it <= 12
+type Claim = Int where -amount_limit < it < amount_limit
+type Small = Int where -6 <= it <= 12
 
 // Regions that answer truthfully, and count the rounds that it takes.
 type Regions { claims: List<List<Int>>, tallies: List<Frozen<Tally>>, rounds: Int = 0 }

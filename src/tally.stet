@@ -35,10 +35,10 @@ pub spec fn Tally.settles(self, amount: Int, count: Int) -> Bool {
     and (any mark in @marks { mark.amount >= amount and mark.below == count })
 }
 
-pub spec fn count_below(claims: [Amount], amount: Int) -> Int { claims.count(it => it < amount) }
+pub spec fn count_below(claims: [Int], amount: Int) -> Int { claims.count(it => it < amount) }
 
 // Whether a region that holds `claims` has told the truth so far.
-pub spec fn Tally.is_true_of(self, claims: [Amount]) -> Bool {
+pub spec fn Tally.is_true_of(self, claims: [Int]) -> Bool {
   @claim_count == claims.size
     and every mark in @marks { mark.below == count_below(claims, mark.amount) }
 }
@@ -46,8 +46,8 @@ pub spec fn Tally.is_true_of(self, claims: [Amount]) -> Bool {
 pub fn Tally.new(snapshot: SnapshotId, claim_count: Count) -> Tally {
   claim result.snapshot == snapshot and result.claim_count == claim_count
   claim result.marks.size == 2
-  claim every claims: List<Amount> {
-    if claims.size == claim_count and claims.all(it => it < amount_limit) {
+  claim every claims: List<Int> {
+    if claims.size == claim_count and claims.all(it => -amount_limit < it < amount_limit) {
       result.is_true_of(claims)
     }
   }
@@ -140,7 +140,7 @@ pub fn Tally.with_answers(self, answers: [Mark]) -> Tally fails Refusal {
 }
 
 // Truthful answers never contradict each other, or earlier ones that were truthful.
-pub proof fn truth_is_never_refused(tally: Tally, claims: [Amount], answers: [Mark]) {
+pub proof fn truth_is_never_refused(tally: Tally, claims: [Int], answers: [Mark]) {
   require tally.is_true_of(claims)
   require every answer in answers { answer.below == count_below(claims, answer.amount) }
 
@@ -150,7 +150,7 @@ pub proof fn truth_is_never_refused(tally: Tally, claims: [Amount], answers: [Ma
 pub proof fn truthful_answers_keep_it_true(
   earlier: Tally,
   later: Tally,
-  claims: [Amount],
+  claims: [Int],
   answers: [Mark],
 ) {
   require earlier.is_true_of(claims), later.adds_to(earlier, answers)
@@ -160,7 +160,7 @@ pub proof fn truthful_answers_keep_it_true(
 }
 
 // A count that's worked out from truthful answers is the one that the region would have given.
-pub proof fn settled_count_is_true(tally: Tally, claims: [Amount], amount: Int, count: Int) {
+pub proof fn settled_count_is_true(tally: Tally, claims: [Int], amount: Int, count: Int) {
   require tally.is_true_of(claims), tally.settles(amount, count)
 
   claim count == count_below(claims, amount)

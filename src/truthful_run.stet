@@ -10,8 +10,8 @@ import ./tally {
 }
 import ./terms { amount_limit, max_claims }
 
-pub type Claims = List<Amount>
-  where it.size <= max_claims and it.all(amount => amount < amount_limit)
+pub type Claims = List<Int>
+  where it.size <= max_claims and it.all(amount => -amount_limit < amount < amount_limit)
 
 // The claims that each of a region's snapshots really has. One that isn't listed has none.
 pub type Books = Map<(Region, SnapshotName), Claims>
@@ -48,7 +48,7 @@ spec fn Report.is_what_sorting_gives(self, books: Books, targets: [Target]) -> B
     and every i, target in targets { is_figure_of(@claims_by_region(books), target, @figures[i]) }
 }
 
-spec fn Report.claims_by_region(self, books: Books) -> [List<Amount>] {
+spec fn Report.claims_by_region(self, books: Books) -> [List<Int>] {
   if @sources.size != 4 { return [] }
   [
     claims_in(books, :german, @sources[0].snapshot.name),
@@ -58,7 +58,7 @@ spec fn Report.claims_by_region(self, books: Books) -> [List<Amount>] {
   ]
 }
 
-spec fn is_figure_of(claims: [List<Amount>], target: Target, figure: Figure) -> Bool {
+spec fn is_figure_of(claims: [List<Int>], target: Target, figure: Figure) -> Bool {
   if claims.size != 4 { return false }
   all = claims[0] + claims[1] + claims[2] + claims[3]
   match figure {
@@ -74,7 +74,7 @@ spec fn is_figure_of(claims: [List<Amount>], target: Target, figure: Figure) -> 
   }
 }
 
-spec fn is_finding_of(claims: [List<Amount>], finding: Finding) -> Bool {
+spec fn is_finding_of(claims: [List<Int>], finding: Finding) -> Bool {
   if claims.size != 4 { return false }
   all = claims[0] + claims[1] + claims[2] + claims[3]
   1 <= finding.rank <= all.size
@@ -157,7 +157,7 @@ proof fn true_survey_agrees_with_sorting(
 
 proof fn figure_is_true(
   tallies: [Frozen<Tally>],
-  claims: [List<Amount>],
+  claims: [List<Int>],
   target: Target,
   figure: Figure,
 ) {
@@ -178,7 +178,7 @@ proof fn figure_is_true(
   }
 }
 
-proof fn finding_is_true(tallies: [Frozen<Tally>], claims: [List<Amount>], finding: Finding) {
+proof fn finding_is_true(tallies: [Frozen<Tally>], claims: [List<Int>], finding: Finding) {
   require tallies.size == 4, claims.size == 4, finding.is_proved_by(tallies)
   require every i in 0..4 { tallies[i].is_true_of(claims[i]) }
 
