@@ -1,7 +1,7 @@
 // What an analyst can ask for, and which ranks among the sorted claims that stands for.
 import ./search { Finding, locate }
 import ./tally { Tally }
-import ./terms { Amount, amount_limit, max_claims }
+import ./terms { Amount, amount_limit, max_claims, min_amount }
 
 pub type Hundredths = Decimal(2)
 pub type Percent = Hundredths where 0 <= it <= 100
@@ -9,7 +9,7 @@ pub type Percent = Hundredths where 0 <= it <= 100
 pub type Target = percentile(Percent) | median
 
 // A median may lie halfway between two whole centimes.
-pub type HalfCentimes = Int where 0 <= it <= 2 * amount_limit
+pub type HalfCentimes = Int where 2 * min_amount <= it <= 2 * amount_limit
 
 // With an odd number of claims, a median's two middle claims are the same one.
 pub type Figure =

@@ -72,6 +72,12 @@ fn answer_all(connection: Str, claims: [Int]) -> List<Text> {
   }
 }
 
+// Answers the first question of a search, which is for the number of negative claims.
+fn answer_first(connection: Str, claims: [Int]) {
+  expect send(connection, "NEXT") == "BELOW monday 0"
+  expect send(connection, answer_to("BELOW monday 0", claims)) == "OK"
+}
+
 fn all_answer(claims: [List<Int>]) -> List<List<Text>> {
   tasks.map_index(claims.size, i => answer_all(region_names[i], claims[i]))
 }
@@ -207,11 +213,43 @@ test "the smallest and largest claims in the range are found, and their mean is 
   })
 }
 
+fn has_negative_amount(questions: [Text]) -> Bool { questions.any(it => it.contains(" -")) }
+
+test "no question has a negative amount when the smallest claim is 0" {
+  with_server(() => {
+    claims: List<List<Int>> = [[0, 0], [0], [3], []]
+    call_in(claims)
+    expect send("ann", "FIND 0") == ""
+    expect not all_answer(claims).any(questions => has_negative_amount(questions))
+    expect receive("ann")
+      .ends_with("\nPERCENTILE 0 amount 0 rank 1 below 0 0 0 0 through 2 1 0 0\nEND")
+  })
+}
+
+test "only a region that has counted a negative claim is asked about a negative amount" {
+  with_server(() => {
+    claims: List<List<Int>> = [[0, 7], [-200], [3], []]
+    call_in(claims)
+    expect send("ann", "FIND 0") == ""
+    expect all_answer(claims).map(it => has_negative_amount(it)) == [false, true, false, false]
+    expect receive("ann") == report_by_sorting(["monday"; 4], claims, [0])
+
+    // Its next snapshot has none, and what the earlier one counted has no part in the questions.
+    expect send("french", "SNAPSHOT tuesday 1") == "OK"
+    later: List<List<Int>> = [[0, 7], [200], [3], []]
+    expect send("ann", "FIND 0") == ""
+    expect not all_answer(later).any(questions => has_negative_amount(questions))
+    expect receive("ann")
+      == report_by_sorting(["monday", "tuesday", "monday", "monday"], later, [0])
+  })
+}
+
 test "a contradiction is refused, and the question stays open" {
   with_server(() => {
     call_in([[5], [], [], []])
     expect send("german", "ANSWER monday 1") == "ERR unasked"
     expect send("ann", "FIND 50") == ""
+    answer_first("german", [5])
     expect send("german", "NEXT") == "BELOW monday 10000000"
     expect send("german", "ANSWER monday 2") == "ERR contradiction"
     expect send("german", "ANSWER monday 1 1") == "ERR bad"
@@ -226,6 +264,7 @@ test "an ANSWER is to the latest question, when a second NEXT has changed it" {
     claims: List<List<Int>> = [[5, 2_000, 30_000_000], [], [], []]
     call_in(claims)
     expect send("ann", "FIND 100") == ""
+    answer_first("german", claims[0])
     expect send("german", "NEXT") == "BELOW monday 10000000"
 
     // Another connection answers that, so the question changes but has as many amounts.
@@ -254,7 +293,7 @@ test "an IDLE or a SNAPSHOT closes the question that was open" {
   with_server(() => {
     call_in([[5], [7], [], []])
     expect send("ann", "FIND 50") == ""
-    expect send("german", "NEXT") == "BELOW monday 10000000"
+    expect send("german", "NEXT") == "BELOW monday 0"
     (line, reply, refusal) = each(
       ("NEXT", "IDLE", "ERR unasked"),
       ("SNAPSHOT monday 1", "OK", "ERR unasked"),
@@ -272,6 +311,7 @@ test "a line that's cut short by a hang-up or a silence is never taken as a coun
     claims: List<List<Int>> = [List.filled(123, 5) + [30_000_000], [], [], []]
     call_in(claims)
     expect send("ann", "FIND 100") == ""
+    answer_first("german", claims[0])
     expect send("german", "NEXT") == "BELOW monday 10000000"
     start_of_line = each("ANSWER monday 12", "ANSWER monday 12\r")
     expect write_bytes("german", start_of_line, 1s).bytes() == ""
@@ -297,6 +337,7 @@ test "a count that arrives in two pieces is taken whole" {
     claims: List<List<Int>> = [List.filled(123, 5) + [30_000_000], [], [], []]
     call_in(claims)
     expect send("ann", "FIND 50") == ""
+    answer_first("german", claims[0])
     expect send("german", "NEXT") == "BELOW monday 10000000"
     expect write_bytes("german", "ANSWER monday 12", 5s).bytes() == ""
     expect send("german", "3") == "OK"
@@ -358,6 +399,7 @@ test "an answer that's refused for a lack of memory can be sent again" {
   with_server(() => {
     call_in([[5], [], [], []])
     expect send("ann", "FIND 50") == ""
+    answer_first("german", [5])
     expect send("german", "NEXT") == "BELOW monday 10000000"
     runtime.simulate_memory_shortage(true)
     expect send("german", "ANSWER monday 1") == "ERR busy"
@@ -396,7 +438,7 @@ test "a waiting caller is woken by the change that it needs, and not by its next
     call_in([[5], [], [], []])
     expect send("german", "NEXT", 10ms) == ""
     expect send("ann", "FIND 50", 10ms) == ""
-    expect receive("german") == "BELOW monday 10000000"
+    expect receive("german") == "BELOW monday 0"
   })
 }
 
@@ -417,7 +459,7 @@ test "percentiles share their rounds, and what's been learned isn't asked again"
     expect send("ann", "FIND 10 50 90") == ""
     for questions in all_answer(sample) {
       amounts = questions.flat_map(question => question.words().list()[2..].map(it => Text(it)))
-      expect questions.size <= 14 and Set.of(amounts).size == amounts.size
+      expect questions.size <= 15 and Set.of(amounts).size == amounts.size
     }
 
     _ = receive("ann")
@@ -429,6 +471,8 @@ test "a region that calls in again with the same snapshot is held to its earlier
   with_server(() => {
     call_in([[5], [20_000], [], []])
     expect send("ann", "FIND 50") == ""
+    answer_first("german", [5])
+    answer_first("french", [20_000])
     for name in ["german", "french"] {
       expect send(name, "NEXT") == "BELOW monday 10000000"
       expect send(name, "ANSWER monday 1") == "OK"
@@ -471,6 +515,7 @@ test "a connection can't answer for a later snapshot that reuses a forgotten nam
   with_server(() => {
     call_in([[5], [], [], []])
     expect send("ann", "FIND 50") == ""
+    answer_first("german", [5])
     expect send("german", "NEXT") == "BELOW monday 10000000"
 
     sign_in("newer", "german")
@@ -488,6 +533,7 @@ test "a connection carries on when its region goes back to a snapshot that's rem
   with_server(() => {
     call_in([[5], [], [], []])
     expect send("ann", "FIND 50") == ""
+    answer_first("german", [5])
     expect send("german", "NEXT") == "BELOW monday 10000000"
 
     sign_in("newer", "german")
@@ -555,7 +601,7 @@ test "only so many percentiles are looked for at once, and an inquiry that ends 
     wait(1m)
     expect send("german", "NEXT") == ""
     expect send("ann", "FIND 50") == ""
-    expect receive("german") == "BELOW monday 10000000"
+    expect receive("german") == "BELOW monday 0"
   })
 }
 

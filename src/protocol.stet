@@ -107,14 +107,28 @@ fn figure_lines(figure: Figure) -> List<Text> {
   }
 }
 
-// Reads a number of centimes, such as "101" or "101.5".
+// Reads a number of centimes, such as "101", "101.5" or "-0.5". Zero has no sign.
 spec fn half_centimes_in(word: [u8]) -> Int? {
+  if not word.starts_with("-") { return unsigned_half_centimes_in(word) }
+  halves = try unsigned_half_centimes_in(word[1..])
+  if halves > 0 { -halves } else { none }
+}
+
+spec fn unsigned_half_centimes_in(word: [u8]) -> Int? {
+  if word.starts_with("-") { return none }
   if word.ends_with(".5") { return 2 * (try parsed_int(word[..word.size - 2])) + 1 }
   2 * (try parsed_int(word))
 }
 
 fn centimes_text(halves: HalfCentimes) -> Text {
   claim half_centimes_in(result.bytes) == halves
+
+  if halves < 0 { "-{unsigned_centimes_text(-halves)}" } else { unsigned_centimes_text(halves) }
+}
+
+fn unsigned_centimes_text(halves: Int) -> Text {
+  require halves >= 0
+  claim unsigned_half_centimes_in(result.bytes) == halves
 
   if halves % 2 == 1 { "{halves / 2}.5" } else { "{halves / 2}" }
 }

@@ -1,9 +1,13 @@
 test centimes_text {
-  0                     => "0"
-  1                     => "0.5"
-  200                   => "100"
-  203                   => "101.5"
-  1_999_999_999_999_997 => "999999999999998.5"
+  0                      => "0"
+  1                      => "0.5"
+  200                    => "100"
+  203                    => "101.5"
+  1_999_999_999_999_997  => "999999999999998.5"
+  -1                     => "-0.5"
+  -2                     => "-1"
+  -401                   => "-200.5"
+  -1_999_999_999_999_997 => "-999999999999998.5"
 }
 
 test "an ANSWER has a name and at least one count, each of plain digits and in range" {

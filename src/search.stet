@@ -4,7 +4,7 @@
 // take it. Every search splits a range at the same amount, so one percentile reuses the counts that
 // were asked for another, and when a region replaces its snapshot, the others' counts still serve.
 import ./tally { Tally, count_below }
-import ./terms { Amount, Count, amount_limit }
+import ./terms { Amount, Count, amount_limit, min_amount }
 
 // The claim at `rank`, counting from 1, is for `amount`. The lists have a count for each region.
 pub data Finding {
@@ -40,7 +40,7 @@ pub fn locate(tallies: [Frozen<Tally>], rank: Int) -> Progress {
     any tally in tallies { tally.known_below(amount) is none }
   }
 
-  var low: Amount = 0, below = tallies.map(_ => Count(0))
+  var low: Amount = min_amount, below = tallies.map(_ => Count(0))
   var high: Amount = amount_limit, through = tallies.map(tally => tally.claim_count)
   while high - low > 1 {
     invariant low < high and below.sum() < rank <= through.sum()
@@ -76,13 +76,17 @@ fn counts_below(tallies: [Frozen<Tally>], amount: Amount) -> List<Count>? {
 const powers_of_ten: List<Int> = List.filled_by(15, exponent => 10.pow(exponent))
 
 // Most claims are tiny beside the limit, so halving the whole range would waste some thirty rounds.
-// This finds the number of digits first, which takes four, and halves the range after that.
+// This finds the sign first, then the number of digits, which takes four, and halves the range
+// after that.
 fn split(low: Amount, high: Amount) -> Amount {
   require high - low > 1
   claim low < result < high
 
-  powers = powers_of_ten.filter(power => low < power < high)
-  powers.get(powers.size / 2) else (low + high) / 2
+  // Some regions' programs only read digits, so 0 has to come before any negative amount.
+  if low < 0 < high { return 0 }
+  sign = if low < 0 { -1 } else { 1 }
+  powers = powers_of_ten.filter(power => low < sign * power < high)
+  if powers.get(powers.size / 2) is some(power) { sign * power } else { (low + high) / 2 }
 }
 
 // The harm that must never happen: four truthful regions, and an amount that sorting wouldn't give.

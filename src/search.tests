@@ -39,7 +39,7 @@ fn expect_every_rank(claims: List<List<Int>>) {
     expect finding.amount == amount
     expect finding.below == claims.map(own => Count(own.count(it => it < amount)))
     expect finding.through == claims.map(own => Count(own.count(it => it <= amount)))
-    expect all.rounds - rounds_before <= 54
+    expect all.rounds - rounds_before <= 55
   }
 }
 
@@ -53,11 +53,12 @@ test "each rank is what sorting gives, among many ties" (claims: [List<Small>; 4
 
 test "the smallest and largest amounts are found, and those beside a power of ten" {
   expect_every_rank([[0, amount_limit - 1], [], [999, 1_000, 1_001], [1, amount_limit - 2]])
+  expect_every_rank([[-1, min_amount], [], [-999, -1_000, -1_001], [-2, min_amount + 1]])
 }
 
-test "an everyday claim takes 24 rounds at most, and a search reuses the counts of earlier ones" {
+test "an everyday claim takes 25 rounds at most, and a search reuses the counts of earlier ones" {
   var all = regions([[250_000], [250_010], [], [80]])
-  expect all.find(2).amount == 250_000 and all.rounds <= 24
+  expect all.find(2).amount == 250_000 and all.rounds <= 25
 
   all.rounds = 0
   expect all.find(2).amount == 250_000 and all.rounds == 0

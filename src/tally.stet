@@ -1,6 +1,6 @@
 // All that one snapshot of one region has said about its claims.
 import ./refusal { Refusal }
-import ./terms { Amount, Count, SnapshotId, amount_limit }
+import ./terms { Amount, Count, SnapshotId, amount_limit, min_amount }
 
 // Asking for every percentile, to a hundredth, takes under 400,000 however the claims are spread.
 pub const max_marks = 500_000
@@ -13,9 +13,9 @@ pub type Tally {
   pub readonly claim_count: Count,
   pub readonly marks: List<Mark>,
 }
-  // No claim is below 0, and all are below the limit, so every amount lies between two marks.
+  // No claim is outside the range, so every amount lies between two marks.
   claim @marks.size >= 2
-    and @marks[0] == Mark { amount: 0, below: 0 }
+    and @marks[0] == Mark { amount: min_amount, below: 0 }
     and @marks[@marks.size - 1] == Mark { amount: amount_limit, below: @claim_count }
 
   // The marks are in order, and a larger amount never has fewer claims below it.
@@ -53,7 +53,7 @@ pub fn Tally.new(snapshot: SnapshotId, claim_count: Count) -> Tally {
   }
 
   marks: List<Mark> = [
-    Mark { amount: 0, below: 0 },
+    Mark { amount: min_amount, below: 0 },
     Mark { amount: amount_limit, below: claim_count },
   ]
   Tally { snapshot, claim_count, marks }

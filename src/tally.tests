@@ -9,14 +9,15 @@ fn tally_of_ten() -> Tally {
 
 test "a count has to fit between those of the amounts on both sides" {
   var tally = tally_of_ten()
-  (amount, below) = each((200, 2), (200, 8), (100, 4), (300, 6), (99, 4), (301, 11), (0, 1))
+  (amount, below) =
+    each((200, 2), (200, 8), (100, 4), (300, 6), (99, 4), (301, 11), (min_amount, 1))
   expect tally.record(Mark { amount, below }) fails :contradiction
   expect tally.marks == tally_of_ten().marks
 }
 
 test "an answer can be repeated, or equal to its neighbor's" {
   var tally = tally_of_ten()
-  (amount, below) = each((100, 3), (200, 3), (200, 7), (1, 0), (301, 10))
+  (amount, below) = each((100, 3), (200, 3), (200, 7), (1, 0), (0, 1), (301, 10))
   tally.record(Mark { amount, below })
   expect tally.known_below(amount) == below
 }
@@ -39,7 +40,7 @@ test "a full tally takes no new amounts, and still tells a repeat from a contrad
   tally.record(Mark { amount: 5, below: 0 })
 }
 
-type Small = Int where 0 <= it <= 8
+type Small = Int where -4 <= it <= 8
 
 test "truthful answers are accepted in any order" (claims: List<Small>, amounts: List<Small>) {
   var tally = Tally.new(monday, claims.size)
@@ -47,7 +48,7 @@ test "truthful answers are accepted in any order" (claims: List<Small>, amounts:
     tally.record(Mark { amount, below: claims.count(it => it < amount) })
   }
 
-  for amount in 0..10 {
+  for amount in -5..10 {
     known = tally.known_below(amount)
     if amounts.any(it => it == amount) { expect known is not none }
     if known is some(count) { expect count == claims.count(it => it < amount) }

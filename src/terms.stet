@@ -6,8 +6,9 @@ pub type Region = german | french | italian | romansh
 pub const max_claims = 1_000_000_000_000  // in one snapshot
 
 pub const amount_limit = 1_000_000_000_000_000  // Every claim is for fewer centimes than this.
+pub const min_amount = 1 - amount_limit         // A recovery can exceed what was paid.
 
-pub type Amount = Int where 0 <= it <= amount_limit  // in centimes
+pub type Amount = Int where min_amount <= it <= amount_limit  // in centimes
 pub type Count = Int where 0 <= it <= max_claims
 
 // A region chooses this, and uses one name for one fixed set of claims.
