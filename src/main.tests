@@ -213,6 +213,40 @@ test "the smallest and largest claims in the range are found, and their mean is 
   })
 }
 
+test "a target beyond the range is refused, and those inside it still count such claims" {
+  with_server(() => {
+    claims: List<List<Int>> = [[10, 20], [30, 1_000_000_000_000_000], [40], [2_000_000_000_000_000]]
+    call_in(claims)
+    expect figures_for(claims, "median 100") == "ERR range french romansh"
+    expect figures_for(claims, "80") == "ERR range french romansh"
+    expect figures_for(claims, "median") == """
+      MEDIAN 35
+      MIDDLE lower amount 30 rank 3 below 2 0 0 0 through 2 1 0 0
+      MIDDLE upper amount 40 rank 4 below 2 1 0 0 through 2 1 1 0
+      """
+  })
+}
+
+test "a region is only named for an end of the range where a target fell" {
+  with_server(() => {
+    claims: List<List<Int>> = [[-1_000_000_000_000_000, 10], [20], [30], [1_000_000_000_000_000]]
+    call_in(claims)
+    expect figures_for(claims, "0") == "ERR range german"
+    expect figures_for(claims, "100") == "ERR range romansh"
+    expect figures_for(claims, "100 50 0") == "ERR range german romansh"
+  })
+}
+
+test "a median is refused if just one of its middle claims is beyond the range" {
+  with_server(() => {
+    claims: List<List<Int>> = [[5], [], [1_000_000_000_000_000], []]
+    call_in(claims)
+    expect figures_for(claims, "median") == "ERR range italian"
+    expect figures_for(claims, "50")
+      == "PERCENTILE 50 amount 5 rank 1 below 0 0 0 0 through 1 0 0 0"
+  })
+}
+
 fn has_negative_amount(questions: [Text]) -> Bool { questions.any(it => it.contains(" -")) }
 
 test "no question has a negative amount when the smallest claim is 0" {
