@@ -4,7 +4,6 @@ import sim
 import tasks
 import server/scenarios { checkpoint, close, send_sigterm, start, wait, write_bytes }
 import ./tally { Mark, max_marks }
-import ./terms { amount_limit }
 
 with scenarios
 
@@ -82,6 +81,8 @@ fn all_answer(claims: [List<Int>]) -> List<List<Text>> {
   tasks.map_index(claims.size, i => answer_all(region_names[i], claims[i]))
 }
 
+const limit = 1_000_000_000_000_000  // Results lie strictly between this and its negative.
+
 // The reply to a FIND of whole percentiles, worked out from all the claims with none of the
 // server's code.
 fn report_by_sorting(snapshots: [Str], claims: [List<Int>], percents: [Int]) -> Text {
@@ -91,16 +92,27 @@ fn report_by_sorting(snapshots: [Str], claims: [List<Int>], percents: [Int]) -> 
     text.add("SNAPSHOT {region_names[i]} {snapshots[i]} {own.size}\n")
   }
 
+  var is_too_low = false, is_too_high = false
   for percent in percents {
     var rank = 1
     while rank * 100 < percent * sorted.size { rank += 1 }
     amount = sorted[rank - 1]
+    if amount <= -limit { is_too_low = true }
+    if amount >= limit { is_too_high = true }
     below = claims.map(own => "{own.count(it => it < amount)}").join(" ")
     through = claims.map(own => "{own.count(it => it <= amount)}").join(" ")
     text.add("PERCENTILE {percent} amount {amount} rank {rank} below {below} through {through}\n")
   }
 
-  text + "END"
+  if not (is_too_low or is_too_high) { return text + "END" }
+  var refusal = "ERR range"
+  for i, own in claims {
+    if own.any(it => (is_too_low and it <= -limit) or (is_too_high and it >= limit)) {
+      refusal.add(" {region_names[i]}")
+    }
+  }
+
+  refusal
 }
 
 test "an analyst gets the amounts, and the counts that prove them" {
@@ -126,13 +138,25 @@ test "an analyst gets the amounts, and the counts that prove them" {
   })
 }
 
-type Claim = Int where -amount_limit < it < amount_limit
+type Inside = Int where -limit < it < limit
+type Offset = Int where -2 <= it <= 2
+type Claim = inside(Inside) | near_bottom(Offset) | near_top(Offset) | anywhere(Int)
+
+fn Claim.amount(self) -> Int {
+  match self {
+    :inside(amount) => amount
+    :near_bottom(offset) => -limit + offset
+    :near_top(offset) => limit + offset
+    :anywhere(amount) => amount
+  }
+}
+
 type FewClaims = List<Claim> where it.size <= 3
 type WholePercent = Int where 0 <= it <= 100
 
 test "the whole reply is what sorting gives" (claims: [FewClaims; 4], percents: [WholePercent; 2]) {
   with_server(() => {
-    lists = claims.map(own => own.map(it => Int(it)))
+    lists = claims.map(own => own.map(it => it.amount()))
     call_in(lists)
     at_once = send("ann", "FIND {percents[0]} {percents[1]}")
     if lists.all(own => own.is_empty()) {

@@ -46,10 +46,10 @@ pub spec fn Tally.is_true_of(self, claims: [Int]) -> Bool {
 pub fn Tally.new(snapshot: SnapshotId, claim_count: Count) -> Tally {
   claim result.snapshot == snapshot and result.claim_count == claim_count
   claim result.marks.size == 2
+
+  // It takes nothing for granted about the claims, apart from how many there are.
   claim every claims: List<Int> {
-    if claims.size == claim_count and claims.all(it => -amount_limit < it < amount_limit) {
-      result.is_true_of(claims)
-    }
+    if claims.size == claim_count { result.is_true_of(claims) }
   }
 
   marks: List<Mark> = [

@@ -8,10 +8,10 @@ import ./search { Finding, agrees_with_sorting }
 import ./tally {
   count_below, settled_count_is_true, truth_is_never_refused, truthful_answers_keep_it_true,
 }
-import ./terms { amount_limit, max_claims }
+import ./terms { max_claims }
 
-pub type Claims = List<Int>
-  where it.size <= max_claims and it.all(amount => -amount_limit < amount < amount_limit)
+// A region's records may hold any amounts at all.
+pub type Claims = List<Int> where it.size <= max_claims
 
 // The claims that each of a region's snapshots really has. One that isn't listed has none.
 pub type Books = Map<(Region, SnapshotName), Claims>
