@@ -13,8 +13,6 @@ import sys
 address, region, snapshot = sys.argv[1:]
 host, port = address.rsplit(":", 1)
 claims = sorted(int(word) for word in sys.stdin.read().split())
-if claims and not -10**15 < claims[0] <= claims[-1] < 10**15:
-    sys.exit(f"{region}: a claim is out of range")
 
 stream = socket.create_connection((host, int(port))).makefile("rw")
 

@@ -1,7 +1,7 @@
 // What an analyst can ask for, and which ranks among the sorted claims that stands for.
 import ./search { Finding, locate }
 import ./tally { Tally }
-import ./terms { Amount, amount_limit, max_claims, min_amount }
+import ./terms { Amount, End, amount_limit, max_claims, min_amount }
 
 pub type Hundredths = Decimal(2)
 pub type Percent = Hundredths where 0 <= it <= 100
@@ -46,14 +46,16 @@ pub spec fn Figure.answers(self, target: Target, tallies: [Frozen<Tally>]) -> Bo
   }
 }
 
-// A figure, or the amounts that the regions have to be asked about next.
-pub type Outcome = settled(Figure) | needs(List<Amount>)
+// A figure, the ends of the range that the target fell beyond, or the amounts that the regions have
+// to be asked about next.
+pub type Outcome = settled(Figure) | beyond(List<End>) | needs(List<Amount>)
 
 pub fn work_out(tallies: [Frozen<Tally>], total: Total, target: Target) -> Outcome {
   proved require tallies.size <= 4 and total == tallies.sum(tally => tally.claim_count)
   claim terminates
   claim never panics
   claim if result is :settled(figure) { figure.answers(target, tallies) }
+  claim if result is :beyond(ends) { not ends.is_empty() }
 
   // It only stops short for counts that some region has yet to give.
   claim if result is :needs(amounts) {
@@ -65,12 +67,15 @@ pub fn work_out(tallies: [Frozen<Tally>], total: Total, target: Target) -> Outco
   match target {
     :percentile(percent) => match locate(tallies, percentile_rank(percent, total)) {
       :found(finding) => :settled(:percentile(percent, finding))
+      :beyond(end) => :beyond([end])
       :needs(amount) => :needs([amount])
     }
     :median => match (locate(tallies, (total + 1) / 2), locate(tallies, total / 2 + 1)) {
       (:found(lower), :found(upper)) => :settled(:median(lower.amount + upper.amount, lower, upper))
       (:needs(first), :needs(second)) => :needs([first, second])
       (:needs(amount), _) | (_, :needs(amount)) => :needs([amount])
+      (:beyond(first), :beyond(second)) => :beyond([first, second])
+      (:beyond(end), _) | (_, :beyond(end)) => :beyond([end])
     }
   }
 }

@@ -14,6 +14,7 @@ fn figure_of(claims: [Int], target: Target) -> Figure {
   loop {
     match work_out(tallies, claims.size, target) {
       :settled(figure) => return figure
+      :beyond(_) => panic("these claims are in the range")
       :needs(amounts) => for amount in amounts {
         answer = Mark { amount, below: claims.count(it => it < amount) }
         tallies[0].edit_value(tally => tally.record(answer))

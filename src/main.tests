@@ -421,7 +421,7 @@ test "a line has 30 seconds in all, and a HELLO has 1 KB" {
 // claim is above all the amounts that it has counted.
 fn nearly_full_server() -> u8 {
   with Shared = survey.new() {
-    answers = List.filled_by(max_marks - 3, i => Mark { amount: i + 1, below: 0 })
+    answers = List.filled_by(max_marks - 1, i => Mark { amount: i + 1, below: 0 })
     {
       monday = survey.change(state => state.fix_snapshot(:german, "monday", 1))
       survey.change(state => state.answer(:german, monday, answers))

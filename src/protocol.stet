@@ -3,6 +3,7 @@ import ./figures { Figure, HalfCentimes, Hundredths, Percent, Target }
 import ./refusal { Refusal }
 import ./search { Finding }
 import ./survey { Report }
+import ./tally { Tally }
 import ./terms { Count, Region, SnapshotName }
 
 const max_targets = 200  // in one FIND, so that one analyst leaves room for others
@@ -72,20 +73,27 @@ fn parse_target(word: Str) -> Target {
 }
 
 pub fn report_text(report: Report) -> Text {
-  var lines: List<Text> = ["CLAIMS {report.sources.sum(source => source.claim_count)}"]
-  for i, source in report.sources {
+  match report.verdict {
+    :figures(found) => result_text(report.sources, found)
+    :out_of_range(regions) => "ERR range {region_names(regions)}"
+  }
+}
+
+fn result_text(sources: [Frozen<Tally>], found: [Figure]) -> Text {
+  var lines: List<Text> = ["CLAIMS {sources.sum(source => source.claim_count)}"]
+  for i, source in sources {
     lines.push("SNAPSHOT {Region.all[i].name} {source.snapshot.name} {source.claim_count}")
   }
 
-  for figure in report.figures { lines.append(figure_lines(figure)) }
+  for figure in found { lines.append(figure_lines(figure)) }
 
   lines.push("END")
   lines.join("\n")
 }
 
-pub fn missing_text(regions: [Region]) -> Text {
-  "ERR missing {regions.map(region => region.name).join(" ")}"
-}
+pub fn missing_text(regions: [Region]) -> Text { "ERR missing {region_names(regions)}" }
+
+fn region_names(regions: [Region]) -> Text { regions.map(region => region.name).join(" ") }
 
 fn figure_lines(figure: Figure) -> List<Text> {
   // Whoever reads the MEDIAN line gets exactly the median that was found.

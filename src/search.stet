@@ -4,7 +4,7 @@
 // take it. Every search splits a range at the same amount, so one percentile reuses the counts that
 // were asked for another, and when a region replaces its snapshot, the others' counts still serve.
 import ./tally { Tally, count_below }
-import ./terms { Amount, Count, amount_limit, min_amount }
+import ./terms { Amount, Count, End, amount_limit, min_amount }
 
 // The claim at `rank`, counting from 1, is for `amount`. The lists have a count for each region.
 pub data Finding {
@@ -14,7 +14,7 @@ pub data Finding {
   through: List<Count>,  // the claims for `amount` or less
 }
 
-pub type Progress = found(Finding) | needs(Amount)
+pub type Progress = found(Finding) | beyond(End) | needs(Amount)
 
 // Whether `counts` has each region's own count of its claims below `amount`.
 pub spec fn are_counts_of(tallies: [Frozen<Tally>], amount: Int, counts: [Count]) -> Bool {
@@ -24,27 +24,41 @@ pub spec fn are_counts_of(tallies: [Frozen<Tally>], amount: Int, counts: [Count]
 
 // Whether the counts are the regions' own, and leave no other amount for that rank.
 pub spec fn Finding.is_proved_by(self, tallies: [Frozen<Tally>]) -> Bool {
-  are_counts_of(tallies, @amount, @below)
+  @amount < amount_limit
+    and are_counts_of(tallies, @amount, @below)
     and are_counts_of(tallies, @amount + 1, @through)
     and @below.sum() < @rank <= @through.sum()
 }
+
+// Whether the regions' own counts put the claim at `rank` beyond this end of the range.
+pub spec fn is_proved_beyond(tallies: [Frozen<Tally>], rank: Int, end: End) -> Bool {
+  any counts: List<Count> {
+    are_counts_of(tallies, end.amount, counts) and (rank <= counts.sum()) == (end is :bottom)
+  }
+}
+
+// The claim lies from one of these up to another. Until a count has bounded it on one side, that
+// bound is a centime outside the amounts that can be asked about, and stands for all that's beyond.
+type Bound = Int where min_amount - 1 <= it <= amount_limit + 1
 
 pub fn locate(tallies: [Frozen<Tally>], rank: Int) -> Progress {
   proved require tallies.size <= 4 and 1 <= rank <= tallies.sum(tally => tally.claim_count)
   claim terminates
   claim never panics
   claim if result is :found(finding) { finding.rank == rank and finding.is_proved_by(tallies) }
+  claim if result is :beyond(end) { is_proved_beyond(tallies, rank, end) }
 
   // A search only stops short for a count that some region has yet to give.
   claim if result is :needs(amount) {
     any tally in tallies { tally.known_below(amount) is none }
   }
 
-  var low: Amount = min_amount, below = tallies.map(_ => Count(0))
-  var high: Amount = amount_limit, through = tallies.map(tally => tally.claim_count)
+  var low: Bound = min_amount - 1, below = tallies.map(_ => Count(0))
+  var high: Bound = amount_limit + 1, through = tallies.map(tally => tally.claim_count)
   while high - low > 1 {
     invariant low < high and below.sum() < rank <= through.sum()
-    invariant are_counts_of(tallies, low, below) and are_counts_of(tallies, high, through)
+    invariant low < min_amount or are_counts_of(tallies, low, below)
+    invariant high > amount_limit or are_counts_of(tallies, high, through)
     decreases high - low
 
     middle = split(low, high)
@@ -58,6 +72,8 @@ pub fn locate(tallies: [Frozen<Tally>], rank: Int) -> Progress {
     }
   }
 
+  if low < min_amount { return :beyond(:bottom) }
+  if high > amount_limit { return :beyond(:top) }
   :found(Finding { rank, amount: low, below, through })
 }
 
@@ -78,7 +94,7 @@ const powers_of_ten: List<Int> = List.filled_by(15, exponent => 10.pow(exponent)
 // Most claims are tiny beside the limit, so halving the whole range would waste some thirty rounds.
 // This finds the sign first, then the number of digits, which takes four, and halves the range
 // after that.
-fn split(low: Amount, high: Amount) -> Amount {
+fn split(low: Bound, high: Bound) -> Amount {
   require high - low > 1
   claim low < result < high
 
@@ -86,7 +102,12 @@ fn split(low: Amount, high: Amount) -> Amount {
   if low < 0 < high { return 0 }
   sign = if low < 0 { -1 } else { 1 }
   powers = powers_of_ten.filter(power => low < sign * power < high)
-  if powers.get(powers.size / 2) is some(power) { sign * power } else { (low + high) / 2 }
+  if powers.get(powers.size / 2) is some(power) { return sign * power }
+
+  // A claim of fifteen digits or more may be beyond the range.
+  if low < min_amount { return min_amount }
+  if high > amount_limit { return amount_limit }
+  (low + high) / 2
 }
 
 // The harm that must never happen: four truthful regions, and an amount that sorting wouldn't give.

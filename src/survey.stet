@@ -4,7 +4,7 @@ part board, truthful_run
 import ./figures { Figure, Target, Total, work_out }
 import ./refusal { Refusal }
 import ./tally { Mark, Tally }
-import ./terms { Amount, Count, Region, SnapshotId, SnapshotName }
+import ./terms { Amount, Count, End, Region, SnapshotId, SnapshotName }
 
 // This also bounds the work of choosing a round's questions, and the length of its lines.
 const max_open_targets = 1_000
@@ -87,7 +87,7 @@ pub fn Survey.fix_snapshot(
       and result.name == name
       and now.claim_count == size
       and (every earlier in before { earlier.snapshot.name != name or now == earlier })
-      and (before.has(now) or (now.marks.size == 2 and result.serial > old @last_serial))
+      and (before.has(now) or (now.marks.is_empty() and result.serial > old @last_serial))
   }
 
   // The region's ten latest other snapshots are remembered as they were.
@@ -191,36 +191,73 @@ spec fn Survey.waits_for(self, region: Region, targets: [Target]) -> Bool {
   not @tallies.has(region) or any amount: Amount { @owes(region, amount, targets) }
 }
 
-// `sources` has a tally for each of `Region.all`, and `figures` has a figure for each target.
-pub data Report { sources: List<Frozen<Tally>>, figures: List<Figure> }
+pub type Verdict =
+  | figures(List<Figure>)       // one for each target
+  | out_of_range(List<Region>)  // those that hold a claim beyond an end where a target fell
 
-// Returns none until every region has said enough to settle all of the targets.
+// `sources` has a tally for each of `Region.all`.
+pub data Report { sources: List<Frozen<Tally>>, verdict: Verdict }
+
+// Whether the search for one of `targets` has come out beyond this end of the range.
+spec fn has_ended_beyond(tallies: [Frozen<Tally>], targets: [Target], end: End) -> Bool {
+  tallies.size == 4
+    and Total.of(tallies.sum(it => it.claim_count)) is some(total)
+    and any target in targets {
+      work_out(tallies, total, target) is :beyond(ends) and ends.has(end)
+    }
+}
+
+// Whether the verdict is the one for these targets, by the counts in the report's sources.
+spec fn Report.answers(self, targets: [Target]) -> Bool {
+  @sources.size == 4 and match @verdict {
+    :figures(found) => found.size == targets.size
+      and every i, target in targets { found[i].answers(target, @sources) }
+    :out_of_range(regions) => (any end in End.all { has_ended_beyond(@sources, targets, end) })
+      and regions == Region.all.filter(region => any end in End.all {
+        has_ended_beyond(@sources, targets, end) and @sources[Int(region)].has_counted_beyond(end)
+      })
+  }
+}
+
+// Returns none until every region has said enough to narrow down all of the targets.
 pub fn Survey.report(self, targets: [Target]) -> Report? {
   claim terminates
   claim never panics
 
   // A report draws on the current snapshot of each region, and on nothing else.
   claim if succeeds and result is some(report) {
-    @are_current(report.sources)
-      and report.figures.size == targets.size
-      and every i, target in targets { report.figures[i].answers(target, report.sources) }
+    @are_current(report.sources) and report.answers(targets)
   }
 
   // There's no result exactly when some region is being waited for.
   claim (succeeds and result is none) == any region in Region.all { @waits_for(region, targets) }
 
-  // It's only refused if all four snapshots are empty.
+  // It only fails if all four snapshots are empty.
   claim fails == every region in Region.all { @tallies.get(region)?.claim_count == 0 }
 
   sources = try @all_tallies()
   total = Total.of(sources.sum(it => it.claim_count)) else fail Refusal.empty
-  var settled = List<Figure>()
-  for target in targets {
-    :settled(figure) = work_out(sources, total, target) else return none
-    settled.push(figure)
+  var settled = List<Figure>(), passed = List<End>()
+  for done, target in targets {
+    invariant every end: End {
+      passed.has(end) == has_ended_beyond(sources, targets[..done], end)
+    }
+
+    invariant if passed.is_empty() {
+      settled.size == done and every i in 0..done { settled[i].answers(targets[i], sources) }
+    }
+
+    match work_out(sources, total, target) {
+      :settled(figure) => settled.push(figure)
+      :beyond(ends) => passed.extend(ends)
+      :needs(_) => return none
+    }
   }
 
-  Report { sources, figures: settled }
+  if passed.is_empty() { return Report { sources, verdict: :figures(settled) } }
+  holders =
+    Region.all.filter(region => passed.any(end => sources[Int(region)].has_counted_beyond(end)))
+  Report { sources, verdict: :out_of_range(holders) }
 }
 
 // Returns the amounts at which the searches for these targets have stopped, in rising order.

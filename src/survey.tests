@@ -27,7 +27,7 @@ fn Survey.hear_from(edit self, regions: [Region], claims: [List<Int>], targets: 
 
 fn Survey.halfway_amount(self) -> Int? {
   report = try @report(halfway)
-  [:percentile(_, finding)] = report.figures else panic("that isn't what was asked for")
+  :figures([:percentile(_, finding)]) = report.verdict else panic("that isn't what was asked for")
   finding.amount
 }
 

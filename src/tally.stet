@@ -1,6 +1,6 @@
 // All that one snapshot of one region has said about its claims.
 import ./refusal { Refusal }
-import ./terms { Amount, Count, SnapshotId, amount_limit, min_amount }
+import ./terms { Amount, Count, End, SnapshotId }
 
 // Asking for every percentile, to a hundredth, takes under 400,000 however the claims are spread.
 pub const max_marks = 500_000
@@ -13,10 +13,7 @@ pub type Tally {
   pub readonly claim_count: Count,
   pub readonly marks: List<Mark>,
 }
-  // No claim is outside the range, so every amount lies between two marks.
-  claim @marks.size >= 2
-    and @marks[0] == Mark { amount: min_amount, below: 0 }
-    and @marks[@marks.size - 1] == Mark { amount: amount_limit, below: @claim_count }
+  claim every mark in @marks { mark.below <= @claim_count }
 
   // The marks are in order, and a larger amount never has fewer claims below it.
   claim every j in 0..@marks.size {
@@ -29,10 +26,16 @@ pub spec fn contradicts(a: Mark, b: Mark) -> Bool {
   (a.amount <= b.amount and a.below > b.below) or (a.amount >= b.amount and a.below < b.below)
 }
 
-// Whether the answers so far leave `count` as the only possible number of claims below `amount`.
+// Whether `answer` can't be true together with the snapshot's size and its answers so far.
+spec fn Tally.rules_out(self, answer: Mark) -> Bool {
+  answer.below > @claim_count or any mark in @marks { contradicts(answer, mark) }
+}
+
+// Whether those leave `count` as the only possible number of claims below `amount`.
 pub spec fn Tally.settles(self, amount: Int, count: Int) -> Bool {
-  (any mark in @marks { mark.amount <= amount and mark.below == count })
-    and (any mark in @marks { mark.amount >= amount and mark.below == count })
+  (count == 0 or any mark in @marks { mark.amount <= amount and mark.below == count })
+    and (count == @claim_count
+      or any mark in @marks { mark.amount >= amount and mark.below == count })
 }
 
 pub spec fn count_below(claims: [Int], amount: Int) -> Int { claims.count(it => it < amount) }
@@ -45,30 +48,32 @@ pub spec fn Tally.is_true_of(self, claims: [Int]) -> Bool {
 
 pub fn Tally.new(snapshot: SnapshotId, claim_count: Count) -> Tally {
   claim result.snapshot == snapshot and result.claim_count == claim_count
-  claim result.marks.size == 2
+  claim result.marks.is_empty()
 
   // It takes nothing for granted about the claims, apart from how many there are.
   claim every claims: List<Int> {
     if claims.size == claim_count { result.is_true_of(claims) }
   }
 
-  marks: List<Mark> = [
-    Mark { amount: min_amount, below: 0 },
-    Mark { amount: amount_limit, below: claim_count },
-  ]
-  Tally { snapshot, claim_count, marks }
+  Tally { snapshot, claim_count, marks: [] }
 }
 
-// Returns the position of the first mark that's at `amount` or above it.
+// Returns the position of the first mark that's at `amount` or above it, or else the end.
 fn Tally.position(self, amount: Amount) -> Size {
-  claim result < @marks.size
+  claim result <= @marks.size
   claim every i, mark in @marks { (i < result) == (mark.amount < amount) }
 
   @marks.partition_point(mark => mark.amount < amount)
 }
 
+// Returns the fewest and the most claims that can be below an amount that belongs just before the
+// mark at `at`.
+fn Tally.counts_around(self, at: Size) -> (Count, Count) {
+  (@marks.get(at - 1)?.below else 0, @marks.get(at)?.below else @claim_count)
+}
+
 // Returns the number of claims below `amount`, or none if the region would have to be asked. It's
-// known without asking if the marks on both sides have the same count.
+// known without asking if the counts on both sides are the same.
 pub fn Tally.known_below(self, amount: Amount) -> Count? {
   claim if result is some(count) { @settles(amount, count) }
   claim if result is none {
@@ -76,13 +81,22 @@ pub fn Tally.known_below(self, amount: Amount) -> Count? {
   }
 
   at = @position(amount)
-  next = @marks[at]
-  if next.amount == amount or @marks[at - 1].below == next.below { next.below } else { none }
+  (fewest, most) = @counts_around(at)
+  if @marks.get(at)?.amount == amount or fewest == most { most } else { none }
+}
+
+// Whether the answers so far show that some claim lies beyond this end of the range.
+pub fn Tally.has_counted_beyond(self, end: End) -> Bool {
+  count = @known_below(end.amount) else return false
+  match end {
+    :bottom => count > 0
+    :top => count < @claim_count
+  }
 }
 
 pub fn Tally.record(edit self, answer: Mark) fails Refusal {
-  // An answer is called a contradiction exactly when it contradicts an earlier one.
-  claim (fails :contradiction) == any mark in old @marks { contradicts(answer, mark) }
+  // An answer is called a contradiction exactly when it contradicts the size or an earlier answer.
+  claim (fails :contradiction) == (old self).rules_out(answer)
   claim if old @marks.size < max_marks { succeeds or fails :contradiction }
   claim if fails { identical(self, old self) }
 
@@ -93,13 +107,13 @@ pub fn Tally.record(edit self, answer: Mark) fails Refusal {
   claim every mark in @marks { mark == answer or (old @marks).has(mark) }
 
   at = @position(answer.amount)
-  next = @marks[at]
-  if next.amount == answer.amount {
+  if @marks.get(at) is some(next) and next.amount == answer.amount {
     if next.below != answer.below { fail Refusal.contradiction }
     return
   }
 
-  if not (@marks[at - 1].below <= answer.below <= next.below) { fail Refusal.contradiction }
+  (fewest, most) = @counts_around(at)
+  if not (fewest <= answer.below <= most) { fail Refusal.contradiction }
   if @marks.size >= max_marks { fail Refusal.full }
   @marks.insert(at, answer)
 }
@@ -113,11 +127,10 @@ pub spec fn Tally.adds_to(self, earlier: Tally, answers: [Mark]) -> Bool {
     and (every mark in @marks { earlier.marks.has(mark) or answers.has(mark) })
 }
 
-// Whether one of `answers` contradicts another of them, or an earlier one.
+// Whether one of `answers` contradicts another of them, an earlier one or the snapshot's size.
 pub spec fn Tally.is_contradicted_by(self, answers: [Mark]) -> Bool {
   any answer in answers {
-    (any mark in @marks { contradicts(answer, mark) })
-      or (any mark in answers { contradicts(answer, mark) })
+    @rules_out(answer) or any mark in answers { contradicts(answer, mark) }
   }
 }
 

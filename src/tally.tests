@@ -9,8 +9,7 @@ fn tally_of_ten() -> Tally {
 
 test "a count has to fit between those of the amounts on both sides" {
   var tally = tally_of_ten()
-  (amount, below) =
-    each((200, 2), (200, 8), (100, 4), (300, 6), (99, 4), (301, 11), (min_amount, 1))
+  (amount, below) = each((200, 2), (200, 8), (100, 4), (300, 6), (99, 4), (301, 11))
   expect tally.record(Mark { amount, below }) fails :contradiction
   expect tally.marks == tally_of_ten().marks
 }
@@ -18,6 +17,15 @@ test "a count has to fit between those of the amounts on both sides" {
 test "an answer can be repeated, or equal to its neighbor's" {
   var tally = tally_of_ten()
   (amount, below) = each((100, 3), (200, 3), (200, 7), (1, 0), (0, 1), (301, 10))
+  tally.record(Mark { amount, below })
+  expect tally.known_below(amount) == below
+}
+
+test "the count at 0, and at each end of the range, is the region's to give" {
+  var tally = tally_of_ten()
+  (amount, below) = each((End.bottom.amount, 2), (0, 3), (End.top.amount, 8))
+  expect tally.known_below(amount) is none
+  expect tally.record(Mark { amount, below: 11 }) fails :contradiction
   tally.record(Mark { amount, below })
   expect tally.known_below(amount) == below
 }
@@ -33,9 +41,9 @@ test "between two equal counts there's nothing to ask" {
 
 test "a full tally takes no new amounts, and still tells a repeat from a contradiction" {
   var tally = Tally.new(monday, 1)
-  for amount in 1..=max_marks - 2 { tally.record(Mark { amount, below: 0 }) }
+  for amount in 1..=max_marks { tally.record(Mark { amount, below: 0 }) }
 
-  expect tally.record(Mark { amount: max_marks, below: 0 }) fails :full
+  expect tally.record(Mark { amount: max_marks + 1, below: 0 }) fails :full
   expect tally.record(Mark { amount: 5, below: 1 }) fails :contradiction
   tally.record(Mark { amount: 5, below: 0 })
 }

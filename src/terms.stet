@@ -5,11 +5,18 @@ pub type Region = german | french | italian | romansh
 
 pub const max_claims = 1_000_000_000_000  // in one snapshot
 
-pub const amount_limit = 1_000_000_000_000_000  // Every claim is for fewer centimes than this.
-pub const min_amount = 1 - amount_limit         // A recovery can exceed what was paid.
+// A result is for at least `min_amount`, and less than the limit. A region's claims may not be.
+pub const amount_limit = 1_000_000_000_000_000
+pub const min_amount = 1 - amount_limit  // A recovery can exceed what was paid.
 
 pub type Amount = Int where min_amount <= it <= amount_limit  // in centimes
 pub type Count = Int where 0 <= it <= max_claims
+
+// The ends of that range. The count below `amount` shows how many claims lie beyond one.
+pub table End | amount: Amount {
+  bottom      | min_amount
+  top         | amount_limit
+}
 
 // A region chooses this, and uses one name for one fixed set of claims.
 pub type SnapshotName = Text where is_snapshot_name(it)

@@ -44,8 +44,10 @@ pub fn report_after(books: Books, steps: [Step], targets: [Target]) -> Report? {
 // report names.
 spec fn Report.is_what_sorting_gives(self, books: Books, targets: [Target]) -> Bool {
   @sources.size == 4
-    and @figures.size == targets.size
-    and every i, target in targets { is_figure_of(@claims_by_region(books), target, @figures[i]) }
+    and if @verdict is :figures(found) {
+      found.size == targets.size
+        and every i, target in targets { is_figure_of(@claims_by_region(books), target, found[i]) }
+    }
 }
 
 spec fn Report.claims_by_region(self, books: Books) -> [List<Int>] {
@@ -144,14 +146,15 @@ proof fn true_survey_agrees_with_sorting(
   report: Report,
 ) {
   require state.is_true_of(books), state.are_current(report.sources)
-  require report.figures.size == targets.size
-  require every i, target in targets { report.figures[i].answers(target, report.sources) }
+  require report.answers(targets)
 
   claim report.is_what_sorting_gives(books, targets)
 
   spec claims = report.claims_by_region(books)
-  prove every i, target in targets { is_figure_of(claims, target, report.figures[i]) } by {
-    figure_is_true(report.sources, claims, target, report.figures[i])
+  if report.verdict is :figures(found) {
+    prove every i, target in targets { is_figure_of(claims, target, found[i]) } by {
+      figure_is_true(report.sources, claims, target, found[i])
+    }
   }
 }
 

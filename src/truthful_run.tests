@@ -15,6 +15,6 @@ test "a truthful run gives a report, once the counts that it needs are in" {
   steps.append([:snapshot(:german, "tuesday"), :answer(:french, french, amounts)])
   steps.append([:answer(:german, german, amounts), :snapshot(:german, "monday")])
   expect report_after(books, steps, [:median]) is some(report)
-    and report.figures is [:median(mean, _, _)]
+    and report.verdict is :figures([:median(mean, _, _)])
     and mean == 3 + 5
 }
