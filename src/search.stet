@@ -4,7 +4,7 @@
 // take it. Every search splits a range at the same amount, so one percentile reuses the counts that
 // were asked for another, and when a region replaces its snapshot, the others' counts still serve.
 import ./tally { Tally, count_below }
-import ./terms { Amount, Count, End, amount_limit, min_amount }
+import ./terms { Amount, Count, End, amount_limit, is_beyond, min_amount }
 
 // The claim at `rank`, counting from 1, is for `amount`. The lists have a count for each region.
 pub data Finding {
@@ -128,6 +128,30 @@ pub proof fn agrees_with_sorting(tallies: [Frozen<Tally>], claims: [List<Int>], 
   sorting_keeps_counts(all, finding.amount + 1)
   smaller_claims_come_first(all.sorted(), finding.amount)
   smaller_claims_come_first(all.sorted(), finding.amount + 1)
+}
+
+// The other harm: four truthful regions, and a refusal where sorting gives an amount in the range.
+pub proof fn sorting_puts_it_beyond(
+  tallies: [Frozen<Tally>],
+  claims: [List<Int>],
+  rank: Int,
+  end: End,
+) {
+  require tallies.size == 4, claims.size == 4, is_proved_beyond(tallies, rank, end)
+  require every i in 0..4 { tallies[i].is_true_of(claims[i]) }
+  require 1 <= rank <= claims[0].size + claims[1].size + claims[2].size + claims[3].size
+
+  spec all = claims[0] + claims[1] + claims[2] + claims[3]
+  claim is_beyond(all.sorted()[rank - 1], end)
+
+  prove every counts: List<Count> {
+    if are_counts_of(tallies, end.amount, counts) { counts.sum() == count_below(all, end.amount) }
+  } by {
+    counts_add_up(tallies, claims, end.amount, counts)
+  }
+
+  sorting_keeps_counts(all, end.amount)
+  smaller_claims_come_first(all.sorted(), end.amount)
 }
 
 proof fn counts_add_up(

@@ -207,12 +207,19 @@ spec fn has_ended_beyond(tallies: [Frozen<Tally>], targets: [Target], end: End) 
     }
 }
 
+spec fn are_narrowed_down(tallies: [Frozen<Tally>], targets: [Target]) -> Bool {
+  tallies.size == 4
+    and Total.of(tallies.sum(it => it.claim_count)) is some(total)
+    and every target in targets { work_out(tallies, total, target) is not :needs(_) }
+}
+
 // Whether the verdict is the one for these targets, by the counts in the report's sources.
 spec fn Report.answers(self, targets: [Target]) -> Bool {
   @sources.size == 4 and match @verdict {
     :figures(found) => found.size == targets.size
       and every i, target in targets { found[i].answers(target, @sources) }
-    :out_of_range(regions) => (any end in End.all { has_ended_beyond(@sources, targets, end) })
+    :out_of_range(regions) => are_narrowed_down(@sources, targets)
+      and (any end in End.all { has_ended_beyond(@sources, targets, end) })
       and regions == Region.all.filter(region => any end in End.all {
         has_ended_beyond(@sources, targets, end) and @sources[Int(region)].has_counted_beyond(end)
       })

@@ -18,6 +18,13 @@ pub table End | amount: Amount {
   top         | amount_limit
 }
 
+pub spec fn is_beyond(amount: Int, end: End) -> Bool {
+  match end {
+    :bottom => amount <= -1_000_000_000_000_000
+    :top => amount >= 1_000_000_000_000_000
+  }
+}
+
 // A region chooses this, and uses one name for one fixed set of claims.
 pub type SnapshotName = Text where is_snapshot_name(it)
 

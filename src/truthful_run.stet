@@ -4,11 +4,11 @@
 part of survey
 
 import ./figures { are_middle_ranks, is_percentile_rank }
-import ./search { Finding, agrees_with_sorting }
+import ./search { Finding, agrees_with_sorting, locate, sorting_puts_it_beyond }
 import ./tally {
   count_below, settled_count_is_true, truth_is_never_refused, truthful_answers_keep_it_true,
 }
-import ./terms { max_claims }
+import ./terms { is_beyond, max_claims }
 
 // A region's records may hold any amounts at all.
 pub type Claims = List<Int> where it.size <= max_claims
@@ -41,13 +41,38 @@ pub fn report_after(books: Books, steps: [Step], targets: [Target]) -> Report? {
 }
 
 // Whether each figure, and each count in it, is the one for the claims of the snapshots that the
-// report names.
+// report names. It's refused exactly when a target falls beyond the range.
 spec fn Report.is_what_sorting_gives(self, books: Books, targets: [Target]) -> Bool {
-  @sources.size == 4
-    and if @verdict is :figures(found) {
-      found.size == targets.size
-        and every i, target in targets { is_figure_of(@claims_by_region(books), target, found[i]) }
+  if @sources.size != 4 { return false }
+  claims = @claims_by_region(books)
+  is_refused = any end in End.all {
+    any target in targets { falls_beyond(claims, target, end) }
+  }
+
+  match @verdict {
+    :figures(found) => not is_refused
+      and found.size == targets.size
+      and every i, target in targets { is_figure_of(claims, target, found[i]) }
+    :out_of_range(regions) => is_refused
+      and regions == Region.all.filter(region => any end in End.all {
+        (any target in targets { falls_beyond(claims, target, end) })
+          and claims[Int(region)].any(amount => is_beyond(amount, end))
+      })
+  }
+}
+
+// Whether sorting puts the target on a claim beyond this end. Either middle claim will do. The
+// bound on the size is one that any four snapshots meet, and a proof needs it before it can sort
+// them.
+spec fn falls_beyond(claims: [List<Int>], target: Target, end: End) -> Bool {
+  if claims.size != 4 { return false }
+  all = claims[0] + claims[1] + claims[2] + claims[3]
+  all.size <= 4 * max_claims and any i, amount in all.sorted() {
+    is_beyond(amount, end) and match target {
+      :percentile(percent) => is_percentile_rank(i + 1, percent, all.size)
+      :median => i == (all.size - 1) / 2 or i == all.size / 2
     }
+  }
 }
 
 spec fn Report.claims_by_region(self, books: Books) -> [List<Int>] {
@@ -151,9 +176,95 @@ proof fn true_survey_agrees_with_sorting(
   claim report.is_what_sorting_gives(books, targets)
 
   spec claims = report.claims_by_region(books)
-  if report.verdict is :figures(found) {
-    prove every i, target in targets { is_figure_of(claims, target, found[i]) } by {
-      figure_is_true(report.sources, claims, target, found[i])
+  match report.verdict {
+    :figures(found) => {
+      prove every i, target in targets {
+        is_figure_of(claims, target, found[i])
+          and every end: End { not falls_beyond(claims, target, end) }
+      } by {
+        figure_is_true(report.sources, claims, target, found[i])
+      }
+    }
+    :out_of_range(_) => {
+      prove every end: End {
+        has_ended_beyond(report.sources, targets, end)
+          == any target in targets { falls_beyond(claims, target, end) }
+      } by {
+        ends_are_true(report.sources, claims, targets, end)
+      }
+
+      prove every end: End {
+        every i in 0..4 {
+          if has_ended_beyond(report.sources, targets, end) {
+            report.sources[i].has_counted_beyond(end)
+              == claims[i].any(amount => is_beyond(amount, end))
+          }
+        }
+      } by {
+        ends_are_true(report.sources, claims, targets, end)
+        holder_is_true(report.sources[i].value, claims[i], end)
+      }
+    }
+  }
+}
+
+proof fn holder_is_true(tally: Tally, claims: [Int], end: End) {
+  require tally.is_true_of(claims)
+
+  claim if tally.known_below(end.amount) is not none {
+    tally.has_counted_beyond(end) == claims.any(amount => is_beyond(amount, end))
+  }
+
+  if tally.known_below(end.amount) is some(count) {
+    settled_count_is_true(tally, claims, end.amount, count)
+  }
+}
+
+proof fn ends_are_true(tallies: [Frozen<Tally>], claims: [List<Int>], targets: [Target], end: End) {
+  require tallies.size == 4, claims.size == 4, are_narrowed_down(tallies, targets)
+  require every i in 0..4 { tallies[i].is_true_of(claims[i]) }
+
+  claim has_ended_beyond(tallies, targets, end)
+    == any target in targets { falls_beyond(claims, target, end) }
+  claim if has_ended_beyond(tallies, targets, end) {
+    every own in tallies { own.known_below(end.amount) is not none }
+  }
+
+  if Total.of(tallies.sum(it => it.claim_count)) is some(total) {
+    prove every target in targets {
+      (work_out(tallies, total, target) is :beyond(ends) and ends.has(end))
+        == falls_beyond(claims, target, end)
+    } by {
+      outcome_is_true(tallies, claims, total, target, end)
+    }
+  }
+}
+
+proof fn outcome_is_true(
+  tallies: [Frozen<Tally>],
+  claims: [List<Int>],
+  total: Total,
+  target: Target,
+  end: End,
+) {
+  require tallies.size == 4, claims.size == 4, total == tallies.sum(it => it.claim_count)
+  require every i in 0..4 { tallies[i].is_true_of(claims[i]) }
+  require work_out(tallies, total, target) is not :needs(_)
+
+  claim (work_out(tallies, total, target) is :beyond(ends) and ends.has(end))
+    == falls_beyond(claims, target, end)
+
+  prove total == claims[0].size + claims[1].size + claims[2].size + claims[3].size
+
+  spec sorted = (claims[0] + claims[1] + claims[2] + claims[3]).sorted()
+  prove every rank in 1..=total {
+    locate(tallies, rank) is :needs(_)
+      or (locate(tallies, rank) == :beyond(end)) == is_beyond(sorted[rank - 1], end)
+  } by {
+    match locate(tallies, rank) {
+      :found(finding) => agrees_with_sorting(tallies, claims, finding)
+      :beyond(passed) => sorting_puts_it_beyond(tallies, claims, rank, passed)
+      :needs(_) => {}
     }
   }
 }
@@ -168,6 +279,7 @@ proof fn figure_is_true(
   require every i in 0..4 { tallies[i].is_true_of(claims[i]) }
 
   claim is_figure_of(claims, target, figure)
+  claim every end: End { not falls_beyond(claims, target, end) }
 
   prove tallies.sum(it => it.claim_count)
     == claims[0].size + claims[1].size + claims[2].size + claims[3].size

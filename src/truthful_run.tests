@@ -18,3 +18,13 @@ test "a truthful run gives a report, once the counts that it needs are in" {
     and report.verdict is :figures([:median(mean, _, _)])
     and mean == 3 + 5
 }
+
+test "a truthful run is refused, once it has counted a claim beyond the range" {
+  var books: Books = Map()
+  books[(:italian, "monday")] = [Int.max_value()]
+  amounts: List<Amount> = [End.top.amount]
+
+  var steps: List<Step> = Region.all.map(region => Step.snapshot(region, "monday"))
+  steps.push(:answer(:italian, SnapshotId { name: "monday", serial: 3 }, amounts))
+  expect report_after(books, steps, [:median])?.verdict == :out_of_range([:italian])
+}
