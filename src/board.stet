@@ -56,6 +56,13 @@ fn Board.questions(edit self, region: Region, snapshot: SnapshotId) -> List<Amou
       and every amount in result { own.known_below(amount) is none }
   }
 
+  // Some regions' programs only read digits. One is only asked about a negative amount if its own
+  // snapshot has counted a claim below 0.
+  claim if succeeds and result.any(amount => amount < 0) {
+    @survey.tallies.get(region) is some(own)
+      and own.marks.any(mark => mark.amount <= 0 and mark.below > 0)
+  }
+
   // It's asked for every count that it owes an open inquiry, and for no other.
   claim fails == (@survey.tallies.get(region)?.snapshot != snapshot)
   claim if succeeds {

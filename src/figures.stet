@@ -1,5 +1,5 @@
 // What an analyst can ask for, and which ranks among the sorted claims that stands for.
-import ./search { Finding, locate }
+import ./search { Finding, have_counted_zero, locate }
 import ./tally { Tally }
 import ./terms { Amount, End, amount_limit, max_claims, min_amount }
 
@@ -63,6 +63,8 @@ pub fn work_out(tallies: [Frozen<Tally>], total: Total, target: Target) -> Outco
       any tally in tallies { tally.known_below(amount) is none }
     }
   }
+
+  claim if result is :needs(amounts) and amounts.any(it => it < 0) { have_counted_zero(tallies) }
 
   match target {
     :percentile(percent) => match locate(tallies, percentile_rank(percent, total)) {

@@ -37,6 +37,10 @@ pub spec fn is_proved_beyond(tallies: [Frozen<Tally>], rank: Int, end: End) -> B
   }
 }
 
+pub spec fn have_counted_zero(tallies: [Frozen<Tally>]) -> Bool {
+  every tally in tallies { tally.known_below(0) is not none }
+}
+
 // The claim lies from one of these up to another. Until a count has bounded it on one side, that
 // bound is a centime outside the amounts that can be asked about, and stands for all that's beyond.
 type Bound = Int where min_amount - 1 <= it <= amount_limit + 1
@@ -53,12 +57,16 @@ pub fn locate(tallies: [Frozen<Tally>], rank: Int) -> Progress {
     any tally in tallies { tally.known_below(amount) is none }
   }
 
+  // It only goes below 0 once every region's count there is known.
+  claim if result is :needs(amount) and amount < 0 { have_counted_zero(tallies) }
+
   var low: Bound = min_amount - 1, below = tallies.map(_ => Count(0))
   var high: Bound = amount_limit + 1, through = tallies.map(tally => tally.claim_count)
   while high - low > 1 {
     invariant low < high and below.sum() < rank <= through.sum()
     invariant low < min_amount or are_counts_of(tallies, low, below)
     invariant high > amount_limit or are_counts_of(tallies, high, through)
+    invariant high > 0 or have_counted_zero(tallies)
     decreases high - low
 
     middle = split(low, high)
@@ -97,6 +105,7 @@ const powers_of_ten: List<Int> = List.filled_by(15, exponent => 10.pow(exponent)
 fn split(low: Bound, high: Bound) -> Amount {
   require high - low > 1
   claim low < result < high
+  claim result >= 0 or high <= 0
 
   // Some regions' programs only read digits, so 0 has to come before any negative amount.
   if low < 0 < high { return 0 }
