@@ -271,6 +271,31 @@ test "a median is refused if just one of its middle claims is beyond the range" 
   })
 }
 
+test "a median whose middle claims are beyond both ends names the regions at both" {
+  with_server(() => {
+    claims: List<List<Int>> = [[], [Int.max_value()], [], [Int.min_value()]]
+    call_in(claims)
+    expect figures_for(claims, "median") == "ERR range french romansh"
+  })
+}
+
+test "a FIND isn't refused for the range until all of its targets are narrowed down" {
+  with_server(() => {
+    claims: List<List<Int>> = [[limit], [], [], [30]]
+    call_in(claims)
+    expect figures_for(claims, "100") == "ERR range german"
+    expect send("ann", "FIND 100 0") == ""
+    wait(1m)
+    expect receive("ann") == "ERR missing romansh"
+    expect figures_for(claims, "100 0") == "ERR range german"
+
+    // It's the current snapshot that counts, so a region can mend its records.
+    expect send("german", "SNAPSHOT tuesday 1") == "OK"
+    expect figures_for([[limit - 1], [], [], [30]], "100")
+      == "PERCENTILE 100 amount 999999999999999 rank 2 below 0 0 0 1 through 1 0 0 1"
+  })
+}
+
 fn has_negative_amount(questions: [Text]) -> Bool { questions.any(it => it.contains(" -")) }
 
 test "no question has a negative amount when the smallest claim is 0" {

@@ -14,20 +14,21 @@ fn regions(claims: List<List<Int>>) -> Regions {
 }
 
 fn Regions.find(edit self, rank: Int) -> Finding {
+  :found(finding) = @search(rank) else panic("that claim is beyond the range")
+  finding
+}
+
+fn Regions.search(edit self, rank: Int) -> Progress {
   require @tallies.size == 4 and @claims.size == 4
   require 1 <= rank <= @tallies.sum(tally => tally.claim_count)
 
   loop {
-    match locate(@tallies, rank) {
-      :found(finding) => return finding
-      :beyond(_) => panic("these claims are in the range")
-      :needs(amount) => {
-        @rounds += 1
-        for i, own in @claims {
-          answer = Mark { amount, below: own.count(it => it < amount) }
-          @tallies[i].edit_value(tally => tally.record(answer))
-        }
-      }
+    progress = locate(@tallies, rank)
+    :needs(amount) = progress else return progress
+    @rounds += 1
+    for i, own in @claims {
+      answer = Mark { amount, below: own.count(it => it < amount) }
+      @tallies[i].edit_value(tally => tally.record(answer))
     }
   }
 }
@@ -55,6 +56,12 @@ test "each rank is what sorting gives, among many ties" (claims: [List<Small>; 4
 test "the smallest and largest amounts are found, and those beside a power of ten" {
   expect_every_rank([[0, amount_limit - 1], [], [999, 1_000, 1_001], [1, amount_limit - 2]])
   expect_every_rank([[-1, min_amount], [], [-999, -1_000, -1_001], [-2, min_amount + 1]])
+}
+
+test "a claim beyond the range takes six rounds" {
+  (amount, end) = each((-amount_limit, End.bottom), (amount_limit, End.top))
+  var all = regions([[amount], [], [], []])
+  expect all.search(1) == :beyond(end) and all.rounds == 6
 }
 
 test "an everyday claim takes 25 rounds at most, and a search reuses the counts of earlier ones" {

@@ -63,15 +63,30 @@ def million_claims(children):
         sorted(int(rng.lognormvariate(11 + i / 4, 1.5)) for _ in range(size))
         for i, size in enumerate([700_000, 240_000, 55_000, 5_000])
     ]
+    percents = [str(percent) for percent in range(101)] + ["99.5", "99.99"]
+    check_with_demo_regions("million", claims, percents, children)
+
+
+def recoveries_and_placeholders(children):
+    """Most claims are negative, and the smallest and the largest are beyond the range."""
+    rng = random.Random(2)
+    claims = [[rng.randrange(-(10**15) + 1, 10**14) for _ in range(1_000)] for _ in REGIONS]
+    claims[0].append(-(10**15))
+    claims[3].append(10**30)
+    claims = [sorted(own) for own in claims]
+    check_with_demo_regions("recoveries", claims, [str(n) for n in range(1, 100)], children)
+    assert Client("analyst").request("FIND", 0, 50, 100) == ["ERR", "range", "german", "romansh"]
+
+
+def check_with_demo_regions(snapshot, claims, percents, children):
     for region, own in zip(REGIONS, claims):
-        command = [sys.executable, DEMO_REGION, f"127.0.0.1:{PORT}", region, "million"]
+        command = [sys.executable, DEMO_REGION, f"127.0.0.1:{PORT}", region, snapshot]
         child = subprocess.Popen(command, stdin=subprocess.PIPE, env={"TOKEN": token(region)})
         children.append(child)
         child.stdin.write(" ".join(map(str, own)).encode())
         child.stdin.close()
 
     everything = sorted(sum(claims, []))
-    percents = [str(percent) for percent in range(101)] + ["99.5", "99.99"]
     lines = Client("analyst").find(["median", *percents])
     assert Fraction(dict(line[:2] for line in lines[:-1])["MEDIAN"]) == statistics.median(everything)
     check_percentiles(
@@ -205,6 +220,17 @@ def running_server(max_files=None, **more_settings):
             server.wait()
 
 
+@contextmanager
+def child_processes():
+    children = []
+    try:
+        yield children
+    finally:
+        for child in children:
+            child.kill()
+            child.wait()
+
+
 def cpu_seconds_beside(waiting_count):
     """The server's time for 1,000 percentiles, while connections of an empty region wait."""
     before = os.times().children_user
@@ -223,14 +249,12 @@ def cpu_seconds_beside(waiting_count):
 
 def main():
     started = time.monotonic()
+    with running_server(), child_processes() as children:
+        recoveries_and_placeholders(children)
+
     with running_server() as (server, pool):
-        children = []
-        try:
+        with child_processes() as children:
             million_claims(children)
-        finally:
-            for child in children:
-                child.kill()
-                child.wait()
         largest_sizes(pool)
         half_closed_analyst()
         unfinished_line()
