@@ -66,6 +66,8 @@ pub fn locate(tallies: [Frozen<Tally>], rank: Int) -> Progress {
     invariant low < high and below.sum() < rank <= through.sum()
     invariant low < min_amount or are_counts_of(tallies, low, below)
     invariant high > amount_limit or are_counts_of(tallies, high, through)
+
+    // The upper bound only gets down to 0 by a count there.
     invariant high > 0 or have_counted_zero(tallies)
     decreases high - low
 
@@ -159,6 +161,7 @@ pub proof fn sorting_puts_it_beyond(
     counts_add_up(tallies, claims, end.amount, counts)
   }
 
+  // In the sorted list, that many claims come before the first that's for the end's amount or more.
   sorting_keeps_counts(all, end.amount)
   smaller_claims_come_first(all.sorted(), end.amount)
 }

@@ -214,10 +214,6 @@ proof fn holder_is_true(tally: Tally, claims: [Int], end: End) {
   claim if tally.known_below(end.amount) is not none {
     tally.has_counted_beyond(end) == claims.any(amount => is_beyond(amount, end))
   }
-
-  if tally.known_below(end.amount) is some(count) {
-    settled_count_is_true(tally, claims, end.amount, count)
-  }
 }
 
 proof fn ends_are_true(tallies: [Frozen<Tally>], claims: [List<Int>], targets: [Target], end: End) {
