@@ -1,31 +1,30 @@
 # Notes
 
 ## Open questions about the spec
-- **Can a claim be negative, as a recovery might be?** It's assumed not, and no region is asked. If one holds such claims and counts truthfully, the result is wrong with no warning: -500, -200, -100, 7 and 9 have a median of 0. Likewise, a claim of 10^15 centimes or more is taken for one just under that. The alternatives are to widen the range, or to have the regions confirm a result that lies at either end of it.
-- **Which percentile?** The spec doesn't choose among the definitions. Percentile p of n claims is the claim at rank ⌈p × n / 100⌉, and at least rank 1 (the "nearest rank"), so it's always a real claim's amount.
-- **Which median?** For an even number of claims, `median` is the mean of the two middle claims, and may end in half a centime. Percentile 50 is the lower of the two.
-- **Is a region that has hung up "missing"?** No, as long as it has fixed a snapshot and its counts so far settle the result. A region is missing if it has no snapshot, or owes a count.
-- **May a region learn a result?** It can't ask for one, but the amounts that it's asked about close in on the result, often to the centime. The spec's way of searching makes that unavoidable, so it's accepted.
-- **Must anything outlast a restart?** The spec doesn't ask for it, so nothing is saved. After a restart the regions fix their snapshots and are asked again, and their answers can't be checked against those from before it.
-- **How long is a region held to its counts?** For its current snapshot and the ten before it. An older name starts afresh, so the same name can then give a different result. The alternative is to refuse any name that's been forgotten.
-- **May a region go back to an earlier snapshot?** Yes, so an old process that calls in again turns the results back to its older claims, which only their SNAPSHOT line shows. The alternative is to refuse a snapshot that's been replaced.
-- **Is a snapshot still trusted after a contradiction?** Yes: only that line is refused. But a contradiction may mean that the claims changed under the name, and then a result can mix the old with the new. The alternative is to withhold results until the region fixes a new name.
-- **Does each analyst need a share of its own?** None has one. One analyst can hold all 1,000 waiting targets, for up to a minute after it hangs up, or take all the free connections, which keeps a region from calling in. The alternative is a quota for each token.
+None.
 
 ## Rules that must always hold
-1. If the regions tell the truth, each amount that I'm given is the one that sorting all their claims together would give.
-2. The counts that come with an amount are the regions' own, and they prove it.
-3. An answer that contradicts a region's earlier counts is refused and changes nothing. A truthful one is never called a contradiction.
+1. If the regions tell the truth, each amount that I'm given is the one that sorting all their claims together would give, whatever claims they hold.
+2. Each count that comes with an amount is one that its region gave, or that follows from its answers and its snapshot's size alone. Together they prove the amount.
+3. An answer that contradicts a region's earlier counts is refused and changes nothing. A truthful one is never called a contradiction, even at 0 or at an end of the range.
 4. I never get a result that leaves a region out.
 5. I never get a result that mixes answers from two snapshots of one region.
 6. A region is asked only for counts, and never for one that its earlier answers already settle.
 7. Only a region can speak for itself, and only an analyst can ask for results.
+8. No region is asked about a negative amount unless one of the four current snapshots has counted a claim below 0.
 
 ## Other rules
+- Percentiles go by nearest rank: percentile p of n claims is the claim at rank ⌈p × n / 100⌉, and at least rank 1.
+- The median is the mean of the two middle claims, and may end in half a centime. Percentile 50 is the lower of the two.
+- A region that has hung up isn't missing if its counts settle the result. A region is missing if it has no snapshot, or owes a count.
+- A region may infer a result from its questions.
+- Nothing outlasts a restart. The regions then fix their snapshots and are asked again, and aren't held to their earlier counts.
+- A contradiction refuses only that line, and the snapshot is still used.
+- Analysts have no quotas, so one can hold all 1,000 waiting targets, or all the free connections.
 - The server doesn't start unless REGION_TOKENS names exactly the four regions, and shares no token with ANALYST_TOKENS.
 - A region with no claims still has to fix a snapshot, of size 0. No region is asked anything until all four have one.
 - A region's latest SNAPSHOT wins, whichever connection sent it. A FIND that's under way carries on with the new snapshot, and the other regions' counts are kept.
-- A region that goes back to one of its last ten replaced snapshots is held to that one's size and counts. An older name starts afresh, and a connection that fixed it before it was forgotten gets `ERR stale` until it fixes it again.
+- A region is held to the size and counts of its current snapshot and the ten before, and may go back to one. An older name starts afresh, and a connection that fixed it before it was forgotten gets `ERR stale` until it fixes it again.
 - A count that was accepted can't be taken back. A region that finds a mistake fixes a snapshot under a new name.
 - Any SNAPSHOT that's well formed closes its connection's open question. After one that's refused as a contradiction, the connection has no snapshot.
 - An `IDLE` closes the open question too, and a new `BELOW` replaces it.

@@ -2,7 +2,7 @@
 
 A TCP server that finds the exact median, and any percentiles, of the claims that an insurer's four language regions hold. The claim lists stay in the regions. Each region calls in, fixes a snapshot, and answers rounds of questions of one kind: how many of your claims are below these amounts? An analyst gets the amounts, and the counts that prove them.
 
-All the percentiles that are wanted share their rounds, and a count that's known isn't asked for again. A claim of a few thousand francs takes about 24 rounds, and none takes more than 54.
+All the percentiles that are wanted share their rounds, and a count that's known isn't asked for again. A claim of a few thousand francs takes about 25 rounds, and none takes more than 56.
 
 ## Try it
 In bash, with Python for the sample regions:
@@ -43,7 +43,11 @@ The analyst gets:
 For real use, make each token from 16 random bytes, written in hex, since one with a space in it can't sign in. The protocol isn't encrypted, so run it over a private network or a tunnel. The counts that are remembered can grow to about 350 MB, so allow the server 600 MB, as in `STET_MEMORY=600M`.
 
 ## The protocol
-A request is one line of words, and gets one reply. Amounts are whole centimes, from 0 to just under 10^15. Each region has to check that its claims are in that range, because the server can't, and would take a negative claim for 0. A snapshot has up to 10^12 claims, and its name is 1 to 64 ASCII characters without spaces.
+A request is one line of words, and gets one reply. A snapshot has up to 10^12 claims, and its name is 1 to 64 ASCII characters without spaces.
+
+A claim is a whole number of centimes, strictly between -10^15 and 10^15. One that's beyond that range still counts in the ranks, but a FIND whose target falls on it gets `ERR range`. A question may be about any amount in the range, or about 10^15 itself.
+
+A negative amount has a leading `-`, as in `MEDIAN -0.5`, and zero is always `0`. A region is only asked about a negative amount once its snapshot has counted a claim below 0, so one with no such claims need only read digits.
 
 | Who | Request | Reply |
 |-|-|-|
@@ -59,6 +63,7 @@ A request is one line of words, and gets one reply. Amounts are whole centimes, 
 | `ERR stale` | That isn't the region's current snapshot, or this connection hasn't fixed it |
 | `ERR unasked` | No question is open on this connection |
 | `ERR missing region…` | After 60 seconds, these regions still have no snapshot or owe a count. The same FIND carries on from where it got to |
+| `ERR range region…` | A target fell on a claim beyond the range, so the FIND gives no result. For a median, either middle claim is enough. This comes once all the targets are narrowed down, and names each region that holds a claim beyond an end where a target fell |
 | `ERR empty` | No region has any claims |
 | `ERR full` | The snapshot has given 500,000 counts. Fix it again under a new name |
 | `ERR busy` | Analysts would be waiting for over 1,000 targets, or the server is short of memory or connections. Try again later. Memory that counts have filled is only freed as old snapshots are forgotten, or by a restart |
@@ -67,22 +72,24 @@ A request is one line of words, and gets one reply. Amounts are whole centimes, 
 | `ERR unknown`, `ERR too_long` | It isn't a command, or it's over 32 KB (1 KB for HELLO). The connection is closed |
 
 ## What's proved
-These hold for all inputs. A region is truthful if its counts are right and its claims are in the range above. `stet prove --list-claims` lists the claims behind them.
+These hold for all inputs. A region is truthful if its counts are right, whatever claims it holds. `stet prove --list-claims` lists the claims behind them.
 
 **Results** (src/truthful_run.stet, and the claims that it builds on)
 - After any run of truthful snapshots and answers, in any order, a result has what sorting all the claims together would give: each percentile, the median and its two middle claims. Its counts are the true ones for the snapshots that it names. No step of such a run is called a contradiction.
-- Truthful or not, the counts in a result are ones that the regions gave, or that follow from those and from the range of amounts, and they leave no other amount for that rank.
+- After such a run, a FIND whose targets are all narrowed down is refused for the range exactly when sorting puts one of them beyond it. The regions that are named, in order, are just those that hold a claim beyond an end where a target fell.
+- Truthful or not, the counts in a result are ones that the regions gave, or that follow from those and from their snapshots' sizes alone, and they leave no other amount for that rank.
 - A result draws on all four regions, and only on each one's current snapshot.
-- The number on the MEDIAN line reads back as exactly the mean of the two middle claims.
+- The number on the MEDIAN line reads back as exactly the mean of the two middle claims, with its sign, and is never `-0`.
 
 **Snapshots and answers** (src/tally.stet and src/survey.stet)
-- An answer that contradicts its snapshot's earlier counts is refused and changes nothing. The survey accepts any other answer for the current snapshot, while that has room. It calls an answer stale, or a contradiction, only if it is one.
+- An answer that contradicts its snapshot's size or earlier counts is refused and changes nothing. The survey accepts any other answer for the current snapshot, while that has room. It calls an answer stale, or a contradiction, only if it is one.
 - An answer is only ever added to the snapshot that its connection fixed, and never to a later one that reuses the name.
 - A region's last ten replaced snapshots are remembered. When it goes back to one, it gets its own size and counts, and never another region's.
 
 **Questions** (src/survey.stet and src/board.stet)
-- A search can't stall. While an open FIND has no result, some region has no snapshot or has a question for it, and the regions that are called missing are exactly those. `ERR empty` means that all four snapshots are empty.
+- A search can't stall. Until an open FIND has its result or its `ERR range`, some region has no snapshot or has a question for it, and the regions that are called missing are exactly those. `ERR empty` means that all four snapshots are empty.
 - A region is asked about each amount at which an open FIND's search has stopped, unless its earlier answers settle that count, and about no other. That a search chooses its amounts well, and so doesn't draw out a region's whole list, is only tested.
+- A region is only asked about a negative amount if its own current snapshot has counted a claim below 0.
 - The questions that are kept between changes are never out of date, and fetching them again repeats no search.
 - Choosing the questions and working out a result always come to an end, with no panic.
 
@@ -90,7 +97,7 @@ These hold for all inputs. A region is truthful if its counts are right and its 
 - A connection fixes snapshots, is asked and answers only as the region whose token it gave. Only one that gave an analyst's token can start a search or get a result.
 - Only a whole line is taken as a request, and after HELLO one command is never read as another. A SNAPSHOT's name and size are those on its line.
 - An ANSWER's counts are the numbers on its line, and each is recorded for the amount in the same place in the connection's latest question. A well-formed answer to that question is only refused by the survey, or as `ERR busy`.
-- A FIND's result, or its list of missing regions, is the one for the targets that were read from its line. Once it has been read, a FIND only gets `ERR busy` if its result isn't known yet, and analysts would be waiting for over 1,000 targets.
+- A FIND's result, its `ERR range` or its list of missing regions is the one for the targets that were read from its line. Once it has been read, a FIND only gets `ERR busy` if its result isn't known yet, and analysts would be waiting for over 1,000 targets.
 
 The proofs stop at Stet's libraries, which are trusted to read a line, to check a token and to run one change to the state at a time. The proofs about results and questions are about the survey's methods, one call at a time. Those about connections say which of those methods are called, and with what. That each call is made on the one shared survey, and its change kept, is only tested.
 
@@ -98,7 +105,7 @@ The proofs stop at Stet's libraries, which are trusted to read a line, to check 
 - How many rounds a search takes, and that the whole server gets through them: a waiting caller is woken, and a FIND stays open for as long as it waits.
 - Reading a HELLO and a FIND's targets, accepting every well-formed line, and writing the replies, apart from the MEDIAN number. That includes writing a question's amounts in order. Whole replies are compared with a plain sort's.
 - Reading the tokens from the settings, the limits and timeouts, and callers that act at the same time.
-- The built server, against Python's sort of a million claims, and with 1,000 percentiles at once of four trillion. It's also run short of memory, short of connections, and beside 200 that only wait (test/run.py).
+- The built server, against Python's sort of a million claims and of a set with negative claims and some beyond the range, and with 1,000 percentiles at once of four trillion. It's also run short of memory, short of connections, and beside 200 that only wait (test/run.py).
 
 The ranges of amounts, counts and names are checked at run time, as each line is read.
 

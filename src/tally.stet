@@ -31,7 +31,7 @@ spec fn Tally.rules_out(self, answer: Mark) -> Bool {
   answer.below > @claim_count or any mark in @marks { contradicts(answer, mark) }
 }
 
-// Whether those leave `count` as the only possible number of claims below `amount`.
+// Whether the size and the answers leave `count` as the only possible number below `amount`.
 pub spec fn Tally.settles(self, amount: Int, count: Int) -> Bool {
   (count == 0 or any mark in @marks { mark.amount <= amount and mark.below == count })
     and (count == @claim_count

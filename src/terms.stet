@@ -5,7 +5,7 @@ pub type Region = german | french | italian | romansh
 
 pub const max_claims = 1_000_000_000_000  // in one snapshot
 
-// A result is for at least `min_amount`, and less than the limit. A region's claims may not be.
+// A result is for at least `min_amount`, and less than the limit. A region may hold any amount.
 pub const amount_limit = 1_000_000_000_000_000
 pub const min_amount = 1 - amount_limit  // A recovery can exceed what was paid.
 
