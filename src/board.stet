@@ -40,18 +40,18 @@ pub fn change<T: Owned, E>(apply: pure fn(edit Survey) -> T fails E) -> T fails 
 }
 
 // Returns the amounts to ask this snapshot about.
-pub fn questions(region: Region, snapshot: SnapshotId) -> List<Amount> {
-  shared_state.change(Shared, (board, _) => board.questions(region, snapshot))
+pub fn questions(snapshot: SnapshotId) -> List<Amount> {
+  shared_state.change(Shared, (board, _) => board.questions(snapshot))
 }
 
-fn Board.questions(edit self, region: Region, snapshot: SnapshotId) -> List<Amount> {
+fn Board.questions(edit self, snapshot: SnapshotId) -> List<Amount> {
   claim terminates
   claim never panics
   claim identical(@survey, old @survey) and @version == old @version
 
   // A region is never asked for a count that its earlier answers settle.
   claim if succeeds {
-    @survey.tallies.get(region) is some(own)
+    @survey.tallies.get(snapshot.holding) is some(own)
       and own.snapshot == snapshot
       and every amount in result { own.known_below(amount) is none }
   }
@@ -59,26 +59,29 @@ fn Board.questions(edit self, region: Region, snapshot: SnapshotId) -> List<Amou
   // Some regions' programs only read digits. One is only asked about a negative amount if its own
   // snapshot has counted a claim below 0.
   claim if succeeds and result.any(amount => amount < 0) {
-    @survey.tallies.get(region) is some(own)
+    @survey.tallies.get(snapshot.holding) is some(own)
       and own.marks.any(mark => mark.amount <= 0 and mark.below > 0)
   }
 
   // It's asked for every count that it owes an open inquiry, and for no other.
-  claim fails == (@survey.tallies.get(region)?.snapshot != snapshot)
+  claim fails == (@survey.tallies.get(snapshot.holding)?.snapshot != snapshot)
   claim if succeeds {
     every amount: Amount {
-      result.has(amount)
-        == any _, targets in @survey.inquiries { @survey.owes(region, amount, targets) }
+      result.has(amount) == any _, targets in @survey.inquiries {
+        snapshot.holding.portfolio == main_portfolio
+          and @survey.owes(snapshot.holding.region, amount, targets)
+      }
     }
   }
 
   // Every waiting connection calls this after every change, and only the first runs any search.
-  claim if succeeds { @round is not none }
+  claim if succeeds and snapshot.holding.portfolio == main_portfolio { @round is not none }
   claim if old @round is not none { work_out never called }
 
-  if @survey.tallies.get(region)?.snapshot != snapshot { fail Refusal.stale }
-  if @round is some(known) { return known.value[Int(region)] }
+  if @survey.tallies.get(snapshot.holding)?.snapshot != snapshot { fail Refusal.stale }
+  if snapshot.holding.portfolio != main_portfolio { return [] }
+  if @round is some(known) { return known.value[Int(snapshot.holding.region)] }
   round = @survey.next_round()
   @round = Frozen.of(round)
-  round[Int(region)]
+  round[Int(snapshot.holding.region)]
 }

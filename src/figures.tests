@@ -1,7 +1,8 @@
 import ./tally { Mark }
-import ./terms { SnapshotId }
+import ./terms { Holding, SnapshotId }
 
-const monday = SnapshotId { name: "monday", serial: 1 }
+const holding = Holding { portfolio: "main", region: :german }
+const monday = SnapshotId { holding, name: "monday", serial: 1 }
 
 expect percentile_rank(50, 4) == 2 and percentile_rank(50, 5) == 3
 expect percentile_rank(0, 7) == 1 and percentile_rank(100, 7) == 7

@@ -4,6 +4,7 @@ import sim
 import tasks
 import server/scenarios { checkpoint, close, send_sigterm, start, wait, write_bytes }
 import ./tally { Mark, max_marks }
+import ./terms { Holding }
 
 with scenarios
 
@@ -447,9 +448,10 @@ test "a line has 30 seconds in all, and a HELLO has 1 KB" {
 fn nearly_full_server() -> u8 {
   with Shared = survey.new() {
     answers = List.filled_by(max_marks - 1, i => Mark { amount: i + 1, below: 0 })
+    holding = Holding { portfolio: "main", region: :german }
     {
-      monday = survey.change(state => state.fix_snapshot(:german, "monday", 1))
-      survey.change(state => state.answer(:german, monday, answers))
+      monday = survey.change(state => state.fix_snapshot(holding, "monday", 1))
+      survey.change(state => state.answer(monday, answers))
       serve()
     } catch _ {
       return 1
@@ -795,5 +797,78 @@ test "a shutdown doesn't wait for a client that's idle or waiting" {
     send_sigterm()
     expect since.exit_codes() == [0]
     expect checkpoint().at - since.at < 1000
+  })
+}
+
+// ## Portfolios
+
+// A portfolio, with the claims of each region in turn.
+type Book { portfolio: Text, claims: List<List<Int>>, snapshot: Text = "q4" }
+
+const motor = Book { portfolio: "motor", claims: [[100, 900], [300], [700], []] }
+const health = Book { portfolio: "health", claims: [[20], [40, 300], [], [60]] }
+
+// Each snapshot has a connection of its own, with a name such as "motor/german/q4".
+fn Book.connection(self, region: Int) -> Text { "{@portfolio}/{region_names[region]}/{@snapshot}" }
+
+fn Book.fix(self, region: Int) {
+  sign_in(@connection(region), region_names[region])
+  line = "SNAPSHOT {@snapshot} {@claims[region].size} IN {@portfolio}"
+  expect send(@connection(region), line) == "OK"
+}
+
+fn with_books(books: [Book], scenario: fn()) {
+  with_server(() => {
+    sign_in("ann", "analyst")
+    for book in books {
+      for region in 0..4 { book.fix(region) }
+    }
+
+    scenario()
+  })
+}
+
+test "a snapshot is only contradicted or replaced within its own portfolio" {
+  with_books([motor, health], () => {
+    sign_in("de", "german")
+    expect send("de", "SNAPSHOT q4 3 IN motor") == "ERR contradiction"
+    expect send("de", "SNAPSHOT q4 3 IN fire") == "OK"
+    expect send("de", "SNAPSHOT q4 4") == "OK"
+    expect send("de", "SNAPSHOT q4 5 IN main") == "ERR contradiction"
+
+    expect send("de", "SNAPSHOT q1 1 IN motor") == "OK"
+    expect send("motor/german/q4", "NEXT") == "ERR stale"
+    expect send("health/german/q4", "NEXT", 31s) == "IDLE"
+  })
+}
+
+test "a SNAPSHOT names one portfolio, of up to 32 small letters, digits and hyphens" {
+  with_server(() => {
+    sign_in("de", "german")
+    for portfolio in ["", "Motor", "motor health", "motor@q4", "a_b", "a/b", "é", "a".repeat(33)] {
+      expect send("de", "SNAPSHOT q4 2 IN {portfolio}") == "ERR bad"
+    }
+
+    expect send("de", "SNAPSHOT q4 2 in motor") == "ERR bad"
+    for portfolio in ["-", "in", "az-09", "a".repeat(32)] {
+      expect send("de", "SNAPSHOT IN 2 IN {portfolio}") == "OK"
+    }
+  })
+}
+
+test "each region may use 100 portfolios, and main is one like any other" {
+  with_books([motor, health], () => {
+    sign_in("de", "german")
+    for i in 1..=98 { expect send("de", "SNAPSHOT q4 1 IN p{i}") == "OK" }
+    expect send("de", "SNAPSHOT q4 1 IN p99") == "ERR full"
+    expect send("de", "NEXT") == "ERR stale"
+    expect send("de", "SNAPSHOT q4 1") == "ERR full"
+    expect send("de", "SNAPSHOT q5 1 IN p98") == "OK"
+
+    sign_in("fr", "french")
+    expect send("fr", "SNAPSHOT q4 1 IN p99") == "OK"
+    expect send("fr", "SNAPSHOT q4 1") == "OK"
+    for i in 1..=96 { expect send("fr", "SNAPSHOT q4 1 IN p{i}") == "OK" }
+    expect send("fr", "SNAPSHOT q4 1 IN p97") == "ERR full"
   })
 }

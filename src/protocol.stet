@@ -4,12 +4,12 @@ import ./refusal { Refusal }
 import ./search { Finding }
 import ./survey { Report }
 import ./tally { Tally }
-import ./terms { Count, Region, SnapshotName }
+import ./terms { Count, Portfolio, Region, SnapshotName, main_portfolio }
 
 const max_targets = 200  // in one FIND, so that one analyst leaves room for others
 
 pub type Request =
-  | snapshot(name: SnapshotName, size: Count)
+  | snapshot(name: SnapshotName, size: Count, portfolio: Portfolio)
   | next
   | answer(snapshot: SnapshotName, counts: List<Count>)
   | find(targets: List<Target>)
@@ -31,16 +31,24 @@ pub fn parse(line: Str) -> Request {
   }
 
   // A SNAPSHOT's size, on which every rank depends, is the number on its line.
-  claim if succeeds and result is :snapshot(name, size) {
-    line.bytes.word_list() is [_, named, digits]
+  claim if succeeds and result is :snapshot(name, size, _) {
+    line.bytes.word_list() is [_, named, digits, ..]
       and name.bytes == named
       and size == value_of_digits(digits, 10)
+  }
+
+  claim if succeeds and result is :snapshot(_, _, portfolio) {
+    if line.bytes.word_list() is [_, _, _, _, named] {
+      portfolio.bytes == named
+    } else {
+      line.bytes.word_list().size == 3 and portfolio == "main"
+    }
   }
 
   // One command is never taken for another.
   claim if succeeds {
     line.bytes.word_list() is [command, ..] and match result {
-      :snapshot(_, _) => command == "SNAPSHOT"
+      :snapshot(_, _, _) => command == "SNAPSHOT"
       :next => command == "NEXT"
       :answer(_, _) => command == "ANSWER"
       :find(_) => command == "FIND"
@@ -49,7 +57,9 @@ pub fn parse(line: Str) -> Request {
 
   words = line.words().list()
   match words {
-    ["SNAPSHOT", name, size] => :snapshot(parse_name(name), parse_count(size))
+    ["SNAPSHOT", name, size] => :snapshot(parse_name(name), parse_count(size), main_portfolio)
+    ["SNAPSHOT", name, size, "IN", portfolio] =>
+      :snapshot(parse_name(name), parse_count(size), parse_portfolio(portfolio))
     ["NEXT"] => :next
     ["ANSWER", name, _, ..] => :answer(parse_name(name), words[2..].map(it => parse_count(it)))
     ["FIND", _, ..] if words.size - 1 <= max_targets =>
@@ -60,6 +70,8 @@ pub fn parse(line: Str) -> Request {
 }
 
 fn parse_name(word: Str) -> SnapshotName { SnapshotName.of(word) else fail Refusal.bad }
+
+fn parse_portfolio(word: Str) -> Portfolio { Portfolio.of(word) else fail Refusal.bad }
 
 fn parse_count(word: Str) -> Count {
   number = word.parse_digits(10) else fail Refusal.bad

@@ -4,7 +4,7 @@ pub type Refusal =
   | bad            // An argument is missing, malformed or out of range.
   | denied         // The token is wrong, or doesn't allow this command.
   | contradiction  // It can't be true together with the snapshot's earlier counts.
-  | full           // The snapshot has given as many counts as the server keeps for one.
+  | full           // The snapshot has no room for more counts, or the region for more portfolios.
   | stale          // That snapshot isn't the region's current one, or none has been fixed.
   | empty          // No region has any claims, so there's no percentile.
   | unasked        // No question is open on this connection.

@@ -1,7 +1,8 @@
 import ./tally { Mark }
-import ./terms { SnapshotId }
+import ./terms { Holding, SnapshotId }
 
-const monday = SnapshotId { name: "monday", serial: 1 }
+const holding = Holding { portfolio: "main", region: :german }
+const monday = SnapshotId { holding, name: "monday", serial: 1 }
 
 type Claim = Int where -amount_limit < it < amount_limit
 type Small = Int where -6 <= it <= 12

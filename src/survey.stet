@@ -4,29 +4,36 @@ part board, truthful_run
 import ./figures { Figure, Target, Total, work_out }
 import ./refusal { Refusal }
 import ./tally { Mark, Tally }
-import ./terms { Amount, Count, End, Region, SnapshotId, SnapshotName }
+import ./terms { Amount, Count, End, Holding, Region, SnapshotId, SnapshotName, main_portfolio }
 
 // This also bounds the work of choosing a round's questions, and the length of its lines.
 const max_open_targets = 1_000
 
-const max_replaced = 10  // for each region
+const max_replaced = 10     // for each holding
+const max_portfolios = 100  // for each region
 
 pub type InquiryId = distinct Int
 
 pub type Survey {
   // A tally can be large, so it's frozen, and a change copies only the one that it edits.
-  tallies: Map<Region, Frozen<Tally>> = Map(),
-  replaced: Map<Region, List<Frozen<Tally>>> = Map(),  // earlier snapshots, with the latest last
-  inquiries: Map<InquiryId, List<Target>> = Map(),     // what analysts are waiting for
+  tallies: Map<Holding, Frozen<Tally>> = Map(),
+  replaced: Map<Holding, List<Frozen<Tally>>> = Map(),  // earlier snapshots, with the latest last
+  inquiries: Map<InquiryId, List<Target>> = Map(),      // what analysts are waiting for
   inquiry_count: Int = 0,
   last_serial: Int = 0,
 }
   claim every id, _ in @inquiries { Int(id) <= @inquiry_count }
 
-  // A name leads to one tally of a region's, and not to an older copy of it.
-  claim every region, earlier in @replaced {
+  // A tally is only ever kept for the holding that it came from.
+  claim every holding, current in @tallies { current.snapshot.holding == holding }
+  claim every holding, earlier in @replaced {
+    @tallies.has(holding) and earlier.all(it => it.snapshot.holding == holding)
+  }
+
+  // A name leads to one tally of a holding's, and not to an older copy of it.
+  claim every holding, earlier in @replaced {
     every j in 0..earlier.size {
-      earlier[j].snapshot.name != @tallies.get(region)?.snapshot.name
+      earlier[j].snapshot.name != @tallies.get(holding)?.snapshot.name
         and every i in 0..j { earlier[i].snapshot.name != earlier[j].snapshot.name }
     }
   }
@@ -41,132 +48,147 @@ pub type Survey {
     identical(@tallies, old @tallies) and identical(@replaced, old @replaced)
   }
 
-spec fn Survey.replaced_of(self, region: Region) -> [Frozen<Tally>] {
-  if @replaced.get(region) is some(earlier) { earlier } else { [] }
+spec fn Survey.replaced_of(self, holding: Holding) -> [Frozen<Tally>] {
+  if @replaced.get(holding) is some(earlier) { earlier } else { [] }
 }
 
-// All that's remembered of one region, from the oldest snapshot to the current one.
-spec fn Survey.snapshots_of(self, region: Region) -> [Frozen<Tally>] {
-  if @tallies.get(region) is some(current) {
-    @replaced_of(region) + [current]
+// All that's remembered of one holding, from the oldest snapshot to the current one.
+spec fn Survey.snapshots_of(self, holding: Holding) -> [Frozen<Tally>] {
+  if @tallies.get(holding) is some(current) {
+    @replaced_of(holding) + [current]
   } else {
-    @replaced_of(region)
+    @replaced_of(holding)
   }
 }
 
 // ## Snapshots and answers
 
-// The region's tallies that are still kept, ending with its current one.
-fn Survey.history(self, region: Region) -> List<Frozen<Tally>> {
-  claim result == @snapshots_of(region)
+// The holding's tallies that are still kept, ending with its current one.
+fn Survey.history(self, holding: Holding) -> List<Frozen<Tally>> {
+  claim result == @snapshots_of(holding)
 
-  earlier: List<Frozen<Tally>> = @replaced.get(region) else []
-  if @tallies.get(region) is some(current) { earlier + [current] } else { earlier }
+  earlier: List<Frozen<Tally>> = @replaced.get(holding) else []
+  if @tallies.get(holding) is some(current) { earlier + [current] } else { earlier }
 }
 
-// Makes this the region's current snapshot. If the region has fixed it before, as when it calls in
+// Whether the region already uses this portfolio, or may use one more.
+fn Survey.has_room_for(self, holding: Holding) -> Bool {
+  @tallies.has(holding) or @tallies.keys().count(it => it.region == holding.region) < max_portfolios
+}
+
+// Makes this the holding's current snapshot. If the region has fixed it before, as when it calls in
 // again or goes back to an earlier one, it's held to what it said then.
 pub fn Survey.fix_snapshot(
   edit self,
-  region: Region,
+  holding: Holding,
   name: SnapshotName,
   size: Count,
 ) -> SnapshotId {
-  spec before = (old self).snapshots_of(region)
+  spec before = (old self).snapshots_of(holding)
+  spec used = (old @tallies).keys().count(it => it.region == holding.region)
 
-  claim fails == any earlier in before {
+  claim (fails :full) == (not (old @tallies).has(holding) and used >= 100)
+  claim (fails :contradiction) == any earlier in before {
     earlier.snapshot.name == name and earlier.claim_count != size
   }
 
+  claim succeeds or fails :full | :contradiction
   claim if fails { identical(self, old self) }
 
-  // It has all of its own earlier answers, and none from another snapshot or another region.
+  // It has all of its own earlier answers, and none from another snapshot or another holding.
   claim if succeeds {
-    @tallies.get(region) is some(now)
+    @tallies.get(holding) is some(now)
       and now.snapshot == result
+      and result.holding == holding
       and result.name == name
       and now.claim_count == size
       and (every earlier in before { earlier.snapshot.name != name or now == earlier })
       and (before.has(now) or (now.marks.is_empty() and result.serial > old @last_serial))
   }
 
-  // The region's ten latest other snapshots are remembered as they were.
+  // The holding's ten latest other snapshots are remembered as they were.
   claim if succeeds {
-    @replaced_of(region) == before.filter(it => it.snapshot.name != name).last_items(10)
+    @replaced_of(holding) == before.filter(it => it.snapshot.name != name).last_items(10)
   }
 
-  claim every other: Region {
-    other == region or @tallies.get(other) == (old @tallies).get(other)
+  // Nothing changes for another region, or in another portfolio.
+  claim every other: Holding {
+    other == holding or @tallies.get(other) == (old @tallies).get(other)
   }
 
-  claim every other: Region {
-    other == region or @replaced_of(other) == (old self).replaced_of(other)
+  claim every other: Holding {
+    other == holding or @replaced_of(other) == (old self).replaced_of(other)
   }
 
-  kept = @history(region)
-  fresh = SnapshotId { name, serial: @last_serial + 1 }
+  if not @has_room_for(holding) { fail Refusal.full }
+  kept = @history(holding)
+  fresh = SnapshotId { holding, name, serial: @last_serial + 1 }
   current = kept.first_where(it => it.snapshot.name == name) else Frozen.of(Tally.new(fresh, size))
   if current.claim_count != size { fail Refusal.contradiction }
   others = kept.filter(it => it.snapshot.name != name)
   @last_serial = fresh.serial
-  @replaced[region] = copy others.last_items(max_replaced)
-  @tallies[region] = current
+  @replaced[holding] = copy others.last_items(max_replaced)
+  @tallies[holding] = current
   current.snapshot
 }
 
 // Takes all of the answers, or none of them.
-pub fn Survey.answer(edit self, region: Region, snapshot: SnapshotId, answers: [Mark]) {
+pub fn Survey.answer(edit self, snapshot: SnapshotId, answers: [Mark]) {
+  spec holding = snapshot.holding
+
   // Answers only ever go to the snapshot that they name, and only if they agree with its others.
   claim if succeeds {
-    (old @tallies).get(region) is some(before)
+    (old @tallies).get(holding) is some(before)
       and before.snapshot == snapshot
       and not before.is_contradicted_by(answers)
-      and @tallies.get(region) is some(now)
+      and @tallies.get(holding) is some(now)
       and now.adds_to(before.value, answers)
   }
 
   // A region is told the true reason, since each one calls for something different.
-  claim (fails :stale) == ((old @tallies).get(region)?.snapshot != snapshot)
+  claim (fails :stale) == ((old @tallies).get(holding)?.snapshot != snapshot)
   claim if fails :contradiction {
-    (old @tallies).get(region) is some(before) and before.is_contradicted_by(answers)
+    (old @tallies).get(holding) is some(before) and before.is_contradicted_by(answers)
   }
 
   // Any other answers are accepted, while there's room.
-  claim if (old @tallies).get(region) is some(before) and before.snapshot == snapshot {
+  claim if (old @tallies).get(holding) is some(before) and before.snapshot == snapshot {
     succeeds
       or before.is_contradicted_by(answers)
       or before.marks.size + answers.size > tally.max_marks
   }
 
   claim if fails { identical(self, old self) }
-  claim every other: Region {
-    other == region or @tallies.get(other) == (old @tallies).get(other)
+  claim every other: Holding {
+    other == holding or @tallies.get(other) == (old @tallies).get(other)
   }
 
   claim identical(@replaced, old @replaced)
 
-  current = @tallies.get(region) else fail Refusal.stale
+  current = @tallies.get(snapshot.holding) else fail Refusal.stale
   if current.snapshot != snapshot { fail Refusal.stale }
-  @tallies[region] = Frozen.of(current.with_answers(answers))
+  @tallies[snapshot.holding] = Frozen.of(current.with_answers(answers))
 }
 
 // ## Results
 
+fn in_main(region: Region) -> Holding { Holding { portfolio: main_portfolio, region } }
+
 // Returns the tallies in the order of `Region.all`, or none if a region has no snapshot.
 fn Survey.all_tallies(self) -> List<Frozen<Tally>>? {
-  claim (result is none) == any region in Region.all { not @tallies.has(region) }
+  claim (result is none) == any region in Region.all { not @tallies.has(in_main(region)) }
   claim if result is some(all) { @are_current(all) }
 
   [
-    try @tallies.get(:german),
-    try @tallies.get(:french),
-    try @tallies.get(:italian),
-    try @tallies.get(:romansh),
+    try @tallies.get(in_main(:german)),
+    try @tallies.get(in_main(:french)),
+    try @tallies.get(in_main(:italian)),
+    try @tallies.get(in_main(:romansh)),
   ]
 }
 
 spec fn Survey.are_current(self, all: [Frozen<Tally>]) -> Bool {
-  all.size == 4 and every i, region in Region.all { @tallies.get(region) == all[i] }
+  all.size == 4 and every i, region in Region.all { @tallies.get(in_main(region)) == all[i] }
 }
 
 // Whether the search for one of `targets` has stopped at `amount`. No search begins until every
@@ -180,7 +202,7 @@ spec fn Survey.has_stopped_at(self, amount: Amount, targets: [Target]) -> Bool {
 }
 
 spec fn Survey.has_yet_to_count(self, region: Region, amount: Amount) -> Bool {
-  @tallies.get(region) is some(own) and own.known_below(amount) is none
+  @tallies.get(in_main(region)) is some(own) and own.known_below(amount) is none
 }
 
 spec fn Survey.owes(self, region: Region, amount: Amount, targets: [Target]) -> Bool {
@@ -188,7 +210,7 @@ spec fn Survey.owes(self, region: Region, amount: Amount, targets: [Target]) -> 
 }
 
 spec fn Survey.waits_for(self, region: Region, targets: [Target]) -> Bool {
-  not @tallies.has(region) or any amount: Amount { @owes(region, amount, targets) }
+  not @tallies.has(in_main(region)) or any amount: Amount { @owes(region, amount, targets) }
 }
 
 pub type Verdict =
@@ -240,7 +262,7 @@ pub fn Survey.report(self, targets: [Target]) -> Report? {
   claim (succeeds and result is none) == any region in Region.all { @waits_for(region, targets) }
 
   // It only fails if all four snapshots are empty.
-  claim fails == every region in Region.all { @tallies.get(region)?.claim_count == 0 }
+  claim fails == every region in Region.all { @tallies.get(in_main(region))?.claim_count == 0 }
 
   sources = try @all_tallies()
   total = Total.of(sources.sum(it => it.claim_count)) else fail Refusal.empty
@@ -291,7 +313,7 @@ fn Survey.uncounted_by(self, region: Region, amounts: [Amount]) -> List<Amount> 
     result.has(amount) == (amounts.has(amount) and @has_yet_to_count(region, amount))
   }
 
-  own = @tallies.get(region) else return []
+  own = @tallies.get(in_main(region)) else return []
   amounts.filter(amount => own.known_below(amount) is none)
 }
 
@@ -307,7 +329,7 @@ pub fn Survey.missing(self, targets: [Target]) -> List<Region> {
 fn Survey.is_missing(self, region: Region, targets: [Target]) -> Bool {
   claim result == @waits_for(region, targets)
 
-  if not @tallies.has(region) { return true }
+  if not @tallies.has(in_main(region)) { return true }
   not @uncounted_by(region, @next_amounts(targets)).is_empty()
 }
 
@@ -379,6 +401,6 @@ pub proof fn search_never_stalls(state: Survey, id: InquiryId, targets: List<Tar
   }
 
   claim every region in state.missing(targets) {
-    if state.tallies.has(region) { state.next_round()[Int(region)].size > 0 }
+    if state.tallies.has(in_main(region)) { state.next_round()[Int(region)].size > 0 }
   }
 }

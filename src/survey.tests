@@ -6,12 +6,15 @@ fn true_answers(claims: [Int], amounts: [Amount]) -> List<Mark> {
 
 fn survey_of(claims: [List<Int>]) -> Survey {
   var state = Survey {}
-  for i, own in claims { _ = state.fix_snapshot(Region.all[i], "monday", own.size) }
+  for i, own in claims {
+    _ = state.fix_snapshot(in_main(Region.all[i]), "monday", own.size)
+  }
+
   state
 }
 
 fn Survey.current(self, region: Region) -> SnapshotId {
-  @tallies.get(region)?.snapshot else panic("it has no snapshot")
+  @tallies.get(in_main(region))?.snapshot else panic("it has no snapshot")
 }
 
 fn Survey.owed_by(self, region: Region, targets: [Target]) -> List<Amount> {
@@ -21,7 +24,7 @@ fn Survey.owed_by(self, region: Region, targets: [Target]) -> List<Amount> {
 // Has these regions answer truthfully, until none of them owes a count.
 fn Survey.hear_from(edit self, regions: [Region], claims: [List<Int>], targets: [Target]) {
   while regions.first_where(it => not @owed_by(it, targets).is_empty()) is some(region) {
-    @answer(region, @current(region), true_answers(claims[Int(region)], @owed_by(region, targets)))
+    @answer(@current(region), true_answers(claims[Int(region)], @owed_by(region, targets)))
   }
 }
 
@@ -38,7 +41,7 @@ test "there's no result while a region has no snapshot, or owes a count" {
   state.hear_from(Region.all, sample, halfway)
   expect state.report(halfway) is none and state.missing(halfway) == [:romansh]
 
-  _ = state.fix_snapshot(:romansh, "monday", 1)
+  _ = state.fix_snapshot(in_main(:romansh), "monday", 1)
   state.hear_from([:german, :italian, :romansh], sample, halfway)
   expect state.report(halfway) is none and state.missing(halfway) == [:french]
 
@@ -57,12 +60,12 @@ test "a region with no claims is never asked, and with no claims at all there's 
 test "a new snapshot starts without counts, and the other regions keep theirs" {
   var state = survey_of(sample)
   state.hear_from(Region.all, sample, halfway)
-  monday = state.fix_snapshot(:french, "monday", 1)
+  monday = state.fix_snapshot(in_main(:french), "monday", 1)
   expect state.halfway_amount() == 70
 
-  _ = state.fix_snapshot(:french, "tuesday", 1)
+  _ = state.fix_snapshot(in_main(:french), "tuesday", 1)
   expect state.halfway_amount() is none and state.missing(halfway) == [:french]
-  expect state.answer(:french, monday, [Mark { amount: 50, below: 0 }]) fails :stale
+  expect state.answer(monday, [Mark { amount: 50, below: 0 }]) fails :stale
 
   state.hear_from(Region.all, [sample[0], [50], sample[2], sample[3]], halfway)
   expect state.halfway_amount() == 50
@@ -72,35 +75,52 @@ test "answers that contradict each other are all refused" {
   var state = survey_of(sample)
   monday = state.current(:german)
   answers = [Mark { amount: 50, below: 2 }, Mark { amount: 60, below: 1 }]
-  expect state.answer(:german, monday, answers) fails :contradiction
-  state.answer(:german, monday, [Mark { amount: 50, below: 1 }])
+  expect state.answer(monday, answers) fails :contradiction
+  state.answer(monday, [Mark { amount: 50, below: 1 }])
 }
 
 test "a region that goes back to one of its last ten snapshots is held to its counts" {
   var state = survey_of(sample)
   monday = state.current(:german)
-  state.answer(:german, monday, [Mark { amount: 50, below: 1 }])
-  for day in 0..10 { _ = state.fix_snapshot(:german, "day-{day}", 9) }
+  state.answer(monday, [Mark { amount: 50, below: 1 }])
+  for day in 0..10 { _ = state.fix_snapshot(in_main(:german), "day-{day}", 9) }
 
-  expect state.fix_snapshot(:german, "monday", 4) fails :contradiction
-  expect state.fix_snapshot(:german, "monday", 3) == monday
-  expect state.answer(:german, monday, [Mark { amount: 60, below: 0 }]) fails :contradiction
+  expect state.fix_snapshot(in_main(:german), "monday", 4) fails :contradiction
+  expect state.fix_snapshot(in_main(:german), "monday", 3) == monday
+  expect state.answer(monday, [Mark { amount: 60, below: 0 }]) fails :contradiction
 
-  for day in 0..11 { _ = state.fix_snapshot(:german, "day-{day}", 9) }
-  expect state.fix_snapshot(:german, "monday", 4) != monday
+  for day in 0..11 { _ = state.fix_snapshot(in_main(:german), "day-{day}", 9) }
+  expect state.fix_snapshot(in_main(:german), "monday", 4) != monday
 }
 
 test "a region that goes back to a name gets its own counts, though another used the same name" {
   var state = survey_of(sample)
   monday = state.current(:german)
-  state.answer(:german, monday, [Mark { amount: 50, below: 1 }])
-  state.answer(:italian, state.current(:italian), [Mark { amount: 50, below: 2 }])
-  for region in [Region.german, :italian] { _ = state.fix_snapshot(region, "tuesday", 0) }
+  state.answer(monday, [Mark { amount: 50, below: 1 }])
+  state.answer(state.current(:italian), [Mark { amount: 50, below: 2 }])
+  for region in [Region.german, :italian] { _ = state.fix_snapshot(in_main(region), "tuesday", 0) }
 
-  _ = state.fix_snapshot(:italian, "monday", 2)
-  _ = state.fix_snapshot(:german, "monday", 3)
-  _ = state.fix_snapshot(:french, "tuesday", 1)
-  expect state.tallies.get(:german)?.known_below(50) == 1
-  expect state.tallies.get(:italian)?.known_below(50) == 2
-  expect state.tallies.get(:french)?.known_below(50) is none
+  _ = state.fix_snapshot(in_main(:italian), "monday", 2)
+  _ = state.fix_snapshot(in_main(:german), "monday", 3)
+  _ = state.fix_snapshot(in_main(:french), "tuesday", 1)
+  expect state.tallies.get(in_main(:german))?.known_below(50) == 1
+  expect state.tallies.get(in_main(:italian))?.known_below(50) == 2
+  expect state.tallies.get(in_main(:french))?.known_below(50) is none
+}
+
+test "each portfolio has its own counts for a name, and its own ten earlier snapshots" {
+  var state = survey_of(sample)
+  monday = state.current(:german)
+  state.answer(monday, [Mark { amount: 50, below: 1 }])
+  _ = state.fix_snapshot(in_main(:german), "tuesday", 0)
+
+  motor = Holding { portfolio: "motor", region: :german }
+  namesake = state.fix_snapshot(motor, "monday", 4)
+  state.answer(namesake, [Mark { amount: 50, below: 4 }])
+  expect state.answer(namesake, [Mark { amount: 50, below: 1 }]) fails :contradiction
+  for day in 0..11 { _ = state.fix_snapshot(motor, "day-{day}", 9) }
+  expect state.fix_snapshot(motor, "monday", 5) != namesake
+
+  expect state.fix_snapshot(in_main(:german), "monday", 3) == monday
+  expect state.tallies.get(in_main(:german))?.known_below(50) == 1
 }

@@ -9,7 +9,7 @@ import ./protocol { Request }
 import ./refusal { Refusal }
 import ./survey { Board, InquiryId, Report, Survey }
 import ./tally { Mark }
-import ./terms { Amount, Count, Region, SnapshotId, SnapshotName }
+import ./terms { Amount, Count, Holding, SnapshotId, SnapshotName }
 
 const max_hello_size = 1 << 10
 const max_line_size = 32 << 10
@@ -30,9 +30,9 @@ type Session { snapshot: SnapshotId? = none, asked: List<Amount> = [] }
 pub fn handle_connection(edit connection: listener.Connection, known: Callers) {
   // Only a region speaks for itself or is asked its questions, and only an analyst gets results.
   claim Callers.identify.calls.size <= 1
-  claim before Survey.fix_snapshot(_, region, _, _) { signed_in_as(:region(region)) }
-  claim before Survey.answer(_, region, _, _) { signed_in_as(:region(region)) }
-  claim before Board.questions(_, region, _) { signed_in_as(:region(region)) }
+  claim before Survey.fix_snapshot(_, holding, _, _) { signed_in_as(:region(holding.region)) }
+  claim before Survey.answer(_, snapshot, _) { signed_in_as(:region(snapshot.holding.region)) }
+  claim before Board.questions(_, snapshot) { signed_in_as(:region(snapshot.holding.region)) }
   claim before Survey.open_inquiry(_, _) { signed_in_as(:analyst) }
   claim before Survey.report(_, _) { signed_in_as(:analyst) }
   claim before Survey.missing(_, _) { signed_in_as(:analyst) }
@@ -52,11 +52,14 @@ pub fn handle_connection(edit connection: listener.Connection, known: Callers) {
   }
 
   // What's carried out is just what the latest line asked for.
-  claim before Session.fix_snapshot(_, _, name, size) {
-    last protocol.parse returned :snapshot(named, given) and named == name and given == size
+  claim before Session.fix_snapshot(_, holding, name, size) {
+    last protocol.parse returned :snapshot(named, given, portfolio)
+      and named == name
+      and given == size
+      and portfolio == holding.portfolio
   }
 
-  claim before Session.take_answer(_, _, name, counts) {
+  claim before Session.take_answer(_, name, counts) {
     last protocol.parse returned :answer(named, given) and named == name and given == counts
   }
 
@@ -69,6 +72,8 @@ pub fn handle_connection(edit connection: listener.Connection, known: Callers) {
   connection.idle_timeout = 10m  // A region may be slow to count.
   var session = Session {}
   loop {
+    invariant if session.snapshot is some(own) { caller == :region(own.holding.region) }
+
     connection.mark_idle()  // A shutdown doesn't wait for a connection that is between requests.
     line = connection.read_line(max_line_size).utf8_lossy()
     reply = respond(
@@ -107,9 +112,10 @@ fn respond(
   request: Request,
 ) -> Text {
   match (caller, request) {
-    (:region(region), :snapshot(name, size)) => session.fix_snapshot(region, name, size)
-    (:region(region), :next) => session.ask(edit connection, region)
-    (:region(region), :answer(name, counts)) => session.take_answer(region, name, counts)
+    (:region(region), :snapshot(name, size, portfolio)) =>
+      session.fix_snapshot(Holding { portfolio, region }, name, size)
+    (:region(_), :next) => session.ask(edit connection)
+    (:region(_), :answer(name, counts)) => session.take_answer(name, counts)
     (:analyst, :find(targets)) => find(edit connection, targets)
     else => fail Refusal.denied
   }
@@ -117,22 +123,24 @@ fn respond(
 
 // ## Regions
 
-fn Session.fix_snapshot(edit self, region: Region, name: SnapshotName, size: Count) -> Text {
+fn Session.fix_snapshot(edit self, holding: Holding, name: SnapshotName, size: Count) -> Text {
   // A question about one snapshot is never left open for another.
   claim @asked.is_empty()
   claim if succeeds {
-    last Survey.fix_snapshot(_, region, name, size) returned fixed and @snapshot == fixed
+    last Survey.fix_snapshot(_, holding, name, size) returned fixed
+      and @snapshot == fixed
+      and fixed.holding == holding
   } else {
     @snapshot is none
   }
 
   // Even if this is refused, the caller no longer holds the snapshot that it had.
   self = Session {}
-  @snapshot = survey.change(state => state.fix_snapshot(region, name, size))
+  @snapshot = survey.change(state => state.fix_snapshot(holding, name, size))
   "OK"
 }
 
-fn Session.ask(edit self, edit connection: listener.Connection, region: Region) -> Text {
+fn Session.ask(edit self, edit connection: listener.Connection) -> Text {
   // The amounts that the next ANSWER is paired with are those in the latest question, in its order.
   claim if succeeds and @asked.is_empty() { result == "IDLE" }
   claim if succeeds and not @asked.is_empty() {
@@ -142,10 +150,7 @@ fn Session.ask(edit self, edit connection: listener.Connection, region: Region) 
   // They're what the survey has just chosen for this region's snapshot, so it's only IDLE if that's
   // nothing.
   claim if succeeds {
-    last Board.questions(_, whose, named) returned chosen
-      and whose == region
-      and @snapshot == named
-      and chosen == @asked
+    last Board.questions(_, named) returned chosen and @snapshot == named and chosen == @asked
   }
 
   claim @snapshot == old @snapshot
@@ -153,7 +158,7 @@ fn Session.ask(edit self, edit connection: listener.Connection, region: Region) 
 
   snapshot = @snapshot else fail Refusal.stale
   amounts = wait_for(edit connection, question_wait, () => {
-    owed = survey.questions(region, snapshot)
+    owed = survey.questions(snapshot)
     if owed.is_empty() { none } else { some(owed) }
   })
 
@@ -162,12 +167,11 @@ fn Session.ask(edit self, edit connection: listener.Connection, region: Region) 
 }
 
 // A question stays open if its answer is refused, so that the region can correct it.
-fn Session.take_answer(edit self, region: Region, name: SnapshotName, counts: [Count]) -> Text {
+fn Session.take_answer(edit self, name: SnapshotName, counts: [Count]) -> Text {
   // Each count is recorded for the amount in its place in the open question, and for the snapshot
   // that this connection fixed.
-  claim before Survey.answer(_, whose, named, answers) {
-    whose == region
-      and named.name == name
+  claim before Survey.answer(_, named, answers) {
+    named.name == name
       and old @snapshot == named
       and answers.map(it => it.amount) == old @asked
       and answers.map(it => it.below) == counts
@@ -192,7 +196,7 @@ fn Session.take_answer(edit self, region: Region, name: SnapshotName, counts: [C
 
   // This copies the snapshot's counts, which may not fit even when there's room for a few more.
   tasks.isolated(
-    () => survey.change(state => state.answer(region, snapshot, answers))
+    () => survey.change(state => state.answer(snapshot, answers))
   ) catch tasks.StopReport(stop) {
     if stop.reason is :memory { fail Refusal.busy }
     fail listener.EndReason.stopped(stop.reason)

@@ -1,4 +1,7 @@
-const monday = SnapshotId { name: "monday", serial: 1 }
+import ./terms { Holding }
+
+const holding = Holding { portfolio: "main", region: :german }
+const monday = SnapshotId { holding, name: "monday", serial: 1 }
 
 fn tally_of_ten() -> Tally {
   var tally = Tally.new(monday, 10)

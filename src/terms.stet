@@ -25,12 +25,24 @@ pub spec fn is_beyond(amount: Int, end: End) -> Bool {
   }
 }
 
+// A line of business, such as motor or health.
+pub type Portfolio = Text where is_portfolio_name(it)
+
+pub const main_portfolio: Portfolio = "main"  // for a request that doesn't name one
+
+fn is_portfolio_name(text: Str) -> Bool {
+  1 <= text.size <= 32 and text.bytes.all(c => c is 'a'..='z' | '0'..='9' | '-')
+}
+
+// One region's claims in one portfolio. Each holding has snapshots of its own.
+pub data Holding { portfolio: Portfolio, region: Region }
+
 // A region chooses this, and uses one name for one fixed set of claims.
 pub type SnapshotName = Text where is_snapshot_name(it)
 
 // A name can come back after the server has forgotten it, perhaps for other claims. The server
 // gives it a new serial number then, which tells the two snapshots apart.
-pub data SnapshotId { name: SnapshotName, serial: Int }
+pub data SnapshotId { holding: Holding, name: SnapshotName, serial: Int }
 
 fn is_snapshot_name(text: Str) -> Bool {
   1 <= text.size <= 64 and text.bytes.all(c => c is '!'..='~')

@@ -13,13 +13,13 @@ import ./terms { is_beyond, max_claims }
 // A region's records may hold any amounts at all.
 pub type Claims = List<Int> where it.size <= max_claims
 
-// The claims that each of a region's snapshots really has. One that isn't listed has none.
-pub type Books = Map<(Region, SnapshotName), Claims>
+// The claims that each of a holding's snapshots really has. One that isn't listed has none.
+pub type Books = Map<(Holding, SnapshotName), Claims>
 
 // A region may answer for any amounts, asked or not, and for a snapshot that's no longer current.
 pub type Step =
-  | snapshot(Region, SnapshotName)
-  | answer(Region, SnapshotId, List<Amount>)
+  | snapshot(Holding, SnapshotName)
+  | answer(SnapshotId, List<Amount>)
   | open_inquiry(List<Target>)
   | close_inquiry(InquiryId)
 
@@ -78,10 +78,10 @@ spec fn falls_beyond(claims: [List<Int>], target: Target, end: End) -> Bool {
 spec fn Report.claims_by_region(self, books: Books) -> [List<Int>] {
   if @sources.size != 4 { return [] }
   [
-    claims_in(books, :german, @sources[0].snapshot.name),
-    claims_in(books, :french, @sources[1].snapshot.name),
-    claims_in(books, :italian, @sources[2].snapshot.name),
-    claims_in(books, :romansh, @sources[3].snapshot.name),
+    claims_in(books, in_main(:german), @sources[0].snapshot.name),
+    claims_in(books, in_main(:french), @sources[1].snapshot.name),
+    claims_in(books, in_main(:italian), @sources[2].snapshot.name),
+    claims_in(books, in_main(:romansh), @sources[3].snapshot.name),
   ]
 }
 
@@ -114,15 +114,15 @@ spec fn is_finding_of(claims: [List<Int>], finding: Finding) -> Bool {
     }
 }
 
-fn claims_in(books: Books, region: Region, name: SnapshotName) -> Claims {
-  books.get((region, name)) else []
+fn claims_in(books: Books, holding: Holding, name: SnapshotName) -> Claims {
+  books.get((holding, name)) else []
 }
 
-// Whether all that's remembered of each region is true of that region's own snapshots.
+// Whether all that's remembered of each holding is true of that holding's own snapshots.
 spec fn Survey.is_true_of(self, books: Books) -> Bool {
-  every region: Region {
-    every own in @snapshots_of(region) {
-      own.is_true_of(claims_in(books, region, own.snapshot.name))
+  every holding: Holding {
+    every own in @snapshots_of(holding) {
+      own.is_true_of(claims_in(books, holding, own.snapshot.name))
     }
   }
 }
@@ -133,35 +133,29 @@ fn take_truthful_step(edit state: Survey, books: Books, step: Step) {
   claim state.is_true_of(books)
 
   match step {
-    :snapshot(region, name) => fix_truthfully(edit state, books, region, name)
-    :answer(region, snapshot, amounts) =>
-      answer_truthfully(edit state, books, region, snapshot, amounts)
+    :snapshot(holding, name) => fix_truthfully(edit state, books, holding, name)
+    :answer(snapshot, amounts) => answer_truthfully(edit state, books, snapshot, amounts)
     :open_inquiry(targets) => _ = state.open_inquiry(targets)
     :close_inquiry(id) => state.close_inquiry(id)
   }
 }
 
-fn fix_truthfully(edit state: Survey, books: Books, region: Region, name: SnapshotName) {
+fn fix_truthfully(edit state: Survey, books: Books, holding: Holding, name: SnapshotName) {
   proved require state.is_true_of(books)
-  claim succeeds and state.is_true_of(books)
+  claim succeeds or fails :full
+  claim state.is_true_of(books)
 
-  _ = state.fix_snapshot(region, name, claims_in(books, region, name).size)
+  _ = state.fix_snapshot(holding, name, claims_in(books, holding, name).size)
 }
 
-fn answer_truthfully(
-  edit state: Survey,
-  books: Books,
-  region: Region,
-  snapshot: SnapshotId,
-  amounts: [Amount],
-) {
+fn answer_truthfully(edit state: Survey, books: Books, snapshot: SnapshotId, amounts: [Amount]) {
   proved require state.is_true_of(books)
   claim never fails :contradiction
   claim state.is_true_of(books)
 
-  claims = claims_in(books, region, snapshot.name)
+  claims = claims_in(books, snapshot.holding, snapshot.name)
   answers = amounts.map(amount => Mark { amount, below: claims.count(it => it < amount) })
-  state.answer(region, snapshot, answers)
+  state.answer(snapshot, answers)
 }
 
 proof fn true_survey_agrees_with_sorting(
