@@ -872,3 +872,49 @@ test "each region may use 100 portfolios, and main is one like any other" {
     expect send("fr", "SNAPSHOT q4 1 IN p97") == "ERR full"
   })
 }
+
+test "PORTFOLIOS gives an analyst every current snapshot, by portfolio and then by region" {
+  with_books([motor, health], () => {
+    sign_in("fr", "french")
+    expect send("fr", "SNAPSHOT q2 7 IN fire") == "OK"
+    expect send("fr", "SNAPSHOT q3 2 IN fire") == "OK"
+    expect send("fr", "PORTFOLIOS") == "ERR denied"
+    for caller in ["ann", "fr"] { expect send(caller, "PORTFOLIOS motor") == "ERR bad" }
+    expect send("ann", "PORTFOLIOS") == """
+      SNAPSHOT french q3 2 IN fire
+      SNAPSHOT german q4 1 IN health
+      SNAPSHOT french q4 2 IN health
+      SNAPSHOT italian q4 0 IN health
+      SNAPSHOT romansh q4 1 IN health
+      SNAPSHOT german q4 2 IN motor
+      SNAPSHOT french q4 1 IN motor
+      SNAPSHOT italian q4 1 IN motor
+      SNAPSHOT romansh q4 0 IN motor
+      END
+      """
+  })
+}
+
+test "PORTFOLIOS goes by ASCII and names main, whatever order the regions called in" {
+  with_books([], () => {
+    expect send("ann", "PORTFOLIOS") == "END"
+    for name in ["french", "german"] {
+      sign_in(name, name)
+      expect send(name, "SNAPSHOT q4 1") == "OK"
+    }
+
+    for name in ["p2", "p10", "p-1", "p"] {
+      expect send("german", "SNAPSHOT q4 1 IN {name}") == "OK"
+    }
+
+    expect send("ann", "PORTFOLIOS") == """
+      SNAPSHOT german q4 1 IN main
+      SNAPSHOT french q4 1 IN main
+      SNAPSHOT german q4 1 IN p
+      SNAPSHOT german q4 1 IN p-1
+      SNAPSHOT german q4 1 IN p10
+      SNAPSHOT german q4 1 IN p2
+      END
+      """
+  })
+}

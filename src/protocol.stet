@@ -13,6 +13,7 @@ pub type Request =
   | next
   | answer(snapshot: SnapshotName, counts: List<Count>)
   | find(targets: List<Target>)
+  | portfolios
 
 // A connection's first line. `role` is a region's name, or "analyst".
 pub data Hello { role: Text, token: Text }
@@ -52,6 +53,7 @@ pub fn parse(line: Str) -> Request {
       :next => command == "NEXT"
       :answer(_, _) => command == "ANSWER"
       :find(_) => command == "FIND"
+      :portfolios => command == "PORTFOLIOS"
     }
   }
 
@@ -64,7 +66,8 @@ pub fn parse(line: Str) -> Request {
     ["ANSWER", name, _, ..] => :answer(parse_name(name), words[2..].map(it => parse_count(it)))
     ["FIND", _, ..] if words.size - 1 <= max_targets =>
       :find(words[1..].map(it => parse_target(it)))
-    ["SNAPSHOT" | "NEXT" | "ANSWER" | "FIND", ..] => fail Refusal.bad
+    ["PORTFOLIOS"] => :portfolios
+    ["SNAPSHOT" | "NEXT" | "ANSWER" | "FIND" | "PORTFOLIOS", ..] => fail Refusal.bad
     else => fail Refusal.unknown
   }
 }
@@ -84,6 +87,16 @@ fn parse_target(word: Str) -> Target {
   :percentile(Percent.of(number) else fail Refusal.bad)
 }
 
+pub fn portfolios_text(snapshots: [Frozen<Tally>]) -> Text {
+  var lines = snapshots.map(it => "{snapshot_line(it.value)} IN {it.snapshot.holding.portfolio}")
+  lines.push("END")
+  lines.join("\n")
+}
+
+fn snapshot_line(source: Tally) -> Text {
+  "SNAPSHOT {source.snapshot.holding.region.name} {source.snapshot.name} {source.claim_count}"
+}
+
 pub fn report_text(report: Report) -> Text {
   match report.verdict {
     :figures(found) => result_text(report.sources, found)
@@ -93,10 +106,7 @@ pub fn report_text(report: Report) -> Text {
 
 fn result_text(sources: [Frozen<Tally>], found: [Figure]) -> Text {
   var lines: List<Text> = ["CLAIMS {sources.sum(source => source.claim_count)}"]
-  for i, source in sources {
-    lines.push("SNAPSHOT {Region.all[i].name} {source.snapshot.name} {source.claim_count}")
-  }
-
+  for source in sources { lines.push(snapshot_line(source.value)) }
   for figure in found { lines.append(figure_lines(figure)) }
 
   lines.push("END")

@@ -170,6 +170,12 @@ pub fn Survey.answer(edit self, snapshot: SnapshotId, answers: [Mark]) {
   @tallies[snapshot.holding] = Frozen.of(current.with_answers(answers))
 }
 
+// Returns every current snapshot, by portfolio and then by region.
+pub fn Survey.current_snapshots(self) -> List<Frozen<Tally>> {
+  @tallies.values()
+    .sorted_by(it => (it.snapshot.holding.portfolio[..], Int(it.snapshot.holding.region)))
+}
+
 // ## Results
 
 fn in_main(region: Region) -> Holding { Holding { portfolio: main_portfolio, region } }

@@ -36,6 +36,7 @@ pub fn handle_connection(edit connection: listener.Connection, known: Callers) {
   claim before Survey.open_inquiry(_, _) { signed_in_as(:analyst) }
   claim before Survey.report(_, _) { signed_in_as(:analyst) }
   claim before Survey.missing(_, _) { signed_in_as(:analyst) }
+  claim before Survey.current_snapshots(_) { signed_in_as(:analyst) }
 
   // Only a whole line is taken as a request, and never the start of one that was cut short.
   claim before protocol.parse(line) {
@@ -117,6 +118,8 @@ fn respond(
     (:region(_), :next) => session.ask(edit connection)
     (:region(_), :answer(name, counts)) => session.take_answer(name, counts)
     (:analyst, :find(targets)) => find(edit connection, targets)
+    (:analyst, :portfolios) =>
+      protocol.portfolios_text(survey.view(state => state.current_snapshots()))
     else => fail Refusal.denied
   }
 }
