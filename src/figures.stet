@@ -1,7 +1,7 @@
 // What an analyst can ask for, and which ranks among the sorted claims that stands for.
 import ./search { Finding, have_counted_zero, locate }
 import ./tally { Tally }
-import ./terms { Amount, End, amount_limit, max_claims, min_amount }
+import ./terms { Amount, End, amount_limit, max_claims, max_sources, min_amount }
 
 pub type Hundredths = Decimal(2)
 pub type Percent = Hundredths where 0 <= it <= 100
@@ -16,8 +16,8 @@ pub type Figure =
   | percentile(Percent, Finding)
   | median(mean: HalfCentimes, lower: Finding, upper: Finding)
 
-// The number of claims in all four regions. With none, there's no percentile.
-pub type Total = Int where 1 <= it <= 4 * max_claims
+// The number of claims in all the snapshots that are searched. With none, there's no percentile.
+pub type Total = Int where 1 <= it <= max_sources * max_claims
 
 // Whether `rank` is the first that has at least `percent` of the claims at it or before it.
 pub spec fn is_percentile_rank(rank: Int, percent: Percent, total: Int) -> Bool {
@@ -51,7 +51,7 @@ pub spec fn Figure.answers(self, target: Target, tallies: [Frozen<Tally>]) -> Bo
 pub type Outcome = settled(Figure) | beyond(List<End>) | needs(List<Amount>)
 
 pub fn work_out(tallies: [Frozen<Tally>], total: Total, target: Target) -> Outcome {
-  proved require tallies.size <= 4 and total == tallies.sum(tally => tally.claim_count)
+  proved require tallies.size <= max_sources and total == tallies.sum(tally => tally.claim_count)
   claim terminates
   claim never panics
   claim if result is :settled(figure) { figure.answers(target, tallies) }

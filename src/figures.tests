@@ -8,6 +8,7 @@ expect percentile_rank(50, 4) == 2 and percentile_rank(50, 5) == 3
 expect percentile_rank(0, 7) == 1 and percentile_rank(100, 7) == 7
 expect percentile_rank(99.99, 10_000) == 9_999 and percentile_rank(99.99, 10_001) == 10_000
 expect percentile_rank(100, 4 * max_claims) == 4 * max_claims
+expect percentile_rank(100, 40 * max_claims) == 40 * max_claims
 
 // Answers one region's questions until the figure is settled.
 fn figure_of(claims: [Int], target: Target) -> Figure {

@@ -1,12 +1,13 @@
-// Narrows down the amount of the claim that has a given rank among all the regions' claims.
+// Narrows down the amount of the claim that has a given rank among several snapshots' claims.
 //
 // A search keeps no state. It starts from the whole range each time, and goes as far as the tallies
-// take it. Every search splits a range at the same amount, so one percentile reuses the counts that
-// were asked for another, and when a region replaces its snapshot, the others' counts still serve.
+// take it. Every search splits a range at the same amount, so it reuses the counts that were asked
+// for other percentiles and other sets of portfolios, and when a region replaces its snapshot, the
+// others' counts still serve.
 import ./tally { Tally, count_below }
-import ./terms { Amount, Count, End, amount_limit, is_beyond, min_amount }
+import ./terms { Amount, Count, End, amount_limit, is_beyond, max_claims, max_sources, min_amount }
 
-// The claim at `rank`, counting from 1, is for `amount`. The lists have a count for each region.
+// The claim at `rank`, counting from 1, is for `amount`. The lists have a count for each tally.
 pub data Finding {
   rank: Int,
   amount: Amount,
@@ -16,7 +17,7 @@ pub data Finding {
 
 pub type Progress = found(Finding) | beyond(End) | needs(Amount)
 
-// Whether `counts` has each region's own count of its claims below `amount`.
+// Whether `counts` has each snapshot's own count of its claims below `amount`.
 pub spec fn are_counts_of(tallies: [Frozen<Tally>], amount: Int, counts: [Count]) -> Bool {
   counts.size == tallies.size
     and every i in 0..tallies.size { tallies[i].settles(amount, counts[i]) }
@@ -46,7 +47,8 @@ pub spec fn have_counted_zero(tallies: [Frozen<Tally>]) -> Bool {
 type Bound = Int where min_amount - 1 <= it <= amount_limit + 1
 
 pub fn locate(tallies: [Frozen<Tally>], rank: Int) -> Progress {
-  proved require tallies.size <= 4 and 1 <= rank <= tallies.sum(tally => tally.claim_count)
+  proved require tallies.size <= max_sources
+    and 1 <= rank <= tallies.sum(tally => tally.claim_count)
   claim terminates
   claim never panics
   claim if result is :found(finding) { finding.rank == rank and finding.is_proved_by(tallies) }
@@ -57,7 +59,7 @@ pub fn locate(tallies: [Frozen<Tally>], rank: Int) -> Progress {
     any tally in tallies { tally.known_below(amount) is none }
   }
 
-  // It only goes below 0 once every region's count there is known.
+  // It only goes below 0 once every snapshot's count there is known.
   claim if result is :needs(amount) and amount < 0 { have_counted_zero(tallies) }
 
   var low: Bound = min_amount - 1, below = tallies.map(_ => Count(0))
@@ -87,7 +89,7 @@ pub fn locate(tallies: [Frozen<Tally>], rank: Int) -> Progress {
   :found(Finding { rank, amount: low, below, through })
 }
 
-// Returns none unless every region's count is known.
+// Returns none unless every snapshot's count is known.
 fn counts_below(tallies: [Frozen<Tally>], amount: Amount) -> List<Count>? {
   claim if result is some(counts) { are_counts_of(tallies, amount, counts) }
   claim if result is none {
@@ -121,14 +123,22 @@ fn split(low: Bound, high: Bound) -> Amount {
   (low + high) / 2
 }
 
-// The harm that must never happen: four truthful regions, and an amount that sorting wouldn't give.
-pub proof fn agrees_with_sorting(tallies: [Frozen<Tally>], claims: [List<Int>], finding: Finding) {
-  require tallies.size == 4, claims.size == 4, finding.is_proved_by(tallies)
-  require every i in 0..4 { tallies[i].is_true_of(claims[i]) }
+pub spec fn pooled(claims: [List<Int>]) -> [Int] { claims.flat_map(own => own) }
 
-  spec all = claims[0] + claims[1] + claims[2] + claims[3]
+// Whether each of a search's tallies is true of the claims in the same position.
+pub spec fn are_true_of(tallies: [Frozen<Tally>], claims: [List<Int>]) -> Bool {
+  tallies.size == claims.size <= max_sources
+    and every i in 0..claims.size { tallies[i].is_true_of(claims[i]) }
+}
+
+// The harm that must never happen: truthful regions, and an amount that sorting wouldn't give.
+pub proof fn agrees_with_sorting(tallies: [Frozen<Tally>], claims: [List<Int>], finding: Finding) {
+  require are_true_of(tallies, claims), finding.is_proved_by(tallies)
+
+  spec all = pooled(claims)
   claim 1 <= finding.rank <= all.size and finding.amount == all.sorted()[finding.rank - 1]
 
+  sizes_add_up(tallies, claims)
   counts_add_up(tallies, claims, finding.amount, finding.below)
   counts_add_up(tallies, claims, finding.amount + 1, finding.through)
 
@@ -141,20 +151,20 @@ pub proof fn agrees_with_sorting(tallies: [Frozen<Tally>], claims: [List<Int>], 
   smaller_claims_come_first(all.sorted(), finding.amount + 1)
 }
 
-// The other harm: four truthful regions, and a refusal where sorting gives an amount in the range.
+// The other harm: truthful regions, and a refusal where sorting gives an amount in the range.
 pub proof fn sorting_puts_it_beyond(
   tallies: [Frozen<Tally>],
   claims: [List<Int>],
   rank: Int,
   end: End,
 ) {
-  require tallies.size == 4, claims.size == 4, is_proved_beyond(tallies, rank, end)
-  require every i in 0..4 { tallies[i].is_true_of(claims[i]) }
-  require 1 <= rank <= claims[0].size + claims[1].size + claims[2].size + claims[3].size
+  require are_true_of(tallies, claims), is_proved_beyond(tallies, rank, end)
+  require 1 <= rank <= pooled(claims).size
 
-  spec all = claims[0] + claims[1] + claims[2] + claims[3]
+  spec all = pooled(claims)
   claim is_beyond(all.sorted()[rank - 1], end)
 
+  sizes_add_up(tallies, claims)
   prove every counts: List<Count> {
     if are_counts_of(tallies, end.amount, counts) { counts.sum() == count_below(all, end.amount) }
   } by {
@@ -166,18 +176,23 @@ pub proof fn sorting_puts_it_beyond(
   smaller_claims_come_first(all.sorted(), end.amount)
 }
 
+pub proof fn sizes_add_up(tallies: [Frozen<Tally>], claims: [List<Int>]) {
+  require are_true_of(tallies, claims)
+
+  claim pooled(claims).size == tallies.sum(it => it.claim_count) <= max_sources * max_claims
+}
+
 proof fn counts_add_up(
   tallies: [Frozen<Tally>],
   claims: [List<Int>],
   amount: Int,
   counts: [Count],
 ) {
-  require tallies.size == 4, claims.size == 4, are_counts_of(tallies, amount, counts)
-  require every i in 0..4 { tallies[i].is_true_of(claims[i]) }
+  require are_true_of(tallies, claims), are_counts_of(tallies, amount, counts)
 
-  claim counts.sum() == count_below(claims[0] + claims[1] + claims[2] + claims[3], amount)
+  claim counts.sum() == count_below(pooled(claims), amount)
 
-  prove every i in 0..4 { counts[i] == count_below(claims[i], amount) }
+  prove every i in 0..claims.size { counts[i] == count_below(claims[i], amount) }
 }
 
 proof fn sorting_keeps_counts(claims: [Int], amount: Int) {

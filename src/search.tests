@@ -20,7 +20,7 @@ fn Regions.find(edit self, rank: Int) -> Finding {
 }
 
 fn Regions.search(edit self, rank: Int) -> Progress {
-  require @tallies.size == 4 and @claims.size == 4
+  require @tallies.size == @claims.size <= max_sources
   require 1 <= rank <= @tallies.sum(tally => tally.claim_count)
 
   loop {
@@ -51,6 +51,12 @@ test "each rank is what sorting gives" (claims: [List<Claim>; 4]) {
 }
 
 test "each rank is what sorting gives, among many ties" (claims: [List<Small>; 4]) {
+  expect_every_rank(claims.map(own => own.map(it => Int(it))))
+}
+
+type FewClaims = List<Claim> where it.size <= 2
+
+test "each rank among forty snapshots is what sorting gives" (claims: [FewClaims; 40]) {
   expect_every_rank(claims.map(own => own.map(it => Int(it))))
 }
 

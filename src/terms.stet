@@ -34,6 +34,9 @@ fn is_portfolio_name(text: Str) -> Bool {
   1 <= text.size <= 32 and text.bytes.all(c => c is 'a'..='z' | '0'..='9' | '-')
 }
 
+pub const max_combined = 10               // portfolios in one FIND
+pub const max_sources = 4 * max_combined  // snapshots in one search
+
 // One region's claims in one portfolio. Each holding has snapshots of its own.
 pub data Holding { portfolio: Portfolio, region: Region }
 

@@ -4,11 +4,13 @@
 part of survey
 
 import ./figures { are_middle_ranks, is_percentile_rank }
-import ./search { Finding, agrees_with_sorting, locate, sorting_puts_it_beyond }
+import ./search {
+  Finding, agrees_with_sorting, are_true_of, locate, pooled, sizes_add_up, sorting_puts_it_beyond,
+}
 import ./tally {
   count_below, settled_count_is_true, truth_is_never_refused, truthful_answers_keep_it_true,
 }
-import ./terms { is_beyond, max_claims }
+import ./terms { is_beyond, max_claims, max_sources }
 
 // A region's records may hold any amounts at all.
 pub type Claims = List<Int> where it.size <= max_claims
@@ -44,7 +46,7 @@ pub fn report_after(books: Books, steps: [Step], targets: [Target]) -> Report? {
 // report names. It's refused exactly when a target falls beyond the range.
 spec fn Report.is_what_sorting_gives(self, books: Books, targets: [Target]) -> Bool {
   if @sources.size != 4 { return false }
-  claims = @claims_by_region(books)
+  claims = @claims_by_source(books)
   is_refused = any end in End.all {
     any target in targets { falls_beyond(claims, target, end) }
   }
@@ -62,12 +64,11 @@ spec fn Report.is_what_sorting_gives(self, books: Books, targets: [Target]) -> B
 }
 
 // Whether sorting puts the target on a claim beyond this end. Either middle claim will do. The
-// bound on the size is one that any four snapshots meet, and a proof needs it before it can sort
+// bound on the size is one that any FIND's snapshots meet, and a proof needs it before it can sort
 // them.
 spec fn falls_beyond(claims: [List<Int>], target: Target, end: End) -> Bool {
-  if claims.size != 4 { return false }
-  all = claims[0] + claims[1] + claims[2] + claims[3]
-  all.size <= 4 * max_claims and any i, amount in all.sorted() {
+  all = pooled(claims)
+  all.size <= max_sources * max_claims and any i, amount in all.sorted() {
     is_beyond(amount, end) and match target {
       :percentile(percent) => is_percentile_rank(i + 1, percent, all.size)
       :median => i == (all.size - 1) / 2 or i == all.size / 2
@@ -75,19 +76,12 @@ spec fn falls_beyond(claims: [List<Int>], target: Target, end: End) -> Bool {
   }
 }
 
-spec fn Report.claims_by_region(self, books: Books) -> [List<Int>] {
-  if @sources.size != 4 { return [] }
-  [
-    claims_in(books, in_main(:german), @sources[0].snapshot.name),
-    claims_in(books, in_main(:french), @sources[1].snapshot.name),
-    claims_in(books, in_main(:italian), @sources[2].snapshot.name),
-    claims_in(books, in_main(:romansh), @sources[3].snapshot.name),
-  ]
+spec fn Report.claims_by_source(self, books: Books) -> [List<Int>] {
+  @sources.map(it => claims_in(books, it.snapshot.holding, it.snapshot.name))
 }
 
 spec fn is_figure_of(claims: [List<Int>], target: Target, figure: Figure) -> Bool {
-  if claims.size != 4 { return false }
-  all = claims[0] + claims[1] + claims[2] + claims[3]
+  all = pooled(claims)
   match figure {
     :percentile(percent, finding) => target == :percentile(percent)
       and is_percentile_rank(finding.rank, percent, all.size)
@@ -102,13 +96,12 @@ spec fn is_figure_of(claims: [List<Int>], target: Target, figure: Figure) -> Boo
 }
 
 spec fn is_finding_of(claims: [List<Int>], finding: Finding) -> Bool {
-  if claims.size != 4 { return false }
-  all = claims[0] + claims[1] + claims[2] + claims[3]
+  all = pooled(claims)
   1 <= finding.rank <= all.size
     and finding.amount == all.sorted()[finding.rank - 1]
-    and finding.below.size == 4
-    and finding.through.size == 4
-    and every i in 0..4 {
+    and finding.below.size == claims.size
+    and finding.through.size == claims.size
+    and every i in 0..claims.size {
       finding.below[i] == count_below(claims[i], finding.amount)
         and finding.through[i] == count_below(claims[i], finding.amount + 1)
     }
@@ -169,7 +162,7 @@ proof fn true_survey_agrees_with_sorting(
 
   claim report.is_what_sorting_gives(books, targets)
 
-  spec claims = report.claims_by_region(books)
+  spec claims = report.claims_by_source(books)
   match report.verdict {
     :figures(found) => {
       prove every i, target in targets {
@@ -188,7 +181,7 @@ proof fn true_survey_agrees_with_sorting(
       }
 
       prove every end: End {
-        every i in 0..4 {
+        every i in 0..claims.size {
           if has_ended_beyond(report.sources, targets, end) {
             report.sources[i].has_counted_beyond(end)
               == claims[i].any(amount => is_beyond(amount, end))
@@ -211,8 +204,7 @@ proof fn holder_is_true(tally: Tally, claims: [Int], end: End) {
 }
 
 proof fn ends_are_true(tallies: [Frozen<Tally>], claims: [List<Int>], targets: [Target], end: End) {
-  require tallies.size == 4, claims.size == 4, are_narrowed_down(tallies, targets)
-  require every i in 0..4 { tallies[i].is_true_of(claims[i]) }
+  require are_true_of(tallies, claims), are_narrowed_down(tallies, targets)
 
   claim has_ended_beyond(tallies, targets, end)
     == any target in targets { falls_beyond(claims, target, end) }
@@ -237,16 +229,15 @@ proof fn outcome_is_true(
   target: Target,
   end: End,
 ) {
-  require tallies.size == 4, claims.size == 4, total == tallies.sum(it => it.claim_count)
-  require every i in 0..4 { tallies[i].is_true_of(claims[i]) }
+  require are_true_of(tallies, claims), total == tallies.sum(it => it.claim_count)
   require work_out(tallies, total, target) is not :needs(_)
 
   claim (work_out(tallies, total, target) is :beyond(ends) and ends.has(end))
     == falls_beyond(claims, target, end)
 
-  prove total == claims[0].size + claims[1].size + claims[2].size + claims[3].size
+  sizes_add_up(tallies, claims)
 
-  spec sorted = (claims[0] + claims[1] + claims[2] + claims[3]).sorted()
+  spec sorted = pooled(claims).sorted()
   prove every rank in 1..=total {
     locate(tallies, rank) is :needs(_)
       or (locate(tallies, rank) == :beyond(end)) == is_beyond(sorted[rank - 1], end)
@@ -265,14 +256,12 @@ proof fn figure_is_true(
   target: Target,
   figure: Figure,
 ) {
-  require tallies.size == 4, claims.size == 4, figure.answers(target, tallies)
-  require every i in 0..4 { tallies[i].is_true_of(claims[i]) }
+  require are_true_of(tallies, claims), figure.answers(target, tallies)
 
   claim is_figure_of(claims, target, figure)
   claim every end: End { not falls_beyond(claims, target, end) }
 
-  prove tallies.sum(it => it.claim_count)
-    == claims[0].size + claims[1].size + claims[2].size + claims[3].size
+  sizes_add_up(tallies, claims)
 
   match figure {
     :percentile(_, finding) => finding_is_true(tallies, claims, finding)
@@ -284,20 +273,21 @@ proof fn figure_is_true(
 }
 
 proof fn finding_is_true(tallies: [Frozen<Tally>], claims: [List<Int>], finding: Finding) {
-  require tallies.size == 4, claims.size == 4, finding.is_proved_by(tallies)
-  require every i in 0..4 { tallies[i].is_true_of(claims[i]) }
+  require are_true_of(tallies, claims), finding.is_proved_by(tallies)
 
   claim is_finding_of(claims, finding)
 
   agrees_with_sorting(tallies, claims, finding)
 
   // Each count that's shown was either given or follows from those that were.
-  prove every i in 0..4 { finding.below[i] == count_below(claims[i], finding.amount) } by {
+  prove every i in 0..claims.size {
+    finding.below[i] == count_below(claims[i], finding.amount)
+  } by {
     settled_count_is_true(tallies[i], claims[i], finding.amount, finding.below[i])
   }
 
   // So was each count through the amount, which is the count below the next centime.
-  prove every i in 0..4 {
+  prove every i in 0..claims.size {
     finding.through[i] == count_below(claims[i], finding.amount + 1)
   } by {
     settled_count_is_true(tallies[i], claims[i], finding.amount + 1, finding.through[i])
