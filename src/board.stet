@@ -10,7 +10,7 @@ pub shared port Shared = SharedState<Board>
 // Its large fields are frozen, so that making a draft costs next to nothing.
 pub type Board {
   survey: Frozen<Survey>,
-  round: Frozen<List<List<Amount>>>? = none,  // none until a region asks for its questions
+  round: Frozen<Round>? = none,  // none until a region asks for its questions
   version: Int = 0,
 }
   // The questions are never out of date.
@@ -67,21 +67,18 @@ fn Board.questions(edit self, snapshot: SnapshotId) -> List<Amount> {
   claim fails == (@survey.tallies.get(snapshot.holding)?.snapshot != snapshot)
   claim if succeeds {
     every amount: Amount {
-      result.has(amount) == any _, targets in @survey.inquiries {
-        snapshot.holding.portfolio == main_portfolio
-          and @survey.owes(snapshot.holding.region, amount, targets)
-      }
+      result.has(amount)
+        == any _, query in @survey.inquiries { @survey.owes(snapshot.holding, amount, query.value) }
     }
   }
 
   // Every waiting connection calls this after every change, and only the first runs any search.
-  claim if succeeds and snapshot.holding.portfolio == main_portfolio { @round is not none }
+  claim if succeeds { @round is not none }
   claim if old @round is not none { work_out never called }
 
   if @survey.tallies.get(snapshot.holding)?.snapshot != snapshot { fail Refusal.stale }
-  if snapshot.holding.portfolio != main_portfolio { return [] }
-  if @round is some(known) { return known.value[Int(snapshot.holding.region)] }
+  if @round is some(known) { return known.get(snapshot.holding) else [] }
   round = @survey.next_round()
   @round = Frozen.of(round)
-  round[Int(snapshot.holding.region)]
+  round.get(snapshot.holding) else []
 }

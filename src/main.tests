@@ -185,7 +185,10 @@ test "a median between two claims is their mean, to half a centime" {
 fn figures_for(claims: [List<Int>], targets: Str) -> Text {
   at_once = send("ann", "FIND {targets}")
   _ = all_answer(claims)
-  reply = at_once + receive("ann")
+  figures_in(at_once + receive("ann"))
+}
+
+fn figures_in(reply: Str) -> Text {
   reply.lines().filter(line => line.cut(' ').0 is not "CLAIMS" | "SNAPSHOT" | "END").join("\n")
 }
 
@@ -916,5 +919,66 @@ test "PORTFOLIOS goes by ASCII and names main, whatever order the regions called
       SNAPSHOT german q4 1 IN p2
       END
       """
+  })
+}
+
+// Has every snapshot answer truthfully, and returns each one's questions, by book and by region.
+fn books_answer(books: [Book]) -> List<List<Text>> {
+  tasks.map_index(
+    4 * books.size,
+    i => answer_all(books[i / 4].connection(i % 4), books[i / 4].claims[i % 4]),
+  )
+}
+
+// Sends a FIND that these snapshots answer truthfully, and returns its reply.
+fn reply_with(books: [Book], line: Str) -> Text {
+  at_once = send("ann", line)
+  _ = books_answer(books)
+  at_once + receive("ann")
+}
+
+test "a FIND sorts the claims of its portfolios together, and lists them in the order asked" {
+  with_books([motor, health], () => {
+    reply = reply_with([motor, health], "FIND median 75 IN motor health")
+    expect reply == """
+      CLAIMS 8
+      SNAPSHOT german q4 2 IN motor
+      SNAPSHOT french q4 1 IN motor
+      SNAPSHOT italian q4 1 IN motor
+      SNAPSHOT romansh q4 0 IN motor
+      SNAPSHOT german q4 1 IN health
+      SNAPSHOT french q4 2 IN health
+      SNAPSHOT italian q4 0 IN health
+      SNAPSHOT romansh q4 1 IN health
+      MEDIAN 200
+      MIDDLE lower amount 100 rank 4 below 0 0 0 0 1 1 0 1 through 1 0 0 0 1 1 0 1
+      MIDDLE upper amount 300 rank 5 below 1 0 0 0 1 1 0 1 through 1 1 0 0 1 2 0 1
+      PERCENTILE 75 amount 300 rank 6 below 1 0 0 0 1 1 0 1 through 1 1 0 0 1 2 0 1
+      END
+      """
+
+    expect send("ann", "FIND median 75 IN motor health") == reply
+    expect books_answer([motor, health]).all(it => it.is_empty())
+    expect figures_in(send("ann", "FIND 75 IN health motor"))
+      == "PERCENTILE 75 amount 300 rank 6 below 1 1 0 1 1 0 0 0 through 1 2 0 1 1 1 0 0"
+    expect figures_in(reply_with([motor], "FIND 50 IN motor"))
+      == "PERCENTILE 50 amount 300 rank 2 below 1 0 0 0 through 1 1 0 0"
+  })
+}
+
+test "a FIND names from 1 to 10 different portfolios, after its 1 to 200 targets" {
+  with_books([motor, health], () => {
+    ten = "a b c d e f g h median 50"
+    for portfolios in ["", "Motor", "motor health motor", "motor IN health", "{ten} k"] {
+      expect send("ann", "FIND 50 IN {portfolios}") == "ERR bad"
+    }
+
+    for arguments in ["IN motor", "50 in motor", "{"50 ".repeat(201)}IN motor"] {
+      expect send("ann", "FIND {arguments}") == "ERR bad"
+    }
+
+    reply = send("ann", "FIND {"50 ".repeat(200)}IN {ten}", 61s)
+    expect reply.starts_with("ERR missing a/german a/french a/italian a/romansh b/german ")
+    expect reply.words().count() == 42
   })
 }

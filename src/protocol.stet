@@ -1,18 +1,22 @@
 // Parses lines into requests, and writes reports. README.md describes the protocol.
 import ./figures { Figure, HalfCentimes, Hundredths, Percent, Target }
+import ./query { Query, Scope }
 import ./refusal { Refusal }
 import ./search { Finding }
 import ./survey { Report }
 import ./tally { Tally }
-import ./terms { Count, Portfolio, Region, SnapshotName, main_portfolio }
+import ./terms { Count, Holding, Portfolio, SnapshotName, main_portfolio }
 
 const max_targets = 200  // in one FIND, so that one analyst leaves room for others
+
+// The reply to a FIND only names portfolios if the FIND did.
+pub type Wording = regions_only | with_portfolios
 
 pub type Request =
   | snapshot(name: SnapshotName, size: Count, portfolio: Portfolio)
   | next
   | answer(snapshot: SnapshotName, counts: List<Count>)
-  | find(targets: List<Target>)
+  | find(Query, Wording)
   | portfolios
 
 // A connection's first line. `role` is a region's name, or "analyst".
@@ -52,7 +56,7 @@ pub fn parse(line: Str) -> Request {
       :snapshot(_, _, _) => command == "SNAPSHOT"
       :next => command == "NEXT"
       :answer(_, _) => command == "ANSWER"
-      :find(_) => command == "FIND"
+      :find(_, _) => command == "FIND"
       :portfolios => command == "PORTFOLIOS"
     }
   }
@@ -64,10 +68,9 @@ pub fn parse(line: Str) -> Request {
       :snapshot(parse_name(name), parse_count(size), parse_portfolio(portfolio))
     ["NEXT"] => :next
     ["ANSWER", name, _, ..] => :answer(parse_name(name), words[2..].map(it => parse_count(it)))
-    ["FIND", _, ..] if words.size - 1 <= max_targets =>
-      :find(words[1..].map(it => parse_target(it)))
+    ["FIND", ..] => parse_find(words[1..])
     ["PORTFOLIOS"] => :portfolios
-    ["SNAPSHOT" | "NEXT" | "ANSWER" | "FIND" | "PORTFOLIOS", ..] => fail Refusal.bad
+    ["SNAPSHOT" | "NEXT" | "ANSWER" | "PORTFOLIOS", ..] => fail Refusal.bad
     else => fail Refusal.unknown
   }
 }
@@ -81,6 +84,18 @@ fn parse_count(word: Str) -> Count {
   Count.of(number) else fail Refusal.bad
 }
 
+fn parse_find(arguments: [Str]) -> Request {
+  target_count = arguments.find("IN") else arguments.size
+  if not (1 <= target_count <= max_targets) { fail Refusal.bad }
+  targets = arguments[..target_count].map(it => parse_target(it))
+  if target_count == arguments.size {
+    return :find(Query { targets, scope: [main_portfolio] }, :regions_only)
+  }
+
+  named = arguments[target_count + 1..].map(it => parse_portfolio(it))
+  :find(Query { targets, scope: Scope.of(named) else fail Refusal.bad }, :with_portfolios)
+}
+
 fn parse_target(word: Str) -> Target {
   if word == "median" { return :median }
   number = Hundredths.read(word) else fail Refusal.bad
@@ -88,34 +103,48 @@ fn parse_target(word: Str) -> Target {
 }
 
 pub fn portfolios_text(snapshots: [Frozen<Tally>]) -> Text {
-  var lines = snapshots.map(it => "{snapshot_line(it.value)} IN {it.snapshot.holding.portfolio}")
+  var lines = snapshots.map(it => snapshot_line(it.value, :with_portfolios))
   lines.push("END")
   lines.join("\n")
 }
 
-fn snapshot_line(source: Tally) -> Text {
-  "SNAPSHOT {source.snapshot.holding.region.name} {source.snapshot.name} {source.claim_count}"
-}
-
-pub fn report_text(report: Report) -> Text {
-  match report.verdict {
-    :figures(found) => result_text(report.sources, found)
-    :out_of_range(regions) => "ERR range {region_names(regions)}"
+fn snapshot_line(source: Tally, wording: Wording) -> Text {
+  holding = source.snapshot.holding
+  line = "SNAPSHOT {holding.region.name} {source.snapshot.name} {source.claim_count}"
+  match wording {
+    :regions_only => line
+    :with_portfolios => "{line} IN {holding.portfolio}"
   }
 }
 
-fn result_text(sources: [Frozen<Tally>], found: [Figure]) -> Text {
+pub fn report_text(report: Report, wording: Wording) -> Text {
+  match report.verdict {
+    :figures(found) => result_text(report.sources, found, wording)
+    :out_of_range(holders) => "ERR range {holding_names(holders, wording)}"
+  }
+}
+
+fn result_text(sources: [Frozen<Tally>], found: [Figure], wording: Wording) -> Text {
   var lines: List<Text> = ["CLAIMS {sources.sum(source => source.claim_count)}"]
-  for source in sources { lines.push(snapshot_line(source.value)) }
+  for source in sources { lines.push(snapshot_line(source.value, wording)) }
   for figure in found { lines.append(figure_lines(figure)) }
 
   lines.push("END")
   lines.join("\n")
 }
 
-pub fn missing_text(regions: [Region]) -> Text { "ERR missing {region_names(regions)}" }
+pub fn missing_text(holdings: [Holding], wording: Wording) -> Text {
+  "ERR missing {holding_names(holdings, wording)}"
+}
 
-fn region_names(regions: [Region]) -> Text { regions.map(region => region.name).join(" ") }
+fn holding_names(holdings: [Holding], wording: Wording) -> Text {
+  names = holdings.map(holding => match wording {
+    :regions_only => "{holding.region.name}"
+    :with_portfolios => "{holding.portfolio}/{holding.region.name}"
+  })
+
+  names.join(" ")
+}
 
 fn figure_lines(figure: Figure) -> List<Text> {
   // Whoever reads the MEDIAN line gets exactly the median that was found.

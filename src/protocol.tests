@@ -22,7 +22,7 @@ test "an ANSWER has a name and at least one count, each of plain digits and in r
 
 test "a percentile is read exactly, however it's spelled, and is never rounded" {
   for word in ["50", "50.", "50.000", "+50", "5e1"] {
-    expect parse("FIND {word}") is :find([:percentile(percent)]) and percent == 50
+    expect parse("FIND {word}") is :find(query, _) and query.targets == [:percentile(50)]
   }
 
   for word in ["50.001", "5e-3", "1e3", "NaN", "50%", "50,5"] {

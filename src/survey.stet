@@ -2,9 +2,10 @@
 part board, truthful_run
 
 import ./figures { Figure, Target, Total, work_out }
+import ./query { Query }
 import ./refusal { Refusal }
 import ./tally { Mark, Tally }
-import ./terms { Amount, Count, End, Holding, Region, SnapshotId, SnapshotName, main_portfolio }
+import ./terms { Amount, Count, End, Holding, SnapshotId, SnapshotName, max_sources }
 
 // This also bounds the work of choosing a round's questions, and the length of its lines.
 const max_open_targets = 1_000
@@ -18,7 +19,7 @@ pub type Survey {
   // A tally can be large, so it's frozen, and a change copies only the one that it edits.
   tallies: Map<Holding, Frozen<Tally>> = Map(),
   replaced: Map<Holding, List<Frozen<Tally>>> = Map(),  // earlier snapshots, with the latest last
-  inquiries: Map<InquiryId, List<Target>> = Map(),      // what analysts are waiting for
+  inquiries: Map<InquiryId, Frozen<Query>> = Map(),     // what analysts are waiting for
   inquiry_count: Int = 0,
   last_serial: Int = 0,
 }
@@ -178,57 +179,64 @@ pub fn Survey.current_snapshots(self) -> List<Frozen<Tally>> {
 
 // ## Results
 
-fn in_main(region: Region) -> Holding { Holding { portfolio: main_portfolio, region } }
-
-// Returns the tallies in the order of `Region.all`, or none if a region has no snapshot.
-fn Survey.all_tallies(self) -> List<Frozen<Tally>>? {
-  claim (result is none) == any region in Region.all { not @tallies.has(in_main(region)) }
-  claim if result is some(all) { @are_current(all) }
-
-  [
-    try @tallies.get(in_main(:german)),
-    try @tallies.get(in_main(:french)),
-    try @tallies.get(in_main(:italian)),
-    try @tallies.get(in_main(:romansh)),
-  ]
+// Returns the holding's current snapshot, if the query includes that.
+fn Survey.source(self, holding: Holding, query: Query) -> Frozen<Tally>? {
+  current = try @tallies.get(holding)
+  if query.includes(current.snapshot) { current } else { none }
 }
 
-spec fn Survey.are_current(self, all: [Frozen<Tally>]) -> Bool {
-  all.size == 4 and every i, region in Region.all { @tallies.get(in_main(region)) == all[i] }
+// Returns a tally for each of the query's holdings, or none if one of them has no snapshot for it.
+fn Survey.all_sources(self, query: Query) -> List<Frozen<Tally>>? {
+  claim terminates
+  claim never panics
+  claim (result is none) == any holding in query.holdings() { @source(holding, query) is none }
+  claim if result is some(all) { @are_current(all, query) }
+
+  var all = List<Frozen<Tally>>()
+  for holding in query.holdings() { all.push(try @source(holding, query)) }
+  all
 }
 
-// Whether the search for one of `targets` has stopped at `amount`. No search begins until every
-// region has a snapshot, and there are some claims.
-spec fn Survey.has_stopped_at(self, amount: Amount, targets: [Target]) -> Bool {
-  @all_tallies() is some(all)
+spec fn Survey.are_current(self, all: [Frozen<Tally>], query: Query) -> Bool {
+  all.size == query.holdings().size and every i, holding in query.holdings() {
+    @tallies.get(holding) == all[i] and query.includes(all[i].snapshot)
+  }
+}
+
+// Whether the search for one of the targets has stopped at `amount`. No search begins until the
+// query has all of its snapshots, and there are some claims.
+spec fn Survey.has_stopped_at(self, amount: Amount, query: Query) -> Bool {
+  @all_sources(query) is some(all)
     and Total.of(all.sum(it => it.claim_count)) is some(total)
-    and any target in targets {
+    and any target in query.targets {
       work_out(all, total, target) is :needs(next) and next.has(amount)
     }
 }
 
-spec fn Survey.has_yet_to_count(self, region: Region, amount: Amount) -> Bool {
-  @tallies.get(in_main(region)) is some(own) and own.known_below(amount) is none
+spec fn Survey.has_yet_to_count(self, holding: Holding, amount: Amount) -> Bool {
+  @tallies.get(holding) is some(own) and own.known_below(amount) is none
 }
 
-spec fn Survey.owes(self, region: Region, amount: Amount, targets: [Target]) -> Bool {
-  @has_stopped_at(amount, targets) and @has_yet_to_count(region, amount)
+spec fn Survey.owes(self, holding: Holding, amount: Amount, query: Query) -> Bool {
+  query.holdings().has(holding)
+    and @has_stopped_at(amount, query)
+    and @has_yet_to_count(holding, amount)
 }
 
-spec fn Survey.waits_for(self, region: Region, targets: [Target]) -> Bool {
-  not @tallies.has(in_main(region)) or any amount: Amount { @owes(region, amount, targets) }
+spec fn Survey.waits_for(self, holding: Holding, query: Query) -> Bool {
+  @source(holding, query) is none or any amount: Amount { @owes(holding, amount, query) }
 }
 
 pub type Verdict =
-  | figures(List<Figure>)       // one for each target
-  | out_of_range(List<Region>)  // those that hold a claim beyond an end where a target fell
+  | figures(List<Figure>)        // one for each target
+  | out_of_range(List<Holding>)  // those that have a claim beyond an end where a target fell
 
-// `sources` has a tally for each of `Region.all`.
+// `sources` has a tally for each of the query's holdings.
 pub data Report { sources: List<Frozen<Tally>>, verdict: Verdict }
 
 // Whether the search for one of `targets` has come out beyond this end of the range.
 spec fn has_ended_beyond(tallies: [Frozen<Tally>], targets: [Target], end: End) -> Bool {
-  tallies.size == 4
+  tallies.size <= max_sources
     and Total.of(tallies.sum(it => it.claim_count)) is some(total)
     and any target in targets {
       work_out(tallies, total, target) is :beyond(ends) and ends.has(end)
@@ -236,50 +244,54 @@ spec fn has_ended_beyond(tallies: [Frozen<Tally>], targets: [Target], end: End) 
 }
 
 spec fn are_narrowed_down(tallies: [Frozen<Tally>], targets: [Target]) -> Bool {
-  tallies.size == 4
+  tallies.size <= max_sources
     and Total.of(tallies.sum(it => it.claim_count)) is some(total)
     and every target in targets { work_out(tallies, total, target) is not :needs(_) }
 }
 
 // Whether the verdict is the one for these targets, by the counts in the report's sources.
 spec fn Report.answers(self, targets: [Target]) -> Bool {
-  @sources.size == 4 and match @verdict {
+  @sources.size <= max_sources and match @verdict {
     :figures(found) => found.size == targets.size
       and every i, target in targets { found[i].answers(target, @sources) }
-    :out_of_range(regions) => are_narrowed_down(@sources, targets)
+    :out_of_range(holders) => are_narrowed_down(@sources, targets)
       and (any end in End.all { has_ended_beyond(@sources, targets, end) })
-      and regions == Region.all.filter(region => any end in End.all {
-        has_ended_beyond(@sources, targets, end) and @sources[Int(region)].has_counted_beyond(end)
-      })
+      and holders
+        == @sources
+          .filter(source => any end in End.all {
+            has_ended_beyond(@sources, targets, end) and source.has_counted_beyond(end)
+          })
+          .map(source => source.snapshot.holding)
   }
 }
 
 // Returns none until every region has said enough to narrow down all of the targets.
-pub fn Survey.report(self, targets: [Target]) -> Report? {
+pub fn Survey.report(self, query: Query) -> Report? {
   claim terminates
   claim never panics
 
-  // A report draws on the current snapshot of each region, and on nothing else.
+  // A report draws on the current snapshot of each of the query's holdings, and on nothing else.
   claim if succeeds and result is some(report) {
-    @are_current(report.sources) and report.answers(targets)
+    @are_current(report.sources, query) and report.answers(query.targets)
   }
 
-  // There's no result exactly when some region is being waited for.
-  claim (succeeds and result is none) == any region in Region.all { @waits_for(region, targets) }
+  // There's no result exactly when one of those is being waited for.
+  claim (succeeds and result is none)
+    == any holding in query.holdings() { @waits_for(holding, query) }
 
-  // It only fails if all four snapshots are empty.
-  claim fails == every region in Region.all { @tallies.get(in_main(region))?.claim_count == 0 }
+  // It only fails if all of its snapshots are empty.
+  claim fails == every holding in query.holdings() { @source(holding, query)?.claim_count == 0 }
 
-  sources = try @all_tallies()
+  sources = try @all_sources(query)
   total = Total.of(sources.sum(it => it.claim_count)) else fail Refusal.empty
   var settled = List<Figure>(), passed = List<End>()
-  for done, target in targets {
+  for done, target in query.targets {
     invariant every end: End {
-      passed.has(end) == has_ended_beyond(sources, targets[..done], end)
+      passed.has(end) == has_ended_beyond(sources, query.targets[..done], end)
     }
 
     invariant if passed.is_empty() {
-      settled.size == done and every i in 0..done { settled[i].answers(targets[i], sources) }
+      settled.size == done and every i in 0..done { settled[i].answers(query.targets[i], sources) }
     }
 
     match work_out(sources, total, target) {
@@ -290,72 +302,75 @@ pub fn Survey.report(self, targets: [Target]) -> Report? {
   }
 
   if passed.is_empty() { return Report { sources, verdict: :figures(settled) } }
-  holders =
-    Region.all.filter(region => passed.any(end => sources[Int(region)].has_counted_beyond(end)))
-  Report { sources, verdict: :out_of_range(holders) }
+  holders = sources.filter(source => passed.any(end => source.has_counted_beyond(end)))
+  Report { sources, verdict: :out_of_range(holders.map(source => source.snapshot.holding)) }
 }
 
-// Returns the amounts at which the searches for these targets have stopped, in rising order.
-fn Survey.next_amounts(self, targets: [Target]) -> List<Amount> {
-  claim every amount: Amount { result.has(amount) == @has_stopped_at(amount, targets) }
+// Returns the amounts at which the query's searches have stopped, in rising order.
+fn Survey.next_amounts(self, query: Query) -> List<Amount> {
+  claim every amount: Amount { result.has(amount) == @has_stopped_at(amount, query) }
 
-  all = @all_tallies() else return []
+  all = @all_sources(query) else return []
   total = Total.of(all.sum(it => it.claim_count)) else return []
   var amounts = List<Amount>()
-  for target in targets {
+  for target in query.targets {
     if work_out(all, total, target) is :needs(next) { amounts.extend(next) }
   }
 
-  spec needed = amounts
-  amounts.sort()
-  amounts.dedup()
-  prove every amount in needed { amounts.has(amount) }
-  prove every amount in amounts { needed.has(amount) }
-  amounts
+  in_rising_order(amounts)
 }
 
-fn Survey.uncounted_by(self, region: Region, amounts: [Amount]) -> List<Amount> {
+// Also drops any repeats.
+fn in_rising_order(amounts: [Amount]) -> List<Amount> {
+  claim every amount: Amount { result.has(amount) == amounts.has(amount) }
+
+  var rising = amounts.sorted()
+  rising.dedup()
+  prove every amount in amounts { rising.has(amount) }
+  prove every amount in rising { amounts.has(amount) }
+  rising
+}
+
+fn Survey.uncounted_by(self, holding: Holding, amounts: [Amount]) -> List<Amount> {
   claim every amount: Amount {
-    result.has(amount) == (amounts.has(amount) and @has_yet_to_count(region, amount))
+    result.has(amount) == (amounts.has(amount) and @has_yet_to_count(holding, amount))
   }
 
-  own = @tallies.get(in_main(region)) else return []
+  own = @tallies.get(holding) else return []
   amounts.filter(amount => own.known_below(amount) is none)
 }
 
-// Returns the regions that these targets are waiting for.
-pub fn Survey.missing(self, targets: [Target]) -> List<Region> {
+// Returns the holdings that the query is waiting for.
+pub fn Survey.missing(self, query: Query) -> List<Holding> {
   claim terminates
   claim never panics
-  claim every region in Region.all { result.has(region) == @waits_for(region, targets) }
+  claim result == query.holdings().filter(holding => @waits_for(holding, query))
 
-  Region.all.filter(region => @is_missing(region, targets))
-}
-
-fn Survey.is_missing(self, region: Region, targets: [Target]) -> Bool {
-  claim result == @waits_for(region, targets)
-
-  if not @tallies.has(in_main(region)) { return true }
-  not @uncounted_by(region, @next_amounts(targets)).is_empty()
+  amounts = @next_amounts(query)
+  query.holdings().filter(holding => {
+    @source(holding, query) is none or not @uncounted_by(holding, amounts).is_empty()
+  })
 }
 
 // ## Rounds
 
-pub fn Survey.open_inquiry(edit self, targets: [Target]) -> InquiryId {
+pub fn Survey.open_inquiry(edit self, query: Query) -> InquiryId {
   // One analyst's inquiry never takes the place of another's.
   claim if succeeds {
-    not (old @inquiries).has(result) and @inquiries.get(result) == targets
+    not (old @inquiries).has(result) and @inquiries.get(result)?.value == query
   }
 
   claim every id, wanted in old @inquiries { @inquiries.get(id) == wanted }
 
-  // It's refused exactly when analysts would be waiting for over 1,000 targets.
-  claim fails == ((old @inquiries).values().sum(wanted => wanted.size) + targets.size > 1_000)
+  // It's refused exactly when analysts would be waiting for over 1,000 targets, in any portfolios.
+  claim fails
+    == ((old @inquiries).values().sum(wanted => wanted.targets.size) + query.targets.size > 1_000)
 
-  if @open_targets().size + targets.size > max_open_targets { fail Refusal.busy }
+  open_targets = @inquiries.values().sum(it => it.targets.size)
+  if open_targets + query.targets.size > max_open_targets { fail Refusal.busy }
   @inquiry_count += 1
   id = InquiryId(@inquiry_count)
-  @inquiries[id] = copy targets
+  @inquiries[id] = Frozen.of(query)
   id
 }
 
@@ -368,45 +383,55 @@ pub fn Survey.close_inquiry(edit self, id: InquiryId) {
   @inquiries.swap_remove(id)
 }
 
-fn Survey.open_targets(self) -> List<Target> {
-  claim every target: Target {
-    result.has(target) == any _, targets in @inquiries { targets.has(target) }
-  }
+// The amounts to ask each holding about. One that isn't listed has no question.
+type Round = Map<Holding, List<Amount>>
 
-  @inquiries.values().flat_map(targets => targets)
+spec fn asks(round: Round, holding: Holding, amount: Amount) -> Bool {
+  round.get(holding) is some(amounts) and amounts.has(amount)
 }
 
-// Whether `round` has, for each of `Region.all`, just the counts that it owes an open inquiry.
-spec fn Survey.is_next_round(self, round: [List<Amount>]) -> Bool {
-  round.size == 4 and every region: Region {
+// Whether `round` has, for each holding, just the counts that it owes an open inquiry.
+spec fn Survey.is_next_round(self, round: Round) -> Bool {
+  every holding: Holding {
     every amount: Amount {
-      round[Int(region)].has(amount)
-        == any _, targets in @inquiries { @owes(region, amount, targets) }
+      asks(round, holding, amount)
+        == any _, query in @inquiries { @owes(holding, amount, query.value) }
     }
   }
 }
 
-// Returns the amounts to ask each region about, for all the analysts at once.
-fn Survey.next_round(self) -> List<List<Amount>> {
+// Returns the questions for all the analysts at once.
+fn Survey.next_round(self) -> Round {
   claim terminates
   claim never panics
   claim @is_next_round(result)
 
-  amounts = @next_amounts(@open_targets())
-  Region.all.map(region => @uncounted_by(region, amounts))
+  var round: Round = Map()
+  for _, query in @inquiries {
+    amounts = @next_amounts(query.value)
+    if amounts.is_empty() { continue }
+    for holding in query.holdings() {
+      round.get_or_insert(holding, []).append(@uncounted_by(holding, amounts))
+    }
+  }
+
+  for _, edit amounts in round { amounts = in_rising_order(amounts) }
+  round
 }
 
 // The harm that must never happen: an analyst waits, and nobody has anything to do. While an open
-// inquiry has no result, some region is named as missing, and each that's named has no snapshot or
-// has a question. Once it has a result, none is named.
-pub proof fn search_never_stalls(state: Survey, id: InquiryId, targets: List<Target>) {
-  require state.inquiries.get(id) == targets
+// inquiry has no result, some holding is named as missing, and each that's named has no snapshot
+// for it or has a question, whatever other inquiries are waiting for. Once it has a result, none is
+// named.
+pub proof fn search_never_stalls(state: Survey, id: InquiryId, query: Query) {
+  require state.inquiries.get(id)?.value == query
 
-  claim if state.report(targets) returns report {
-    (report is none) == (state.missing(targets).size > 0)
+  claim if state.report(query) returns report {
+    (report is none) == (state.missing(query).size > 0)
   }
 
-  claim every region in state.missing(targets) {
-    if state.tallies.has(in_main(region)) { state.next_round()[Int(region)].size > 0 }
+  claim every holding in state.missing(query) {
+    state.source(holding, query) is none
+      or any amount: Amount { asks(state.next_round(), holding, amount) }
   }
 }

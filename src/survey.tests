@@ -1,4 +1,8 @@
-const halfway: List<Target> = [:percentile(50)]
+import ./terms { Region }
+
+const halfway = Query { targets: [:percentile(50)], scope: ["main"] }
+
+fn in_main(region: Region) -> Holding { Holding { portfolio: "main", region } }
 
 fn true_answers(claims: [Int], amounts: [Amount]) -> List<Mark> {
   amounts.map(amount => Mark { amount, below: claims.count(it => it < amount) })
@@ -17,14 +21,14 @@ fn Survey.current(self, region: Region) -> SnapshotId {
   @tallies.get(in_main(region))?.snapshot else panic("it has no snapshot")
 }
 
-fn Survey.owed_by(self, region: Region, targets: [Target]) -> List<Amount> {
-  @uncounted_by(region, @next_amounts(targets))
+fn Survey.owed_by(self, region: Region, query: Query) -> List<Amount> {
+  @uncounted_by(in_main(region), @next_amounts(query))
 }
 
 // Has these regions answer truthfully, until none of them owes a count.
-fn Survey.hear_from(edit self, regions: [Region], claims: [List<Int>], targets: [Target]) {
-  while regions.first_where(it => not @owed_by(it, targets).is_empty()) is some(region) {
-    @answer(@current(region), true_answers(claims[Int(region)], @owed_by(region, targets)))
+fn Survey.hear_from(edit self, regions: [Region], claims: [List<Int>], query: Query) {
+  while regions.first_where(it => not @owed_by(it, query).is_empty()) is some(region) {
+    @answer(@current(region), true_answers(claims[Int(region)], @owed_by(region, query)))
   }
 }
 
@@ -39,11 +43,11 @@ const sample: List<List<Int>> = [[10, 5_000, 70], [300], [20, 41], [9_999]]
 test "there's no result while a region has no snapshot, or owes a count" {
   var state = survey_of(sample[..3])
   state.hear_from(Region.all, sample, halfway)
-  expect state.report(halfway) is none and state.missing(halfway) == [:romansh]
+  expect state.report(halfway) is none and state.missing(halfway) == [in_main(:romansh)]
 
   _ = state.fix_snapshot(in_main(:romansh), "monday", 1)
   state.hear_from([:german, :italian, :romansh], sample, halfway)
-  expect state.report(halfway) is none and state.missing(halfway) == [:french]
+  expect state.report(halfway) is none and state.missing(halfway) == [in_main(:french)]
 
   state.hear_from(Region.all, sample, halfway)
   expect state.halfway_amount() == 70 and state.missing(halfway) == []
@@ -64,7 +68,7 @@ test "a new snapshot starts without counts, and the other regions keep theirs" {
   expect state.halfway_amount() == 70
 
   _ = state.fix_snapshot(in_main(:french), "tuesday", 1)
-  expect state.halfway_amount() is none and state.missing(halfway) == [:french]
+  expect state.halfway_amount() is none and state.missing(halfway) == [in_main(:french)]
   expect state.answer(monday, [Mark { amount: 50, below: 0 }]) fails :stale
 
   state.hear_from(Region.all, [sample[0], [50], sample[2], sample[3]], halfway)

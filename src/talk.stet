@@ -4,8 +4,8 @@ import tasks
 import server/config
 import server/listener
 import ./callers { Caller, Callers }
-import ./figures { Target }
-import ./protocol { Request }
+import ./protocol { Request, Wording }
+import ./query { Query }
 import ./refusal { Refusal }
 import ./survey { Board, InquiryId, Report, Survey }
 import ./tally { Mark }
@@ -64,8 +64,8 @@ pub fn handle_connection(edit connection: listener.Connection, known: Callers) {
     last protocol.parse returned :answer(named, given) and named == name and given == counts
   }
 
-  claim before find(_, targets) {
-    last protocol.parse returned :find(wanted) and wanted == targets
+  claim before find(_, query, wording) {
+    last protocol.parse returned :find(wanted, worded) and wanted == query and worded == wording
   }
 
   caller = sign_in(edit connection, known) else return connection.send("ERR denied\n")
@@ -117,7 +117,7 @@ fn respond(
       session.fix_snapshot(Holding { portfolio, region }, name, size)
     (:region(_), :next) => session.ask(edit connection)
     (:region(_), :answer(name, counts)) => session.take_answer(name, counts)
-    (:analyst, :find(targets)) => find(edit connection, targets)
+    (:analyst, :find(query, wording)) => find(edit connection, query, wording)
     (:analyst, :portfolios) =>
       protocol.portfolios_text(survey.view(state => state.current_snapshots()))
     else => fail Refusal.denied
@@ -216,37 +216,37 @@ unique type Inquiry { id: InquiryId } cleanup close_inquiry(id)
 
 fn close_inquiry(id: InquiryId) { survey.change(state => state.close_inquiry(id)) }
 
-fn find(edit connection: listener.Connection, targets: [Target]) -> Text {
+fn find(edit connection: listener.Connection, query: Query, wording: Wording) -> Text {
   // The regions are asked about these targets for as long as it waits, and the reply is their
   // report or who it's waiting for.
-  claim before Survey.report(_, wanted) { wanted == targets }
+  claim before Survey.report(_, wanted) { wanted == query }
   claim before listener.Connection.wait_for {
-    Survey.open_inquiry(_, targets) returned _ and Survey.close_inquiry never called
+    Survey.open_inquiry(_, query) returned _ and Survey.close_inquiry never called
   }
 
   claim if succeeds {
-    (last Survey.report returned some(report) and result == protocol.report_text(report))
+    (last Survey.report returned some(report) and result == protocol.report_text(report, wording))
       or (last Survey.report returned none
-        and last Survey.missing(_, wanted) returned regions
-        and wanted == targets
-        and result == protocol.missing_text(regions))
+        and last Survey.missing(_, wanted) returned holdings
+        and wanted == query
+        and result == protocol.missing_text(holdings, wording))
   }
 
   // An analyst is only turned away if it would have to wait, and there's no room for that.
   claim if fails :busy {
-    last Survey.report(_, targets) returned none and Survey.open_inquiry(_, targets) failed
+    last Survey.report(_, query) returned none and Survey.open_inquiry(_, query) failed
   }
 
-  if report_on(targets) is some(known) { return protocol.report_text(known) }
-  _inquiry = Inquiry { id: survey.change(state => state.open_inquiry(targets)) }
-  if wait_for(edit connection, result_wait, () => report_on(targets)) is some(report) {
-    return protocol.report_text(report)
+  if report_on(query) is some(known) { return protocol.report_text(known, wording) }
+  _inquiry = Inquiry { id: survey.change(state => state.open_inquiry(query)) }
+  if wait_for(edit connection, result_wait, () => report_on(query)) is some(report) {
+    return protocol.report_text(report, wording)
   }
 
-  protocol.missing_text(survey.view(state => state.missing(targets)))
+  protocol.missing_text(survey.view(state => state.missing(query)), wording)
 }
 
-fn report_on(targets: [Target]) -> Report? { survey.view(state => state.report(targets)) }
+fn report_on(query: Query) -> Report? { survey.view(state => state.report(query)) }
 
 // Returns what `look` finds in the state, as soon as it finds anything, or none after `timeout`. It
 // goes on if the client closes its sending side, as one does whose input is a pipe.

@@ -22,12 +22,14 @@ pub type Books = Map<(Holding, SnapshotName), Claims>
 pub type Step =
   | snapshot(Holding, SnapshotName)
   | answer(SnapshotId, List<Amount>)
-  | open_inquiry(List<Target>)
+  | open_inquiry(Query)
   | close_inquiry(InquiryId)
 
-pub fn report_after(books: Books, steps: [Step], targets: [Target]) -> Report? {
+pub fn report_after(books: Books, steps: [Step], query: Query) -> Report? {
   claim never fails :contradiction
-  claim if succeeds and result is some(report) { report.is_what_sorting_gives(books, targets) }
+  claim if succeeds and result is some(report) {
+    report.covers(query) and report.is_what_sorting_gives(books, query.targets)
+  }
 
   var state = Survey {}
   for step in steps {
@@ -37,15 +39,23 @@ pub fn report_after(books: Books, steps: [Step], targets: [Target]) -> Report? {
     take_truthful_step(edit state, books, step) catch :stale | :full | :busy {}
   }
 
-  report = try state.report(targets)
-  proof true_survey_agrees_with_sorting(state, books, targets, report)
+  report = try state.report(query)
+  proof true_survey_agrees_with_sorting(state, books, query, report)
   report
+}
+
+// Whether the report names exactly one snapshot from every region in every portfolio that was asked
+// for, in that order, and no other.
+spec fn Report.covers(self, query: Query) -> Bool {
+  @sources.size == 4 * query.scope.size and every i, source in @sources {
+    source.snapshot.holding.portfolio == query.scope[i / 4]
+      and Int(source.snapshot.holding.region) == i % 4
+  }
 }
 
 // Whether each figure, and each count in it, is the one for the claims of the snapshots that the
 // report names. It's refused exactly when a target falls beyond the range.
 spec fn Report.is_what_sorting_gives(self, books: Books, targets: [Target]) -> Bool {
-  if @sources.size != 4 { return false }
   claims = @claims_by_source(books)
   is_refused = any end in End.all {
     any target in targets { falls_beyond(claims, target, end) }
@@ -55,11 +65,15 @@ spec fn Report.is_what_sorting_gives(self, books: Books, targets: [Target]) -> B
     :figures(found) => not is_refused
       and found.size == targets.size
       and every i, target in targets { is_figure_of(claims, target, found[i]) }
-    :out_of_range(regions) => is_refused
-      and regions == Region.all.filter(region => any end in End.all {
-        (any target in targets { falls_beyond(claims, target, end) })
-          and claims[Int(region)].any(amount => is_beyond(amount, end))
-      })
+    :out_of_range(holders) => is_refused
+      and holders
+        == @sources
+          .filter(source => any end in End.all {
+            (any target in targets { falls_beyond(claims, target, end) })
+              and claims_in(books, source.snapshot.holding, source.snapshot.name)
+                .any(amount => is_beyond(amount, end))
+          })
+          .map(source => source.snapshot.holding)
   }
 }
 
@@ -128,7 +142,7 @@ fn take_truthful_step(edit state: Survey, books: Books, step: Step) {
   match step {
     :snapshot(holding, name) => fix_truthfully(edit state, books, holding, name)
     :answer(snapshot, amounts) => answer_truthfully(edit state, books, snapshot, amounts)
-    :open_inquiry(targets) => _ = state.open_inquiry(targets)
+    :open_inquiry(query) => _ = state.open_inquiry(query)
     :close_inquiry(id) => state.close_inquiry(id)
   }
 }
@@ -154,14 +168,15 @@ fn answer_truthfully(edit state: Survey, books: Books, snapshot: SnapshotId, amo
 proof fn true_survey_agrees_with_sorting(
   state: Survey,
   books: Books,
-  targets: [Target],
+  query: Query,
   report: Report,
 ) {
-  require state.is_true_of(books), state.are_current(report.sources)
-  require report.answers(targets)
+  require state.is_true_of(books), state.are_current(report.sources, query)
+  require report.answers(query.targets)
 
-  claim report.is_what_sorting_gives(books, targets)
+  claim report.is_what_sorting_gives(books, query.targets)
 
+  spec targets = query.targets
   spec claims = report.claims_by_source(books)
   match report.verdict {
     :figures(found) => {

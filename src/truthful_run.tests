@@ -1,3 +1,7 @@
+import ./terms { Region }
+
+const median = Query { targets: [:median], scope: ["main"] }
+
 // The proof is about the runs that end in a report, so this shows that there are some.
 test "a truthful run gives a report, once the counts that it needs are in" {
   var books: Books = Map()
@@ -10,11 +14,11 @@ test "a truthful run gives a report, once the counts that it needs are in" {
   french = SnapshotId { holding: in_main(:french), name: "monday", serial: 2 }
   var steps: List<Step> = Region.all.map(region => Step.snapshot(in_main(region), "monday"))
   steps.push(:answer(german, amounts))
-  expect report_after(books, steps, [:median]) is none
+  expect report_after(books, steps, median) is none
 
   steps.append([:snapshot(in_main(:german), "tuesday"), :answer(french, amounts)])
   steps.append([:answer(german, amounts), :snapshot(in_main(:german), "monday")])
-  expect report_after(books, steps, [:median]) is some(report)
+  expect report_after(books, steps, median) is some(report)
     and report.verdict is :figures([:median(mean, _, _)])
     and mean == 3 + 5
 }
@@ -27,5 +31,5 @@ test "a truthful run is refused, once it has counted a claim beyond the range" {
   var steps: List<Step> = Region.all.map(region => Step.snapshot(in_main(region), "monday"))
   italian = SnapshotId { holding: in_main(:italian), name: "monday", serial: 3 }
   steps.push(:answer(italian, amounts))
-  expect report_after(books, steps, [:median])?.verdict == :out_of_range([:italian])
+  expect report_after(books, steps, median)?.verdict == :out_of_range([italian.holding])
 }

@@ -1,0 +1,34 @@
+// What one FIND asks for, and which snapshots it draws on.
+import ./figures { Target }
+import ./terms { Holding, Portfolio, Region, SnapshotId, max_combined }
+
+// A portfolio that was named twice would have its claims counted twice.
+pub type Scope = List<Portfolio>
+  where 1 <= it.size <= max_combined and every j in 0..it.size {
+    every i in 0..j { it[i] != it[j] }
+  }
+
+pub data Query { targets: List<Target>, scope: Scope }
+
+// Returns the holdings in the order of a reply: by portfolio as asked, and then by region.
+pub fn Query.holdings(self) -> List<Holding> {
+  claim terminates
+  claim never panics
+  claim result.size == 4 * @scope.size
+  claim every i, holding in result {
+    holding.portfolio == @scope[i / 4] and Int(holding.region) == i % 4
+  }
+
+  claim every holding: Holding {
+    result.has(holding) == @scope.any(it => it == holding.portfolio)
+  }
+
+  List.filled_by(4 * @scope.size, i => Holding {
+    portfolio: @scope[i / 4],
+    region: Region.all[i % 4],
+  })
+}
+
+pub fn Query.includes(self, snapshot: SnapshotId) -> Bool {
+  @scope.any(it => it == snapshot.holding.portfolio)
+}
