@@ -959,7 +959,7 @@ test "a FIND sorts the claims of its portfolios together, and lists them in the 
 
     expect send("ann", "FIND median 75 IN motor health") == reply
     expect books_answer([motor, health]).all(it => it.is_empty())
-    expect figures_in(send("ann", "FIND 75 IN health motor"))
+    expect figures_in(send("ann", "FIND 75 IN health motor@q4"))
       == "PERCENTILE 75 amount 300 rank 6 below 1 1 0 1 1 0 0 0 through 1 2 0 1 1 1 0 0"
     expect figures_in(reply_with([motor], "FIND 50 IN motor"))
       == "PERCENTILE 50 amount 300 rank 2 below 1 0 0 0 through 1 1 0 0"
@@ -980,5 +980,54 @@ test "a FIND names from 1 to 10 different portfolios, after its 1 to 200 targets
     reply = send("ann", "FIND {"50 ".repeat(200)}IN {ten}", 61s)
     expect reply.starts_with("ERR missing a/german a/french a/italian a/romansh b/german ")
     expect reply.words().count() == 42
+  })
+}
+
+const later_motor = Book {
+  portfolio: "motor",
+  claims: [[1000], [2000], [3000], []],
+  snapshot: "q1",
+}
+
+test "a FIND that insists on a name waits until every region has it, and asks nothing till then" {
+  with_books([motor, health], () => {
+    later_motor.fix(0)
+    sign_in("bob", "analyst")
+    expect send("ann", "FIND 50 IN motor@q4") == ""
+    expect send("bob", "FIND 50 IN health motor@q1") == ""
+    _ = tasks.map_index(8, i => {
+      book = if i == 0 { later_motor } else if i < 4 { motor } else { health }
+      for _ in 0..2 { expect send(book.connection(i % 4), "NEXT", 31s) == "IDLE" }
+    })
+
+    expect receive("ann") == "ERR missing motor/german"
+    expect receive("bob") == "ERR missing motor/french motor/italian motor/romansh"
+
+    expect send("ann", "FIND 50 IN motor@q1") == ""
+    for region in 1..4 { later_motor.fix(region) }
+    _ = books_answer([later_motor])
+    expect figures_in(receive("ann"))
+      == "PERCENTILE 50 amount 2000 rank 2 below 1 0 0 0 through 1 1 0 0"
+  })
+}
+
+test "a FIND stops when a snapshot that it insists on is replaced, and goes on if that's back" {
+  with_books([motor], () => {
+    expect send("ann", "FIND 50 IN motor@q4") == ""
+    expect send("motor/german/q4", "NEXT") == "BELOW q4 0"
+    expect send("motor/german/q4", "ANSWER q4 0") == "OK"
+    later_motor.fix(0)
+    waiting = ["motor/german/q1", "motor/french/q4"]
+    expect tasks.map(waiting, name => send(name, "NEXT", 31s)) == ["IDLE", "IDLE"]
+
+    if each(true, false) {
+      expect send("motor/german/q4", "SNAPSHOT q4 2 IN motor") == "OK"
+      _ = books_answer([motor])
+      expect figures_in(receive("ann"))
+        == "PERCENTILE 50 amount 300 rank 2 below 1 0 0 0 through 1 1 0 0"
+    } else {
+      wait(30s)
+      expect receive("ann") == "ERR missing motor/german"
+    }
   })
 }

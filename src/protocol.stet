@@ -1,6 +1,6 @@
 // Parses lines into requests, and writes reports. README.md describes the protocol.
 import ./figures { Figure, HalfCentimes, Hundredths, Percent, Target }
-import ./query { Query, Scope }
+import ./query { Query, Scope, Selection }
 import ./refusal { Refusal }
 import ./search { Finding }
 import ./survey { Report }
@@ -89,11 +89,16 @@ fn parse_find(arguments: [Str]) -> Request {
   if not (1 <= target_count <= max_targets) { fail Refusal.bad }
   targets = arguments[..target_count].map(it => parse_target(it))
   if target_count == arguments.size {
-    return :find(Query { targets, scope: [main_portfolio] }, :regions_only)
+    return :find(Query { targets, scope: [Selection { portfolio: main_portfolio }] }, :regions_only)
   }
 
-  named = arguments[target_count + 1..].map(it => parse_portfolio(it))
+  named = arguments[target_count + 1..].map(it => parse_selection(it))
   :find(Query { targets, scope: Scope.of(named) else fail Refusal.bad }, :with_portfolios)
+}
+
+fn parse_selection(word: Str) -> Selection {
+  (portfolio, name) = word.cut('@')
+  Selection { portfolio: parse_portfolio(portfolio), name: name.map(it => parse_name(it)) }
 }
 
 fn parse_target(word: Str) -> Target {

@@ -29,3 +29,13 @@ test "a percentile is read exactly, however it's spelled, and is never rounded" 
     expect parse("FIND {word}") fails :bad
   }
 }
+
+test "a portfolio is split from a snapshot's name at the first @, and is only named once" {
+  expect parse("FIND 50 IN motor@Q4@b health") is :find(query, _)
+    and query.scope
+      == [Selection { portfolio: "motor", name: "Q4@b" }, Selection { portfolio: "health" }]
+
+  for bad in ["motor@", "@q4", "motor@é", "motor@{"a".repeat(65)}", "motor motor@q4", "a@1 b a@2"] {
+    expect parse("FIND 50 IN {bad}") fails :bad
+  }
+}

@@ -1,11 +1,14 @@
 // What one FIND asks for, and which snapshots it draws on.
 import ./figures { Target }
-import ./terms { Holding, Portfolio, Region, SnapshotId, max_combined }
+import ./terms { Holding, Portfolio, Region, SnapshotId, SnapshotName, max_combined }
+
+// If there's a name, every region's snapshot in the portfolio has to have it.
+pub data Selection { portfolio: Portfolio, name: SnapshotName? = none }
 
 // A portfolio that was named twice would have its claims counted twice.
-pub type Scope = List<Portfolio>
+pub type Scope = List<Selection>
   where 1 <= it.size <= max_combined and every j in 0..it.size {
-    every i in 0..j { it[i] != it[j] }
+    every i in 0..j { it[i].portfolio != it[j].portfolio }
   }
 
 pub data Query { targets: List<Target>, scope: Scope }
@@ -16,19 +19,21 @@ pub fn Query.holdings(self) -> List<Holding> {
   claim never panics
   claim result.size == 4 * @scope.size
   claim every i, holding in result {
-    holding.portfolio == @scope[i / 4] and Int(holding.region) == i % 4
+    holding.portfolio == @scope[i / 4].portfolio and Int(holding.region) == i % 4
   }
 
   claim every holding: Holding {
-    result.has(holding) == @scope.any(it => it == holding.portfolio)
+    result.has(holding) == @scope.any(it => it.portfolio == holding.portfolio)
   }
 
   List.filled_by(4 * @scope.size, i => Holding {
-    portfolio: @scope[i / 4],
+    portfolio: @scope[i / 4].portfolio,
     region: Region.all[i % 4],
   })
 }
 
 pub fn Query.includes(self, snapshot: SnapshotId) -> Bool {
-  @scope.any(it => it == snapshot.holding.portfolio)
+  @scope.any(it => {
+    it.portfolio == snapshot.holding.portfolio and (it.name is none or it.name == snapshot.name)
+  })
 }

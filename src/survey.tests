@@ -1,6 +1,7 @@
+import ./query { Selection }
 import ./terms { Region }
 
-const halfway = Query { targets: [:percentile(50)], scope: ["main"] }
+const halfway = Query { targets: [:percentile(50)], scope: [Selection { portfolio: "main" }] }
 
 fn in_main(region: Region) -> Holding { Holding { portfolio: "main", region } }
 

@@ -45,11 +45,12 @@ pub fn report_after(books: Books, steps: [Step], query: Query) -> Report? {
 }
 
 // Whether the report names exactly one snapshot from every region in every portfolio that was asked
-// for, in that order, and no other.
+// for, in that order, and no other. Each has the name that was insisted on, if any.
 spec fn Report.covers(self, query: Query) -> Bool {
   @sources.size == 4 * query.scope.size and every i, source in @sources {
-    source.snapshot.holding.portfolio == query.scope[i / 4]
+    source.snapshot.holding.portfolio == query.scope[i / 4].portfolio
       and Int(source.snapshot.holding.region) == i % 4
+      and (query.scope[i / 4].name is none or query.scope[i / 4].name == source.snapshot.name)
   }
 }
 

@@ -1,6 +1,7 @@
+import ./query { Selection }
 import ./terms { Region }
 
-const median = Query { targets: [:median], scope: ["main"] }
+const median = Query { targets: [:median], scope: [Selection { portfolio: "main" }] }
 
 // The proof is about the runs that end in a report, so this shows that there are some.
 test "a truthful run gives a report, once the counts that it needs are in" {
