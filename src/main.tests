@@ -85,12 +85,18 @@ fn all_answer(claims: [List<Int>]) -> List<List<Text>> {
 const limit = 1_000_000_000_000_000  // Results lie strictly between this and its negative.
 
 // The reply to a FIND of whole percentiles, worked out from all the claims with none of the
-// server's code.
-fn report_by_sorting(snapshots: [Str], claims: [List<Int>], percents: [Int]) -> Text {
+// server's code. There are four snapshots for each portfolio, or just four if the FIND has no IN.
+fn report_by_sorting(
+  snapshots: [Str],
+  claims: [List<Int>],
+  percents: [Int],
+  portfolios: [Text] = [],
+) -> Text {
   sorted = claims.flat_map(own => own).sorted()
   var text = "CLAIMS {sorted.size}\n"
   for i, own in claims {
-    text.add("SNAPSHOT {region_names[i]} {snapshots[i]} {own.size}\n")
+    text.add("SNAPSHOT {region_names[i % 4]} {snapshots[i]} {own.size}")
+    text.add(if portfolios.is_empty() { "\n" } else { " IN {portfolios[i / 4]}\n" })
   }
 
   var is_too_low = false, is_too_high = false
@@ -109,7 +115,8 @@ fn report_by_sorting(snapshots: [Str], claims: [List<Int>], percents: [Int]) -> 
   var refusal = "ERR range"
   for i, own in claims {
     if own.any(it => (is_too_low and it <= -limit) or (is_too_high and it >= limit)) {
-      refusal.add(" {region_names[i]}")
+      refusal.add(if portfolios.is_empty() { " " } else { " {portfolios[i / 4]}/" })
+      refusal.add(region_names[i % 4])
     }
   }
 
@@ -1028,6 +1035,151 @@ test "a FIND stops when a snapshot that it insists on is replaced, and goes on i
     } else {
       wait(30s)
       expect receive("ann") == "ERR missing motor/german"
+    }
+  })
+}
+
+test "a FIND without IN is about main, and no other portfolio is asked anything" {
+  with_books([motor, health], () => {
+    claims: List<List<Int>> = [[5], [6], [7], [8]]
+    for i, name in region_names {
+      sign_in(name, name)
+      expect send(name, "SNAPSHOT q4 1") == "OK"
+      for book in [motor, health] { expect send(book.connection(i), "NEXT") == "" }
+    }
+
+    figure = "PERCENTILE 50 amount 6 rank 2 below 1 0 0 0 through 1 1 0 0"
+    expect figures_for(claims, "50") == figure
+    for suffix in ["", " IN main"] {
+      reply = send("ann", "FIND 50{suffix}")
+      expect figures_in(reply) == figure and reply.contains("\nSNAPSHOT german q4 1{suffix}\n")
+    }
+
+    for book in [motor, health] {
+      for region in 0..4 { expect receive(book.connection(region)) == "IDLE" }
+    }
+  })
+}
+
+test "a combined FIND names the portfolio that's out of range, and is only empty if all are" {
+  fire = Book { portfolio: "fire", claims: [[-50], [], [limit], []] }
+  hail = Book { portfolio: "hail", claims: [[], [], [], []] }
+  with_books([motor, health, fire, hail], () => {
+    expect reply_with([motor, fire], "FIND 100 IN motor fire") == "ERR range fire/italian"
+    expect send("ann", "FIND 50 IN hail") == "ERR empty"
+    expect send("ann", "FIND 50 IN hail@q1", 61s).starts_with("ERR missing hail/german ")
+
+    expect send("ann", "FIND 0 IN hail motor fire") == ""
+    for i, questions in books_answer([fire, hail, motor]) {
+      expect has_negative_amount(questions) == (i == 0)
+    }
+
+    expect figures_in(receive("ann"))
+      == "PERCENTILE 0 amount -50 rank 1 "
+        + "below 0 0 0 0 0 0 0 0 0 0 0 0 through 0 0 0 0 0 0 0 0 1 0 0 0"
+  })
+}
+
+test "a FIND that's waiting for a snapshot or a count doesn't hold up one that doesn't need it" {
+  with_books([motor, health], () => {
+    sign_in("fr", "french")
+    expect send("fr", "SNAPSHOT q3 2 IN fire") == "OK"
+    (other, refusal) = each(
+      ("fire", "ERR missing fire/german fire/italian fire/romansh"),
+      ("health", "ERR missing health/german health/french health/romansh"),
+    )
+
+    sign_in("bob", "analyst")
+    expect send("bob", "FIND 50 IN motor {other}") == ""
+    expect reply_with([motor], "FIND median IN motor").contains("\nMEDIAN 500\n")
+    expect receive("bob") == ""
+    wait(30s)
+    expect receive("bob") == refusal
+  })
+}
+
+test "the 1,000 waiting targets are for all portfolios, and a combined one counts once" {
+  with_books([motor], () => {
+    for i in 0..5 {
+      sign_in("analyst {i}", "analyst")
+      expect send("analyst {i}", "FIND {"50 ".repeat(200)}IN fire hail p{i}") == ""
+    }
+
+    expect send("ann", "FIND 50 IN motor") == "ERR busy"
+  })
+}
+
+fn books_by_sorting(books: [Book], percents: [Int]) -> Text {
+  report_by_sorting(
+    List.filled_by(4 * books.size, i => books[i / 4].snapshot[..]),
+    books.flat_map(it => it.claims),
+    percents,
+    books.map(it => it.portfolio),
+  )
+}
+
+test "each mix of portfolios gets what sorting gives, and no count is asked for twice" (
+  claims: [[FewClaims; 4]; 3],
+  percent: WholePercent,
+) {
+  set_time_limit(120s)
+  books = List.filled_by(3, i => Book {
+    portfolio: "p{i}",
+    claims: claims[i].map(own => own.map(it => it.amount())),
+  })
+
+  with_books(books, () => {
+    var asked = Set<(Int, Text)>()
+    mixes: List<List<Book>> = [[books[2], books[0]], [books[0]], books]
+    for mix in mixes {
+      at_once = send("ann", "FIND {percent} IN {mix.map(it => it.portfolio).join(" ")}")
+      for i, questions in books_answer(books) {
+        is_included = mix.any(it => it.portfolio == books[i / 4].portfolio)
+        expect questions.size <= if is_included { 56 } else { 0 }
+        for question in questions { expect asked.add((i, question)) }
+        expect books[i / 4].claims[i % 4].any(it => it < 0) or not has_negative_amount(questions)
+      }
+
+      reply = at_once + receive("ann")
+      is_empty = mix.all(book => book.claims.all(own => own.is_empty()))
+      expect reply == if is_empty { "ERR empty" } else { books_by_sorting(mix, [percent]) }
+    }
+  })
+}
+
+test "FINDs that overlap run at once, while a snapshot that two of them share is replaced" {
+  fire = Book { portfolio: "fire", claims: [[1, 2], [3], [], [5]] }
+  hail = Book { portfolio: "hail", claims: [[4], [], [7], []] }
+  with_books([fire, hail], () => {
+    delay = 300ms * each(0..10)  // from before the first round until after the last
+    scopes = ["fire", "hail", "fire hail"]
+    for scope in scopes { sign_in(scope, "analyst") }
+    sign_in("newer", "romansh")
+    (replies, _, _) = simulate(
+      only: [],
+      () => tasks.all(
+        () => tasks.map(scopes, scope => send(scope, "FIND 100 IN {scope}", 1m)),
+        () => tasks.map_index(8, i => {
+          book = if i < 4 { fire } else { hail }
+          answer_while_asked(book.connection(i % 4), book.claims[i % 4], is_replaced: i == 3)
+        }),
+        () => {
+          wait(delay)
+          expect send("newer", "SNAPSHOT q1 1 IN fire") == "OK"
+          answer_while_asked("newer", [9], is_replaced: false)
+        },
+      ),
+    )
+
+    expect replies[1] == books_by_sorting([hail], [100])
+    for (reply, count) in [(replies[0], 1), (replies[2], 2)] {
+      var snapshots = ["q4"; 8], claims = fire.claims + hail.claims
+      if reply.contains("romansh q1") {
+        snapshots[3] = "q1"
+        claims[3] = [9]
+      }
+
+      expect reply == report_by_sorting(snapshots, claims[..4 * count], [100], ["fire", "hail"])
     }
   })
 }
