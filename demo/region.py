@@ -1,7 +1,7 @@
 #!/usr/bin/env python3
 """A regional server to try the coordinator with. It answers until the coordinator hangs up.
 
-    TOKEN=... region.py HOST:PORT REGION SNAPSHOT < claims
+    TOKEN=... region.py HOST:PORT REGION SNAPSHOT [PORTFOLIO] < claims
 
 The input is the region's claims, as amounts in centimes with spaces or newlines between them.
 """
@@ -10,7 +10,7 @@ import os
 import socket
 import sys
 
-address, region, snapshot = sys.argv[1:]
+address, region, snapshot, *portfolio = sys.argv[1:]
 host, port = address.rsplit(":", 1)
 claims = sorted(int(word) for word in sys.stdin.read().split())
 
@@ -32,7 +32,7 @@ def request(*words):
 
 
 request("HELLO", region, os.environ["TOKEN"])
-request("SNAPSHOT", snapshot, len(claims))
+request("SNAPSHOT", snapshot, len(claims), *(["IN", *portfolio] if portfolio else []))
 while True:
     reply = request("NEXT")
     if reply[0] == "BELOW":

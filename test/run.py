@@ -36,9 +36,9 @@ class Client:
         self.stream.flush()
         return self.stream.readline().split()
 
-    def find(self, targets):
+    def find(self, targets, portfolios=()):
         """Returns the lines of the result, each as a list of words."""
-        lines = [self.request("FIND", *targets)]
+        lines = [self.request("FIND", *targets, *(["IN", *portfolios] if portfolios else []))]
         assert lines[0][0] == "CLAIMS", lines
         while lines[-1] != ["END"]:
             lines.append(self.stream.readline().split())
@@ -78,16 +78,27 @@ def recoveries_and_placeholders(children):
     assert Client("analyst").request("FIND", 0, 50, 100) == ["ERR", "range", "german", "romansh"]
 
 
-def check_with_demo_regions(snapshot, claims, percents, children):
-    for region, own in zip(REGIONS, claims):
+def two_portfolios(children):
+    """The regions also have claims in main, which have no part in the result."""
+    rng = random.Random(3)
+    claims = [sorted(rng.randrange(-(10**i), 10**7) for _ in range(500 * i)) for i in range(8)]
+    check_with_demo_regions("q4", claims, ["0", "75", "100"], children, ["motor", "health"])
+
+
+def check_with_demo_regions(snapshot, claims, percents, children, portfolios=()):
+    """There are four lists of claims for each portfolio, or just four for main."""
+    for i, own in enumerate(claims):
+        region = REGIONS[i % 4]
         command = [sys.executable, DEMO_REGION, f"127.0.0.1:{PORT}", region, snapshot]
+        if portfolios:
+            command.append(portfolios[i // 4])
         child = subprocess.Popen(command, stdin=subprocess.PIPE, env={"TOKEN": token(region)})
         children.append(child)
         child.stdin.write(" ".join(map(str, own)).encode())
         child.stdin.close()
 
     everything = sorted(sum(claims, []))
-    lines = Client("analyst").find(["median", *percents])
+    lines = Client("analyst").find(["median", *percents], portfolios)
     assert Fraction(dict(line[:2] for line in lines[:-1])["MEDIAN"]) == statistics.median(everything)
     check_percentiles(
         lines,
@@ -251,6 +262,7 @@ def main():
     started = time.monotonic()
     with running_server(), child_processes() as children:
         recoveries_and_placeholders(children)
+        two_portfolios(children)
 
     with running_server() as (server, pool):
         with child_processes() as children:
