@@ -1,6 +1,7 @@
 // What one FIND asks for, and which snapshots it draws on.
 import ./figures { Target }
-import ./terms { Holding, Portfolio, Region, SnapshotId, SnapshotName, max_combined }
+import ./tally { Tally }
+import ./terms { Holding, Portfolio, Region, SnapshotId, SnapshotName, max_combined, max_sources }
 
 // If there's a name, every region's snapshot in the portfolio has to have it.
 pub data Selection { portfolio: Portfolio, name: SnapshotName? = none }
@@ -36,4 +37,31 @@ pub fn Query.includes(self, snapshot: SnapshotId) -> Bool {
   @scope.any(it => {
     it.portfolio == snapshot.holding.portfolio and (it.name is none or it.name == snapshot.name)
   })
+}
+
+pub type Snapshots = Map<Holding, Frozen<Tally>>  // the current ones
+pub type Sources = List<Frozen<Tally>> where it.size <= max_sources
+
+// A snapshot with another name than the one that's insisted on counts as none.
+pub fn Query.source(self, current: Snapshots, holding: Holding) -> Frozen<Tally>? {
+  own = try current.get(holding)
+  if @includes(own.snapshot) { own } else { none }
+}
+
+// Whether `sources` has the current snapshot of each holding in turn, and the query includes it.
+pub spec fn Query.draws_on(self, current: Snapshots, sources: [Frozen<Tally>]) -> Bool {
+  sources.size == @holdings().size and every i, holding in @holdings() {
+    current.get(holding) == sources[i] and @includes(sources[i].snapshot)
+  }
+}
+
+pub fn Query.sources(self, current: Snapshots) -> Sources? {
+  claim terminates
+  claim never panics
+  claim (result is none) == any holding in @holdings() { @source(current, holding) is none }
+  claim if result is some(all) { @draws_on(current, all) }
+
+  var all = List<Frozen<Tally>>()
+  for holding in @holdings() { all.push(try @source(current, holding)) }
+  all
 }

@@ -2,7 +2,7 @@
 part board, truthful_run
 
 import ./figures { Figure, Target, Total, work_out }
-import ./query { Query }
+import ./query { Query, Snapshots }
 import ./refusal { Refusal }
 import ./tally { Mark, Tally }
 import ./terms { Amount, Count, End, Holding, SnapshotId, SnapshotName, max_sources }
@@ -17,7 +17,7 @@ pub type InquiryId = distinct Int
 
 pub type Survey {
   // A tally can be large, so it's frozen, and a change copies only the one that it edits.
-  tallies: Map<Holding, Frozen<Tally>> = Map(),
+  tallies: Snapshots = Map(),
   replaced: Map<Holding, List<Frozen<Tally>>> = Map(),  // earlier snapshots, with the latest last
   inquiries: Map<InquiryId, Frozen<Query>> = Map(),     // what analysts are waiting for
   inquiry_count: Int = 0,
@@ -179,34 +179,10 @@ pub fn Survey.current_snapshots(self) -> List<Frozen<Tally>> {
 
 // ## Results
 
-// Returns the holding's current snapshot, if the query includes that.
-fn Survey.source(self, holding: Holding, query: Query) -> Frozen<Tally>? {
-  current = try @tallies.get(holding)
-  if query.includes(current.snapshot) { current } else { none }
-}
-
-// Returns a tally for each of the query's holdings, or none if one of them has no snapshot for it.
-fn Survey.all_sources(self, query: Query) -> List<Frozen<Tally>>? {
-  claim terminates
-  claim never panics
-  claim (result is none) == any holding in query.holdings() { @source(holding, query) is none }
-  claim if result is some(all) { @are_current(all, query) }
-
-  var all = List<Frozen<Tally>>()
-  for holding in query.holdings() { all.push(try @source(holding, query)) }
-  all
-}
-
-spec fn Survey.are_current(self, all: [Frozen<Tally>], query: Query) -> Bool {
-  all.size == query.holdings().size and every i, holding in query.holdings() {
-    @tallies.get(holding) == all[i] and query.includes(all[i].snapshot)
-  }
-}
-
 // Whether the search for one of the targets has stopped at `amount`. No search begins until the
 // query has all of its snapshots, and there are some claims.
 spec fn Survey.has_stopped_at(self, amount: Amount, query: Query) -> Bool {
-  @all_sources(query) is some(all)
+  query.sources(@tallies) is some(all)
     and Total.of(all.sum(it => it.claim_count)) is some(total)
     and any target in query.targets {
       work_out(all, total, target) is :needs(next) and next.has(amount)
@@ -224,7 +200,7 @@ spec fn Survey.owes(self, holding: Holding, amount: Amount, query: Query) -> Boo
 }
 
 spec fn Survey.waits_for(self, holding: Holding, query: Query) -> Bool {
-  @source(holding, query) is none or any amount: Amount { @owes(holding, amount, query) }
+  query.source(@tallies, holding) is none or any amount: Amount { @owes(holding, amount, query) }
 }
 
 pub type Verdict =
@@ -272,7 +248,7 @@ pub fn Survey.report(self, query: Query) -> Report? {
 
   // A report draws on the current snapshot of each of the query's holdings, and on nothing else.
   claim if succeeds and result is some(report) {
-    @are_current(report.sources, query) and report.answers(query.targets)
+    query.draws_on(@tallies, report.sources) and report.answers(query.targets)
   }
 
   // There's no result exactly when one of those is being waited for.
@@ -280,9 +256,10 @@ pub fn Survey.report(self, query: Query) -> Report? {
     == any holding in query.holdings() { @waits_for(holding, query) }
 
   // It only fails if all of its snapshots are empty.
-  claim fails == every holding in query.holdings() { @source(holding, query)?.claim_count == 0 }
+  claim fails
+    == every holding in query.holdings() { query.source(@tallies, holding)?.claim_count == 0 }
 
-  sources = try @all_sources(query)
+  sources = try query.sources(@tallies)
   total = Total.of(sources.sum(it => it.claim_count)) else fail Refusal.empty
   var settled = List<Figure>(), passed = List<End>()
   for done, target in query.targets {
@@ -310,7 +287,7 @@ pub fn Survey.report(self, query: Query) -> Report? {
 fn Survey.next_amounts(self, query: Query) -> List<Amount> {
   claim every amount: Amount { result.has(amount) == @has_stopped_at(amount, query) }
 
-  all = @all_sources(query) else return []
+  all = query.sources(@tallies) else return []
   total = Total.of(all.sum(it => it.claim_count)) else return []
   var amounts = List<Amount>()
   for target in query.targets {
@@ -348,7 +325,7 @@ pub fn Survey.missing(self, query: Query) -> List<Holding> {
 
   amounts = @next_amounts(query)
   query.holdings().filter(holding => {
-    @source(holding, query) is none or not @uncounted_by(holding, amounts).is_empty()
+    query.source(@tallies, holding) is none or not @uncounted_by(holding, amounts).is_empty()
   })
 }
 
@@ -431,7 +408,7 @@ pub proof fn search_never_stalls(state: Survey, id: InquiryId, query: Query) {
   }
 
   claim every holding in state.missing(query) {
-    state.source(holding, query) is none
+    query.source(state.tallies, holding) is none
       or any amount: Amount { asks(state.next_round(), holding, amount) }
   }
 }

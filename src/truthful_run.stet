@@ -172,7 +172,7 @@ proof fn true_survey_agrees_with_sorting(
   query: Query,
   report: Report,
 ) {
-  require state.is_true_of(books), state.are_current(report.sources, query)
+  require state.is_true_of(books), query.draws_on(state.tallies, report.sources)
   require report.answers(query.targets)
 
   claim report.is_what_sorting_gives(books, query.targets)
