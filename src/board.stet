@@ -68,13 +68,14 @@ fn Board.questions(edit self, snapshot: SnapshotId) -> List<Amount> {
   claim if succeeds {
     every amount: Amount {
       result.has(amount)
-        == any _, query in @survey.inquiries { @survey.owes(snapshot.holding, amount, query.value) }
+        == any _, open in @survey.inquiries { @survey.owes(snapshot.holding, amount, open.query) }
     }
   }
 
-  // Every waiting connection calls this after every change, and only the first runs any search.
+  // Every waiting connection calls this after every change, and only the first draws up the round.
   claim if succeeds { @round is not none }
-  claim if old @round is not none { work_out never called }
+  claim if old @round is not none { Survey.next_round never called }
+  claim work_out never called
 
   if @survey.tallies.get(snapshot.holding)?.snapshot != snapshot { fail Refusal.stale }
   if @round is some(known) { return known.get(snapshot.holding) else [] }

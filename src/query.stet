@@ -14,6 +14,10 @@ pub type Scope = List<Selection>
 
 pub data Query { targets: List<Target>, scope: Scope }
 
+pub fn Query.names(self, portfolio: Portfolio) -> Bool {
+  @scope.any(it => it.portfolio == portfolio)
+}
+
 // Returns the holdings in the order of a reply: by portfolio as asked, and then by region.
 pub fn Query.holdings(self) -> List<Holding> {
   claim terminates
@@ -23,9 +27,7 @@ pub fn Query.holdings(self) -> List<Holding> {
     holding.portfolio == @scope[i / 4].portfolio and Int(holding.region) == i % 4
   }
 
-  claim every holding: Holding {
-    result.has(holding) == @scope.any(it => it.portfolio == holding.portfolio)
-  }
+  claim every holding: Holding { result.has(holding) == @names(holding.portfolio) }
 
   List.filled_by(4 * @scope.size, i => Holding {
     portfolio: @scope[i / 4].portfolio,

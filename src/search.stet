@@ -89,6 +89,10 @@ pub fn locate(tallies: [Frozen<Tally>], rank: Int) -> Progress {
   :found(Finding { rank, amount: low, below, through })
 }
 
+pub fn is_counted(tallies: [Frozen<Tally>], amount: Amount) -> Bool {
+  tallies.all(tally => tally.known_below(amount) is not none)
+}
+
 // Returns none unless every snapshot's count is known.
 fn counts_below(tallies: [Frozen<Tally>], amount: Amount) -> List<Count>? {
   claim if result is some(counts) { are_counts_of(tallies, amount, counts) }

@@ -2,10 +2,11 @@
 part board, truthful_run
 
 import ./figures { Figure, Target, Total, work_out }
+import ./inquiry { Inquiry }
 import ./query { Query, Snapshots }
 import ./refusal { Refusal }
 import ./tally { Mark, Tally }
-import ./terms { Amount, Count, End, Holding, SnapshotId, SnapshotName, max_sources }
+import ./terms { Amount, Count, End, Holding, Portfolio, SnapshotId, SnapshotName, max_sources }
 
 // This also bounds the work of choosing a round's questions, and the length of its lines.
 const max_open_targets = 1_000
@@ -19,11 +20,14 @@ pub type Survey {
   // A tally can be large, so it's frozen, and a change copies only the one that it edits.
   tallies: Snapshots = Map(),
   replaced: Map<Holding, List<Frozen<Tally>>> = Map(),  // earlier snapshots, with the latest last
-  inquiries: Map<InquiryId, Frozen<Query>> = Map(),     // what analysts are waiting for
+  inquiries: Map<InquiryId, Frozen<Inquiry>> = Map(),   // what analysts are waiting for
   inquiry_count: Int = 0,
   last_serial: Int = 0,
 }
   claim every id, _ in @inquiries { Int(id) <= @inquiry_count }
+
+  // What's kept of the searches is never out of date.
+  claim every _, open in @inquiries { open.is_up_to_date(@tallies) }
 
   // A tally is only ever kept for the holding that it came from.
   claim every holding, current in @tallies { current.snapshot.holding == holding }
@@ -130,6 +134,12 @@ pub fn Survey.fix_snapshot(
   @last_serial = fresh.serial
   @replaced[holding] = copy others.last_items(max_replaced)
   @tallies[holding] = current
+  for _, edit open in @inquiries {
+    if open.query.names(holding.portfolio) {
+      open = Frozen.of(Inquiry.new(copy open.query, @tallies))
+    }
+  }
+
   current.snapshot
 }
 
@@ -169,6 +179,9 @@ pub fn Survey.answer(edit self, snapshot: SnapshotId, answers: [Mark]) {
   current = @tallies.get(snapshot.holding) else fail Refusal.stale
   if current.snapshot != snapshot { fail Refusal.stale }
   @tallies[snapshot.holding] = Frozen.of(current.with_answers(answers))
+  for _, edit open in @inquiries {
+    if open.query.names(snapshot.holding.portfolio) { open.edit_value(it => it.advance(@tallies)) }
+  }
 }
 
 // Returns every current snapshot, by portfolio and then by region.
@@ -283,31 +296,6 @@ pub fn Survey.report(self, query: Query) -> Report? {
   Report { sources, verdict: :out_of_range(holders.map(source => source.snapshot.holding)) }
 }
 
-// Returns the amounts at which the query's searches have stopped, in rising order.
-fn Survey.next_amounts(self, query: Query) -> List<Amount> {
-  claim every amount: Amount { result.has(amount) == @has_stopped_at(amount, query) }
-
-  all = query.sources(@tallies) else return []
-  total = Total.of(all.sum(it => it.claim_count)) else return []
-  var amounts = List<Amount>()
-  for target in query.targets {
-    if work_out(all, total, target) is :needs(next) { amounts.extend(next) }
-  }
-
-  in_rising_order(amounts)
-}
-
-// Also drops any repeats.
-fn in_rising_order(amounts: [Amount]) -> List<Amount> {
-  claim every amount: Amount { result.has(amount) == amounts.has(amount) }
-
-  var rising = amounts.sorted()
-  rising.dedup()
-  prove every amount in amounts { rising.has(amount) }
-  prove every amount in rising { amounts.has(amount) }
-  rising
-}
-
 fn Survey.uncounted_by(self, holding: Holding, amounts: [Amount]) -> List<Amount> {
   claim every amount: Amount {
     result.has(amount) == (amounts.has(amount) and @has_yet_to_count(holding, amount))
@@ -323,7 +311,7 @@ pub fn Survey.missing(self, query: Query) -> List<Holding> {
   claim never panics
   claim result == query.holdings().filter(holding => @waits_for(holding, query))
 
-  amounts = @next_amounts(query)
+  amounts = Inquiry.new(query, @tallies).amounts()
   query.holdings().filter(holding => {
     query.source(@tallies, holding) is none or not @uncounted_by(holding, amounts).is_empty()
   })
@@ -334,20 +322,21 @@ pub fn Survey.missing(self, query: Query) -> List<Holding> {
 pub fn Survey.open_inquiry(edit self, query: Query) -> InquiryId {
   // One analyst's inquiry never takes the place of another's.
   claim if succeeds {
-    not (old @inquiries).has(result) and @inquiries.get(result)?.value == query
+    not (old @inquiries).has(result) and @inquiries.get(result)?.query == query
   }
 
   claim every id, wanted in old @inquiries { @inquiries.get(id) == wanted }
 
   // It's refused exactly when analysts would be waiting for over 1,000 targets, in any portfolios.
   claim fails
-    == ((old @inquiries).values().sum(wanted => wanted.targets.size) + query.targets.size > 1_000)
+    == ((old @inquiries).values().sum(wanted => wanted.query.targets.size) + query.targets.size
+      > 1_000)
 
-  open_targets = @inquiries.values().sum(it => it.targets.size)
+  open_targets = @inquiries.values().sum(it => it.query.targets.size)
   if open_targets + query.targets.size > max_open_targets { fail Refusal.busy }
   @inquiry_count += 1
   id = InquiryId(@inquiry_count)
-  @inquiries[id] = Frozen.of(query)
+  @inquiries[id] = Frozen.of(Inquiry.new(query, @tallies))
   id
 }
 
@@ -358,6 +347,13 @@ pub fn Survey.close_inquiry(edit self, id: InquiryId) {
   }
 
   @inquiries.swap_remove(id)
+}
+
+// A quick way to tell that an inquiry has no report yet, without running its searches.
+pub fn Survey.is_owed_counts(self, id: InquiryId) -> Bool {
+  claim if @inquiries.get(id) is some(open) and result { @report(open.query) is none }
+
+  @inquiries.get(id) is some(open) and open.stops.any(amounts => not amounts.is_empty())
 }
 
 // The amounts to ask each holding about. One that isn't listed has no question.
@@ -372,7 +368,7 @@ spec fn Survey.is_next_round(self, round: Round) -> Bool {
   every holding: Holding {
     every amount: Amount {
       asks(round, holding, amount)
-        == any _, query in @inquiries { @owes(holding, amount, query.value) }
+        == any _, open in @inquiries { @owes(holding, amount, open.query) }
     }
   }
 }
@@ -383,17 +379,39 @@ fn Survey.next_round(self) -> Round {
   claim never panics
   claim @is_next_round(result)
 
+  wanted = @amounts_by_portfolio()
   var round: Round = Map()
-  for _, query in @inquiries {
-    amounts = @next_amounts(query.value)
-    if amounts.is_empty() { continue }
-    for holding in query.holdings() {
-      round.get_or_insert(holding, []).append(@uncounted_by(holding, amounts))
+  for holding, _ in @tallies {
+    if wanted.get(holding.portfolio) is some(amounts) {
+      round[holding] = in_rising_order(@uncounted_by(holding, amounts))
     }
   }
 
-  for _, edit amounts in round { amounts = in_rising_order(amounts) }
   round
+}
+
+// Returns the amounts at which the open inquiries that name each portfolio have stopped.
+fn Survey.amounts_by_portfolio(self) -> Map<Portfolio, List<Amount>> {
+  var wanted = Map<Portfolio, List<Amount>>()
+  for _, open in @inquiries {
+    amounts = open.amounts()
+    for selection in open.query.scope {
+      wanted.get_or_insert(selection.portfolio, []).extend(amounts)
+    }
+  }
+
+  wanted
+}
+
+// Also drops any repeats.
+pub fn in_rising_order(amounts: [Amount]) -> List<Amount> {
+  claim every amount: Amount { result.has(amount) == amounts.has(amount) }
+
+  var rising = amounts.sorted()
+  rising.dedup()
+  prove every amount in amounts { rising.has(amount) }
+  prove every amount in rising { amounts.has(amount) }
+  rising
 }
 
 // The harm that must never happen: an analyst waits, and nobody has anything to do. While an open
@@ -401,7 +419,7 @@ fn Survey.next_round(self) -> Round {
 // for it or has a question, whatever other inquiries are waiting for. Once it has a result, none is
 // named.
 pub proof fn search_never_stalls(state: Survey, id: InquiryId, query: Query) {
-  require state.inquiries.get(id)?.value == query
+  require state.inquiries.get(id)?.query == query
 
   claim if state.report(query) returns report {
     (report is none) == (state.missing(query).size > 0)

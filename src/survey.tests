@@ -23,7 +23,7 @@ fn Survey.current(self, region: Region) -> SnapshotId {
 }
 
 fn Survey.owed_by(self, region: Region, query: Query) -> List<Amount> {
-  @uncounted_by(in_main(region), @next_amounts(query))
+  @uncounted_by(in_main(region), Inquiry.new(query, @tallies).amounts())
 }
 
 // Has these regions answer truthfully, until none of them owes a count.
@@ -128,4 +128,30 @@ test "each portfolio has its own counts for a name, and its own ten earlier snap
 
   expect state.fix_snapshot(in_main(:german), "monday", 3) == monday
   expect state.tallies.get(in_main(:german))?.known_below(50) == 1
+}
+
+type Small = Int where -3 <= it <= 12
+type Event = replace(Region, List<Small>) | answer_first(Region) | volunteer(Region, Small)
+
+test "what's kept of a search is what searching afresh gives" (events: List<Event>) {
+  var claims: List<List<Int>> = [[1, 9], [3], [-2, 4], [11]]
+  var state = survey_of(claims)
+  query = Query { ..halfway, targets: [:median, :percentile(0), :percentile(100)] }
+  id = state.open_inquiry(query)
+  for event in events {
+    match event {
+      :replace(region, own) => {
+        claims[Int(region)] = own.map(it => Int(it))
+        _ = state.fix_snapshot(in_main(region), "s{state.last_serial}", own.size)
+      }
+      :answer_first(region) => {
+        owed = state.owed_by(region, query)
+        state.answer(state.current(region), true_answers(claims[Int(region)], owed.first_items(1)))
+      }
+      :volunteer(region, amount) =>
+        state.answer(state.current(region), true_answers(claims[Int(region)], [amount]))
+    }
+
+    expect state.inquiries.get(id)?.stops == Inquiry.new(query, state.tallies).stops
+  }
 }

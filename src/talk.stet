@@ -212,7 +212,7 @@ fn Session.take_answer(edit self, name: SnapshotName, counts: [Count]) -> Text {
 // ## Analysts
 
 // However the wait for a result ends, the regions stop being asked about it.
-unique type Inquiry { id: InquiryId } cleanup close_inquiry(id)
+unique type OpenInquiry { id: InquiryId } cleanup close_inquiry(id)
 
 fn close_inquiry(id: InquiryId) { survey.change(state => state.close_inquiry(id)) }
 
@@ -238,8 +238,9 @@ fn find(edit connection: listener.Connection, query: Query, wording: Wording) ->
   }
 
   if report_on(query) is some(known) { return protocol.report_text(known, wording) }
-  _inquiry = Inquiry { id: survey.change(state => state.open_inquiry(query)) }
-  if wait_for(edit connection, result_wait, () => report_on(query)) is some(report) {
+  inquiry = OpenInquiry { id: survey.change(state => state.open_inquiry(query)) }
+  if wait_for(edit connection, result_wait, () => report_when_ready(inquiry.id, query))
+      is some(report) {
     return protocol.report_text(report, wording)
   }
 
@@ -247,6 +248,10 @@ fn find(edit connection: listener.Connection, query: Query, wording: Wording) ->
 }
 
 fn report_on(query: Query) -> Report? { survey.view(state => state.report(query)) }
+
+fn report_when_ready(id: InquiryId, query: Query) -> Report? {
+  survey.view(state => if state.is_owed_counts(id) { none } else { state.report(query) })
+}
 
 // Returns what `look` finds in the state, as soon as it finds anything, or none after `timeout`. It
 // goes on if the client closes its sending side, as one does whose input is a pipe.

@@ -125,14 +125,15 @@ def answer_for_spread(region, client):
             return reply
 
 
-def find_in_spread(hundredths):
+def find_in_spread(hundredths, portfolios=()):
+    count = 4 * max(len(portfolios), 1)
     percents = [f"{number / 100:g}" for number in hundredths]
     check_percentiles(
-        Client("analyst").find(percents),
+        Client("analyst").find(percents, portfolios),
         percents,
-        4 * 10**12,
-        lambda rank: (rank - 1) // 4 * 1000 + (rank - 1) % 4,
-        lambda amount: [spread_below(region, amount) for region in range(4)],
+        count * 10**12,
+        lambda rank: (rank - 1) // count * 1000 + (rank - 1) % count,
+        lambda amount: [spread_below(region, amount) for region in range(count)],
     )
 
 
@@ -144,6 +145,48 @@ def largest_sizes(pool):
         pool.submit(answer_for_spread, i, client)
 
     list(pool.map(find_in_spread, [range(first, 10_001, 50) for first in range(10, 51, 10)]))
+
+
+def largest_combined(pool):
+    """Forty trillion claims in ten portfolios, and as many percentiles as one FIND allows."""
+    portfolios = [f"p{i}" for i in range(10)]
+    for i in range(40):
+        client = Client(REGIONS[i % 4])
+        assert client.request("SNAPSHOT", "spread", 10**12, "IN", portfolios[i // 4]) == ["OK"]
+        pool.submit(answer_for_spread, i, client)
+
+    find_in_spread(range(50, 10_001, 50), portfolios)
+    return portfolios
+
+
+def beside_stuck_finds(server, portfolios):
+    """FINDs that took long searches to get stuck don't slow one that shares a portfolio."""
+
+    def cpu_ticks_for(hundredths):
+        def ticks():
+            return int(Path(f"/proc/{server.pid}/stat").read_text().rsplit(")")[-1].split()[11])
+
+        before = ticks()
+        find_in_spread(hundredths, portfolios[:1])
+        return ticks() - before
+
+    alone = cpu_ticks_for(range(13, 10_000, 50))
+
+    # This ends the snapshot's connection, and then brings its counts back with nobody to add more.
+    silent = Client("german")
+    assert silent.request("SNAPSHOT", "other", 0, "IN", portfolios[-1]) == ["OK"]
+    time.sleep(1)
+    assert silent.request("SNAPSHOT", "spread", 10**12, "IN", portfolios[-1]) == ["OK"]
+
+    # All but the last of these targets are known.
+    words = ["FIND", *(halves / 2 for halves in range(1, 160)), 99.77, "IN", *portfolios]
+    analysts = [Client("analyst") for _ in range(5)]
+    for analyst in analysts:
+        print(*words, file=analyst.stream, flush=True)
+    assert silent.request("NEXT")[0] == "BELOW"
+
+    beside = cpu_ticks_for(range(37, 10_000, 50))
+    assert beside < 4 * alone + 100, f"{beside} ticks beside stuck FINDs, {alone} alone"
 
 
 def half_closed_analyst():
@@ -222,7 +265,7 @@ def running_server(max_files=None, **more_settings):
     if max_files:
         command = ["sh", "-c", f'ulimit -n {max_files} && exec "$@"', "sh", *command]
     server = subprocess.Popen(command, env=os.environ | settings, stdout=subprocess.PIPE)
-    with ThreadPoolExecutor(9) as pool:
+    with ThreadPoolExecutor(40) as pool:
         try:
             assert server.stdout.readline().startswith(b"listening on")
             yield server, pool
@@ -272,6 +315,9 @@ def main():
         unfinished_line()
         server.terminate()
         assert server.wait(10) == 0
+
+    with running_server() as (server, pool):
+        beside_stuck_finds(server, largest_combined(pool))
 
     for regions_with_claims in [1, 2, 3, 4]:
         with running_server(STET_MEMORY="16M") as (_, pool):
