@@ -1,5 +1,5 @@
 // What an analyst can ask for, and which ranks among the sorted claims that stands for.
-import ./search { Finding, have_counted_zero, locate }
+import ./search { Finding, have_counted_zero, is_counted, know_all_of, locate, search_stays_put }
 import ./tally { Tally }
 import ./terms { Amount, End, amount_limit, max_claims, max_sources, min_amount }
 
@@ -86,4 +86,28 @@ fn percentile_rank(percent: Percent, total: Total) -> Int {
   claim is_percentile_rank(result, percent, total)
 
   max((percent.units * total).ceil_div(10_000), 1)
+}
+
+pub proof fn target_stays_put(
+  earlier: [Frozen<Tally>],
+  later: [Frozen<Tally>],
+  total: Total,
+  target: Target,
+) {
+  require know_all_of(later, earlier), later.size <= max_sources
+  require total == earlier.sum(it => it.claim_count), total == later.sum(it => it.claim_count)
+
+  claim if work_out(earlier, total, target) is :needs(amounts) {
+    work_out(later, total, target) == :needs(amounts) or amounts.any(it => is_counted(later, it))
+  } else {
+    work_out(later, total, target) is not :needs(_)
+  }
+
+  match target {
+    :percentile(percent) => search_stays_put(earlier, later, percentile_rank(percent, total))
+    :median => {
+      search_stays_put(earlier, later, (total + 1) / 2)
+      search_stays_put(earlier, later, total / 2 + 1)
+    }
+  }
 }

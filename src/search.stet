@@ -59,6 +59,12 @@ pub fn locate(tallies: [Frozen<Tally>], rank: Int) -> Progress {
     any tally in tallies { tally.known_below(amount) is none }
   }
 
+  claim if result is :needs(amount) {
+    stop_of(tallies, rank) == amount
+  } else {
+    stop_of(tallies, rank) is none
+  }
+
   // It only goes below 0 once every snapshot's count there is known.
   claim if result is :needs(amount) and amount < 0 { have_counted_zero(tallies) }
 
@@ -71,6 +77,7 @@ pub fn locate(tallies: [Frozen<Tally>], rank: Int) -> Progress {
 
     // The upper bound only gets down to 0 by a count there.
     invariant high > 0 or have_counted_zero(tallies)
+    invariant stop_between(tallies, rank, low, high) == stop_of(tallies, rank)
     decreases high - low
 
     middle = split(low, high)
@@ -96,6 +103,10 @@ pub fn is_counted(tallies: [Frozen<Tally>], amount: Amount) -> Bool {
 // Returns none unless every snapshot's count is known.
 fn counts_below(tallies: [Frozen<Tally>], amount: Amount) -> List<Count>? {
   claim if result is some(counts) { are_counts_of(tallies, amount, counts) }
+  claim if result is some(counts) {
+    is_counted(tallies, amount) and counts.sum() == known_total_below(tallies, amount)
+  }
+
   claim if result is none {
     any tally in tallies { tally.known_below(amount) is none }
   }
@@ -127,12 +138,82 @@ fn split(low: Bound, high: Bound) -> Amount {
   (low + high) / 2
 }
 
+// The first amount on a search's way that some snapshot has yet to count.
+pub spec fn stop_of(tallies: [Frozen<Tally>], rank: Int) -> Amount? {
+  stop_between(tallies, rank, min_amount - 1, amount_limit + 1)
+}
+
+spec fn stop_between(tallies: [Frozen<Tally>], rank: Int, low: Bound, high: Bound) -> Amount? {
+  decreases high - low
+
+  if high - low <= 1 { return none }
+  middle = split(low, high)
+  if any tally in tallies { tally.known_below(middle) is none } { return middle }
+  if known_total_below(tallies, middle) < rank {
+    stop_between(tallies, rank, middle, high)
+  } else {
+    stop_between(tallies, rank, low, middle)
+  }
+}
+
+spec fn known_total_below(tallies: [Frozen<Tally>], amount: Amount) -> Int {
+  tallies.sum(tally => tally.known_below(amount) else 0)
+}
+
+pub spec fn know_all_of(later: [Frozen<Tally>], earlier: [Frozen<Tally>]) -> Bool {
+  later.size == earlier.size
+    and every i in 0..later.size { later[i].knows_all_of(earlier[i].value) }
+}
+
+// More answers don't move a search, unless they complete the counts where it had stopped.
+pub proof fn search_stays_put(earlier: [Frozen<Tally>], later: [Frozen<Tally>], rank: Int) {
+  require know_all_of(later, earlier), later.size <= max_sources
+
+  claim stop_of(later, rank) == stop_of(earlier, rank)
+    or (stop_of(earlier, rank) is some(amount) and is_counted(later, amount))
+
+  stays_put_between(earlier, later, rank, min_amount - 1, amount_limit + 1)
+}
+
+proof fn stays_put_between(
+  earlier: [Frozen<Tally>],
+  later: [Frozen<Tally>],
+  rank: Int,
+  low: Bound,
+  high: Bound,
+) {
+  require know_all_of(later, earlier), later.size <= max_sources
+  decreases high - low
+
+  claim stop_between(later, rank, low, high) == stop_between(earlier, rank, low, high)
+    or (stop_between(earlier, rank, low, high) is some(amount) and is_counted(later, amount))
+
+  if high - low > 1 {
+    middle = split(low, high)
+    if is_counted(earlier, middle) {
+      prove every i in 0..later.size {
+        later[i].known_below(middle) == earlier[i].known_below(middle)
+      }
+
+      prove known_total_below(later, middle) == known_total_below(earlier, middle)
+      stays_put_between(earlier, later, rank, middle, high)
+      stays_put_between(earlier, later, rank, low, middle)
+    }
+  }
+}
+
 pub spec fn pooled(claims: [List<Int>]) -> [Int] { claims.flat_map(own => own) }
+
+// Any FIND's claims meet this, and a proof needs it before it can sort them.
+pub spec fn is_sortable(all: [Int]) -> Bool {
+  all.size <= max_sources * max_claims
+    and every amount in all { Int.min_value() <= amount <= Int.max_value() }
+}
 
 // Whether each of a search's tallies is true of the claims in the same position.
 pub spec fn are_true_of(tallies: [Frozen<Tally>], claims: [List<Int>]) -> Bool {
   tallies.size == claims.size <= max_sources
-    and every i in 0..claims.size { tallies[i].is_true_of(claims[i]) }
+    and every i in 0..claims.size { tallies[i].is_true_of(claims[i]) and is_sortable(claims[i]) }
 }
 
 // The harm that must never happen: truthful regions, and an amount that sorting wouldn't give.
@@ -183,7 +264,8 @@ pub proof fn sorting_puts_it_beyond(
 pub proof fn sizes_add_up(tallies: [Frozen<Tally>], claims: [List<Int>]) {
   require are_true_of(tallies, claims)
 
-  claim pooled(claims).size == tallies.sum(it => it.claim_count) <= max_sources * max_claims
+  claim pooled(claims).size == tallies.sum(it => it.claim_count)
+  claim is_sortable(pooled(claims))
 }
 
 proof fn counts_add_up(
@@ -197,6 +279,19 @@ proof fn counts_add_up(
   claim counts.sum() == count_below(pooled(claims), amount)
 
   prove every i in 0..claims.size { counts[i] == count_below(claims[i], amount) }
+
+  pooling_adds_counts(claims, amount, counts)
+}
+
+proof fn pooling_adds_counts(claims: [List<Int>], amount: Int, counts: [Count]) {
+  require counts.size == claims.size
+  require every i in 0..claims.size { counts[i] == count_below(claims[i], amount) }
+
+  claim counts.sum() == count_below(pooled(claims), amount)
+
+  if claims.size > 0 {
+    pooling_adds_counts(claims[..claims.size - 1], amount, counts[..counts.size - 1])
+  }
 }
 
 proof fn sorting_keeps_counts(claims: [Int], amount: Int) {

@@ -2,7 +2,7 @@
 part board, truthful_run
 
 import ./figures { Figure, Target, Total, work_out }
-import ./inquiry { Inquiry }
+import ./inquiry { Inquiries, Inquiry, InquiryId }
 import ./query { Query, Snapshots }
 import ./refusal { Refusal }
 import ./tally { Mark, Tally }
@@ -14,13 +14,11 @@ const max_open_targets = 1_000
 const max_replaced = 10     // for each holding
 const max_portfolios = 100  // for each region
 
-pub type InquiryId = distinct Int
-
 pub type Survey {
   // A tally can be large, so it's frozen, and a change copies only the one that it edits.
   tallies: Snapshots = Map(),
   replaced: Map<Holding, List<Frozen<Tally>>> = Map(),  // earlier snapshots, with the latest last
-  inquiries: Map<InquiryId, Frozen<Inquiry>> = Map(),   // what analysts are waiting for
+  inquiries: Inquiries = Map(),                         // what analysts are waiting for
   inquiry_count: Int = 0,
   last_serial: Int = 0,
 }
@@ -134,12 +132,13 @@ pub fn Survey.fix_snapshot(
   @last_serial = fresh.serial
   @replaced[holding] = copy others.last_items(max_replaced)
   @tallies[holding] = current
-  for _, edit open in @inquiries {
-    if open.query.names(holding.portfolio) {
-      open = Frozen.of(Inquiry.new(copy open.query, @tallies))
-    }
+  prove every _, open in @inquiries {
+    open.query.names(holding.portfolio) or open.is_up_to_date(@tallies)
+  } by {
+    inquiry.other_portfolios_dont_matter(open.value, old @tallies, @tallies, holding)
   }
 
+  inquiry.restart_after_snapshot(edit @inquiries, @tallies, holding.portfolio)
   current.snapshot
 }
 
@@ -178,10 +177,20 @@ pub fn Survey.answer(edit self, snapshot: SnapshotId, answers: [Mark]) {
 
   current = @tallies.get(snapshot.holding) else fail Refusal.stale
   if current.snapshot != snapshot { fail Refusal.stale }
-  @tallies[snapshot.holding] = Frozen.of(current.with_answers(answers))
-  for _, edit open in @inquiries {
-    if open.query.names(snapshot.holding.portfolio) { open.edit_value(it => it.advance(@tallies)) }
+  next = current.with_answers(answers)
+  proof tally.answers_keep_known_counts(current.value, next, answers)
+  @tallies[snapshot.holding] = Frozen.of(next)
+  prove every _, open in @inquiries {
+    open.query.names(holding.portfolio) or open.is_up_to_date(@tallies)
+  } by {
+    inquiry.other_portfolios_dont_matter(open.value, old @tallies, @tallies, holding)
   }
+
+  prove every _, open in @inquiries { open.can_catch_up(@tallies) } by {
+    inquiry.answers_let_it_catch_up(open.value, old @tallies, @tallies, holding)
+  }
+
+  inquiry.advance_after_answer(edit @inquiries, @tallies, snapshot.holding.portfolio)
 }
 
 // Returns every current snapshot, by portfolio and then by region.
@@ -311,10 +320,17 @@ pub fn Survey.missing(self, query: Query) -> List<Holding> {
   claim never panics
   claim result == query.holdings().filter(holding => @waits_for(holding, query))
 
-  amounts = Inquiry.new(query, @tallies).amounts()
-  query.holdings().filter(holding => {
-    query.source(@tallies, holding) is none or not @uncounted_by(holding, amounts).is_empty()
-  })
+  fresh = Inquiry.new(query, @tallies)
+  proof kept_stops_are_true(self, fresh)
+  amounts = fresh.amounts()
+  query.holdings().filter(holding => @is_missing(holding, query, amounts))
+}
+
+fn Survey.is_missing(self, holding: Holding, query: Query, stops: [Amount]) -> Bool {
+  proved require every amount: Amount { stops.has(amount) == @has_stopped_at(amount, query) }
+  claim result == @waits_for(holding, query)
+
+  query.source(@tallies, holding) is none or not @uncounted_by(holding, stops).is_empty()
 }
 
 // ## Rounds
@@ -349,11 +365,17 @@ pub fn Survey.close_inquiry(edit self, id: InquiryId) {
   @inquiries.swap_remove(id)
 }
 
-// A quick way to tell that an inquiry has no report yet, without running its searches.
-pub fn Survey.is_owed_counts(self, id: InquiryId) -> Bool {
-  claim if @inquiries.get(id) is some(open) and result { @report(open.query) is none }
+// Whether the inquiry has no report yet. Every change wakes every analyst, so this runs no search.
+pub fn Survey.is_waiting(self, id: InquiryId) -> Bool {
+  claim work_out never called
+  claim result
+    == (@inquiries.get(id) is some(open)
+      and any holding in open.query.holdings() { @waits_for(holding, open.query) })
 
-  @inquiries.get(id) is some(open) and open.stops.any(amounts => not amounts.is_empty())
+  open = @inquiries.get(id) else return false
+  proof kept_stops_are_true(self, open.value)
+  proof stopped_inquiry_waits(self, id)
+  open.stops.any(it => not it.is_empty()) or open.query.sources(@tallies) is none
 }
 
 // The amounts to ask each holding about. One that isn't listed has no question.
@@ -379,9 +401,24 @@ fn Survey.next_round(self) -> Round {
   claim never panics
   claim @is_next_round(result)
 
+  prove every _, open in @inquiries {
+    every amount: Amount { open.has_stop(amount) == @has_stopped_at(amount, open.query) }
+  } by {
+    kept_stops_are_true(self, open.value)
+  }
+
   wanted = @amounts_by_portfolio()
   var round: Round = Map()
   for holding, _ in @tallies {
+    invariant every other: Holding {
+      every amount: Amount {
+        asks(round, other, amount)
+          == (not _rest.has(other)
+            and lists(wanted, other.portfolio, amount)
+            and @has_yet_to_count(other, amount))
+      }
+    }
+
     if wanted.get(holding.portfolio) is some(amounts) {
       round[holding] = in_rising_order(@uncounted_by(holding, amounts))
     }
@@ -390,17 +427,57 @@ fn Survey.next_round(self) -> Round {
   round
 }
 
+type Wanted = Map<Portfolio, List<Amount>>
+
+spec fn lists(wanted: Wanted, portfolio: Portfolio, amount: Amount) -> Bool {
+  wanted.get(portfolio) is some(amounts) and amounts.has(amount)
+}
+
 // Returns the amounts at which the open inquiries that name each portfolio have stopped.
-fn Survey.amounts_by_portfolio(self) -> Map<Portfolio, List<Amount>> {
-  var wanted = Map<Portfolio, List<Amount>>()
-  for _, open in @inquiries {
-    amounts = open.amounts()
-    for selection in open.query.scope {
-      wanted.get_or_insert(selection.portfolio, []).extend(amounts)
+fn Survey.amounts_by_portfolio(self) -> Wanted {
+  claim every portfolio: Portfolio {
+    every amount: Amount {
+      lists(result, portfolio, amount)
+        == any _, open in @inquiries { open.query.names(portfolio) and open.has_stop(amount) }
     }
   }
 
+  var wanted: Wanted = Map()
+  for _, open in @inquiries {
+    invariant every portfolio: Portfolio {
+      every amount: Amount {
+        lists(wanted, portfolio, amount) == any id, done in @inquiries {
+          not _rest.has(id) and done.query.names(portfolio) and done.has_stop(amount)
+        }
+      }
+    }
+
+    add_wanted(edit wanted, open.query, open.amounts())
+  }
+
   wanted
+}
+
+fn add_wanted(edit wanted: Wanted, query: Query, amounts: [Amount]) {
+  claim every portfolio: Portfolio {
+    every amount: Amount {
+      lists(wanted, portfolio, amount)
+        == (lists(old wanted, portfolio, amount)
+          or (query.names(portfolio) and amounts.has(amount)))
+    }
+  }
+
+  for done, selection in query.scope {
+    invariant every portfolio: Portfolio {
+      every amount: Amount {
+        lists(wanted, portfolio, amount)
+          == (lists(old wanted, portfolio, amount)
+            or (query.scope[..done].any(it => it.portfolio == portfolio) and amounts.has(amount)))
+      }
+    }
+
+    wanted.get_or_insert(selection.portfolio, []).extend(amounts)
+  }
 }
 
 // Also drops any repeats.
@@ -412,6 +489,27 @@ pub fn in_rising_order(amounts: [Amount]) -> List<Amount> {
   prove every amount in amounts { rising.has(amount) }
   prove every amount in rising { amounts.has(amount) }
   rising
+}
+
+proof fn kept_stops_are_true(state: Survey, open: Inquiry) {
+  require open.is_up_to_date(state.tallies)
+
+  claim every amount: Amount {
+    open.has_stop(amount) == state.has_stopped_at(amount, open.query)
+  }
+}
+
+proof fn stopped_inquiry_waits(state: Survey, id: InquiryId) {
+  claim if state.inquiries.get(id) is some(open) and open.stops.any(it => not it.is_empty()) {
+    any holding in open.query.holdings() { state.waits_for(holding, open.query) }
+  }
+
+  if state.inquiries.get(id) is some(open)
+      and open.stops.first_where(it => not it.is_empty()) is some(amounts) {
+    kept_stops_are_true(state, open.value)
+    prove open.has_stop(amounts[0])
+    prove any holding in open.query.holdings() { state.owes(holding, amounts[0], open.query) }
+  }
 }
 
 // The harm that must never happen: an analyst waits, and nobody has anything to do. While an open
@@ -427,6 +525,12 @@ pub proof fn search_never_stalls(state: Survey, id: InquiryId, query: Query) {
 
   claim every holding in state.missing(query) {
     query.source(state.tallies, holding) is none
-      or any amount: Amount { asks(state.next_round(), holding, amount) }
+      or (state.next_round().get(holding) is some(amounts) and amounts.size > 0)
+  }
+
+  prove every holding: Holding {
+    every amount: Amount {
+      if state.owes(holding, amount, query) { asks(state.next_round(), holding, amount) }
+    }
   }
 }

@@ -4,10 +4,11 @@ import tasks
 import server/config
 import server/listener
 import ./callers { Caller, Callers }
+import ./inquiry { InquiryId }
 import ./protocol { Request, Wording }
 import ./query { Query }
 import ./refusal { Refusal }
-import ./survey { Board, InquiryId, Report, Survey }
+import ./survey { Board, Report, Survey }
 import ./tally { Mark }
 import ./terms { Amount, Count, Holding, SnapshotId, SnapshotName }
 
@@ -112,6 +113,10 @@ fn respond(
   caller: Caller,
   request: Request,
 ) -> Text {
+  claim if session.snapshot is some(own) {
+    own == old session.snapshot or caller == :region(own.holding.region)
+  }
+
   match (caller, request) {
     (:region(region), :snapshot(name, size, portfolio)) =>
       session.fix_snapshot(Holding { portfolio, region }, name, size)
@@ -238,20 +243,16 @@ fn find(edit connection: listener.Connection, query: Query, wording: Wording) ->
   }
 
   if report_on(query) is some(known) { return protocol.report_text(known, wording) }
-  inquiry = OpenInquiry { id: survey.change(state => state.open_inquiry(query)) }
-  if wait_for(edit connection, result_wait, () => report_when_ready(inquiry.id, query))
-      is some(report) {
-    return protocol.report_text(report, wording)
-  }
+  open = OpenInquiry { id: survey.change(state => state.open_inquiry(query)) }
+  _ = wait_for(edit connection, result_wait, () => {
+    if survey.view(state => state.is_waiting(open.id)) { none } else { some(true) }
+  })
 
+  if report_on(query) is some(report) { return protocol.report_text(report, wording) }
   protocol.missing_text(survey.view(state => state.missing(query)), wording)
 }
 
 fn report_on(query: Query) -> Report? { survey.view(state => state.report(query)) }
-
-fn report_when_ready(id: InquiryId, query: Query) -> Report? {
-  survey.view(state => if state.is_owed_counts(id) { none } else { state.report(query) })
-}
 
 // Returns what `look` finds in the state, as soon as it finds anything, or none after `timeout`. It
 // goes on if the client closes its sending side, as one does whose input is a pipe.

@@ -127,6 +127,25 @@ pub spec fn Tally.adds_to(self, earlier: Tally, answers: [Mark]) -> Bool {
     and (every mark in @marks { earlier.marks.has(mark) or answers.has(mark) })
 }
 
+// Whether this is the same snapshot as `earlier`, and still knows each count that was known then.
+pub spec fn Tally.knows_all_of(self, earlier: Tally) -> Bool {
+  @snapshot == earlier.snapshot and @claim_count == earlier.claim_count and every amount: Amount {
+    earlier.known_below(amount) is none or @known_below(amount) == earlier.known_below(amount)
+  }
+}
+
+pub proof fn answers_keep_known_counts(earlier: Tally, later: Tally, answers: [Mark]) {
+  require later.adds_to(earlier, answers)
+
+  claim later.knows_all_of(earlier)
+
+  prove every amount: Amount {
+    earlier.known_below(amount) is none or later.known_below(amount) == earlier.known_below(amount)
+  } by {
+    if earlier.known_below(amount) is some(count) { prove later.settles(amount, count) }
+  }
+}
+
 // Whether one of `answers` contradicts another of them, an earlier one or the snapshot's size.
 pub spec fn Tally.is_contradicted_by(self, answers: [Mark]) -> Bool {
   any answer in answers {

@@ -5,12 +5,13 @@ part of survey
 
 import ./figures { are_middle_ranks, is_percentile_rank }
 import ./search {
-  Finding, agrees_with_sorting, are_true_of, locate, pooled, sizes_add_up, sorting_puts_it_beyond,
+  Finding, agrees_with_sorting, are_true_of, is_sortable, locate, pooled, sizes_add_up,
+  sorting_puts_it_beyond,
 }
 import ./tally {
   count_below, settled_count_is_true, truth_is_never_refused, truthful_answers_keep_it_true,
 }
-import ./terms { is_beyond, max_claims, max_sources }
+import ./terms { is_beyond, max_claims }
 
 // A region's records may hold any amounts at all.
 pub type Claims = List<Int> where it.size <= max_claims
@@ -40,6 +41,7 @@ pub fn report_after(books: Books, steps: [Step], query: Query) -> Report? {
   }
 
   report = try state.report(query)
+  proof current_snapshots_cover(state, query, report)
   proof true_survey_agrees_with_sorting(state, books, query, report)
   report
 }
@@ -78,12 +80,10 @@ spec fn Report.is_what_sorting_gives(self, books: Books, targets: [Target]) -> B
   }
 }
 
-// Whether sorting puts the target on a claim beyond this end. Either middle claim will do. The
-// bound on the size is one that any FIND's snapshots meet, and a proof needs it before it can sort
-// them.
+// Whether sorting puts the target on a claim beyond this end. Either middle claim will do.
 spec fn falls_beyond(claims: [List<Int>], target: Target, end: End) -> Bool {
   all = pooled(claims)
-  all.size <= max_sources * max_claims and any i, amount in all.sorted() {
+  is_sortable(all) and any i, amount in all.sorted() {
     is_beyond(amount, end) and match target {
       :percentile(percent) => is_percentile_rank(i + 1, percent, all.size)
       :median => i == (all.size - 1) / 2 or i == all.size / 2
@@ -97,7 +97,7 @@ spec fn Report.claims_by_source(self, books: Books) -> [List<Int>] {
 
 spec fn is_figure_of(claims: [List<Int>], target: Target, figure: Figure) -> Bool {
   all = pooled(claims)
-  match figure {
+  is_sortable(all) and match figure {
     :percentile(percent, finding) => target == :percentile(percent)
       and is_percentile_rank(finding.rank, percent, all.size)
       and is_finding_of(claims, finding)
@@ -112,7 +112,8 @@ spec fn is_figure_of(claims: [List<Int>], target: Target, figure: Figure) -> Boo
 
 spec fn is_finding_of(claims: [List<Int>], finding: Finding) -> Bool {
   all = pooled(claims)
-  1 <= finding.rank <= all.size
+  is_sortable(all)
+    and 1 <= finding.rank <= all.size
     and finding.amount == all.sorted()[finding.rank - 1]
     and finding.below.size == claims.size
     and finding.through.size == claims.size
@@ -166,6 +167,12 @@ fn answer_truthfully(edit state: Survey, books: Books, snapshot: SnapshotId, amo
   state.answer(snapshot, answers)
 }
 
+proof fn current_snapshots_cover(state: Survey, query: Query, report: Report) {
+  require query.draws_on(state.tallies, report.sources)
+
+  claim report.covers(query)
+}
+
 proof fn true_survey_agrees_with_sorting(
   state: Survey,
   books: Books,
@@ -179,6 +186,7 @@ proof fn true_survey_agrees_with_sorting(
 
   spec targets = query.targets
   spec claims = report.claims_by_source(books)
+  prove are_true_of(report.sources, claims)
   match report.verdict {
     :figures(found) => {
       prove every i, target in targets {
@@ -207,6 +215,18 @@ proof fn true_survey_agrees_with_sorting(
         ends_are_true(report.sources, claims, targets, end)
         holder_is_true(report.sources[i].value, claims[i], end)
       }
+
+      filter_same(
+        report.sources,
+        source => any end in End.all {
+          has_ended_beyond(report.sources, targets, end) and source.has_counted_beyond(end)
+        },
+        source => any end in End.all {
+          (any target in targets { falls_beyond(claims, target, end) })
+            and claims_in(books, source.snapshot.holding, source.snapshot.name)
+              .any(amount => is_beyond(amount, end))
+        },
+      )
     }
   }
 }
@@ -293,6 +313,7 @@ proof fn finding_is_true(tallies: [Frozen<Tally>], claims: [List<Int>], finding:
 
   claim is_finding_of(claims, finding)
 
+  sizes_add_up(tallies, claims)
   agrees_with_sorting(tallies, claims, finding)
 
   // Each count that's shown was either given or follows from those that were.
