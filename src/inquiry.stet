@@ -73,6 +73,7 @@ spec fn have_same_queries(now: Inquiries, before: Inquiries) -> Bool {
   every id: InquiryId { now.get(id)?.query == before.get(id)?.query }
 }
 
+// A new snapshot can move any search that names its portfolio, so those start again.
 pub fn restart_after_snapshot(edit all: Inquiries, current: Snapshots, portfolio: Portfolio) {
   proved require every _, open in all { open.query.names(portfolio) or open.is_up_to_date(current) }
   claim have_same_queries(all, old all)
@@ -108,11 +109,6 @@ pub proof fn other_portfolios_dont_matter(
   require every other: Holding { other == changed or later.get(other) == earlier.get(other) }
 
   claim open.query.names(changed.portfolio) or open.is_up_to_date(later)
-
-  if not open.query.names(changed.portfolio) {
-    prove every holding in open.query.holdings() { later.get(holding) == earlier.get(holding) }
-    prove open.query.sources(later) == open.query.sources(earlier)
-  }
 }
 
 pub proof fn answers_let_it_catch_up(
@@ -129,12 +125,10 @@ pub proof fn answers_let_it_catch_up(
 
   claim open.can_catch_up(later)
 
-  prove every holding: Holding {
-    (open.query.source(later, holding) is none) == (open.query.source(earlier, holding) is none)
-  }
-
   first: Sources = open.query.sources(earlier) else []
   second: Sources = open.query.sources(later) else []
+
+  // The query has the same snapshots as before, or lacks one both times.
   prove know_all_of(second, first)
   prove every target: Target {
     stops_for(second, target) == stops_for(first, target)
@@ -149,8 +143,6 @@ proof fn stops_stay_put(earlier: Sources, later: Sources, target: Target) {
 
   claim stops_for(later, target) == stops_for(earlier, target)
     or stops_for(earlier, target).any(it => is_counted(later, it))
-
-  prove later.sum(it => it.claim_count) == earlier.sum(it => it.claim_count)
 
   if Total.of(earlier.sum(it => it.claim_count)) is some(total) {
     target_stays_put(earlier, later, total, target)

@@ -195,7 +195,6 @@ proof fn stays_put_between(
         later[i].known_below(middle) == earlier[i].known_below(middle)
       }
 
-      prove known_total_below(later, middle) == known_total_below(earlier, middle)
       stays_put_between(earlier, later, rank, middle, high)
       stays_put_between(earlier, later, rank, low, middle)
     }
@@ -277,8 +276,6 @@ proof fn counts_add_up(
   require are_true_of(tallies, claims), are_counts_of(tallies, amount, counts)
 
   claim counts.sum() == count_below(pooled(claims), amount)
-
-  prove every i in 0..claims.size { counts[i] == count_below(claims[i], amount) }
 
   pooling_adds_counts(claims, amount, counts)
 }

@@ -296,7 +296,11 @@ pub fn Survey.report(self, query: Query) -> Report? {
     match work_out(sources, total, target) {
       :settled(figure) => settled.push(figure)
       :beyond(ends) => passed.extend(ends)
-      :needs(_) => return none
+      :needs(amounts) => {
+        // A search only stops where one of the query's own holdings owes a count.
+        prove any holding in query.holdings() { @owes(holding, amounts[0], query) }
+        return none
+      }
     }
   }
 
@@ -481,13 +485,11 @@ fn add_wanted(edit wanted: Wanted, query: Query, amounts: [Amount]) {
 }
 
 // Also drops any repeats.
-pub fn in_rising_order(amounts: [Amount]) -> List<Amount> {
+fn in_rising_order(amounts: [Amount]) -> List<Amount> {
   claim every amount: Amount { result.has(amount) == amounts.has(amount) }
 
   var rising = amounts.sorted()
   rising.dedup()
-  prove every amount in amounts { rising.has(amount) }
-  prove every amount in rising { amounts.has(amount) }
   rising
 }
 

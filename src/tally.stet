@@ -138,12 +138,6 @@ pub proof fn answers_keep_known_counts(earlier: Tally, later: Tally, answers: [M
   require later.adds_to(earlier, answers)
 
   claim later.knows_all_of(earlier)
-
-  prove every amount: Amount {
-    earlier.known_below(amount) is none or later.known_below(amount) == earlier.known_below(amount)
-  } by {
-    if earlier.known_below(amount) is some(count) { prove later.settles(amount, count) }
-  }
 }
 
 // Whether one of `answers` contradicts another of them, an earlier one or the snapshot's size.

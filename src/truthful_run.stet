@@ -41,7 +41,6 @@ pub fn report_after(books: Books, steps: [Step], query: Query) -> Report? {
   }
 
   report = try state.report(query)
-  proof current_snapshots_cover(state, query, report)
   proof true_survey_agrees_with_sorting(state, books, query, report)
   report
 }
@@ -167,12 +166,6 @@ fn answer_truthfully(edit state: Survey, books: Books, snapshot: SnapshotId, amo
   state.answer(snapshot, answers)
 }
 
-proof fn current_snapshots_cover(state: Survey, query: Query, report: Report) {
-  require query.draws_on(state.tallies, report.sources)
-
-  claim report.covers(query)
-}
-
 proof fn true_survey_agrees_with_sorting(
   state: Survey,
   books: Books,
@@ -197,6 +190,7 @@ proof fn true_survey_agrees_with_sorting(
       }
     }
     :out_of_range(_) => {
+      // The searches ended beyond just those ends where sorting puts a target.
       prove every end: End {
         has_ended_beyond(report.sources, targets, end)
           == any target in targets { falls_beyond(claims, target, end) }
