@@ -48,6 +48,8 @@ pub spec fn Inquiry.can_catch_up(self, current: Snapshots) -> Bool {
 
 fn Inquiry.advance(edit self, current: Snapshots) {
   proved require @can_catch_up(current)
+  claim terminates
+  claim never panics
   claim @query == old @query and @is_up_to_date(current)
 
   sources: Sources = @query.sources(current) else []

@@ -35,7 +35,7 @@ test "a portfolio is split from a snapshot's name at the first @, and is only na
     and query.scope
       == [Selection { portfolio: "motor", name: "Q4@b" }, Selection { portfolio: "health" }]
 
-  for bad in ["motor@", "@q4", "motor@é", "motor@{"a".repeat(65)}", "motor motor@q4", "a@1 b a@2"] {
+  for bad in ["motor@", "@q4", "a@é", "a@{"a".repeat(65)}", "motor motor@q4", "a@1 b a@2"] {
     expect parse("FIND 50 IN {bad}") fails :bad
   }
 }

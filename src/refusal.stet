@@ -6,6 +6,6 @@ pub type Refusal =
   | contradiction  // It can't be true together with the snapshot's earlier counts.
   | full           // The snapshot has no room for more counts, or the region for more portfolios.
   | stale          // That snapshot isn't the region's current one, or none has been fixed.
-  | empty          // No region has any claims, so there's no percentile.
+  | empty          // The snapshots have no claims, so there's no percentile.
   | unasked        // No question is open on this connection.
   | busy           // Too many percentiles are being looked for, or memory is short.

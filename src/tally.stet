@@ -3,6 +3,7 @@ import ./refusal { Refusal }
 import ./terms { Amount, Count, End, SnapshotId }
 
 // Asking for every percentile, to a hundredth, takes under 400,000 however the claims are spread.
+// Each other set of portfolios that's searched can take as many again.
 pub const max_marks = 500_000
 
 // One answer: `below` of the claims are for less than `amount`.
