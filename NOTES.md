@@ -5,7 +5,7 @@ None.
 
 ## Rules that must always hold
 1. If the regions tell the truth, each amount that I'm given is the one that sorting together all the claims of just the portfolios that I named would give, whatever claims they hold.
-2. Each count that comes with an amount is one that its region gave, or that follows from its answers and its snapshot's size alone. Together they prove the amount.
+2. Each count that comes with an amount is one that its region gave, or that follows from its answers and its snapshot's size alone. Together they prove a percentile's or a middle claim's amount.
 3. An answer that contradicts its snapshot's earlier counts is refused and changes nothing. A truthful one is never called a contradiction, even at 0 or at an end of the range.
 4. A result uses exactly one snapshot from every region in every portfolio that I named, with the name that I insisted on, if any.
 5. I never get a result that mixes answers from two snapshots of one region in one portfolio.
@@ -14,12 +14,14 @@ None.
 8. No snapshot is asked about a negative amount until it has itself counted a claim below 0.
 9. Nothing that a region says in one portfolio changes the snapshots or counts of another.
 10. A FIND that's waiting for a region never holds up another that doesn't need that snapshot, apart from its share of the 1,000 waiting targets.
+11. If the regions tell the truth, each count on an UNDER line, and its total, is what going through the claims of the snapshots named in that result would give.
 
 ## Other rules
 - Percentiles go by nearest rank: percentile p of n claims is the claim at rank ⌈p × n / 100⌉, and at least rank 1.
 - The median is the mean of the two middle claims, and may end in half a centime. Percentile 50 is the lower of the two.
+- To keep rule 8, `under:` with a negative amount first needs the count below 0 from all of the FIND's snapshots. Only then do those with a claim below 0 owe it the count for the amount itself.
 - A region that has hung up isn't missing if its counts settle the result. While a FIND lacks some snapshots, just those are missing. After that, those that owe it a count are.
-- A region may infer a result from its questions.
+- A region may infer a result from its questions, and sees the amount of an `under:` that it's asked about.
 - Nothing outlasts a restart. The regions then fix their snapshots and are asked again, and aren't held to their earlier counts.
 - A contradiction refuses only that line, and the snapshot is still used.
 - Analysts have no quotas, so one can hold all 1,000 waiting targets, or all the free connections.
@@ -28,7 +30,7 @@ None.
 - A region's latest SNAPSHOT in a portfolio wins, whichever connection sent it. A FIND that's under way carries on with the new snapshot, unless it insists on another name, and the other snapshots' counts are kept.
 - In each portfolio, a region is held to the size and counts of its current snapshot and the ten before, and may go back to one. An older name starts afresh, and a connection that fixed it before it was forgotten gets `ERR stale` until it fixes it again.
 - A region uses a portfolio from its first SNAPSHOT there that's accepted until a restart, and can't give one up. A FIND uses up none of the 100.
-- A snapshot's 500,000 counts are for all the FINDs that include it, alone or combined.
+- A snapshot's 500,000 counts are for all the FINDs that include it, alone or combined, and for every kind of target.
 - A count that was accepted can't be taken back. A region that finds a mistake fixes a snapshot under a new name.
 - Any SNAPSHOT that's well formed closes its connection's open question. After one that's refused as a contradiction or as full, the connection has no snapshot.
 - An `IDLE` closes the open question too, and a new `BELOW` replaces it.
