@@ -1,12 +1,17 @@
-// What an analyst can ask for, and which ranks among the sorted claims that stands for.
-import ./search { Finding, have_counted_zero, is_counted, know_all_of, locate, search_stays_put }
+// What an analyst can ask for, and which ranks among the sorted claims or counts that stands for.
+import ./search {
+  Finding, are_counts_of, counts_below, have_counted_zero, is_counted, know_all_of, locate,
+  search_stays_put,
+}
 import ./tally { Tally }
-import ./terms { Amount, End, amount_limit, max_claims, max_sources, min_amount }
+import ./terms {
+  Amount, ClaimAmount, Count, End, amount_limit, max_claims, max_sources, min_amount,
+}
 
 pub type Hundredths = Decimal(2)
 pub type Percent = Hundredths where 0 <= it <= 100
 
-pub type Target = percentile(Percent) | median
+pub type Target = percentile(Percent) | median | under(ClaimAmount)
 
 // A median may lie halfway between two whole centimes.
 pub type HalfCentimes = Int where 2 * min_amount <= it <= 2 * amount_limit
@@ -15,6 +20,7 @@ pub type HalfCentimes = Int where 2 * min_amount <= it <= 2 * amount_limit
 pub type Figure =
   | percentile(Percent, Finding)
   | median(mean: HalfCentimes, lower: Finding, upper: Finding)
+  | under(amount: ClaimAmount, total_below: Int, below: List<Count>)  // a count for each tally
 
 // The number of claims in all the snapshots that are searched. With none, there's no percentile.
 pub type Total = Int where 1 <= it <= max_sources * max_claims
@@ -43,6 +49,9 @@ pub spec fn Figure.answers(self, target: Target, tallies: [Frozen<Tally>]) -> Bo
       and are_middle_ranks(lower.rank, upper.rank, total)
       and lower.is_proved_by(tallies)
       and upper.is_proved_by(tallies)
+    :under(amount, total_below, below) => target == :under(amount)
+      and are_counts_of(tallies, amount, below)
+      and total_below == below.sum()
   }
 }
 
@@ -79,7 +88,16 @@ pub fn work_out(tallies: [Frozen<Tally>], total: Total, target: Target) -> Outco
       (:beyond(first), :beyond(second)) => :beyond([first, second])
       (:beyond(end), _) | (_, :beyond(end)) => :beyond([end])
     }
+    :under(amount) => count_under(tallies, amount)
   }
+}
+
+fn count_under(tallies: [Frozen<Tally>], amount: ClaimAmount) -> Outcome {
+  // Some regions' programs only read digits, so 0 comes first, as it does in a search. For a
+  // snapshot with no claim below 0, that settles every negative amount too.
+  if amount < 0 and not is_counted(tallies, 0) { return :needs([0]) }
+  below = counts_below(tallies, amount) else return :needs([amount])
+  :settled(:under(amount, below.sum(), below))
 }
 
 fn percentile_rank(percent: Percent, total: Total) -> Int {
@@ -109,5 +127,6 @@ pub proof fn target_stays_put(
       search_stays_put(earlier, later, (total + 1) / 2)
       search_stays_put(earlier, later, total / 2 + 1)
     }
+    :under(_) => {}
   }
 }

@@ -1183,3 +1183,124 @@ test "FINDs that overlap run at once, while a snapshot that two of them share is
     }
   })
 }
+
+// ## Claims under an amount
+
+test "the claims under an amount take one question, of just the snapshots that have to be asked" {
+  with_books([motor, health], () => {
+    expect send("ann", "FIND under:300 IN motor") == ""
+    one: List<Text> = ["BELOW q4 300"]
+    expect books_answer([motor, health]) == [one, one, one, [], [], [], [], []]
+    expect receive("ann") == """
+      CLAIMS 4
+      SNAPSHOT german q4 2 IN motor
+      SNAPSHOT french q4 1 IN motor
+      SNAPSHOT italian q4 1 IN motor
+      SNAPSHOT romansh q4 0 IN motor
+      UNDER 300 claims 1 below 1 0 0 0
+      END
+      """
+  })
+}
+
+test "amounts mix with percentiles and may be repeated, and their lines come in the order asked" {
+  with_books([motor, health], () => {
+    reply = reply_with([motor, health], "FIND under:301 75 under:0 under:301 IN motor health@q4")
+    expect figures_in(reply) == """
+      UNDER 301 claims 6 below 1 1 0 0 1 2 0 1
+      PERCENTILE 75 amount 300 rank 6 below 1 0 0 0 1 1 0 1 through 1 1 0 0 1 2 0 1
+      UNDER 0 claims 0 below 0 0 0 0 0 0 0 0
+      UNDER 301 claims 6 below 1 1 0 0 1 2 0 1
+      """
+  })
+}
+
+test "an amount without IN is about main" {
+  with_books([motor, health], () => {
+    for name in region_names {
+      sign_in(name, name)
+      expect send(name, "SNAPSHOT q4 1") == "OK"
+    }
+
+    expect send("ann", "FIND under:7") == ""
+    _ = all_answer([[5], [6], [7], [8]])
+    expect receive("ann") == """
+      CLAIMS 4
+      SNAPSHOT german q4 1
+      SNAPSHOT french q4 1
+      SNAPSHOT italian q4 1
+      SNAPSHOT romansh q4 1
+      UNDER 7 claims 2 below 1 1 0 0
+      END
+      """
+  })
+}
+
+test "an amount never causes ERR range itself, but its FIND still gives all or nothing" {
+  fire = Book { portfolio: "fire", claims: [[50], [], [limit], []] }
+  hail = Book { portfolio: "hail", claims: [[], [], [], []] }
+  with_books([motor, health, fire, hail], () => {
+    expect figures_in(reply_with([fire], "FIND under:999999999999999 IN fire"))
+      == "UNDER 999999999999999 claims 1 below 1 0 0 0"
+    expect reply_with([fire], "FIND under:60 100 IN fire") == "ERR range fire/italian"
+    expect send("ann", "FIND under:60 IN hail") == "ERR empty"
+  })
+}
+
+test "an amount that a region never counts is missing, and holds up no other FIND" {
+  with_books([motor, health], () => {
+    sign_in("bob", "analyst")
+    expect send("bob", "FIND under:500 IN motor") == ""
+    for region in 0..2 {
+      answer_while_asked(motor.connection(region), motor.claims[region], is_replaced: false)
+    }
+
+    expect figures_in(reply_with([health], "FIND under:50 IN health"))
+      == "UNDER 50 claims 2 below 1 1 0 0"
+    expect receive("bob") == ""
+    wait(30s)
+    expect receive("bob") == "ERR missing motor/italian"
+  })
+}
+
+test "a count for one amount is held to that for another" {
+  with_books([motor, health], () => {
+    _ = reply_with([motor], "FIND under:300 IN motor")
+    expect send("ann", "FIND under:500 IN motor") == ""
+    expect send("motor/german/q4", "NEXT") == "BELOW q4 500"
+    expect send("motor/german/q4", "ANSWER q4 0") == "ERR contradiction"
+    expect send("motor/german/q4", "ANSWER q4 1") == "OK"
+    _ = books_answer([motor])
+    expect figures_in(receive("ann")) == "UNDER 500 claims 2 below 1 1 0 0"
+  })
+}
+
+test "an amount is written as a result would write it, and is one of a FIND's 200 targets" {
+  with_books([motor, health], () => {
+    for targets in ["under", "UNDER:5", "median {"under:5 ".repeat(200)}"] {
+      expect send("ann", "FIND {targets}") == "ERR bad"
+    }
+
+    for amount in ["", "x", "12.5", "5e1", "+5", "007", "-0", "1000000000000000"] {
+      expect send("ann", "FIND under:{amount}") == "ERR bad"
+    }
+
+    reply = reply_with([motor], "FIND {"under:5 ".repeat(200)}IN motor")
+    expect reply.count("UNDER 5 claims 0 below 0 0 0 0\n") == 200
+  })
+}
+
+test "a negative amount is only put to a snapshot that has counted a claim below 0" {
+  with_server(() => {
+    claims: List<List<Int>> = [[0, 7], [-limit, -200, -100, 4], [3], []]
+    call_in(claims)
+    expect send("ann", "FIND under:-100") == ""
+    zero = "BELOW monday 0"
+    expect all_answer(claims) == [[zero], [zero, "BELOW monday -100"], [zero], []]
+    expect figures_in(receive("ann")) == "UNDER -100 claims 2 below 0 2 0 0"
+
+    expect send("ann", "FIND under:-999999999999999") == ""
+    expect all_answer(claims) == [[], ["BELOW monday -999999999999999"], [], []]
+    expect figures_in(receive("ann")) == "UNDER -999999999999999 claims 1 below 0 1 0 0"
+  })
+}

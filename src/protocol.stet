@@ -5,7 +5,7 @@ import ./refusal { Refusal }
 import ./search { Finding }
 import ./survey { Report }
 import ./tally { Tally }
-import ./terms { Count, Holding, Portfolio, SnapshotName, main_portfolio }
+import ./terms { ClaimAmount, Count, Holding, Portfolio, SnapshotName, main_portfolio }
 
 const max_targets = 200  // in one FIND, so that one analyst leaves room for others
 
@@ -103,8 +103,16 @@ fn parse_selection(word: Str) -> Selection {
 
 fn parse_target(word: Str) -> Target {
   if word == "median" { return :median }
+  if word.strip_prefix("under:") is some(amount) { return :under(parse_amount(amount)) }
   number = Hundredths.read(word) else fail Refusal.bad
   :percentile(Percent.of(number) else fail Refusal.bad)
+}
+
+// An amount has just one spelling, which is the one that a result gives it.
+fn parse_amount(word: Str) -> ClaimAmount {
+  number = word.to_int() else fail Refusal.bad
+  if word != "{number}" { fail Refusal.bad }
+  ClaimAmount.of(number) else fail Refusal.bad
 }
 
 pub fn portfolios_text(snapshots: [Frozen<Tally>]) -> Text {
@@ -167,6 +175,9 @@ fn figure_lines(figure: Figure) -> List<Text> {
       "MEDIAN {centimes_text(mean)}",
       "MIDDLE lower {finding_text(lower)}",
       "MIDDLE upper {finding_text(upper)}",
+    ]
+    :under(amount, total_below, below) => [
+      "UNDER {amount} claims {total_below} below {spaced(below)}",
     ]
   }
 }

@@ -39,3 +39,17 @@ test "a portfolio is split from a snapshot's name at the first @, and is only na
     expect parse("FIND 50 IN {bad}") fails :bad
   }
 }
+
+test "an amount in a claim's range is read as a result writes it" (amount: ClaimAmount) {
+  expect parse("FIND under:{amount}") is :find(query, _) and query.targets == [:under(amount)]
+}
+
+test "any other amount or spelling is refused" {
+  for word in ["-", "00", "-07", "--5", "5.0", "5.", "1_000", "0x10", "5:6", " 5", "５"] {
+    expect parse("FIND under:{word}") fails :bad
+  }
+
+  for word in ["-1000000000000000", "{Int.min_value()}", "9".repeat(30)] {
+    expect parse("FIND under:{word}") fails :bad
+  }
+}

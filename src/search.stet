@@ -101,7 +101,7 @@ pub fn is_counted(tallies: [Frozen<Tally>], amount: Amount) -> Bool {
 }
 
 // Returns none unless every snapshot's count is known.
-fn counts_below(tallies: [Frozen<Tally>], amount: Amount) -> List<Count>? {
+pub fn counts_below(tallies: [Frozen<Tally>], amount: Amount) -> List<Count>? {
   claim if result is some(counts) { are_counts_of(tallies, amount, counts) }
   claim if result is some(counts) {
     is_counted(tallies, amount) and counts.sum() == known_total_below(tallies, amount)

@@ -10,6 +10,7 @@ pub const amount_limit = 1_000_000_000_000_000
 pub const min_amount = 1 - amount_limit  // A recovery can exceed what was paid.
 
 pub type Amount = Int where min_amount <= it <= amount_limit  // in centimes
+pub type ClaimAmount = Amount where it < amount_limit
 pub type Count = Int where 0 <= it <= max_claims
 
 // The ends of that range. The count below `amount` shows how many claims lie beyond one.

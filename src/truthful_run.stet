@@ -86,6 +86,7 @@ spec fn falls_beyond(claims: [List<Int>], target: Target, end: End) -> Bool {
     is_beyond(amount, end) and match target {
       :percentile(percent) => is_percentile_rank(i + 1, percent, all.size)
       :median => i == (all.size - 1) / 2 or i == all.size / 2
+      :under(_) => false
     }
   }
 }
@@ -106,6 +107,10 @@ spec fn is_figure_of(claims: [List<Int>], target: Target, figure: Figure) -> Boo
       and are_middle_ranks(lower.rank, upper.rank, all.size)
       and is_finding_of(claims, lower)
       and is_finding_of(claims, upper)
+    :under(amount, total_below, below) => target == :under(amount)
+      and total_below == count_below(all, amount)
+      and below.size == claims.size
+      and every i in 0..claims.size { below[i] == count_below(claims[i], amount) }
   }
 }
 
@@ -299,6 +304,7 @@ proof fn figure_is_true(
       finding_is_true(tallies, claims, lower)
       finding_is_true(tallies, claims, upper)
     }
+    :under(_, _, _) => {}
   }
 }
 
