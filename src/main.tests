@@ -1304,3 +1304,101 @@ test "a negative amount is only put to a snapshot that has counted a claim below
     expect figures_in(receive("ann")) == "UNDER -999999999999999 claims 1 below 0 1 0 0"
   })
 }
+
+test "a snapshot that replaces one with negative claims starts at 0 again" {
+  with_server(() => {
+    call_in([[-9, 5], [], [], []])
+    expect send("ann", "FIND under:-3") == ""
+    answer_first("german", [-9, 5])
+    expect send("german", "NEXT") == "BELOW monday -3"
+    expect send("german", "SNAPSHOT tuesday 2") == "OK"
+    expect answer_all("german", [0, 5]) == ["BELOW tuesday 0"]
+    expect figures_in(receive("ann")) == "UNDER -3 claims 0 below 0 0 0 0"
+  })
+}
+
+test "a FIND isn't refused for the range until its amounts are counted too" {
+  with_server(() => {
+    claims: List<List<Int>> = [[limit], [], [], [30]]
+    call_in(claims)
+    expect figures_for(claims, "100") == "ERR range german"
+    expect send("ann", "FIND 100 under:40", 61s) == "ERR missing romansh"
+    expect figures_for(claims, "100 under:40") == "ERR range german"
+  })
+}
+
+test "each amount is one of the 1,000 waiting targets, and one that's settled needn't wait" {
+  with_books([motor], () => {
+    _ = reply_with([motor], "FIND under:400 under:600 IN motor")
+    for i, count in [200, 200, 200, 200, 199, 1] {
+      sign_in("analyst {i}", "analyst")
+      expect send("analyst {i}", "FIND {"under:5 ".repeat(count)}IN motor fire") == ""
+    }
+
+    expect send("ann", "FIND under:5 IN motor") == "ERR busy"
+    expect figures_in(send("ann", "FIND under:500 IN motor")) == "UNDER 500 claims 2 below 1 1 0 0"
+  })
+}
+
+// The line for an amount, worked out from all the claims with none of the server's code.
+fn line_by_counting(claims: [List<Int>], amount: Int) -> Text {
+  total = claims.flat_map(own => own).count(it => it < amount)
+  below = claims.map(own => "{own.count(it => it < amount)}").join(" ")
+  "UNDER {amount} claims {total} below {below}"
+}
+
+test "amounts at and beside each claim get what counting gives, in two questions at most" (
+  claims: [FewClaims; 8],
+  other: Inside,
+) {
+  lists = claims.map(own => own.map(it => it.amount()))
+  books = List.filled_by(2, i => Book { portfolio: "p{i}", claims: lists[4 * i..4 * i + 4] })
+  all = lists.flat_map(own => own)
+  var amounts: List<Int> = [other]
+  for amount in all.filter(it => -limit <= it <= limit) {
+    amounts.append([amount - 1, amount, amount + 1].filter(it => -limit < it < limit))
+  }
+
+  with_books(books, () => {
+    at_once = send("ann", "FIND {amounts.map(it => "under:{it}").join(" ")} IN p0 p1")
+    for i, questions in books_answer(books) {
+      has_negative_claim = lists[i].any(it => it < 0)
+      expect questions.size <= if has_negative_claim and amounts.any(it => it < 0) { 2 } else { 1 }
+      expect has_negative_claim or not has_negative_amount(questions)
+    }
+
+    lines = amounts.map(it => line_by_counting(lists, it)).join("\n")
+    expect figures_in(at_once + receive("ann")) == if all.is_empty() { "ERR empty" } else { lines }
+  })
+}
+
+test "analysts who count at once, while a snapshot is replaced, get the named snapshots' counts" {
+  with_server(() => {
+    claims: List<List<Int>> = [[1, 2], [3], [4], [5]]
+    call_in(claims)
+    delay = 300ms * each(0..10)  // from before the first round until after the last
+    sign_in("bob", "analyst")
+    sign_in("newer", "romansh")
+    finds = [("ann", "FIND under:6"), ("bob", "FIND 100 under:6")]
+    (replies, _, _) = simulate(
+      only: [],
+      () => tasks.all(
+        () => tasks.map(finds, ((name, line)) => send(name, line, 1m)),
+        () => tasks.map_index(
+          4,
+          i => answer_while_asked(region_names[i], claims[i], is_replaced: i == 3),
+        ),
+        () => {
+          wait(delay)
+          expect send("newer", "SNAPSHOT tuesday 1") == "OK"
+          answer_while_asked("newer", [9], is_replaced: false)
+        },
+      ),
+    )
+
+    for reply in replies {
+      own = if reply.contains("romansh monday") { 5 } else { 9 }
+      expect reply.ends_with("\n{line_by_counting([[1, 2], [3], [4], [own]], 6)}\nEND")
+    }
+  })
+}

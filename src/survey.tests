@@ -136,7 +136,8 @@ type Event = replace(Region, List<Small>) | answer_first(Region) | volunteer(Reg
 test "what's kept of a search is what searching afresh gives" (events: List<Event>) {
   var claims: List<List<Int>> = [[1, 9], [3], [-2, 4], [11]]
   var state = survey_of(claims)
-  query = Query { ..halfway, targets: [:median, :percentile(0), :percentile(100)] }
+  targets: List<Target> = [:median, :percentile(0), :percentile(100), :under(5), :under(-1)]
+  query = Query { ..halfway, targets }
   id = state.open_inquiry(query)
   for event in events {
     match event {
