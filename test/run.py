@@ -57,6 +57,16 @@ def check_percentiles(lines, percents, total, amount_at, counts_below):
     assert [line for line in lines if line[0] == "PERCENTILE"] == expected
 
 
+def check_amounts(amounts, portfolios, counts_below):
+    expected = []
+    for amount in amounts:
+        counts = counts_below(amount)
+        words = ["UNDER", amount, "claims", sum(counts), "below", *counts]
+        expected.append([str(word) for word in words])
+    lines = Client("analyst").find([f"under:{amount}" for amount in amounts], portfolios)
+    assert [line for line in lines if line[0] == "UNDER"] == expected
+
+
 def million_claims(children):
     rng = random.Random(1)
     claims = [
@@ -97,6 +107,10 @@ def check_with_demo_regions(snapshot, claims, percents, children, portfolios=())
         child.stdin.write(" ".join(map(str, own)).encode())
         child.stdin.close()
 
+    def counts_below(amount):
+        return [bisect.bisect_left(own, amount) for own in claims]
+
+    check_amounts([50_000, -50, 0, 10**15 - 1, 1 - 10**15], portfolios, counts_below)
     everything = sorted(sum(claims, []))
     lines = Client("analyst").find(["median", *percents], portfolios)
     assert Fraction(dict(line[:2] for line in lines[:-1])["MEDIAN"]) == statistics.median(everything)
@@ -105,7 +119,7 @@ def check_with_demo_regions(snapshot, claims, percents, children, portfolios=())
         percents,
         len(everything),
         lambda rank: everything[rank - 1],
-        lambda amount: [bisect.bisect_left(own, amount) for own in claims],
+        counts_below,
     )
 
 
@@ -157,6 +171,18 @@ def largest_combined(pool):
 
     find_in_spread(range(50, 10_001, 50), portfolios)
     return portfolios
+
+
+def most_amounts(portfolios):
+    """As many amounts at once as the server allows, among those forty trillion claims."""
+
+    def counts_below(amount):
+        return [spread_below(region, amount) for region in range(40)]
+
+    amounts = random.Random(4).sample(range(10**15), 1_000)
+    batches = [amounts[first::5] for first in range(5)]
+    with ThreadPoolExecutor(5) as analysts:
+        list(analysts.map(lambda batch: check_amounts(batch, portfolios, counts_below), batches))
 
 
 def beside_stuck_finds(server, portfolios):
@@ -317,7 +343,9 @@ def main():
         assert server.wait(10) == 0
 
     with running_server() as (server, pool):
-        beside_stuck_finds(server, largest_combined(pool))
+        portfolios = largest_combined(pool)
+        most_amounts(portfolios)
+        beside_stuck_finds(server, portfolios)
 
     for regions_with_claims in [1, 2, 3, 4]:
         with running_server(STET_MEMORY="16M") as (_, pool):
