@@ -75,6 +75,11 @@ pub fn work_out(tallies: [Frozen<Tally>], total: Total, target: Target) -> Outco
 
   claim if result is :needs(amounts) and amounts.any(it => it < 0) { have_counted_zero(tallies) }
 
+  // An amount takes no search. It only needs its own counts, and those at 0 if it's negative.
+  claim if target is :under(amount) {
+    result is :settled(_) or result == :needs([amount]) or (amount < 0 and result == :needs([0]))
+  }
+
   match target {
     :percentile(percent) => match locate(tallies, percentile_rank(percent, total)) {
       :found(finding) => :settled(:percentile(percent, finding))

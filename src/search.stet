@@ -267,7 +267,7 @@ pub proof fn sizes_add_up(tallies: [Frozen<Tally>], claims: [List<Int>]) {
   claim is_sortable(pooled(claims))
 }
 
-proof fn counts_add_up(
+pub proof fn counts_add_up(
   tallies: [Frozen<Tally>],
   claims: [List<Int>],
   amount: Int,

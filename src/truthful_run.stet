@@ -5,8 +5,8 @@ part of survey
 
 import ./figures { are_middle_ranks, is_percentile_rank }
 import ./search {
-  Finding, agrees_with_sorting, are_true_of, is_sortable, locate, pooled, sizes_add_up,
-  sorting_puts_it_beyond,
+  Finding, agrees_with_sorting, are_true_of, counts_add_up, is_sortable, locate, pooled,
+  sizes_add_up, sorting_puts_it_beyond,
 }
 import ./tally {
   count_below, settled_count_is_true, truth_is_never_refused, truthful_answers_keep_it_true,
@@ -304,7 +304,12 @@ proof fn figure_is_true(
       finding_is_true(tallies, claims, lower)
       finding_is_true(tallies, claims, upper)
     }
-    :under(_, _, _) => {}
+    :under(amount, _, below) => {
+      counts_add_up(tallies, claims, amount, below)
+      prove every i in 0..claims.size { below[i] == count_below(claims[i], amount) } by {
+        settled_count_is_true(tallies[i], claims[i], amount, below[i])
+      }
+    }
   }
 }
 

@@ -34,3 +34,14 @@ test "a truthful run is refused, once it has counted a claim beyond the range" {
   steps.push(:answer(italian, amounts))
   expect report_after(books, steps, median)?.verdict == :out_of_range([italian.holding])
 }
+
+test "a truthful run counts the claims under an amount, even those beyond the range" {
+  var books: Books = Map()
+  books[(in_main(:german), "monday")] = [Int.min_value(), 4, 5, Int.max_value()]
+
+  var steps: List<Step> = Region.all.map(region => Step.snapshot(in_main(region), "monday"))
+  german = SnapshotId { holding: in_main(:german), name: "monday", serial: 1 }
+  steps.push(:answer(german, [5]))
+  expect report_after(books, steps, Query { ..median, targets: [:under(5)] })?.verdict
+    == :figures([:under(5, 2, [2, 0, 0, 0])])
+}
