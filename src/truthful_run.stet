@@ -200,6 +200,7 @@ proof fn true_survey_agrees_with_sorting(
         has_ended_beyond(report.sources, targets, end)
           == any target in targets { falls_beyond(claims, target, end) }
       } by {
+        // That needs every target to be narrowed down, as they are before a refusal.
         ends_are_true(report.sources, claims, targets, end)
       }
 
@@ -304,12 +305,7 @@ proof fn figure_is_true(
       finding_is_true(tallies, claims, lower)
       finding_is_true(tallies, claims, upper)
     }
-    :under(amount, _, below) => {
-      counts_add_up(tallies, claims, amount, below)
-      prove every i in 0..claims.size { below[i] == count_below(claims[i], amount) } by {
-        settled_count_is_true(tallies[i], claims[i], amount, below[i])
-      }
-    }
+    :under(amount, _, below) => counts_add_up(tallies, claims, amount, below)
   }
 }
 
@@ -325,13 +321,12 @@ proof fn finding_is_true(tallies: [Frozen<Tally>], claims: [List<Int>], finding:
   prove every i in 0..claims.size {
     finding.below[i] == count_below(claims[i], finding.amount)
   } by {
+    // Either way it's true, since the answers were.
     settled_count_is_true(tallies[i], claims[i], finding.amount, finding.below[i])
   }
 
   // So was each count through the amount, which is the count below the next centime.
   prove every i in 0..claims.size {
     finding.through[i] == count_below(claims[i], finding.amount + 1)
-  } by {
-    settled_count_is_true(tallies[i], claims[i], finding.amount + 1, finding.through[i])
   }
 }
