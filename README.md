@@ -1,10 +1,10 @@
 # Median Across Four Regions
 
-A TCP server that finds the exact median, and any percentiles, of the claims that an insurer's four language regions hold. The claim lists stay in the regions. Each region calls in, fixes a snapshot, and answers rounds of questions of one kind: how many of your claims are below these amounts? An analyst gets the amounts, and the counts that prove them.
+A TCP server that finds the exact median, and any percentiles, of the claims that an insurer's four language regions hold. The claim lists stay in the regions. Each region calls in, fixes a snapshot, and answers rounds of questions of one kind: how many of your claims are below these amounts? An analyst gets the amounts, and the counts that prove them. An analyst can also start from an amount, and ask how many claims are under it.
 
 Claims are kept by portfolio, such as motor or health, and one search can cover up to ten portfolios together.
 
-All the percentiles that are wanted share their rounds, and a count that's known isn't asked for again. A claim of a few thousand francs takes about 25 rounds, and none takes more than 56.
+All the percentiles that are wanted share their rounds, and a count that's known isn't asked for again. A claim of a few thousand francs takes about 25 rounds, and none takes more than 56. Counting the claims under an amount takes one round, or up to two if it's negative.
 
 ## Try it
 In bash, with Python for the sample regions:
@@ -41,6 +41,16 @@ The analyst gets:
 
 `below` has each region's number of claims for less than the amount, and `through` its number for that amount or less. So 3 + 2 + 2 + 1 = 8 claims are under 990000 centimes and 9 are at most that, which makes it the ninth.
 
+To see how many claims fall under a deductible of 500 francs, carry on with:
+
+    printf 'FIND under:50000\n' >&3
+    sed /^END/q <&3
+
+After the same CLAIMS and SNAPSHOT lines come the total, and each snapshot's number of claims strictly below that amount:
+
+    UNDER 50000 claims 4 below 2 1 1 0
+    END
+
 The sample region takes a portfolio as its last argument. To add two, and find the median of both together, carry on with:
 
     region german "100 900" motor & region french 300 motor &
@@ -72,7 +82,7 @@ For real use, make each token from 16 random bytes, written in hex, since one wi
 
 The counts that are remembered can grow to about 400 MB in each portfolio, so allow the server 600 MB for each one that you use, as in `STET_MEMORY=1800M` for three. With 100 portfolios in every region, that comes to 60 GB. Few uses get near it, since a count takes under 20 bytes, and a percentile needs at most 56 from each snapshot. But all portfolios share the memory, so once it's full, an ANSWER in any of them gets `ERR busy`.
 
-A thousand percentiles of ten portfolios, with a trillion claims in each snapshot, take about 13 seconds. With every limit reached at once, where 1,000 analysts each combine a different ten of 100 such portfolios, it takes about a minute, so some get `ERR missing` and have to ask again.
+A thousand percentiles of ten portfolios, with a trillion claims in each snapshot, take about 13 seconds, and a thousand `under:` targets less than one. With every limit reached at once, where 1,000 analysts each combine a different ten of 100 such portfolios, it takes about a minute, so some get `ERR missing` and have to ask again.
 
 ## The protocol
 A request is one line of words, and gets one reply. A snapshot has up to 10^12 claims, and its name is 1 to 64 ASCII characters without spaces.
@@ -81,7 +91,9 @@ A portfolio's name is 1 to 32 characters from `a-z`, `0-9` and `-`, and a reques
 
 A claim is a whole number of centimes, strictly between -10^15 and 10^15. One that's beyond that range still counts in the ranks, but a FIND whose target falls on it gets `ERR range`. A question may be about any amount in the range, or about 10^15 itself.
 
-A negative amount has a leading `-`, as in `MEDIAN -0.5`, and zero is always `0`. A region is only asked about a negative amount once its snapshot has counted a claim below 0, so one with no such claims need only read digits.
+A negative amount has a leading `-`, as in `MEDIAN -0.5`, and zero is always `0`. A region is only asked about a negative amount once its snapshot has counted a claim below 0, so one with no such claims need only read digits. So for `under:` with a negative amount, the regions are first asked about 0.
+
+The amount in `under:amount` is in a claim's range, and is written as a result would write it, so `+5`, `007`, `5e1` and `-0` get `ERR bad`. Its line is `UNDER amount claims total below count…`, with a count for each SNAPSHOT line. It counts claims beyond the range like any others, and never causes `ERR range`. Each amount that a snapshot is asked about uses one of its 500,000 counts.
 
 | Who | Request | Reply |
 |-|-|-|
@@ -89,8 +101,8 @@ A negative amount has a leading `-`, as in `MEDIAN -0.5`, and zero is always `0`
 | region | `SNAPSHOT name number-of-claims`, and optionally `IN portfolio` | `OK`. The name stands for one fixed set of claims, so use a new one when they change |
 | region | `NEXT` | `BELOW name amount…`, or `IDLE` after 30 seconds with no question |
 | region | `ANSWER name count…`, with the number of claims strictly below each amount in the latest `BELOW` | `OK` |
-| analyst | `FIND target…`, with up to 200 targets. Each is `median`, or a percentile from 0 to 100 with up to two decimals | the lines of the first result above, up to `END` |
-| analyst | `FIND target… IN portfolio…`, with 1 to 10 different portfolios. `portfolio@name` insists on that snapshot name, and a region whose current snapshot there has another counts as having none | the lines of the second result above, with the portfolios in the order asked. No region is asked anything for it until it has all four in each |
+| analyst | `FIND target…`, with up to 200 targets. Each is `median`, a percentile from 0 to 100 with up to two decimals, or `under:amount` | the lines of the first two results above, with the targets in the order asked, up to `END` |
+| analyst | `FIND target… IN portfolio…`, with 1 to 10 different portfolios. `portfolio@name` insists on that snapshot name, and a region whose current snapshot there has another counts as having none | the lines of the last result above, with the portfolios in the order asked. No region is asked anything for it until it has all four in each |
 | analyst | `PORTFOLIOS` | `SNAPSHOT region name size IN portfolio` for every current snapshot, by portfolio in ASCII order and then by region, and then `END` |
 
 | Refusal | Meaning |
@@ -112,8 +124,9 @@ These hold for all inputs. A region is truthful if its counts are right, whateve
 
 **Results** (src/truthful_run.stet, and the claims that it builds on)
 - After any run of truthful snapshots and answers, in any order, a result has what sorting together all the claims of just the portfolios that were asked for would give: each percentile, the median and its two middle claims. Its counts are the true ones for the snapshots that it names. No step of such a run is called a contradiction.
-- After such a run, a FIND whose targets are all narrowed down is refused for the range exactly when sorting puts one of them beyond it. The regions and portfolios that are named, in order, are just those that hold a claim beyond an end where a target fell.
-- Truthful or not, the counts in a result are ones that the regions gave, or that follow from those and from their snapshots' sizes alone, and they leave no other amount for that rank.
+- After such a run, each count for an `under:` target, and their total, is what going through the claims of the snapshots that the result names would give. Writing them on the UNDER line is only tested.
+- After such a run, a FIND whose targets are all narrowed down is refused for the range exactly when sorting puts one of its percentiles or middle claims beyond it, so never for an `under:` target. The regions and portfolios that are named, in order, are just those that hold a claim beyond an end where a target fell.
+- Truthful or not, the counts in a result are ones that the regions gave, or that follow from those and from their snapshots' sizes alone. Those for a percentile or a middle claim leave no other amount for that rank.
 - A result draws on exactly one snapshot from every region in every portfolio that was asked for, in that order. It's the current one, and has the name that was insisted on, if any.
 - The number on the MEDIAN line reads back as exactly the mean of the two middle claims, with its sign, and is never `-0`.
 
@@ -127,6 +140,7 @@ These hold for all inputs. A region is truthful if its counts are right, whateve
 **Questions** (src/survey.stet, src/inquiry.stet and src/board.stet)
 - A search can't stall. Until an open FIND has its result or its `ERR range`, one of the snapshots that it needs is lacking or has a question for it, whatever other FINDs are waiting for. Those that are called missing are exactly those, in order. `ERR empty` means that all of its snapshots are empty.
 - A snapshot is asked about each amount at which an open FIND that includes it has stopped, unless its earlier answers settle that count, and about no other. A FIND that lacks a snapshot causes no question. That a search chooses its amounts well, and so doesn't draw out a region's whole list, is only tested.
+- An `under:` target only ever needs the counts below its own amount, and below 0 if that's negative.
 - A snapshot is only asked about a negative amount if it has itself counted a claim below 0.
 - The questions and searches that are kept between changes are never out of date. Fetching questions runs no search, and nor does checking whether a FIND still has to wait.
 - Running a search, choosing the questions and working out a result always come to an end, with no panic.
@@ -141,10 +155,20 @@ The proofs stop at Stet's libraries, which are trusted to read a line, to check 
 
 ## What's only tested
 - How many rounds a search takes, and that the whole server gets through them: a waiting caller is woken, and a FIND stays open for as long as it waits. So is the speed of a FIND beside others that are stuck.
-- Reading a HELLO and a FIND's targets, portfolios and names, accepting every well-formed line, and writing the replies, apart from the MEDIAN number. That includes writing a question's amounts in order, and all of the reply to PORTFOLIOS. Whole replies are compared with a plain sort's.
+- Reading a HELLO and a FIND's targets, portfolios and names, accepting every well-formed line, and writing the replies, apart from the MEDIAN number. That includes writing a question's amounts in order, and all of the reply to PORTFOLIOS. Whole replies are compared with a plain sort's, and UNDER lines with a plain count's.
 - Reading the tokens from the settings, the limits and timeouts, and callers that act at the same time.
-- The built server, against Python's sort of a million claims and of a set with negative claims and some beyond the range, and with 1,000 percentiles at once of four trillion. It combines two portfolios of the sample regions, and ten with forty trillion claims. It's also run short of memory, short of connections, and beside 200 that only wait (test/run.py).
+- The built server, against Python's sort of a million claims and of a set with negative claims and some beyond the range, and with 1,000 percentiles at once of four trillion. It combines two portfolios of the sample regions, and ten with forty trillion claims, where it also counts under 1,000 amounts at once. It's also run short of memory, short of connections, and beside 200 that only wait (test/run.py).
 
 The ranges of amounts, counts and names are checked at run time, as each line is read.
 
-Nothing can catch a region whose lies agree with each other. And counts do tell something about claims: an analyst who asks for enough percentiles of a small set can work out every amount, and its region. A region can also tell, from the amounts that it's asked about, near which amount a search ends.
+Nothing can catch a region whose lies agree with each other.
+
+## What counts give away
+With `under:`, an analyst can learn the exact amount of any single claim in the range, with its region and portfolio, however many claims there are:
+- The counts for `under:75025` and `under:75026` differ by the number of claims for exactly 75025 centimes. So one FIND shows whether there's a claim for an amount that the analyst knows of, and who holds it.
+- Halving the range finds the claim at any rank of any snapshot in about 50 FINDs, or a few with 200 targets each. Percentiles only give every amount in a small set.
+- The same counts from a region's earlier and later snapshots show the amounts that were added or removed.
+
+Counts are exact, small ones aren't withheld, and analysts have no quotas. So only give an analyst's token to someone who may see single claims' amounts. Nothing else about a claim, such as whose it is, reaches the server.
+
+A region sees the amount of each `under:` that it's asked about. It can also tell, from its questions, near which amount a search ends.
