@@ -120,43 +120,51 @@ The amount in `under:amount` is in a claim's range, and is written as a result w
 | `ERR unknown`, `ERR too_long` | It isn't a command, or it's over 32 KB (1 KB for HELLO). The connection is closed |
 
 ## What's proved
-These hold for all inputs. A region is truthful if its counts are right, whatever claims it holds. `stet prove --list-claims` lists the claims behind them.
+These hold for all inputs, as long as memory and time don't run out. Most of the reading of requests and the writing of replies is only tested, as the next section says. `stet prove --list-claims` lists the claims behind them.
 
-**Results** (src/truthful_run.stet, and the claims that it builds on)
-- After any run of truthful snapshots and answers, in any order, a result has what sorting together all the claims of just the portfolios that were asked for would give: each percentile, the median and its two middle claims. Its counts are the true ones for the snapshots that it names. No step of such a run is called a contradiction.
-- After such a run, each count for an `under:` target, and their total, is what going through the claims of the snapshots that the result names would give. Writing them on the UNDER line is only tested.
-- After such a run, a FIND whose targets are all narrowed down is refused for the range exactly when sorting puts one of its percentiles or middle claims beyond it, so never for an `under:` target. The regions and portfolios that are named, in order, are just those that hold a claim beyond an end where a target fell.
-- Truthful or not, the counts in a result are ones that the regions gave, or that follow from those and from their snapshots' sizes alone. Those for a percentile or a middle claim leave no other amount for that rank.
-- A result draws on exactly one snapshot from every region in every portfolio that was asked for, in that order. It's the current one, and has the name that was insisted on, if any.
-- The number on the MEDIAN line reads back as exactly the mean of the two middle claims, with its sign, and is never `-0`.
+A region is truthful if its sizes and counts are right, and it never uses one snapshot name for two sets of claims in a portfolio. The server can't check that. If a region changes an amount but keeps the name and size, its old and new counts can be mixed into a wrong result, with no warning.
+
+**Results, if the regions are truthful** (src/truthful_run.stet, and the claims that it builds on)
+- Each percentile, the median and its two middle claims are what sorting all the claims of just the portfolios asked for would give, in whatever order snapshots and answers arrived.
+- Every count in a result, including each `under:` count and their total, is the true one for the snapshots that it names.
+- Once a FIND has all the counts that it needs, it gets `ERR range` exactly when one of its percentiles or middle claims is beyond the range, and never for an `under:` target. That names, in order, just the regions and portfolios with a claim beyond an end where a target fell.
+- No snapshot or answer is called a contradiction.
+
+**Results, truthful or not** (src/survey.stet and src/protocol.stet)
+- The counts in a result are ones that the regions gave, or that follow from those and from their snapshots' sizes. Those for a percentile or a middle claim leave no other amount for that rank.
+- A result uses exactly one snapshot from every region in every portfolio asked for, in that order. It's the current one, and has the name that was insisted on, if any.
+- The number on the MEDIAN line is exactly the mean of the two middle claims, with its sign, and is never `-0`.
 
 **Snapshots and answers** (src/tally.stet and src/survey.stet)
-- An answer that contradicts its snapshot's size or earlier counts is refused and changes nothing. The survey accepts any other answer for the current snapshot, while that has room. It calls an answer stale, or a contradiction, only if it is one.
-- An answer is only ever added to the snapshot that its connection fixed, and never to a later one that reuses the name.
-- A region's last ten replaced snapshots in each portfolio are remembered. When it goes back to one, it gets its own size and counts, and never another region's or another portfolio's.
+- An answer that contradicts its snapshot's size or earlier counts is refused and changes nothing. Any other well-formed answer to the current snapshot's open question is accepted if all of its counts fit, unless it gets `ERR busy`. An answer's counts are only called a contradiction if they are one.
+- A region's last ten replaced snapshots in each portfolio are remembered. Fixing one of those names again, or the current one, brings back that snapshot's own size and counts. An older name starts a new snapshot.
+- An answer is only ever added to the snapshot that its connection fixed, and never to a new one that has taken a forgotten name.
 - A snapshot or an answer changes no snapshot or count in another portfolio, or of another region.
-- A snapshot is refused as full exactly when its region already uses 100 other portfolios.
+- A SNAPSHOT gets `ERR full` exactly when its region already uses 100 other portfolios.
 
 **Questions** (src/survey.stet, src/inquiry.stet and src/board.stet)
-- A search can't stall. Until an open FIND has its result or its `ERR range`, one of the snapshots that it needs is lacking or has a question for it, whatever other FINDs are waiting for. Those that are called missing are exactly those, in order. `ERR empty` means that all of its snapshots are empty.
-- A snapshot is asked about each amount at which an open FIND that includes it has stopped, unless its earlier answers settle that count, and about no other. A FIND that lacks a snapshot causes no question. That a search chooses its amounts well, and so doesn't draw out a region's whole list, is only tested.
+- A FIND never waits with nothing for a region to do, whatever other FINDs are waiting for. A snapshot that it needs is either lacking or has a question for it, and `ERR missing` names exactly those, in order. It can still run out of time, as when the answers get `ERR full` or `ERR busy`.
+- `ERR empty` means that all of the FIND's snapshots are empty.
+- A snapshot is asked for just the counts that the waiting FINDs which include it need next, and never for one that its earlier answers settle. A FIND that lacks a snapshot causes no question.
 - An `under:` target only ever needs the counts below its own amount, and below 0 if that's negative.
 - A snapshot is only asked about a negative amount if it has itself counted a claim below 0.
-- The questions and searches that are kept between changes are never out of date. Fetching questions runs no search, and nor does checking whether a FIND still has to wait.
-- Running a search, choosing the questions and working out a result always come to an end, with no panic.
+- The progress that the server keeps for a FIND is always what searching afresh would give. No search is repeated just to fetch a region's questions, or to see whether a FIND still has to wait.
+- Choosing the questions and working out a result always finish, with no panic.
 
 **Connections** (src/talk.stet, src/protocol.stet and src/callers.stet)
 - A connection fixes snapshots, is asked and answers only as the region whose token it gave. Only one that gave an analyst's token can start a search, get a result or list the portfolios.
 - Only a whole line is taken as a request, and after HELLO one command is never read as another. A SNAPSHOT's name, size and portfolio are those on its line.
-- An ANSWER's counts are the numbers on its line, and each is recorded for the amount in the same place in the connection's latest question. A well-formed answer to that question is only refused by the survey, or as `ERR busy`.
-- A FIND's result, its `ERR range` or its list of missing regions is the one for the targets and portfolios that were read from its line. Once it has been read, a FIND only gets `ERR busy` if its result isn't known yet, and analysts would be waiting for over 1,000 targets.
+- An ANSWER's counts are the numbers on its line, and each is recorded for the amount in the same place in the connection's latest question.
+- A FIND's result, `ERR range` or `ERR missing` is the one for its own targets and portfolios.
+- Once it has been read, a FIND only gets `ERR busy` if its result isn't known yet, and it would make over 1,000 waiting targets. Those can include the targets of an analyst who has hung up.
 
-The proofs stop at Stet's libraries, which are trusted to read a line, to check a token and to run one change to the state at a time. The proofs about results and questions are about the survey's methods, one call at a time. Those about connections say which of those methods are called, and with what. That each call is made on the one shared survey, and its change kept, is only tested.
+The proofs trust Stet's libraries to read a line, to check a token and to run one change to the state at a time.
 
 ## What's only tested
-- How many rounds a search takes, and that the whole server gets through them: a waiting caller is woken, and a FIND stays open for as long as it waits. So is the speed of a FIND beside others that are stuck.
+- That a search chooses its amounts well, so that it takes few rounds and doesn't draw out a region's whole list, and that a FIND stays fast beside others that are stuck.
+- That the proved steps are joined up: all connections use the same state, each change to it is kept, and a waiting caller is woken. A FIND's targets count as waiting for as long as it waits, and no longer.
 - Reading a HELLO and a FIND's targets, portfolios and names, accepting every well-formed line, and writing the replies, apart from the MEDIAN number. That includes writing a question's amounts in order, and all of the reply to PORTFOLIOS. Whole replies are compared with a plain sort's, and UNDER lines with a plain count's.
-- Reading the tokens from the settings, the limits and timeouts, and callers that act at the same time.
+- Reading the tokens from the settings, the timeouts, callers that act at the same time, and the limits that aren't given above, such as a snapshot's 500,000 counts and the memory at which an ANSWER gets `ERR busy`.
 - The built server, against Python's sort of a million claims and of a set with negative claims and some beyond the range, and with 1,000 percentiles at once of four trillion. It combines two portfolios of the sample regions, and ten with forty trillion claims, where it also counts under 1,000 amounts at once. It's also run short of memory, short of connections, and beside 200 that only wait (test/run.py).
 
 The ranges of amounts, counts and names are checked at run time, as each line is read.
