@@ -1402,3 +1402,81 @@ test "analysts who count at once, while a snapshot is replaced, get the named sn
     }
   })
 }
+
+// ## Digests
+
+// Has this connection answer truthfully for the only claims in main, and returns the FIND's reply.
+fn reply_from(connection: Str, claims: [Int], line: Str) -> Text {
+  at_once = send("ann", line)
+  _ = answer_all(connection, claims)
+  at_once + receive("ann")
+}
+
+test "a name that's current or remembered is refused with another digest, or with none" {
+  with_server(() => {
+    sign_in("ann", "analyst")
+    for name in region_names {
+      sign_in(name, name)
+      expect send(name, if name == "german" { "SNAPSHOT q4 2 DIGEST a" } else { "SNAPSHOT q4 0" })
+        == "OK"
+    }
+
+    expect reply_from("german", [100, 900], "FIND 0").contains("\nPERCENTILE 0 amount 100 ")
+
+    sign_in("second", "german")
+    expect send("second", "SNAPSHOT q4 2 DIGEST b") == "ERR contradiction"
+    expect send("second", "SNAPSHOT q4 2") == "ERR contradiction"
+    expect send("second", "NEXT") == "ERR stale"
+    first = reply_from("german", [100, 900], "FIND median")
+    expect first.contains("\nMEDIAN 500\n")
+
+    expect send("second", "SNAPSHOT q4b 2 DIGEST b") == "OK"
+    expect reply_from("second", [400, 700], "FIND median").contains("\nMEDIAN 550\n")
+
+    expect send("second", "SNAPSHOT q4 2 DIGEST b") == "ERR contradiction"
+    expect send("second", "SNAPSHOT q4 2 DIGEST a") == "OK"
+    expect send("ann", "FIND median") == first
+    expect send("second", "NEXT", 31s) == "IDLE"
+
+    expect send("french", "SNAPSHOT q4 0 DIGEST a") == "ERR contradiction"
+    expect send("french", "SNAPSHOT q4 0") == "OK"
+  })
+}
+
+test "a digest is one word at the end of a SNAPSHOT, and belongs to its portfolio" {
+  with_books([], () => {
+    sign_in("de", "german")
+    expect send("de", "SNAPSHOT q4 2 IN motor DIGEST a") == "OK"
+    expect send("de", "SNAPSHOT q4 2 IN health DIGEST b") == "OK"
+    expect send("ann", "PORTFOLIOS") == """
+      SNAPSHOT german q4 2 IN health
+      SNAPSHOT german q4 2 IN motor
+      END
+      """
+
+    for word in ["", "a b", "a IN motor", "a DIGEST a", "é", "a".repeat(65)] {
+      expect send("de", "SNAPSHOT q5 2 DIGEST {word}") == "ERR bad"
+    }
+
+    for ending in ["digest a", "IN DIGEST a", "IN motor DIGEST", "IN motor digest a"] {
+      expect send("de", "SNAPSHOT q5 2 {ending}") == "ERR bad"
+    }
+
+    for i, word in ["IN", "DIGEST", "~".repeat(64)] {
+      expect send("de", "SNAPSHOT s{i} 2 DIGEST {word}") == "OK"
+    }
+  })
+}
+
+test "no question or result shows a digest" {
+  with_books([], () => {
+    for i, name in region_names {
+      sign_in(name, name)
+      expect send(name, "SNAPSHOT monday {sample[i].size} DIGEST secret") == "OK"
+    }
+
+    expect send("ann", "FIND 50") == ""
+    expect not all_answer(sample).any(questions => questions.any(it => it.contains("secret")))
+    expect receive("ann") == report_by_sorting(["monday"; 4], sample, [50])
+  })
+}

@@ -95,17 +95,50 @@ def two_portfolios(children):
     check_with_demo_regions("q4", claims, ["0", "75", "100"], children, ["motor", "health"])
 
 
+def corrected_claim(children):
+    """The README's first example, whose regions are then restarted."""
+
+    def median():
+        return next(line[1] for line in Client("analyst").find(["median"]) if line[0] == "MEDIAN")
+
+    claims = [[12000, 250000, 48050, 990000], [31000, 75025], [18000, 1500000, 64000], [52500]]
+    german, _, _, romansh = [
+        start_demo_region(children, region, own, "2026-q4") for region, own in zip(REGIONS, claims)
+    ]
+    assert median() == "58250"
+
+    # Only the restarted region can give this count.
+    german.kill()
+    start_demo_region(children, "german", claims[0][::-1], "2026-q4")
+    check_amounts([500_000], (), lambda _: [3, 2, 2, 1])
+
+    romansh.kill()
+    for region, own in [("romansh", [525000]), ("german", [12001, 249999, 48050, 990000])]:
+        refused = start_demo_region(children, region, own, "2026-q4", stderr=subprocess.PIPE)
+        assert refused.wait(20) == 1
+        assert refused.stderr.read().decode() == f"{region}: SNAPSHOT was refused: contradiction\n"
+
+    start_demo_region(children, "romansh", [525000], "2026-q4b")
+    deadline = time.monotonic() + 20
+    while median() == "58250" and time.monotonic() < deadline:
+        time.sleep(0.05)
+    assert median() == "69512.5"
+
+
+def start_demo_region(children, region, claims, *arguments, stderr=None):
+    command = [sys.executable, DEMO_REGION, f"127.0.0.1:{PORT}", region, *arguments]
+    settings = {"TOKEN": token(region)}
+    child = subprocess.Popen(command, stdin=subprocess.PIPE, stderr=stderr, env=settings)
+    children.append(child)
+    child.stdin.write(" ".join(map(str, claims)).encode())
+    child.stdin.close()
+    return child
+
+
 def check_with_demo_regions(snapshot, claims, percents, children, portfolios=()):
     """There are four lists of claims for each portfolio, or just four for main."""
     for i, own in enumerate(claims):
-        region = REGIONS[i % 4]
-        command = [sys.executable, DEMO_REGION, f"127.0.0.1:{PORT}", region, snapshot]
-        if portfolios:
-            command.append(portfolios[i // 4])
-        child = subprocess.Popen(command, stdin=subprocess.PIPE, env={"TOKEN": token(region)})
-        children.append(child)
-        child.stdin.write(" ".join(map(str, own)).encode())
-        child.stdin.close()
+        start_demo_region(children, REGIONS[i % 4], own, snapshot, *portfolios[i // 4 :][:1])
 
     def counts_below(amount):
         return [bisect.bisect_left(own, amount) for own in claims]
@@ -329,6 +362,9 @@ def cpu_seconds_beside(waiting_count):
 
 def main():
     started = time.monotonic()
+    with running_server(), child_processes() as children:
+        corrected_claim(children)
+
     with running_server(), child_processes() as children:
         recoveries_and_placeholders(children)
         two_portfolios(children)
