@@ -5,7 +5,7 @@ import ./refusal { Refusal }
 import ./search { Finding }
 import ./survey { Report }
 import ./tally { Tally }
-import ./terms { ClaimAmount, Count, Holding, Portfolio, SnapshotName, main_portfolio }
+import ./terms { ClaimAmount, Count, Digest, Holding, Portfolio, SnapshotName, main_portfolio }
 
 const max_targets = 200  // in one FIND, so that one analyst leaves room for others
 
@@ -13,7 +13,7 @@ const max_targets = 200  // in one FIND, so that one analyst leaves room for oth
 pub type Wording = regions_only | with_portfolios
 
 pub type Request =
-  | snapshot(name: SnapshotName, size: Count, portfolio: Portfolio)
+  | snapshot(name: SnapshotName, size: Count, portfolio: Portfolio, digest: Digest?)
   | next
   | answer(snapshot: SnapshotName, counts: List<Count>)
   | find(Query, Wording)
@@ -36,24 +36,31 @@ pub fn parse(line: Str) -> Request {
   }
 
   // A SNAPSHOT's size, on which every rank depends, is the number on its line.
-  claim if succeeds and result is :snapshot(name, size, _) {
+  claim if succeeds and result is :snapshot(name, size, _, _) {
     line.bytes.word_list() is [_, named, digits, ..]
       and name.bytes == named
       and size == value_of_digits(digits, 10)
   }
 
-  claim if succeeds and result is :snapshot(_, _, portfolio) {
-    if line.bytes.word_list() is [_, _, _, _, named] {
-      portfolio.bytes == named
-    } else {
-      line.bytes.word_list().size == 3 and portfolio == "main"
+  // So are its portfolio and its digest, and it only lacks those that its line does.
+  claim if succeeds and result is :snapshot(_, _, portfolio, digest) {
+    match line.bytes.word_list() {
+      [_, _, _] => portfolio == "main" and digest is none
+      [_, _, _, keyword, word] => if keyword == "IN" {
+        portfolio.bytes == word and digest is none
+      } else {
+        portfolio == "main" and digest is some(given) and given.bytes == word
+      }
+      [_, _, _, _, named, _, word] =>
+        portfolio.bytes == named and digest is some(given) and given.bytes == word
+      else => false
     }
   }
 
   // One command is never taken for another.
   claim if succeeds {
     line.bytes.word_list() is [command, ..] and match result {
-      :snapshot(_, _, _) => command == "SNAPSHOT"
+      :snapshot(_, _, _, _) => command == "SNAPSHOT"
       :next => command == "NEXT"
       :answer(_, _) => command == "ANSWER"
       :find(_, _) => command == "FIND"
@@ -63,9 +70,10 @@ pub fn parse(line: Str) -> Request {
 
   words = line.words().list()
   match words {
-    ["SNAPSHOT", name, size] => :snapshot(parse_name(name), parse_count(size), main_portfolio)
-    ["SNAPSHOT", name, size, "IN", portfolio] =>
-      :snapshot(parse_name(name), parse_count(size), parse_portfolio(portfolio))
+    ["SNAPSHOT", name, size, ..] => {
+      (portfolio, digest) = parse_snapshot_ending(words[3..])
+      :snapshot(parse_name(name), parse_count(size), portfolio, digest)
+    }
     ["NEXT"] => :next
     ["ANSWER", name, _, ..] => :answer(parse_name(name), words[2..].map(it => parse_count(it)))
     ["FIND", ..] => parse_find(words[1..])
@@ -75,7 +83,19 @@ pub fn parse(line: Str) -> Request {
   }
 }
 
+fn parse_snapshot_ending(words: [Str]) -> (Portfolio, Digest?) {
+  match words {
+    [] => (main_portfolio, none)
+    ["IN", portfolio] => (parse_portfolio(portfolio), none)
+    ["DIGEST", digest] => (main_portfolio, parse_digest(digest))
+    ["IN", portfolio, "DIGEST", digest] => (parse_portfolio(portfolio), parse_digest(digest))
+    else => fail Refusal.bad
+  }
+}
+
 fn parse_name(word: Str) -> SnapshotName { SnapshotName.of(word) else fail Refusal.bad }
+
+fn parse_digest(word: Str) -> Digest { Digest.of(word) else fail Refusal.bad }
 
 fn parse_portfolio(word: Str) -> Portfolio { Portfolio.of(word) else fail Refusal.bad }
 

@@ -6,7 +6,9 @@ import ./inquiry { Inquiries, Inquiry, InquiryId }
 import ./query { Query, Snapshots }
 import ./refusal { Refusal }
 import ./tally { Mark, Tally }
-import ./terms { Amount, Count, End, Holding, Portfolio, SnapshotId, SnapshotName, max_sources }
+import ./terms {
+  Amount, Count, Digest, End, Holding, Portfolio, SnapshotId, SnapshotName, max_sources,
+}
 
 // This also bounds the work of choosing a round's questions, and the length of its lines.
 const max_open_targets = 1_000
@@ -86,6 +88,7 @@ pub fn Survey.fix_snapshot(
   holding: Holding,
   name: SnapshotName,
   size: Count,
+  digest: Digest? = none,
 ) -> SnapshotId {
   spec before = (old self).snapshots_of(holding)
   spec used = (old @tallies).keys().count(it => it.region == holding.region)
@@ -125,7 +128,7 @@ pub fn Survey.fix_snapshot(
 
   if not @has_room_for(holding) { fail Refusal.full }
   kept = @history(holding)
-  fresh = SnapshotId { holding, name, serial: @last_serial + 1 }
+  fresh = SnapshotId { holding, name, digest, serial: @last_serial + 1 }
   current = kept.first_where(it => it.snapshot.name == name) else Frozen.of(Tally.new(fresh, size))
   if current.claim_count != size { fail Refusal.contradiction }
   others = kept.filter(it => it.snapshot.name != name)

@@ -156,3 +156,24 @@ test "what's kept of a search is what searching afresh gives" (events: List<Even
     expect state.inquiries.get(id)?.stops == Inquiry.new(query, state.tallies).stops
   }
 }
+
+// Thirteen names are more than are remembered, and every set of claims has the same size.
+type Day = Int where 0 <= it <= 12
+
+test "however a region reuses names, a result is for the claims that it last had accepted" (
+  restarts: List<(Day, [Small; 2])>,
+) {
+  var claims: List<List<Int>> = [[], [3], [], []]
+  var state = survey_of(claims)
+  for (day, own) in restarts {
+    digest = Digest.of("{own[0]},{own[1]}")
+    {
+      _ = state.fix_snapshot(in_main(:german), "day-{day}", 2, digest)
+      claims[0] = own.map(it => Int(it))
+    } catch :contradiction {}
+
+    state.hear_from(Region.all, claims, halfway)
+    sorted = claims.flat_map(it => it).sorted()
+    expect state.halfway_amount() == sorted[(sorted.size - 1) / 2]
+  }
+}

@@ -10,7 +10,7 @@ import ./query { Query }
 import ./refusal { Refusal }
 import ./survey { Board, Report, Survey }
 import ./tally { Mark }
-import ./terms { Amount, Count, Holding, SnapshotId, SnapshotName }
+import ./terms { Amount, Count, Digest, Holding, SnapshotId, SnapshotName }
 
 const max_hello_size = 1 << 10
 const max_line_size = 32 << 10
@@ -31,7 +31,7 @@ type Session { snapshot: SnapshotId? = none, asked: List<Amount> = [] }
 pub fn handle_connection(edit connection: listener.Connection, known: Callers) {
   // Only a region speaks for itself or is asked its questions, and only an analyst gets results.
   claim Callers.identify.calls.size <= 1
-  claim before Survey.fix_snapshot(_, holding, _, _) { signed_in_as(:region(holding.region)) }
+  claim before Survey.fix_snapshot(_, holding, _, _, _) { signed_in_as(:region(holding.region)) }
   claim before Survey.answer(_, snapshot, _) { signed_in_as(:region(snapshot.holding.region)) }
   claim before Board.questions(_, snapshot) { signed_in_as(:region(snapshot.holding.region)) }
   claim before Survey.open_inquiry(_, _) { signed_in_as(:analyst) }
@@ -54,11 +54,12 @@ pub fn handle_connection(edit connection: listener.Connection, known: Callers) {
   }
 
   // What's carried out is just what the latest line asked for.
-  claim before Session.fix_snapshot(_, holding, name, size) {
-    last protocol.parse returned :snapshot(named, given, portfolio)
+  claim before Session.fix_snapshot(_, holding, name, size, digest) {
+    last protocol.parse returned :snapshot(named, given, portfolio, word)
       and named == name
       and given == size
       and portfolio == holding.portfolio
+      and word == digest
   }
 
   claim before Session.take_answer(_, name, counts) {
@@ -118,8 +119,8 @@ fn respond(
   }
 
   match (caller, request) {
-    (:region(region), :snapshot(name, size, portfolio)) =>
-      session.fix_snapshot(Holding { portfolio, region }, name, size)
+    (:region(region), :snapshot(name, size, portfolio, digest)) =>
+      session.fix_snapshot(Holding { portfolio, region }, name, size, digest)
     (:region(_), :next) => session.ask(edit connection)
     (:region(_), :answer(name, counts)) => session.take_answer(name, counts)
     (:analyst, :find(query, wording)) => find(edit connection, query, wording)
@@ -131,11 +132,17 @@ fn respond(
 
 // ## Regions
 
-fn Session.fix_snapshot(edit self, holding: Holding, name: SnapshotName, size: Count) -> Text {
+fn Session.fix_snapshot(
+  edit self,
+  holding: Holding,
+  name: SnapshotName,
+  size: Count,
+  digest: Digest?,
+) -> Text {
   // A question about one snapshot is never left open for another.
   claim @asked.is_empty()
   claim if succeeds {
-    last Survey.fix_snapshot(_, holding, name, size) returned fixed
+    last Survey.fix_snapshot(_, holding, name, size, digest) returned fixed
       and @snapshot == fixed
       and fixed.holding == holding
   } else {
@@ -144,7 +151,7 @@ fn Session.fix_snapshot(edit self, holding: Holding, name: SnapshotName, size: C
 
   // Even if this is refused, the caller no longer holds the snapshot that it had.
   self = Session {}
-  @snapshot = survey.change(state => state.fix_snapshot(holding, name, size))
+  @snapshot = survey.change(state => state.fix_snapshot(holding, name, size, digest))
   "OK"
 }
 

@@ -16,12 +16,13 @@ import ./terms { is_beyond, max_claims }
 // A region's records may hold any amounts at all.
 pub type Claims = List<Int> where it.size <= max_claims
 
-// The claims that each of a holding's snapshots really has. One that isn't listed has none.
-pub type Books = Map<(Holding, SnapshotName), Claims>
+// The claims that a region really holds when it gives a name and a digest. It may use one name for
+// many sets of claims, so long as their digests differ. One that isn't listed has none.
+pub type Books = Map<(Holding, SnapshotName, Digest?), Claims>
 
 // A region may answer for any amounts, asked or not, and for a snapshot that's no longer current.
 pub type Step =
-  | snapshot(Holding, SnapshotName)
+  | snapshot(Holding, SnapshotName, Digest?)
   | answer(SnapshotId, List<Amount>)
   | open_inquiry(Query)
   | close_inquiry(InquiryId)
@@ -72,8 +73,7 @@ spec fn Report.is_what_sorting_gives(self, books: Books, targets: [Target]) -> B
         == @sources
           .filter(source => any end in End.all {
             (any target in targets { falls_beyond(claims, target, end) })
-              and claims_in(books, source.snapshot.holding, source.snapshot.name)
-                .any(amount => is_beyond(amount, end))
+              and claims_of(books, source.snapshot).any(amount => is_beyond(amount, end))
           })
           .map(source => source.snapshot.holding)
   }
@@ -92,7 +92,7 @@ spec fn falls_beyond(claims: [List<Int>], target: Target, end: End) -> Bool {
 }
 
 spec fn Report.claims_by_source(self, books: Books) -> [List<Int>] {
-  @sources.map(it => claims_in(books, it.snapshot.holding, it.snapshot.name))
+  @sources.map(it => claims_of(books, it.snapshot))
 }
 
 spec fn is_figure_of(claims: [List<Int>], target: Target, figure: Figure) -> Bool {
@@ -127,16 +127,18 @@ spec fn is_finding_of(claims: [List<Int>], finding: Finding) -> Bool {
     }
 }
 
-fn claims_in(books: Books, holding: Holding, name: SnapshotName) -> Claims {
-  books.get((holding, name)) else []
+fn claims_in(books: Books, holding: Holding, name: SnapshotName, digest: Digest?) -> Claims {
+  books.get((holding, name, digest)) else []
+}
+
+fn claims_of(books: Books, snapshot: SnapshotId) -> Claims {
+  claims_in(books, snapshot.holding, snapshot.name, snapshot.digest)
 }
 
 // Whether all that's remembered of each holding is true of that holding's own snapshots.
 spec fn Survey.is_true_of(self, books: Books) -> Bool {
   every holding: Holding {
-    every own in @snapshots_of(holding) {
-      own.is_true_of(claims_in(books, holding, own.snapshot.name))
-    }
+    every own in @snapshots_of(holding) { own.is_true_of(claims_of(books, own.snapshot)) }
   }
 }
 
@@ -146,19 +148,43 @@ fn take_truthful_step(edit state: Survey, books: Books, step: Step) {
   claim state.is_true_of(books)
 
   match step {
-    :snapshot(holding, name) => fix_truthfully(edit state, books, holding, name)
+    :snapshot(holding, name, digest) => {
+      _ = fix_truthfully(edit state, books, holding, name, digest) catch :contradiction { return }
+    }
     :answer(snapshot, amounts) => answer_truthfully(edit state, books, snapshot, amounts)
     :open_inquiry(query) => _ = state.open_inquiry(query)
     :close_inquiry(id) => state.close_inquiry(id)
   }
 }
 
-fn fix_truthfully(edit state: Survey, books: Books, holding: Holding, name: SnapshotName) {
+fn fix_truthfully(
+  edit state: Survey,
+  books: Books,
+  holding: Holding,
+  name: SnapshotName,
+  digest: Digest?,
+) -> SnapshotId {
   proved require state.is_true_of(books)
-  claim succeeds or fails :full
   claim state.is_true_of(books)
 
-  _ = state.fix_snapshot(holding, name, claims_in(books, holding, name).size)
+  // The harm that must never happen: a region is accepted, and then answers for a snapshot that has
+  // the counts of other claims than those that it holds.
+  claim if succeeds {
+    claims_of(books, result) == claims_in(books, holding, name, digest)
+      and state.tallies.get(holding) is some(now)
+      and now.snapshot == result
+      and now.is_true_of(claims_in(books, holding, name, digest))
+  }
+
+  // It's only called a contradiction if it has used that name with another digest.
+  claim succeeds or fails :full | :contradiction
+  claim if fails :contradiction {
+    any earlier in (old state).snapshots_of(holding) {
+      earlier.snapshot.name == name and earlier.snapshot.digest != digest
+    }
+  }
+
+  state.fix_snapshot(holding, name, claims_in(books, holding, name, digest).size, digest)
 }
 
 fn answer_truthfully(edit state: Survey, books: Books, snapshot: SnapshotId, amounts: [Amount]) {
@@ -166,7 +192,7 @@ fn answer_truthfully(edit state: Survey, books: Books, snapshot: SnapshotId, amo
   claim never fails :contradiction
   claim state.is_true_of(books)
 
-  claims = claims_in(books, snapshot.holding, snapshot.name)
+  claims = claims_of(books, snapshot)
   answers = amounts.map(amount => Mark { amount, below: claims.count(it => it < amount) })
   state.answer(snapshot, answers)
 }
@@ -223,8 +249,7 @@ proof fn true_survey_agrees_with_sorting(
         },
         source => any end in End.all {
           (any target in targets { falls_beyond(claims, target, end) })
-            and claims_in(books, source.snapshot.holding, source.snapshot.name)
-              .any(amount => is_beyond(amount, end))
+            and claims_of(books, source.snapshot).any(amount => is_beyond(amount, end))
         },
       )
     }

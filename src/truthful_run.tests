@@ -6,19 +6,19 @@ const median = Query { targets: [:median], scope: [Selection { portfolio: "main"
 // The proof is about the runs that end in a report, so this shows that there are some.
 test "a truthful run gives a report, once the counts that it needs are in" {
   var books: Books = Map()
-  books[(in_main(:german), "monday")] = [2, 9]
-  books[(in_main(:german), "tuesday")] = [7]
-  books[(in_main(:french), "monday")] = [5, 3]
+  books[(in_main(:german), "monday", none)] = [2, 9]
+  books[(in_main(:german), "tuesday", none)] = [7]
+  books[(in_main(:french), "monday", none)] = [5, 3]
   amounts: List<Amount> = List.filled_by(11, amount => amount)
 
   german = SnapshotId { holding: in_main(:german), name: "monday", serial: 1 }
   french = SnapshotId { holding: in_main(:french), name: "monday", serial: 2 }
-  var steps: List<Step> = Region.all.map(region => Step.snapshot(in_main(region), "monday"))
+  var steps: List<Step> = Region.all.map(region => Step.snapshot(in_main(region), "monday", none))
   steps.push(:answer(german, amounts))
   expect report_after(books, steps, median) is none
 
-  steps.append([:snapshot(in_main(:german), "tuesday"), :answer(french, amounts)])
-  steps.append([:answer(german, amounts), :snapshot(in_main(:german), "monday")])
+  steps.append([:snapshot(in_main(:german), "tuesday", none), :answer(french, amounts)])
+  steps.append([:answer(german, amounts), :snapshot(in_main(:german), "monday", none)])
   expect report_after(books, steps, median) is some(report)
     and report.verdict is :figures([:median(mean, _, _)])
     and mean == 3 + 5
@@ -26,10 +26,10 @@ test "a truthful run gives a report, once the counts that it needs are in" {
 
 test "a truthful run is refused, once it has counted a claim beyond the range" {
   var books: Books = Map()
-  books[(in_main(:italian), "monday")] = [Int.max_value()]
+  books[(in_main(:italian), "monday", none)] = [Int.max_value()]
   amounts: List<Amount> = [End.top.amount]
 
-  var steps: List<Step> = Region.all.map(region => Step.snapshot(in_main(region), "monday"))
+  var steps: List<Step> = Region.all.map(region => Step.snapshot(in_main(region), "monday", none))
   italian = SnapshotId { holding: in_main(:italian), name: "monday", serial: 3 }
   steps.push(:answer(italian, amounts))
   expect report_after(books, steps, median)?.verdict == :out_of_range([italian.holding])
@@ -37,9 +37,9 @@ test "a truthful run is refused, once it has counted a claim beyond the range" {
 
 test "a truthful run counts the claims under an amount, even those beyond the range" {
   var books: Books = Map()
-  books[(in_main(:german), "monday")] = [Int.min_value(), 4, 5, Int.max_value()]
+  books[(in_main(:german), "monday", none)] = [Int.min_value(), 4, 5, Int.max_value()]
 
-  var steps: List<Step> = Region.all.map(region => Step.snapshot(in_main(region), "monday"))
+  var steps: List<Step> = Region.all.map(region => Step.snapshot(in_main(region), "monday", none))
   german = SnapshotId { holding: in_main(:german), name: "monday", serial: 1 }
   steps.push(:answer(german, [5]))
   expect report_after(books, steps, Query { ..median, targets: [:under(5)] })?.verdict
