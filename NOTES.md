@@ -15,6 +15,8 @@ None.
 9. Nothing that a region says in one portfolio changes the snapshots or counts of another.
 10. A FIND that's waiting for a region never holds up another that doesn't need that snapshot, apart from its share of the 1,000 waiting targets.
 11. If the regions tell the truth, each count on an UNDER line, and its total, is what going through the claims of the snapshots named in that result would give.
+12. If a region's digest changes whenever its claims do, I never get a result that mixes counts from two sets of its claims in one portfolio.
+13. Analysts and other regions never see a digest.
 
 ## Other rules
 - Percentiles go by nearest rank: percentile p of n claims is the claim at rank ⌈p × n / 100⌉, and at least rank 1.
@@ -28,7 +30,7 @@ None.
 - The server doesn't start unless REGION_TOKENS names exactly the four regions, and shares no token with ANALYST_TOKENS.
 - A region with no claims still has to fix a snapshot, of size 0, in each portfolio that a FIND names.
 - A region's latest SNAPSHOT in a portfolio wins, whichever connection sent it. A FIND that's under way carries on with the new snapshot, unless it insists on another name, and the other snapshots' counts are kept.
-- In each portfolio, a region is held to the size and counts of its current snapshot and the ten before, and may go back to one. An older name starts afresh, and a connection that fixed it before it was forgotten gets `ERR stale` until it fixes it again.
+- In each portfolio, a region is held to the size, digest and counts of its current snapshot and the ten before, and may go back to one. An older name starts afresh, and a connection that fixed it before it was forgotten gets `ERR stale` until it fixes it again.
 - A region uses a portfolio from its first SNAPSHOT there that's accepted until a restart, and can't give one up. A FIND uses up none of the 100.
 - A snapshot's 500,000 counts are for all the FINDs that include it, alone or combined, and for every kind of target.
 - A count that was accepted can't be taken back. A region that finds a mistake fixes a snapshot under a new name.

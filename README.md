@@ -87,6 +87,8 @@ A thousand percentiles of ten portfolios, with a trillion claims in each snapsho
 ## The protocol
 A request is one line of words, and gets one reply. A snapshot has up to 10^12 claims, and its name is 1 to 64 ASCII characters without spaces.
 
+A digest is a word that stands for a snapshot's claims, and is spelled like a name. A current or remembered name is refused with another digest, and having none differs from having any. The sample region sends the SHA-256 of its sorted claims. **A region that never sends a digest isn't protected:** if it changes an amount but keeps the name and size, its old and new counts can be mixed into a wrong result, with no warning.
+
 A portfolio's name is 1 to 32 characters from `a-z`, `0-9` and `-`, and a request without `IN` is about `main`. A region has one current snapshot in each portfolio that it uses, and the same name in two portfolios means two unrelated snapshots. A connection speaks only for the snapshot that it last fixed, so a region opens one for each portfolio.
 
 A claim is a whole number of centimes, strictly between -10^15 and 10^15. One that's beyond that range still counts in the ranks, but a FIND whose target falls on it gets `ERR range`. A question may be about any amount in the range, or about 10^15 itself.
@@ -98,7 +100,7 @@ The amount in `under:amount` is in a claim's range, and is written as a result w
 | Who | Request | Reply |
 |-|-|-|
 | anyone, first | `HELLO role token`, where the role is `german`, `french`, `italian`, `romansh` or `analyst` | `OK` |
-| region | `SNAPSHOT name number-of-claims`, and optionally `IN portfolio` | `OK`. The name stands for one fixed set of claims, so use a new one when they change |
+| region | `SNAPSHOT name number-of-claims`, then optionally `IN portfolio`, and then optionally `DIGEST word` | `OK`. The name stands for one fixed set of claims, so use a new one when they change |
 | region | `NEXT` | `BELOW name amount…`, or `IDLE` after 30 seconds with no question |
 | region | `ANSWER name count…`, with the number of claims strictly below each amount in the latest `BELOW` | `OK` |
 | analyst | `FIND target…`, with up to 200 targets. Each is `median`, a percentile from 0 to 100 with up to two decimals, or `under:amount` | the lines of the first two results above, with the targets in the order asked, up to `END` |
@@ -107,7 +109,7 @@ The amount in `under:amount` is in a claim's range, and is written as a result w
 
 | Refusal | Meaning |
 |-|-|
-| `ERR contradiction` | The counts, or the snapshot's size, can't be true together with what that snapshot said before. None of the line's counts is kept, and a question stays open |
+| `ERR contradiction` | The counts, or the snapshot's size or digest, can't be true together with what that snapshot said before. None of the line's counts is kept, and a question stays open |
 | `ERR stale` | That isn't the region's current snapshot in its portfolio, or this connection hasn't fixed it |
 | `ERR unasked` | No question is open on this connection |
 | `ERR missing region…` | After 60 seconds, these regions still have no snapshot or owe a count. After a FIND with `IN`, this and `ERR range` list `portfolio/region`, in a result's order. The same FIND carries on from where it got to |
@@ -122,13 +124,14 @@ The amount in `under:amount` is in a claim's range, and is written as a result w
 ## What's proved
 These hold for all inputs, as long as memory and time don't run out. Most of the reading of requests and the writing of replies is only tested, as the next section says. `stet prove --list-claims` lists the claims behind them.
 
-A region is truthful if its sizes and counts are right, and it never uses one snapshot name for two sets of claims in a portfolio. The server can't check that. If a region changes an amount but keeps the name and size, its old and new counts can be mixed into a wrong result, with no warning.
+A region is truthful if its sizes and counts are right, and it never gives the same name and digest for two sets of claims in a portfolio. So one that sends no digest has to use a new name whenever its claims change. The server can't check that.
 
 **Results, if the regions are truthful** (src/truthful_run.stet, and the claims that it builds on)
 - Each percentile, the median and its two middle claims are what sorting all the claims of just the portfolios asked for would give, in whatever order snapshots and answers arrived.
 - Every count in a result, including each `under:` count and their total, is the true one for the snapshots that it names.
 - Once a FIND has all the counts that it needs, it gets `ERR range` exactly when one of its percentiles or middle claims is beyond the range, and never for an `under:` target. That names, in order, just the regions and portfolios with a claim beyond an end where a target fell.
-- No snapshot or answer is called a contradiction.
+- A SNAPSHOT that's accepted only ever has the counts of the claims that its region holds, even if it has used that name for others.
+- No answer is called a contradiction, and a SNAPSHOT only is if its name is remembered with another digest.
 
 **Results, truthful or not** (src/survey.stet and src/protocol.stet)
 - The counts in a result are ones that the regions gave, or that follow from those and from their snapshots' sizes. Those for a percentile or a middle claim leave no other amount for that rank.
@@ -137,7 +140,7 @@ A region is truthful if its sizes and counts are right, and it never uses one sn
 
 **Snapshots and answers** (src/tally.stet and src/survey.stet)
 - An answer that contradicts its snapshot's size or earlier counts is refused and changes nothing. Any other well-formed answer to the current snapshot's open question is accepted if all of its counts fit, unless it gets `ERR busy`. An answer's counts are only called a contradiction if they are one.
-- A region's last ten replaced snapshots in each portfolio are remembered. Fixing one of those names again, or the current one, brings back that snapshot's own size and counts. An older name starts a new snapshot.
+- A region's last ten replaced snapshots in each portfolio are remembered. Fixing one of those names again, or the current one, brings back that snapshot's own counts, and is a contradiction exactly when the size or the digest differs. An older name starts a new snapshot.
 - An answer is only ever added to the snapshot that its connection fixed, and never to a new one that has taken a forgotten name.
 - A snapshot or an answer changes no snapshot or count in another portfolio, or of another region.
 - A SNAPSHOT gets `ERR full` exactly when its region already uses 100 other portfolios.
@@ -153,7 +156,7 @@ A region is truthful if its sizes and counts are right, and it never uses one sn
 
 **Connections** (src/talk.stet, src/protocol.stet and src/callers.stet)
 - A connection fixes snapshots, is asked and answers only as the region whose token it gave. Only one that gave an analyst's token can start a search, get a result or list the portfolios.
-- Only a whole line is taken as a request, and after HELLO one command is never read as another. A SNAPSHOT's name, size and portfolio are those on its line.
+- Only a whole line is taken as a request, and after HELLO one command is never read as another. A SNAPSHOT's name, size, portfolio and digest are those on its line.
 - An ANSWER's counts are the numbers on its line, and each is recorded for the amount in the same place in the connection's latest question.
 - A FIND's result, `ERR range` or `ERR missing` is the one for its own targets and portfolios.
 - Once it has been read, a FIND only gets `ERR busy` if its result isn't known yet, and it would make over 1,000 waiting targets. Those can include the targets of an analyst who has hung up.
@@ -164,6 +167,7 @@ The proofs trust Stet's libraries to read a line, to check a token and to run on
 - That a search chooses its amounts well, so that it takes few rounds and doesn't draw out a region's whole list, and that a FIND stays fast beside others that are stuck.
 - That the proved steps are joined up: all connections use the same state, each change to it is kept, and a waiting caller is woken. A FIND's targets count as waiting for as long as it waits, and no longer.
 - Reading a HELLO and a FIND's targets, portfolios and names, accepting every well-formed line, and writing the replies, apart from the MEDIAN number. That includes writing a question's amounts in order, and all of the reply to PORTFOLIOS. Whole replies are compared with a plain sort's, and UNDER lines with a plain count's.
+- That no reply shows a digest, and that the sample region's depends on its claims but not on their order.
 - Reading the tokens from the settings, the timeouts, callers that act at the same time, and the limits that aren't given above, such as a snapshot's 500,000 counts and the memory at which an ANSWER gets `ERR busy`.
 - The built server, against Python's sort of a million claims and of a set with negative claims and some beyond the range, and with 1,000 percentiles at once of four trillion. It combines two portfolios of the sample regions, and ten with forty trillion claims, where it also counts under 1,000 amounts at once. It's also run short of memory, short of connections, and beside 200 that only wait (test/run.py).
 
@@ -177,6 +181,6 @@ With `under:`, an analyst can learn the exact amount of any single claim in the 
 - Halving the range finds the claim at any rank of any snapshot in about 50 FINDs, or a few with 200 targets each. Percentiles only give every amount in a small set.
 - The same counts from a region's earlier and later snapshots show the amounts that were added or removed.
 
-Counts are exact, small ones aren't withheld, and analysts have no quotas. So only give an analyst's token to someone who may see single claims' amounts. Nothing else about a claim, such as whose it is, reaches the server.
+Counts are exact, small ones aren't withheld, and analysts have no quotas. So only give an analyst's token to someone who may see single claims' amounts. Nothing else about a claim, such as whose it is, reaches the server. A digest does, but it's never passed on or logged.
 
 A region sees the amount of each `under:` that it's asked about. It can also tell, from its questions, near which amount a search ends.

@@ -4,8 +4,10 @@
     TOKEN=... region.py HOST:PORT REGION SNAPSHOT [PORTFOLIO] < claims
 
 The input is the region's claims, as amounts in centimes with spaces or newlines between them.
+The coordinator refuses a snapshot's name if it remembers other claims under it.
 """
 import bisect
+import hashlib
 import os
 import socket
 import sys
@@ -13,6 +15,7 @@ import sys
 address, region, snapshot, *portfolio = sys.argv[1:]
 host, port = address.rsplit(":", 1)
 claims = sorted(int(word) for word in sys.stdin.read().split())
+digest = hashlib.sha256(" ".join(map(str, claims)).encode()).hexdigest()
 
 stream = socket.create_connection((host, int(port))).makefile("rw")
 
@@ -32,7 +35,7 @@ def request(*words):
 
 
 request("HELLO", region, os.environ["TOKEN"])
-request("SNAPSHOT", snapshot, len(claims), *(["IN", *portfolio] if portfolio else []))
+request("SNAPSHOT", snapshot, len(claims), *(["IN", *portfolio] if portfolio else []), "DIGEST", digest)
 while True:
     reply = request("NEXT")
     if reply[0] == "BELOW":

@@ -3,7 +3,7 @@ pub type Refusal =
   | unknown        // There's no such command.
   | bad            // An argument is missing, malformed or out of range.
   | denied         // The token is wrong, or doesn't allow this command.
-  | contradiction  // It can't be true together with the snapshot's earlier counts.
+  | contradiction  // It can't be true together with what the snapshot said before.
   | full           // The snapshot has no room for more counts, or the region for more portfolios.
   | stale          // That snapshot isn't the region's current one, or none has been fixed.
   | empty          // The snapshots have no claims, so there's no percentile.

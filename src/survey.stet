@@ -95,7 +95,8 @@ pub fn Survey.fix_snapshot(
 
   claim (fails :full) == (not (old @tallies).has(holding) and used >= 100)
   claim (fails :contradiction) == any earlier in before {
-    earlier.snapshot.name == name and earlier.claim_count != size
+    earlier.snapshot.name == name
+      and (earlier.claim_count != size or earlier.snapshot.digest != digest)
   }
 
   claim succeeds or fails :full | :contradiction
@@ -107,6 +108,7 @@ pub fn Survey.fix_snapshot(
       and now.snapshot == result
       and result.holding == holding
       and result.name == name
+      and result.digest == digest
       and now.claim_count == size
       and (every earlier in before { earlier.snapshot.name != name or now == earlier })
       and (before.has(now) or (now.marks.is_empty() and result.serial > old @last_serial))
@@ -130,7 +132,7 @@ pub fn Survey.fix_snapshot(
   kept = @history(holding)
   fresh = SnapshotId { holding, name, digest, serial: @last_serial + 1 }
   current = kept.first_where(it => it.snapshot.name == name) else Frozen.of(Tally.new(fresh, size))
-  if current.claim_count != size { fail Refusal.contradiction }
+  if current.claim_count != size or current.snapshot.digest != digest { fail Refusal.contradiction }
   others = kept.filter(it => it.snapshot.name != name)
   @last_serial = fresh.serial
   @replaced[holding] = copy others.last_items(max_replaced)
