@@ -162,12 +162,15 @@ def spread_below(region, amount):
 
 
 def answer_for_spread(region, client):
+    return answer_truthfully(client, lambda amount: spread_below(region, amount))
+
+
+def answer_truthfully(client, count_below):
     """Returns the refusal that stops it."""
     while True:
         reply = client.request("NEXT")
         if reply[:1] == ["BELOW"]:
-            counts = [spread_below(region, int(word)) for word in reply[2:]]
-            reply = client.request("ANSWER", "spread", *counts)
+            reply = client.request("ANSWER", reply[1], *(count_below(int(it)) for it in reply[2:]))
         if reply not in (["OK"], ["IDLE"]):
             return reply
 
@@ -196,13 +199,18 @@ def largest_sizes(pool):
 
 def largest_combined(pool):
     """Forty trillion claims in ten portfolios, and as many percentiles as one FIND allows."""
-    portfolios = [f"p{i}" for i in range(10)]
-    for i in range(40):
+    portfolios = fix_spread(pool, 10)
+    find_in_spread(range(50, 10_001, 50), portfolios)
+    return portfolios
+
+
+def fix_spread(pool, portfolio_count):
+    """Returns the portfolios, whose regions then answer until the server ends."""
+    portfolios = [f"p{i}" for i in range(portfolio_count)]
+    for i in range(4 * portfolio_count):
         client = Client(REGIONS[i % 4])
         assert client.request("SNAPSHOT", "spread", 10**12, "IN", portfolios[i // 4]) == ["OK"]
         pool.submit(answer_for_spread, i, client)
-
-    find_in_spread(range(50, 10_001, 50), portfolios)
     return portfolios
 
 
@@ -218,16 +226,17 @@ def most_amounts(portfolios):
         list(analysts.map(lambda batch: check_amounts(batch, portfolios, counts_below), batches))
 
 
+def cpu_ticks(server):
+    return int(Path(f"/proc/{server.pid}/stat").read_text().rsplit(")")[-1].split()[11])
+
+
 def beside_stuck_finds(server, portfolios):
     """FINDs that took long searches to get stuck don't slow one that shares a portfolio."""
 
     def cpu_ticks_for(hundredths):
-        def ticks():
-            return int(Path(f"/proc/{server.pid}/stat").read_text().rsplit(")")[-1].split()[11])
-
-        before = ticks()
+        before = cpu_ticks(server)
         find_in_spread(hundredths, portfolios[:1])
-        return ticks() - before
+        return cpu_ticks(server) - before
 
     alone = cpu_ticks_for(range(13, 10_000, 50))
 
@@ -324,7 +333,7 @@ def running_server(max_files=None, **more_settings):
     if max_files:
         command = ["sh", "-c", f'ulimit -n {max_files} && exec "$@"', "sh", *command]
     server = subprocess.Popen(command, env=os.environ | settings, stdout=subprocess.PIPE)
-    with ThreadPoolExecutor(40) as pool:
+    with ThreadPoolExecutor(50) as pool:
         try:
             assert server.stdout.readline().startswith(b"listening on")
             yield server, pool

@@ -1,0 +1,69 @@
+#!/usr/bin/env python3
+"""FINDs take at most three times as long as on a fresh server, whatever was asked for before.
+
+This has one large portfolio, and goes by the server's own time, since other scripts run beside it.
+slow/ten_portfolios.py has ten, and goes by the clock.
+"""
+import bisect
+import time
+from collections import namedtuple
+from functools import partial
+
+from run import REGIONS, Client, answer_truthfully, cpu_ticks, find_in_spread, fix_spread
+from run import running_server
+
+Cost = namedtuple("Cost", "finds_seconds median_seconds ticks")
+
+
+def nothing(_portfolios):
+    pass
+
+
+def higher_percentiles(portfolios):
+    for first in range(1_001, 10_001, 200):
+        find_in_spread(range(first, first + 200), portfolios)
+
+
+HISTORIES = [higher_percentiles]
+
+
+def seconds_for(work, *arguments):
+    started = time.monotonic()
+    work(*arguments)
+    return time.monotonic() - started
+
+
+def find_motor_median():
+    assert ["MEDIAN", "499951.5"] in Client("analyst").find(["median"], ["motor"])
+
+
+def cost_after(history, portfolio_count):
+    """Four analysts ask for percentiles 0.01 to 8, and a second later a fifth for motor's median."""
+    with running_server(STET_MEMORY=f"{600 * (portfolio_count + 1)}M") as (server, pool):
+        portfolios = fix_spread(pool, portfolio_count)
+        for i, region in enumerate(REGIONS):
+            client = Client(region)
+            assert client.request("SNAPSHOT", "q4", 10_000, "IN", "motor") == ["OK"]
+            pool.submit(answer_truthfully, client, partial(bisect.bisect_left, range(i, 10**6, 100)))
+
+        history(portfolios)
+        before = cpu_ticks(server)
+        finds = [
+            pool.submit(seconds_for, find_in_spread, range(first, first + 200), portfolios)
+            for first in range(1, 801, 200)
+        ]
+        time.sleep(1)
+        median_seconds = seconds_for(find_motor_median)
+        cost = Cost(max(it.result() for it in finds), median_seconds, cpu_ticks(server) - before)
+    print(f"after {history.__name__}: {cost}", flush=True)
+    return cost
+
+
+def main():
+    fresh = cost_after(nothing, 1)
+    for history in HISTORIES:
+        assert cost_after(history, 1).ticks <= 3 * fresh.ticks
+
+
+if __name__ == "__main__":
+    main()
