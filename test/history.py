@@ -5,12 +5,16 @@ This has one large portfolio, and goes by the server's own time, since other scr
 slow/ten_portfolios.py has ten, and goes by the clock.
 """
 import bisect
+import random
 import time
 from collections import namedtuple
 from functools import partial
 
 from run import REGIONS, Client, answer_truthfully, cpu_ticks, find_in_spread, fix_spread
 from run import running_server
+
+SEARCHED = 8 * 10**13  # The timed FINDs end below this amount.
+MOST_AMOUNTS = 460_000  # These leave just enough of a snapshot's counts for those FINDs.
 
 Cost = namedtuple("Cost", "finds_seconds median_seconds ticks")
 
@@ -24,7 +28,27 @@ def higher_percentiles(portfolios):
         find_in_spread(range(first, first + 200), portfolios)
 
 
-HISTORIES = [higher_percentiles]
+def amounts_among_the_searches(portfolios):
+    count_under(random.Random(1).sample(range(SEARCHED), MOST_AMOUNTS), portfolios)
+    count_under(range(999_900, 509_900, -1), ["motor"])
+
+
+def runs_of_amounts(portfolios):
+    """Each run rises or falls from anywhere, by steps of any size."""
+    rng = random.Random(2)
+    for _ in range(MOST_AMOUNTS // 20_000):
+        first, step = rng.randrange(10**13, 9 * 10**14), rng.choice([1, -1]) * 10 ** rng.randrange(9)
+        count_under(range(first, first + 20_000 * step, step), portfolios)
+    count_under(range(490_000), ["motor"])
+
+
+HISTORIES = [higher_percentiles, amounts_among_the_searches, runs_of_amounts]
+
+
+def count_under(amounts, portfolios):
+    analyst = Client("analyst")
+    for first in range(0, len(amounts), 200):
+        analyst.find([f"under:{amount}" for amount in amounts[first : first + 200]], portfolios)
 
 
 def seconds_for(work, *arguments):
