@@ -82,7 +82,7 @@ For real use, make each token from 16 random bytes, written in hex, since one wi
 
 The counts that are remembered can grow to about 400 MB in each portfolio, so allow the server 600 MB for each one that you use, as in `STET_MEMORY=1800M` for three. With 100 portfolios in every region, that comes to 60 GB. Few uses get near it, since a count takes under 20 bytes, and a percentile needs at most 56 from each snapshot. But all portfolios share the memory, so once it's full, an ANSWER in any of them gets `ERR busy`.
 
-A thousand percentiles of ten portfolios, with a trillion claims in each snapshot, take about 13 seconds, and a thousand `under:` targets less than one. With every limit reached at once, where 1,000 analysts each combine a different ten of 100 such portfolios, it takes about a minute, so some get `ERR missing` and have to ask again.
+A thousand percentiles of ten portfolios, with a trillion claims in each snapshot, take about 13 seconds, and a thousand `under:` targets less than one. Whatever was asked for before, the percentiles take at most three times as long as on a fresh server, and about twice at the worst that was measured. With every limit reached at once, where 1,000 analysts each combine a different ten of 100 such portfolios, it takes about a minute, so some get `ERR missing` and have to ask again.
 
 ## The protocol
 A request is one line of words, and gets one reply. A snapshot has up to 10^12 claims, and its name is 1 to 64 ASCII characters without spaces.
@@ -138,7 +138,7 @@ A region is truthful if its sizes and counts are right, and it never gives the s
 - A result uses exactly one snapshot from every region in every portfolio asked for, in that order. It's the current one, and has the name that was insisted on, if any.
 - The number on the MEDIAN line is exactly the mean of the two middle claims, with its sign, and is never `-0`.
 
-**Snapshots and answers** (src/tally.stet and src/survey.stet)
+**Snapshots and answers** (src/marks.stet, src/tally.stet and src/survey.stet)
 - An answer that contradicts its snapshot's size or earlier counts is refused and changes nothing. Any other well-formed answer to the current snapshot's open question is accepted if all of its counts fit, unless it gets `ERR busy`. An answer's counts are only called a contradiction if they are one.
 - A region's last ten replaced snapshots in each portfolio are remembered. Fixing one of those names again, or the current one, brings back that snapshot's own counts, and is a contradiction exactly when the size or the digest differs. An older name starts a new snapshot.
 - An answer is only ever added to the snapshot that its connection fixed, and never to a new one that has taken a forgotten name.
@@ -165,6 +165,7 @@ The proofs trust Stet's libraries to read a line, to check a token and to run on
 
 ## What's only tested
 - That a search chooses its amounts well, so that it takes few rounds and doesn't draw out a region's whole list, and that a FIND stays fast beside others that are stuck.
+- That earlier FINDs don't slow later ones much, even when they've nearly filled every snapshot (test/history.py, and slow/ten_portfolios.py at the largest size).
 - That the proved steps are joined up: all connections use the same state, each change to it is kept, and a waiting caller is woken. A FIND's targets count as waiting for as long as it waits, and no longer.
 - Reading a HELLO and a FIND's targets, portfolios and names, accepting every well-formed line, and writing the replies, apart from the MEDIAN number. That includes writing a question's amounts in order, and all of the reply to PORTFOLIOS. Whole replies are compared with a plain sort's, and UNDER lines with a plain count's.
 - That no reply shows a digest, and that the sample region's depends on its claims but not on their order.

@@ -60,7 +60,7 @@ fn Board.questions(edit self, snapshot: SnapshotId) -> List<Amount> {
   // snapshot has counted a claim below 0.
   claim if succeeds and result.any(amount => amount < 0) {
     @survey.tallies.get(snapshot.holding) is some(own)
-      and own.marks.any(mark => mark.amount <= 0 and mark.below > 0)
+      and own.marks().any(mark => mark.amount <= 0 and mark.below > 0)
   }
 
   // It's asked for every count that it owes an open inquiry, and for no other.
@@ -77,7 +77,9 @@ fn Board.questions(edit self, snapshot: SnapshotId) -> List<Amount> {
   claim if old @round is not none { Survey.next_round never called }
   claim work_out never called
 
-  if @survey.tallies.get(snapshot.holding)?.snapshot != snapshot { fail Refusal.stale }
+  own = @survey.tallies.get(snapshot.holding) else fail Refusal.stale
+  if own.snapshot != snapshot { fail Refusal.stale }
+  proof tally.negative_question_needs_negative_claim(own.value)
   if @round is some(known) { return known.get(snapshot.holding) else [] }
   round = @survey.next_round()
   @round = Frozen.of(round)

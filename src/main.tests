@@ -3,7 +3,8 @@ import runtime
 import sim
 import tasks
 import server/scenarios { checkpoint, close, send_sigterm, start, wait, write_bytes }
-import ./tally { Mark, max_marks }
+import ./marks { Mark }
+import ./tally { max_marks }
 import ./terms { Holding }
 
 with scenarios

@@ -1,4 +1,4 @@
-import ./tally { Mark }
+import ./marks { Mark }
 import ./terms { Holding, SnapshotId }
 
 const holding = Holding { portfolio: "main", region: :german }

@@ -3,9 +3,10 @@ part board, truthful_run
 
 import ./figures { Figure, Target, Total, work_out }
 import ./inquiry { Inquiries, Inquiry, InquiryId }
+import ./marks { Mark }
 import ./query { Query, Snapshots }
 import ./refusal { Refusal }
-import ./tally { Mark, Tally }
+import ./tally { Tally }
 import ./terms {
   Amount, Count, Digest, End, Holding, Portfolio, SnapshotId, SnapshotName, max_sources,
 }
@@ -111,7 +112,7 @@ pub fn Survey.fix_snapshot(
       and result.digest == digest
       and now.claim_count == size
       and (every earlier in before { earlier.snapshot.name != name or now == earlier })
-      and (before.has(now) or (now.marks.is_empty() and result.serial > old @last_serial))
+      and (before.has(now) or (now.marks().is_empty() and result.serial > old @last_serial))
   }
 
   // The holding's ten latest other snapshots are remembered as they were.
@@ -170,7 +171,7 @@ pub fn Survey.answer(edit self, snapshot: SnapshotId, answers: [Mark]) {
   claim if (old @tallies).get(holding) is some(before) and before.snapshot == snapshot {
     succeeds
       or before.is_contradicted_by(answers)
-      or before.marks.size + answers.size > tally.max_marks
+      or before.marks().size + answers.size > tally.max_marks
   }
 
   claim if fails { identical(self, old self) }

@@ -5,11 +5,11 @@ import server/config
 import server/listener
 import ./callers { Caller, Callers }
 import ./inquiry { InquiryId }
+import ./marks { Mark }
 import ./protocol { Request, Wording }
 import ./query { Query }
 import ./refusal { Refusal }
 import ./survey { Board, Report, Survey }
-import ./tally { Mark }
 import ./terms { Amount, Count, Digest, Holding, SnapshotId, SnapshotName }
 
 const max_hello_size = 1 << 10

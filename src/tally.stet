@@ -1,4 +1,5 @@
 // All that one snapshot of one region has said about its claims.
+import ./marks { Mark, Marks }
 import ./refusal { Refusal }
 import ./terms { Amount, Count, End, SnapshotId }
 
@@ -6,22 +7,21 @@ import ./terms { Amount, Count, End, SnapshotId }
 // Each other set of portfolios that's searched can take as many again.
 pub const max_marks = 500_000
 
-// One answer: `below` of the claims are for less than `amount`.
-pub data Mark { amount: Amount, below: Count }
+// With more, each answer copies and shifts more of them. With fewer, merges come more often.
+const max_recent = 4_096
 
+// Every ANSWER works on a copy of its tally. So that this takes no longer for a snapshot that has
+// given many counts, new marks go in a short list, and only a merge copies the long one.
 pub type Tally {
   pub readonly snapshot: SnapshotId,
   pub readonly claim_count: Count,
-  pub readonly marks: List<Mark>,
+  merged: Frozen<Marks>,
+  recent: Marks,
 }
-  claim every mark in @marks { mark.below <= @claim_count }
+  claim every mark in @marks() { mark.below <= @claim_count }
+  claim @merged.fits_with(@recent)
 
-  // The marks are in order, and a larger amount never has fewer claims below it.
-  claim every j in 0..@marks.size {
-    every i in 0..j {
-      @marks[i].amount < @marks[j].amount and @marks[i].below <= @marks[j].below
-    }
-  }
+pub spec fn Tally.marks(self) -> [Mark] { @merged.list + @recent.list }
 
 pub spec fn contradicts(a: Mark, b: Mark) -> Bool {
   (a.amount <= b.amount and a.below > b.below) or (a.amount >= b.amount and a.below < b.below)
@@ -29,14 +29,14 @@ pub spec fn contradicts(a: Mark, b: Mark) -> Bool {
 
 // Whether `answer` can't be true together with the snapshot's size and its answers so far.
 spec fn Tally.rules_out(self, answer: Mark) -> Bool {
-  answer.below > @claim_count or any mark in @marks { contradicts(answer, mark) }
+  answer.below > @claim_count or any mark in @marks() { contradicts(answer, mark) }
 }
 
 // Whether the size and the answers leave `count` as the only possible number below `amount`.
 pub spec fn Tally.settles(self, amount: Int, count: Int) -> Bool {
-  (count == 0 or any mark in @marks { mark.amount <= amount and mark.below == count })
+  (count == 0 or any mark in @marks() { mark.amount <= amount and mark.below == count })
     and (count == @claim_count
-      or any mark in @marks { mark.amount >= amount and mark.below == count })
+      or any mark in @marks() { mark.amount >= amount and mark.below == count })
 }
 
 pub spec fn count_below(claims: [Int], amount: Int) -> Int { claims.count(it => it < amount) }
@@ -44,33 +44,28 @@ pub spec fn count_below(claims: [Int], amount: Int) -> Int { claims.count(it => 
 // Whether a region that holds `claims` has told the truth so far.
 pub spec fn Tally.is_true_of(self, claims: [Int]) -> Bool {
   @claim_count == claims.size
-    and every mark in @marks { mark.below == count_below(claims, mark.amount) }
+    and every mark in @marks() { mark.below == count_below(claims, mark.amount) }
 }
 
 pub fn Tally.new(snapshot: SnapshotId, claim_count: Count) -> Tally {
   claim result.snapshot == snapshot and result.claim_count == claim_count
-  claim result.marks.is_empty()
+  claim result.marks().is_empty()
 
   // It takes nothing for granted about the claims, apart from how many there are.
   claim every claims: List<Int> {
     if claims.size == claim_count { result.is_true_of(claims) }
   }
 
-  Tally { snapshot, claim_count, marks: [] }
+  Tally { snapshot, claim_count, merged: Frozen.of(Marks.new()), recent: Marks.new() }
 }
 
-// Returns the position of the first mark that's at `amount` or above it, or else the end.
-fn Tally.position(self, amount: Amount) -> Size {
-  claim result <= @marks.size
-  claim every i, mark in @marks { (i < result) == (mark.amount < amount) }
-
-  @marks.partition_point(mark => mark.amount < amount)
-}
-
-// Returns the fewest and the most claims that can be below an amount that belongs just before the
-// mark at `at`.
-fn Tally.counts_around(self, at: Size) -> (Count, Count) {
-  (@marks.get(at - 1)?.below else 0, @marks.get(at)?.below else @claim_count)
+// Returns the fewest and the most claims that can be below `amount`.
+fn Tally.bounds(self, amount: Amount) -> (Count, Count) {
+  // The latest counts are looked up the most, and the long list is seldom in the processor's cache.
+  (fewest, most) = @recent.bounds(amount, @claim_count)
+  if fewest == most { return (fewest, most) }
+  (merged_fewest, merged_most) = @merged.bounds(amount, @claim_count)
+  (max(fewest, merged_fewest), min(most, merged_most))
 }
 
 // Returns the number of claims below `amount`, or none if the region would have to be asked. It's
@@ -81,9 +76,17 @@ pub fn Tally.known_below(self, amount: Amount) -> Count? {
     every count: Count { not @settles(amount, count) }
   }
 
-  at = @position(amount)
-  (fewest, most) = @counts_around(at)
-  if @marks.get(at)?.amount == amount or fewest == most { most } else { none }
+  (fewest, most) = @bounds(amount)
+  if fewest == most { most } else { none }
+}
+
+// Once the count at 0 is known, only a claim below 0 leaves a negative amount to ask about.
+pub proof fn negative_question_needs_negative_claim(tally: Tally) {
+  claim every amount: Amount {
+    if amount < 0 and tally.known_below(0) is not none and tally.known_below(amount) is none {
+      tally.marks().any(mark => mark.amount <= 0 and mark.below > 0)
+    }
+  }
 }
 
 // Whether the answers so far show that some claim lies beyond this end of the range.
@@ -98,34 +101,38 @@ pub fn Tally.has_counted_beyond(self, end: End) -> Bool {
 pub fn Tally.record(edit self, answer: Mark) fails Refusal {
   // An answer is called a contradiction exactly when it contradicts the size or an earlier answer.
   claim (fails :contradiction) == (old self).rules_out(answer)
-  claim if old @marks.size < max_marks { succeeds or fails :contradiction }
+  claim if (old self).marks().size < max_marks { succeeds or fails :contradiction }
   claim if fails { identical(self, old self) }
 
   // Nothing is forgotten or made up.
   claim @snapshot == old @snapshot and @claim_count == old @claim_count
-  claim if succeeds { @marks.has(answer) }
-  claim every mark in old @marks { @marks.has(mark) }
-  claim every mark in @marks { mark == answer or (old @marks).has(mark) }
+  claim if succeeds { @marks().has(answer) }
+  claim every mark in (old self).marks() { @marks().has(mark) }
+  claim every mark in @marks() { mark == answer or (old self).marks().has(mark) }
 
-  at = @position(answer.amount)
-  if @marks.get(at) is some(next) and next.amount == answer.amount {
-    if next.below != answer.below { fail Refusal.contradiction }
+  (fewest, most) = @bounds(answer.amount)
+  if not (fewest <= answer.below <= most) { fail Refusal.contradiction }
+  if fewest == most and (@merged.has_amount(answer.amount) or @recent.has_amount(answer.amount)) {
     return
   }
 
-  (fewest, most) = @counts_around(at)
-  if not (fewest <= answer.below <= most) { fail Refusal.contradiction }
-  if @marks.size >= max_marks { fail Refusal.full }
-  @marks.insert(at, answer)
+  if @merged.list.size + @recent.list.size >= max_marks { fail Refusal.full }
+  @recent.insert(answer)
+}
+
+fn Tally.with_recent_merged(self) -> Tally {
+  claim result.adds_to(self, []) and result.marks().size == @marks().size
+
+  Tally { ..self, merged: Frozen.of(@merged.merged_with(@recent)), recent: Marks.new() }
 }
 
 // Whether this is `earlier` with `answers` added, and nothing else changed.
 pub spec fn Tally.adds_to(self, earlier: Tally, answers: [Mark]) -> Bool {
   @snapshot == earlier.snapshot
     and @claim_count == earlier.claim_count
-    and (every mark in earlier.marks { @marks.has(mark) })
-    and (every answer in answers { @marks.has(answer) })
-    and (every mark in @marks { earlier.marks.has(mark) or answers.has(mark) })
+    and (every mark in earlier.marks() { @marks().has(mark) })
+    and (every answer in answers { @marks().has(answer) })
+    and (every mark in @marks() { earlier.marks().has(mark) or answers.has(mark) })
 }
 
 // Whether this is the same snapshot as `earlier`, and still knows each count that was known then.
@@ -154,11 +161,12 @@ pub fn Tally.with_answers(self, answers: [Mark]) -> Tally fails Refusal {
   }
 
   claim if fails :contradiction { @is_contradicted_by(answers) }
-  claim if @marks.size + answers.size <= max_marks { succeeds or fails :contradiction }
+  claim if @marks().size + answers.size <= max_marks { succeeds or fails :contradiction }
 
-  var next = copy self
+  // A merge comes first, so that these answers are in the short list while they're looked up.
+  var next = if @recent.list.size < max_recent { copy self } else { @with_recent_merged() }
   for done, answer in answers {
-    invariant next.adds_to(self, answers[..done]) and next.marks.size <= @marks.size + done
+    invariant next.adds_to(self, answers[..done]) and next.marks().size <= @marks().size + done
 
     next.record(answer)
   }

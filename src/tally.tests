@@ -1,3 +1,4 @@
+import random
 import ./terms { Holding }
 
 const holding = Holding { portfolio: "main", region: :german }
@@ -14,7 +15,7 @@ test "a count has to fit between those of the amounts on both sides" {
   var tally = tally_of_ten()
   (amount, below) = each((200, 2), (200, 8), (100, 4), (300, 6), (99, 4), (301, 11))
   expect tally.record(Mark { amount, below }) fails :contradiction
-  expect tally.marks == tally_of_ten().marks
+  expect tally == tally_of_ten()
 }
 
 test "an answer can be repeated, or equal to its neighbor's" {
@@ -64,4 +65,23 @@ test "truthful answers are accepted in any order" (claims: List<Small>, amounts:
     if amounts.any(it => it == amount) { expect known is not none }
     if known is some(count) { expect count == claims.count(it => it < amount) }
   }
+}
+
+test "merges lose no count and miss no contradiction, whatever order the amounts come in" (
+  seed: u64,
+) {
+  var rng = random.new(seed), tally = Tally.new(monday, 1_000_000), asked = Set<Int>()
+  while asked.size < 3 * max_recent {
+    amounts = List.filled_by(1 + rng.below(2_000), _ => rng.below(40_000))
+    tally = tally.with_answers(amounts.map(amount => Mark { amount, below: 2 * amount + 1 }))
+    asked.extend(amounts)
+  }
+
+  for amount in 0..40_000 {
+    expect tally.known_below(amount) == if asked.has(amount) { some(2 * amount + 1) } else { none }
+  }
+
+  amount = asked.keys()[rng.below(asked.size)]
+  expect tally.record(Mark { amount: amount + 1, below: 2 * amount }) fails :contradiction
+  expect tally.record(Mark { amount: amount - 1, below: 2 * amount + 2 }) fails :contradiction
 }

@@ -2,7 +2,7 @@
 """FINDs take at most three times as long as on a fresh server, whatever was asked for before.
 
 This has one large portfolio, and goes by the server's own time, since other scripts run beside it.
-slow/ten_portfolios.py has ten, and goes by the clock.
+slow/ten_portfolios.py has ten, goes by the clock, and times the median in motor too.
 """
 import bisect
 import random
@@ -30,7 +30,6 @@ def higher_percentiles(portfolios):
 
 def amounts_among_the_searches(portfolios):
     count_under(random.Random(1).sample(range(SEARCHED), MOST_AMOUNTS), portfolios)
-    count_under(range(999_900, 509_900, -1), ["motor"])
 
 
 def runs_of_amounts(portfolios):
@@ -39,10 +38,6 @@ def runs_of_amounts(portfolios):
     for _ in range(MOST_AMOUNTS // 20_000):
         first, step = rng.randrange(10**13, 9 * 10**14), rng.choice([1, -1]) * 10 ** rng.randrange(9)
         count_under(range(first, first + 20_000 * step, step), portfolios)
-    count_under(range(490_000), ["motor"])
-
-
-HISTORIES = [higher_percentiles, amounts_among_the_searches, runs_of_amounts]
 
 
 def count_under(amounts, portfolios):
@@ -61,7 +56,7 @@ def find_motor_median():
     assert ["MEDIAN", "499951.5"] in Client("analyst").find(["median"], ["motor"])
 
 
-def cost_after(history, portfolio_count):
+def cost_after(history, portfolio_count, motor_amounts=()):
     """Four analysts ask for percentiles 0.01 to 8, and a second later a fifth for motor's median."""
     with running_server(STET_MEMORY=f"{600 * (portfolio_count + 1)}M") as (server, pool):
         portfolios = fix_spread(pool, portfolio_count)
@@ -71,6 +66,7 @@ def cost_after(history, portfolio_count):
             pool.submit(answer_truthfully, client, partial(bisect.bisect_left, range(i, 10**6, 100)))
 
         history(portfolios)
+        count_under(motor_amounts, ["motor"])
         before = cpu_ticks(server)
         finds = [
             pool.submit(seconds_for, find_in_spread, range(first, first + 200), portfolios)
@@ -85,8 +81,10 @@ def cost_after(history, portfolio_count):
 
 def main():
     fresh = cost_after(nothing, 1)
-    for history in HISTORIES:
-        assert cost_after(history, 1).ticks <= 3 * fresh.ticks
+    for history in [higher_percentiles, amounts_among_the_searches, runs_of_amounts]:
+        # The machine's load can change meanwhile, so a fresh server is timed before and after.
+        before, cost, fresh = fresh, cost_after(history, 1), cost_after(nothing, 1)
+        assert cost.ticks <= 3 * max(before.ticks, fresh.ticks)
 
 
 if __name__ == "__main__":
