@@ -5,7 +5,7 @@ import tasks
 import server/scenarios { checkpoint, close, send_sigterm, start, wait, write_bytes }
 import ./marks { Mark }
 import ./tally { max_marks }
-import ./terms { Holding }
+import ./terms { Count, Holding }
 
 with scenarios
 
@@ -457,11 +457,14 @@ test "a line has 30 seconds in all, and a HELLO has 1 KB" {
 // The server, once the German region's snapshot "monday" has room for just one more count. Its one
 // claim is above all the amounts that it has counted.
 fn nearly_full_server() -> u8 {
+  serve_after(1, List.filled_by(max_marks - 1, i => Mark { amount: i + 1, below: 0 }))
+}
+
+fn serve_after(size: Count, answers: [Mark]) -> u8 {
   with Shared = survey.new() {
-    answers = List.filled_by(max_marks - 1, i => Mark { amount: i + 1, below: 0 })
     holding = Holding { portfolio: "main", region: :german }
     {
-      monday = survey.change(state => state.fix_snapshot(holding, "monday", 1))
+      monday = survey.change(state => state.fix_snapshot(holding, "monday", size))
       survey.change(state => state.answer(monday, answers))
       serve()
     } catch _ {
@@ -1479,5 +1482,93 @@ test "no question or result shows a digest" {
     expect send("ann", "FIND 50") == ""
     expect not all_answer(sample).any(questions => questions.any(it => it.contains("secret")))
     expect receive("ann") == report_by_sorting(["monday"; 4], sample, [50])
+  })
+}
+
+// ## Full snapshots
+
+// The German region has a trillion claims, one at each amount from 0 up, and has counted those
+// under 1 to 499,999. The French region has these claims, and the others have none.
+fn with_one_count_left(french: List<Int>, scenario: fn()) {
+  scenarios.run(server_with_one_count_left, settings: settings().map(it => it[..]), () => {
+    sign_in("ann", "analyst")
+    for i, size in [1_000_000_000_000, french.size, 0, 0] {
+      sign_in(region_names[i], region_names[i])
+      expect send(region_names[i], "SNAPSHOT monday {size}") == "OK"
+    }
+
+    scenario()
+  })
+}
+
+fn server_with_one_count_left() -> u8 {
+  serve_after(1_000_000_000_000, List.filled_by(499_999, i => Mark { amount: i + 1, below: i + 1 }))
+}
+
+fn give_last_count() {
+  expect send("german", "NEXT") == "BELOW monday 600000"
+  expect send("german", "ANSWER monday 600000") == "OK"
+}
+
+test "a snapshot is only asked for the counts that fit, and a FIND that needs more is told at once" {
+  set_time_limit(120s)
+  (targets, figures) = each(
+    ("under:600000", "UNDER 600000 claims 600000 below 600000 0 0 0"),
+    ("under:600000 under:600001", "ERR full german"),
+  )
+
+  with_one_count_left([], () => {
+    expect send("ann", "FIND {targets}") == ""
+    give_last_count()
+    expect figures_in(receive("ann")) == figures
+
+    expect send("german", "NEXT") == ""
+    expect send("ann", "FIND median", 10ms) == "ERR full german"
+    expect send("ann", "FIND under:7 under:-7 IN main", 10ms) == "ERR full main/german"
+    expect figures_in(send("ann", "FIND under:7")) == "UNDER 7 claims 7 below 7 0 0 0"
+    wait(30s)
+    expect receive("german") == "IDLE"
+  })
+}
+
+test "a full snapshot only ends the FINDs that it owes a count, and that comes before ERR busy" {
+  set_time_limit(120s)
+  with_one_count_left([5], () => {
+    finds = ["under:600000", "under:700000", "under:7", "under:700000 IN main fire"]
+    for find in finds {
+      sign_in(find, "analyst")
+      expect send(find, "FIND {find}") == ""
+    }
+
+    give_last_count()
+    expect finds.map(it => receive(it)) == ["", "ERR full german", "", ""]
+
+    for i, count in [200, 200, 200, 200, 197] {
+      sign_in("analyst {i}", "analyst")
+      expect send("analyst {i}", "FIND {"under:8 ".repeat(count)}") == ""
+    }
+
+    expect send("ann", "FIND under:9 under:9") == "ERR busy"
+    expect send("ann", "FIND under:9 under:700000") == "ERR full german"
+
+    expect answer_all("french", [5]) == ["BELOW monday 7 8 600000"]
+    expect figures_in(receive(finds[0])) == "UNDER 600000 claims 600001 below 600000 1 0 0"
+    expect figures_in(receive(finds[2])) == "UNDER 7 claims 8 below 7 1 0 0"
+    wait(30s)
+    expect receive(finds[3]) == "ERR missing fire/german fire/french fire/italian fire/romansh"
+  })
+}
+
+test "a waiting FIND is told at once when a region goes back to a full snapshot" {
+  set_time_limit(120s)
+  with_one_count_left([], () => {
+    expect send("ann", "FIND under:600000") == ""
+    give_last_count()
+    _ = receive("ann")
+
+    expect send("german", "SNAPSHOT tuesday 1") == "OK"
+    expect send("ann", "FIND 50") == ""
+    expect send("german", "SNAPSHOT monday 1000000000000", 10ms) == "OK"
+    expect receive("ann") == "ERR full german"
   })
 }

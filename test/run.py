@@ -257,6 +257,32 @@ def beside_stuck_finds(server, portfolios):
     assert beside < 4 * alone + 100, f"{beside} ticks beside stuck FINDs, {alone} alone"
 
 
+def full_snapshots(pool):
+    """Each region has a claim at every amount from 0 up, and gives all of its 500,000 counts."""
+    asked = []
+
+    def count_below(amount):
+        asked.append(amount)
+        return amount
+
+    regions = [Client(region) for region in REGIONS]
+    for client in regions:
+        assert client.request("SNAPSHOT", "q4", 10**12, "IN", "motor") == ["OK"]
+    answering = [pool.submit(answer_truthfully, client, count_below) for client in regions]
+
+    analyst = Client("analyst")
+    for first in range(1, 500_001, 200):
+        analyst.find([f"under:{amount}" for amount in range(first, first + 200)], ["motor"])
+
+    full = [f"motor/{region}" for region in REGIONS]
+    assert analyst.request("FIND under:500001 IN motor") == ["ERR", "full", *full]
+    assert "UNDER 7 claims 28 below 7 7 7 7".split() in analyst.find(["under:7"], ["motor"])
+    assert len(asked) == 4 * 500_000 and not any(it.done() for it in answering)
+
+    assert Client("german").request("SNAPSHOT", "q4b", 10**12, "IN", "motor") == ["OK"]
+    assert analyst.request("FIND under:500001 IN motor") == ["ERR", "full", *full[1:]]
+
+
 def half_closed_analyst():
     """It has to wait for new rounds after it stops sending, as a client fed by a pipe does."""
     with socket.create_connection(("127.0.0.1", PORT), timeout=90) as analyst:
@@ -391,6 +417,9 @@ def main():
         portfolios = largest_combined(pool)
         most_amounts(portfolios)
         beside_stuck_finds(server, portfolios)
+
+    with running_server() as (_, pool):
+        full_snapshots(pool)
 
     for regions_with_claims in [1, 2, 3, 4]:
         with running_server(STET_MEMORY="16M") as (_, pool):
