@@ -56,6 +56,11 @@ fn Board.questions(edit self, snapshot: SnapshotId) -> List<Amount> {
       and every amount in result { own.known_below(amount) is none }
   }
 
+  // It has room for the whole answer, which `Survey.answer` then only refuses if it's false.
+  claim if succeeds {
+    @survey.tallies.get(snapshot.holding) is some(own) and own.marks().size + result.size <= 500_000
+  }
+
   // Some regions' programs only read digits. One is only asked about a negative amount if its own
   // snapshot has counted a claim below 0.
   claim if succeeds and result.any(amount => amount < 0) {

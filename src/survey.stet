@@ -536,6 +536,13 @@ pub proof fn search_never_stalls(state: Survey, id: InquiryId, query: Query) {
       or (state.next_round().get(holding) is some(amounts) and amounts.size > 0)
   }
 
+  // Nor is it kept waiting for a snapshot that has no room for another count.
+  claim every holding in state.missing(query) {
+    if state.is_waiting(id) and query.source(state.tallies, holding) is some(own) {
+      own.marks().size < 500_000
+    }
+  }
+
   prove every holding: Holding {
     every amount: Amount {
       if state.owes(holding, amount, query) { asks(state.next_round(), holding, amount) }
