@@ -1,7 +1,7 @@
 # Notes
 
 ## Open questions about the spec
-None.
+- "A snapshot is never asked for more counts than it has room for" is taken to be about each question. If two connections of one snapshot have different questions open, both may fit alone but not together, and the later ANSWER then gets `ERR full`. Should an open question reserve its room? A silent old connection could then keep a new one from being asked, so for now it doesn't.
 
 ## Rules that must always hold
 1. If the regions tell the truth, each amount that I'm given is the one that sorting together all the claims of just the portfolios that I named would give, whatever claims they hold.
@@ -17,6 +17,8 @@ None.
 11. If the regions tell the truth, each count on an UNDER line, and its total, is what going through the claims of the snapshots named in that result would give.
 12. If a region's digest changes whenever its claims do, I never get a result that mixes counts from two sets of its claims in one portfolio.
 13. Analysts and other regions never see a digest.
+14. No question has more amounts than its snapshot has room for.
+15. `ERR full` to a FIND names only snapshots that have given 500,000 counts and owe it another.
 
 ## Other rules
 - Percentiles go by nearest rank: percentile p of n claims is the claim at rank ⌈p × n / 100⌉, and at least rank 1.
@@ -32,7 +34,7 @@ None.
 - A region's latest SNAPSHOT in a portfolio wins, whichever connection sent it. A FIND that's under way carries on with the new snapshot, unless it insists on another name, and the other snapshots' counts are kept.
 - In each portfolio, a region is held to the size, digest and counts of its current snapshot and the ten before, and may go back to one. An older name starts afresh, and a connection that fixed it before it was forgotten gets `ERR stale` until it fixes it again.
 - A region uses a portfolio from its first SNAPSHOT there that's accepted until a restart, and can't give one up. A FIND uses up none of the 100.
-- A snapshot's 500,000 counts are for all the FINDs that include it, alone or combined, and for every kind of target.
+- A snapshot's 500,000 counts are for all the FINDs that include it, alone or combined, and for every kind of target. When they don't all fit, it's asked about the lowest amounts.
 - A count that was accepted can't be taken back. A region that finds a mistake fixes a snapshot under a new name.
 - Any SNAPSHOT that's well formed closes its connection's open question. After one that's refused as a contradiction or as full, the connection has no snapshot.
 - An `IDLE` closes the open question too, and a new `BELOW` replaces it.

@@ -95,7 +95,7 @@ A claim is a whole number of centimes, strictly between -10^15 and 10^15. One th
 
 A negative amount has a leading `-`, as in `MEDIAN -0.5`, and zero is always `0`. A region is only asked about a negative amount once its snapshot has counted a claim below 0, so one with no such claims need only read digits. So for `under:` with a negative amount, the regions are first asked about 0.
 
-The amount in `under:amount` is in a claim's range, and is written as a result would write it, so `+5`, `007`, `5e1` and `-0` get `ERR bad`. Its line is `UNDER amount claims total below count…`, with a count for each SNAPSHOT line. It counts claims beyond the range like any others, and never causes `ERR range`. Each amount that a snapshot is asked about uses one of its 500,000 counts.
+The amount in `under:amount` is in a claim's range, and is written as a result would write it, so `+5`, `007`, `5e1` and `-0` get `ERR bad`. Its line is `UNDER amount claims total below count…`, with a count for each SNAPSHOT line. It counts claims beyond the range like any others, and never causes `ERR range`. Each amount that a snapshot is asked about uses one of its 500,000 counts, and a question never has more amounts than there's room for.
 
 | Who | Request | Reply |
 |-|-|-|
@@ -115,7 +115,8 @@ The amount in `under:amount` is in a claim's range, and is written as a result w
 | `ERR missing region…` | After 60 seconds, these regions still have no snapshot or owe a count. After a FIND with `IN`, this and `ERR range` list `portfolio/region`, in a result's order. The same FIND carries on from where it got to |
 | `ERR range region…` | A target fell on a claim beyond the range, so the FIND gives no result. For a median, either middle claim is enough. This comes once all the targets are narrowed down, and names each region that holds a claim beyond an end where a target fell |
 | `ERR empty` | All of the FIND's snapshots are empty |
-| `ERR full` | To an ANSWER: the snapshot has given 500,000 counts, so fix it again under a new name. To a SNAPSHOT: the region already uses 100 other portfolios |
+| `ERR full region…` | To a FIND: these snapshots have given their 500,000 counts and owe it another, so their regions have to fix them again under a new name. They're listed as for `ERR missing`. It comes at once, even to a FIND that was waiting, and before `ERR busy` |
+| `ERR full` | To a SNAPSHOT: the region already uses 100 other portfolios. To an ANSWER: another connection of that snapshot has used the room that the question had |
 | `ERR busy` | Analysts would be waiting for over 1,000 targets in all, each counted once however many portfolios it covers, or the server is short of memory or connections. Try again later. Memory that counts have filled is only freed as old snapshots are forgotten, or by a restart |
 | `ERR bad` | An argument is missing, malformed or out of range |
 | `ERR denied` | The role doesn't have that command. After a bad HELLO, the connection is closed |
@@ -146,9 +147,10 @@ A region is truthful if its sizes and counts are right, and it never gives the s
 - A SNAPSHOT gets `ERR full` exactly when its region already uses 100 other portfolios.
 
 **Questions** (src/survey.stet, src/inquiry.stet and src/board.stet)
-- A FIND never waits with nothing for a region to do, whatever other FINDs are waiting for. A snapshot that it needs is either lacking or has a question for it, and `ERR missing` names exactly those, in order. It can still run out of time, as when the answers get `ERR full` or `ERR busy`.
+- A FIND never waits with nothing for a region to do, whatever other FINDs are waiting for. A snapshot that it waits for is either lacking or has a question, and `ERR missing` names exactly those, in order. It can still run out of time, as when the answers get `ERR busy`.
+- A FIND doesn't wait once a snapshot that has given 500,000 counts owes it another. `ERR full` names exactly those snapshots, in order.
 - `ERR empty` means that all of the FIND's snapshots are empty.
-- A snapshot is asked for just the counts that the waiting FINDs which include it need next, and never for one that its earlier answers settle. A FIND that lacks a snapshot causes no question.
+- A snapshot is asked for just the counts that the waiting FINDs which include it need next, or for as many of those as it has room for, and never for one that its earlier answers settle. No question would take it past 500,000 counts. A FIND that lacks a snapshot causes no question.
 - An `under:` target only ever needs the counts below its own amount, and below 0 if that's negative.
 - A snapshot is only asked about a negative amount if it has itself counted a claim below 0.
 - The progress that the server keeps for a FIND is always what searching afresh would give. No search is repeated just to fetch a region's questions, or to see whether a FIND still has to wait.
@@ -158,8 +160,8 @@ A region is truthful if its sizes and counts are right, and it never gives the s
 - A connection fixes snapshots, is asked and answers only as the region whose token it gave. Only one that gave an analyst's token can start a search, get a result or list the portfolios.
 - Only a whole line is taken as a request, and after HELLO one command is never read as another. A SNAPSHOT's name, size, portfolio and digest are those on its line.
 - An ANSWER's counts are the numbers on its line, and each is recorded for the amount in the same place in the connection's latest question.
-- A FIND's result, `ERR range` or `ERR missing` is the one for its own targets and portfolios.
-- Once it has been read, a FIND only gets `ERR busy` if its result isn't known yet, and it would make over 1,000 waiting targets. Those can include the targets of an analyst who has hung up.
+- A FIND's result, `ERR range`, `ERR full` or `ERR missing` is the one for its own targets and portfolios.
+- Once it has been read, a FIND only gets `ERR busy` if its result isn't known yet, no full snapshot owes it a count, and it would make over 1,000 waiting targets. Those can include the targets of an analyst who has hung up.
 
 The proofs trust Stet's libraries to read a line, to check a token and to run one change to the state at a time.
 
@@ -169,8 +171,8 @@ The proofs trust Stet's libraries to read a line, to check a token and to run on
 - That the proved steps are joined up: all connections use the same state, each change to it is kept, and a waiting caller is woken. A FIND's targets count as waiting for as long as it waits, and no longer.
 - Reading a HELLO and a FIND's targets, portfolios and names, accepting every well-formed line, and writing the replies, apart from the MEDIAN number. That includes writing a question's amounts in order, and all of the reply to PORTFOLIOS. Whole replies are compared with a plain sort's, and UNDER lines with a plain count's.
 - That no reply shows a digest, and that the sample region's depends on its claims but not on their order.
-- Reading the tokens from the settings, the timeouts, callers that act at the same time, and the limits that aren't given above, such as a snapshot's 500,000 counts and the memory at which an ANSWER gets `ERR busy`.
-- The built server, against Python's sort of a million claims and of a set with negative claims and some beyond the range, and with 1,000 percentiles at once of four trillion. It combines two portfolios of the sample regions, and ten with forty trillion claims, where it also counts under 1,000 amounts at once. It's also run short of memory, short of connections, and beside 200 that only wait (test/run.py).
+- Reading the tokens from the settings, the timeouts, callers that act at the same time, and the limits that aren't given above, such as the memory at which an ANSWER gets `ERR busy`.
+- The built server, against Python's sort of a million claims and of a set with negative claims and some beyond the range, and with 1,000 percentiles at once of four trillion. It combines two portfolios of the sample regions, and ten with forty trillion claims, where it also counts under 1,000 amounts at once. It's also run until four snapshots are full, short of memory, short of connections, and beside 200 that only wait (test/run.py).
 
 The ranges of amounts, counts and names are checked at run time, as each line is read.
 

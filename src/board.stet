@@ -68,12 +68,15 @@ fn Board.questions(edit self, snapshot: SnapshotId) -> List<Amount> {
       and own.marks().any(mark => mark.amount <= 0 and mark.below > 0)
   }
 
-  // It's asked for every count that it owes an open inquiry, and for no other.
+  // It's only asked for counts that it owes an open inquiry, and for as many of those as fit.
   claim fails == (@survey.tallies.get(snapshot.holding)?.snapshot != snapshot)
   claim if succeeds {
-    every amount: Amount {
-      result.has(amount)
-        == any _, open in @survey.inquiries { @survey.owes(snapshot.holding, amount, open.query) }
+    @survey.tallies.get(snapshot.holding) is some(own) and every amount: Amount {
+      is_owed = any _, open in @survey.inquiries {
+        @survey.owes(snapshot.holding, amount, open.query)
+      }
+
+      result.has(amount) == is_owed or (is_owed and own.marks().size + result.size == 500_000)
     }
   }
 
@@ -85,8 +88,8 @@ fn Board.questions(edit self, snapshot: SnapshotId) -> List<Amount> {
   own = @survey.tallies.get(snapshot.holding) else fail Refusal.stale
   if own.snapshot != snapshot { fail Refusal.stale }
   proof tally.negative_question_needs_negative_claim(own.value)
-  if @round is some(known) { return known.get(snapshot.holding) else [] }
-  round = @survey.next_round()
-  @round = Frozen.of(round)
-  round.get(snapshot.holding) else []
+  round = @round else Frozen.of(@survey.next_round())
+  @round = round
+  owed = round.get(snapshot.holding) else return []
+  copy owed.first_items(own.room())
 }

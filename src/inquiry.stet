@@ -10,6 +10,19 @@ import ./terms { Amount, Holding, Portfolio }
 pub data Inquiry {
   query: Query,
   stops: List<List<Amount>>,  // for each target, the amounts that it needs counts for
+  is_blocked: Bool,           // whether one of those is owed by a snapshot that's full
+}
+
+fn are_blocked(sources: Sources, stops: [List<Amount>]) -> Bool {
+  claim result == any own in sources {
+    own.room() == 0 and any amount: Amount {
+      stops.any(it => it.has(amount)) and own.known_below(amount) is none
+    }
+  }
+
+  sources.any(own => {
+    own.room() == 0 and stops.any(amounts => amounts.any(it => own.known_below(it) is none))
+  })
 }
 
 // No search begins until there are some claims.
@@ -23,9 +36,10 @@ pub fn stops_for(sources: Sources, target: Target) -> List<Amount> {
 
 // Whether the stops are those that searching afresh would give.
 pub spec fn Inquiry.is_up_to_date(self, current: Snapshots) -> Bool {
-  @stops.size == @query.targets.size and every i, target in @query.targets {
-    @stops[i] == stops_for(@query.sources(current) else [], target)
-  }
+  sources: Sources = @query.sources(current) else []
+  @stops.size == @query.targets.size
+    and (every i, target in @query.targets { @stops[i] == stops_for(sources, target) })
+    and @is_blocked == are_blocked(sources, @stops)
 }
 
 pub fn Inquiry.new(take query: Query, current: Snapshots) -> Inquiry {
@@ -34,7 +48,8 @@ pub fn Inquiry.new(take query: Query, current: Snapshots) -> Inquiry {
   claim result.query == query and result.is_up_to_date(current)
 
   sources: Sources = query.sources(current) else []
-  Inquiry { query, stops: query.targets.map(target => stops_for(sources, target)) }
+  stops = query.targets.map(target => stops_for(sources, target))
+  Inquiry { query, stops, is_blocked: are_blocked(sources, stops) }
 }
 
 // Whether each search is up to date, or has stopped where all the counts are now in. That's so
@@ -58,6 +73,8 @@ fn Inquiry.advance(edit self, current: Snapshots) {
       amounts = stops_for(sources, @query.targets[i])
     }
   }
+
+  @is_blocked = are_blocked(sources, @stops)
 }
 
 pub spec fn Inquiry.has_stop(self, amount: Amount) -> Bool { @stops.any(it => it.has(amount)) }

@@ -480,14 +480,23 @@ test "a snapshot that has given too many counts is full, and one with a new name
   scenarios.run(nearly_full_server, settings: settings().map(it => it[..]), () => {
     claims: List<List<Int>> = [[600_000], [], [], []]
     call_in(claims)
-    expect send("ann", "FIND 50") == ""
-    expect send("german", answer_to(send("german", "NEXT"), claims[0])) == "OK"
-    expect send("german", "NEXT") == "BELOW monday 1000000"
-    expect send("german", "ANSWER monday 1") == "ERR full"
-    expect send("german", "ANSWER monday 2") == "ERR contradiction"
+    expect send("ann", "FIND under:1000000") == ""
     expect send("german", "NEXT") == "BELOW monday 1000000"
 
+    // Another connection is asked about another amount, and takes the last of the room.
+    sign_in("twin", "german")
+    sign_in("bob", "analyst")
+    expect send("twin", "SNAPSHOT monday 1") == "OK"
+    expect send("bob", "FIND under:550000") == ""
+    expect send("twin", "NEXT") == "BELOW monday 550000"
+    expect send("twin", "ANSWER monday 0") == "OK"
+    expect receive("ann") == "ERR full german"
+    expect send("german", "ANSWER monday 1") == "ERR full"
+    expect send("german", "ANSWER monday 2") == "ERR contradiction"
+    expect send("german", "NEXT", 31s) == "IDLE"
+
     expect send("german", "SNAPSHOT tuesday 1") == "OK"
+    expect send("ann", "FIND 50") == ""
     _ = answer_all("german", claims[0])
     snapshots = ["tuesday", "monday", "monday", "monday"]
     expect receive("ann") == report_by_sorting(snapshots, claims, [50])

@@ -170,6 +170,10 @@ pub fn missing_text(holdings: [Holding], wording: Wording) -> Text {
   "ERR missing {holding_names(holdings, wording)}"
 }
 
+pub fn full_text(holdings: [Holding], wording: Wording) -> Text {
+  "ERR full {holding_names(holdings, wording)}"
+}
+
 fn holding_names(holdings: [Holding], wording: Wording) -> Text {
   names = holdings.map(holding => match wording {
     :regions_only => "{holding.region.name}"

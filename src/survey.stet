@@ -343,6 +343,39 @@ fn Survey.is_missing(self, holding: Holding, query: Query, stops: [Amount]) -> B
   query.source(@tallies, holding) is none or not @uncounted_by(holding, stops).is_empty()
 }
 
+// Whether the query needs another count from this holding, whose snapshot has given all that it
+// may.
+spec fn Survey.is_blocked_by(self, holding: Holding, query: Query) -> Bool {
+  @tallies.get(holding) is some(own)
+    and own.marks().size == 500_000
+    and any amount: Amount { @owes(holding, amount, query) }
+}
+
+// Returns the holdings whose snapshots are full, and owe the query a count.
+pub fn Survey.full(self, query: Query) -> List<Holding> {
+  claim terminates
+  claim never panics
+  claim result == query.holdings().filter(holding => @is_blocked_by(holding, query))
+
+  // This nearly always saves a search.
+  if not query.holdings().any(holding => @is_full(holding)) { return [] }
+  fresh = Inquiry.new(query, @tallies)
+  proof kept_stops_are_true(self, fresh)
+  amounts = fresh.amounts()
+  query.holdings().filter(holding => @is_blocking(holding, query, amounts))
+}
+
+fn Survey.is_blocking(self, holding: Holding, query: Query, stops: [Amount]) -> Bool {
+  proved require every amount: Amount { stops.has(amount) == @has_stopped_at(amount, query) }
+  claim if query.holdings().has(holding) { result == @is_blocked_by(holding, query) }
+
+  @is_full(holding) and not @uncounted_by(holding, stops).is_empty()
+}
+
+fn Survey.is_full(self, holding: Holding) -> Bool {
+  @tallies.get(holding) is some(own) and own.room() == 0
+}
+
 // ## Rounds
 
 pub fn Survey.open_inquiry(edit self, query: Query) -> InquiryId {
@@ -375,16 +408,20 @@ pub fn Survey.close_inquiry(edit self, id: InquiryId) {
   @inquiries.swap_remove(id)
 }
 
-// Whether the inquiry has no report yet. Every change wakes every analyst, so this runs no search.
+// Whether the inquiry has no report yet, and needs nothing from a full snapshot. Every change wakes
+// every analyst, so this runs no search.
 pub fn Survey.is_waiting(self, id: InquiryId) -> Bool {
   claim work_out never called
   claim result
     == (@inquiries.get(id) is some(open)
-      and any holding in open.query.holdings() { @waits_for(holding, open.query) })
+      and (any holding in open.query.holdings() { @waits_for(holding, open.query) })
+      and not any holding in open.query.holdings() { @is_blocked_by(holding, open.query) })
 
   open = @inquiries.get(id) else return false
   proof kept_stops_are_true(self, open.value)
   proof stopped_inquiry_waits(self, id)
+  proof kept_block_is_true(self, open.value)
+  if open.is_blocked { return false }
   open.stops.any(it => not it.is_empty()) or open.query.sources(@tallies) is none
 }
 
@@ -507,6 +544,23 @@ proof fn kept_stops_are_true(state: Survey, open: Inquiry) {
   }
 }
 
+proof fn kept_block_is_true(state: Survey, open: Inquiry) {
+  require open.is_up_to_date(state.tallies)
+
+  claim open.is_blocked
+    == any holding in open.query.holdings() { state.is_blocked_by(holding, open.query) }
+
+  kept_stops_are_true(state, open)
+  if open.query.sources(state.tallies) is some(sources) {
+    prove every i, holding in open.query.holdings() {
+      state.is_blocked_by(holding, open.query)
+        == (sources[i].room() == 0 and any amount: Amount {
+          open.has_stop(amount) and sources[i].known_below(amount) is none
+        })
+    }
+  }
+}
+
 proof fn stopped_inquiry_waits(state: Survey, id: InquiryId) {
   claim if state.inquiries.get(id) is some(open) and open.stops.any(it => not it.is_empty()) {
     any holding in open.query.holdings() { state.waits_for(holding, open.query) }
@@ -536,16 +590,27 @@ pub proof fn search_never_stalls(state: Survey, id: InquiryId, query: Query) {
       or (state.next_round().get(holding) is some(amounts) and amounts.size > 0)
   }
 
-  // Nor is it kept waiting for a snapshot that has no room for another count.
-  claim every holding in state.missing(query) {
-    if state.is_waiting(id) and query.source(state.tallies, holding) is some(own) {
-      own.marks().size < 500_000
-    }
-  }
-
   prove every holding: Holding {
     every amount: Amount {
       if state.owes(holding, amount, query) { asks(state.next_round(), holding, amount) }
+    }
+  }
+
+  prove every holding in state.missing(query) { state.waits_for(holding, query) }
+  prove every holding: Holding {
+    if any amount: Amount { state.owes(holding, amount, query) } {
+      state.next_round().get(holding) is some(amounts) and amounts.size > 0
+    }
+  }
+}
+
+// Nor is an analyst kept waiting for a snapshot that has no room for another count.
+pub proof fn full_snapshot_is_never_waited_for(state: Survey, id: InquiryId, query: Query) {
+  require state.inquiries.get(id)?.query == query
+
+  claim every holding in state.missing(query) {
+    if state.is_waiting(id) and query.source(state.tallies, holding) is some(own) {
+      own.marks().size < 500_000
     }
   }
 }

@@ -9,7 +9,7 @@ import ./marks { Mark }
 import ./protocol { Request, Wording }
 import ./query { Query }
 import ./refusal { Refusal }
-import ./survey { Board, Report, Survey }
+import ./survey { Board, Survey }
 import ./terms { Amount, Count, Digest, Holding, SnapshotId, SnapshotName }
 
 const max_hello_size = 1 << 10
@@ -37,6 +37,7 @@ pub fn handle_connection(edit connection: listener.Connection, known: Callers) {
   claim before Survey.open_inquiry(_, _) { signed_in_as(:analyst) }
   claim before Survey.report(_, _) { signed_in_as(:analyst) }
   claim before Survey.missing(_, _) { signed_in_as(:analyst) }
+  claim before Survey.full(_, _) { signed_in_as(:analyst) }
   claim before Survey.current_snapshots(_) { signed_in_as(:analyst) }
 
   // Only a whole line is taken as a request, and never the start of one that was cut short.
@@ -230,7 +231,7 @@ fn close_inquiry(id: InquiryId) { survey.change(state => state.close_inquiry(id)
 
 fn find(edit connection: listener.Connection, query: Query, wording: Wording) -> Text {
   // The regions are asked about these targets for as long as it waits, and the reply is their
-  // report or who it's waiting for.
+  // report, the full snapshots that block them, or who it's waiting for.
   claim before Survey.report(_, wanted) { wanted == query }
   claim before listener.Connection.wait_for {
     Survey.open_inquiry(_, query) returned _ and Survey.close_inquiry never called
@@ -238,7 +239,11 @@ fn find(edit connection: listener.Connection, query: Query, wording: Wording) ->
 
   claim if succeeds {
     (last Survey.report returned some(report) and result == protocol.report_text(report, wording))
+      or (last Survey.full(_, query) returned full
+        and not full.is_empty()
+        and result == protocol.full_text(full, wording))
       or (last Survey.report returned none
+        and last Survey.full(_, query) returned []
         and last Survey.missing(_, wanted) returned holdings
         and wanted == query
         and result == protocol.missing_text(holdings, wording))
@@ -246,20 +251,30 @@ fn find(edit connection: listener.Connection, query: Query, wording: Wording) ->
 
   // An analyst is only turned away if it would have to wait, and there's no room for that.
   claim if fails :busy {
-    last Survey.report(_, query) returned none and Survey.open_inquiry(_, query) failed
+    last Survey.report(_, query) returned none
+      and last Survey.full(_, query) returned []
+      and Survey.open_inquiry(_, query) failed
   }
 
-  if report_on(query) is some(known) { return protocol.report_text(known, wording) }
+  if final_reply(query, wording) is some(reply) { return reply }
   open = OpenInquiry { id: survey.change(state => state.open_inquiry(query)) }
   _ = wait_for(edit connection, result_wait, () => {
     if survey.view(state => state.is_waiting(open.id)) { none } else { some(true) }
   })
 
-  if report_on(query) is some(report) { return protocol.report_text(report, wording) }
+  if final_reply(query, wording) is some(reply) { return reply }
   protocol.missing_text(survey.view(state => state.missing(query)), wording)
 }
 
-fn report_on(query: Query) -> Report? { survey.view(state => state.report(query)) }
+// Returns none if waiting for the regions could still give a result.
+fn final_reply(query: Query, wording: Wording) -> Text? {
+  if survey.view(state => state.report(query)) is some(report) {
+    return protocol.report_text(report, wording)
+  }
+
+  full = survey.view(state => state.full(query))
+  if full.is_empty() { none } else { protocol.full_text(full, wording) }
+}
 
 // Returns what `look` finds in the state, as soon as it finds anything, or none after `timeout`. It
 // goes on if the client closes its sending side, as one does whose input is a pipe.

@@ -20,6 +20,7 @@ pub type Tally {
 }
   claim every mark in @marks() { mark.below <= @claim_count }
   claim @merged.fits_with(@recent)
+  claim @marks().size <= max_marks
 
 pub spec fn Tally.marks(self) -> [Mark] { @merged.list + @recent.list }
 
@@ -57,6 +58,13 @@ pub fn Tally.new(snapshot: SnapshotId, claim_count: Count) -> Tally {
   }
 
   Tally { snapshot, claim_count, merged: Frozen.of(Marks.new()), recent: Marks.new() }
+}
+
+// The number of counts that the snapshot may still give.
+pub fn Tally.room(self) -> Size {
+  claim result == 500_000 - @marks().size
+
+  max_marks - @merged.list.size - @recent.list.size
 }
 
 // Returns the fewest and the most claims that can be below `amount`.
@@ -116,7 +124,7 @@ pub fn Tally.record(edit self, answer: Mark) fails Refusal {
     return
   }
 
-  if @merged.list.size + @recent.list.size >= max_marks { fail Refusal.full }
+  if @room() == 0 { fail Refusal.full }
   @recent.insert(answer)
 }
 
