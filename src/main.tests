@@ -1581,3 +1581,64 @@ test "a waiting FIND is told at once when a region goes back to a full snapshot"
     expect receive("ann") == "ERR full german"
   })
 }
+
+// ## Making room
+
+const all_of_motr = "ERR missing motr/german motr/french motr/italian motr/romansh"
+
+// Has a new analyst of this name send a FIND that has to wait.
+fn start_waiting(analyst: Str, target_count: Size, portfolio: Str) {
+  sign_in(analyst, "analyst")
+  expect send(analyst, "FIND {"50 ".repeat(target_count)}IN {portfolio}", 10ms) == ""
+}
+
+// Has motor's regions answer until they're asked nothing more, which takes seconds.
+fn motor_answers() {
+  _ = tasks.map_index(3, i => {
+    answer_while_asked(motor.connection(i), motor.claims[i], is_replaced: false)
+  })
+}
+
+test "the oldest FIND of a misspelled portfolio makes room for one that has its snapshots" {
+  with_books([motor], () => {
+    five = List.filled_by(5, i => "analyst {i}")
+    for name in five { start_waiting(name, 200, "motr") }
+    have_hung_up = each(false, true)
+    if have_hung_up {
+      for name in five { close(name) }
+    }
+
+    expect send("ann", "FIND 50 IN motr") == "ERR busy"
+    if not have_hung_up { expect five.all(it => receive(it) == "") }
+
+    expect send("ann", "FIND median IN motor", 10ms) == ""
+    if not have_hung_up {
+      expect five.map(it => receive(it)) == [all_of_motr, "", "", "", ""]
+    }
+
+    motor_answers()
+    expect receive("ann").contains("\nMEDIAN 500\n")
+
+    if not have_hung_up {
+      wait(45s)
+      expect five.all(it => receive(it) == "")
+      wait(15s)
+      expect five[1..].all(it => receive(it) == all_of_motr)
+    }
+  })
+}
+
+test "no FIND is ended unless that makes room, and never one that has its snapshots" {
+  with_books([motor, Book { ..motor, portfolio: "health" }], () => {
+    for i, count in [200, 200, 200, 200, 199] { start_waiting("analyst {i}", count, "health") }
+    start_waiting("bob", 1, "motr")
+    expect send("ann", "FIND 25 75 IN motor") == "ERR busy"
+    expect receive("bob") == ""
+
+    expect send("ann", "FIND 25 IN motor", 10ms) == ""
+    expect receive("bob") == all_of_motr
+    motor_answers()
+    expect receive("ann").contains("\nPERCENTILE 25 amount 100 ")
+    for i in 0..5 { expect receive("analyst {i}") == "" }
+  })
+}
