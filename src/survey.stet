@@ -378,18 +378,35 @@ fn Survey.is_full(self, holding: Holding) -> Bool {
 
 // ## Rounds
 
+spec fn Survey.lacks_snapshot(self, query: Query) -> Bool { query.sources(@tallies) is none }
+
 pub fn Survey.open_inquiry(edit self, query: Query) -> InquiryId {
   // One analyst's inquiry never takes the place of another's.
   claim if succeeds {
     not (old @inquiries).has(result) and @inquiries.get(result)?.query == query
   }
 
-  claim every id, wanted in old @inquiries { @inquiries.get(id) == wanted }
+  // It only ever ends those that lack a snapshot, and only if it's accepted.
+  claim every id, wanted in old @inquiries {
+    @inquiries.get(id) == wanted or (not @inquiries.has(id) and @lacks_snapshot(wanted.query))
+  }
 
-  // It's refused exactly when analysts would be waiting for over 1,000 targets, in any portfolios.
-  claim fails
-    == ((old @inquiries).values().sum(wanted => wanted.query.targets.size) + query.targets.size
-      > 1_000)
+  claim if fails { identical(self, old self) }
+
+  // The harm that must never happen: FINDs that no region can help lock out one that they can. It's
+  // refused exactly when there'd be over 1,000 targets in those that have all their snapshots.
+  spec waiting = (old @inquiries).values()
+  claim if not @lacks_snapshot(query) {
+    fails
+      == (waiting.sum(it => if @lacks_snapshot(it.query) { 0 } else { it.query.targets.size })
+          + query.targets.size
+        > 1_000)
+  }
+
+  // One that lacks a snapshot is refused exactly when there'd be over 1,000 targets in all.
+  claim if @lacks_snapshot(query) {
+    fails == (waiting.sum(it => it.query.targets.size) + query.targets.size > 1_000)
+  }
 
   open_targets = @inquiries.values().sum(it => it.query.targets.size)
   if open_targets + query.targets.size > max_open_targets { fail Refusal.busy }

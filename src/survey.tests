@@ -1,4 +1,4 @@
-import ./query { Selection }
+import ./query { Scope, Selection }
 import ./terms { Region }
 
 const halfway = Query { targets: [:percentile(50)], scope: [Selection { portfolio: "main" }] }
@@ -175,5 +175,55 @@ test "however a region reuses names, a result is for the claims that it last had
     state.hear_from(Region.all, claims, halfway)
     sorted = claims.flat_map(it => it).sorted()
     expect state.halfway_amount() == sorted[(sorted.size - 1) / 2]
+  }
+}
+
+// Each FIND insists on a name, so it has its snapshots only while the regions are on that day.
+type Weekday = monday | tuesday
+
+table Batch | size: Size {
+  one       | 1
+  half      | 100
+  most      | 199
+  all       | 200
+}
+
+type Visit = find(Weekday, Batch) | leave(u8) | change_to(Weekday)
+type Waiter { id: InquiryId, day: Weekday, size: Size }
+
+test "whoever comes and goes, just the oldest FINDs that lack a snapshot make room" (
+  first: [(Weekday, Batch); 8],
+  later: List<Visit>,
+) {
+  var state = survey_of(sample), today = Weekday.monday, queue = List<Waiter>()
+  for visit in first.map(((day, batch)) => Visit.find(day, batch)) + later {
+    match visit {
+      :find(day, batch) => {
+        var rest = copy queue
+        while rest.sum(it => it.size) + batch.size > 1_000
+            and day == today
+            and rest.find_where(it => it.day != today) is some(oldest) {
+          rest.remove(oldest)
+        }
+
+        scope: Scope = [Selection { portfolio: "main", name: SnapshotName.of(day.name) }]
+        query = Query { targets: List.filled(batch.size, Target.under(5)), scope }
+        if rest.sum(it => it.size) + batch.size > 1_000 {
+          expect state.open_inquiry(query) fails :busy
+        } else {
+          queue = rest + [Waiter { id: state.open_inquiry(query), day, size: batch.size }]
+        }
+      }
+      :leave(at) => if at % 8 < queue.size { state.close_inquiry(queue.remove(at % 8).id) }
+      :change_to(day) => {
+        today = day
+        name = SnapshotName.of(day.name) else panic("it's a plain word")
+        for i, own in sample {
+          _ = state.fix_snapshot(in_main(Region.all[i]), name, own.size)
+        }
+      }
+    }
+
+    expect state.inquiries.size == queue.size and queue.all(it => state.is_waiting(it.id))
   }
 }
