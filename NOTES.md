@@ -19,6 +19,7 @@
 13. Analysts and other regions never see a digest.
 14. No question has more amounts than its snapshot has room for.
 15. `ERR full` to a FIND names only snapshots that have given 500,000 counts and owe it another.
+16. A FIND that has all its snapshots never gets `ERR busy` because of FINDs that lack one, and is never ended to make room.
 
 ## Other rules
 - Percentiles go by nearest rank: percentile p of n claims is the claim at rank ⌈p × n / 100⌉, and at least rank 1.
@@ -28,7 +29,8 @@
 - A region may infer a result from its questions, and sees the amount of an `under:` that it's asked about.
 - Nothing outlasts a restart. The regions then fix their snapshots and are asked again, and aren't held to their earlier counts.
 - A contradiction refuses only that line, and the snapshot is still used.
-- Analysts have no quotas, so one can hold all 1,000 waiting targets, or all the free connections.
+- Analysts have no quotas, so one can hold all 1,000 waiting targets with FINDs that have their snapshots, or all the free connections.
+- FINDs make room strictly in the order that they came, so a small old one ends even if the next would have been enough alone. What counts is whether one lacks a snapshot at that moment, as when a name that it insists on has been replaced.
 - The server doesn't start unless REGION_TOKENS names exactly the four regions, and shares no token with ANALYST_TOKENS.
 - A region with no claims still has to fix a snapshot, of size 0, in each portfolio that a FIND names.
 - A region's latest SNAPSHOT in a portfolio wins, whichever connection sent it. A FIND that's under way carries on with the new snapshot, unless it insists on another name, and the other snapshots' counts are kept.
@@ -41,5 +43,5 @@
 - A line that has no newline by a hang-up, or 30 seconds after it began, is dropped with no reply, and the connection is closed.
 - A malformed line gets `ERR bad` even from a role that doesn't have the command, so a region's `PORTFOLIOS motor` does.
 - A percentile may be spelled in any way that gives whole hundredths, such as `+50`, `50.000` or `5e1`. It's never rounded.
-- A FIND gives all of its targets or none, in the order that they were asked for. If the analyst hangs up, it may go on for the rest of its 60 seconds.
+- A FIND gives all of its targets or none, in the order that they were asked for.
 - A connection is closed after a minute of silence before HELLO, or ten minutes after it. A shutdown ends a waiting NEXT or FIND with no reply.

@@ -97,6 +97,8 @@ A negative amount has a leading `-`, as in `MEDIAN -0.5`, and zero is always `0`
 
 The amount in `under:amount` is in a claim's range, and is written as a result would write it, so `+5`, `007`, `5e1` and `-0` get `ERR bad`. Its line is `UNDER amount claims total below count…`, with a count for each SNAPSHOT line. It counts claims beyond the range like any others, and never causes `ERR range`. Each amount that a snapshot is asked about uses one of its 500,000 counts, and a question never has more amounts than there's room for.
 
+Up to 1,000 targets may be waiting in all. When a FIND that has all its snapshots would make more, FINDs that lack a snapshot make room: oldest first, and no more than needed, they end at once with their `ERR missing`. If ending them all wouldn't make room, none ends, and it gets `ERR busy`. Otherwise an abandoned FIND can keep its share for its 60 seconds, since a hang-up can look like an analyst who has only finished sending.
+
 | Who | Request | Reply |
 |-|-|-|
 | anyone, first | `HELLO role token`, where the role is `german`, `french`, `italian`, `romansh` or `analyst` | `OK` |
@@ -112,7 +114,7 @@ The amount in `under:amount` is in a claim's range, and is written as a result w
 | `ERR contradiction` | The counts, or the snapshot's size or digest, can't be true together with what that snapshot said before. None of the line's counts is kept, and a question stays open |
 | `ERR stale` | That isn't the region's current snapshot in its portfolio, or this connection hasn't fixed it |
 | `ERR unasked` | No question is open on this connection |
-| `ERR missing region…` | After 60 seconds, these regions still have no snapshot or owe a count. After a FIND with `IN`, this and `ERR range` list `portfolio/region`, in a result's order. The same FIND carries on from where it got to |
+| `ERR missing region…` | After 60 seconds, these regions still have no snapshot or owe a count. It comes sooner to a FIND that makes room. After a FIND with `IN`, this and `ERR range` list `portfolio/region`, in a result's order. The same FIND carries on from where it got to |
 | `ERR range region…` | A target fell on a claim beyond the range, so the FIND gives no result. For a median, either middle claim is enough. This comes once all the targets are narrowed down, and names each region that holds a claim beyond an end where a target fell |
 | `ERR empty` | All of the FIND's snapshots are empty |
 | `ERR full region…` | To a FIND: these snapshots have given their 500,000 counts and owe it another, so their regions have to fix them again under a new name. They're listed as for `ERR missing`. It comes at once, even to a FIND that was waiting, and before `ERR busy` |
@@ -161,7 +163,8 @@ A region is truthful if its sizes and counts are right, and it never gives the s
 - Only a whole line is taken as a request, and after HELLO one command is never read as another. A SNAPSHOT's name, size, portfolio and digest are those on its line.
 - An ANSWER's counts are the numbers on its line, and each is recorded for the amount in the same place in the connection's latest question.
 - A FIND's result, `ERR range`, `ERR full` or `ERR missing` is the one for its own targets and portfolios.
-- Once it has been read, a FIND only gets `ERR busy` if its result isn't known yet, no full snapshot owes it a count, and it would make over 1,000 waiting targets. Those can include the targets of an analyst who has hung up.
+- Once it has been read, a FIND only gets `ERR busy` if its result isn't known yet, no full snapshot owes it a count, and it would make over 1,000 waiting targets. Those can include the targets of an analyst who has hung up. If it has all its snapshots, only FINDs that have all of theirs count against it.
+- A FIND is only ended to make room if it lacks a snapshot, and if another is accepted that wouldn't have fitted. The oldest go first, and each is told just the snapshots that it lacked.
 
 The proofs trust Stet's libraries to read a line, to check a token and to run one change to the state at a time.
 
@@ -169,6 +172,7 @@ The proofs trust Stet's libraries to read a line, to check a token and to run on
 - That a search chooses its amounts well, so that it takes few rounds and doesn't draw out a region's whole list, and that a FIND stays fast beside others that are stuck.
 - That earlier FINDs don't slow later ones much, even when they've nearly filled every snapshot (test/history.py, and slow/ten_portfolios.py at the largest size).
 - That the proved steps are joined up: all connections use the same state, each change to it is kept, and a waiting caller is woken. A FIND's targets count as waiting for as long as it waits, and no longer.
+- That no more FINDs are ended than are needed to make room.
 - Reading a HELLO and a FIND's targets, portfolios and names, accepting every well-formed line, and writing the replies, apart from the MEDIAN number. That includes writing a question's amounts in order, and all of the reply to PORTFOLIOS. Whole replies are compared with a plain sort's, and UNDER lines with a plain count's.
 - That no reply shows a digest, and that the sample region's depends on its claims but not on their order.
 - Reading the tokens from the settings, the timeouts, callers that act at the same time, and the limits that aren't given above, such as the memory at which an ANSWER gets `ERR busy`.

@@ -11,6 +11,7 @@ pub data Inquiry {
   query: Query,
   stops: List<List<Amount>>,  // for each target, the amounts that it needs counts for
   is_blocked: Bool,           // whether one of those is owed by a snapshot that's full
+  lacks_snapshot: Bool,
 }
 
 fn are_blocked(sources: Sources, stops: [List<Amount>]) -> Bool {
@@ -40,6 +41,7 @@ pub spec fn Inquiry.is_up_to_date(self, current: Snapshots) -> Bool {
   @stops.size == @query.targets.size
     and (every i, target in @query.targets { @stops[i] == stops_for(sources, target) })
     and @is_blocked == are_blocked(sources, @stops)
+    and @lacks_snapshot == (@query.sources(current) is none)
 }
 
 pub fn Inquiry.new(take query: Query, current: Snapshots) -> Inquiry {
@@ -49,7 +51,12 @@ pub fn Inquiry.new(take query: Query, current: Snapshots) -> Inquiry {
 
   sources: Sources = query.sources(current) else []
   stops = query.targets.map(target => stops_for(sources, target))
-  Inquiry { query, stops, is_blocked: are_blocked(sources, stops) }
+  Inquiry {
+    query,
+    stops,
+    is_blocked: are_blocked(sources, stops),
+    lacks_snapshot: sources.is_empty(),
+  }
 }
 
 // Whether each search is up to date, or has stopped where all the counts are now in. That's so
@@ -75,6 +82,7 @@ fn Inquiry.advance(edit self, current: Snapshots) {
   }
 
   @is_blocked = are_blocked(sources, @stops)
+  @lacks_snapshot = sources.is_empty()
 }
 
 pub spec fn Inquiry.has_stop(self, amount: Amount) -> Bool { @stops.any(it => it.has(amount)) }

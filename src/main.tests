@@ -1112,10 +1112,11 @@ test "a FIND that's waiting for a snapshot or a count doesn't hold up one that d
 }
 
 test "the 1,000 waiting targets are for all portfolios, and a combined one counts once" {
-  with_books([motor], () => {
+  others = List.filled_by(5, i => Book { ..health, portfolio: "p{i}" })
+  with_books([motor, health] + others, () => {
     for i in 0..5 {
       sign_in("analyst {i}", "analyst")
-      expect send("analyst {i}", "FIND {"50 ".repeat(200)}IN fire hail p{i}") == ""
+      expect send("analyst {i}", "FIND {"50 ".repeat(200)}IN health p{i}") == ""
     }
 
     expect send("ann", "FIND 50 IN motor") == "ERR busy"
@@ -1341,11 +1342,11 @@ test "a FIND isn't refused for the range until its amounts are counted too" {
 }
 
 test "each amount is one of the 1,000 waiting targets, and one that's settled needn't wait" {
-  with_books([motor], () => {
+  with_books([motor, health], () => {
     _ = reply_with([motor], "FIND under:400 under:600 IN motor")
     for i, count in [200, 200, 200, 200, 199, 1] {
       sign_in("analyst {i}", "analyst")
-      expect send("analyst {i}", "FIND {"under:5 ".repeat(count)}IN motor fire") == ""
+      expect send("analyst {i}", "FIND {"under:5 ".repeat(count)}IN motor health") == ""
     }
 
     expect send("ann", "FIND under:5 IN motor") == "ERR busy"
@@ -1640,5 +1641,27 @@ test "no FIND is ended unless that makes room, and never one that has its snapsh
     motor_answers()
     expect receive("ann").contains("\nPERCENTILE 25 amount 100 ")
     for i in 0..5 { expect receive("analyst {i}") == "" }
+  })
+}
+
+test "analysts who need room at once end just enough FINDs between them" {
+  with_books([motor], () => {
+    five = List.filled_by(5, i => "analyst {i}")
+    for name in five { start_waiting(name, 200, "motr") }
+    three = ["bob", "cat", "dan"]
+    for name in three { sign_in(name, "analyst") }
+    (replies, _) = simulate(
+      only: [],
+      () => tasks.all(
+        () => tasks.map(three, name => send(name, "FIND {"under:300 ".repeat(100)}IN motor", 30s)),
+        () => {
+          wait(5s)
+          motor_answers()
+        },
+      ),
+    )
+
+    expect replies.all(it => it.count("UNDER 300 claims 1 below 1 0 0 0\n") == 100)
+    expect five.map(it => receive(it)) == [all_of_motr, all_of_motr, "", "", ""]
   })
 }

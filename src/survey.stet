@@ -21,11 +21,13 @@ pub type Survey {
   // A tally can be large, so it's frozen, and a change copies only the one that it edits.
   tallies: Snapshots = Map(),
   replaced: Map<Holding, List<Frozen<Tally>>> = Map(),  // earlier snapshots, with the latest last
-  inquiries: Inquiries = Map(),                         // what analysts are waiting for
+  inquiries: Inquiries = Map(),  // what analysts are waiting for
+  displaced: Map<InquiryId, List<Holding>> = Map(),  // those that made room, and what they lacked
   inquiry_count: Int = 0,
   last_serial: Int = 0,
 }
   claim every id, _ in @inquiries { Int(id) <= @inquiry_count }
+  claim every id, _ in @displaced { Int(id) <= @inquiry_count and not @inquiries.has(id) }
 
   // What's kept of the searches is never out of date.
   claim every _, open in @inquiries { open.is_up_to_date(@tallies) }
@@ -392,6 +394,20 @@ pub fn Survey.open_inquiry(edit self, query: Query) -> InquiryId {
   }
 
   claim if fails { identical(self, old self) }
+  claim if (old self).open_targets() + query.targets.size <= 1_000 {
+    every id, _ in old @inquiries { @inquiries.has(id) }
+  }
+
+  // The oldest go first, and each is left what its ERR missing would have named.
+  claim every id, wanted in old @inquiries {
+    if not @inquiries.has(id) {
+      @displaced.get(id)
+          == wanted.query.holdings().filter(it => wanted.query.source(@tallies, it) is none)
+        and every other, open in @inquiries {
+          Int(id) < Int(other) or not @lacks_snapshot(open.query)
+        }
+    }
+  }
 
   // The harm that must never happen: FINDs that no region can help lock out one that they can. It's
   // refused exactly when there'd be over 1,000 targets in those that have all their snapshots.
@@ -408,21 +424,55 @@ pub fn Survey.open_inquiry(edit self, query: Query) -> InquiryId {
     fails == (waiting.sum(it => it.query.targets.size) + query.targets.size > 1_000)
   }
 
-  open_targets = @inquiries.values().sum(it => it.query.targets.size)
-  if open_targets + query.targets.size > max_open_targets { fail Refusal.busy }
+  claim if succeeds { @open_targets() <= 1_000 }
+  claim succeeds or fails :busy
+
+  if @open_targets() + query.targets.size > max_open_targets {
+    if query.sources(@tallies) is none { fail Refusal.busy }
+    @make_room(query.targets.size)
+  }
+
   @inquiry_count += 1
   id = InquiryId(@inquiry_count)
   @inquiries[id] = Frozen.of(Inquiry.new(query, @tallies))
   id
 }
 
+fn Survey.open_targets(self) -> Int { @inquiries.values().sum(it => it.query.targets.size) }
+
+// Ends inquiries that lack a snapshot, oldest first, until `count` more targets fit.
+fn Survey.make_room(edit self, count: Size) {
+  staying = @inquiries.values().sum(it => if it.lacks_snapshot { 0 } else { it.query.targets.size })
+  if staying + count > max_open_targets { fail Refusal.busy }
+  while @open_targets() + count > max_open_targets {
+    invariant every id, wanted in old @inquiries {
+      @inquiries.get(id) == wanted or (not @inquiries.has(id) and wanted.lacks_snapshot)
+    }
+
+    @displace_oldest()
+  }
+}
+
+fn Survey.displace_oldest(edit self) {
+  lacking = @inquiries.filter_map((id, open) => if open.lacks_snapshot { some(id) } else { none })
+  oldest = lacking.min_by(id => Int(id)) else panic("those that stay leave enough room")
+  ended = @inquiries.swap_remove(oldest) else panic("it was just found")
+
+  // The snapshots may arrive before its analyst is told, and then nobody would be at fault.
+  @displaced[oldest] = ended.query.holdings().filter(it => ended.query.source(@tallies, it) is none)
+}
+
+// If the inquiry was ended to make room, returns the holdings that it lacked then.
+pub fn Survey.lacked_when_displaced(self, id: InquiryId) -> List<Holding>? { @displaced.get(id) }
+
 pub fn Survey.close_inquiry(edit self, id: InquiryId) {
-  claim not @inquiries.has(id)
+  claim not @inquiries.has(id) and not @displaced.has(id)
   claim every other: InquiryId {
     other == id or @inquiries.get(other) == (old @inquiries).get(other)
   }
 
   @inquiries.swap_remove(id)
+  @displaced.swap_remove(id)
 }
 
 // Whether the inquiry has no report yet, and needs nothing from a full snapshot. Every change wakes
@@ -439,7 +489,7 @@ pub fn Survey.is_waiting(self, id: InquiryId) -> Bool {
   proof stopped_inquiry_waits(self, id)
   proof kept_block_is_true(self, open.value)
   if open.is_blocked { return false }
-  open.stops.any(it => not it.is_empty()) or open.query.sources(@tallies) is none
+  open.stops.any(it => not it.is_empty()) or open.lacks_snapshot
 }
 
 // The amounts to ask each holding about. One that isn't listed has no question.
@@ -629,5 +679,9 @@ pub proof fn full_snapshot_is_never_waited_for(state: Survey, id: InquiryId, que
     if state.is_waiting(id) and query.source(state.tallies, holding) is some(own) {
       own.marks().size < 500_000
     }
+  }
+
+  prove every holding in state.missing(query) {
+    query.holdings().has(holding) and state.waits_for(holding, query)
   }
 }

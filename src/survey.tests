@@ -227,3 +227,17 @@ test "whoever comes and goes, just the oldest FINDs that lack a snapshot make ro
     expect state.inquiries.size == queue.size and queue.all(it => state.is_waiting(it.id))
   }
 }
+
+test "a FIND that made room is told what it lacked then, even if that has arrived since" {
+  var state = survey_of(sample)
+  hundred = Query { ..halfway, targets: List.filled(100, Target.median) }
+  tuesday = Query { ..hundred, scope: [Selection { portfolio: "main", name: "tuesday" }] }
+  ids = List.filled_by(10, _ => state.open_inquiry(tuesday))
+  _ = state.open_inquiry(hundred)
+  _ = state.fix_snapshot(in_main(:german), "tuesday", 1)
+  expect state.lacked_when_displaced(ids[0]) == hundred.holdings()
+  expect state.lacked_when_displaced(ids[1]) is none
+
+  state.close_inquiry(ids[0])
+  expect state.displaced.is_empty()
+}

@@ -38,6 +38,7 @@ pub fn handle_connection(edit connection: listener.Connection, known: Callers) {
   claim before Survey.report(_, _) { signed_in_as(:analyst) }
   claim before Survey.missing(_, _) { signed_in_as(:analyst) }
   claim before Survey.full(_, _) { signed_in_as(:analyst) }
+  claim before Survey.lacked_when_displaced(_, _) { signed_in_as(:analyst) }
   claim before Survey.current_snapshots(_) { signed_in_as(:analyst) }
 
   // Only a whole line is taken as a request, and never the start of one that was cut short.
@@ -242,6 +243,9 @@ fn find(edit connection: listener.Connection, query: Query, wording: Wording) ->
       or (last Survey.full(_, query) returned full
         and not full.is_empty()
         and result == protocol.full_text(full, wording))
+      or (last Survey.open_inquiry(_, query) returned id
+        and last Survey.lacked_when_displaced(_, id) returned some(lacked)
+        and result == protocol.missing_text(lacked, wording))
       or (last Survey.report returned none
         and last Survey.full(_, query) returned []
         and last Survey.missing(_, wanted) returned holdings
@@ -261,6 +265,10 @@ fn find(edit connection: listener.Connection, query: Query, wording: Wording) ->
   _ = wait_for(edit connection, result_wait, () => {
     if survey.view(state => state.is_waiting(open.id)) { none } else { some(true) }
   })
+
+  if survey.view(state => state.lacked_when_displaced(open.id)) is some(holdings) {
+    return protocol.missing_text(holdings, wording)
+  }
 
   if final_reply(query, wording) is some(reply) { return reply }
   protocol.missing_text(survey.view(state => state.missing(query)), wording)
