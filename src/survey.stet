@@ -345,8 +345,7 @@ fn Survey.is_missing(self, holding: Holding, query: Query, stops: [Amount]) -> B
   query.source(@tallies, holding) is none or not @uncounted_by(holding, stops).is_empty()
 }
 
-// Whether the query needs another count from this holding, whose snapshot has given all that it
-// may.
+// Whether the query needs another count from this holding, whose snapshot is full.
 spec fn Survey.is_blocked_by(self, holding: Holding, query: Query) -> Bool {
   @tallies.get(holding) is some(own)
     and own.marks().size == 500_000
@@ -409,7 +408,7 @@ pub fn Survey.open_inquiry(edit self, query: Query) -> InquiryId {
     }
   }
 
-  // The harm that must never happen: FINDs that no region can help lock out one that they can. It's
+  // The harm that must never happen: FINDs that lack a snapshot lock out one that doesn't. That's
   // refused exactly when there'd be over 1,000 targets in those that have all their snapshots.
   spec waiting = (old @inquiries).values()
   claim if not @lacks_snapshot(query) {
@@ -426,6 +425,13 @@ pub fn Survey.open_inquiry(edit self, query: Query) -> InquiryId {
 
   claim if succeeds { @open_targets() <= 1_000 }
   claim succeeds or fails :busy
+
+  // What each inquiry keeps about lacking a snapshot is up to date, so `make_room` can go by it.
+  proof sum_same(
+    waiting,
+    it => if @lacks_snapshot(it.query) { 0 } else { it.query.targets.size },
+    it => if it.lacks_snapshot { 0 } else { it.query.targets.size },
+  )
 
   if @open_targets() + query.targets.size > max_open_targets {
     if query.sources(@tallies) is none { fail Refusal.busy }

@@ -210,6 +210,8 @@ proof fn true_survey_agrees_with_sorting(
 
   spec targets = query.targets
   spec claims = report.claims_by_source(books)
+
+  // All that follows rests on this: each source is true of the claims of its own name and digest.
   prove are_true_of(report.sources, claims)
   match report.verdict {
     :figures(found) => {
