@@ -82,7 +82,7 @@ For real use, make each token from 16 random bytes, written in hex, since one wi
 
 The counts that are remembered can grow to about 400 MB in each portfolio, so allow the server 600 MB for each one that you use, as in `STET_MEMORY=1800M` for three. With 100 portfolios in every region, that comes to 60 GB. Few uses get near it, since a count takes under 20 bytes, and a percentile needs at most 56 from each snapshot. But all portfolios share the memory, so once it's full, an ANSWER in any of them gets `ERR busy`.
 
-A thousand percentiles of ten portfolios, with a trillion claims in each snapshot, take about 13 seconds, and a thousand `under:` targets less than one. Whatever was asked for before, the percentiles take at most three times as long as on a fresh server, and about twice at the worst that was measured. With every limit reached at once, where 1,000 analysts each combine a different ten of 100 such portfolios, it takes about a minute, so some get `ERR missing` and have to ask again.
+A thousand percentiles of ten portfolios, with a trillion claims in each snapshot, take about 13 seconds, and a thousand `under:` targets less than one. Whatever was asked for before, the percentiles take at most three times as long as on a fresh server, and about twice at the worst that was measured. With every limit reached at once, where 1,000 analysts each combine a different ten of 100 such portfolios, it takes about a minute, so some or all get `ERR missing` and have to ask again.
 
 ## The protocol
 A request is one line of words, and gets one reply. A snapshot has up to 10^12 claims, and its name is 1 to 64 ASCII characters without spaces.

@@ -67,8 +67,9 @@ pub fn Tally.room(self) -> Size {
   max_marks - @merged.list.size - @recent.list.size
 }
 
-// Returns the fewest and the most claims that can be below `amount`.
-fn Tally.bounds(self, amount: Amount) -> (Count, Count) {
+// Returns the fewest and the most claims that can be below `amount`. It's inline because a busy
+// server spends most of its time here.
+inline fn Tally.bounds(self, amount: Amount) -> (Count, Count) {
   // The latest counts are looked up the most, and the long list is seldom in the processor's cache.
   (fewest, most) = @recent.bounds(amount, @claim_count)
   if fewest == most { return (fewest, most) }
