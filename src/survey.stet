@@ -451,8 +451,19 @@ fn Survey.make_room(edit self, count: Size) {
   staying = @inquiries.values().sum(it => if it.lacks_snapshot { 0 } else { it.query.targets.size })
   if staying + count > max_open_targets { fail Refusal.busy }
   while @open_targets() + count > max_open_targets {
+    // Each inquiry is either as it was, or lacked a snapshot and has been left the list of those.
     invariant every id, wanted in old @inquiries {
-      @inquiries.get(id) == wanted or (not @inquiries.has(id) and wanted.lacks_snapshot)
+      @inquiries.get(id) == wanted
+        or (not @inquiries.has(id)
+          and wanted.lacks_snapshot
+          and @displaced.get(id)
+            == wanted.query.holdings().filter(it => wanted.query.source(@tallies, it) is none))
+    }
+
+    // Those that have gone are older than any that's left and lacks a snapshot.
+    invariant every id, _ in old @inquiries {
+      @inquiries.has(id)
+        or every other, open in @inquiries { Int(id) < Int(other) or not open.lacks_snapshot }
     }
 
     @displace_oldest()
