@@ -163,9 +163,13 @@ fn Claim.amount(self) -> Int {
 type FewClaims = List<Claim> where it.size <= 3
 type WholePercent = Int where 0 <= it <= 100
 
+fn amounts_of(claims: [FewClaims]) -> List<List<Int>> {
+  claims.map(own => own.map(it => it.amount()))
+}
+
 test "the whole reply is what sorting gives" (claims: [FewClaims; 4], percents: [WholePercent; 2]) {
   with_server(() => {
-    lists = claims.map(own => own.map(it => it.amount()))
+    lists = amounts_of(claims)
     call_in(lists)
     at_once = send("ann", "FIND {percents[0]} {percents[1]}")
     if lists.all(own => own.is_empty()) {
@@ -825,34 +829,52 @@ test "a shutdown doesn't wait for a client that's idle or waiting" {
 
 // ## Portfolios
 
-// A portfolio, with the claims of each region in turn.
-type Book { portfolio: Text, claims: List<List<Int>>, snapshot: Text = "q4" }
-
-const motor = Book { portfolio: "motor", claims: [[100, 900], [300], [700], []] }
-const health = Book { portfolio: "health", claims: [[20], [40, 300], [], [60]] }
-
-// Each snapshot has a connection of its own, with a name such as "motor/german/q4".
-fn Book.connection(self, region: Int) -> Text { "{@portfolio}/{region_names[region]}/{@snapshot}" }
-
-fn Book.fix(self, region: Int) {
-  sign_in(@connection(region), region_names[region])
-  line = "SNAPSHOT {@snapshot} {@claims[region].size} IN {@portfolio}"
-  expect send(@connection(region), line) == "OK"
+// One region's snapshot of its claims in one portfolio, and the connection that speaks for it.
+data Book {
+  connection: Text,
+  region: Text,
+  portfolio: Text,
+  claims: List<Int>,
+  snapshot: Text = "q4",
 }
 
+// Gives each region in turn its claims. A connection's name is like "motor/german", or in main just
+// "german".
+fn books_in(portfolio: Str, claims: [List<Int>]) -> List<Book> {
+  List.filled_by(claims.size, i => Book {
+    connection: if portfolio == "main" { region_names[i] } else { "{portfolio}/{region_names[i]}" },
+    region: region_names[i],
+    portfolio,
+    claims: claims[i],
+  })
+}
+
+const motor: List<Book> = books_in("motor", [[100, 900], [300], [700], []])
+const health: List<Book> = books_in("health", [[20], [40, 300], [], [60]])
+
+// The region's next snapshot, on a connection of its own with a name like "newer german".
+fn Book.successor(self, claims: [Int]) -> Book {
+  Book { ..self, connection: "newer {@connection}", claims, snapshot: "q5" }
+}
+
+// Signs the region in, and fixes its snapshot.
+fn Book.fix(self) {
+  sign_in(@connection, @region)
+  ending = if @portfolio == "main" { "" } else { " IN {@portfolio}" }
+  expect send(@connection, "SNAPSHOT {@snapshot} {@claims.size}{ending}") == "OK"
+}
+
+// Starts the scenario with these snapshots fixed, and an analyst signed in on the connection "ann".
 fn with_books(books: [Book], scenario: fn()) {
   with_server(() => {
     sign_in("ann", "analyst")
-    for book in books {
-      for region in 0..4 { book.fix(region) }
-    }
-
+    for book in books { book.fix() }
     scenario()
   })
 }
 
 test "a snapshot is only contradicted or replaced within its own portfolio" {
-  with_books([motor, health], () => {
+  with_books(motor + health, () => {
     sign_in("de", "german")
     expect send("de", "SNAPSHOT q4 3 IN motor") == "ERR contradiction"
     expect send("de", "SNAPSHOT q4 3 IN fire") == "OK"
@@ -860,8 +882,8 @@ test "a snapshot is only contradicted or replaced within its own portfolio" {
     expect send("de", "SNAPSHOT q4 5 IN main") == "ERR contradiction"
 
     expect send("de", "SNAPSHOT q1 1 IN motor") == "OK"
-    expect send("motor/german/q4", "NEXT") == "ERR stale"
-    expect send("health/german/q4", "NEXT", 31s) == "IDLE"
+    expect send("motor/german", "NEXT") == "ERR stale"
+    expect send("health/german", "NEXT", 31s) == "IDLE"
   })
 }
 
@@ -880,7 +902,7 @@ test "a SNAPSHOT names one portfolio, of up to 32 small letters, digits and hyph
 }
 
 test "each region may use 100 portfolios, and main is one like any other" {
-  with_books([motor, health], () => {
+  with_books(motor + health, () => {
     sign_in("de", "german")
     for i in 1..=98 { expect send("de", "SNAPSHOT q4 1 IN p{i}") == "OK" }
     expect send("de", "SNAPSHOT q4 1 IN p99") == "ERR full"
@@ -897,7 +919,7 @@ test "each region may use 100 portfolios, and main is one like any other" {
 }
 
 test "PORTFOLIOS gives an analyst every current snapshot, by portfolio and then by region" {
-  with_books([motor, health], () => {
+  with_books(motor + health, () => {
     sign_in("fr", "french")
     expect send("fr", "SNAPSHOT q2 7 IN fire") == "OK"
     expect send("fr", "SNAPSHOT q3 2 IN fire") == "OK"
@@ -942,12 +964,9 @@ test "PORTFOLIOS goes by ASCII and names main, whatever order the regions called
   })
 }
 
-// Has every snapshot answer truthfully, and returns each one's questions, by book and by region.
+// Has all the books answer at once, and returns each one's questions.
 fn books_answer(books: [Book]) -> List<List<Text>> {
-  tasks.map_index(
-    4 * books.size,
-    i => answer_all(books[i / 4].connection(i % 4), books[i / 4].claims[i % 4]),
-  )
+  tasks.map(books, book => answer_all(book.connection, book.claims))
 }
 
 // Sends a FIND that these snapshots answer truthfully, and returns its reply.
@@ -958,8 +977,8 @@ fn reply_with(books: [Book], line: Str) -> Text {
 }
 
 test "a FIND sorts the claims of its portfolios together, and lists them in the order asked" {
-  with_books([motor, health], () => {
-    reply = reply_with([motor, health], "FIND median 75 IN motor health")
+  with_books(motor + health, () => {
+    reply = reply_with(motor + health, "FIND median 75 IN motor health")
     expect reply == """
       CLAIMS 8
       SNAPSHOT german q4 2 IN motor
@@ -978,16 +997,16 @@ test "a FIND sorts the claims of its portfolios together, and lists them in the 
       """
 
     expect send("ann", "FIND median 75 IN motor health") == reply
-    expect books_answer([motor, health]).all(it => it.is_empty())
+    expect books_answer(motor + health).all(it => it.is_empty())
     expect figures_in(send("ann", "FIND 75 IN health motor@q4"))
       == "PERCENTILE 75 amount 300 rank 6 below 1 1 0 1 1 0 0 0 through 1 2 0 1 1 1 0 0"
-    expect figures_in(reply_with([motor], "FIND 50 IN motor"))
+    expect figures_in(reply_with(motor, "FIND 50 IN motor"))
       == "PERCENTILE 50 amount 300 rank 2 below 1 0 0 0 through 1 1 0 0"
   })
 }
 
 test "a FIND names from 1 to 10 different portfolios, after its 1 to 200 targets" {
-  with_books([motor, health], () => {
+  with_books(motor + health, () => {
     ten = "a b c d e f g h median 50"
     for portfolios in ["", "Motor", "motor health motor", "motor IN health", "{ten} k"] {
       expect send("ann", "FIND 50 IN {portfolios}") == "ERR bad"
@@ -1003,46 +1022,42 @@ test "a FIND names from 1 to 10 different portfolios, after its 1 to 200 targets
   })
 }
 
-const later_motor = Book {
-  portfolio: "motor",
-  claims: [[1000], [2000], [3000], []],
-  snapshot: "q1",
-}
+const later_motor: List<Book> =
+  books_in("motor", [[1000], [2000], [3000], []]).map(it => it.successor(it.claims))
 
 test "a FIND that insists on a name waits until every region has it, and asks nothing till then" {
-  with_books([motor, health], () => {
-    later_motor.fix(0)
+  with_books(motor + health, () => {
+    later_motor[0].fix()
     sign_in("bob", "analyst")
     expect send("ann", "FIND 50 IN motor@q4") == ""
-    expect send("bob", "FIND 50 IN health motor@q1") == ""
-    _ = tasks.map_index(8, i => {
-      book = if i == 0 { later_motor } else if i < 4 { motor } else { health }
-      for _ in 0..2 { expect send(book.connection(i % 4), "NEXT", 31s) == "IDLE" }
+    expect send("bob", "FIND 50 IN health motor@q5") == ""
+    _ = tasks.map(later_motor[..1] + motor[1..] + health, book => {
+      for _ in 0..2 { expect send(book.connection, "NEXT", 31s) == "IDLE" }
     })
 
     expect receive("ann") == "ERR missing motor/german"
     expect receive("bob") == "ERR missing motor/french motor/italian motor/romansh"
 
-    expect send("ann", "FIND 50 IN motor@q1") == ""
-    for region in 1..4 { later_motor.fix(region) }
-    _ = books_answer([later_motor])
+    expect send("ann", "FIND 50 IN motor@q5") == ""
+    for book in later_motor[1..] { book.fix() }
+    _ = books_answer(later_motor)
     expect figures_in(receive("ann"))
       == "PERCENTILE 50 amount 2000 rank 2 below 1 0 0 0 through 1 1 0 0"
   })
 }
 
 test "a FIND stops when a snapshot that it insists on is replaced, and goes on if that's back" {
-  with_books([motor], () => {
+  with_books(motor, () => {
     expect send("ann", "FIND 50 IN motor@q4") == ""
-    expect send("motor/german/q4", "NEXT") == "BELOW q4 0"
-    expect send("motor/german/q4", "ANSWER q4 0") == "OK"
-    later_motor.fix(0)
-    waiting = ["motor/german/q1", "motor/french/q4"]
+    expect send("motor/german", "NEXT") == "BELOW q4 0"
+    expect send("motor/german", "ANSWER q4 0") == "OK"
+    later_motor[0].fix()
+    waiting = ["newer motor/german", "motor/french"]
     expect tasks.map(waiting, name => send(name, "NEXT", 31s)) == ["IDLE", "IDLE"]
 
     if each(true, false) {
-      expect send("motor/german/q4", "SNAPSHOT q4 2 IN motor") == "OK"
-      _ = books_answer([motor])
+      expect send("motor/german", "SNAPSHOT q4 2 IN motor") == "OK"
+      _ = books_answer(motor)
       expect figures_in(receive("ann"))
         == "PERCENTILE 50 amount 300 rank 2 below 1 0 0 0 through 1 1 0 0"
     } else {
@@ -1053,12 +1068,12 @@ test "a FIND stops when a snapshot that it insists on is replaced, and goes on i
 }
 
 test "a FIND without IN is about main, and no other portfolio is asked anything" {
-  with_books([motor, health], () => {
+  with_books(motor + health, () => {
     claims: List<List<Int>> = [[5], [6], [7], [8]]
     for i, name in region_names {
       sign_in(name, name)
       expect send(name, "SNAPSHOT q4 1") == "OK"
-      for book in [motor, health] { expect send(book.connection(i), "NEXT") == "" }
+      for book in [motor[i], health[i]] { expect send(book.connection, "NEXT") == "" }
     }
 
     figure = "PERCENTILE 50 amount 6 rank 2 below 1 0 0 0 through 1 1 0 0"
@@ -1068,22 +1083,20 @@ test "a FIND without IN is about main, and no other portfolio is asked anything"
       expect figures_in(reply) == figure and reply.contains("\nSNAPSHOT german q4 1{suffix}\n")
     }
 
-    for book in [motor, health] {
-      for region in 0..4 { expect receive(book.connection(region)) == "IDLE" }
-    }
+    for book in motor + health { expect receive(book.connection) == "IDLE" }
   })
 }
 
 test "a combined FIND names the portfolio that's out of range, and is only empty if all are" {
-  fire = Book { portfolio: "fire", claims: [[-50], [], [limit], []] }
-  hail = Book { portfolio: "hail", claims: [[], [], [], []] }
-  with_books([motor, health, fire, hail], () => {
-    expect reply_with([motor, fire], "FIND 100 IN motor fire") == "ERR range fire/italian"
+  fire = books_in("fire", [[-50], [], [limit], []])
+  hail = books_in("hail", [[], [], [], []])
+  with_books(motor + health + fire + hail, () => {
+    expect reply_with(motor + fire, "FIND 100 IN motor fire") == "ERR range fire/italian"
     expect send("ann", "FIND 50 IN hail") == "ERR empty"
     expect send("ann", "FIND 50 IN hail@q1", 61s).starts_with("ERR missing hail/german ")
 
     expect send("ann", "FIND 0 IN hail motor fire") == ""
-    for i, questions in books_answer([fire, hail, motor]) {
+    for i, questions in books_answer(fire + hail + motor) {
       expect has_negative_amount(questions) == (i == 0)
     }
 
@@ -1094,7 +1107,7 @@ test "a combined FIND names the portfolio that's out of range, and is only empty
 }
 
 test "a FIND that's waiting for a snapshot or a count doesn't hold up one that doesn't need it" {
-  with_books([motor, health], () => {
+  with_books(motor + health, () => {
     sign_in("fr", "french")
     expect send("fr", "SNAPSHOT q3 2 IN fire") == "OK"
     (other, refusal) = each(
@@ -1104,7 +1117,7 @@ test "a FIND that's waiting for a snapshot or a count doesn't hold up one that d
 
     sign_in("bob", "analyst")
     expect send("bob", "FIND 50 IN motor {other}") == ""
-    expect reply_with([motor], "FIND median IN motor").contains("\nMEDIAN 500\n")
+    expect reply_with(motor, "FIND median IN motor").contains("\nMEDIAN 500\n")
     expect receive("bob") == ""
     wait(30s)
     expect receive("bob") == refusal
@@ -1112,8 +1125,8 @@ test "a FIND that's waiting for a snapshot or a count doesn't hold up one that d
 }
 
 test "the 1,000 waiting targets are for all portfolios, and a combined one counts once" {
-  others = List.filled_by(5, i => Book { ..health, portfolio: "p{i}" })
-  with_books([motor, health] + others, () => {
+  others = [0, 1, 2, 3, 4].flat_map(i => books_in("p{i}", health.map(it => it.claims)))
+  with_books(motor + health + others, () => {
     for i in 0..5 {
       sign_in("analyst {i}", "analyst")
       expect send("analyst {i}", "FIND {"50 ".repeat(200)}IN health p{i}") == ""
@@ -1125,10 +1138,10 @@ test "the 1,000 waiting targets are for all portfolios, and a combined one count
 
 fn books_by_sorting(books: [Book], percents: [Int]) -> Text {
   report_by_sorting(
-    List.filled_by(4 * books.size, i => books[i / 4].snapshot[..]),
-    books.flat_map(it => it.claims),
+    books.map(it => it.snapshot[..]),
+    books.map(it => it.claims),
     percents,
-    books.map(it => it.portfolio),
+    List.filled_by(books.size / 4, i => books[4 * i].portfolio),
   )
 }
 
@@ -1137,34 +1150,31 @@ test "each mix of portfolios gets what sorting gives, and no count is asked for 
   percent: WholePercent,
 ) {
   set_time_limit(120s)
-  books = List.filled_by(3, i => Book {
-    portfolio: "p{i}",
-    claims: claims[i].map(own => own.map(it => it.amount())),
-  })
-
+  portfolios = List.filled_by(3, i => books_in("p{i}", amounts_of(claims[i])))
+  books = portfolios.flat_map(it => it)
   with_books(books, () => {
     var asked = Set<(Int, Text)>()
-    mixes: List<List<Book>> = [[books[2], books[0]], [books[0]], books]
+    mixes: List<List<Int>> = [[2, 0], [0], [0, 1, 2]]
     for mix in mixes {
-      at_once = send("ann", "FIND {percent} IN {mix.map(it => it.portfolio).join(" ")}")
+      included = mix.flat_map(i => portfolios[i])
+      at_once = send("ann", "FIND {percent} IN {mix.map(i => "p{i}").join(" ")}")
       for i, questions in books_answer(books) {
-        is_included = mix.any(it => it.portfolio == books[i / 4].portfolio)
-        expect questions.size <= if is_included { 56 } else { 0 }
+        expect questions.size <= if included.has(books[i]) { 56 } else { 0 }
         for question in questions { expect asked.add((i, question)) }
-        expect books[i / 4].claims[i % 4].any(it => it < 0) or not has_negative_amount(questions)
+        expect books[i].claims.any(it => it < 0) or not has_negative_amount(questions)
       }
 
       reply = at_once + receive("ann")
-      is_empty = mix.all(book => book.claims.all(own => own.is_empty()))
-      expect reply == if is_empty { "ERR empty" } else { books_by_sorting(mix, [percent]) }
+      is_empty = included.all(book => book.claims.is_empty())
+      expect reply == if is_empty { "ERR empty" } else { books_by_sorting(included, [percent]) }
     }
   })
 }
 
 test "FINDs that overlap run at once, while a snapshot that two of them share is replaced" {
-  fire = Book { portfolio: "fire", claims: [[1, 2], [3], [], [5]] }
-  hail = Book { portfolio: "hail", claims: [[4], [], [7], []] }
-  with_books([fire, hail], () => {
+  fire = books_in("fire", [[1, 2], [3], [], [5]])
+  hail = books_in("hail", [[4], [], [7], []])
+  with_books(fire + hail, () => {
     delay = 300ms * each(0..10)  // from before the first round until after the last
     scopes = ["fire", "hail", "fire hail"]
     for scope in scopes { sign_in(scope, "analyst") }
@@ -1173,9 +1183,8 @@ test "FINDs that overlap run at once, while a snapshot that two of them share is
       only: [],
       () => tasks.all(
         () => tasks.map(scopes, scope => send(scope, "FIND 100 IN {scope}", 1m)),
-        () => tasks.map_index(8, i => {
-          book = if i < 4 { fire } else { hail }
-          answer_while_asked(book.connection(i % 4), book.claims[i % 4], is_replaced: i == 3)
+        () => tasks.map(fire + hail, book => {
+          answer_while_asked(book.connection, book.claims, is_replaced: book == fire[3])
         }),
         () => {
           wait(delay)
@@ -1185,9 +1194,9 @@ test "FINDs that overlap run at once, while a snapshot that two of them share is
       ),
     )
 
-    expect replies[1] == books_by_sorting([hail], [100])
+    expect replies[1] == books_by_sorting(hail, [100])
     for (reply, count) in [(replies[0], 1), (replies[2], 2)] {
-      var snapshots = ["q4"; 8], claims = fire.claims + hail.claims
+      var snapshots = ["q4"; 8], claims = (fire + hail).map(it => it.claims)
       if reply.contains("romansh q1") {
         snapshots[3] = "q1"
         claims[3] = [9]
@@ -1201,10 +1210,10 @@ test "FINDs that overlap run at once, while a snapshot that two of them share is
 // ## Claims under an amount
 
 test "the claims under an amount take one question, of just the snapshots that have to be asked" {
-  with_books([motor, health], () => {
+  with_books(motor + health, () => {
     expect send("ann", "FIND under:300 IN motor") == ""
     one: List<Text> = ["BELOW q4 300"]
-    expect books_answer([motor, health]) == [one, one, one, [], [], [], [], []]
+    expect books_answer(motor + health) == [one, one, one, [], [], [], [], []]
     expect receive("ann") == """
       CLAIMS 4
       SNAPSHOT german q4 2 IN motor
@@ -1218,8 +1227,8 @@ test "the claims under an amount take one question, of just the snapshots that h
 }
 
 test "amounts mix with percentiles and may be repeated, and their lines come in the order asked" {
-  with_books([motor, health], () => {
-    reply = reply_with([motor, health], "FIND under:301 75 under:0 under:301 IN motor health@q4")
+  with_books(motor + health, () => {
+    reply = reply_with(motor + health, "FIND under:301 75 under:0 under:301 IN motor health@q4")
     expect figures_in(reply) == """
       UNDER 301 claims 6 below 1 1 0 0 1 2 0 1
       PERCENTILE 75 amount 300 rank 6 below 1 0 0 0 1 1 0 1 through 1 1 0 0 1 2 0 1
@@ -1230,7 +1239,7 @@ test "amounts mix with percentiles and may be repeated, and their lines come in 
 }
 
 test "an amount without IN is about main" {
-  with_books([motor, health], () => {
+  with_books(motor + health, () => {
     for name in region_names {
       sign_in(name, name)
       expect send(name, "SNAPSHOT q4 1") == "OK"
@@ -1251,25 +1260,25 @@ test "an amount without IN is about main" {
 }
 
 test "an amount never causes ERR range itself, but its FIND still gives all or nothing" {
-  fire = Book { portfolio: "fire", claims: [[50], [], [limit], []] }
-  hail = Book { portfolio: "hail", claims: [[], [], [], []] }
-  with_books([motor, health, fire, hail], () => {
-    expect figures_in(reply_with([fire], "FIND under:999999999999999 IN fire"))
+  fire = books_in("fire", [[50], [], [limit], []])
+  hail = books_in("hail", [[], [], [], []])
+  with_books(motor + health + fire + hail, () => {
+    expect figures_in(reply_with(fire, "FIND under:999999999999999 IN fire"))
       == "UNDER 999999999999999 claims 1 below 1 0 0 0"
-    expect reply_with([fire], "FIND under:60 100 IN fire") == "ERR range fire/italian"
+    expect reply_with(fire, "FIND under:60 100 IN fire") == "ERR range fire/italian"
     expect send("ann", "FIND under:60 IN hail") == "ERR empty"
   })
 }
 
 test "an amount that a region never counts is missing, and holds up no other FIND" {
-  with_books([motor, health], () => {
+  with_books(motor + health, () => {
     sign_in("bob", "analyst")
     expect send("bob", "FIND under:500 IN motor") == ""
-    for region in 0..2 {
-      answer_while_asked(motor.connection(region), motor.claims[region], is_replaced: false)
+    for book in motor[..2] {
+      answer_while_asked(book.connection, book.claims, is_replaced: false)
     }
 
-    expect figures_in(reply_with([health], "FIND under:50 IN health"))
+    expect figures_in(reply_with(health, "FIND under:50 IN health"))
       == "UNDER 50 claims 2 below 1 1 0 0"
     expect receive("bob") == ""
     wait(30s)
@@ -1278,19 +1287,19 @@ test "an amount that a region never counts is missing, and holds up no other FIN
 }
 
 test "a count for one amount is held to that for another" {
-  with_books([motor, health], () => {
-    _ = reply_with([motor], "FIND under:300 IN motor")
+  with_books(motor + health, () => {
+    _ = reply_with(motor, "FIND under:300 IN motor")
     expect send("ann", "FIND under:500 IN motor") == ""
-    expect send("motor/german/q4", "NEXT") == "BELOW q4 500"
-    expect send("motor/german/q4", "ANSWER q4 0") == "ERR contradiction"
-    expect send("motor/german/q4", "ANSWER q4 1") == "OK"
-    _ = books_answer([motor])
+    expect send("motor/german", "NEXT") == "BELOW q4 500"
+    expect send("motor/german", "ANSWER q4 0") == "ERR contradiction"
+    expect send("motor/german", "ANSWER q4 1") == "OK"
+    _ = books_answer(motor)
     expect figures_in(receive("ann")) == "UNDER 500 claims 2 below 1 1 0 0"
   })
 }
 
 test "an amount is written as a result would write it, and is one of a FIND's 200 targets" {
-  with_books([motor, health], () => {
+  with_books(motor + health, () => {
     for targets in ["under", "UNDER:5", "median {"under:5 ".repeat(200)}"] {
       expect send("ann", "FIND {targets}") == "ERR bad"
     }
@@ -1299,7 +1308,7 @@ test "an amount is written as a result would write it, and is one of a FIND's 20
       expect send("ann", "FIND under:{amount}") == "ERR bad"
     }
 
-    reply = reply_with([motor], "FIND {"under:5 ".repeat(200)}IN motor")
+    reply = reply_with(motor, "FIND {"under:5 ".repeat(200)}IN motor")
     expect reply.count("UNDER 5 claims 0 below 0 0 0 0\n") == 200
   })
 }
@@ -1342,8 +1351,8 @@ test "a FIND isn't refused for the range until its amounts are counted too" {
 }
 
 test "each amount is one of the 1,000 waiting targets, and one that's settled needn't wait" {
-  with_books([motor, health], () => {
-    _ = reply_with([motor], "FIND under:400 under:600 IN motor")
+  with_books(motor + health, () => {
+    _ = reply_with(motor, "FIND under:400 under:600 IN motor")
     for i, count in [200, 200, 200, 200, 199, 1] {
       sign_in("analyst {i}", "analyst")
       expect send("analyst {i}", "FIND {"under:5 ".repeat(count)}IN motor health") == ""
@@ -1365,8 +1374,8 @@ test "amounts at and beside each claim get what counting gives, in two questions
   claims: [FewClaims; 8],
   other: Inside,
 ) {
-  lists = claims.map(own => own.map(it => it.amount()))
-  books = List.filled_by(2, i => Book { portfolio: "p{i}", claims: lists[4 * i..4 * i + 4] })
+  lists = amounts_of(claims)
+  books = books_in("p0", lists[..4]) + books_in("p1", lists[4..])
   all = lists.flat_map(own => own)
   var amounts: List<Int> = [other]
   for amount in all.filter(it => -limit <= it <= limit) {
@@ -1595,13 +1604,13 @@ fn start_waiting(analyst: Str, target_count: Size, portfolio: Str) {
 
 // Has motor's regions answer until they're asked nothing more, which takes seconds.
 fn motor_answers() {
-  _ = tasks.map_index(3, i => {
-    answer_while_asked(motor.connection(i), motor.claims[i], is_replaced: false)
+  _ = tasks.map(motor[..3], book => {
+    answer_while_asked(book.connection, book.claims, is_replaced: false)
   })
 }
 
 test "the oldest FIND of a misspelled portfolio makes room for one that has its snapshots" {
-  with_books([motor], () => {
+  with_books(motor, () => {
     five = List.filled_by(5, i => "analyst {i}")
     for name in five { start_waiting(name, 200, "motr") }
     have_hung_up = each(false, true)
@@ -1630,7 +1639,7 @@ test "the oldest FIND of a misspelled portfolio makes room for one that has its 
 }
 
 test "no FIND is ended unless that makes room, and never one that has its snapshots" {
-  with_books([motor, Book { ..motor, portfolio: "health" }], () => {
+  with_books(motor + books_in("health", motor.map(it => it.claims)), () => {
     for i, count in [200, 200, 200, 200, 199] { start_waiting("analyst {i}", count, "health") }
     start_waiting("bob", 1, "motr")
     expect send("ann", "FIND 25 75 IN motor") == "ERR busy"
@@ -1645,7 +1654,7 @@ test "no FIND is ended unless that makes room, and never one that has its snapsh
 }
 
 test "analysts who need room at once end just enough FINDs between them" {
-  with_books([motor], () => {
+  with_books(motor, () => {
     five = List.filled_by(5, i => "analyst {i}")
     for name in five { start_waiting(name, 200, "motr") }
     three = ["bob", "cat", "dan"]
