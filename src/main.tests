@@ -49,7 +49,7 @@ fn call_in(claims: [List<Int>]) {
   sign_in("ann", "analyst")
   for i, own in claims {
     sign_in(region_names[i], region_names[i])
-    expect send(region_names[i], "SNAPSHOT monday {own.size}") == "OK"
+    expect send(region_names[i], "SNAPSHOT q4 {own.size}") == "OK"
   }
 }
 
@@ -75,8 +75,8 @@ fn answer_all(connection: Str, claims: [Int]) -> List<Text> {
 
 // Answers the first question of a search, which is for the number of negative claims.
 fn answer_first(connection: Str, claims: [Int]) {
-  expect send(connection, "NEXT") == "BELOW monday 0"
-  expect send(connection, answer_to("BELOW monday 0", claims)) == "OK"
+  expect send(connection, "NEXT") == "BELOW q4 0"
+  expect send(connection, answer_to("BELOW q4 0", claims)) == "OK"
 }
 
 fn all_answer(claims: [List<Int>]) -> List<List<Text>> {
@@ -131,10 +131,10 @@ test "an analyst gets the amounts, and the counts that prove them" {
     _ = all_answer(sample)
     expect receive("ann") == """
       CLAIMS 8
-      SNAPSHOT german monday 3
-      SNAPSHOT french monday 1
-      SNAPSHOT italian monday 2
-      SNAPSHOT romansh monday 2
+      SNAPSHOT german q4 3
+      SNAPSHOT french q4 1
+      SNAPSHOT italian q4 2
+      SNAPSHOT romansh q4 2
       MEDIAN 70
       MIDDLE lower amount 70 rank 4 below 1 0 2 0 through 2 0 2 1
       MIDDLE upper amount 70 rank 5 below 1 0 2 0 through 2 0 2 1
@@ -178,7 +178,7 @@ test "the whole reply is what sorting gives" (claims: [FewClaims; 4], percents: 
     }
 
     _ = all_answer(lists)
-    expect receive("ann") == report_by_sorting(["monday"; 4], lists, percents.map(it => Int(it)))
+    expect receive("ann") == report_by_sorting(["q4"; 4], lists, percents.map(it => Int(it)))
   })
 }
 
@@ -306,7 +306,7 @@ test "a FIND isn't refused for the range until all of its targets are narrowed d
     expect figures_for(claims, "100 0") == "ERR range german"
 
     // It's the current snapshot that counts, so a region can mend its records.
-    expect send("german", "SNAPSHOT tuesday 1") == "OK"
+    expect send("german", "SNAPSHOT q5 1") == "OK"
     expect figures_for([[limit - 1], [], [], [30]], "100")
       == "PERCENTILE 100 amount 999999999999999 rank 2 below 0 0 0 1 through 1 0 0 1"
   })
@@ -331,30 +331,29 @@ test "only a region that has counted a negative claim is asked about a negative 
     call_in(claims)
     expect send("ann", "FIND 0") == ""
     expect all_answer(claims).map(it => has_negative_amount(it)) == [false, true, false, false]
-    expect receive("ann") == report_by_sorting(["monday"; 4], claims, [0])
+    expect receive("ann") == report_by_sorting(["q4"; 4], claims, [0])
 
     // Its next snapshot has none, and what the earlier one counted has no part in the questions.
-    expect send("french", "SNAPSHOT tuesday 1") == "OK"
+    expect send("french", "SNAPSHOT q5 1") == "OK"
     later: List<List<Int>> = [[0, 7], [200], [3], []]
     expect send("ann", "FIND 0") == ""
     expect not all_answer(later).any(questions => has_negative_amount(questions))
-    expect receive("ann")
-      == report_by_sorting(["monday", "tuesday", "monday", "monday"], later, [0])
+    expect receive("ann") == report_by_sorting(["q4", "q5", "q4", "q4"], later, [0])
   })
 }
 
 test "a contradiction is refused, and the question stays open" {
   with_server(() => {
     call_in([[5], [], [], []])
-    expect send("german", "ANSWER monday 1") == "ERR unasked"
+    expect send("german", "ANSWER q4 1") == "ERR unasked"
     expect send("ann", "FIND 50") == ""
     answer_first("german", [5])
-    expect send("german", "NEXT") == "BELOW monday 10000000"
-    expect send("german", "ANSWER monday 2") == "ERR contradiction"
-    expect send("german", "ANSWER monday 1 1") == "ERR bad"
-    expect send("german", "ANSWER sunday 1") == "ERR stale"
-    expect send("german", "ANSWER monday 1") == "OK"
-    expect send("german", "ANSWER monday 1") == "ERR unasked"
+    expect send("german", "NEXT") == "BELOW q4 10000000"
+    expect send("german", "ANSWER q4 2") == "ERR contradiction"
+    expect send("german", "ANSWER q4 1 1") == "ERR bad"
+    expect send("german", "ANSWER q3 1") == "ERR stale"
+    expect send("german", "ANSWER q4 1") == "OK"
+    expect send("german", "ANSWER q4 1") == "ERR unasked"
   })
 }
 
@@ -364,27 +363,27 @@ test "an ANSWER is to the latest question, when a second NEXT has changed it" {
     call_in(claims)
     expect send("ann", "FIND 100") == ""
     answer_first("german", claims[0])
-    expect send("german", "NEXT") == "BELOW monday 10000000"
+    expect send("german", "NEXT") == "BELOW q4 10000000"
 
     // Another connection answers that, so the question changes but has as many amounts.
     sign_in("twin", "german")
-    expect send("twin", "SNAPSHOT monday 3") == "OK"
+    expect send("twin", "SNAPSHOT q4 3") == "OK"
     expect send("twin", answer_to(send("twin", "NEXT"), claims[0])) == "OK"
-    expect send("german", "NEXT") == "BELOW monday 100000000000"
-    expect send("german", "ANSWER monday 3") == "OK"
+    expect send("german", "NEXT") == "BELOW q4 100000000000"
+    expect send("german", "ANSWER q4 3") == "OK"
 
     // Another analyst asks, so the question gains an amount at the front.
-    expect send("german", "NEXT") == "BELOW monday 1000000000"
+    expect send("german", "NEXT") == "BELOW q4 1000000000"
     sign_in("bob", "analyst")
     expect send("bob", "FIND 0") == ""
-    expect send("german", "NEXT") == "BELOW monday 1000 1000000000"
-    expect send("german", "ANSWER monday 3") == "ERR bad"
-    expect send("german", "ANSWER monday 3 1") == "ERR contradiction"
-    expect send("german", "ANSWER monday 1 3") == "OK"
+    expect send("german", "NEXT") == "BELOW q4 1000 1000000000"
+    expect send("german", "ANSWER q4 3") == "ERR bad"
+    expect send("german", "ANSWER q4 3 1") == "ERR contradiction"
+    expect send("german", "ANSWER q4 1 3") == "OK"
 
     _ = answer_all("german", claims[0])
-    expect receive("ann") == report_by_sorting(["monday"; 4], claims, [100])
-    expect receive("bob") == report_by_sorting(["monday"; 4], claims, [0])
+    expect receive("ann") == report_by_sorting(["q4"; 4], claims, [100])
+    expect receive("bob") == report_by_sorting(["q4"; 4], claims, [0])
   })
 }
 
@@ -392,16 +391,16 @@ test "an IDLE or a SNAPSHOT closes the question that was open" {
   with_server(() => {
     call_in([[5], [7], [], []])
     expect send("ann", "FIND 50") == ""
-    expect send("german", "NEXT") == "BELOW monday 0"
+    expect send("german", "NEXT") == "BELOW q4 0"
     (line, reply, refusal) = each(
       ("NEXT", "IDLE", "ERR unasked"),
-      ("SNAPSHOT monday 1", "OK", "ERR unasked"),
-      ("SNAPSHOT monday 2", "ERR contradiction", "ERR stale"),
+      ("SNAPSHOT q4 1", "OK", "ERR unasked"),
+      ("SNAPSHOT q4 2", "ERR contradiction", "ERR stale"),
     )
 
     wait(1m)  // The analyst's time runs out, so there's nothing more to ask.
     expect send("german", line, 31s) == reply
-    expect send("german", "ANSWER monday 1") == refusal
+    expect send("german", "ANSWER q4 1") == refusal
   })
 }
 
@@ -411,8 +410,8 @@ test "a line that's cut short by a hang-up or a silence is never taken as a coun
     call_in(claims)
     expect send("ann", "FIND 100") == ""
     answer_first("german", claims[0])
-    expect send("german", "NEXT") == "BELOW monday 10000000"
-    start_of_line = each("ANSWER monday 12", "ANSWER monday 12\r")
+    expect send("german", "NEXT") == "BELOW q4 10000000"
+    start_of_line = each("ANSWER q4 12", "ANSWER q4 12\r")
     expect write_bytes("german", start_of_line, 1s).bytes() == ""
     if each(true, false) {
       close("german")
@@ -423,11 +422,11 @@ test "a line that's cut short by a hang-up or a silence is never taken as a coun
 
     // The count is still owed, and the true one doesn't contradict anything.
     sign_in("again", "german")
-    expect send("again", "SNAPSHOT monday 124") == "OK"
-    expect send("again", "NEXT") == "BELOW monday 10000000"
-    expect send("again", "ANSWER monday 123") == "OK"
+    expect send("again", "SNAPSHOT q4 124") == "OK"
+    expect send("again", "NEXT") == "BELOW q4 10000000"
+    expect send("again", "ANSWER q4 123") == "OK"
     _ = answer_all("again", claims[0])
-    expect receive("ann") == report_by_sorting(["monday"; 4], claims, [100])
+    expect receive("ann") == report_by_sorting(["q4"; 4], claims, [100])
   })
 }
 
@@ -437,11 +436,11 @@ test "a count that arrives in two pieces is taken whole" {
     call_in(claims)
     expect send("ann", "FIND 50") == ""
     answer_first("german", claims[0])
-    expect send("german", "NEXT") == "BELOW monday 10000000"
-    expect write_bytes("german", "ANSWER monday 12", 5s).bytes() == ""
+    expect send("german", "NEXT") == "BELOW q4 10000000"
+    expect write_bytes("german", "ANSWER q4 12", 5s).bytes() == ""
     expect send("german", "3") == "OK"
     _ = answer_all("german", claims[0])
-    expect receive("ann") == report_by_sorting(["monday"; 4], claims, [50])
+    expect receive("ann") == report_by_sorting(["q4"; 4], claims, [50])
   })
 }
 
@@ -449,7 +448,7 @@ test "a line has 30 seconds in all, and a HELLO has 1 KB" {
   with_server(() => {
     sign_in("de", "german")
     expect not write_bytes("de", "SNAPSHOT ", 25s).is_closed()
-    ending = write_bytes("de", "monday ", 10s)
+    ending = write_bytes("de", "q4 ", 10s)
     expect ending.bytes() == "" and ending.is_closed()
 
     hello = "HELLO german {token("german")}"
@@ -458,7 +457,7 @@ test "a line has 30 seconds in all, and a HELLO has 1 KB" {
   })
 }
 
-// The server, once the German region's snapshot "monday" has room for just one more count. Its one
+// The server, once the German region's snapshot "q4" has room for just one more count. Its one
 // claim is above all the amounts that it has counted.
 fn nearly_full_server() -> u8 {
   serve_after(1, List.filled_by(max_marks - 1, i => Mark { amount: i + 1, below: 0 }))
@@ -468,8 +467,8 @@ fn serve_after(size: Count, answers: [Mark]) -> u8 {
   with Shared = survey.new() {
     holding = Holding { portfolio: "main", region: :german }
     {
-      monday = survey.change(state => state.fix_snapshot(holding, "monday", size))
-      survey.change(state => state.answer(monday, answers))
+      q4 = survey.change(state => state.fix_snapshot(holding, "q4", size))
+      survey.change(state => state.answer(q4, answers))
       serve()
     } catch _ {
       return 1
@@ -485,24 +484,24 @@ test "a snapshot that has given too many counts is full, and one with a new name
     claims: List<List<Int>> = [[600_000], [], [], []]
     call_in(claims)
     expect send("ann", "FIND under:1000000") == ""
-    expect send("german", "NEXT") == "BELOW monday 1000000"
+    expect send("german", "NEXT") == "BELOW q4 1000000"
 
     // Another connection is asked about another amount, and takes the last of the room.
     sign_in("twin", "german")
     sign_in("bob", "analyst")
-    expect send("twin", "SNAPSHOT monday 1") == "OK"
+    expect send("twin", "SNAPSHOT q4 1") == "OK"
     expect send("bob", "FIND under:550000") == ""
-    expect send("twin", "NEXT") == "BELOW monday 550000"
-    expect send("twin", "ANSWER monday 0") == "OK"
+    expect send("twin", "NEXT") == "BELOW q4 550000"
+    expect send("twin", "ANSWER q4 0") == "OK"
     expect receive("ann") == "ERR full german"
-    expect send("german", "ANSWER monday 1") == "ERR full"
-    expect send("german", "ANSWER monday 2") == "ERR contradiction"
+    expect send("german", "ANSWER q4 1") == "ERR full"
+    expect send("german", "ANSWER q4 2") == "ERR contradiction"
     expect send("german", "NEXT", 31s) == "IDLE"
 
-    expect send("german", "SNAPSHOT tuesday 1") == "OK"
+    expect send("german", "SNAPSHOT q5 1") == "OK"
     expect send("ann", "FIND 50") == ""
     _ = answer_all("german", claims[0])
-    snapshots = ["tuesday", "monday", "monday", "monday"]
+    snapshots = ["q5", "q4", "q4", "q4"]
     expect receive("ann") == report_by_sorting(snapshots, claims, [50])
   })
 }
@@ -512,11 +511,11 @@ test "an answer that's refused for a lack of memory can be sent again" {
     call_in([[5], [], [], []])
     expect send("ann", "FIND 50") == ""
     answer_first("german", [5])
-    expect send("german", "NEXT") == "BELOW monday 10000000"
+    expect send("german", "NEXT") == "BELOW q4 10000000"
     runtime.simulate_memory_shortage(true)
-    expect send("german", "ANSWER monday 1") == "ERR busy"
+    expect send("german", "ANSWER q4 1") == "ERR busy"
     runtime.simulate_memory_shortage(false)
-    expect send("german", "ANSWER monday 1") == "OK"
+    expect send("german", "ANSWER q4 1") == "OK"
   })
 }
 
@@ -531,7 +530,7 @@ test "an analyst is told which regions are missing, and can ask again" {
 
     for name in ["italian", "romansh"] {
       sign_in(name, name)
-      expect send(name, "SNAPSHOT monday 2") == "OK"
+      expect send(name, "SNAPSHOT q4 2") == "OK"
     }
 
     expect send("ann", "FIND 50") == ""
@@ -550,7 +549,7 @@ test "a waiting caller is woken by the change that it needs, and not by its next
     call_in([[5], [], [], []])
     expect send("german", "NEXT", 10ms) == ""
     expect send("ann", "FIND 50", 10ms) == ""
-    expect receive("german") == "BELOW monday 0"
+    expect receive("german") == "BELOW q4 0"
   })
 }
 
@@ -586,17 +585,17 @@ test "a region that calls in again with the same snapshot is held to its earlier
     answer_first("german", [5])
     answer_first("french", [20_000])
     for name in ["german", "french"] {
-      expect send(name, "NEXT") == "BELOW monday 10000000"
-      expect send(name, "ANSWER monday 1") == "OK"
+      expect send(name, "NEXT") == "BELOW q4 10000000"
+      expect send(name, "ANSWER q4 1") == "OK"
     }
 
-    expect send("german", "NEXT") == "BELOW monday 1000"
+    expect send("german", "NEXT") == "BELOW q4 1000"
     sign_in("twin", "german")
     expect send("twin", "NEXT") == "ERR stale"
-    expect send("twin", "SNAPSHOT monday 1") == "OK"
-    expect send("twin", "NEXT") == "BELOW monday 1000"
-    expect send("twin", "ANSWER monday 1") == "OK"
-    expect send("german", "ANSWER monday 0") == "ERR contradiction"
+    expect send("twin", "SNAPSHOT q4 1") == "OK"
+    expect send("twin", "NEXT") == "BELOW q4 1000"
+    expect send("twin", "ANSWER q4 1") == "OK"
+    expect send("german", "ANSWER q4 0") == "ERR contradiction"
   })
 }
 
@@ -610,13 +609,13 @@ test "a snapshot that's replaced during a search has no part in the result" {
 
     question = send("romansh", "NEXT")
     sign_in("newer", "romansh")
-    expect send("newer", "SNAPSHOT tuesday 2") == "OK"
+    expect send("newer", "SNAPSHOT q5 2") == "OK"
     expect send("romansh", answer_to(question, sample[3])) == "ERR stale"
     expect send("romansh", "NEXT") == "ERR stale"
 
     _ = tasks.all(() => all_answer(sample[..3]), () => answer_all("newer", [1, 50_000_000]))
     expect receive("ann").ends_with("""
-      SNAPSHOT romansh tuesday 2
+      SNAPSHOT romansh q5 2
       PERCENTILE 100 amount 50000000 rank 8 below 3 1 2 1 through 3 1 2 2
       END
       """)
@@ -628,16 +627,16 @@ test "a connection can't answer for a later snapshot that reuses a forgotten nam
     call_in([[5], [], [], []])
     expect send("ann", "FIND 50") == ""
     answer_first("german", [5])
-    expect send("german", "NEXT") == "BELOW monday 10000000"
+    expect send("german", "NEXT") == "BELOW q4 10000000"
 
     sign_in("newer", "german")
     for day in 0..11 { expect send("newer", "SNAPSHOT day-{day} 1") == "OK" }
-    expect send("newer", "SNAPSHOT monday 1") == "OK"
-    expect send("german", "ANSWER monday 1") == "ERR stale"
+    expect send("newer", "SNAPSHOT q4 1") == "OK"
+    expect send("german", "ANSWER q4 1") == "ERR stale"
     expect send("german", "NEXT") == "ERR stale"
 
     _ = answer_all("newer", [30_000_000])
-    expect receive("ann") == report_by_sorting(["monday"; 4], [[30_000_000], [], [], []], [50])
+    expect receive("ann") == report_by_sorting(["q4"; 4], [[30_000_000], [], [], []], [50])
   })
 }
 
@@ -646,13 +645,13 @@ test "a connection carries on when its region goes back to a snapshot that's rem
     call_in([[5], [], [], []])
     expect send("ann", "FIND 50") == ""
     answer_first("german", [5])
-    expect send("german", "NEXT") == "BELOW monday 10000000"
+    expect send("german", "NEXT") == "BELOW q4 10000000"
 
     sign_in("newer", "german")
     for day in 0..10 { expect send("newer", "SNAPSHOT day-{day} 1") == "OK" }
-    expect send("german", "ANSWER monday 1") == "ERR stale"
-    expect send("newer", "SNAPSHOT monday 1") == "OK"
-    expect send("german", "ANSWER monday 1") == "OK"
+    expect send("german", "ANSWER q4 1") == "ERR stale"
+    expect send("newer", "SNAPSHOT q4 1") == "OK"
+    expect send("german", "ANSWER q4 1") == "OK"
   })
 }
 
@@ -674,15 +673,15 @@ test "analysts who ask at once, while a snapshot is replaced, each get one snaps
         ),
         () => {
           wait(delay)
-          expect send("newer", "SNAPSHOT tuesday 1") == "OK"
+          expect send("newer", "SNAPSHOT q5 1") == "OK"
           answer_while_asked("newer", [9], is_replaced: false)
         },
       ),
     )
 
     for reply in replies {
-      (name, own) = if reply.contains("romansh monday") { ("monday", 5) } else { ("tuesday", 9) }
-      snapshots = ["monday", "monday", "monday", name]
+      (name, own) = if reply.contains("romansh q4") { ("q4", 5) } else { ("q5", 9) }
+      snapshots = ["q4", "q4", "q4", name]
       expect reply == report_by_sorting(snapshots, [[1, 2], [3], [4], [own]], [100])
     }
   })
@@ -713,7 +712,7 @@ test "only so many percentiles are looked for at once, and an inquiry that ends 
     wait(1m)
     expect send("german", "NEXT") == ""
     expect send("ann", "FIND 50") == ""
-    expect receive("german") == "BELOW monday 0"
+    expect receive("german") == "BELOW q4 0"
   })
 }
 
@@ -730,36 +729,36 @@ test "a result that's already known is given, however many targets others are wa
     }
 
     expect send("ann", "FIND 50 100") == "ERR busy"
-    expect send("ann", "FIND 50") == report_by_sorting(["monday"; 4], sample, [50])
+    expect send("ann", "FIND 50") == report_by_sorting(["q4"; 4], sample, [50])
   })
 }
 
 test "a region can repeat its snapshot or replace it, but can't change its size" {
   with_server(() => {
     sign_in("de", "german")
-    expect send("de", "SNAPSHOT monday 5") == "OK"
+    expect send("de", "SNAPSHOT q4 5") == "OK"
 
     sign_in("de again", "german")
-    expect send("de again", "SNAPSHOT monday 5") == "OK"
-    expect send("de again", "SNAPSHOT monday 6") == "ERR contradiction"
-    expect send("de again", "SNAPSHOT tuesday 6") == "OK"
+    expect send("de again", "SNAPSHOT q4 5") == "OK"
+    expect send("de again", "SNAPSHOT q4 6") == "ERR contradiction"
+    expect send("de again", "SNAPSHOT q5 6") == "OK"
 
     sign_in("fr", "french")
-    expect send("fr", "SNAPSHOT tuesday 0") == "OK"
+    expect send("fr", "SNAPSHOT q5 0") == "OK"
   })
 }
 
 test "a caller without its own token is sent away" {
   with_server(() => {
     for i, line in [
-      "SNAPSHOT monday 5",
+      "SNAPSHOT q4 5",
       "HELLO german",
       "HELLO german wrong",
       "HELLO german {token("french")}",
       "HELLO german {token("analyst")}",
       "HELLO analyst {token("german")}",
     ] {
-      reply = write_bytes("caller {i}", "{line}\nSNAPSHOT monday 5\n", 1s)
+      reply = write_bytes("caller {i}", "{line}\nSNAPSHOT q4 5\n", 1s)
       expect reply.bytes() == "ERR denied\n" and reply.is_closed()
     }
   })
@@ -772,7 +771,7 @@ test "a caller has a minute to sign in, and then may be silent for ten" {
     wait(61s)
     expect write_bytes("stranger", "", 1s).is_closed()
     wait(8m)
-    expect send("de", "SNAPSHOT monday 5") == "OK"
+    expect send("de", "SNAPSHOT q4 5") == "OK"
     wait(11m)
     expect write_bytes("de", "", 1s).is_closed()
   })
@@ -781,7 +780,7 @@ test "a caller has a minute to sign in, and then may be silent for ten" {
 test "each role has its own commands" {
   with_server(() => {
     sign_in("ann", "analyst")
-    for line in ["SNAPSHOT monday 5", "NEXT", "ANSWER monday 1"] {
+    for line in ["SNAPSHOT q4 5", "NEXT", "ANSWER q4 1"] {
       expect send("ann", line) == "ERR denied"
     }
 
@@ -797,7 +796,7 @@ test "a bad argument is refused, and an unknown command or a long line ends the 
       expect send("de", "SNAPSHOT {arguments}") == "ERR bad"
     }
 
-    unknown = write_bytes("de", "SORT\nSNAPSHOT monday 5\n", 1s)
+    unknown = write_bytes("de", "SORT\nSNAPSHOT q4 5\n", 1s)
     expect unknown.bytes() == "ERR unknown\n" and unknown.is_closed()
 
     sign_in("fr", "french")
@@ -881,7 +880,7 @@ test "a snapshot is only contradicted or replaced within its own portfolio" {
     expect send("de", "SNAPSHOT q4 4") == "OK"
     expect send("de", "SNAPSHOT q4 5 IN main") == "ERR contradiction"
 
-    expect send("de", "SNAPSHOT q1 1 IN motor") == "OK"
+    expect send("de", "SNAPSHOT q5 1 IN motor") == "OK"
     expect send("motor/german", "NEXT") == "ERR stale"
     expect send("health/german", "NEXT", 31s) == "IDLE"
   })
@@ -1093,7 +1092,7 @@ test "a combined FIND names the portfolio that's out of range, and is only empty
   with_books(motor + health + fire + hail, () => {
     expect reply_with(motor + fire, "FIND 100 IN motor fire") == "ERR range fire/italian"
     expect send("ann", "FIND 50 IN hail") == "ERR empty"
-    expect send("ann", "FIND 50 IN hail@q1", 61s).starts_with("ERR missing hail/german ")
+    expect send("ann", "FIND 50 IN hail@q5", 61s).starts_with("ERR missing hail/german ")
 
     expect send("ann", "FIND 0 IN hail motor fire") == ""
     for i, questions in books_answer(fire + hail + motor) {
@@ -1188,7 +1187,7 @@ test "FINDs that overlap run at once, while a snapshot that two of them share is
         }),
         () => {
           wait(delay)
-          expect send("newer", "SNAPSHOT q1 1 IN fire") == "OK"
+          expect send("newer", "SNAPSHOT q5 1 IN fire") == "OK"
           answer_while_asked("newer", [9], is_replaced: false)
         },
       ),
@@ -1197,8 +1196,8 @@ test "FINDs that overlap run at once, while a snapshot that two of them share is
     expect replies[1] == books_by_sorting(hail, [100])
     for (reply, count) in [(replies[0], 1), (replies[2], 2)] {
       var snapshots = ["q4"; 8], claims = (fire + hail).map(it => it.claims)
-      if reply.contains("romansh q1") {
-        snapshots[3] = "q1"
+      if reply.contains("romansh q5") {
+        snapshots[3] = "q5"
         claims[3] = [9]
       }
 
@@ -1318,12 +1317,12 @@ test "a negative amount is only put to a snapshot that has counted a claim below
     claims: List<List<Int>> = [[0, 7], [-limit, -200, -100, 4], [3], []]
     call_in(claims)
     expect send("ann", "FIND under:-100") == ""
-    zero = "BELOW monday 0"
-    expect all_answer(claims) == [[zero], [zero, "BELOW monday -100"], [zero], []]
+    zero = "BELOW q4 0"
+    expect all_answer(claims) == [[zero], [zero, "BELOW q4 -100"], [zero], []]
     expect figures_in(receive("ann")) == "UNDER -100 claims 2 below 0 2 0 0"
 
     expect send("ann", "FIND under:-999999999999999") == ""
-    expect all_answer(claims) == [[], ["BELOW monday -999999999999999"], [], []]
+    expect all_answer(claims) == [[], ["BELOW q4 -999999999999999"], [], []]
     expect figures_in(receive("ann")) == "UNDER -999999999999999 claims 1 below 0 1 0 0"
   })
 }
@@ -1333,9 +1332,9 @@ test "a snapshot that replaces one with negative claims starts at 0 again" {
     call_in([[-9, 5], [], [], []])
     expect send("ann", "FIND under:-3") == ""
     answer_first("german", [-9, 5])
-    expect send("german", "NEXT") == "BELOW monday -3"
-    expect send("german", "SNAPSHOT tuesday 2") == "OK"
-    expect answer_all("german", [0, 5]) == ["BELOW tuesday 0"]
+    expect send("german", "NEXT") == "BELOW q4 -3"
+    expect send("german", "SNAPSHOT q5 2") == "OK"
+    expect answer_all("german", [0, 5]) == ["BELOW q5 0"]
     expect figures_in(receive("ann")) == "UNDER -3 claims 0 below 0 0 0 0"
   })
 }
@@ -1413,14 +1412,14 @@ test "analysts who count at once, while a snapshot is replaced, get the named sn
         ),
         () => {
           wait(delay)
-          expect send("newer", "SNAPSHOT tuesday 1") == "OK"
+          expect send("newer", "SNAPSHOT q5 1") == "OK"
           answer_while_asked("newer", [9], is_replaced: false)
         },
       ),
     )
 
     for reply in replies {
-      own = if reply.contains("romansh monday") { 5 } else { 9 }
+      own = if reply.contains("romansh q4") { 5 } else { 9 }
       expect reply.ends_with("\n{line_by_counting([[1, 2], [3], [4], [own]], 6)}\nEND")
     }
   })
@@ -1495,12 +1494,12 @@ test "no question or result shows a digest" {
   with_books([], () => {
     for i, name in region_names {
       sign_in(name, name)
-      expect send(name, "SNAPSHOT monday {sample[i].size} DIGEST secret") == "OK"
+      expect send(name, "SNAPSHOT q4 {sample[i].size} DIGEST secret") == "OK"
     }
 
     expect send("ann", "FIND 50") == ""
     expect not all_answer(sample).any(questions => questions.any(it => it.contains("secret")))
-    expect receive("ann") == report_by_sorting(["monday"; 4], sample, [50])
+    expect receive("ann") == report_by_sorting(["q4"; 4], sample, [50])
   })
 }
 
@@ -1513,7 +1512,7 @@ fn with_one_count_left(french: List<Int>, scenario: fn()) {
     sign_in("ann", "analyst")
     for i, size in [1_000_000_000_000, french.size, 0, 0] {
       sign_in(region_names[i], region_names[i])
-      expect send(region_names[i], "SNAPSHOT monday {size}") == "OK"
+      expect send(region_names[i], "SNAPSHOT q4 {size}") == "OK"
     }
 
     scenario()
@@ -1525,8 +1524,8 @@ fn server_with_one_count_left() -> u8 {
 }
 
 fn give_last_count() {
-  expect send("german", "NEXT") == "BELOW monday 600000"
-  expect send("german", "ANSWER monday 600000") == "OK"
+  expect send("german", "NEXT") == "BELOW q4 600000"
+  expect send("german", "ANSWER q4 600000") == "OK"
 }
 
 test "a snapshot is only asked for the counts that fit, and a FIND that needs more is told at once" {
@@ -1570,7 +1569,7 @@ test "a full snapshot only ends the FINDs that it owes a count, and that comes b
     expect send("ann", "FIND under:9 under:9") == "ERR busy"
     expect send("ann", "FIND under:9 under:700000") == "ERR full german"
 
-    expect answer_all("french", [5]) == ["BELOW monday 7 8 600000"]
+    expect answer_all("french", [5]) == ["BELOW q4 7 8 600000"]
     expect figures_in(receive(finds[0])) == "UNDER 600000 claims 600001 below 600000 1 0 0"
     expect figures_in(receive(finds[2])) == "UNDER 7 claims 8 below 7 1 0 0"
     wait(30s)
@@ -1585,9 +1584,9 @@ test "a waiting FIND is told at once when a region goes back to a full snapshot"
     give_last_count()
     _ = receive("ann")
 
-    expect send("german", "SNAPSHOT tuesday 1") == "OK"
+    expect send("german", "SNAPSHOT q5 1") == "OK"
     expect send("ann", "FIND 50") == ""
-    expect send("german", "SNAPSHOT monday 1000000000000", 10ms) == "OK"
+    expect send("german", "SNAPSHOT q4 1000000000000", 10ms) == "OK"
     expect receive("ann") == "ERR full german"
   })
 }
