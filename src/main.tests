@@ -41,17 +41,7 @@ fn receive(connection: Str) -> Text {
   write_bytes(connection, "", 100ms).bytes().utf8_lossy().trim_end()
 }
 
-// Each region's connection has the region's name.
 const region_names: List<Text> = ["german", "french", "italian", "romansh"]
-const sample: List<List<Int>> = [[10, 500, 70], [301], [20, 41], [999, 70]]
-
-fn call_in(claims: [List<Int>]) {
-  sign_in("ann", "analyst")
-  for i, own in claims {
-    sign_in(region_names[i], region_names[i])
-    expect send(region_names[i], "SNAPSHOT q4 {own.size}") == "OK"
-  }
-}
 
 // Returns the truthful answer to a line that begins with BELOW.
 fn answer_to(question: Str, claims: [Int]) -> Text {
@@ -63,41 +53,33 @@ fn answer_to(question: Str, claims: [Int]) -> Text {
 }
 
 // Answers truthfully until there are no more questions, and returns those that it was asked.
-fn answer_all(connection: Str, claims: [Int]) -> List<Text> {
+fn Book.answer_all(self) -> List<Text> {
   var questions = List<Text>()
   loop {
-    question = send(connection, "NEXT", 31s)
+    question = send(@connection, "NEXT", 31s)
     if question == "IDLE" { return questions }
-    expect send(connection, answer_to(question, claims)) == "OK"
+    expect send(@connection, answer_to(question, @claims)) == "OK"
     questions.push(question)
   }
 }
 
 // Answers the first question of a search, which is for the number of negative claims.
-fn answer_first(connection: Str, claims: [Int]) {
-  expect send(connection, "NEXT") == "BELOW q4 0"
-  expect send(connection, answer_to("BELOW q4 0", claims)) == "OK"
-}
-
-fn all_answer(claims: [List<Int>]) -> List<List<Text>> {
-  tasks.map_index(claims.size, i => answer_all(region_names[i], claims[i]))
+fn Book.answer_first(self) {
+  expect send(@connection, "NEXT") == "BELOW q4 0"
+  expect send(@connection, answer_to("BELOW q4 0", @claims)) == "OK"
 }
 
 const limit = 1_000_000_000_000_000  // Results lie strictly between this and its negative.
 
 // The reply to a FIND of whole percentiles, worked out from all the claims with none of the
-// server's code. There are four snapshots for each portfolio, or just four if the FIND has no IN.
-fn report_by_sorting(
-  snapshots: [Str],
-  claims: [List<Int>],
-  percents: [Int],
-  portfolios: [Text] = [],
-) -> Text {
-  sorted = claims.flat_map(own => own).sorted()
+// server's code. A FIND about main alone is taken to have no IN.
+fn reply_by_sorting(books: [Book], percents: [Int]) -> Text {
+  names_portfolios = books.any(it => it.portfolio != "main")
+  sorted = books.flat_map(it => it.claims).sorted()
   var text = "CLAIMS {sorted.size}\n"
-  for i, own in claims {
-    text.add("SNAPSHOT {region_names[i % 4]} {snapshots[i]} {own.size}")
-    text.add(if portfolios.is_empty() { "\n" } else { " IN {portfolios[i / 4]}\n" })
+  for book in books {
+    text.add("SNAPSHOT {book.region} {book.snapshot} {book.claims.size}")
+    text.add(if names_portfolios { " IN {book.portfolio}\n" } else { "\n" })
   }
 
   var is_too_low = false, is_too_high = false
@@ -107,17 +89,17 @@ fn report_by_sorting(
     amount = sorted[rank - 1]
     if amount <= -limit { is_too_low = true }
     if amount >= limit { is_too_high = true }
-    below = claims.map(own => "{own.count(it => it < amount)}").join(" ")
-    through = claims.map(own => "{own.count(it => it <= amount)}").join(" ")
+    below = books.map(book => "{book.claims.count(it => it < amount)}").join(" ")
+    through = books.map(book => "{book.claims.count(it => it <= amount)}").join(" ")
     text.add("PERCENTILE {percent} amount {amount} rank {rank} below {below} through {through}\n")
   }
 
   if not (is_too_low or is_too_high) { return text + "END" }
   var refusal = "ERR range"
-  for i, own in claims {
-    if own.any(it => (is_too_low and it <= -limit) or (is_too_high and it >= limit)) {
-      refusal.add(if portfolios.is_empty() { " " } else { " {portfolios[i / 4]}/" })
-      refusal.add(region_names[i % 4])
+  for book in books {
+    if book.claims.any(it => (is_too_low and it <= -limit) or (is_too_high and it >= limit)) {
+      refusal.add(if names_portfolios { " {book.portfolio}/" } else { " " })
+      refusal.add(book.region)
     }
   }
 
@@ -125,10 +107,9 @@ fn report_by_sorting(
 }
 
 test "an analyst gets the amounts, and the counts that prove them" {
-  with_server(() => {
-    call_in(sample)
+  with_books(sample, () => {
     expect send("ann", "FIND median 0 62.5 62.51 100") == ""
-    _ = all_answer(sample)
+    _ = books_answer(sample)
     expect receive("ann") == """
       CLAIMS 8
       SNAPSHOT german q4 3
@@ -168,47 +149,37 @@ fn amounts_of(claims: [FewClaims]) -> List<List<Int>> {
 }
 
 test "the whole reply is what sorting gives" (claims: [FewClaims; 4], percents: [WholePercent; 2]) {
-  with_server(() => {
-    lists = amounts_of(claims)
-    call_in(lists)
+  books = in_main(amounts_of(claims))
+  with_books(books, () => {
     at_once = send("ann", "FIND {percents[0]} {percents[1]}")
-    if lists.all(own => own.is_empty()) {
+    if books.all(it => it.claims.is_empty()) {
       expect at_once == "ERR empty"
       return
     }
 
-    _ = all_answer(lists)
-    expect receive("ann") == report_by_sorting(["q4"; 4], lists, percents.map(it => Int(it)))
+    _ = books_answer(books)
+    expect receive("ann") == reply_by_sorting(books, percents.map(it => Int(it)))
   })
 }
 
 test "a median between two claims is their mean, to half a centime" {
-  with_server(() => {
-    claims: List<List<Int>> = [[100], [], [], [103]]
-    call_in(claims)
+  books = in_main([[100], [], [], [103]])
+  with_books(books, () => {
     expect send("ann", "FIND median") == ""
-    _ = all_answer(claims)
+    _ = books_answer(books)
     expect receive("ann").contains("\nMEDIAN 101.5\nMIDDLE lower amount 100 rank 1 ")
   })
 }
 
-// Sends a FIND that the regions answer truthfully, and returns its reply without the CLAIMS,
-// SNAPSHOT and END lines.
-fn figures_for(claims: [List<Int>], targets: Str) -> Text {
-  at_once = send("ann", "FIND {targets}")
-  _ = all_answer(claims)
-  figures_in(at_once + receive("ann"))
-}
-
+// Returns a reply without its CLAIMS, SNAPSHOT and END lines.
 fn figures_in(reply: Str) -> Text {
   reply.lines().filter(line => line.cut(' ').0 is not "CLAIMS" | "SNAPSHOT" | "END").join("\n")
 }
 
 test "negative claims are sorted and counted like any other" {
-  with_server(() => {
-    claims: List<List<Int>> = [[-500, 7], [-200], [-100], [9]]
-    call_in(claims)
-    expect figures_for(claims, "median 0") == """
+  books = in_main([[-500, 7], [-200], [-100], [9]])
+  with_books(books, () => {
+    expect figures_in(reply_with(books, "FIND median 0")) == """
       MEDIAN -100
       MIDDLE lower amount -100 rank 3 below 1 1 0 0 through 1 1 1 0
       MIDDLE upper amount -100 rank 3 below 1 1 0 0 through 1 1 1 0
@@ -218,10 +189,9 @@ test "negative claims are sorted and counted like any other" {
 }
 
 test "a median of half a centime below zero keeps its sign" {
-  with_server(() => {
-    claims: List<List<Int>> = [[-1], [0], [], []]
-    call_in(claims)
-    expect figures_for(claims, "median") == """
+  books = in_main([[-1], [0], [], []])
+  with_books(books, () => {
+    expect figures_in(reply_with(books, "FIND median")) == """
       MEDIAN -0.5
       MIDDLE lower amount -1 rank 1 below 0 0 0 0 through 1 0 0 0
       MIDDLE upper amount 0 rank 2 below 1 0 0 0 through 1 1 0 0
@@ -230,10 +200,9 @@ test "a median of half a centime below zero keeps its sign" {
 }
 
 test "a median between two negative claims is their mean" {
-  with_server(() => {
-    claims: List<List<Int>> = [[-300, 40], [-101], [], [-900]]
-    call_in(claims)
-    expect figures_for(claims, "median") == """
+  books = in_main([[-300, 40], [-101], [], [-900]])
+  with_books(books, () => {
+    expect figures_in(reply_with(books, "FIND median")) == """
       MEDIAN -200.5
       MIDDLE lower amount -300 rank 2 below 0 0 0 1 through 1 0 0 1
       MIDDLE upper amount -101 rank 3 below 1 0 0 1 through 1 1 0 1
@@ -242,10 +211,9 @@ test "a median between two negative claims is their mean" {
 }
 
 test "the smallest and largest claims in the range are found, and their mean is 0" {
-  with_server(() => {
-    claims: List<List<Int>> = [[-999_999_999_999_999], [], [], [999_999_999_999_999]]
-    call_in(claims)
-    expect figures_for(claims, "median") == """
+  books = in_main([[-999_999_999_999_999], [], [], [999_999_999_999_999]])
+  with_books(books, () => {
+    expect figures_in(reply_with(books, "FIND median")) == """
       MEDIAN 0
       MIDDLE lower amount -999999999999999 rank 1 below 0 0 0 0 through 1 0 0 0
       MIDDLE upper amount 999999999999999 rank 2 below 1 0 0 0 through 1 0 0 1
@@ -254,12 +222,11 @@ test "the smallest and largest claims in the range are found, and their mean is 
 }
 
 test "a target beyond the range is refused, and those inside it still count such claims" {
-  with_server(() => {
-    claims: List<List<Int>> = [[10, 20], [30, 1_000_000_000_000_000], [40], [2_000_000_000_000_000]]
-    call_in(claims)
-    expect figures_for(claims, "median 100") == "ERR range french romansh"
-    expect figures_for(claims, "80") == "ERR range french romansh"
-    expect figures_for(claims, "median") == """
+  books = in_main([[10, 20], [30, 1_000_000_000_000_000], [40], [2_000_000_000_000_000]])
+  with_books(books, () => {
+    expect reply_with(books, "FIND median 100") == "ERR range french romansh"
+    expect reply_with(books, "FIND 80") == "ERR range french romansh"
+    expect figures_in(reply_with(books, "FIND median")) == """
       MEDIAN 35
       MIDDLE lower amount 30 rank 3 below 2 0 0 0 through 2 1 0 0
       MIDDLE upper amount 40 rank 4 below 2 1 0 0 through 2 1 1 0
@@ -268,46 +235,42 @@ test "a target beyond the range is refused, and those inside it still count such
 }
 
 test "a region is only named for an end of the range where a target fell" {
-  with_server(() => {
-    claims: List<List<Int>> = [[-1_000_000_000_000_000, 10], [20], [30], [1_000_000_000_000_000]]
-    call_in(claims)
-    expect figures_for(claims, "0") == "ERR range german"
-    expect figures_for(claims, "100") == "ERR range romansh"
-    expect figures_for(claims, "100 50 0") == "ERR range german romansh"
+  books = in_main([[-1_000_000_000_000_000, 10], [20], [30], [1_000_000_000_000_000]])
+  with_books(books, () => {
+    expect reply_with(books, "FIND 0") == "ERR range german"
+    expect reply_with(books, "FIND 100") == "ERR range romansh"
+    expect reply_with(books, "FIND 100 50 0") == "ERR range german romansh"
   })
 }
 
 test "a median is refused if just one of its middle claims is beyond the range" {
-  with_server(() => {
-    claims: List<List<Int>> = [[5], [], [1_000_000_000_000_000], []]
-    call_in(claims)
-    expect figures_for(claims, "median") == "ERR range italian"
-    expect figures_for(claims, "50")
+  books = in_main([[5], [], [1_000_000_000_000_000], []])
+  with_books(books, () => {
+    expect reply_with(books, "FIND median") == "ERR range italian"
+    expect figures_in(reply_with(books, "FIND 50"))
       == "PERCENTILE 50 amount 5 rank 1 below 0 0 0 0 through 1 0 0 0"
   })
 }
 
 test "a median whose middle claims are beyond both ends names the regions at both" {
-  with_server(() => {
-    claims: List<List<Int>> = [[], [Int.max_value()], [], [Int.min_value()]]
-    call_in(claims)
-    expect figures_for(claims, "median") == "ERR range french romansh"
+  books = in_main([[], [Int.max_value()], [], [Int.min_value()]])
+  with_books(books, () => {
+    expect reply_with(books, "FIND median") == "ERR range french romansh"
   })
 }
 
 test "a FIND isn't refused for the range until all of its targets are narrowed down" {
-  with_server(() => {
-    claims: List<List<Int>> = [[limit], [], [], [30]]
-    call_in(claims)
-    expect figures_for(claims, "100") == "ERR range german"
+  books = in_main([[limit], [], [], [30]])
+  with_books(books, () => {
+    expect reply_with(books, "FIND 100") == "ERR range german"
     expect send("ann", "FIND 100 0") == ""
     wait(1m)
     expect receive("ann") == "ERR missing romansh"
-    expect figures_for(claims, "100 0") == "ERR range german"
+    expect reply_with(books, "FIND 100 0") == "ERR range german"
 
     // It's the current snapshot that counts, so a region can mend its records.
     expect send("german", "SNAPSHOT q5 1") == "OK"
-    expect figures_for([[limit - 1], [], [], [30]], "100")
+    expect figures_in(reply_with(in_main([[limit - 1], [], [], [30]]), "FIND 100"))
       == "PERCENTILE 100 amount 999999999999999 rank 2 below 0 0 0 1 through 1 0 0 1"
   })
 }
@@ -315,39 +278,36 @@ test "a FIND isn't refused for the range until all of its targets are narrowed d
 fn has_negative_amount(questions: [Text]) -> Bool { questions.any(it => it.contains(" -")) }
 
 test "no question has a negative amount when the smallest claim is 0" {
-  with_server(() => {
-    claims: List<List<Int>> = [[0, 0], [0], [3], []]
-    call_in(claims)
+  books = in_main([[0, 0], [0], [3], []])
+  with_books(books, () => {
     expect send("ann", "FIND 0") == ""
-    expect not all_answer(claims).any(questions => has_negative_amount(questions))
+    expect not books_answer(books).any(questions => has_negative_amount(questions))
     expect receive("ann")
       .ends_with("\nPERCENTILE 0 amount 0 rank 1 below 0 0 0 0 through 2 1 0 0\nEND")
   })
 }
 
 test "only a region that has counted a negative claim is asked about a negative amount" {
-  with_server(() => {
-    claims: List<List<Int>> = [[0, 7], [-200], [3], []]
-    call_in(claims)
+  books = in_main([[0, 7], [-200], [3], []])
+  with_books(books, () => {
     expect send("ann", "FIND 0") == ""
-    expect all_answer(claims).map(it => has_negative_amount(it)) == [false, true, false, false]
-    expect receive("ann") == report_by_sorting(["q4"; 4], claims, [0])
+    expect books_answer(books).map(it => has_negative_amount(it)) == [false, true, false, false]
+    expect receive("ann") == reply_by_sorting(books, [0])
 
     // Its next snapshot has none, and what the earlier one counted has no part in the questions.
     expect send("french", "SNAPSHOT q5 1") == "OK"
-    later: List<List<Int>> = [[0, 7], [200], [3], []]
+    later = [books[0], Book { ..books[1], snapshot: "q5", claims: [200] }, books[2], books[3]]
     expect send("ann", "FIND 0") == ""
-    expect not all_answer(later).any(questions => has_negative_amount(questions))
-    expect receive("ann") == report_by_sorting(["q4", "q5", "q4", "q4"], later, [0])
+    expect not books_answer(later).any(questions => has_negative_amount(questions))
+    expect receive("ann") == reply_by_sorting(later, [0])
   })
 }
 
 test "a contradiction is refused, and the question stays open" {
-  with_server(() => {
-    call_in([[5], [], [], []])
+  with_books(one_claim, () => {
     expect send("german", "ANSWER q4 1") == "ERR unasked"
     expect send("ann", "FIND 50") == ""
-    answer_first("german", [5])
+    one_claim[0].answer_first()
     expect send("german", "NEXT") == "BELOW q4 10000000"
     expect send("german", "ANSWER q4 2") == "ERR contradiction"
     expect send("german", "ANSWER q4 1 1") == "ERR bad"
@@ -358,17 +318,15 @@ test "a contradiction is refused, and the question stays open" {
 }
 
 test "an ANSWER is to the latest question, when a second NEXT has changed it" {
-  with_server(() => {
-    claims: List<List<Int>> = [[5, 2_000, 30_000_000], [], [], []]
-    call_in(claims)
+  books = in_main([[5, 2_000, 30_000_000], [], [], []])
+  with_books(books, () => {
     expect send("ann", "FIND 100") == ""
-    answer_first("german", claims[0])
+    books[0].answer_first()
     expect send("german", "NEXT") == "BELOW q4 10000000"
 
     // Another connection answers that, so the question changes but has as many amounts.
-    sign_in("twin", "german")
-    expect send("twin", "SNAPSHOT q4 3") == "OK"
-    expect send("twin", answer_to(send("twin", "NEXT"), claims[0])) == "OK"
+    Book { ..books[0], connection: "twin" }.fix()
+    expect send("twin", answer_to(send("twin", "NEXT"), books[0].claims)) == "OK"
     expect send("german", "NEXT") == "BELOW q4 100000000000"
     expect send("german", "ANSWER q4 3") == "OK"
 
@@ -381,15 +339,15 @@ test "an ANSWER is to the latest question, when a second NEXT has changed it" {
     expect send("german", "ANSWER q4 3 1") == "ERR contradiction"
     expect send("german", "ANSWER q4 1 3") == "OK"
 
-    _ = answer_all("german", claims[0])
-    expect receive("ann") == report_by_sorting(["q4"; 4], claims, [100])
-    expect receive("bob") == report_by_sorting(["q4"; 4], claims, [0])
+    _ = books[0].answer_all()
+    expect receive("ann") == reply_by_sorting(books, [100])
+    expect receive("bob") == reply_by_sorting(books, [0])
   })
 }
 
 test "an IDLE or a SNAPSHOT closes the question that was open" {
-  with_server(() => {
-    call_in([[5], [7], [], []])
+  books = in_main([[5], [7], [], []])
+  with_books(books, () => {
     expect send("ann", "FIND 50") == ""
     expect send("german", "NEXT") == "BELOW q4 0"
     (line, reply, refusal) = each(
@@ -405,11 +363,10 @@ test "an IDLE or a SNAPSHOT closes the question that was open" {
 }
 
 test "a line that's cut short by a hang-up or a silence is never taken as a count" {
-  with_server(() => {
-    claims: List<List<Int>> = [List.filled(123, 5) + [30_000_000], [], [], []]
-    call_in(claims)
+  books = in_main([List.filled(123, 5) + [30_000_000], [], [], []])
+  with_books(books, () => {
     expect send("ann", "FIND 100") == ""
-    answer_first("german", claims[0])
+    books[0].answer_first()
     expect send("german", "NEXT") == "BELOW q4 10000000"
     start_of_line = each("ANSWER q4 12", "ANSWER q4 12\r")
     expect write_bytes("german", start_of_line, 1s).bytes() == ""
@@ -421,26 +378,25 @@ test "a line that's cut short by a hang-up or a silence is never taken as a coun
     }
 
     // The count is still owed, and the true one doesn't contradict anything.
-    sign_in("again", "german")
-    expect send("again", "SNAPSHOT q4 124") == "OK"
+    again = Book { ..books[0], connection: "again" }
+    again.fix()
     expect send("again", "NEXT") == "BELOW q4 10000000"
     expect send("again", "ANSWER q4 123") == "OK"
-    _ = answer_all("again", claims[0])
-    expect receive("ann") == report_by_sorting(["q4"; 4], claims, [100])
+    _ = again.answer_all()
+    expect receive("ann") == reply_by_sorting(books, [100])
   })
 }
 
 test "a count that arrives in two pieces is taken whole" {
-  with_server(() => {
-    claims: List<List<Int>> = [List.filled(123, 5) + [30_000_000], [], [], []]
-    call_in(claims)
+  books = in_main([List.filled(123, 5) + [30_000_000], [], [], []])
+  with_books(books, () => {
     expect send("ann", "FIND 50") == ""
-    answer_first("german", claims[0])
+    books[0].answer_first()
     expect send("german", "NEXT") == "BELOW q4 10000000"
     expect write_bytes("german", "ANSWER q4 12", 5s).bytes() == ""
     expect send("german", "3") == "OK"
-    _ = answer_all("german", claims[0])
-    expect receive("ann") == report_by_sorting(["q4"; 4], claims, [50])
+    _ = books[0].answer_all()
+    expect receive("ann") == reply_by_sorting(books, [50])
   })
 }
 
@@ -481,8 +437,9 @@ fn serve_after(size: Count, answers: [Mark]) -> u8 {
 test "a snapshot that has given too many counts is full, and one with a new name carries on" {
   set_time_limit(120s)
   scenarios.run(nearly_full_server, settings: settings().map(it => it[..]), () => {
-    claims: List<List<Int>> = [[600_000], [], [], []]
-    call_in(claims)
+    books = in_main([[600_000], [], [], []])
+    sign_in("ann", "analyst")
+    for book in books { book.fix() }
     expect send("ann", "FIND under:1000000") == ""
     expect send("german", "NEXT") == "BELOW q4 1000000"
 
@@ -500,17 +457,16 @@ test "a snapshot that has given too many counts is full, and one with a new name
 
     expect send("german", "SNAPSHOT q5 1") == "OK"
     expect send("ann", "FIND 50") == ""
-    _ = answer_all("german", claims[0])
-    snapshots = ["q5", "q4", "q4", "q4"]
-    expect receive("ann") == report_by_sorting(snapshots, claims, [50])
+    _ = books[0].answer_all()
+    renamed = Book { ..books[0], snapshot: "q5" }
+    expect receive("ann") == reply_by_sorting([renamed] + books[1..], [50])
   })
 }
 
 test "an answer that's refused for a lack of memory can be sent again" {
-  with_server(() => {
-    call_in([[5], [], [], []])
+  with_books(one_claim, () => {
     expect send("ann", "FIND 50") == ""
-    answer_first("german", [5])
+    one_claim[0].answer_first()
     expect send("german", "NEXT") == "BELOW q4 10000000"
     runtime.simulate_memory_shortage(true)
     expect send("german", "ANSWER q4 1") == "ERR busy"
@@ -520,33 +476,27 @@ test "an answer that's refused for a lack of memory can be sent again" {
 }
 
 test "an analyst is told which regions are missing, and can ask again" {
-  with_server(() => {
-    call_in(sample[..2])
+  with_books(sample[..2], () => {
     expect send("ann", "FIND 50") == ""
     expect send("german", "NEXT") == ""
     wait(1m)
     expect receive("german") == "IDLE"
     expect receive("ann") == "ERR missing italian romansh"
 
-    for name in ["italian", "romansh"] {
-      sign_in(name, name)
-      expect send(name, "SNAPSHOT q4 2") == "OK"
-    }
-
+    for book in sample[2..] { book.fix() }
     expect send("ann", "FIND 50") == ""
-    _ = all_answer(sample[..3])
+    _ = books_answer(sample[..3])
     wait(30s)
     expect receive("ann") == "ERR missing romansh"
 
     expect send("ann", "FIND 50") == ""
-    _ = all_answer(sample)
+    _ = books_answer(sample)
     expect receive("ann").contains("PERCENTILE 50 amount 70 ")
   })
 }
 
 test "a waiting caller is woken by the change that it needs, and not by its next poll" {
-  with_server(() => {
-    call_in([[5], [], [], []])
+  with_books(one_claim, () => {
     expect send("german", "NEXT", 10ms) == ""
     expect send("ann", "FIND 50", 10ms) == ""
     expect receive("german") == "BELOW q4 0"
@@ -554,8 +504,7 @@ test "a waiting caller is woken by the change that it needs, and not by its next
 }
 
 test "a FIND needs from 1 to 200 targets in range, and some claims" {
-  with_server(() => {
-    call_in([[], [], [], []])
+  with_books(no_claims, () => {
     for targets in ["", "-1", "100.01", "99.999", "mean", "50 ".repeat(201)] {
       expect send("ann", "FIND {targets}") == "ERR bad"
     }
@@ -565,10 +514,9 @@ test "a FIND needs from 1 to 200 targets in range, and some claims" {
 }
 
 test "percentiles share their rounds, and what's been learned isn't asked again" {
-  with_server(() => {
-    call_in(sample)
+  with_books(sample, () => {
     expect send("ann", "FIND 10 50 90") == ""
-    for questions in all_answer(sample) {
+    for questions in books_answer(sample) {
       amounts = questions.flat_map(question => question.words().list()[2..].map(it => Text(it)))
       expect questions.size <= 15 and Set.of(amounts).size == amounts.size
     }
@@ -579,11 +527,11 @@ test "percentiles share their rounds, and what's been learned isn't asked again"
 }
 
 test "a region that calls in again with the same snapshot is held to its earlier counts" {
-  with_server(() => {
-    call_in([[5], [20_000], [], []])
+  books = in_main([[5], [20_000], [], []])
+  with_books(books, () => {
     expect send("ann", "FIND 50") == ""
-    answer_first("german", [5])
-    answer_first("french", [20_000])
+    books[0].answer_first()
+    books[1].answer_first()
     for name in ["german", "french"] {
       expect send(name, "NEXT") == "BELOW q4 10000000"
       expect send(name, "ANSWER q4 1") == "OK"
@@ -600,20 +548,19 @@ test "a region that calls in again with the same snapshot is held to its earlier
 }
 
 test "a snapshot that's replaced during a search has no part in the result" {
-  with_server(() => {
-    call_in(sample)
+  with_books(sample, () => {
     expect send("ann", "FIND 100") == ""
-    for i, name in region_names {
-      expect send(name, answer_to(send(name, "NEXT"), sample[i])) == "OK"
+    for book in sample {
+      expect send(book.connection, answer_to(send(book.connection, "NEXT"), book.claims)) == "OK"
     }
 
     question = send("romansh", "NEXT")
-    sign_in("newer", "romansh")
-    expect send("newer", "SNAPSHOT q5 2") == "OK"
-    expect send("romansh", answer_to(question, sample[3])) == "ERR stale"
+    newer = sample[3].successor([1, 50_000_000])
+    newer.fix()
+    expect send("romansh", answer_to(question, sample[3].claims)) == "ERR stale"
     expect send("romansh", "NEXT") == "ERR stale"
 
-    _ = tasks.all(() => all_answer(sample[..3]), () => answer_all("newer", [1, 50_000_000]))
+    _ = tasks.all(() => books_answer(sample[..3]), () => newer.answer_all())
     expect receive("ann").ends_with("""
       SNAPSHOT romansh q5 2
       PERCENTILE 100 amount 50000000 rank 8 below 3 1 2 1 through 3 1 2 2
@@ -623,10 +570,9 @@ test "a snapshot that's replaced during a search has no part in the result" {
 }
 
 test "a connection can't answer for a later snapshot that reuses a forgotten name" {
-  with_server(() => {
-    call_in([[5], [], [], []])
+  with_books(one_claim, () => {
     expect send("ann", "FIND 50") == ""
-    answer_first("german", [5])
+    one_claim[0].answer_first()
     expect send("german", "NEXT") == "BELOW q4 10000000"
 
     sign_in("newer", "german")
@@ -635,16 +581,16 @@ test "a connection can't answer for a later snapshot that reuses a forgotten nam
     expect send("german", "ANSWER q4 1") == "ERR stale"
     expect send("german", "NEXT") == "ERR stale"
 
-    _ = answer_all("newer", [30_000_000])
-    expect receive("ann") == report_by_sorting(["q4"; 4], [[30_000_000], [], [], []], [50])
+    newer = Book { ..one_claim[0], connection: "newer", claims: [30_000_000] }
+    _ = newer.answer_all()
+    expect receive("ann") == reply_by_sorting([newer] + one_claim[1..], [50])
   })
 }
 
 test "a connection carries on when its region goes back to a snapshot that's remembered" {
-  with_server(() => {
-    call_in([[5], [], [], []])
+  with_books(one_claim, () => {
     expect send("ann", "FIND 50") == ""
-    answer_first("german", [5])
+    one_claim[0].answer_first()
     expect send("german", "NEXT") == "BELOW q4 10000000"
 
     sign_in("newer", "german")
@@ -657,44 +603,40 @@ test "a connection carries on when its region goes back to a snapshot that's rem
 
 // `simulate` runs this many times, with the server's tasks in different orders.
 test "analysts who ask at once, while a snapshot is replaced, each get one snapshot's result" {
-  with_server(() => {
-    claims: List<List<Int>> = [[1, 2], [3], [4], [5]]
-    call_in(claims)
+  books = in_main([[1, 2], [3], [4], [5]])
+  with_books(books, () => {
     delay = 200ms * each(0..15)  // from before the first round until after the last
     sign_in("bob", "analyst")
-    sign_in("newer", "romansh")
+    newer = books[3].successor([9])
+    sign_in(newer.connection, "romansh")
     (replies, _, _) = simulate(
       only: [],
       () => tasks.all(
         () => tasks.map(["ann", "bob"], name => send(name, "FIND 100", 1m)),
-        () => tasks.map_index(
-          4,
-          i => answer_while_asked(region_names[i], claims[i], is_replaced: i == 3),
-        ),
+        () => tasks.map_index(4, i => books[i].answer_while_asked(is_replaced: i == 3)),
         () => {
           wait(delay)
-          expect send("newer", "SNAPSHOT q5 1") == "OK"
-          answer_while_asked("newer", [9], is_replaced: false)
+          expect send(newer.connection, "SNAPSHOT q5 1") == "OK"
+          newer.answer_while_asked()
         },
       ),
     )
 
     for reply in replies {
-      (name, own) = if reply.contains("romansh q4") { ("q4", 5) } else { ("q5", 9) }
-      snapshots = ["q4", "q4", "q4", name]
-      expect reply == report_by_sorting(snapshots, [[1, 2], [3], [4], [own]], [100])
+      romansh = if reply.contains("romansh q4") { books[3] } else { newer }
+      expect reply == reply_by_sorting(books[..3] + [romansh], [100])
     }
   })
 }
 
 // Answers truthfully until it's told that its snapshot was replaced, if that's to happen, or else
 // until two seconds pass with no question.
-fn answer_while_asked(connection: Str, claims: [Int], is_replaced: Bool) {
+fn Book.answer_while_asked(self, is_replaced: Bool = false) {
   loop {
-    question = send(connection, "NEXT", if is_replaced { 31s } else { 2s })
+    question = send(@connection, "NEXT", if is_replaced { 31s } else { 2s })
     if question == "" and not is_replaced { return }
     if is_replaced and question == "ERR stale" { return }
-    reply = send(connection, answer_to(question, claims))
+    reply = send(@connection, answer_to(question, @claims))
     if is_replaced and reply == "ERR stale" { return }
     expect reply == "OK"
   }
@@ -707,7 +649,8 @@ test "only so many percentiles are looked for at once, and an inquiry that ends 
       expect send("analyst {i}", "FIND {"50 ".repeat(200)}") == ""
     }
 
-    call_in(sample)
+    sign_in("ann", "analyst")
+    for book in sample { book.fix() }
     expect send("ann", "FIND 50") == "ERR busy"
     wait(1m)
     expect send("german", "NEXT") == ""
@@ -717,10 +660,9 @@ test "only so many percentiles are looked for at once, and an inquiry that ends 
 }
 
 test "a result that's already known is given, however many targets others are waiting for" {
-  with_server(() => {
-    call_in(sample)
+  with_books(sample, () => {
     expect send("ann", "FIND 50") == ""
-    _ = all_answer(sample)
+    _ = books_answer(sample)
     _ = receive("ann")
 
     for i in 0..5 {
@@ -729,7 +671,7 @@ test "a result that's already known is given, however many targets others are wa
     }
 
     expect send("ann", "FIND 50 100") == "ERR busy"
-    expect send("ann", "FIND 50") == report_by_sorting(["q4"; 4], sample, [50])
+    expect send("ann", "FIND 50") == reply_by_sorting(sample, [50])
   })
 }
 
@@ -816,8 +758,7 @@ test "the server doesn't start unless each region has a token of its own" {
 }
 
 test "a shutdown doesn't wait for a client that's idle or waiting" {
-  with_server(() => {
-    call_in(sample[..2])
+  with_books(sample[..2], () => {
     expect send("german", "NEXT") == "" and send("ann", "FIND 50") == ""
     since = checkpoint()
     send_sigterm()
@@ -835,6 +776,7 @@ data Book {
   portfolio: Text,
   claims: List<Int>,
   snapshot: Text = "q4",
+  digest: Text? = none,
 }
 
 // Gives each region in turn its claims. A connection's name is like "motor/german", or in main just
@@ -848,6 +790,11 @@ fn books_in(portfolio: Str, claims: [List<Int>]) -> List<Book> {
   })
 }
 
+fn in_main(claims: [List<Int>]) -> List<Book> { books_in("main", claims) }
+
+const sample: List<Book> = in_main([[10, 500, 70], [301], [20, 41], [999, 70]])
+const no_claims: List<Book> = in_main([[], [], [], []])
+const one_claim: List<Book> = in_main([[5], [], [], []])
 const motor: List<Book> = books_in("motor", [[100, 900], [300], [700], []])
 const health: List<Book> = books_in("health", [[20], [40, 300], [], [60]])
 
@@ -859,8 +806,10 @@ fn Book.successor(self, claims: [Int]) -> Book {
 // Signs the region in, and fixes its snapshot.
 fn Book.fix(self) {
   sign_in(@connection, @region)
-  ending = if @portfolio == "main" { "" } else { " IN {@portfolio}" }
-  expect send(@connection, "SNAPSHOT {@snapshot} {@claims.size}{ending}") == "OK"
+  var line = "SNAPSHOT {@snapshot} {@claims.size}"
+  if @portfolio != "main" { line.add(" IN {@portfolio}") }
+  if @digest is some(word) { line.add(" DIGEST {word}") }
+  expect send(@connection, line) == "OK"
 }
 
 // Starts the scenario with these snapshots fixed, and an analyst signed in on the connection "ann".
@@ -964,9 +913,7 @@ test "PORTFOLIOS goes by ASCII and names main, whatever order the regions called
 }
 
 // Has all the books answer at once, and returns each one's questions.
-fn books_answer(books: [Book]) -> List<List<Text>> {
-  tasks.map(books, book => answer_all(book.connection, book.claims))
-}
+fn books_answer(books: [Book]) -> List<List<Text>> { tasks.map(books, book => book.answer_all()) }
 
 // Sends a FIND that these snapshots answer truthfully, and returns its reply.
 fn reply_with(books: [Book], line: Str) -> Text {
@@ -1067,16 +1014,12 @@ test "a FIND stops when a snapshot that it insists on is replaced, and goes on i
 }
 
 test "a FIND without IN is about main, and no other portfolio is asked anything" {
-  with_books(motor + health, () => {
-    claims: List<List<Int>> = [[5], [6], [7], [8]]
-    for i, name in region_names {
-      sign_in(name, name)
-      expect send(name, "SNAPSHOT q4 1") == "OK"
-      for book in [motor[i], health[i]] { expect send(book.connection, "NEXT") == "" }
-    }
+  books = in_main([[5], [6], [7], [8]])
+  with_books(motor + health + books, () => {
+    for book in motor + health { expect send(book.connection, "NEXT") == "" }
 
     figure = "PERCENTILE 50 amount 6 rank 2 below 1 0 0 0 through 1 1 0 0"
-    expect figures_for(claims, "50") == figure
+    expect figures_in(reply_with(books, "FIND 50")) == figure
     for suffix in ["", " IN main"] {
       reply = send("ann", "FIND 50{suffix}")
       expect figures_in(reply) == figure and reply.contains("\nSNAPSHOT german q4 1{suffix}\n")
@@ -1135,15 +1078,6 @@ test "the 1,000 waiting targets are for all portfolios, and a combined one count
   })
 }
 
-fn books_by_sorting(books: [Book], percents: [Int]) -> Text {
-  report_by_sorting(
-    books.map(it => it.snapshot[..]),
-    books.map(it => it.claims),
-    percents,
-    List.filled_by(books.size / 4, i => books[4 * i].portfolio),
-  )
-}
-
 test "each mix of portfolios gets what sorting gives, and no count is asked for twice" (
   claims: [[FewClaims; 4]; 3],
   percent: WholePercent,
@@ -1165,7 +1099,7 @@ test "each mix of portfolios gets what sorting gives, and no count is asked for 
 
       reply = at_once + receive("ann")
       is_empty = included.all(book => book.claims.is_empty())
-      expect reply == if is_empty { "ERR empty" } else { books_by_sorting(included, [percent]) }
+      expect reply == if is_empty { "ERR empty" } else { reply_by_sorting(included, [percent]) }
     }
   })
 }
@@ -1177,31 +1111,28 @@ test "FINDs that overlap run at once, while a snapshot that two of them share is
     delay = 300ms * each(0..10)  // from before the first round until after the last
     scopes = ["fire", "hail", "fire hail"]
     for scope in scopes { sign_in(scope, "analyst") }
-    sign_in("newer", "romansh")
+    newer = fire[3].successor([9])
+    sign_in(newer.connection, "romansh")
     (replies, _, _) = simulate(
       only: [],
       () => tasks.all(
         () => tasks.map(scopes, scope => send(scope, "FIND 100 IN {scope}", 1m)),
         () => tasks.map(fire + hail, book => {
-          answer_while_asked(book.connection, book.claims, is_replaced: book == fire[3])
+          book.answer_while_asked(is_replaced: book == fire[3])
         }),
         () => {
           wait(delay)
-          expect send("newer", "SNAPSHOT q5 1 IN fire") == "OK"
-          answer_while_asked("newer", [9], is_replaced: false)
+          expect send(newer.connection, "SNAPSHOT q5 1 IN fire") == "OK"
+          newer.answer_while_asked()
         },
       ),
     )
 
-    expect replies[1] == books_by_sorting(hail, [100])
+    expect replies[1] == reply_by_sorting(hail, [100])
     for (reply, count) in [(replies[0], 1), (replies[2], 2)] {
-      var snapshots = ["q4"; 8], claims = (fire + hail).map(it => it.claims)
-      if reply.contains("romansh q5") {
-        snapshots[3] = "q5"
-        claims[3] = [9]
-      }
-
-      expect reply == report_by_sorting(snapshots, claims[..4 * count], [100], ["fire", "hail"])
+      var named = fire + hail
+      if reply.contains("romansh q5") { named[3] = newer }
+      expect reply == reply_by_sorting(named[..4 * count], [100])
     }
   })
 }
@@ -1238,14 +1169,10 @@ test "amounts mix with percentiles and may be repeated, and their lines come in 
 }
 
 test "an amount without IN is about main" {
-  with_books(motor + health, () => {
-    for name in region_names {
-      sign_in(name, name)
-      expect send(name, "SNAPSHOT q4 1") == "OK"
-    }
-
+  books = in_main([[5], [6], [7], [8]])
+  with_books(motor + health + books, () => {
     expect send("ann", "FIND under:7") == ""
-    _ = all_answer([[5], [6], [7], [8]])
+    _ = books_answer(books)
     expect receive("ann") == """
       CLAIMS 4
       SNAPSHOT german q4 1
@@ -1273,9 +1200,7 @@ test "an amount that a region never counts is missing, and holds up no other FIN
   with_books(motor + health, () => {
     sign_in("bob", "analyst")
     expect send("bob", "FIND under:500 IN motor") == ""
-    for book in motor[..2] {
-      answer_while_asked(book.connection, book.claims, is_replaced: false)
-    }
+    for book in motor[..2] { book.answer_while_asked() }
 
     expect figures_in(reply_with(health, "FIND under:50 IN health"))
       == "UNDER 50 claims 2 below 1 1 0 0"
@@ -1313,39 +1238,37 @@ test "an amount is written as a result would write it, and is one of a FIND's 20
 }
 
 test "a negative amount is only put to a snapshot that has counted a claim below 0" {
-  with_server(() => {
-    claims: List<List<Int>> = [[0, 7], [-limit, -200, -100, 4], [3], []]
-    call_in(claims)
+  books = in_main([[0, 7], [-limit, -200, -100, 4], [3], []])
+  with_books(books, () => {
     expect send("ann", "FIND under:-100") == ""
     zero = "BELOW q4 0"
-    expect all_answer(claims) == [[zero], [zero, "BELOW q4 -100"], [zero], []]
+    expect books_answer(books) == [[zero], [zero, "BELOW q4 -100"], [zero], []]
     expect figures_in(receive("ann")) == "UNDER -100 claims 2 below 0 2 0 0"
 
     expect send("ann", "FIND under:-999999999999999") == ""
-    expect all_answer(claims) == [[], ["BELOW q4 -999999999999999"], [], []]
+    expect books_answer(books) == [[], ["BELOW q4 -999999999999999"], [], []]
     expect figures_in(receive("ann")) == "UNDER -999999999999999 claims 1 below 0 1 0 0"
   })
 }
 
 test "a snapshot that replaces one with negative claims starts at 0 again" {
-  with_server(() => {
-    call_in([[-9, 5], [], [], []])
+  books = in_main([[-9, 5], [], [], []])
+  with_books(books, () => {
     expect send("ann", "FIND under:-3") == ""
-    answer_first("german", [-9, 5])
+    books[0].answer_first()
     expect send("german", "NEXT") == "BELOW q4 -3"
     expect send("german", "SNAPSHOT q5 2") == "OK"
-    expect answer_all("german", [0, 5]) == ["BELOW q5 0"]
+    expect Book { ..books[0], claims: [0, 5] }.answer_all() == ["BELOW q5 0"]
     expect figures_in(receive("ann")) == "UNDER -3 claims 0 below 0 0 0 0"
   })
 }
 
 test "a FIND isn't refused for the range until its amounts are counted too" {
-  with_server(() => {
-    claims: List<List<Int>> = [[limit], [], [], [30]]
-    call_in(claims)
-    expect figures_for(claims, "100") == "ERR range german"
+  books = in_main([[limit], [], [], [30]])
+  with_books(books, () => {
+    expect reply_with(books, "FIND 100") == "ERR range german"
     expect send("ann", "FIND 100 under:40", 61s) == "ERR missing romansh"
-    expect figures_for(claims, "100 under:40") == "ERR range german"
+    expect reply_with(books, "FIND 100 under:40") == "ERR range german"
   })
 }
 
@@ -1363,9 +1286,9 @@ test "each amount is one of the 1,000 waiting targets, and one that's settled ne
 }
 
 // The line for an amount, worked out from all the claims with none of the server's code.
-fn line_by_counting(claims: [List<Int>], amount: Int) -> Text {
-  total = claims.flat_map(own => own).count(it => it < amount)
-  below = claims.map(own => "{own.count(it => it < amount)}").join(" ")
+fn line_by_counting(books: [Book], amount: Int) -> Text {
+  total = books.flat_map(it => it.claims).count(it => it < amount)
+  below = books.map(book => "{book.claims.count(it => it < amount)}").join(" ")
   "UNDER {amount} claims {total} below {below}"
 }
 
@@ -1389,71 +1312,56 @@ test "amounts at and beside each claim get what counting gives, in two questions
       expect has_negative_claim or not has_negative_amount(questions)
     }
 
-    lines = amounts.map(it => line_by_counting(lists, it)).join("\n")
+    lines = amounts.map(it => line_by_counting(books, it)).join("\n")
     expect figures_in(at_once + receive("ann")) == if all.is_empty() { "ERR empty" } else { lines }
   })
 }
 
 test "analysts who count at once, while a snapshot is replaced, get the named snapshots' counts" {
-  with_server(() => {
-    claims: List<List<Int>> = [[1, 2], [3], [4], [5]]
-    call_in(claims)
+  books = in_main([[1, 2], [3], [4], [5]])
+  with_books(books, () => {
     delay = 300ms * each(0..10)  // from before the first round until after the last
     sign_in("bob", "analyst")
-    sign_in("newer", "romansh")
+    newer = books[3].successor([9])
+    sign_in(newer.connection, "romansh")
     finds = [("ann", "FIND under:6"), ("bob", "FIND 100 under:6")]
     (replies, _, _) = simulate(
       only: [],
       () => tasks.all(
         () => tasks.map(finds, ((name, line)) => send(name, line, 1m)),
-        () => tasks.map_index(
-          4,
-          i => answer_while_asked(region_names[i], claims[i], is_replaced: i == 3),
-        ),
+        () => tasks.map_index(4, i => books[i].answer_while_asked(is_replaced: i == 3)),
         () => {
           wait(delay)
-          expect send("newer", "SNAPSHOT q5 1") == "OK"
-          answer_while_asked("newer", [9], is_replaced: false)
+          expect send(newer.connection, "SNAPSHOT q5 1") == "OK"
+          newer.answer_while_asked()
         },
       ),
     )
 
     for reply in replies {
-      own = if reply.contains("romansh q4") { 5 } else { 9 }
-      expect reply.ends_with("\n{line_by_counting([[1, 2], [3], [4], [own]], 6)}\nEND")
+      romansh = if reply.contains("romansh q4") { books[3] } else { newer }
+      expect reply.ends_with("\n{line_by_counting(books[..3] + [romansh], 6)}\nEND")
     }
   })
 }
 
 // ## Digests
 
-// Has this connection answer truthfully for the only claims in main, and returns the FIND's reply.
-fn reply_from(connection: Str, claims: [Int], line: Str) -> Text {
-  at_once = send("ann", line)
-  _ = answer_all(connection, claims)
-  at_once + receive("ann")
-}
-
 test "a name that's current or remembered is refused with another digest, or with none" {
-  with_server(() => {
-    sign_in("ann", "analyst")
-    for name in region_names {
-      sign_in(name, name)
-      expect send(name, if name == "german" { "SNAPSHOT q4 2 DIGEST a" } else { "SNAPSHOT q4 0" })
-        == "OK"
-    }
-
-    expect reply_from("german", [100, 900], "FIND 0").contains("\nPERCENTILE 0 amount 100 ")
+  german = Book { ..no_claims[0], claims: [100, 900], digest: "a" }
+  with_books([german] + no_claims[1..], () => {
+    expect reply_with([german], "FIND 0").contains("\nPERCENTILE 0 amount 100 ")
 
     sign_in("second", "german")
     expect send("second", "SNAPSHOT q4 2 DIGEST b") == "ERR contradiction"
     expect send("second", "SNAPSHOT q4 2") == "ERR contradiction"
     expect send("second", "NEXT") == "ERR stale"
-    first = reply_from("german", [100, 900], "FIND median")
+    first = reply_with([german], "FIND median")
     expect first.contains("\nMEDIAN 500\n")
 
     expect send("second", "SNAPSHOT q4b 2 DIGEST b") == "OK"
-    expect reply_from("second", [400, 700], "FIND median").contains("\nMEDIAN 550\n")
+    corrected = Book { ..german, connection: "second", claims: [400, 700] }
+    expect reply_with([corrected], "FIND median").contains("\nMEDIAN 550\n")
 
     expect send("second", "SNAPSHOT q4 2 DIGEST b") == "ERR contradiction"
     expect send("second", "SNAPSHOT q4 2 DIGEST a") == "OK"
@@ -1491,15 +1399,10 @@ test "a digest is one word at the end of a SNAPSHOT, and belongs to its portfoli
 }
 
 test "no question or result shows a digest" {
-  with_books([], () => {
-    for i, name in region_names {
-      sign_in(name, name)
-      expect send(name, "SNAPSHOT q4 {sample[i].size} DIGEST secret") == "OK"
-    }
-
+  with_books(sample.map(it => Book { ..it, digest: "secret" }), () => {
     expect send("ann", "FIND 50") == ""
-    expect not all_answer(sample).any(questions => questions.any(it => it.contains("secret")))
-    expect receive("ann") == report_by_sorting(["q4"; 4], sample, [50])
+    expect not books_answer(sample).any(questions => questions.any(it => it.contains("secret")))
+    expect receive("ann") == reply_by_sorting(sample, [50])
   })
 }
 
@@ -1569,7 +1472,7 @@ test "a full snapshot only ends the FINDs that it owes a count, and that comes b
     expect send("ann", "FIND under:9 under:9") == "ERR busy"
     expect send("ann", "FIND under:9 under:700000") == "ERR full german"
 
-    expect answer_all("french", [5]) == ["BELOW q4 7 8 600000"]
+    expect Book { ..no_claims[1], claims: [5] }.answer_all() == ["BELOW q4 7 8 600000"]
     expect figures_in(receive(finds[0])) == "UNDER 600000 claims 600001 below 600000 1 0 0"
     expect figures_in(receive(finds[2])) == "UNDER 7 claims 8 below 7 1 0 0"
     wait(30s)
@@ -1603,9 +1506,7 @@ fn start_waiting(analyst: Str, target_count: Size, portfolio: Str) {
 
 // Has motor's regions answer until they're asked nothing more, which takes seconds.
 fn motor_answers() {
-  _ = tasks.map(motor[..3], book => {
-    answer_while_asked(book.connection, book.claims, is_replaced: false)
-  })
+  _ = tasks.map(motor[..3], book => { book.answer_while_asked() })
 }
 
 test "the oldest FIND of a misspelled portfolio makes room for one that has its snapshots" {
