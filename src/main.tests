@@ -4,7 +4,6 @@ import sim
 import tasks
 import server/scenarios { checkpoint, close, send_sigterm, start, wait, write_bytes }
 import ./marks { Mark }
-import ./tally { max_marks }
 import ./terms { Count, Holding }
 
 with scenarios
@@ -413,33 +412,10 @@ test "a line has 30 seconds in all, and a HELLO has 1 KB" {
   })
 }
 
-// The server, once the German region's snapshot "q4" has room for just one more count. Its one
-// claim is above all the amounts that it has counted.
-fn nearly_full_server() -> u8 {
-  serve_after(1, List.filled_by(max_marks - 1, i => Mark { amount: i + 1, below: 0 }))
-}
-
-fn serve_after(size: Count, answers: [Mark]) -> u8 {
-  with Shared = survey.new() {
-    holding = Holding { portfolio: "main", region: :german }
-    {
-      q4 = survey.change(state => state.fix_snapshot(holding, "q4", size))
-      survey.change(state => state.answer(q4, answers))
-      serve()
-    } catch _ {
-      return 1
-    }
-  }
-
-  0
-}
-
 test "a snapshot that has given too many counts is full, and one with a new name carries on" {
   set_time_limit(120s)
-  scenarios.run(nearly_full_server, settings: settings().map(it => it[..]), () => {
-    books = in_main([[600_000], [], [], []])
-    sign_in("ann", "analyst")
-    for book in books { book.fix() }
+  books = in_main([[600_000], [], [], []])
+  with_one_count_left(ClaimRun { lowest: 600_000, size: 1 }, books[1..], () => {
     expect send("ann", "FIND under:1000000") == ""
     expect send("german", "NEXT") == "BELOW q4 1000000"
 
@@ -1408,22 +1384,44 @@ test "no question or result shows a digest" {
 
 // ## Full snapshots
 
-// The German region has a trillion claims, one at each amount from 0 up, and has counted those
-// under 1 to 499,999. The French region has these claims, and the others have none.
-fn with_one_count_left(french: List<Int>, scenario: fn()) {
-  scenarios.run(server_with_one_count_left, settings: settings().map(it => it[..]), () => {
-    sign_in("ann", "analyst")
-    for i, size in [1_000_000_000_000, french.size, 0, 0] {
-      sign_in(region_names[i], region_names[i])
-      expect send(region_names[i], "SNAPSHOT q4 {size}") == "OK"
-    }
+// One claim at each amount from `lowest` up. These can be far too many for a Book to list.
+type ClaimRun { lowest: Int, size: Count }
 
-    scenario()
-  })
+const trillion = ClaimRun { lowest: 0, size: 1_000_000_000_000 }
+
+fn ClaimRun.count_below(self, amount: Int) -> Count { (amount - @lowest).clamp(0, @size) }
+
+// Like `with_books`, but the German region's q4 in main has these claims, and has already counted
+// those under 1 to 499,999.
+fn with_one_count_left(german: ClaimRun, others: [Book], scenario: fn()) {
+  answers = List.filled_by(499_999, i => Mark { amount: i + 1, below: german.count_below(i + 1) })
+  scenarios.run(
+    () => serve_after(german.size, answers),
+    settings: settings().map(it => it[..]),
+    () => {
+      sign_in("ann", "analyst")
+      sign_in("german", "german")
+      expect send("german", "SNAPSHOT q4 {german.size}") == "OK"
+      for book in others { book.fix() }
+      scenario()
+    },
+  )
 }
 
-fn server_with_one_count_left() -> u8 {
-  serve_after(1_000_000_000_000, List.filled_by(499_999, i => Mark { amount: i + 1, below: i + 1 }))
+// Runs the server, as it would be once the German region's q4 in main had given these answers.
+fn serve_after(size: Count, answers: [Mark]) -> u8 {
+  with Shared = survey.new() {
+    holding = Holding { portfolio: "main", region: :german }
+    {
+      q4 = survey.change(state => state.fix_snapshot(holding, "q4", size))
+      survey.change(state => state.answer(q4, answers))
+      serve()
+    } catch _ {
+      return 1
+    }
+  }
+
+  0
 }
 
 fn give_last_count() {
@@ -1438,7 +1436,7 @@ test "a snapshot is only asked for the counts that fit, and a FIND that needs mo
     ("under:600000 under:600001", "ERR full german"),
   )
 
-  with_one_count_left([], () => {
+  with_one_count_left(trillion, no_claims[1..], () => {
     expect send("ann", "FIND {targets}") == ""
     give_last_count()
     expect figures_in(receive("ann")) == figures
@@ -1454,7 +1452,8 @@ test "a snapshot is only asked for the counts that fit, and a FIND that needs mo
 
 test "a full snapshot only ends the FINDs that it owes a count, and that comes before ERR busy" {
   set_time_limit(120s)
-  with_one_count_left([5], () => {
+  french = Book { ..no_claims[1], claims: [5] }
+  with_one_count_left(trillion, [french] + no_claims[2..], () => {
     finds = ["under:600000", "under:700000", "under:7", "under:700000 IN main fire"]
     for find in finds {
       sign_in(find, "analyst")
@@ -1472,7 +1471,7 @@ test "a full snapshot only ends the FINDs that it owes a count, and that comes b
     expect send("ann", "FIND under:9 under:9") == "ERR busy"
     expect send("ann", "FIND under:9 under:700000") == "ERR full german"
 
-    expect Book { ..no_claims[1], claims: [5] }.answer_all() == ["BELOW q4 7 8 600000"]
+    expect french.answer_all() == ["BELOW q4 7 8 600000"]
     expect figures_in(receive(finds[0])) == "UNDER 600000 claims 600001 below 600000 1 0 0"
     expect figures_in(receive(finds[2])) == "UNDER 7 claims 8 below 7 1 0 0"
     wait(30s)
@@ -1482,7 +1481,7 @@ test "a full snapshot only ends the FINDs that it owes a count, and that comes b
 
 test "a waiting FIND is told at once when a region goes back to a full snapshot" {
   set_time_limit(120s)
-  with_one_count_left([], () => {
+  with_one_count_left(trillion, no_claims[1..], () => {
     expect send("ann", "FIND under:600000") == ""
     give_last_count()
     _ = receive("ann")
