@@ -331,8 +331,7 @@ test "an ANSWER is to the latest question, when a second NEXT has changed it" {
 
     // Another analyst asks, so the question gains an amount at the front.
     expect send("german", "NEXT") == "BELOW q4 1000000000"
-    sign_in("bob", "analyst")
-    expect send("bob", "FIND 0") == ""
+    start_waiting("bob", "FIND 0")
     expect send("german", "NEXT") == "BELOW q4 1000 1000000000"
     expect send("german", "ANSWER q4 3") == "ERR bad"
     expect send("german", "ANSWER q4 3 1") == "ERR contradiction"
@@ -421,9 +420,8 @@ test "a snapshot that has given too many counts is full, and one with a new name
 
     // Another connection is asked about another amount, and takes the last of the room.
     sign_in("twin", "german")
-    sign_in("bob", "analyst")
     expect send("twin", "SNAPSHOT q4 1") == "OK"
-    expect send("bob", "FIND under:550000") == ""
+    start_waiting("bob", "FIND under:550000")
     expect send("twin", "NEXT") == "BELOW q4 550000"
     expect send("twin", "ANSWER q4 0") == "OK"
     expect receive("ann") == "ERR full german"
@@ -620,11 +618,7 @@ fn Book.answer_while_asked(self, is_replaced: Bool = false) {
 
 test "only so many percentiles are looked for at once, and an inquiry that ends makes room" {
   with_server(() => {
-    for i in 0..5 {
-      sign_in("analyst {i}", "analyst")
-      expect send("analyst {i}", "FIND {"50 ".repeat(200)}") == ""
-    }
-
+    _ = start_crowd([200; 5], "50")
     sign_in("ann", "analyst")
     for book in sample { book.fix() }
     expect send("ann", "FIND 50") == "ERR busy"
@@ -641,11 +635,7 @@ test "a result that's already known is given, however many targets others are wa
     _ = books_answer(sample)
     _ = receive("ann")
 
-    for i in 0..5 {
-      sign_in("analyst {i}", "analyst")
-      expect send("analyst {i}", "FIND {"100 ".repeat(200)}") == ""
-    }
-
+    _ = start_crowd([200; 5], "100")
     expect send("ann", "FIND 50 100") == "ERR busy"
     expect send("ann", "FIND 50") == reply_by_sorting(sample, [50])
   })
@@ -950,9 +940,8 @@ const later_motor: List<Book> =
 test "a FIND that insists on a name waits until every region has it, and asks nothing till then" {
   with_books(motor + health, () => {
     later_motor[0].fix()
-    sign_in("bob", "analyst")
     expect send("ann", "FIND 50 IN motor@q4") == ""
-    expect send("bob", "FIND 50 IN health motor@q5") == ""
+    start_waiting("bob", "FIND 50 IN health motor@q5")
     _ = tasks.map(later_motor[..1] + motor[1..] + health, book => {
       for _ in 0..2 { expect send(book.connection, "NEXT", 31s) == "IDLE" }
     })
@@ -1033,8 +1022,7 @@ test "a FIND that's waiting for a snapshot or a count doesn't hold up one that d
       ("health", "ERR missing health/german health/french health/romansh"),
     )
 
-    sign_in("bob", "analyst")
-    expect send("bob", "FIND 50 IN motor {other}") == ""
+    start_waiting("bob", "FIND 50 IN motor {other}")
     expect reply_with(motor, "FIND median IN motor").contains("\nMEDIAN 500\n")
     expect receive("bob") == ""
     wait(30s)
@@ -1046,8 +1034,7 @@ test "the 1,000 waiting targets are for all portfolios, and a combined one count
   others = [0, 1, 2, 3, 4].flat_map(i => books_in("p{i}", health.map(it => it.claims)))
   with_books(motor + health + others, () => {
     for i in 0..5 {
-      sign_in("analyst {i}", "analyst")
-      expect send("analyst {i}", "FIND {"50 ".repeat(200)}IN health p{i}") == ""
+      start_waiting("analyst {i}", "FIND {"50 ".repeat(200)}IN health p{i}")
     }
 
     expect send("ann", "FIND 50 IN motor") == "ERR busy"
@@ -1174,8 +1161,7 @@ test "an amount never causes ERR range itself, but its FIND still gives all or n
 
 test "an amount that a region never counts is missing, and holds up no other FIND" {
   with_books(motor + health, () => {
-    sign_in("bob", "analyst")
-    expect send("bob", "FIND under:500 IN motor") == ""
+    start_waiting("bob", "FIND under:500 IN motor")
     for book in motor[..2] { book.answer_while_asked() }
 
     expect figures_in(reply_with(health, "FIND under:50 IN health"))
@@ -1251,11 +1237,7 @@ test "a FIND isn't refused for the range until its amounts are counted too" {
 test "each amount is one of the 1,000 waiting targets, and one that's settled needn't wait" {
   with_books(motor + health, () => {
     _ = reply_with(motor, "FIND under:400 under:600 IN motor")
-    for i, count in [200, 200, 200, 200, 199, 1] {
-      sign_in("analyst {i}", "analyst")
-      expect send("analyst {i}", "FIND {"under:5 ".repeat(count)}IN motor health") == ""
-    }
-
+    _ = start_crowd([200, 200, 200, 200, 199, 1], "under:5", "IN motor health")
     expect send("ann", "FIND under:5 IN motor") == "ERR busy"
     expect figures_in(send("ann", "FIND under:500 IN motor")) == "UNDER 500 claims 2 below 1 1 0 0"
   })
@@ -1455,19 +1437,11 @@ test "a full snapshot only ends the FINDs that it owes a count, and that comes b
   french = Book { ..no_claims[1], claims: [5] }
   with_one_count_left(trillion, [french] + no_claims[2..], () => {
     finds = ["under:600000", "under:700000", "under:7", "under:700000 IN main fire"]
-    for find in finds {
-      sign_in(find, "analyst")
-      expect send(find, "FIND {find}") == ""
-    }
-
+    for find in finds { start_waiting(find, "FIND {find}") }
     give_last_count()
     expect finds.map(it => receive(it)) == ["", "ERR full german", "", ""]
 
-    for i, count in [200, 200, 200, 200, 197] {
-      sign_in("analyst {i}", "analyst")
-      expect send("analyst {i}", "FIND {"under:8 ".repeat(count)}") == ""
-    }
-
+    _ = start_crowd([200, 200, 200, 200, 197], "under:8")
     expect send("ann", "FIND under:9 under:9") == "ERR busy"
     expect send("ann", "FIND under:9 under:700000") == "ERR full german"
 
@@ -1498,9 +1472,20 @@ test "a waiting FIND is told at once when a region goes back to a full snapshot"
 const all_of_motr = "ERR missing motr/german motr/french motr/italian motr/romansh"
 
 // Has a new analyst of this name send a FIND that has to wait.
-fn start_waiting(analyst: Str, target_count: Size, portfolio: Str) {
+fn start_waiting(analyst: Str, line: Str) {
   sign_in(analyst, "analyst")
-  expect send(analyst, "FIND {"50 ".repeat(target_count)}IN {portfolio}", 10ms) == ""
+  expect send(analyst, line) == ""
+}
+
+// For each of the counts in turn, has a new analyst wait for that many copies of `target`. Returns
+// the analysts' names.
+fn start_crowd(target_counts: [Size], target: Str, ending: Str = "") -> List<Text> {
+  analysts = List.filled_by(target_counts.size, i => "analyst {i}")
+  for i, count in target_counts {
+    start_waiting(analysts[i], "FIND {"{target} ".repeat(count)}{ending}")
+  }
+
+  analysts
 }
 
 // Has motor's regions answer until they're asked nothing more, which takes seconds.
@@ -1510,8 +1495,7 @@ fn motor_answers() {
 
 test "the oldest FIND of a misspelled portfolio makes room for one that has its snapshots" {
   with_books(motor, () => {
-    five = List.filled_by(5, i => "analyst {i}")
-    for name in five { start_waiting(name, 200, "motr") }
+    five = start_crowd([200; 5], "50", "IN motr")
     have_hung_up = each(false, true)
     if have_hung_up {
       for name in five { close(name) }
@@ -1531,7 +1515,7 @@ test "the oldest FIND of a misspelled portfolio makes room for one that has its 
     if not have_hung_up {
       wait(45s)
       expect five.all(it => receive(it) == "")
-      wait(15s)
+      wait(10s)
       expect five[1..].all(it => receive(it) == all_of_motr)
     }
   })
@@ -1539,8 +1523,8 @@ test "the oldest FIND of a misspelled portfolio makes room for one that has its 
 
 test "no FIND is ended unless that makes room, and never one that has its snapshots" {
   with_books(motor + books_in("health", motor.map(it => it.claims)), () => {
-    for i, count in [200, 200, 200, 200, 199] { start_waiting("analyst {i}", count, "health") }
-    start_waiting("bob", 1, "motr")
+    five = start_crowd([200, 200, 200, 200, 199], "50", "IN health")
+    start_waiting("bob", "FIND 50 IN motr")
     expect send("ann", "FIND 25 75 IN motor") == "ERR busy"
     expect receive("bob") == ""
 
@@ -1548,14 +1532,13 @@ test "no FIND is ended unless that makes room, and never one that has its snapsh
     expect receive("bob") == all_of_motr
     motor_answers()
     expect receive("ann").contains("\nPERCENTILE 25 amount 100 ")
-    for i in 0..5 { expect receive("analyst {i}") == "" }
+    expect five.all(it => receive(it) == "")
   })
 }
 
 test "analysts who need room at once end just enough FINDs between them" {
   with_books(motor, () => {
-    five = List.filled_by(5, i => "analyst {i}")
-    for name in five { start_waiting(name, 200, "motr") }
+    five = start_crowd([200; 5], "50", "IN motr")
     three = ["bob", "cat", "dan"]
     for name in three { sign_in(name, "analyst") }
     (replies, _) = simulate(
