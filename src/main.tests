@@ -575,31 +575,64 @@ test "a connection carries on when its region goes back to a snapshot that's rem
   })
 }
 
-// `simulate` runs this many times, with the server's tasks in different orders.
+// A FIND's reply, and all of a race's books as they stood for that reply.
+type Raced { reply: Text, books: List<Book> }
+
+// Has an analyst for each line send it at once, while the books answer. After `delay`, the Romansh
+// region replaces its snapshot in the first portfolio. `simulate` runs this many times, with the
+// server's tasks in different orders.
+fn race_with_replacement(books: [Book], lines: [Str], delay: Duration) -> List<Raced> {
+  newer = books[3].successor([9])
+  for i in 0..lines.size { sign_in("analyst {i}", "analyst") }
+  sign_in(newer.connection, newer.region)
+  (replies, _, _) = simulate(
+    only: [],
+    () => tasks.all(
+      () => tasks.map_index(lines.size, i => send("analyst {i}", lines[i], 1m)),
+      () => tasks.map(books, book => book.answer_while_asked(is_replaced: book == books[3])),
+      () => {
+        wait(delay)
+        expect send(newer.connection, newer.snapshot_line()) == "OK"
+        newer.answer_while_asked()
+      },
+    ),
+  )
+
+  replies.map(reply => {
+    romansh = if reply.contains("romansh q5") { newer } else { books[3] }
+    Raced { reply, books: books[..3] + [romansh] + books[4..] }
+  })
+}
+
 test "analysts who ask at once, while a snapshot is replaced, each get one snapshot's result" {
   books = in_main([[1, 2], [3], [4], [5]])
   with_books(books, () => {
     delay = 200ms * each(0..15)  // from before the first round until after the last
-    sign_in("bob", "analyst")
-    newer = books[3].successor([9])
-    sign_in(newer.connection, "romansh")
-    (replies, _, _) = simulate(
-      only: [],
-      () => tasks.all(
-        () => tasks.map(["ann", "bob"], name => send(name, "FIND 100", 1m)),
-        () => tasks.map_index(4, i => books[i].answer_while_asked(is_replaced: i == 3)),
-        () => {
-          wait(delay)
-          expect send(newer.connection, "SNAPSHOT q5 1") == "OK"
-          newer.answer_while_asked()
-        },
-      ),
-    )
-
-    for reply in replies {
-      romansh = if reply.contains("romansh q4") { books[3] } else { newer }
-      expect reply == reply_by_sorting(books[..3] + [romansh], [100])
+    for raced in race_with_replacement(books, ["FIND 100", "FIND 100"], delay) {
+      expect raced.reply == reply_by_sorting(raced.books, [100])
     }
+  })
+}
+
+test "analysts who count at once, while a snapshot is replaced, get the named snapshots' counts" {
+  books = in_main([[1, 2], [3], [4], [5]])
+  with_books(books, () => {
+    lines = ["FIND under:6", "FIND 100 under:6"]
+    for raced in race_with_replacement(books, lines, 300ms * each(0..10)) {
+      expect raced.reply.ends_with("\n{line_by_counting(raced.books, 6)}\nEND")
+    }
+  })
+}
+
+test "FINDs that overlap run at once, while a snapshot that two of them share is replaced" {
+  fire = books_in("fire", [[1, 2], [3], [], [5]])
+  hail = books_in("hail", [[4], [], [7], []])
+  with_books(fire + hail, () => {
+    lines = ["FIND 100 IN fire", "FIND 100 IN hail", "FIND 100 IN fire hail"]
+    raced = race_with_replacement(fire + hail, lines, 300ms * each(0..10))
+    expect raced[0].reply == reply_by_sorting(raced[0].books[..4], [100])
+    expect raced[1].reply == reply_by_sorting(hail, [100])
+    expect raced[2].reply == reply_by_sorting(raced[2].books, [100])
   })
 }
 
@@ -769,13 +802,17 @@ fn Book.successor(self, claims: [Int]) -> Book {
   Book { ..self, connection: "newer {@connection}", claims, snapshot: "q5" }
 }
 
-// Signs the region in, and fixes its snapshot.
-fn Book.fix(self) {
-  sign_in(@connection, @region)
+fn Book.snapshot_line(self) -> Text {
   var line = "SNAPSHOT {@snapshot} {@claims.size}"
   if @portfolio != "main" { line.add(" IN {@portfolio}") }
   if @digest is some(word) { line.add(" DIGEST {word}") }
-  expect send(@connection, line) == "OK"
+  line
+}
+
+// Signs the region in, and fixes its snapshot.
+fn Book.fix(self) {
+  sign_in(@connection, @region)
+  expect send(@connection, @snapshot_line()) == "OK"
 }
 
 // Starts the scenario with these snapshots fixed, and an analyst signed in on the connection "ann".
@@ -1067,39 +1104,6 @@ test "each mix of portfolios gets what sorting gives, and no count is asked for 
   })
 }
 
-test "FINDs that overlap run at once, while a snapshot that two of them share is replaced" {
-  fire = books_in("fire", [[1, 2], [3], [], [5]])
-  hail = books_in("hail", [[4], [], [7], []])
-  with_books(fire + hail, () => {
-    delay = 300ms * each(0..10)  // from before the first round until after the last
-    scopes = ["fire", "hail", "fire hail"]
-    for scope in scopes { sign_in(scope, "analyst") }
-    newer = fire[3].successor([9])
-    sign_in(newer.connection, "romansh")
-    (replies, _, _) = simulate(
-      only: [],
-      () => tasks.all(
-        () => tasks.map(scopes, scope => send(scope, "FIND 100 IN {scope}", 1m)),
-        () => tasks.map(fire + hail, book => {
-          book.answer_while_asked(is_replaced: book == fire[3])
-        }),
-        () => {
-          wait(delay)
-          expect send(newer.connection, "SNAPSHOT q5 1 IN fire") == "OK"
-          newer.answer_while_asked()
-        },
-      ),
-    )
-
-    expect replies[1] == reply_by_sorting(hail, [100])
-    for (reply, count) in [(replies[0], 1), (replies[2], 2)] {
-      var named = fire + hail
-      if reply.contains("romansh q5") { named[3] = newer }
-      expect reply == reply_by_sorting(named[..4 * count], [100])
-    }
-  })
-}
-
 // ## Claims under an amount
 
 test "the claims under an amount take one question, of just the snapshots that have to be asked" {
@@ -1272,34 +1276,6 @@ test "amounts at and beside each claim get what counting gives, in two questions
 
     lines = amounts.map(it => line_by_counting(books, it)).join("\n")
     expect figures_in(at_once + receive("ann")) == if all.is_empty() { "ERR empty" } else { lines }
-  })
-}
-
-test "analysts who count at once, while a snapshot is replaced, get the named snapshots' counts" {
-  books = in_main([[1, 2], [3], [4], [5]])
-  with_books(books, () => {
-    delay = 300ms * each(0..10)  // from before the first round until after the last
-    sign_in("bob", "analyst")
-    newer = books[3].successor([9])
-    sign_in(newer.connection, "romansh")
-    finds = [("ann", "FIND under:6"), ("bob", "FIND 100 under:6")]
-    (replies, _, _) = simulate(
-      only: [],
-      () => tasks.all(
-        () => tasks.map(finds, ((name, line)) => send(name, line, 1m)),
-        () => tasks.map_index(4, i => books[i].answer_while_asked(is_replaced: i == 3)),
-        () => {
-          wait(delay)
-          expect send(newer.connection, "SNAPSHOT q5 1") == "OK"
-          newer.answer_while_asked()
-        },
-      ),
-    )
-
-    for reply in replies {
-      romansh = if reply.contains("romansh q4") { books[3] } else { newer }
-      expect reply.ends_with("\n{line_by_counting(books[..3] + [romansh], 6)}\nEND")
-    }
   })
 }
 
