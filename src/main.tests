@@ -1,14 +1,18 @@
 // These tests run the real main on a simulated network and clock.
 import runtime
-import sim
 import tasks
 import server/scenarios { checkpoint, close, send_sigterm, start, wait, write_bytes }
 import ./marks { Mark }
 import ./terms { Count, Holding }
+import ./scenes/helpers {
+  Book, answer_to, books_answer, books_in, figures_in, has_negative_amount, health, in_main, motor,
+  no_claims, one_claim, receive, reply_with, sample, send, sign_in, start_crowd, start_waiting,
+  with_books,
+}
 
 with scenarios
 
-fn token(role: Str) -> Text { "{role}-0123456789abcdef" }
+pub fn token(role: Str) -> Text { "{role}-0123456789abcdef" }
 
 fn region_tokens(names: [Str]) -> Text {
   "REGION_TOKENS={names.map(name => "{name}:{token(name)}").join(",")}"
@@ -23,49 +27,8 @@ fn settings() -> List<Text> {
   ]
 }
 
-fn with_server(scenario: fn()) {
+pub fn with_server(scenario: fn()) {
   scenarios.run(main, settings: settings().map(it => it[..]), scenario)
-}
-
-// Sends a line on the named connection, which stays open, and returns what arrives in time.
-fn send(connection: Str, line: Str, timeout: Duration = 1s) -> Text {
-  write_bytes(connection, "{line}\n", timeout).bytes().utf8_lossy().trim_end()
-}
-
-fn sign_in(connection: Str, role: Str) {
-  expect send(connection, "HELLO {role} {token(role)}") == "OK"
-}
-
-fn receive(connection: Str) -> Text {
-  write_bytes(connection, "", 100ms).bytes().utf8_lossy().trim_end()
-}
-
-const region_names: List<Text> = ["german", "french", "italian", "romansh"]
-
-// Returns the truthful answer to a line that begins with BELOW.
-fn answer_to(question: Str, claims: [Int]) -> Text {
-  words = question.words().list()
-  ["BELOW", snapshot, _, ..] = words else panic("that isn't a question")
-  amounts = words[2..].map(word => word.to_int() else panic("that isn't an amount"))
-  counts = amounts.map(amount => "{claims.count(it => it < amount)}")
-  "ANSWER {snapshot} {counts.join(" ")}"
-}
-
-// Answers truthfully until there are no more questions, and returns those that it was asked.
-fn Book.answer_all(self) -> List<Text> {
-  var questions = List<Text>()
-  loop {
-    question = send(@connection, "NEXT", 31s)
-    if question == "IDLE" { return questions }
-    expect send(@connection, answer_to(question, @claims)) == "OK"
-    questions.push(question)
-  }
-}
-
-// Answers the first question of a search, which is for the number of negative claims.
-fn Book.answer_first(self) {
-  expect send(@connection, "NEXT") == "BELOW q4 0"
-  expect send(@connection, answer_to("BELOW q4 0", @claims)) == "OK"
 }
 
 const limit = 1_000_000_000_000_000  // Results lie strictly between this and its negative.
@@ -170,11 +133,6 @@ test "a median between two claims is their mean, to half a centime" {
   })
 }
 
-// Returns a reply without its CLAIMS, SNAPSHOT and END lines.
-fn figures_in(reply: Str) -> Text {
-  reply.lines().filter(line => line.cut(' ').0 is not "CLAIMS" | "SNAPSHOT" | "END").join("\n")
-}
-
 test "negative claims are sorted and counted like any other" {
   books = in_main([[-500, 7], [-200], [-100], [9]])
   with_books(books, () => {
@@ -273,8 +231,6 @@ test "a FIND isn't refused for the range until all of its targets are narrowed d
       == "PERCENTILE 100 amount 999999999999999 rank 2 below 0 0 0 1 through 1 0 0 1"
   })
 }
-
-fn has_negative_amount(questions: [Text]) -> Bool { questions.any(it => it.contains(" -")) }
 
 test "no question has a negative amount when the smallest claim is 0" {
   books = in_main([[0, 0], [0], [3], []])
@@ -636,19 +592,6 @@ test "FINDs that overlap run at once, while a snapshot that two of them share is
   })
 }
 
-// Answers truthfully until it's told that its snapshot was replaced, if that's to happen, or else
-// until two seconds pass with no question.
-fn Book.answer_while_asked(self, is_replaced: Bool = false) {
-  loop {
-    question = send(@connection, "NEXT", if is_replaced { 31s } else { 2s })
-    if question == "" and not is_replaced { return }
-    if is_replaced and question == "ERR stale" { return }
-    reply = send(@connection, answer_to(question, @claims))
-    if is_replaced and reply == "ERR stale" { return }
-    expect reply == "OK"
-  }
-}
-
 test "only so many percentiles are looked for at once, and an inquiry that ends makes room" {
   with_server(() => {
     _ = start_crowd([200; 5], "50")
@@ -766,64 +709,6 @@ test "a shutdown doesn't wait for a client that's idle or waiting" {
   })
 }
 
-// ## Portfolios
-
-// One region's snapshot of its claims in one portfolio, and the connection that speaks for it.
-data Book {
-  connection: Text,
-  region: Text,
-  portfolio: Text,
-  claims: List<Int>,
-  snapshot: Text = "q4",
-  digest: Text? = none,
-}
-
-// Gives each region in turn its claims. A connection's name is like "motor/german", or in main just
-// "german".
-fn books_in(portfolio: Str, claims: [List<Int>]) -> List<Book> {
-  List.filled_by(claims.size, i => Book {
-    connection: if portfolio == "main" { region_names[i] } else { "{portfolio}/{region_names[i]}" },
-    region: region_names[i],
-    portfolio,
-    claims: claims[i],
-  })
-}
-
-fn in_main(claims: [List<Int>]) -> List<Book> { books_in("main", claims) }
-
-const sample: List<Book> = in_main([[10, 500, 70], [301], [20, 41], [999, 70]])
-const no_claims: List<Book> = in_main([[], [], [], []])
-const one_claim: List<Book> = in_main([[5], [], [], []])
-const motor: List<Book> = books_in("motor", [[100, 900], [300], [700], []])
-const health: List<Book> = books_in("health", [[20], [40, 300], [], [60]])
-
-// The region's next snapshot, on a connection of its own with a name like "newer german".
-fn Book.successor(self, claims: [Int]) -> Book {
-  Book { ..self, connection: "newer {@connection}", claims, snapshot: "q5" }
-}
-
-fn Book.snapshot_line(self) -> Text {
-  var line = "SNAPSHOT {@snapshot} {@claims.size}"
-  if @portfolio != "main" { line.add(" IN {@portfolio}") }
-  if @digest is some(word) { line.add(" DIGEST {word}") }
-  line
-}
-
-// Signs the region in, and fixes its snapshot.
-fn Book.fix(self) {
-  sign_in(@connection, @region)
-  expect send(@connection, @snapshot_line()) == "OK"
-}
-
-// Starts the scenario with these snapshots fixed, and an analyst signed in on the connection "ann".
-fn with_books(books: [Book], scenario: fn()) {
-  with_server(() => {
-    sign_in("ann", "analyst")
-    for book in books { book.fix() }
-    scenario()
-  })
-}
-
 test "a snapshot is only contradicted or replaced within its own portfolio" {
   with_books(motor + health, () => {
     sign_in("de", "german")
@@ -913,16 +798,6 @@ test "PORTFOLIOS goes by ASCII and names main, whatever order the regions called
       END
       """
   })
-}
-
-// Has all the books answer at once, and returns each one's questions.
-fn books_answer(books: [Book]) -> List<List<Text>> { tasks.map(books, book => book.answer_all()) }
-
-// Sends a FIND that these snapshots answer truthfully, and returns its reply.
-fn reply_with(books: [Book], line: Str) -> Text {
-  at_once = send("ann", line)
-  _ = books_answer(books)
-  at_once + receive("ann")
 }
 
 test "a FIND sorts the claims of its portfolios together, and lists them in the order asked" {
@@ -1104,8 +979,6 @@ test "each mix of portfolios gets what sorting gives, and no count is asked for 
   })
 }
 
-// ## Claims under an amount
-
 test "the claims under an amount take one question, of just the snapshots that have to be asked" {
   with_books(motor + health, () => {
     expect send("ann", "FIND under:300 IN motor") == ""
@@ -1279,8 +1152,6 @@ test "amounts at and beside each claim get what counting gives, in two questions
   })
 }
 
-// ## Digests
-
 test "a name that's current or remembered is refused with another digest, or with none" {
   german = Book { ..no_claims[0], claims: [100, 900], digest: "a" }
   with_books([german] + no_claims[1..], () => {
@@ -1339,8 +1210,6 @@ test "no question or result shows a digest" {
     expect receive("ann") == reply_by_sorting(sample, [50])
   })
 }
-
-// ## Full snapshots
 
 // One claim at each amount from `lowest` up. These can be far too many for a Book to list.
 type ClaimRun { lowest: Int, size: Count }
@@ -1443,26 +1312,7 @@ test "a waiting FIND is told at once when a region goes back to a full snapshot"
   })
 }
 
-// ## Making room
-
 const all_of_motr = "ERR missing motr/german motr/french motr/italian motr/romansh"
-
-// Has a new analyst of this name send a FIND that has to wait.
-fn start_waiting(analyst: Str, line: Str) {
-  sign_in(analyst, "analyst")
-  expect send(analyst, line) == ""
-}
-
-// For each of the counts in turn, has a new analyst wait for that many copies of `target`. Returns
-// the analysts' names.
-fn start_crowd(target_counts: [Size], target: Str, ending: Str = "") -> List<Text> {
-  analysts = List.filled_by(target_counts.size, i => "analyst {i}")
-  for i, count in target_counts {
-    start_waiting(analysts[i], "FIND {"{target} ".repeat(count)}{ending}")
-  }
-
-  analysts
-}
 
 // Has motor's regions answer until they're asked nothing more, which takes seconds.
 fn motor_answers() {
