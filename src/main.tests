@@ -9,6 +9,9 @@ import ./scenes/helpers {
   no_claims, one_claim, receive, reply_with, sample, send, sign_in, start_crowd, start_waiting,
   with_books,
 }
+import ./scenes/models {
+  FewClaims, Inside, WholePercent, amounts_of, limit, line_by_counting, reply_by_sorting,
+}
 
 with scenarios
 
@@ -31,43 +34,6 @@ pub fn with_server(scenario: fn()) {
   scenarios.run(main, settings: settings().map(it => it[..]), scenario)
 }
 
-const limit = 1_000_000_000_000_000  // Results lie strictly between this and its negative.
-
-// The reply to a FIND of whole percentiles, worked out from all the claims with none of the
-// server's code. A FIND about main alone is taken to have no IN.
-fn reply_by_sorting(books: [Book], percents: [Int]) -> Text {
-  names_portfolios = books.any(it => it.portfolio != "main")
-  sorted = books.flat_map(it => it.claims).sorted()
-  var text = "CLAIMS {sorted.size}\n"
-  for book in books {
-    text.add("SNAPSHOT {book.region} {book.snapshot} {book.claims.size}")
-    text.add(if names_portfolios { " IN {book.portfolio}\n" } else { "\n" })
-  }
-
-  var is_too_low = false, is_too_high = false
-  for percent in percents {
-    var rank = 1
-    while rank * 100 < percent * sorted.size { rank += 1 }
-    amount = sorted[rank - 1]
-    if amount <= -limit { is_too_low = true }
-    if amount >= limit { is_too_high = true }
-    below = books.map(book => "{book.claims.count(it => it < amount)}").join(" ")
-    through = books.map(book => "{book.claims.count(it => it <= amount)}").join(" ")
-    text.add("PERCENTILE {percent} amount {amount} rank {rank} below {below} through {through}\n")
-  }
-
-  if not (is_too_low or is_too_high) { return text + "END" }
-  var refusal = "ERR range"
-  for book in books {
-    if book.claims.any(it => (is_too_low and it <= -limit) or (is_too_high and it >= limit)) {
-      refusal.add(if names_portfolios { " {book.portfolio}/" } else { " " })
-      refusal.add(book.region)
-    }
-  }
-
-  refusal
-}
-
 test "an analyst gets the amounts, and the counts that prove them" {
   with_books(sample, () => {
     expect send("ann", "FIND median 0 62.5 62.51 100") == ""
@@ -88,26 +54,6 @@ test "an analyst gets the amounts, and the counts that prove them" {
       END
       """
   })
-}
-
-type Inside = Int where -limit < it < limit
-type Offset = Int where -2 <= it <= 2
-type Claim = inside(Inside) | near_bottom(Offset) | near_top(Offset) | anywhere(Int)
-
-fn Claim.amount(self) -> Int {
-  match self {
-    :inside(amount) => amount
-    :near_bottom(offset) => -limit + offset
-    :near_top(offset) => limit + offset
-    :anywhere(amount) => amount
-  }
-}
-
-type FewClaims = List<Claim> where it.size <= 3
-type WholePercent = Int where 0 <= it <= 100
-
-fn amounts_of(claims: [FewClaims]) -> List<List<Int>> {
-  claims.map(own => own.map(it => it.amount()))
 }
 
 test "the whole reply is what sorting gives" (claims: [FewClaims; 4], percents: [WholePercent; 2]) {
@@ -1118,13 +1064,6 @@ test "each amount is one of the 1,000 waiting targets, and one that's settled ne
     expect send("ann", "FIND under:5 IN motor") == "ERR busy"
     expect figures_in(send("ann", "FIND under:500 IN motor")) == "UNDER 500 claims 2 below 1 1 0 0"
   })
-}
-
-// The line for an amount, worked out from all the claims with none of the server's code.
-fn line_by_counting(books: [Book], amount: Int) -> Text {
-  total = books.flat_map(it => it.claims).count(it => it < amount)
-  below = books.map(book => "{book.claims.count(it => it < amount)}").join(" ")
-  "UNDER {amount} claims {total} below {below}"
 }
 
 test "amounts at and beside each claim get what counting gives, in two questions at most" (
