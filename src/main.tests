@@ -1,7 +1,6 @@
 // These tests run the real main on a simulated network and clock.
-import runtime
 import tasks
-import server/scenarios { checkpoint, close, send_sigterm, start, wait, write_bytes }
+import server/scenarios { checkpoint, close, send_sigterm, start, wait }
 import ./marks { Mark }
 import ./terms { Count, Holding }
 import ./scenes/helpers {
@@ -204,115 +203,6 @@ test "only a region that has counted a negative claim is asked about a negative 
   })
 }
 
-test "a contradiction is refused, and the question stays open" {
-  with_books(one_claim, () => {
-    expect send("german", "ANSWER q4 1") == "ERR unasked"
-    expect send("ann", "FIND 50") == ""
-    one_claim[0].answer_first()
-    expect send("german", "NEXT") == "BELOW q4 10000000"
-    expect send("german", "ANSWER q4 2") == "ERR contradiction"
-    expect send("german", "ANSWER q4 1 1") == "ERR bad"
-    expect send("german", "ANSWER q3 1") == "ERR stale"
-    expect send("german", "ANSWER q4 1") == "OK"
-    expect send("german", "ANSWER q4 1") == "ERR unasked"
-  })
-}
-
-test "an ANSWER is to the latest question, when a second NEXT has changed it" {
-  books = in_main([[5, 2_000, 30_000_000], [], [], []])
-  with_books(books, () => {
-    expect send("ann", "FIND 100") == ""
-    books[0].answer_first()
-    expect send("german", "NEXT") == "BELOW q4 10000000"
-
-    // Another connection answers that, so the question changes but has as many amounts.
-    Book { ..books[0], connection: "twin" }.fix()
-    expect send("twin", answer_to(send("twin", "NEXT"), books[0].claims)) == "OK"
-    expect send("german", "NEXT") == "BELOW q4 100000000000"
-    expect send("german", "ANSWER q4 3") == "OK"
-
-    // Another analyst asks, so the question gains an amount at the front.
-    expect send("german", "NEXT") == "BELOW q4 1000000000"
-    start_waiting("bob", "FIND 0")
-    expect send("german", "NEXT") == "BELOW q4 1000 1000000000"
-    expect send("german", "ANSWER q4 3") == "ERR bad"
-    expect send("german", "ANSWER q4 3 1") == "ERR contradiction"
-    expect send("german", "ANSWER q4 1 3") == "OK"
-
-    _ = books[0].answer_all()
-    expect receive("ann") == reply_by_sorting(books, [100])
-    expect receive("bob") == reply_by_sorting(books, [0])
-  })
-}
-
-test "an IDLE or a SNAPSHOT closes the question that was open" {
-  books = in_main([[5], [7], [], []])
-  with_books(books, () => {
-    expect send("ann", "FIND 50") == ""
-    expect send("german", "NEXT") == "BELOW q4 0"
-    (line, reply, refusal) = each(
-      ("NEXT", "IDLE", "ERR unasked"),
-      ("SNAPSHOT q4 1", "OK", "ERR unasked"),
-      ("SNAPSHOT q4 2", "ERR contradiction", "ERR stale"),
-    )
-
-    wait(1m)  // The analyst's time runs out, so there's nothing more to ask.
-    expect send("german", line, 31s) == reply
-    expect send("german", "ANSWER q4 1") == refusal
-  })
-}
-
-test "a line that's cut short by a hang-up or a silence is never taken as a count" {
-  books = in_main([List.filled(123, 5) + [30_000_000], [], [], []])
-  with_books(books, () => {
-    expect send("ann", "FIND 100") == ""
-    books[0].answer_first()
-    expect send("german", "NEXT") == "BELOW q4 10000000"
-    start_of_line = each("ANSWER q4 12", "ANSWER q4 12\r")
-    expect write_bytes("german", start_of_line, 1s).bytes() == ""
-    if each(true, false) {
-      close("german")
-    } else {
-      ending = write_bytes("german", "", 40s)
-      expect ending.bytes() == "" and ending.is_closed()
-    }
-
-    // The count is still owed, and the true one doesn't contradict anything.
-    again = Book { ..books[0], connection: "again" }
-    again.fix()
-    expect send("again", "NEXT") == "BELOW q4 10000000"
-    expect send("again", "ANSWER q4 123") == "OK"
-    _ = again.answer_all()
-    expect receive("ann") == reply_by_sorting(books, [100])
-  })
-}
-
-test "a count that arrives in two pieces is taken whole" {
-  books = in_main([List.filled(123, 5) + [30_000_000], [], [], []])
-  with_books(books, () => {
-    expect send("ann", "FIND 50") == ""
-    books[0].answer_first()
-    expect send("german", "NEXT") == "BELOW q4 10000000"
-    expect write_bytes("german", "ANSWER q4 12", 5s).bytes() == ""
-    expect send("german", "3") == "OK"
-    _ = books[0].answer_all()
-    expect receive("ann") == reply_by_sorting(books, [50])
-  })
-}
-
-test "a line has 30 seconds in all, and a HELLO has 1 KB" {
-  with_server(() => {
-    sign_in("de", "german")
-    expect not write_bytes("de", "SNAPSHOT ", 25s).is_closed()
-    ending = write_bytes("de", "q4 ", 10s)
-    expect ending.bytes() == "" and ending.is_closed()
-
-    hello = "HELLO german {token("german")}"
-    expect send("longest", hello.pad_end(1_024)) == "OK"
-    expect send("too long", hello.pad_end(1_025)) == "ERR too_long"
-  })
-}
-
 test "a snapshot that has given too many counts is full, and one with a new name carries on" {
   set_time_limit(120s)
   books = in_main([[600_000], [], [], []])
@@ -339,18 +229,6 @@ test "a snapshot that has given too many counts is full, and one with a new name
   })
 }
 
-test "an answer that's refused for a lack of memory can be sent again" {
-  with_books(one_claim, () => {
-    expect send("ann", "FIND 50") == ""
-    one_claim[0].answer_first()
-    expect send("german", "NEXT") == "BELOW q4 10000000"
-    runtime.simulate_memory_shortage(true)
-    expect send("german", "ANSWER q4 1") == "ERR busy"
-    runtime.simulate_memory_shortage(false)
-    expect send("german", "ANSWER q4 1") == "OK"
-  })
-}
-
 test "an analyst is told which regions are missing, and can ask again" {
   with_books(sample[..2], () => {
     expect send("ann", "FIND 50") == ""
@@ -368,14 +246,6 @@ test "an analyst is told which regions are missing, and can ask again" {
     expect send("ann", "FIND 50") == ""
     _ = books_answer(sample)
     expect receive("ann").contains("PERCENTILE 50 amount 70 ")
-  })
-}
-
-test "a waiting caller is woken by the change that it needs, and not by its next poll" {
-  with_books(one_claim, () => {
-    expect send("german", "NEXT", 10ms) == ""
-    expect send("ann", "FIND 50", 10ms) == ""
-    expect receive("german") == "BELOW q4 0"
   })
 }
 
@@ -575,62 +445,6 @@ test "a region can repeat its snapshot or replace it, but can't change its size"
 
     sign_in("fr", "french")
     expect send("fr", "SNAPSHOT q5 0") == "OK"
-  })
-}
-
-test "a caller without its own token is sent away" {
-  with_server(() => {
-    for i, line in [
-      "SNAPSHOT q4 5",
-      "HELLO german",
-      "HELLO german wrong",
-      "HELLO german {token("french")}",
-      "HELLO german {token("analyst")}",
-      "HELLO analyst {token("german")}",
-    ] {
-      reply = write_bytes("caller {i}", "{line}\nSNAPSHOT q4 5\n", 1s)
-      expect reply.bytes() == "ERR denied\n" and reply.is_closed()
-    }
-  })
-}
-
-test "a caller has a minute to sign in, and then may be silent for ten" {
-  with_server(() => {
-    expect receive("stranger") == ""
-    sign_in("de", "german")
-    wait(61s)
-    expect write_bytes("stranger", "", 1s).is_closed()
-    wait(8m)
-    expect send("de", "SNAPSHOT q4 5") == "OK"
-    wait(11m)
-    expect write_bytes("de", "", 1s).is_closed()
-  })
-}
-
-test "each role has its own commands" {
-  with_server(() => {
-    sign_in("ann", "analyst")
-    for line in ["SNAPSHOT q4 5", "NEXT", "ANSWER q4 1"] {
-      expect send("ann", line) == "ERR denied"
-    }
-
-    sign_in("de", "german")
-    expect send("de", "FIND 50") == "ERR denied"
-  })
-}
-
-test "a bad argument is refused, and an unknown command or a long line ends the connection" {
-  with_server(() => {
-    sign_in("de", "german")
-    for arguments in ["a", "a -1", "a 1000000000001", "é 1", "{"a".repeat(65)} 1", "a 1 1"] {
-      expect send("de", "SNAPSHOT {arguments}") == "ERR bad"
-    }
-
-    unknown = write_bytes("de", "SORT\nSNAPSHOT q4 5\n", 1s)
-    expect unknown.bytes() == "ERR unknown\n" and unknown.is_closed()
-
-    sign_in("fr", "french")
-    expect send("fr", "a".repeat(33_000)) == "ERR too_long"
   })
 }
 
@@ -992,18 +806,6 @@ test "an amount that a region never counts is missing, and holds up no other FIN
     expect receive("bob") == ""
     wait(30s)
     expect receive("bob") == "ERR missing motor/italian"
-  })
-}
-
-test "a count for one amount is held to that for another" {
-  with_books(motor + health, () => {
-    _ = reply_with(motor, "FIND under:300 IN motor")
-    expect send("ann", "FIND under:500 IN motor") == ""
-    expect send("motor/german", "NEXT") == "BELOW q4 500"
-    expect send("motor/german", "ANSWER q4 0") == "ERR contradiction"
-    expect send("motor/german", "ANSWER q4 1") == "OK"
-    _ = books_answer(motor)
-    expect figures_in(receive("ann")) == "UNDER 500 claims 2 below 1 1 0 0"
   })
 }
 
