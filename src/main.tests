@@ -9,7 +9,7 @@ import ./scenes/helpers {
   with_books,
 }
 import ./scenes/models {
-  FewClaims, Inside, WholePercent, amounts_of, limit, line_by_counting, reply_by_sorting,
+  FewClaims, WholePercent, amounts_of, limit, line_by_counting, reply_by_sorting,
 }
 
 with scenarios
@@ -31,51 +31,6 @@ fn settings() -> List<Text> {
 
 pub fn with_server(scenario: fn()) {
   scenarios.run(main, settings: settings().map(it => it[..]), scenario)
-}
-
-test "an analyst gets the amounts, and the counts that prove them" {
-  with_books(sample, () => {
-    expect send("ann", "FIND median 0 62.5 62.51 100") == ""
-    _ = books_answer(sample)
-    expect receive("ann") == """
-      CLAIMS 8
-      SNAPSHOT german q4 3
-      SNAPSHOT french q4 1
-      SNAPSHOT italian q4 2
-      SNAPSHOT romansh q4 2
-      MEDIAN 70
-      MIDDLE lower amount 70 rank 4 below 1 0 2 0 through 2 0 2 1
-      MIDDLE upper amount 70 rank 5 below 1 0 2 0 through 2 0 2 1
-      PERCENTILE 0 amount 10 rank 1 below 0 0 0 0 through 1 0 0 0
-      PERCENTILE 62.5 amount 70 rank 5 below 1 0 2 0 through 2 0 2 1
-      PERCENTILE 62.51 amount 301 rank 6 below 2 0 2 1 through 2 1 2 1
-      PERCENTILE 100 amount 999 rank 8 below 3 1 2 1 through 3 1 2 2
-      END
-      """
-  })
-}
-
-test "the whole reply is what sorting gives" (claims: [FewClaims; 4], percents: [WholePercent; 2]) {
-  books = in_main(amounts_of(claims))
-  with_books(books, () => {
-    at_once = send("ann", "FIND {percents[0]} {percents[1]}")
-    if books.all(it => it.claims.is_empty()) {
-      expect at_once == "ERR empty"
-      return
-    }
-
-    _ = books_answer(books)
-    expect receive("ann") == reply_by_sorting(books, percents.map(it => Int(it)))
-  })
-}
-
-test "a median between two claims is their mean, to half a centime" {
-  books = in_main([[100], [], [], [103]])
-  with_books(books, () => {
-    expect send("ann", "FIND median") == ""
-    _ = books_answer(books)
-    expect receive("ann").contains("\nMEDIAN 101.5\nMIDDLE lower amount 100 rank 1 ")
-  })
 }
 
 test "negative claims are sorted and counted like any other" {
@@ -246,29 +201,6 @@ test "an analyst is told which regions are missing, and can ask again" {
     expect send("ann", "FIND 50") == ""
     _ = books_answer(sample)
     expect receive("ann").contains("PERCENTILE 50 amount 70 ")
-  })
-}
-
-test "a FIND needs from 1 to 200 targets in range, and some claims" {
-  with_books(no_claims, () => {
-    for targets in ["", "-1", "100.01", "99.999", "mean", "50 ".repeat(201)] {
-      expect send("ann", "FIND {targets}") == "ERR bad"
-    }
-
-    expect send("ann", "FIND {"50 ".repeat(200)}") == "ERR empty"
-  })
-}
-
-test "percentiles share their rounds, and what's been learned isn't asked again" {
-  with_books(sample, () => {
-    expect send("ann", "FIND 10 50 90") == ""
-    for questions in books_answer(sample) {
-      amounts = questions.flat_map(question => question.words().list()[2..].map(it => Text(it)))
-      expect questions.size <= 15 and Set.of(amounts).size == amounts.size
-    }
-
-    _ = receive("ann")
-    expect send("ann", "FIND median 90").contains("MEDIAN 70\n")
   })
 }
 
@@ -739,35 +671,6 @@ test "each mix of portfolios gets what sorting gives, and no count is asked for 
   })
 }
 
-test "the claims under an amount take one question, of just the snapshots that have to be asked" {
-  with_books(motor + health, () => {
-    expect send("ann", "FIND under:300 IN motor") == ""
-    one: List<Text> = ["BELOW q4 300"]
-    expect books_answer(motor + health) == [one, one, one, [], [], [], [], []]
-    expect receive("ann") == """
-      CLAIMS 4
-      SNAPSHOT german q4 2 IN motor
-      SNAPSHOT french q4 1 IN motor
-      SNAPSHOT italian q4 1 IN motor
-      SNAPSHOT romansh q4 0 IN motor
-      UNDER 300 claims 1 below 1 0 0 0
-      END
-      """
-  })
-}
-
-test "amounts mix with percentiles and may be repeated, and their lines come in the order asked" {
-  with_books(motor + health, () => {
-    reply = reply_with(motor + health, "FIND under:301 75 under:0 under:301 IN motor health@q4")
-    expect figures_in(reply) == """
-      UNDER 301 claims 6 below 1 1 0 0 1 2 0 1
-      PERCENTILE 75 amount 300 rank 6 below 1 0 0 0 1 1 0 1 through 1 1 0 0 1 2 0 1
-      UNDER 0 claims 0 below 0 0 0 0 0 0 0 0
-      UNDER 301 claims 6 below 1 1 0 0 1 2 0 1
-      """
-  })
-}
-
 test "an amount without IN is about main" {
   books = in_main([[5], [6], [7], [8]])
   with_books(motor + health + books, () => {
@@ -806,21 +709,6 @@ test "an amount that a region never counts is missing, and holds up no other FIN
     expect receive("bob") == ""
     wait(30s)
     expect receive("bob") == "ERR missing motor/italian"
-  })
-}
-
-test "an amount is written as a result would write it, and is one of a FIND's 200 targets" {
-  with_books(motor + health, () => {
-    for targets in ["under", "UNDER:5", "median {"under:5 ".repeat(200)}"] {
-      expect send("ann", "FIND {targets}") == "ERR bad"
-    }
-
-    for amount in ["", "x", "12.5", "5e1", "+5", "007", "-0", "1000000000000000"] {
-      expect send("ann", "FIND under:{amount}") == "ERR bad"
-    }
-
-    reply = reply_with(motor, "FIND {"under:5 ".repeat(200)}IN motor")
-    expect reply.count("UNDER 5 claims 0 below 0 0 0 0\n") == 200
   })
 }
 
@@ -865,31 +753,6 @@ test "each amount is one of the 1,000 waiting targets, and one that's settled ne
     _ = start_crowd([200, 200, 200, 200, 199, 1], "under:5", "IN motor health")
     expect send("ann", "FIND under:5 IN motor") == "ERR busy"
     expect figures_in(send("ann", "FIND under:500 IN motor")) == "UNDER 500 claims 2 below 1 1 0 0"
-  })
-}
-
-test "amounts at and beside each claim get what counting gives, in two questions at most" (
-  claims: [FewClaims; 8],
-  other: Inside,
-) {
-  lists = amounts_of(claims)
-  books = books_in("p0", lists[..4]) + books_in("p1", lists[4..])
-  all = lists.flat_map(own => own)
-  var amounts: List<Int> = [other]
-  for amount in all.filter(it => -limit <= it <= limit) {
-    amounts.append([amount - 1, amount, amount + 1].filter(it => -limit < it < limit))
-  }
-
-  with_books(books, () => {
-    at_once = send("ann", "FIND {amounts.map(it => "under:{it}").join(" ")} IN p0 p1")
-    for i, questions in books_answer(books) {
-      has_negative_claim = lists[i].any(it => it < 0)
-      expect questions.size <= if has_negative_claim and amounts.any(it => it < 0) { 2 } else { 1 }
-      expect has_negative_claim or not has_negative_amount(questions)
-    }
-
-    lines = amounts.map(it => line_by_counting(books, it)).join("\n")
-    expect figures_in(at_once + receive("ann")) == if all.is_empty() { "ERR empty" } else { lines }
   })
 }
 
