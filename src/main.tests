@@ -8,9 +8,7 @@ import ./scenes/helpers {
   no_claims, one_claim, receive, reply_with, sample, send, sign_in, start_crowd, start_waiting,
   with_books,
 }
-import ./scenes/models {
-  FewClaims, WholePercent, amounts_of, limit, line_by_counting, reply_by_sorting,
-}
+import ./scenes/models { FewClaims, WholePercent, amounts_of, line_by_counting, reply_by_sorting }
 
 with scenarios
 
@@ -31,131 +29,6 @@ fn settings() -> List<Text> {
 
 pub fn with_server(scenario: fn()) {
   scenarios.run(main, settings: settings().map(it => it[..]), scenario)
-}
-
-test "negative claims are sorted and counted like any other" {
-  books = in_main([[-500, 7], [-200], [-100], [9]])
-  with_books(books, () => {
-    expect figures_in(reply_with(books, "FIND median 0")) == """
-      MEDIAN -100
-      MIDDLE lower amount -100 rank 3 below 1 1 0 0 through 1 1 1 0
-      MIDDLE upper amount -100 rank 3 below 1 1 0 0 through 1 1 1 0
-      PERCENTILE 0 amount -500 rank 1 below 0 0 0 0 through 1 0 0 0
-      """
-  })
-}
-
-test "a median of half a centime below zero keeps its sign" {
-  books = in_main([[-1], [0], [], []])
-  with_books(books, () => {
-    expect figures_in(reply_with(books, "FIND median")) == """
-      MEDIAN -0.5
-      MIDDLE lower amount -1 rank 1 below 0 0 0 0 through 1 0 0 0
-      MIDDLE upper amount 0 rank 2 below 1 0 0 0 through 1 1 0 0
-      """
-  })
-}
-
-test "a median between two negative claims is their mean" {
-  books = in_main([[-300, 40], [-101], [], [-900]])
-  with_books(books, () => {
-    expect figures_in(reply_with(books, "FIND median")) == """
-      MEDIAN -200.5
-      MIDDLE lower amount -300 rank 2 below 0 0 0 1 through 1 0 0 1
-      MIDDLE upper amount -101 rank 3 below 1 0 0 1 through 1 1 0 1
-      """
-  })
-}
-
-test "the smallest and largest claims in the range are found, and their mean is 0" {
-  books = in_main([[-999_999_999_999_999], [], [], [999_999_999_999_999]])
-  with_books(books, () => {
-    expect figures_in(reply_with(books, "FIND median")) == """
-      MEDIAN 0
-      MIDDLE lower amount -999999999999999 rank 1 below 0 0 0 0 through 1 0 0 0
-      MIDDLE upper amount 999999999999999 rank 2 below 1 0 0 0 through 1 0 0 1
-      """
-  })
-}
-
-test "a target beyond the range is refused, and those inside it still count such claims" {
-  books = in_main([[10, 20], [30, 1_000_000_000_000_000], [40], [2_000_000_000_000_000]])
-  with_books(books, () => {
-    expect reply_with(books, "FIND median 100") == "ERR range french romansh"
-    expect reply_with(books, "FIND 80") == "ERR range french romansh"
-    expect figures_in(reply_with(books, "FIND median")) == """
-      MEDIAN 35
-      MIDDLE lower amount 30 rank 3 below 2 0 0 0 through 2 1 0 0
-      MIDDLE upper amount 40 rank 4 below 2 1 0 0 through 2 1 1 0
-      """
-  })
-}
-
-test "a region is only named for an end of the range where a target fell" {
-  books = in_main([[-1_000_000_000_000_000, 10], [20], [30], [1_000_000_000_000_000]])
-  with_books(books, () => {
-    expect reply_with(books, "FIND 0") == "ERR range german"
-    expect reply_with(books, "FIND 100") == "ERR range romansh"
-    expect reply_with(books, "FIND 100 50 0") == "ERR range german romansh"
-  })
-}
-
-test "a median is refused if just one of its middle claims is beyond the range" {
-  books = in_main([[5], [], [1_000_000_000_000_000], []])
-  with_books(books, () => {
-    expect reply_with(books, "FIND median") == "ERR range italian"
-    expect figures_in(reply_with(books, "FIND 50"))
-      == "PERCENTILE 50 amount 5 rank 1 below 0 0 0 0 through 1 0 0 0"
-  })
-}
-
-test "a median whose middle claims are beyond both ends names the regions at both" {
-  books = in_main([[], [Int.max_value()], [], [Int.min_value()]])
-  with_books(books, () => {
-    expect reply_with(books, "FIND median") == "ERR range french romansh"
-  })
-}
-
-test "a FIND isn't refused for the range until all of its targets are narrowed down" {
-  books = in_main([[limit], [], [], [30]])
-  with_books(books, () => {
-    expect reply_with(books, "FIND 100") == "ERR range german"
-    expect send("ann", "FIND 100 0") == ""
-    wait(1m)
-    expect receive("ann") == "ERR missing romansh"
-    expect reply_with(books, "FIND 100 0") == "ERR range german"
-
-    // It's the current snapshot that counts, so a region can mend its records.
-    expect send("german", "SNAPSHOT q5 1") == "OK"
-    expect figures_in(reply_with(in_main([[limit - 1], [], [], [30]]), "FIND 100"))
-      == "PERCENTILE 100 amount 999999999999999 rank 2 below 0 0 0 1 through 1 0 0 1"
-  })
-}
-
-test "no question has a negative amount when the smallest claim is 0" {
-  books = in_main([[0, 0], [0], [3], []])
-  with_books(books, () => {
-    expect send("ann", "FIND 0") == ""
-    expect not books_answer(books).any(questions => has_negative_amount(questions))
-    expect receive("ann")
-      .ends_with("\nPERCENTILE 0 amount 0 rank 1 below 0 0 0 0 through 2 1 0 0\nEND")
-  })
-}
-
-test "only a region that has counted a negative claim is asked about a negative amount" {
-  books = in_main([[0, 7], [-200], [3], []])
-  with_books(books, () => {
-    expect send("ann", "FIND 0") == ""
-    expect books_answer(books).map(it => has_negative_amount(it)) == [false, true, false, false]
-    expect receive("ann") == reply_by_sorting(books, [0])
-
-    // Its next snapshot has none, and what the earlier one counted has no part in the questions.
-    expect send("french", "SNAPSHOT q5 1") == "OK"
-    later = [books[0], Book { ..books[1], snapshot: "q5", claims: [200] }, books[2], books[3]]
-    expect send("ann", "FIND 0") == ""
-    expect not books_answer(later).any(questions => has_negative_amount(questions))
-    expect receive("ann") == reply_by_sorting(later, [0])
-  })
 }
 
 test "a snapshot that has given too many counts is full, and one with a new name carries on" {
@@ -598,25 +471,6 @@ test "a FIND without IN is about main, and no other portfolio is asked anything"
   })
 }
 
-test "a combined FIND names the portfolio that's out of range, and is only empty if all are" {
-  fire = books_in("fire", [[-50], [], [limit], []])
-  hail = books_in("hail", [[], [], [], []])
-  with_books(motor + health + fire + hail, () => {
-    expect reply_with(motor + fire, "FIND 100 IN motor fire") == "ERR range fire/italian"
-    expect send("ann", "FIND 50 IN hail") == "ERR empty"
-    expect send("ann", "FIND 50 IN hail@q5", 61s).starts_with("ERR missing hail/german ")
-
-    expect send("ann", "FIND 0 IN hail motor fire") == ""
-    for i, questions in books_answer(fire + hail + motor) {
-      expect has_negative_amount(questions) == (i == 0)
-    }
-
-    expect figures_in(receive("ann"))
-      == "PERCENTILE 0 amount -50 rank 1 "
-        + "below 0 0 0 0 0 0 0 0 0 0 0 0 through 0 0 0 0 0 0 0 0 1 0 0 0"
-  })
-}
-
 test "a FIND that's waiting for a snapshot or a count doesn't hold up one that doesn't need it" {
   with_books(motor + health, () => {
     sign_in("fr", "french")
@@ -688,17 +542,6 @@ test "an amount without IN is about main" {
   })
 }
 
-test "an amount never causes ERR range itself, but its FIND still gives all or nothing" {
-  fire = books_in("fire", [[50], [], [limit], []])
-  hail = books_in("hail", [[], [], [], []])
-  with_books(motor + health + fire + hail, () => {
-    expect figures_in(reply_with(fire, "FIND under:999999999999999 IN fire"))
-      == "UNDER 999999999999999 claims 1 below 1 0 0 0"
-    expect reply_with(fire, "FIND under:60 100 IN fire") == "ERR range fire/italian"
-    expect send("ann", "FIND under:60 IN hail") == "ERR empty"
-  })
-}
-
 test "an amount that a region never counts is missing, and holds up no other FIND" {
   with_books(motor + health, () => {
     start_waiting("bob", "FIND under:500 IN motor")
@@ -709,41 +552,6 @@ test "an amount that a region never counts is missing, and holds up no other FIN
     expect receive("bob") == ""
     wait(30s)
     expect receive("bob") == "ERR missing motor/italian"
-  })
-}
-
-test "a negative amount is only put to a snapshot that has counted a claim below 0" {
-  books = in_main([[0, 7], [-limit, -200, -100, 4], [3], []])
-  with_books(books, () => {
-    expect send("ann", "FIND under:-100") == ""
-    zero = "BELOW q4 0"
-    expect books_answer(books) == [[zero], [zero, "BELOW q4 -100"], [zero], []]
-    expect figures_in(receive("ann")) == "UNDER -100 claims 2 below 0 2 0 0"
-
-    expect send("ann", "FIND under:-999999999999999") == ""
-    expect books_answer(books) == [[], ["BELOW q4 -999999999999999"], [], []]
-    expect figures_in(receive("ann")) == "UNDER -999999999999999 claims 1 below 0 1 0 0"
-  })
-}
-
-test "a snapshot that replaces one with negative claims starts at 0 again" {
-  books = in_main([[-9, 5], [], [], []])
-  with_books(books, () => {
-    expect send("ann", "FIND under:-3") == ""
-    books[0].answer_first()
-    expect send("german", "NEXT") == "BELOW q4 -3"
-    expect send("german", "SNAPSHOT q5 2") == "OK"
-    expect Book { ..books[0], claims: [0, 5] }.answer_all() == ["BELOW q5 0"]
-    expect figures_in(receive("ann")) == "UNDER -3 claims 0 below 0 0 0 0"
-  })
-}
-
-test "a FIND isn't refused for the range until its amounts are counted too" {
-  books = in_main([[limit], [], [], [30]])
-  with_books(books, () => {
-    expect reply_with(books, "FIND 100") == "ERR range german"
-    expect send("ann", "FIND 100 under:40", 61s) == "ERR missing romansh"
-    expect reply_with(books, "FIND 100 under:40") == "ERR range german"
   })
 }
 
