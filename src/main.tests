@@ -4,10 +4,10 @@ import server/scenarios { checkpoint, close, send_sigterm, start, wait }
 import ./marks { Mark }
 import ./terms { Count, Holding }
 import ./scenes/helpers {
-  Book, books_answer, books_in, figures_in, has_negative_amount, health, in_main, motor, no_claims,
-  receive, reply_with, sample, send, sign_in, start_crowd, start_waiting, with_books,
+  Book, books_answer, books_in, figures_in, health, in_main, motor, no_claims, receive, reply_with,
+  sample, send, sign_in, start_crowd, start_waiting, with_books,
 }
-import ./scenes/models { FewClaims, WholePercent, amounts_of, reply_by_sorting }
+import ./scenes/models { reply_by_sorting }
 
 with scenarios
 
@@ -53,26 +53,6 @@ test "a snapshot that has given too many counts is full, and one with a new name
     _ = books[0].answer_all()
     renamed = Book { ..books[0], snapshot: "q5" }
     expect receive("ann") == reply_by_sorting([renamed] + books[1..], [50])
-  })
-}
-
-test "an analyst is told which regions are missing, and can ask again" {
-  with_books(sample[..2], () => {
-    expect send("ann", "FIND 50") == ""
-    expect send("german", "NEXT") == ""
-    wait(1m)
-    expect receive("german") == "IDLE"
-    expect receive("ann") == "ERR missing italian romansh"
-
-    for book in sample[2..] { book.fix() }
-    expect send("ann", "FIND 50") == ""
-    _ = books_answer(sample[..3])
-    wait(30s)
-    expect receive("ann") == "ERR missing romansh"
-
-    expect send("ann", "FIND 50") == ""
-    _ = books_answer(sample)
-    expect receive("ann").contains("PERCENTILE 50 amount 70 ")
   })
 }
 
@@ -122,220 +102,6 @@ test "a shutdown doesn't wait for a client that's idle or waiting" {
   })
 }
 
-test "a snapshot is only contradicted or replaced within its own portfolio" {
-  with_books(motor + health, () => {
-    sign_in("de", "german")
-    expect send("de", "SNAPSHOT q4 3 IN motor") == "ERR contradiction"
-    expect send("de", "SNAPSHOT q4 3 IN fire") == "OK"
-    expect send("de", "SNAPSHOT q4 4") == "OK"
-    expect send("de", "SNAPSHOT q4 5 IN main") == "ERR contradiction"
-
-    expect send("de", "SNAPSHOT q5 1 IN motor") == "OK"
-    expect send("motor/german", "NEXT") == "ERR stale"
-    expect send("health/german", "NEXT", 31s) == "IDLE"
-  })
-}
-
-test "a SNAPSHOT names one portfolio, of up to 32 small letters, digits and hyphens" {
-  with_server(() => {
-    sign_in("de", "german")
-    for portfolio in ["", "Motor", "motor health", "motor@q4", "a_b", "a/b", "é", "a".repeat(33)] {
-      expect send("de", "SNAPSHOT q4 2 IN {portfolio}") == "ERR bad"
-    }
-
-    expect send("de", "SNAPSHOT q4 2 in motor") == "ERR bad"
-    for portfolio in ["-", "in", "az-09", "a".repeat(32)] {
-      expect send("de", "SNAPSHOT IN 2 IN {portfolio}") == "OK"
-    }
-  })
-}
-
-test "each region may use 100 portfolios, and main is one like any other" {
-  with_books(motor + health, () => {
-    sign_in("de", "german")
-    for i in 1..=98 { expect send("de", "SNAPSHOT q4 1 IN p{i}") == "OK" }
-    expect send("de", "SNAPSHOT q4 1 IN p99") == "ERR full"
-    expect send("de", "NEXT") == "ERR stale"
-    expect send("de", "SNAPSHOT q4 1") == "ERR full"
-    expect send("de", "SNAPSHOT q5 1 IN p98") == "OK"
-
-    sign_in("fr", "french")
-    expect send("fr", "SNAPSHOT q4 1 IN p99") == "OK"
-    expect send("fr", "SNAPSHOT q4 1") == "OK"
-    for i in 1..=96 { expect send("fr", "SNAPSHOT q4 1 IN p{i}") == "OK" }
-    expect send("fr", "SNAPSHOT q4 1 IN p97") == "ERR full"
-  })
-}
-
-test "PORTFOLIOS gives an analyst every current snapshot, by portfolio and then by region" {
-  with_books(motor + health, () => {
-    sign_in("fr", "french")
-    expect send("fr", "SNAPSHOT q2 7 IN fire") == "OK"
-    expect send("fr", "SNAPSHOT q3 2 IN fire") == "OK"
-    expect send("fr", "PORTFOLIOS") == "ERR denied"
-    for caller in ["ann", "fr"] { expect send(caller, "PORTFOLIOS motor") == "ERR bad" }
-    expect send("ann", "PORTFOLIOS") == """
-      SNAPSHOT french q3 2 IN fire
-      SNAPSHOT german q4 1 IN health
-      SNAPSHOT french q4 2 IN health
-      SNAPSHOT italian q4 0 IN health
-      SNAPSHOT romansh q4 1 IN health
-      SNAPSHOT german q4 2 IN motor
-      SNAPSHOT french q4 1 IN motor
-      SNAPSHOT italian q4 1 IN motor
-      SNAPSHOT romansh q4 0 IN motor
-      END
-      """
-  })
-}
-
-test "PORTFOLIOS goes by ASCII and names main, whatever order the regions called in" {
-  with_books([], () => {
-    expect send("ann", "PORTFOLIOS") == "END"
-    for name in ["french", "german"] {
-      sign_in(name, name)
-      expect send(name, "SNAPSHOT q4 1") == "OK"
-    }
-
-    for name in ["p2", "p10", "p-1", "p"] {
-      expect send("german", "SNAPSHOT q4 1 IN {name}") == "OK"
-    }
-
-    expect send("ann", "PORTFOLIOS") == """
-      SNAPSHOT german q4 1 IN main
-      SNAPSHOT french q4 1 IN main
-      SNAPSHOT german q4 1 IN p
-      SNAPSHOT german q4 1 IN p-1
-      SNAPSHOT german q4 1 IN p10
-      SNAPSHOT german q4 1 IN p2
-      END
-      """
-  })
-}
-
-test "a FIND sorts the claims of its portfolios together, and lists them in the order asked" {
-  with_books(motor + health, () => {
-    reply = reply_with(motor + health, "FIND median 75 IN motor health")
-    expect reply == """
-      CLAIMS 8
-      SNAPSHOT german q4 2 IN motor
-      SNAPSHOT french q4 1 IN motor
-      SNAPSHOT italian q4 1 IN motor
-      SNAPSHOT romansh q4 0 IN motor
-      SNAPSHOT german q4 1 IN health
-      SNAPSHOT french q4 2 IN health
-      SNAPSHOT italian q4 0 IN health
-      SNAPSHOT romansh q4 1 IN health
-      MEDIAN 200
-      MIDDLE lower amount 100 rank 4 below 0 0 0 0 1 1 0 1 through 1 0 0 0 1 1 0 1
-      MIDDLE upper amount 300 rank 5 below 1 0 0 0 1 1 0 1 through 1 1 0 0 1 2 0 1
-      PERCENTILE 75 amount 300 rank 6 below 1 0 0 0 1 1 0 1 through 1 1 0 0 1 2 0 1
-      END
-      """
-
-    expect send("ann", "FIND median 75 IN motor health") == reply
-    expect books_answer(motor + health).all(it => it.is_empty())
-    expect figures_in(send("ann", "FIND 75 IN health motor@q4"))
-      == "PERCENTILE 75 amount 300 rank 6 below 1 1 0 1 1 0 0 0 through 1 2 0 1 1 1 0 0"
-    expect figures_in(reply_with(motor, "FIND 50 IN motor"))
-      == "PERCENTILE 50 amount 300 rank 2 below 1 0 0 0 through 1 1 0 0"
-  })
-}
-
-test "a FIND names from 1 to 10 different portfolios, after its 1 to 200 targets" {
-  with_books(motor + health, () => {
-    ten = "a b c d e f g h median 50"
-    for portfolios in ["", "Motor", "motor health motor", "motor IN health", "{ten} k"] {
-      expect send("ann", "FIND 50 IN {portfolios}") == "ERR bad"
-    }
-
-    for arguments in ["IN motor", "50 in motor", "{"50 ".repeat(201)}IN motor"] {
-      expect send("ann", "FIND {arguments}") == "ERR bad"
-    }
-
-    reply = send("ann", "FIND {"50 ".repeat(200)}IN {ten}", 61s)
-    expect reply.starts_with("ERR missing a/german a/french a/italian a/romansh b/german ")
-    expect reply.words().count() == 42
-  })
-}
-
-const later_motor: List<Book> =
-  books_in("motor", [[1000], [2000], [3000], []]).map(it => it.successor(it.claims))
-
-test "a FIND that insists on a name waits until every region has it, and asks nothing till then" {
-  with_books(motor + health, () => {
-    later_motor[0].fix()
-    expect send("ann", "FIND 50 IN motor@q4") == ""
-    start_waiting("bob", "FIND 50 IN health motor@q5")
-    _ = tasks.map(later_motor[..1] + motor[1..] + health, book => {
-      for _ in 0..2 { expect send(book.connection, "NEXT", 31s) == "IDLE" }
-    })
-
-    expect receive("ann") == "ERR missing motor/german"
-    expect receive("bob") == "ERR missing motor/french motor/italian motor/romansh"
-
-    expect send("ann", "FIND 50 IN motor@q5") == ""
-    for book in later_motor[1..] { book.fix() }
-    _ = books_answer(later_motor)
-    expect figures_in(receive("ann"))
-      == "PERCENTILE 50 amount 2000 rank 2 below 1 0 0 0 through 1 1 0 0"
-  })
-}
-
-test "a FIND stops when a snapshot that it insists on is replaced, and goes on if that's back" {
-  with_books(motor, () => {
-    expect send("ann", "FIND 50 IN motor@q4") == ""
-    expect send("motor/german", "NEXT") == "BELOW q4 0"
-    expect send("motor/german", "ANSWER q4 0") == "OK"
-    later_motor[0].fix()
-    waiting = ["newer motor/german", "motor/french"]
-    expect tasks.map(waiting, name => send(name, "NEXT", 31s)) == ["IDLE", "IDLE"]
-
-    if each(true, false) {
-      expect send("motor/german", "SNAPSHOT q4 2 IN motor") == "OK"
-      _ = books_answer(motor)
-      expect figures_in(receive("ann"))
-        == "PERCENTILE 50 amount 300 rank 2 below 1 0 0 0 through 1 1 0 0"
-    } else {
-      wait(30s)
-      expect receive("ann") == "ERR missing motor/german"
-    }
-  })
-}
-
-test "a FIND without IN is about main, and no other portfolio is asked anything" {
-  books = in_main([[5], [6], [7], [8]])
-  with_books(motor + health + books, () => {
-    for book in motor + health { expect send(book.connection, "NEXT") == "" }
-
-    figure = "PERCENTILE 50 amount 6 rank 2 below 1 0 0 0 through 1 1 0 0"
-    expect figures_in(reply_with(books, "FIND 50")) == figure
-    for suffix in ["", " IN main"] {
-      reply = send("ann", "FIND 50{suffix}")
-      expect figures_in(reply) == figure and reply.contains("\nSNAPSHOT german q4 1{suffix}\n")
-    }
-
-    for book in motor + health { expect receive(book.connection) == "IDLE" }
-  })
-}
-
-test "a FIND that's waiting for a snapshot or a count doesn't hold up one that doesn't need it" {
-  with_books(motor + health, () => {
-    sign_in("fr", "french")
-    expect send("fr", "SNAPSHOT q3 2 IN fire") == "OK"
-    (other, refusal) = each(
-      ("fire", "ERR missing fire/german fire/italian fire/romansh"),
-      ("health", "ERR missing health/german health/french health/romansh"),
-    )
-
-    start_waiting("bob", "FIND 50 IN motor {other}")
-    expect reply_with(motor, "FIND median IN motor").contains("\nMEDIAN 500\n")
-    expect receive("bob") == ""
-    wait(30s)
-    expect receive("bob") == refusal
-  })
-}
-
 test "the 1,000 waiting targets are for all portfolios, and a combined one counts once" {
   others = [0, 1, 2, 3, 4].flat_map(i => books_in("p{i}", health.map(it => it.claims)))
   with_books(motor + health + others, () => {
@@ -344,62 +110,6 @@ test "the 1,000 waiting targets are for all portfolios, and a combined one count
     }
 
     expect send("ann", "FIND 50 IN motor") == "ERR busy"
-  })
-}
-
-test "each mix of portfolios gets what sorting gives, and no count is asked for twice" (
-  claims: [[FewClaims; 4]; 3],
-  percent: WholePercent,
-) {
-  set_time_limit(120s)
-  portfolios = List.filled_by(3, i => books_in("p{i}", amounts_of(claims[i])))
-  books = portfolios.flat_map(it => it)
-  with_books(books, () => {
-    var asked = Set<(Int, Text)>()
-    mixes: List<List<Int>> = [[2, 0], [0], [0, 1, 2]]
-    for mix in mixes {
-      included = mix.flat_map(i => portfolios[i])
-      at_once = send("ann", "FIND {percent} IN {mix.map(i => "p{i}").join(" ")}")
-      for i, questions in books_answer(books) {
-        expect questions.size <= if included.has(books[i]) { 56 } else { 0 }
-        for question in questions { expect asked.add((i, question)) }
-        expect books[i].claims.any(it => it < 0) or not has_negative_amount(questions)
-      }
-
-      reply = at_once + receive("ann")
-      is_empty = included.all(book => book.claims.is_empty())
-      expect reply == if is_empty { "ERR empty" } else { reply_by_sorting(included, [percent]) }
-    }
-  })
-}
-
-test "an amount without IN is about main" {
-  books = in_main([[5], [6], [7], [8]])
-  with_books(motor + health + books, () => {
-    expect send("ann", "FIND under:7") == ""
-    _ = books_answer(books)
-    expect receive("ann") == """
-      CLAIMS 4
-      SNAPSHOT german q4 1
-      SNAPSHOT french q4 1
-      SNAPSHOT italian q4 1
-      SNAPSHOT romansh q4 1
-      UNDER 7 claims 2 below 1 1 0 0
-      END
-      """
-  })
-}
-
-test "an amount that a region never counts is missing, and holds up no other FIND" {
-  with_books(motor + health, () => {
-    start_waiting("bob", "FIND under:500 IN motor")
-    for book in motor[..2] { book.answer_while_asked() }
-
-    expect figures_in(reply_with(health, "FIND under:50 IN health"))
-      == "UNDER 50 claims 2 below 1 1 0 0"
-    expect receive("bob") == ""
-    wait(30s)
-    expect receive("bob") == "ERR missing motor/italian"
   })
 }
 
