@@ -3,7 +3,7 @@ import runtime
 import server/scenarios { wait }
 import ./helpers {
   Book, answer_to, books_answer, figures_in, health, in_main, motor, one_claim, receive, reply_with,
-  send, start_waiting, with_books,
+  send, start_waiting, two_claims, with_books,
 }
 import ./models { reply_by_sorting }
 
@@ -84,6 +84,16 @@ test "an IDLE or a SNAPSHOT closes the question that was open" {
     wait(1m)  // The analyst's time runs out, so there's nothing more to ask.
     expect send("german", line, 31s) == reply
     expect send("german", "ANSWER q4 1") == refusal
+  })
+}
+
+test "a malformed SNAPSHOT leaves the connection's snapshot and question as they were" {
+  with_books(two_claims, () => {
+    expect send("ann", "FIND under:500") == ""
+    expect send("german", "NEXT") == "BELOW q4 500"
+    expect send("german", "SNAPSHOT q5 2 DIGEST") == "ERR bad"
+    expect send("german", "ANSWER q4 1") == "OK"
+    expect figures_in(receive("ann")) == "UNDER 500 claims 1 below 1 0 0 0"
   })
 }
 

@@ -1,7 +1,9 @@
 // Signing in, what each role may do, and how lines are read.
 import server/scenarios { close, wait, write_bytes }
 import /src/main { token, with_server }
-import ./helpers { Book, in_main, receive, send, sign_in, with_books }
+import ./helpers {
+  Book, figures_in, in_main, receive, reply_with, send, sign_in, two_claims, with_books,
+}
 import ./models { reply_by_sorting }
 
 with scenarios
@@ -110,5 +112,15 @@ test "a count that arrives in two pieces is taken whole" {
     expect send("german", "3") == "OK"
     _ = books[0].answer_all()
     expect receive("ann") == reply_by_sorting(books, [50])
+  })
+}
+
+test "any white space separates a line's words, and a result respells its percentiles" {
+  with_books(two_claims, () => {
+    expect figures_in(reply_with(two_claims, "FIND\t+50  5e1 50.010\r")) == """
+      PERCENTILE 50 amount 100 rank 1 below 0 0 0 0 through 1 0 0 0
+      PERCENTILE 50 amount 100 rank 1 below 0 0 0 0 through 1 0 0 0
+      PERCENTILE 50.01 amount 900 rank 2 below 1 0 0 0 through 2 0 0 0
+      """
   })
 }

@@ -4,7 +4,8 @@ import /src/main { with_server_after }
 import /src/marks { Mark }
 import /src/terms { Count }
 import ./helpers {
-  Book, figures_in, in_main, no_claims, receive, send, sign_in, start_crowd, start_waiting,
+  Book, figures_in, in_main, motor, no_claims, receive, reply_with, send, sign_in, start_crowd,
+  start_waiting,
 }
 import ./models { reply_by_sorting }
 
@@ -30,9 +31,9 @@ fn with_one_count_left(german: ClaimRun, others: [Book], scenario: fn()) {
   })
 }
 
-fn give_last_count() {
-  expect send("german", "NEXT") == "BELOW q4 600000"
-  expect send("german", "ANSWER q4 600000") == "OK"
+fn give_last_count(amount: Int) {
+  expect send("german", "NEXT") == "BELOW q4 {amount}"
+  expect send("german", "ANSWER q4 {trillion.count_below(amount)}") == "OK"
 }
 
 test "a snapshot is only asked for the counts that fit, and a FIND that needs more is told at once" {
@@ -44,7 +45,7 @@ test "a snapshot is only asked for the counts that fit, and a FIND that needs mo
 
   with_one_count_left(trillion, no_claims[1..], () => {
     expect send("ann", "FIND {targets}") == ""
-    give_last_count()
+    give_last_count(600_000)
     expect figures_in(receive("ann")) == figures
 
     expect send("german", "NEXT") == ""
@@ -88,7 +89,7 @@ test "a full snapshot only ends the FINDs that it owes a count, and that comes b
   with_one_count_left(trillion, [french] + no_claims[2..], () => {
     finds = ["under:600000", "under:700000", "under:7", "under:700000 IN main fire"]
     for find in finds { start_waiting(find, "FIND {find}") }
-    give_last_count()
+    give_last_count(600_000)
     expect finds.map(it => receive(it)) == ["", "ERR full german", "", ""]
 
     _ = start_crowd([200, 200, 200, 200, 197], "under:8")
@@ -103,11 +104,25 @@ test "a full snapshot only ends the FINDs that it owes a count, and that comes b
   })
 }
 
+test "a combined FIND names just the full snapshot, whose counts still serve" {
+  set_time_limit(120s)
+  with_one_count_left(trillion, no_claims[1..] + motor, () => {
+    expect send("ann", "FIND under:500000") == ""
+    give_last_count(500_000)
+    _ = receive("ann")
+
+    expect send("ann", "FIND under:600000 IN motor main", 10ms) == "ERR full main/german"
+    expect figures_in(reply_with(motor, "FIND under:301 IN motor main"))
+      == "UNDER 301 claims 303 below 1 1 0 0 301 0 0 0"
+    expect reply_with(motor, "FIND median IN motor").contains("\nMEDIAN 500\n")
+  })
+}
+
 test "a waiting FIND is told at once when a region goes back to a full snapshot" {
   set_time_limit(120s)
   with_one_count_left(trillion, no_claims[1..], () => {
     expect send("ann", "FIND under:600000") == ""
-    give_last_count()
+    give_last_count(600_000)
     _ = receive("ann")
 
     expect send("german", "SNAPSHOT q5 1") == "OK"

@@ -49,6 +49,7 @@ pub fn in_main(claims: [List<Int>]) -> List<Book> { books_in("main", claims) }
 pub const sample: List<Book> = in_main([[10, 500, 70], [301], [20, 41], [999, 70]])
 pub const no_claims: List<Book> = in_main([[], [], [], []])
 pub const one_claim: List<Book> = in_main([[5], [], [], []])
+pub const two_claims: List<Book> = in_main([[100, 900], [], [], []])
 pub const motor: List<Book> = books_in("motor", [[100, 900], [300], [700], []])
 pub const health: List<Book> = books_in("health", [[20], [40, 300], [], [60]])
 

@@ -1,9 +1,9 @@
 // FINDs that wait for a snapshot or a count, and `ERR missing` when their time runs out.
 import tasks
-import server/scenarios { wait }
+import server/scenarios { close, wait }
 import ./helpers {
   Book, books_answer, books_in, figures_in, health, motor, receive, reply_with, sample, send,
-  sign_in, start_waiting, with_books,
+  sign_in, start_waiting, two_claims, with_books,
 }
 
 with scenarios
@@ -25,6 +25,17 @@ test "an analyst is told which regions are missing, and can ask again" {
     expect send("ann", "FIND 50") == ""
     _ = books_answer(sample)
     expect receive("ann").contains("PERCENTILE 50 amount 70 ")
+  })
+}
+
+test "a region that has hung up isn't missing if its counts settle the result" {
+  with_books(two_claims, () => {
+    reply = reply_with(two_claims, "FIND median")
+    expect reply.contains("\nMEDIAN 500\n")
+    close("german")
+    expect send("ann", "FIND median", 10ms) == reply
+    expect figures_in(send("ann", "FIND under:500", 10ms)) == "UNDER 500 claims 1 below 1 0 0 0"
+    expect send("ann", "PORTFOLIOS").starts_with("SNAPSHOT german q4 2 IN main\n")
   })
 }
 

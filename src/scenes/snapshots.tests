@@ -3,8 +3,8 @@ import tasks
 import server/scenarios { wait }
 import /src/main { with_server }
 import ./helpers {
-  Book, answer_to, books_answer, books_in, in_main, no_claims, one_claim, receive, reply_with,
-  sample, send, sign_in, with_books,
+  Book, answer_to, books_answer, books_in, in_main, one_claim, receive, reply_with, sample, send,
+  sign_in, two_claims, with_books,
 }
 import ./models { line_by_counting, reply_by_sorting }
 
@@ -103,8 +103,8 @@ test "a connection carries on when its region goes back to a snapshot that's rem
 // ## Digests
 
 test "a name that's current or remembered is refused with another digest, or with none" {
-  german = Book { ..no_claims[0], claims: [100, 900], digest: "a" }
-  with_books([german] + no_claims[1..], () => {
+  german = Book { ..two_claims[0], digest: "a" }
+  with_books([german] + two_claims[1..], () => {
     expect reply_with([german], "FIND 0").contains("\nPERCENTILE 0 amount 100 ")
 
     sign_in("second", "german")
@@ -125,6 +125,17 @@ test "a name that's current or remembered is refused with another digest, or wit
 
     expect send("french", "SNAPSHOT q4 0 DIGEST a") == "ERR contradiction"
     expect send("french", "SNAPSHOT q4 0") == "OK"
+  })
+}
+
+test "a name may have another digest once it's forgotten, and its old connection is then stale" {
+  with_books([Book { ..two_claims[0], digest: "a" }], () => {
+    sign_in("second", "german")
+    for day in 1..=10 { expect send("second", "SNAPSHOT d{day} 2") == "OK" }
+    expect send("second", "SNAPSHOT q4 2 DIGEST b") == "ERR contradiction"
+    expect send("second", "SNAPSHOT d11 2") == "OK"
+    expect send("second", "SNAPSHOT q4 2 DIGEST b") == "OK"
+    expect send("german", "NEXT") == "ERR stale"
   })
 }
 

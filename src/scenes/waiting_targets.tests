@@ -4,7 +4,7 @@ import server/scenarios { close, wait }
 import /src/main { with_server }
 import ./helpers {
   books_answer, books_in, figures_in, health, motor, receive, reply_with, sample, send, sign_in,
-  start_crowd, start_waiting, with_books,
+  start_crowd, start_waiting, two_claims, with_books,
 }
 import ./models { reply_by_sorting }
 
@@ -104,6 +104,19 @@ test "no FIND is ended unless that makes room, and never one that has its snapsh
     motor_answers()
     expect receive("ann").contains("\nPERCENTILE 25 amount 100 ")
     expect five.all(it => receive(it) == "")
+  })
+}
+
+test "a FIND makes room too, once the name that it insists on has been replaced" {
+  with_books(two_claims, () => {
+    start_waiting("bob", "FIND 50 IN main@q4")
+    five = start_crowd([200, 200, 200, 200, 199], "50", "IN motr")
+    expect send("german", "SNAPSHOT q5 2") == "OK"
+    expect send("ann", "FIND 25 75", 10ms) == ""
+    expect receive("bob") == "ERR missing main/german"
+    expect five.map(it => receive(it)) == [all_of_motr, "", "", "", ""]
+    expect receive("ann") == ""
+    expect send("german", "NEXT") == "BELOW q5 0"
   })
 }
 
