@@ -56,7 +56,7 @@ fn Board.questions(edit self, snapshot: SnapshotId) -> List<Amount> {
       and every amount in result { own.known_below(amount) is none }
   }
 
-  // It has room for the whole answer, which `Survey.answer` then only refuses if it's false.
+  // The whole answer will fit, so `Survey.answer` then only refuses it if it's false.
   claim if succeeds {
     @survey.tallies.get(snapshot.holding) is some(own) and own.marks().size + result.size <= 500_000
   }
@@ -91,5 +91,5 @@ fn Board.questions(edit self, snapshot: SnapshotId) -> List<Amount> {
   round = @round else Frozen.of(@survey.next_round())
   @round = round
   owed = round.get(snapshot.holding) else return []
-  copy owed.first_items(own.room())
+  copy owed.first_items(own.counts_left())
 }

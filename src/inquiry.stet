@@ -16,13 +16,13 @@ pub data Inquiry {
 
 fn are_blocked(sources: Sources, stops: [List<Amount>]) -> Bool {
   claim result == any own in sources {
-    own.room() == 0 and any amount: Amount {
+    own.counts_left() == 0 and any amount: Amount {
       stops.any(it => it.has(amount)) and own.known_below(amount) is none
     }
   }
 
   sources.any(own => {
-    own.room() == 0 and stops.any(amounts => amounts.any(it => own.known_below(it) is none))
+    own.counts_left() == 0 and stops.any(amounts => amounts.any(it => own.known_below(it) is none))
   })
 }
 

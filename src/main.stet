@@ -1,6 +1,7 @@
 // median --listen HOST:PORT
 //
-// Finds exact percentiles of the claims that four regions hold, by asking them counting questions.
+// Finds the exact median and percentiles of the claims that four regions hold, and how many are
+// under an amount, by asking the regions counting questions. A FIND may combine several portfolios.
 // REGION_TOKENS and ANALYST_TOKENS say who may call. README.md describes the protocol.
 
 import cli

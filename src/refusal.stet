@@ -4,8 +4,8 @@ pub type Refusal =
   | bad            // An argument is missing, malformed or out of range.
   | denied         // The token is wrong, or doesn't allow this command.
   | contradiction  // It can't be true together with what the snapshot said before.
-  | full           // The snapshot has no room for more counts, or the region for more portfolios.
+  | full           // The snapshot would have too many counts, or the region too many portfolios.
   | stale          // That snapshot isn't the region's current one, or none has been fixed.
-  | empty          // The snapshots have no claims, so there's no percentile.
+  | empty          // The snapshots have no claims, so there's nothing to find.
   | unasked        // No question is open on this connection.
-  | busy           // Too many percentiles are being looked for, or memory is short.
+  | busy           // Too many targets would be waiting, or memory is short.

@@ -23,11 +23,11 @@ pub type Survey {
   replaced: Map<Holding, List<Frozen<Tally>>> = Map(),  // earlier snapshots, with the latest last
   inquiries: Inquiries = Map(),  // what analysts are waiting for
   displaced: Map<InquiryId, List<Holding>> = Map(),  // those that made room, and what they lacked
-  inquiry_count: Int = 0,
+  last_inquiry_id: Int = 0,
   last_serial: Int = 0,
 }
-  claim every id, _ in @inquiries { Int(id) <= @inquiry_count }
-  claim every id, _ in @displaced { Int(id) <= @inquiry_count and not @inquiries.has(id) }
+  claim every id, _ in @inquiries { Int(id) <= @last_inquiry_id }
+  claim every id, _ in @displaced { Int(id) <= @last_inquiry_id and not @inquiries.has(id) }
 
   // What's kept of the searches is never out of date.
   claim every _, open in @inquiries { open.is_up_to_date(@tallies) }
@@ -80,7 +80,7 @@ fn Survey.history(self, holding: Holding) -> List<Frozen<Tally>> {
 }
 
 // Whether the region already uses this portfolio, or may use one more.
-fn Survey.has_room_for(self, holding: Holding) -> Bool {
+fn Survey.may_use_portfolio(self, holding: Holding) -> Bool {
   @tallies.has(holding) or @tallies.keys().count(it => it.region == holding.region) < max_portfolios
 }
 
@@ -131,7 +131,7 @@ pub fn Survey.fix_snapshot(
     other == holding or @replaced_of(other) == (old self).replaced_of(other)
   }
 
-  if not @has_room_for(holding) { fail Refusal.full }
+  if not @may_use_portfolio(holding) { fail Refusal.full }
   kept = @history(holding)
   fresh = SnapshotId { holding, name, digest, serial: @last_serial + 1 }
   current = kept.first_where(it => it.snapshot.name == name) else Frozen.of(Tally.new(fresh, size))
@@ -374,7 +374,7 @@ fn Survey.is_blocking(self, holding: Holding, query: Query, stops: [Amount]) -> 
 }
 
 fn Survey.is_full(self, holding: Holding) -> Bool {
-  @tallies.get(holding) is some(own) and own.room() == 0
+  @tallies.get(holding) is some(own) and own.counts_left() == 0
 }
 
 // ## Rounds
@@ -438,8 +438,8 @@ pub fn Survey.open_inquiry(edit self, query: Query) -> InquiryId {
     @make_room(query.targets.size)
   }
 
-  @inquiry_count += 1
-  id = InquiryId(@inquiry_count)
+  @last_inquiry_id += 1
+  id = InquiryId(@last_inquiry_id)
   @inquiries[id] = Frozen.of(Inquiry.new(query, @tallies))
   id
 }
@@ -638,7 +638,7 @@ proof fn kept_block_is_true(state: Survey, open: Inquiry) {
   if open.query.sources(state.tallies) is some(sources) {
     prove every i, holding in open.query.holdings() {
       state.is_blocked_by(holding, open.query)
-        == (sources[i].room() == 0 and any amount: Amount {
+        == (sources[i].counts_left() == 0 and any amount: Amount {
           open.has_stop(amount) and sources[i].known_below(amount) is none
         })
     }
@@ -688,7 +688,7 @@ pub proof fn search_never_stalls(state: Survey, id: InquiryId, query: Query) {
   }
 }
 
-// Nor is an analyst kept waiting for a snapshot that has no room for another count.
+// Nor is an analyst kept waiting for a snapshot that has given all of its counts.
 pub proof fn full_snapshot_is_never_waited_for(state: Survey, id: InquiryId, query: Query) {
   require state.inquiries.get(id)?.query == query
 

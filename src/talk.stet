@@ -211,7 +211,8 @@ fn Session.take_answer(edit self, name: SnapshotName, counts: [Count]) -> Text {
   if not config.has_memory_for_growth() { fail Refusal.busy }
   answers = List.filled_by(counts.size, i => Mark { amount: @asked[i], below: counts[i] })
 
-  // This copies the snapshot's counts, which may not fit even when there's room for a few more.
+  // An answer that causes a merge copies all of the snapshot's counts, so it can run out of memory
+  // even when there's enough for a few more.
   tasks.isolated(
     () => survey.change(state => state.answer(snapshot, answers))
   ) catch tasks.StopReport(stop) {

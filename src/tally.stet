@@ -61,7 +61,7 @@ pub fn Tally.new(snapshot: SnapshotId, claim_count: Count) -> Tally {
 }
 
 // The number of counts that the snapshot may still give.
-pub fn Tally.room(self) -> Size {
+pub fn Tally.counts_left(self) -> Size {
   claim result == 500_000 - @marks().size
 
   max_marks - @merged.list.size - @recent.list.size
@@ -125,7 +125,7 @@ pub fn Tally.record(edit self, answer: Mark) fails Refusal {
     return
   }
 
-  if @room() == 0 { fail Refusal.full }
+  if @counts_left() == 0 { fail Refusal.full }
   @recent.insert(answer)
 }
 

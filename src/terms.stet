@@ -42,15 +42,13 @@ pub const max_sources = 4 * max_combined  // snapshots in one search
 pub data Holding { portfolio: Portfolio, region: Region }
 
 // A region chooses this, and uses one name for one fixed set of claims.
-pub type SnapshotName = Text where is_snapshot_name(it)
+pub type SnapshotName = Text where is_short_word(it)
 
 // A region's word for a snapshot's claims, such as their hash. It's spelled like a name.
-pub type Digest = Text where is_snapshot_name(it)
+pub type Digest = Text where is_short_word(it)
 
 // A name can come back after the server has forgotten it, perhaps for other claims. The server
 // gives it a new serial number then, which tells the two snapshots apart.
 pub data SnapshotId { holding: Holding, name: SnapshotName, digest: Digest? = none, serial: Int }
 
-fn is_snapshot_name(text: Str) -> Bool {
-  1 <= text.size <= 64 and text.bytes.all(c => c is '!'..='~')
-}
+fn is_short_word(text: Str) -> Bool { 1 <= text.size <= 64 and text.bytes.all(c => c is '!'..='~') }

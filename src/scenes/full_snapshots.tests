@@ -64,7 +64,7 @@ test "a snapshot that has given too many counts is full, and one with a new name
     expect send("ann", "FIND under:1000000") == ""
     expect send("german", "NEXT") == "BELOW q4 1000000"
 
-    // Another connection is asked about another amount, and takes the last of the room.
+    // Another connection is asked about another amount, and gives the last count.
     sign_in("twin", "german")
     expect send("twin", "SNAPSHOT q4 1") == "OK"
     start_waiting("bob", "FIND under:550000")

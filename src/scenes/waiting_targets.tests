@@ -10,7 +10,7 @@ import ./models { reply_by_sorting }
 
 with scenarios
 
-test "only so many percentiles are looked for at once, and an inquiry that ends makes room" {
+test "only 1,000 targets may wait at once, and a FIND that times out gives up its share" {
   with_server(() => {
     _ = start_crowd([200; 5], "50")
     sign_in("ann", "analyst")
@@ -60,9 +60,7 @@ test "each amount is one of the 1,000 waiting targets, and one that's settled ne
 const all_of_motr = "ERR missing motr/german motr/french motr/italian motr/romansh"
 
 // Has motor's regions answer until they're asked nothing more, which takes seconds.
-fn motor_answers() {
-  _ = tasks.map(motor[..3], book => { book.answer_while_asked() })
-}
+fn motor_answers() { _ = tasks.map(motor[..3], book => book.answer_while_asked()) }
 
 test "the oldest FIND of a misspelled portfolio makes room for one that has its snapshots" {
   with_books(motor, () => {
