@@ -1,5 +1,5 @@
 // What the regions have said, what analysts are waiting for, and what follows from those.
-part admission, board, snapshots, truthful_run
+part admission, board, reports, snapshots, truthful_run
 
 import ./figures { Figure, Target, Total, work_out }
 import ./inquiry { Inquiries, Inquiry, InquiryId }
@@ -74,90 +74,6 @@ spec fn Survey.owes(self, holding: Holding, amount: Amount, query: Query) -> Boo
 
 spec fn Survey.waits_for(self, holding: Holding, query: Query) -> Bool {
   query.source(@tallies, holding) is none or any amount: Amount { @owes(holding, amount, query) }
-}
-
-pub type Verdict =
-  | figures(List<Figure>)        // one for each target
-  | out_of_range(List<Holding>)  // those that have a claim beyond an end where a target fell
-
-// `sources` has a tally for each of the query's holdings.
-pub data Report { sources: List<Frozen<Tally>>, verdict: Verdict }
-
-// Whether the search for one of `targets` has come out beyond this end of the range.
-spec fn has_ended_beyond(tallies: [Frozen<Tally>], targets: [Target], end: End) -> Bool {
-  tallies.size <= max_sources
-    and Total.of(tallies.sum(it => it.claim_count)) is some(total)
-    and any target in targets {
-      work_out(tallies, total, target) is :beyond(ends) and ends.has(end)
-    }
-}
-
-spec fn are_narrowed_down(tallies: [Frozen<Tally>], targets: [Target]) -> Bool {
-  tallies.size <= max_sources
-    and Total.of(tallies.sum(it => it.claim_count)) is some(total)
-    and every target in targets { work_out(tallies, total, target) is not :needs(_) }
-}
-
-// Whether the verdict is the one for these targets, by the counts in the report's sources.
-spec fn Report.answers(self, targets: [Target]) -> Bool {
-  @sources.size <= max_sources and match @verdict {
-    :figures(found) => found.size == targets.size
-      and every i, target in targets { found[i].answers(target, @sources) }
-    :out_of_range(holders) => are_narrowed_down(@sources, targets)
-      and (any end in End.all { has_ended_beyond(@sources, targets, end) })
-      and holders
-        == @sources
-          .filter(source => any end in End.all {
-            has_ended_beyond(@sources, targets, end) and source.has_counted_beyond(end)
-          })
-          .map(source => source.snapshot.holding)
-  }
-}
-
-// Returns none until every region has said enough to narrow down all of the targets.
-pub fn Survey.report(self, query: Query) -> Report? {
-  claim terminates
-  claim never panics
-
-  // A report draws on the current snapshot of each of the query's holdings, and on nothing else.
-  claim if succeeds and result is some(report) {
-    query.draws_on(@tallies, report.sources) and report.answers(query.targets)
-  }
-
-  // There's no result exactly when one of those is being waited for.
-  claim (succeeds and result is none)
-    == any holding in query.holdings() { @waits_for(holding, query) }
-
-  // It only fails if all of its snapshots are empty.
-  claim fails
-    == every holding in query.holdings() { query.source(@tallies, holding)?.claim_count == 0 }
-
-  sources = try query.sources(@tallies)
-  total = Total.of(sources.sum(it => it.claim_count)) else fail Refusal.empty
-  var settled = List<Figure>(), passed = List<End>()
-  for done, target in query.targets {
-    invariant every end: End {
-      passed.has(end) == has_ended_beyond(sources, query.targets[..done], end)
-    }
-
-    invariant if passed.is_empty() {
-      settled.size == done and every i in 0..done { settled[i].answers(query.targets[i], sources) }
-    }
-
-    match work_out(sources, total, target) {
-      :settled(figure) => settled.push(figure)
-      :beyond(ends) => passed.extend(ends)
-      :needs(amounts) => {
-        // A search only stops where one of the query's own holdings owes a count.
-        prove any holding in query.holdings() { @owes(holding, amounts[0], query) }
-        return none
-      }
-    }
-  }
-
-  if passed.is_empty() { return Report { sources, verdict: :figures(settled) } }
-  holders = sources.filter(source => passed.any(end => source.has_counted_beyond(end)))
-  Report { sources, verdict: :out_of_range(holders.map(source => source.snapshot.holding)) }
 }
 
 fn Survey.uncounted_by(self, holding: Holding, amounts: [Amount]) -> List<Amount> {
