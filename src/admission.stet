@@ -55,7 +55,7 @@ pub fn Survey.open_inquiry(edit self, query: Query) -> InquiryId {
   proof sum_same(
     waiting,
     it => if @lacks_snapshot(it.query) { 0 } else { it.query.targets.size },
-    it => if it.lacks_snapshot { 0 } else { it.query.targets.size },
+    it => if it.lacks_snapshot() { 0 } else { it.query.targets.size },
   )
 
   if @open_targets() + query.targets.size > max_open_targets {
@@ -73,14 +73,15 @@ fn Survey.open_targets(self) -> Int { @inquiries.values().sum(it => it.query.tar
 
 // Ends inquiries that lack a snapshot, oldest first, until `count` more targets fit.
 fn Survey.make_room(edit self, count: Size) {
-  staying = @inquiries.values().sum(it => if it.lacks_snapshot { 0 } else { it.query.targets.size })
+  staying =
+    @inquiries.values().sum(it => if it.lacks_snapshot() { 0 } else { it.query.targets.size })
   if staying + count > max_open_targets { fail Refusal.busy }
   while @open_targets() + count > max_open_targets {
     // Each inquiry is either as it was, or lacked a snapshot and has been left the list of those.
     invariant every id, wanted in old @inquiries {
       @inquiries.get(id) == wanted
         or (not @inquiries.has(id)
-          and wanted.lacks_snapshot
+          and wanted.lacks_snapshot()
           and @displaced.get(id)
             == wanted.query.holdings().filter(it => wanted.query.source(@tallies, it) is none))
     }
@@ -88,7 +89,7 @@ fn Survey.make_room(edit self, count: Size) {
     // Those that have gone are older than any that's left and lacks a snapshot.
     invariant every id, _ in old @inquiries {
       @inquiries.has(id)
-        or every other, open in @inquiries { Int(id) < Int(other) or not open.lacks_snapshot }
+        or every other, open in @inquiries { Int(id) < Int(other) or not open.lacks_snapshot() }
     }
 
     @displace_oldest()
@@ -96,7 +97,7 @@ fn Survey.make_room(edit self, count: Size) {
 }
 
 fn Survey.displace_oldest(edit self) {
-  lacking = @inquiries.filter_map((id, open) => if open.lacks_snapshot { some(id) } else { none })
+  lacking = @inquiries.filter_map((id, open) => if open.lacks_snapshot() { some(id) } else { none })
   oldest = lacking.min_by(id => Int(id)) else panic("those that stay leave enough room")
   ended = @inquiries.swap_remove(oldest) else panic("it was just found")
 

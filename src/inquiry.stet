@@ -9,10 +9,16 @@ import ./terms { Amount, Holding, Portfolio }
 
 pub data Inquiry {
   query: Query,
+  searches: Searches?,  // none while the query lacks a snapshot, since no search can begin then
+}
+
+// How far a query's searches have got, by the counts that its sources have given.
+pub data Searches {
   stops: List<List<Amount>>,  // for each target, the amounts that it needs counts for
   is_blocked: Bool,           // whether one of those is owed by a snapshot that's full
-  lacks_snapshot: Bool,
 }
+
+// ## The searches
 
 fn are_blocked(sources: Sources, stops: [List<Amount>]) -> Bool {
   claim result == any own in sources {
@@ -36,12 +42,46 @@ pub fn stops_for(sources: Sources, target: Target) -> List<Amount> {
 }
 
 // Whether the stops are those that searching afresh would give.
-pub spec fn Inquiry.is_up_to_date(self, current: Snapshots) -> Bool {
-  sources: Sources = @query.sources(current) else []
-  @stops.size == @query.targets.size
-    and (every i, target in @query.targets { @stops[i] == stops_for(sources, target) })
+spec fn Searches.are_up_to_date(self, sources: Sources, targets: [Target]) -> Bool {
+  @stops.size == targets.size
+    and (every i, target in targets { @stops[i] == stops_for(sources, target) })
     and @is_blocked == are_blocked(sources, @stops)
-    and @lacks_snapshot == (@query.sources(current) is none)
+}
+
+fn Searches.new(sources: Sources, targets: [Target]) -> Searches {
+  claim terminates
+  claim never panics
+  claim result.are_up_to_date(sources, targets)
+
+  stops = targets.map(target => stops_for(sources, target))
+  Searches { stops, is_blocked: are_blocked(sources, stops) }
+}
+
+// Whether each search is up to date, or has stopped where all the counts are now in.
+spec fn Searches.can_catch_up(self, sources: Sources, targets: [Target]) -> Bool {
+  @stops.size == targets.size and every i, target in targets {
+    @stops[i] == stops_for(sources, target) or @stops[i].any(it => is_counted(sources, it))
+  }
+}
+
+fn Searches.advance(edit self, sources: Sources, targets: [Target]) {
+  proved require @can_catch_up(sources, targets)
+  claim terminates
+  claim never panics
+  claim @are_up_to_date(sources, targets)
+
+  for i, edit amounts in @stops {
+    if amounts.any(it => is_counted(sources, it)) { amounts = stops_for(sources, targets[i]) }
+  }
+
+  @is_blocked = are_blocked(sources, @stops)
+}
+
+// ## One inquiry
+
+pub spec fn Inquiry.is_up_to_date(self, current: Snapshots) -> Bool {
+  sources = @query.sources(current) else return @searches is none
+  @searches is some(kept) and kept.are_up_to_date(sources, @query.targets)
 }
 
 pub fn Inquiry.new(take query: Query, current: Snapshots) -> Inquiry {
@@ -49,23 +89,14 @@ pub fn Inquiry.new(take query: Query, current: Snapshots) -> Inquiry {
   claim never panics
   claim result.query == query and result.is_up_to_date(current)
 
-  sources: Sources = query.sources(current) else []
-  stops = query.targets.map(target => stops_for(sources, target))
-  Inquiry {
-    query,
-    stops,
-    is_blocked: are_blocked(sources, stops),
-    lacks_snapshot: sources.is_empty(),
-  }
+  searches = query.sources(current).map(sources => Searches.new(sources, query.targets))
+  Inquiry { query, searches }
 }
 
-// Whether each search is up to date, or has stopped where all the counts are now in. That's so
-// after any answer, but not once a snapshot has been replaced.
+// This holds after any answer, but not once a snapshot has been fixed.
 pub spec fn Inquiry.can_catch_up(self, current: Snapshots) -> Bool {
-  sources: Sources = @query.sources(current) else []
-  @stops.size == @query.targets.size and every i, target in @query.targets {
-    @stops[i] == stops_for(sources, target) or @stops[i].any(it => is_counted(sources, it))
-  }
+  sources = @query.sources(current) else return @searches is none
+  @searches is some(kept) and kept.can_catch_up(sources, @query.targets)
 }
 
 fn Inquiry.advance(edit self, current: Snapshots) {
@@ -74,24 +105,25 @@ fn Inquiry.advance(edit self, current: Snapshots) {
   claim never panics
   claim @query == old @query and @is_up_to_date(current)
 
-  sources: Sources = @query.sources(current) else []
-  for i, edit amounts in @stops {
-    if amounts.any(it => is_counted(sources, it)) {
-      amounts = stops_for(sources, @query.targets[i])
-    }
-  }
-
-  @is_blocked = are_blocked(sources, @stops)
-  @lacks_snapshot = sources.is_empty()
+  sources = @query.sources(current) else return
+  if edit @searches is some(kept) { kept.advance(sources, @query.targets) }
 }
 
-pub spec fn Inquiry.has_stop(self, amount: Amount) -> Bool { @stops.any(it => it.has(amount)) }
+pub fn Inquiry.lacks_snapshot(self) -> Bool { @searches is none }
 
+pub spec fn Inquiry.has_stop(self, amount: Amount) -> Bool {
+  @searches is some(kept) and kept.stops.any(it => it.has(amount))
+}
+
+// Returns the amounts that its searches need counts for.
 pub fn Inquiry.amounts(self) -> List<Amount> {
   claim every amount: Amount { result.has(amount) == @has_stop(amount) }
 
-  @stops.flat_map(amounts => amounts)
+  kept = @searches else return []  // It asks for nothing until it has all of its snapshots.
+  kept.stops.flat_map(amounts => amounts)
 }
+
+// ## All the inquiries
 
 pub type InquiryId = distinct Int
 pub type Inquiries = Map<InquiryId, Frozen<Inquiry>>
@@ -152,16 +184,15 @@ pub proof fn answers_let_it_catch_up(
 
   claim open.can_catch_up(later)
 
-  first: Sources = open.query.sources(earlier) else []
-  second: Sources = open.query.sources(later) else []
-
   // The query has the same snapshots as before, or lacks one both times.
-  prove know_all_of(second, first)
-  prove every target: Target {
-    stops_for(second, target) == stops_for(first, target)
-      or stops_for(first, target).any(it => is_counted(second, it))
-  } by {
-    stops_stay_put(first, second, target)
+  if open.query.sources(earlier) is some(first) and open.query.sources(later) is some(second) {
+    prove know_all_of(second, first)
+    prove every target: Target {
+      stops_for(second, target) == stops_for(first, target)
+        or stops_for(first, target).any(it => is_counted(second, it))
+    } by {
+      stops_stay_put(first, second, target)
+    }
   }
 }
 

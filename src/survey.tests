@@ -153,7 +153,7 @@ test "what's kept of a search is what searching afresh gives" (events: List<Even
         state.answer(state.current(region), true_answers(claims[Int(region)], [amount]))
     }
 
-    expect state.inquiries.get(id)?.stops == Inquiry.new(query, state.tallies).stops
+    expect state.inquiries.get(id)?.searches == Inquiry.new(query, state.tallies).searches
   }
 }
 

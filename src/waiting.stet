@@ -98,8 +98,8 @@ pub fn Survey.is_waiting(self, id: InquiryId) -> Bool {
   proof kept_stops_are_true(self, open.value)
   proof stopped_inquiry_waits(self, id)
   proof kept_block_is_true(self, open.value)
-  if open.is_blocked { return false }
-  open.stops.any(it => not it.is_empty()) or open.lacks_snapshot
+  searches = open.searches else return true  // It's waiting for a snapshot.
+  not searches.is_blocked and searches.stops.any(it => not it.is_empty())
 }
 
 proof fn kept_stops_are_true(state: Survey, open: Inquiry) {
@@ -113,7 +113,7 @@ proof fn kept_stops_are_true(state: Survey, open: Inquiry) {
 proof fn kept_block_is_true(state: Survey, open: Inquiry) {
   require open.is_up_to_date(state.tallies)
 
-  claim open.is_blocked
+  claim (open.searches is some(kept) and kept.is_blocked)
     == any holding in open.query.holdings() { state.is_blocked_by(holding, open.query) }
 
   kept_stops_are_true(state, open)
@@ -128,12 +128,15 @@ proof fn kept_block_is_true(state: Survey, open: Inquiry) {
 }
 
 proof fn stopped_inquiry_waits(state: Survey, id: InquiryId) {
-  claim if state.inquiries.get(id) is some(open) and open.stops.any(it => not it.is_empty()) {
+  claim if state.inquiries.get(id) is some(open)
+      and open.searches is some(kept)
+      and kept.stops.any(it => not it.is_empty()) {
     any holding in open.query.holdings() { state.waits_for(holding, open.query) }
   }
 
   if state.inquiries.get(id) is some(open)
-      and open.stops.first_where(it => not it.is_empty()) is some(amounts) {
+      and open.searches is some(kept)
+      and kept.stops.first_where(it => not it.is_empty()) is some(amounts) {
     kept_stops_are_true(state, open.value)
     prove open.has_stop(amounts[0])
     prove any holding in open.query.holdings() { state.owes(holding, amounts[0], open.query) }
