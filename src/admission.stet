@@ -102,7 +102,7 @@ fn Survey.displace_oldest(edit self) {
   ended = @inquiries.swap_remove(oldest) else panic("it was just found")
 
   // The snapshots may arrive before its analyst is told, and then nobody would be at fault.
-  @displaced[oldest] = ended.query.holdings().filter(it => ended.query.source(@tallies, it) is none)
+  @displaced[oldest] = ended.query.lacking(@tallies)
 }
 
 // If the inquiry was ended to make room, returns the holdings that it lacked then.

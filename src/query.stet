@@ -50,6 +50,11 @@ pub fn Query.source(self, current: Snapshots, holding: Holding) -> Frozen<Tally>
   if @includes(own.snapshot) { own } else { none }
 }
 
+// Returns the holdings that have no snapshot for this query.
+pub fn Query.lacking(self, current: Snapshots) -> List<Holding> {
+  @holdings().filter(holding => @source(current, holding) is none)
+}
+
 // Whether `sources` has the current snapshot of each holding in turn, and the query includes it.
 pub spec fn Query.draws_on(self, current: Snapshots, sources: [Frozen<Tally>]) -> Bool {
   sources.size == @holdings().size and every i, holding in @holdings() {
@@ -57,6 +62,7 @@ pub spec fn Query.draws_on(self, current: Snapshots, sources: [Frozen<Tally>]) -
   }
 }
 
+// Returns none while the query lacks a snapshot.
 pub fn Query.sources(self, current: Snapshots) -> Sources? {
   claim terminates
   claim never panics

@@ -25,13 +25,33 @@ spec fn Survey.waits_for(self, holding: Holding, query: Query) -> Bool {
   query.source(@tallies, holding) is none or any amount: Amount { @owes(holding, amount, query) }
 }
 
+// Whether the query needs another count from this holding, whose snapshot is full.
+spec fn Survey.is_blocked_by(self, holding: Holding, query: Query) -> Bool {
+  @tallies.get(holding) is some(own)
+    and own.marks().size == 500_000
+    and any amount: Amount { @owes(holding, amount, query) }
+}
+
 fn Survey.uncounted_by(self, holding: Holding, amounts: [Amount]) -> List<Amount> {
   claim every amount: Amount {
     result.has(amount) == (amounts.has(amount) and @has_yet_to_count(holding, amount))
   }
 
-  own = @tallies.get(holding) else return []
+  own = @tallies.get(holding) else return []  // Only a snapshot can owe a count.
   amounts.filter(amount => own.known_below(amount) is none)
+}
+
+// Returns the holdings that owe the query a count. None does while it lacks a snapshot.
+fn Survey.owing(self, query: Query) -> List<Holding> {
+  claim terminates
+  claim never panics
+  claim result
+    == query.holdings().filter(holding => any amount: Amount { @owes(holding, amount, query) })
+
+  fresh = Inquiry.new(query, @tallies)
+  proof kept_stops_are_true(self, fresh)
+  amounts = fresh.amounts()
+  query.holdings().filter(holding => not @uncounted_by(holding, amounts).is_empty())
 }
 
 // Returns the holdings that the query is waiting for.
@@ -40,24 +60,8 @@ pub fn Survey.missing(self, query: Query) -> List<Holding> {
   claim never panics
   claim result == query.holdings().filter(holding => @waits_for(holding, query))
 
-  fresh = Inquiry.new(query, @tallies)
-  proof kept_stops_are_true(self, fresh)
-  amounts = fresh.amounts()
-  query.holdings().filter(holding => @is_missing(holding, query, amounts))
-}
-
-fn Survey.is_missing(self, holding: Holding, query: Query, stops: [Amount]) -> Bool {
-  proved require every amount: Amount { stops.has(amount) == @has_stopped_at(amount, query) }
-  claim result == @waits_for(holding, query)
-
-  query.source(@tallies, holding) is none or not @uncounted_by(holding, stops).is_empty()
-}
-
-// Whether the query needs another count from this holding, whose snapshot is full.
-spec fn Survey.is_blocked_by(self, holding: Holding, query: Query) -> Bool {
-  @tallies.get(holding) is some(own)
-    and own.marks().size == 500_000
-    and any amount: Amount { @owes(holding, amount, query) }
+  lacking = query.lacking(@tallies)
+  if lacking.is_empty() { @owing(query) } else { lacking }
 }
 
 // Returns the holdings whose snapshots are full, and owe the query a count.
@@ -68,17 +72,7 @@ pub fn Survey.full(self, query: Query) -> List<Holding> {
 
   // This nearly always saves a search.
   if not query.holdings().any(holding => @is_full(holding)) { return [] }
-  fresh = Inquiry.new(query, @tallies)
-  proof kept_stops_are_true(self, fresh)
-  amounts = fresh.amounts()
-  query.holdings().filter(holding => @is_blocking(holding, query, amounts))
-}
-
-fn Survey.is_blocking(self, holding: Holding, query: Query, stops: [Amount]) -> Bool {
-  proved require every amount: Amount { stops.has(amount) == @has_stopped_at(amount, query) }
-  claim if query.holdings().has(holding) { result == @is_blocked_by(holding, query) }
-
-  @is_full(holding) and not @uncounted_by(holding, stops).is_empty()
+  @owing(query).filter(holding => @is_full(holding))
 }
 
 fn Survey.is_full(self, holding: Holding) -> Bool {
