@@ -174,12 +174,13 @@ fn Session.ask(edit self, edit connection: listener.Connection) -> Text {
   claim if fails { @asked == old @asked }
 
   snapshot = @snapshot else fail Refusal.stale
-  amounts = wait_for(edit connection, question_wait, () => {
+  var owed = List<Amount>()
+  wait_until(edit connection, question_wait, () => {
     owed = survey.questions(snapshot)
-    if owed.is_empty() { none } else { some(owed) }
+    not owed.is_empty()
   })
 
-  @asked = amounts else []
+  @asked = owed
   if @asked.is_empty() { "IDLE" } else { "BELOW {snapshot.name} {protocol.spaced(@asked)}" }
 }
 
@@ -263,10 +264,11 @@ fn find(edit connection: listener.Connection, query: Query, wording: Wording) ->
 
   if final_reply(query, wording) is some(reply) { return reply }
   open = OpenInquiry { id: survey.change(state => state.open_inquiry(query)) }
-  _ = wait_for(edit connection, result_wait, () => {
-    if survey.view(state => state.is_waiting(open.id)) { none } else { some(true) }
-  })
-
+  wait_until(
+    edit connection,
+    result_wait,
+    () => survey.view(state => not state.is_waiting(open.id)),
+  )
   if survey.view(state => state.lacked_when_displaced(open.id)) is some(holdings) {
     return protocol.missing_text(holdings, wording)
   }
@@ -285,18 +287,17 @@ fn final_reply(query: Query, wording: Wording) -> Text? {
   if full.is_empty() { none } else { protocol.full_text(full, wording) }
 }
 
-// Returns what `look` finds in the state, as soon as it finds anything, or none after `timeout`. It
-// goes on if the client closes its sending side, as one does whose input is a pipe.
-fn wait_for<T: Owned>(
+// Waits until `is_done`, which is asked again after each change to the survey, or until `timeout`
+// has passed. It goes on if the client closes its sending side, as one does whose input is a pipe.
+fn wait_until(
   edit connection: listener.Connection,
   timeout: Duration,
-  look: fn() -> T? fails Refusal,
-) -> T? {
+  is_done: fn() -> Bool fails Refusal,
+) {
   deadline = Clock.monotonic() + timeout
   loop {
     seen = survey.version()
-    if look() is some(found) { return found }
-    if Clock.monotonic() >= deadline { return none }
+    if is_done() or Clock.monotonic() >= deadline { return }
 
     // SIGTERM doesn't end a wait, so each one is short.
     if listener.is_draining() { fail listener.EndReason.draining }
