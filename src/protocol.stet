@@ -1,9 +1,9 @@
-// Parses lines into requests, and writes reports. README.md describes the protocol.
+// Parses lines into requests, and writes replies. README.md describes the protocol.
+import ./ending { Ending }
 import ./figures { Figure, HalfCentimes, Hundredths, Percent, Target }
 import ./query { Query, Scope, Selection }
 import ./refusal { Refusal }
 import ./search { Finding }
-import ./survey { Report }
 import ./tally { Tally }
 import ./terms { ClaimAmount, Count, Digest, Holding, Portfolio, SnapshotName, main_portfolio }
 
@@ -150,10 +150,18 @@ fn snapshot_line(source: Tally, wording: Wording) -> Text {
   }
 }
 
-pub fn report_text(report: Report, wording: Wording) -> Text {
-  match report.verdict {
-    :figures(found) => result_text(report.sources, found, wording)
-    :out_of_range(holders) => "ERR range {holding_names(holders, wording)}"
+pub fn ending_text(ending: Ending, wording: Wording) -> Text {
+  // Asking again can help after one of these and not after the other, so they're never mixed up.
+  claim if ending is :displaced(_) | :timed_out(_) { result.starts_with("ERR missing ") }
+  claim if ending is :full(_) { result.starts_with("ERR full ") }
+
+  match ending {
+    :empty => "ERR empty"
+    :out_of_range(holdings) => "ERR range {holding_names(holdings, wording)}"
+    :figures(sources, found) => result_text(sources, found, wording)
+    :full(holdings) => "ERR full {holding_names(holdings, wording)}"
+    :busy => "ERR busy"
+    :displaced(holdings) | :timed_out(holdings) => "ERR missing {holding_names(holdings, wording)}"
   }
 }
 
@@ -164,14 +172,6 @@ fn result_text(sources: [Frozen<Tally>], found: [Figure], wording: Wording) -> T
 
   lines.push("END")
   lines.join("\n")
-}
-
-pub fn missing_text(holdings: [Holding], wording: Wording) -> Text {
-  "ERR missing {holding_names(holdings, wording)}"
-}
-
-pub fn full_text(holdings: [Holding], wording: Wording) -> Text {
-  "ERR full {holding_names(holdings, wording)}"
 }
 
 fn holding_names(holdings: [Holding], wording: Wording) -> Text {

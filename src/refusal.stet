@@ -1,4 +1,5 @@
-// Why a request was refused. The client gets "ERR" and the case's name.
+// Why a request was refused. The client gets "ERR" and the case's name. A FIND that's
+// carried out has an `Ending` instead.
 pub type Refusal =
   | unknown        // There's no such command.
   | bad            // An argument is missing, malformed or out of range.
@@ -6,6 +7,5 @@ pub type Refusal =
   | contradiction  // It can't be true together with what the snapshot said before.
   | full           // The snapshot would have too many counts, or the region too many portfolios.
   | stale          // That snapshot isn't the region's current one, or none has been fixed.
-  | empty          // The snapshots have no claims, so there's nothing to find.
   | unasked        // No question is open on this connection.
   | busy           // Too many targets would be waiting, or memory is short.

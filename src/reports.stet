@@ -1,13 +1,6 @@
 // Works out what a FIND's targets come to, once the regions have given the counts that they need.
 part of survey
 
-pub type Verdict =
-  | figures(List<Figure>)        // one for each target
-  | out_of_range(List<Holding>)  // those that have a claim beyond an end where a target fell
-
-// `sources` has a tally for each of the query's holdings.
-pub data Report { sources: List<Frozen<Tally>>, verdict: Verdict }
-
 // Whether the search for one of `targets` has come out beyond this end of the range.
 spec fn has_ended_beyond(tallies: [Frozen<Tally>], targets: [Target], end: End) -> Bool {
   tallies.size <= max_sources
@@ -23,42 +16,47 @@ spec fn are_narrowed_down(tallies: [Frozen<Tally>], targets: [Target]) -> Bool {
     and every target in targets { work_out(tallies, total, target) is not :needs(_) }
 }
 
-// Whether the verdict is the one for these targets, by the counts in the report's sources.
-spec fn Report.answers(self, targets: [Target]) -> Bool {
-  @sources.size <= max_sources and match @verdict {
-    :figures(found) => found.size == targets.size
-      and every i, target in targets { found[i].answers(target, @sources) }
-    :out_of_range(holders) => are_narrowed_down(@sources, targets)
-      and (any end in End.all { has_ended_beyond(@sources, targets, end) })
+// Whether this is what the targets come to, by the counts in `sources`.
+spec fn follows_from(ending: Ending, sources: [Frozen<Tally>], targets: [Target]) -> Bool {
+  sources.size <= max_sources and match ending {
+    :empty => every source in sources { source.claim_count == 0 }
+    :out_of_range(holders) => are_narrowed_down(sources, targets)
+      and (any end in End.all { has_ended_beyond(sources, targets, end) })
       and holders
-        == @sources
+        == sources
           .filter(source => any end in End.all {
-            has_ended_beyond(@sources, targets, end) and source.has_counted_beyond(end)
+            has_ended_beyond(sources, targets, end) and source.has_counted_beyond(end)
           })
           .map(source => source.snapshot.holding)
+    :figures(named, found) => named == sources
+      and found.size == targets.size
+      and every i, target in targets { found[i].answers(target, sources) }
+    else => false
   }
 }
 
-// Returns none until every region has said enough to narrow down all of the targets.
-pub fn Survey.report(self, query: Query) -> Report? {
+// Returns `:empty`, `:out_of_range` or `:figures`, or none until every region has said enough to
+// narrow down all of the targets.
+pub fn Survey.report(self, query: Query) -> Ending? {
   claim terminates
   claim never panics
 
   // A report draws on the current snapshot of each of the query's holdings, and on nothing else.
-  claim if succeeds and result is some(report) {
-    query.draws_on(@tallies, report.sources) and report.answers(query.targets)
+  claim if result is some(ending) {
+    query.sources(@tallies) is some(all)
+      and query.draws_on(@tallies, all)
+      and follows_from(ending, all, query.targets)
   }
 
   // There's no result exactly when one of those is being waited for.
-  claim (succeeds and result is none)
-    == any holding in query.holdings() { @waits_for(holding, query) }
+  claim (result is none) == any holding in query.holdings() { @waits_for(holding, query) }
 
-  // It only fails if all of its snapshots are empty.
-  claim fails
+  // It's empty exactly when all of its snapshots are.
+  claim (result is some(:empty))
     == every holding in query.holdings() { query.source(@tallies, holding)?.claim_count == 0 }
 
   sources = try query.sources(@tallies)
-  total = Total.of(sources.sum(it => it.claim_count)) else fail Refusal.empty
+  total = Total.of(sources.sum(it => it.claim_count)) else return :empty
   var settled = List<Figure>(), passed = List<End>()
   for done, target in query.targets {
     invariant every end: End {
@@ -80,7 +78,7 @@ pub fn Survey.report(self, query: Query) -> Report? {
     }
   }
 
-  if passed.is_empty() { return Report { sources, verdict: :figures(settled) } }
+  if passed.is_empty() { return :figures(sources, settled) }
   holders = sources.filter(source => passed.any(end => source.has_counted_beyond(end)))
-  Report { sources, verdict: :out_of_range(holders.map(source => source.snapshot.holding)) }
+  :out_of_range(holders.map(source => source.snapshot.holding))
 }

@@ -2,6 +2,7 @@
 // rules, and each of the parts does one job with it.
 part admission, board, reports, rounds, snapshots, truthful_run, waiting
 
+import ./ending { Ending }
 import ./figures { Figure, Target, Total, work_out }
 import ./inquiry { Inquiries, Inquiry, InquiryId }
 import ./marks { Mark }

@@ -35,7 +35,7 @@ fn Survey.hear_from(edit self, regions: [Region], claims: [List<Int>], query: Qu
 
 fn Survey.halfway_amount(self) -> Int? {
   report = try @report(halfway)
-  :figures([:percentile(_, finding)]) = report.verdict else panic("that isn't what was asked for")
+  :figures(_, [:percentile(_, finding)]) = report else panic("that isn't what was asked for")
   finding.amount
 }
 
@@ -59,7 +59,7 @@ test "a region with no claims is never asked, and with no claims at all there's 
   var state = survey_of(claims)
   state.hear_from([:german], claims, halfway)
   expect state.halfway_amount() == 7
-  expect survey_of([[], [], [], []]).report(halfway) fails :empty
+  expect survey_of([[], [], [], []]).report(halfway) is some(:empty)
 }
 
 test "a new snapshot starts without counts, and the other regions keep theirs" {

@@ -4,6 +4,7 @@ import tasks
 import server/config
 import server/listener
 import ./callers { Caller, Callers }
+import ./ending { Ending }
 import ./inquiry { InquiryId }
 import ./marks { Mark }
 import ./protocol { Request, Wording }
@@ -233,58 +234,61 @@ unique type OpenInquiry { id: InquiryId } cleanup close_inquiry(id)
 fn close_inquiry(id: InquiryId) { survey.change(state => state.close_inquiry(id)) }
 
 fn find(edit connection: listener.Connection, query: Query, wording: Wording) -> Text {
-  // The regions are asked about these targets for as long as it waits, and the reply is their
-  // report, the full snapshots that block them, or who it's waiting for.
+  claim if succeeds {
+    last ending_of(_, query) returned ending and result == protocol.ending_text(ending, wording)
+  }
+
+  claim never fails :busy  // That's an ending, so the claims below say when it comes.
+
+  protocol.ending_text(ending_of(edit connection, query), wording)
+}
+
+fn ending_of(edit connection: listener.Connection, query: Query) -> Ending {
+  // The regions are asked about these targets for as long as it waits.
   claim before Survey.report(_, wanted) { wanted == query }
   claim before listener.Connection.wait_for {
     Survey.open_inquiry(_, query) returned _ and Survey.close_inquiry never called
   }
 
-  claim if succeeds {
-    (last Survey.report returned some(report) and result == protocol.report_text(report, wording))
-      or (last Survey.full(_, query) returned full
-        and not full.is_empty()
-        and result == protocol.full_text(full, wording))
-      or (last Survey.open_inquiry(_, query) returned id
-        and last Survey.lacked_when_displaced(_, id) returned some(lacked)
-        and result == protocol.missing_text(lacked, wording))
-      or (last Survey.report returned none
-        and last Survey.full(_, query) returned []
-        and last Survey.missing(_, wanted) returned holdings
-        and wanted == query
-        and result == protocol.missing_text(holdings, wording))
+  claim if succeeds { is_called_for(result, query) }
+
+  if known_ending(query) is some(ending) { return ending }
+  id = survey.change(state => state.open_inquiry(query)) catch :busy { return :busy }
+  open = OpenInquiry { id }
+  wait_until(edit connection, result_wait, () => survey.view(state => not state.is_waiting(id)))
+  if survey.view(state => state.lacked_when_displaced(open.id)) is some(lacked) {
+    return :displaced(lacked)
   }
 
-  // An analyst is only turned away if it would have to wait, and there's no room for that.
-  claim if fails :busy {
-    last Survey.report(_, query) returned none
-      and last Survey.full(_, query) returned []
-      and Survey.open_inquiry(_, query) failed
-  }
-
-  if final_reply(query, wording) is some(reply) { return reply }
-  open = OpenInquiry { id: survey.change(state => state.open_inquiry(query)) }
-  wait_until(
-    edit connection,
-    result_wait,
-    () => survey.view(state => not state.is_waiting(open.id)),
-  )
-  if survey.view(state => state.lacked_when_displaced(open.id)) is some(holdings) {
-    return protocol.missing_text(holdings, wording)
-  }
-
-  if final_reply(query, wording) is some(reply) { return reply }
-  protocol.missing_text(survey.view(state => state.missing(query)), wording)
+  known_ending(query) else :timed_out(survey.view(state => state.missing(query)))
 }
 
-// Returns none if waiting for the regions could still give a result.
-fn final_reply(query: Query, wording: Wording) -> Text? {
-  if survey.view(state => state.report(query)) is some(report) {
-    return protocol.report_text(report, wording)
-  }
-
+// Returns none if the query has yet to hear from regions that can still answer.
+fn known_ending(query: Query) -> Ending? {
+  if survey.view(state => state.report(query)) is some(ending) { return ending }
   full = survey.view(state => state.full(query))
-  if full.is_empty() { none } else { protocol.full_text(full, wording) }
+  if full.is_empty() { none } else { :full(full) }
+}
+
+// Whether the ending is what the survey last said of this query. An analyst is only turned away, or
+// told that time ran out, if it has no report and no full snapshot blocks it.
+spec fn is_called_for(ending: Ending, query: Query) -> Bool {
+  has_to_wait =
+    last Survey.report(_, query) returned none and last Survey.full(_, query) returned []
+  match ending {
+    :displaced(holdings) => last Survey.open_inquiry(_, query) returned id
+      and last Survey.lacked_when_displaced(_, id) returned some(lacked)
+      and holdings == lacked
+    :empty | :out_of_range(_) | :figures(_, _) =>
+      last Survey.report returned some(report) and ending == report
+    :full(holdings) =>
+      last Survey.full(_, query) returned full and not full.is_empty() and holdings == full
+    :busy => has_to_wait and Survey.open_inquiry(_, query) failed
+    :timed_out(holdings) => has_to_wait
+      and last Survey.missing(_, wanted) returned missing
+      and wanted == query
+      and holdings == missing
+  }
 }
 
 // Waits until `is_done`, which is asked again after each change to the survey, or until `timeout`

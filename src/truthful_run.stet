@@ -27,6 +27,9 @@ pub type Step =
   | open_inquiry(Query)
   | close_inquiry(InquiryId)
 
+// What the survey reported, and the snapshots that it drew on.
+pub data Report { sources: List<Frozen<Tally>>, ending: Ending }
+
 pub fn report_after(books: Books, steps: [Step], query: Query) -> Report? {
   claim never fails :contradiction
   claim if succeeds and result is some(report) {
@@ -41,7 +44,7 @@ pub fn report_after(books: Books, steps: [Step], query: Query) -> Report? {
     take_truthful_step(edit state, books, step) catch :stale | :full | :busy {}
   }
 
-  report = try state.report(query)
+  report = Report { sources: try query.sources(state.tallies), ending: try state.report(query) }
   proof true_survey_agrees_with_sorting(state, books, query, report)
   report
 }
@@ -64,8 +67,10 @@ spec fn Report.is_what_sorting_gives(self, books: Books, targets: [Target]) -> B
     any target in targets { falls_beyond(claims, target, end) }
   }
 
-  match @verdict {
-    :figures(found) => not is_refused
+  match @ending {
+    :empty => every own in claims { own.is_empty() }
+    :figures(named, found) => not is_refused
+      and named == @sources
       and found.size == targets.size
       and every i, target in targets { is_figure_of(claims, target, found[i]) }
     :out_of_range(holders) => is_refused
@@ -76,6 +81,7 @@ spec fn Report.is_what_sorting_gives(self, books: Books, targets: [Target]) -> B
               and claims_of(books, source.snapshot).any(amount => is_beyond(amount, end))
           })
           .map(source => source.snapshot.holding)
+    else => false
   }
 }
 
@@ -204,7 +210,7 @@ proof fn true_survey_agrees_with_sorting(
   report: Report,
 ) {
   require state.is_true_of(books), query.draws_on(state.tallies, report.sources)
-  require report.answers(query.targets)
+  require follows_from(report.ending, report.sources, query.targets)
 
   claim report.is_what_sorting_gives(books, query.targets)
 
@@ -213,8 +219,8 @@ proof fn true_survey_agrees_with_sorting(
 
   // All that follows rests on this: each source is true of the claims of its own name and digest.
   prove are_true_of(report.sources, claims)
-  match report.verdict {
-    :figures(found) => {
+  match report.ending {
+    :figures(_, found) => {
       prove every i, target in targets {
         is_figure_of(claims, target, found[i])
           and every end: End { not falls_beyond(claims, target, end) }
@@ -255,6 +261,7 @@ proof fn true_survey_agrees_with_sorting(
         },
       )
     }
+    else => {}
   }
 }
 

@@ -20,7 +20,7 @@ test "a truthful run gives a report, once the counts that it needs are in" {
   steps.append([:snapshot(in_main(:german), "tuesday", none), :answer(french, amounts)])
   steps.append([:answer(german, amounts), :snapshot(in_main(:german), "monday", none)])
   expect report_after(books, steps, median) is some(report)
-    and report.verdict is :figures([:median(mean, _, _)])
+    and report.ending is :figures(_, [:median(mean, _, _)])
     and mean == 3 + 5
 }
 
@@ -32,7 +32,7 @@ test "a truthful run is refused, once it has counted a claim beyond the range" {
   var steps: List<Step> = Region.all.map(region => Step.snapshot(in_main(region), "monday", none))
   italian = SnapshotId { holding: in_main(:italian), name: "monday", serial: 3 }
   steps.push(:answer(italian, amounts))
-  expect report_after(books, steps, median)?.verdict == :out_of_range([italian.holding])
+  expect report_after(books, steps, median)?.ending == :out_of_range([italian.holding])
 }
 
 test "a truthful run counts the claims under an amount, even those beyond the range" {
@@ -42,6 +42,7 @@ test "a truthful run counts the claims under an amount, even those beyond the ra
   var steps: List<Step> = Region.all.map(region => Step.snapshot(in_main(region), "monday", none))
   german = SnapshotId { holding: in_main(:german), name: "monday", serial: 1 }
   steps.push(:answer(german, [5]))
-  expect report_after(books, steps, Query { ..median, targets: [:under(5)] })?.verdict
-    == :figures([:under(5, 2, [2, 0, 0, 0])])
+  expect report_after(books, steps, Query { ..median, targets: [:under(5)] })?.ending
+      is some(:figures(_, found))
+    and found == [:under(5, 2, [2, 0, 0, 0])]
 }

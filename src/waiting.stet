@@ -144,10 +144,7 @@ proof fn stopped_inquiry_waits(state: Survey, id: InquiryId) {
 pub proof fn search_never_stalls(state: Survey, id: InquiryId, query: Query) {
   require state.inquiries.get(id)?.query == query
 
-  claim if state.report(query) returns report {
-    (report is none) == (state.missing(query).size > 0)
-  }
-
+  claim (state.report(query) is none) == (state.missing(query).size > 0)
   claim every holding in state.missing(query) {
     query.source(state.tallies, holding) is none
       or (state.next_round().get(holding) is some(amounts) and amounts.size > 0)
