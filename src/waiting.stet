@@ -21,15 +21,19 @@ spec fn Survey.owes(self, holding: Holding, amount: Amount, query: Query) -> Boo
     and @has_yet_to_count(holding, amount)
 }
 
+spec fn Survey.owes_a_count(self, holding: Holding, query: Query) -> Bool {
+  any amount: Amount { @owes(holding, amount, query) }
+}
+
 spec fn Survey.waits_for(self, holding: Holding, query: Query) -> Bool {
-  query.source(@tallies, holding) is none or any amount: Amount { @owes(holding, amount, query) }
+  query.source(@tallies, holding) is none or @owes_a_count(holding, query)
 }
 
 // Whether the query needs another count from this holding, whose snapshot is full.
 spec fn Survey.is_blocked_by(self, holding: Holding, query: Query) -> Bool {
   @tallies.get(holding) is some(own)
     and own.marks().size == 500_000
-    and any amount: Amount { @owes(holding, amount, query) }
+    and @owes_a_count(holding, query)
 }
 
 fn Survey.uncounted_by(self, holding: Holding, amounts: [Amount]) -> List<Amount> {
@@ -45,12 +49,17 @@ fn Survey.uncounted_by(self, holding: Holding, amounts: [Amount]) -> List<Amount
 fn Survey.owing(self, query: Query) -> List<Holding> {
   claim terminates
   claim never panics
-  claim result
-    == query.holdings().filter(holding => any amount: Amount { @owes(holding, amount, query) })
+  claim result == query.holdings().filter(holding => @owes_a_count(holding, query))
 
   fresh = Inquiry.new(query, @tallies)
   proof kept_stops_are_true(self, fresh)
   amounts = fresh.amounts()
+  proof filter_same(
+    query.holdings(),
+    holding => not @uncounted_by(holding, amounts).is_empty(),
+    holding => @owes_a_count(holding, query),
+  )
+
   query.holdings().filter(holding => not @uncounted_by(holding, amounts).is_empty())
 }
 
@@ -72,6 +81,13 @@ pub fn Survey.full(self, query: Query) -> List<Holding> {
 
   // This nearly always saves a search.
   if not query.holdings().any(holding => @is_full(holding)) { return [] }
+  proof filter_twice(
+    query.holdings(),
+    holding => @owes_a_count(holding, query),
+    holding => @is_full(holding),
+    holding => @is_blocked_by(holding, query),
+  )
+
   @owing(query).filter(holding => @is_full(holding))
 }
 
@@ -94,6 +110,19 @@ pub fn Survey.is_waiting(self, id: InquiryId) -> Bool {
   proof kept_block_is_true(self, open.value)
   searches = open.searches else return true  // It's waiting for a snapshot.
   not searches.is_blocked and searches.stops.any(it => not it.is_empty())
+}
+
+proof fn filter_twice<T: Exact>(
+  items: [T],
+  first: fn(T) -> Bool,
+  second: fn(T) -> Bool,
+  both: fn(T) -> Bool,
+) {
+  require every item in items { both(item) == (first(item) and second(item)) }
+
+  claim identical(items.filter(first).filter(second), items.filter(both))
+
+  if items.size > 0 { filter_twice(items[..items.size - 1], first, second, both) }
 }
 
 proof fn kept_stops_are_true(state: Survey, open: Inquiry) {
@@ -158,7 +187,7 @@ pub proof fn search_never_stalls(state: Survey, id: InquiryId, query: Query) {
 
   prove every holding in state.missing(query) { state.waits_for(holding, query) }
   prove every holding: Holding {
-    if any amount: Amount { state.owes(holding, amount, query) } {
+    if state.owes_a_count(holding, query) {
       state.next_round().get(holding) is some(amounts) and amounts.size > 0
     }
   }
