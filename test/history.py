@@ -10,8 +10,8 @@ import time
 from collections import namedtuple
 from functools import partial
 
-from run import REGIONS, Client, answer_truthfully, cpu_ticks, find_in_spread, fix_spread
-from run import running_server
+from harness import REGIONS, Client, answer_truthfully, count_under, cpu_ticks, find_in_spread
+from harness import fix_spread, running_server
 
 SEARCHED = 8 * 10**13  # The timed FINDs end below this amount.
 MOST_AMOUNTS = 460_000  # These leave just enough of a snapshot's counts for those FINDs.
@@ -38,12 +38,6 @@ def runs_of_amounts(portfolios):
     for _ in range(MOST_AMOUNTS // 20_000):
         first, step = rng.randrange(10**13, 9 * 10**14), rng.choice([1, -1]) * 10 ** rng.randrange(9)
         count_under(range(first, first + 20_000 * step, step), portfolios)
-
-
-def count_under(amounts, portfolios):
-    analyst = Client("analyst")
-    for first in range(0, len(amounts), 200):
-        analyst.find([f"under:{amount}" for amount in amounts[first : first + 200]], portfolios)
 
 
 def seconds_for(work, *arguments):

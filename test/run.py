@@ -1,10 +1,6 @@
 #!/usr/bin/env python3
-"""Runs the built server over real sockets, with a million claims and with the largest sizes.
-
-The test runner sets PROGRAM and PORT.
-"""
+"""Runs the built server over real sockets, with a million claims and with the largest sizes."""
 import bisect
-import math
 import os
 import random
 import socket
@@ -17,54 +13,56 @@ from contextlib import ExitStack, contextmanager
 from fractions import Fraction
 from pathlib import Path
 
-PORT = int(os.environ["PORT"])
-REGIONS = ["german", "french", "italian", "romansh"]
+from harness import PORT, REGIONS, Client, answer_for_spread, answer_truthfully, check_amounts
+from harness import check_percentiles, cpu_ticks, find_in_spread, fix_spread, running_server
+from harness import spread_below, token
+
 DEMO_REGION = Path(__file__).resolve().parent.parent / "demo" / "region.py"
 
 
-def token(role):
-    return f"{role}-0123456789abcdef"
+# ## The sample regions
 
 
-class Client:
-    def __init__(self, role):
-        self.stream = socket.create_connection(("127.0.0.1", PORT), timeout=90).makefile("rw")
-        assert self.request("HELLO", role, token(role)) == ["OK"]
-
-    def request(self, *words):
-        self.stream.write(" ".join(map(str, words)) + "\n")
-        self.stream.flush()
-        return self.stream.readline().split()
-
-    def find(self, targets, portfolios=()):
-        """Returns the lines of the result, each as a list of words."""
-        lines = [self.request("FIND", *targets, *(["IN", *portfolios] if portfolios else []))]
-        assert lines[0][0] == "CLAIMS", lines
-        while lines[-1] != ["END"]:
-            lines.append(self.stream.readline().split())
-            assert lines[-1], "the result was cut short"
-        return lines
+@contextmanager
+def child_processes():
+    children = []
+    try:
+        yield children
+    finally:
+        for child in children:
+            child.kill()
+            child.wait()
 
 
-def check_percentiles(lines, percents, total, amount_at, counts_below):
-    expected = []
-    for percent in percents:
-        rank = max(math.ceil(Fraction(percent) * total / 100), 1)
-        amount = amount_at(rank)
-        words = ["PERCENTILE", percent, "amount", amount, "rank", rank]
-        words += ["below", *counts_below(amount), "through", *counts_below(amount + 1)]
-        expected.append([str(word) for word in words])
-    assert [line for line in lines if line[0] == "PERCENTILE"] == expected
+def start_demo_region(children, region, claims, *arguments, stderr=None):
+    command = [sys.executable, DEMO_REGION, f"127.0.0.1:{PORT}", region, *arguments]
+    settings = {"TOKEN": token(region)}
+    child = subprocess.Popen(command, stdin=subprocess.PIPE, stderr=stderr, env=settings)
+    children.append(child)
+    child.stdin.write(" ".join(map(str, claims)).encode())
+    child.stdin.close()
+    return child
 
 
-def check_amounts(amounts, portfolios, counts_below):
-    expected = []
-    for amount in amounts:
-        counts = counts_below(amount)
-        words = ["UNDER", amount, "claims", sum(counts), "below", *counts]
-        expected.append([str(word) for word in words])
-    lines = Client("analyst").find([f"under:{amount}" for amount in amounts], portfolios)
-    assert [line for line in lines if line[0] == "UNDER"] == expected
+def check_with_demo_regions(snapshot, claims, percents, children, portfolios=()):
+    """There are four lists of claims for each portfolio, or just four for main."""
+    for i, own in enumerate(claims):
+        start_demo_region(children, REGIONS[i % 4], own, snapshot, *portfolios[i // 4 :][:1])
+
+    def counts_below(amount):
+        return [bisect.bisect_left(own, amount) for own in claims]
+
+    check_amounts([50_000, -50, 0, 10**15 - 1, 1 - 10**15], portfolios, counts_below)
+    everything = sorted(sum(claims, []))
+    lines = Client("analyst").find(["median", *percents], portfolios)
+    assert Fraction(dict(line[:2] for line in lines[:-1])["MEDIAN"]) == statistics.median(everything)
+    check_percentiles(
+        lines,
+        percents,
+        len(everything),
+        lambda rank: everything[rank - 1],
+        counts_below,
+    )
 
 
 def million_claims(children):
@@ -125,66 +123,7 @@ def corrected_claim(children):
     assert median() == "69512.5"
 
 
-def start_demo_region(children, region, claims, *arguments, stderr=None):
-    command = [sys.executable, DEMO_REGION, f"127.0.0.1:{PORT}", region, *arguments]
-    settings = {"TOKEN": token(region)}
-    child = subprocess.Popen(command, stdin=subprocess.PIPE, stderr=stderr, env=settings)
-    children.append(child)
-    child.stdin.write(" ".join(map(str, claims)).encode())
-    child.stdin.close()
-    return child
-
-
-def check_with_demo_regions(snapshot, claims, percents, children, portfolios=()):
-    """There are four lists of claims for each portfolio, or just four for main."""
-    for i, own in enumerate(claims):
-        start_demo_region(children, REGIONS[i % 4], own, snapshot, *portfolios[i // 4 :][:1])
-
-    def counts_below(amount):
-        return [bisect.bisect_left(own, amount) for own in claims]
-
-    check_amounts([50_000, -50, 0, 10**15 - 1, 1 - 10**15], portfolios, counts_below)
-    everything = sorted(sum(claims, []))
-    lines = Client("analyst").find(["median", *percents], portfolios)
-    assert Fraction(dict(line[:2] for line in lines[:-1])["MEDIAN"]) == statistics.median(everything)
-    check_percentiles(
-        lines,
-        percents,
-        len(everything),
-        lambda rank: everything[rank - 1],
-        counts_below,
-    )
-
-
-def spread_below(region, amount):
-    """Region i has a claim at 1,000 n + i for every n below a trillion, which fills the range."""
-    return (amount - region + 999) // 1000
-
-
-def answer_for_spread(region, client):
-    return answer_truthfully(client, lambda amount: spread_below(region, amount))
-
-
-def answer_truthfully(client, count_below):
-    """Returns the refusal that stops it."""
-    while True:
-        reply = client.request("NEXT")
-        if reply[:1] == ["BELOW"]:
-            reply = client.request("ANSWER", reply[1], *(count_below(int(it)) for it in reply[2:]))
-        if reply not in (["OK"], ["IDLE"]):
-            return reply
-
-
-def find_in_spread(hundredths, portfolios=()):
-    count = 4 * max(len(portfolios), 1)
-    percents = [f"{number / 100:g}" for number in hundredths]
-    check_percentiles(
-        Client("analyst").find(percents, portfolios),
-        percents,
-        count * 10**12,
-        lambda rank: (rank - 1) // count * 1000 + (rank - 1) % count,
-        lambda amount: [spread_below(region, amount) for region in range(count)],
-    )
+# ## The largest sizes
 
 
 def largest_sizes(pool):
@@ -204,16 +143,6 @@ def largest_combined(pool):
     return portfolios
 
 
-def fix_spread(pool, portfolio_count):
-    """Returns the portfolios, whose regions then answer until the server ends."""
-    portfolios = [f"p{i}" for i in range(portfolio_count)]
-    for i in range(4 * portfolio_count):
-        client = Client(REGIONS[i % 4])
-        assert client.request("SNAPSHOT", "spread", 10**12, "IN", portfolios[i // 4]) == ["OK"]
-        pool.submit(answer_for_spread, i, client)
-    return portfolios
-
-
 def most_amounts(portfolios):
     """As many amounts at once as the server allows, among those forty trillion claims."""
 
@@ -224,37 +153,6 @@ def most_amounts(portfolios):
     batches = [amounts[first::5] for first in range(5)]
     with ThreadPoolExecutor(5) as analysts:
         list(analysts.map(lambda batch: check_amounts(batch, portfolios, counts_below), batches))
-
-
-def cpu_ticks(server):
-    return int(Path(f"/proc/{server.pid}/stat").read_text().rsplit(")")[-1].split()[11])
-
-
-def beside_stuck_finds(server, portfolios):
-    """FINDs that took long searches to get stuck don't slow one that shares a portfolio."""
-
-    def cpu_ticks_for(hundredths):
-        before = cpu_ticks(server)
-        find_in_spread(hundredths, portfolios[:1])
-        return cpu_ticks(server) - before
-
-    alone = cpu_ticks_for(range(13, 10_000, 50))
-
-    # This ends the snapshot's connection, and then brings its counts back with nobody to add more.
-    silent = Client("german")
-    assert silent.request("SNAPSHOT", "other", 0, "IN", portfolios[-1]) == ["OK"]
-    time.sleep(1)
-    assert silent.request("SNAPSHOT", "spread", 10**12, "IN", portfolios[-1]) == ["OK"]
-
-    # All but the last of these targets are known.
-    words = ["FIND", *(halves / 2 for halves in range(1, 160)), 99.77, "IN", *portfolios]
-    analysts = [Client("analyst") for _ in range(5)]
-    for analyst in analysts:
-        print(*words, file=analyst.stream, flush=True)
-    assert silent.request("NEXT")[0] == "BELOW"
-
-    beside = cpu_ticks_for(range(37, 10_000, 50))
-    assert beside < 4 * alone + 100, f"{beside} ticks beside stuck FINDs, {alone} alone"
 
 
 def full_snapshots(pool):
@@ -283,6 +181,9 @@ def full_snapshots(pool):
     assert analyst.request("FIND under:500001 IN motor") == ["ERR", "full", *full[1:]]
 
 
+# ## Clients that stop sending
+
+
 def half_closed_analyst():
     """It has to wait for new rounds after it stops sending, as a client fed by a pipe does."""
     with socket.create_connection(("127.0.0.1", PORT), timeout=90) as analyst:
@@ -299,6 +200,9 @@ def unfinished_line():
         region.shutdown(socket.SHUT_WR)
         reply = region.makefile().read()
     assert reply == "OK\n", reply
+
+
+# ## Shortages
 
 
 def short_of_memory(pool, regions_with_claims):
@@ -347,36 +251,34 @@ def short_of_connections(max_files):
         assert region.request("SNAPSHOT", "monday", 5) == ["OK"]
 
 
-@contextmanager
-def running_server(max_files=None, **more_settings):
-    """Gives the server's process, and a pool for clients, which end when the server does."""
-    settings = {
-        "REGION_TOKENS": ",".join(f"{region}:{token(region)}" for region in REGIONS),
-        "ANALYST_TOKENS": f"ann:{token('analyst')}",
-        **more_settings,
-    }
-    command = [os.environ["PROGRAM"], "--listen", f"127.0.0.1:{PORT}"]
-    if max_files:
-        command = ["sh", "-c", f'ulimit -n {max_files} && exec "$@"', "sh", *command]
-    server = subprocess.Popen(command, env=os.environ | settings, stdout=subprocess.PIPE)
-    with ThreadPoolExecutor(50) as pool:
-        try:
-            assert server.stdout.readline().startswith(b"listening on")
-            yield server, pool
-        finally:
-            server.kill()
-            server.wait()
+# ## Speed beside other callers
 
 
-@contextmanager
-def child_processes():
-    children = []
-    try:
-        yield children
-    finally:
-        for child in children:
-            child.kill()
-            child.wait()
+def beside_stuck_finds(server, portfolios):
+    """FINDs that took long searches to get stuck don't slow one that shares a portfolio."""
+
+    def cpu_ticks_for(hundredths):
+        before = cpu_ticks(server)
+        find_in_spread(hundredths, portfolios[:1])
+        return cpu_ticks(server) - before
+
+    alone = cpu_ticks_for(range(13, 10_000, 50))
+
+    # This ends the snapshot's connection, and then brings its counts back with nobody to add more.
+    silent = Client("german")
+    assert silent.request("SNAPSHOT", "other", 0, "IN", portfolios[-1]) == ["OK"]
+    time.sleep(1)
+    assert silent.request("SNAPSHOT", "spread", 10**12, "IN", portfolios[-1]) == ["OK"]
+
+    # All but the last of these targets are known.
+    words = ["FIND", *(halves / 2 for halves in range(1, 160)), 99.77, "IN", *portfolios]
+    analysts = [Client("analyst") for _ in range(5)]
+    for analyst in analysts:
+        print(*words, file=analyst.stream, flush=True)
+    assert silent.request("NEXT")[0] == "BELOW"
+
+    beside = cpu_ticks_for(range(37, 10_000, 50))
+    assert beside < 4 * alone + 100, f"{beside} ticks beside stuck FINDs, {alone} alone"
 
 
 def cpu_seconds_beside(waiting_count):
