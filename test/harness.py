@@ -6,13 +6,21 @@ import math
 import os
 import socket
 import subprocess
+from collections import namedtuple
 from concurrent.futures import ThreadPoolExecutor
 from contextlib import contextmanager
 from fractions import Fraction
+from functools import partial
 from pathlib import Path
 
 PORT = int(os.environ["PORT"])
 REGIONS = ["german", "french", "italian", "romansh"]
+
+# One region's claims in one portfolio. With a portfolio of None, its SNAPSHOT has no IN.
+Holding = namedtuple("Holding", "region portfolio")
+
+# A connection that's answering its questions, and a future for the refusal that stops it.
+Answering = namedtuple("Answering", "client refusal")
 
 
 # ## The server
@@ -44,7 +52,10 @@ def running_server(max_files=None, **more_settings):
 
 
 def cpu_ticks(server):
-    return int(Path(f"/proc/{server.pid}/stat").read_text().rsplit(")")[-1].split()[11])
+    """Returns the processor time that the server has spent in its own code, in clock ticks."""
+    # In proc(5), that's field 14, utime. Field 2 is a name in parentheses, which may have spaces.
+    from_field_3 = Path(f"/proc/{server.pid}/stat").read_text().rsplit(")")[-1].split()
+    return int(from_field_3[14 - 3])
 
 
 # ## Clients
@@ -55,10 +66,18 @@ class Client:
         self.stream = socket.create_connection(("127.0.0.1", PORT), timeout=90).makefile("rw")
         assert self.request("HELLO", role, token(role)) == ["OK"]
 
-    def request(self, *words):
+    def send(self, *words):
         self.stream.write(" ".join(map(str, words)) + "\n")
         self.stream.flush()
+
+    def request(self, *words):
+        """Returns the words of the reply's first line."""
+        self.send(*words)
         return self.stream.readline().split()
+
+    def fix(self, snapshot, size, portfolio=None):
+        ending = ["IN", portfolio] if portfolio else []
+        assert self.request("SNAPSHOT", snapshot, size, *ending) == ["OK"]
 
     def find(self, targets, portfolios=()):
         """Returns the lines of the result, each as a list of words."""
@@ -68,6 +87,18 @@ class Client:
             lines.append(self.stream.readline().split())
             assert lines[-1], "the result was cut short"
         return lines
+
+
+def holdings(portfolios=()):
+    """Returns those of a FIND in these portfolios, or of one with no IN, in its result's order."""
+    return [Holding(region, portfolio) for portfolio in portfolios or [None] for region in REGIONS]
+
+
+def start_region(pool, holding, snapshot, size, count_below):
+    """Fixes a snapshot on a new connection, which answers until it's refused or the server ends."""
+    client = Client(holding.region)
+    client.fix(snapshot, size, holding.portfolio)
+    return Answering(client, pool.submit(answer_truthfully, client, count_below))
 
 
 def answer_truthfully(client, count_below):
@@ -81,6 +112,7 @@ def answer_truthfully(client, count_below):
 
 
 def count_under(amounts, portfolios):
+    """Has the regions count under all of these amounts, in FINDs of 200."""
     analyst = Client("analyst")
     for first in range(0, len(amounts), 200):
         analyst.find([f"under:{amount}" for amount in amounts[first : first + 200]], portfolios)
@@ -110,32 +142,26 @@ def check_amounts(amounts, portfolios, counts_below):
 # ## Snapshots of a trillion claims
 
 
-def spread_below(region, amount):
-    """Region i has a claim at 1,000 n + i for every n below a trillion, which fills the range."""
-    return (amount - region + 999) // 1000
+def spread_below(i, amount):
+    """Snapshot i has a claim at 1,000 n + i for every n below a trillion, which fills the range."""
+    return (amount - i + 999) // 1000
 
 
-def answer_for_spread(region, client):
-    return answer_truthfully(client, lambda amount: spread_below(region, amount))
-
-
-def fix_spread(pool, portfolio_count):
-    """Returns the portfolios, whose regions then answer until the server ends."""
-    portfolios = [f"p{i}" for i in range(portfolio_count)]
-    for i in range(4 * portfolio_count):
-        client = Client(REGIONS[i % 4])
-        assert client.request("SNAPSHOT", "spread", 10**12, "IN", portfolios[i // 4]) == ["OK"]
-        pool.submit(answer_for_spread, i, client)
-    return portfolios
+def start_spread(pool, chosen_holdings):
+    return [
+        start_region(pool, holding, "spread", 10**12, partial(spread_below, i))
+        for i, holding in enumerate(chosen_holdings)
+    ]
 
 
 def find_in_spread(hundredths, portfolios=()):
-    count = 4 * max(len(portfolios), 1)
+    """Asks for these percentiles, in hundredths, and checks the result."""
+    count = len(holdings(portfolios))
     percents = [f"{number / 100:g}" for number in hundredths]
     check_percentiles(
         Client("analyst").find(percents, portfolios),
         percents,
         count * 10**12,
         lambda rank: (rank - 1) // count * 1000 + (rank - 1) % count,
-        lambda amount: [spread_below(region, amount) for region in range(count)],
+        lambda amount: [spread_below(i, amount) for i in range(count)],
     )

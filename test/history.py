@@ -10,8 +10,8 @@ import time
 from collections import namedtuple
 from functools import partial
 
-from harness import REGIONS, Client, answer_truthfully, count_under, cpu_ticks, find_in_spread
-from harness import fix_spread, running_server
+from harness import Client, count_under, cpu_ticks, find_in_spread, holdings, running_server
+from harness import start_region, start_spread
 
 SEARCHED = 8 * 10**13  # The timed FINDs end below this amount.
 MOST_AMOUNTS = 460_000  # These leave just enough of a snapshot's counts for those FINDs.
@@ -53,11 +53,11 @@ def find_motor_median():
 def cost_after(history, portfolio_count, motor_amounts=()):
     """Four analysts ask for percentiles 0.01 to 8, and a second later a fifth for motor's median."""
     with running_server(STET_MEMORY=f"{600 * (portfolio_count + 1)}M") as (server, pool):
-        portfolios = fix_spread(pool, portfolio_count)
-        for i, region in enumerate(REGIONS):
-            client = Client(region)
-            assert client.request("SNAPSHOT", "q4", 10_000, "IN", "motor") == ["OK"]
-            pool.submit(answer_truthfully, client, partial(bisect.bisect_left, range(i, 10**6, 100)))
+        portfolios = [f"p{i}" for i in range(portfolio_count)]
+        start_spread(pool, holdings(portfolios))
+        for i, holding in enumerate(holdings(["motor"])):
+            claims = range(i, 10**6, 100)
+            start_region(pool, holding, "q4", len(claims), partial(bisect.bisect_left, claims))
 
         history(portfolios)
         count_under(motor_amounts, ["motor"])

@@ -13,9 +13,9 @@ from contextlib import ExitStack, contextmanager
 from fractions import Fraction
 from pathlib import Path
 
-from harness import PORT, REGIONS, Client, answer_for_spread, answer_truthfully, check_amounts
-from harness import check_percentiles, cpu_ticks, find_in_spread, fix_spread, running_server
-from harness import spread_below, token
+from harness import PORT, REGIONS, Client, check_amounts, check_percentiles, count_under, cpu_ticks
+from harness import find_in_spread, holdings, running_server, spread_below, start_region
+from harness import start_spread, token
 
 DEMO_REGION = Path(__file__).resolve().parent.parent / "demo" / "region.py"
 
@@ -46,8 +46,9 @@ def start_demo_region(children, region, claims, *arguments, stderr=None):
 
 def check_with_demo_regions(snapshot, claims, percents, children, portfolios=()):
     """There are four lists of claims for each portfolio, or just four for main."""
-    for i, own in enumerate(claims):
-        start_demo_region(children, REGIONS[i % 4], own, snapshot, *portfolios[i // 4 :][:1])
+    for (region, portfolio), own in zip(holdings(portfolios), claims):
+        arguments = [snapshot, portfolio] if portfolio else [snapshot]
+        start_demo_region(children, region, own, *arguments)
 
     def counts_below(amount):
         return [bisect.bisect_left(own, amount) for own in claims]
@@ -128,17 +129,14 @@ def corrected_claim(children):
 
 def largest_sizes(pool):
     """Four trillion claims, and as many percentiles at once as the server allows."""
-    for i, region in enumerate(REGIONS):
-        client = Client(region)
-        assert client.request("SNAPSHOT", "spread", 10**12) == ["OK"]
-        pool.submit(answer_for_spread, i, client)
-
+    start_spread(pool, holdings())
     list(pool.map(find_in_spread, [range(first, 10_001, 50) for first in range(10, 51, 10)]))
 
 
 def largest_combined(pool):
     """Forty trillion claims in ten portfolios, and as many percentiles as one FIND allows."""
-    portfolios = fix_spread(pool, 10)
+    portfolios = [f"p{i}" for i in range(10)]
+    start_spread(pool, holdings(portfolios))
     find_in_spread(range(50, 10_001, 50), portfolios)
     return portfolios
 
@@ -147,7 +145,7 @@ def most_amounts(portfolios):
     """As many amounts at once as the server allows, among those forty trillion claims."""
 
     def counts_below(amount):
-        return [spread_below(region, amount) for region in range(40)]
+        return [spread_below(i, amount) for i in range(40)]
 
     amounts = random.Random(4).sample(range(10**15), 1_000)
     batches = [amounts[first::5] for first in range(5)]
@@ -163,21 +161,16 @@ def full_snapshots(pool):
         asked.append(amount)
         return amount
 
-    regions = [Client(region) for region in REGIONS]
-    for client in regions:
-        assert client.request("SNAPSHOT", "q4", 10**12, "IN", "motor") == ["OK"]
-    answering = [pool.submit(answer_truthfully, client, count_below) for client in regions]
+    regions = [start_region(pool, it, "q4", 10**12, count_below) for it in holdings(["motor"])]
+    count_under(range(1, 500_001), ["motor"])
 
     analyst = Client("analyst")
-    for first in range(1, 500_001, 200):
-        analyst.find([f"under:{amount}" for amount in range(first, first + 200)], ["motor"])
-
     full = [f"motor/{region}" for region in REGIONS]
     assert analyst.request("FIND under:500001 IN motor") == ["ERR", "full", *full]
     assert "UNDER 7 claims 28 below 7 7 7 7".split() in analyst.find(["under:7"], ["motor"])
-    assert len(asked) == 4 * 500_000 and not any(it.done() for it in answering)
+    assert len(asked) == 4 * 500_000 and not any(it.refusal.done() for it in regions)
 
-    assert Client("german").request("SNAPSHOT", "q4b", 10**12, "IN", "motor") == ["OK"]
+    Client("german").fix("q4b", 10**12, "motor")
     assert analyst.request("FIND under:500001 IN motor") == ["ERR", "full", *full[1:]]
 
 
@@ -210,12 +203,10 @@ def short_of_memory(pool, regions_with_claims):
 
     With fewer regions that have claims, each one's counts take a larger share of the memory.
     """
-    clients = {}
-    for i, region in enumerate(REGIONS):
-        client = Client(region)
-        size = 10**12 if i < regions_with_claims else 0
-        assert client.request("SNAPSHOT", "spread", size) == ["OK"]
-        clients[pool.submit(answer_for_spread, i, client)] = client
+    regions = start_spread(pool, holdings()[:regions_with_claims])
+    for holding in holdings()[regions_with_claims:]:
+        regions.append(start_region(pool, holding, "empty", 0, lambda _: 0))
+    clients = {region.refusal: region.client for region in regions}
 
     analyst = Client("analyst")
     median = analyst.find(["median"])
@@ -228,7 +219,7 @@ def short_of_memory(pool, regions_with_claims):
     assert analyst.find(["median"]) == median
 
     # The change that was stopped doesn't hold up the next one.
-    assert clients[stopped].request("SNAPSHOT", "later", 0) == ["OK"]
+    clients[stopped].fix("later", 0)
 
 
 def find_every_percentile():
@@ -248,7 +239,7 @@ def short_of_connections(max_files):
             if reply != "OK\n":
                 break
         assert reply == "ERR busy\n", reply
-        assert region.request("SNAPSHOT", "monday", 5) == ["OK"]
+        region.fix("monday", 5)
 
 
 # ## Speed beside other callers
@@ -266,15 +257,15 @@ def beside_stuck_finds(server, portfolios):
 
     # This ends the snapshot's connection, and then brings its counts back with nobody to add more.
     silent = Client("german")
-    assert silent.request("SNAPSHOT", "other", 0, "IN", portfolios[-1]) == ["OK"]
+    silent.fix("other", 0, portfolios[-1])
     time.sleep(1)
-    assert silent.request("SNAPSHOT", "spread", 10**12, "IN", portfolios[-1]) == ["OK"]
+    silent.fix("spread", 10**12, portfolios[-1])
 
     # All but the last of these targets are known.
     words = ["FIND", *(halves / 2 for halves in range(1, 160)), 99.77, "IN", *portfolios]
     analysts = [Client("analyst") for _ in range(5)]
     for analyst in analysts:
-        print(*words, file=analyst.stream, flush=True)
+        analyst.send(*words)
     assert silent.request("NEXT")[0] == "BELOW"
 
     beside = cpu_ticks_for(range(37, 10_000, 50))
@@ -285,12 +276,11 @@ def cpu_seconds_beside(waiting_count):
     """The server's time for 1,000 percentiles, while connections of an empty region wait."""
     before = os.times().children_user
     with running_server() as (_, pool):
-        clients = [Client(region) for region in REGIONS[:3] + ["romansh"] * waiting_count]
-        for client in clients[3:]:
-            assert client.request("SNAPSHOT empty 0\nNEXT") == ["OK"]
-        for i, client in enumerate(clients[:3]):
-            assert client.request("SNAPSHOT", "spread", 10**12) == ["OK"]
-            pool.submit(answer_for_spread, i, client)
+        waiting = [Client("romansh") for _ in range(waiting_count)]
+        for client in waiting:
+            client.fix("empty", 0)
+            client.send("NEXT")  # An empty snapshot is never asked anything, so this just waits.
+        start_spread(pool, holdings()[:3])
 
         batches = [[tenths / 10 for tenths in range(first, 1_000, 5)] for first in range(5)]
         list(pool.map(lambda percents: Client("analyst").find(percents), batches))
