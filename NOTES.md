@@ -14,26 +14,25 @@
 11. Analysts and other regions never see a digest.
 
 ## Other rules
-- Percentiles go by nearest rank: percentile p of n claims is the claim at rank ⌈p × n / 100⌉, and at least rank 1.
-- The median is the mean of the two middle claims, and may end in half a centime. Percentile 50 is the lower of the two.
 - To keep rule 7, `under:` with a negative amount first needs the count below 0 from all of the FIND's snapshots. Only then do those with a claim below 0 owe it the count for the amount itself.
 - A region that has hung up isn't missing if its counts settle the result. While a FIND lacks some snapshots, just those are missing. After that, those that owe it a count are.
 - Nothing outlasts a restart. The regions then fix their snapshots and are asked again, and aren't held to their earlier counts.
 - A contradiction refuses only that line, and the snapshot is still used.
-- Analysts have no quotas, so one can hold all 1,000 waiting targets with FINDs that have their snapshots, or all the free connections.
+- One analyst can hold all 1,000 waiting targets with FINDs that have their snapshots, or all the free connections.
 - FINDs make room strictly in the order that they came, so a small old one ends even if the next would have been enough alone. What counts is whether one lacks a snapshot at that moment, as when a name that it insists on has been replaced.
 - The server doesn't start unless REGION_TOKENS names exactly the four regions, and shares no token with ANALYST_TOKENS.
 - A region with no claims still has to fix a snapshot, of size 0, in each portfolio that a FIND names.
 - A region's latest SNAPSHOT in a portfolio wins, whichever connection sent it. A FIND that's under way carries on with the new snapshot, unless it insists on another name, and the other snapshots' counts are kept.
-- In each portfolio, a region is held to the size, digest and counts of its current snapshot and the ten before, and may go back to one. An older name starts afresh, and a connection that fixed it before it was forgotten gets `ERR stale` until it fixes it again.
+- A name that has been forgotten starts a new snapshot, and a connection that fixed it before then gets `ERR stale` until it fixes it again.
 - A region uses a portfolio from its first SNAPSHOT there that's accepted until a restart, and can't give one up. A FIND uses up none of the 100.
 - A snapshot's 500,000 counts are for all the FINDs that include it, alone or combined, and for every kind of target. When they don't all fit, it's asked about the lowest amounts.
 - An open question reserves none of its snapshot's counts, so a silent old connection can't keep a new one from being asked.
 - A count that was accepted can't be taken back. A region that finds a mistake fixes a snapshot under a new name.
-- Any SNAPSHOT that's well formed closes its connection's open question. After one that's refused as a contradiction or as full, the connection has no snapshot.
+- Any SNAPSHOT that's well formed closes its connection's open question, and a malformed one changes nothing. After one that's refused as a contradiction or as full, the connection has no snapshot.
 - An `IDLE` closes the open question too, and a new `BELOW` replaces it.
 - A line that has no newline by a hang-up, or 30 seconds after it began, is dropped with no reply, and the connection is closed.
 - A malformed line gets `ERR bad` even from a role that doesn't have the command, so a region's `PORTFOLIOS motor` does.
+- Any run of spaces or tabs separates a line's words, and a line may end with a carriage return before its newline.
 - A percentile may be spelled in any way that gives whole hundredths, such as `+50`, `50.000` or `5e1`. It's never rounded.
 - A FIND gives all of its targets or none.
 - A connection is closed after a minute of silence before HELLO, or ten minutes after it. A shutdown ends a waiting NEXT or FIND with no reply.
