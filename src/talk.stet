@@ -234,6 +234,7 @@ unique type OpenInquiry { id: InquiryId } cleanup close_inquiry(id)
 fn close_inquiry(id: InquiryId) { survey.change(state => state.close_inquiry(id)) }
 
 fn find(edit connection: listener.Connection, query: Query, wording: Wording) -> Text {
+  claim before ending_of(_, wanted) { wanted == query }
   claim if succeeds {
     last ending_of(_, query) returned ending and result == protocol.ending_text(ending, wording)
   }
@@ -243,6 +244,7 @@ fn find(edit connection: listener.Connection, query: Query, wording: Wording) ->
   protocol.ending_text(ending_of(edit connection, query), wording)
 }
 
+// Waits for the regions if the query needs them, and returns how the FIND ends.
 fn ending_of(edit connection: listener.Connection, query: Query) -> Ending {
   // The regions are asked about these targets for as long as it waits.
   claim before Survey.report(_, wanted) { wanted == query }
