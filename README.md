@@ -53,7 +53,7 @@ The compiler proves the following for all inputs, as long as memory and time don
 
 **If the regions are truthful, a result is what sorting all the claims would give.** A region is truthful if its sizes and counts are right, and it never gives the same name and digest for two sets of claims in a portfolio. Every amount, count and total is then right for just the portfolios asked for, in whatever order snapshots and answers arrived. Once a FIND has its counts, it gets `ERR range` exactly when a percentile or a middle claim is beyond the range, and that names just the regions with a claim beyond that end. A truthful answer is never called a contradiction, and a truthful snapshot only is if its name is remembered with another digest. This is the main proof, and it's in src/truthful_run.stet.
 
-**Truthful or not, a result never leaves out a region or mixes its snapshots.** It uses exactly the current snapshot of every region in every portfolio asked for, with the name that the analyst insisted on, if any. Its counts are ones that those snapshots gave, or that follow from those and their sizes, and they leave no other amount for that rank. The number on the MEDIAN line is exactly the mean of the two middle claims.
+**Truthful or not, a result never leaves out a region or mixes its snapshots.** It uses exactly the current snapshot of every region in every portfolio asked for, with the name that the analyst insisted on, if any. Its counts are ones that those snapshots gave, or that follow from those and their sizes. The counts for a percentile or a middle claim leave no other amount for its rank. The number on the MEDIAN line is exactly the mean of the two middle claims.
 
 **A region is held to what it has said.** An answer that contradicts its snapshot's size or earlier counts is refused and changes nothing. Any other well-formed answer to the current snapshot's open question is accepted, unless it would pass the limit on counts or gets `ERR busy`. It only ever goes to the snapshot that its connection fixed, and nothing that a region says changes another region's snapshots, or its own in another portfolio. A region that goes back to its current snapshot or one of the ten before gets that snapshot's own counts back, unless the size or the digest differs, which is refused. The only other well-formed snapshot that's refused is one in a region's 101st portfolio.
 
